@@ -1,0 +1,105 @@
+// Proof sets, and how the earliest one is chosen (R12, R13).
+
+// A lesson's place in lesson order, from 0.
+pub type Rank = Size
+
+// A set of lessons, listed from its last lesson to its first.
+pub type ProofSet = List<Rank> where every i in 1..it.size { it[i - 1] > it[i] }
+
+pub data Candidate { binding: Int, lessons: ProofSet }
+
+// `ranks` may be in any order, but mustn't repeat a lesson.
+pub fn proof_set(ranks: [Rank]) -> ProofSet { ranks.sorted().reversed() }
+
+spec fn power_of_two(exponent: Int) -> Int {
+  claim result >= 1
+
+  if exponent <= 0 { 1 } else { 2 * power_of_two(exponent - 1) }
+}
+
+// The sum of 2 to the power of each rank.
+spec fn weight(ranks: [Rank]) -> Int {
+  claim result >= 0
+
+  if ranks.size == 0 { 0 } else { power_of_two(ranks[0]) + weight(ranks[1..]) }
+}
+
+proof fn powers_grow(low: Int, high: Int) {
+  require low <= high
+  claim power_of_two(low) <= power_of_two(high)
+  decreases high - low
+
+  if low < high { powers_grow(low, high - 1) }
+}
+
+// One lesson outweighs any set of earlier ones.
+proof fn outweighs(rank: Rank, earlier: [Rank]) {
+  require every i in 1..earlier.size { earlier[i - 1] > earlier[i] }
+  require earlier.size == 0 or earlier[0] < rank
+  claim weight(earlier) < power_of_two(rank)
+
+  if earlier.size > 0 {
+    outweighs(earlier[0], earlier[1..])
+    powers_grow(earlier[0] + 1, rank)
+  }
+}
+
+// P2: whether `first` is strictly earlier than `second`.
+pub fn is_earlier(first: ProofSet, second: ProofSet) -> Bool {
+  claim result == (weight(first) < weight(second))
+
+  for at in 0..min(first.size, second.size) {
+    invariant weight(first) - weight(first[at..]) == weight(second) - weight(second[at..])
+
+    if first[at] < second[at] {
+      proof outweighs(second[at], first[at..])
+      return true
+    }
+
+    if first[at] > second[at] {
+      proof outweighs(first[at], second[at..])
+      return false
+    }
+  }
+
+  first.size < second.size
+}
+
+// P3: the earliest lessons that break `at most limit`, given the matching ones in ascending order.
+pub fn at_most(limit: Size, matching: [Rank]) -> List<Rank>? {
+  claim (result is not none) == (matching.size > limit)
+  claim if result is some(ranks) { ranks == matching[..limit + 1] }
+
+  if matching.size > limit { copy matching[..limit + 1] } else { none }
+}
+
+// P4: the candidate with the earliest set, and the least binding number among ties.
+pub fn choose(candidates: [Candidate]) -> Candidate? {
+  claim (result is none) == candidates.is_empty()
+  claim if result is some(chosen) { candidates.has(chosen) }
+  claim if result is some(chosen) {
+    every other in candidates { is_as_good(chosen, other) }
+  }
+
+  if candidates.is_empty() { return none }
+  var best = 0
+  for at, candidate in candidates {
+    invariant 0 <= best < candidates.size
+    invariant every other in candidates[..at] { is_as_good(candidates[best], other) }
+
+    leader = candidates[best]
+    if is_earlier(candidate.lessons, leader.lessons) {
+      best = at
+    } else if candidate.binding < leader.binding
+        and not is_earlier(leader.lessons, candidate.lessons) {
+      best = at
+    }
+  }
+
+  candidates[best]
+}
+
+spec fn is_as_good(chosen: Candidate, other: Candidate) -> Bool {
+  weight(chosen.lessons) < weight(other.lessons)
+    or (weight(chosen.lessons) == weight(other.lessons) and chosen.binding <= other.binding)
+}

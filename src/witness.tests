@@ -1,0 +1,25 @@
+test "the set that is complete sooner is earlier" {
+  expect is_earlier(proof_set([1, 2]), proof_set([0, 3]))
+  expect not is_earlier(proof_set([0, 3]), proof_set([1, 2]))
+}
+
+test "a set that runs out first is earlier, and no set is earlier than itself" {
+  expect is_earlier([], [0])
+  expect is_earlier([900], [900, 0])
+  expect not is_earlier([4, 2], [4, 2])
+}
+
+test "at most N is broken by the first N + 1 matches" {
+  expect at_most(0, []) is none
+  expect at_most(2, [3, 5]) is none
+  expect at_most(1, [3, 5, 8]) == [3, 5]
+}
+
+test "the earliest set is chosen, and a tie goes to the first binding" {
+  late = Candidate { binding: 0, lessons: [3, 0] }
+  early = Candidate { binding: 1, lessons: [2, 1] }
+  tied = Candidate { binding: 2, lessons: [2, 1] }
+  expect choose([]) is none
+  expect choose([late, tied, early]) == early
+  expect choose([early, tied, late]) == early
+}
