@@ -1,0 +1,54 @@
+// Splits a model into tokens.
+
+pub const blanks = ascii_set(" \t\r")
+const blanks_and_line_ends = ascii_set(" \t\r\n")
+const digits = ascii_set("0123456789")
+const name_bytes = ascii_set_where(c => c is 'a'..='z' | 'A'..='Z' | '0'..='9' | '_')
+
+// `fixed` is a reserved word or a symbol. `stray` is a byte that starts no token. No grammar rule
+// accepts one, so the parser reports it only if nothing before it is wrong.
+pub type TokenKind = name | number | fixed | stray | end
+
+pub data Token { kind: TokenKind, at: Size, text: [u8] }
+
+// Whether `text` has the shape of a NAME, as a reserved word also does.
+pub fn is_word(text: [u8]) -> Bool {
+  text.size > 0 and not digits.has(text[0]) and text.skip(0, name_bytes) == text.size
+}
+
+pub fn is_number(text: [u8]) -> Bool { text.size > 0 and text.skip(0, digits) == text.size }
+
+fn is_reserved(word: [u8]) -> Bool {
+  match word {
+    "days" | "periods" | "define" | "rule" | "each" | "never" | "at" | "most" | "least" => true
+    "teacher" | "class" | "room" | "subject" | "day" | "week" | "period" | "int" | "lesson" => true
+    "size" | "seats" | "where" | "or" | "and" | "not" | "runs" | "clash" => true
+    "true" | "false" | "A" | "B" => true
+    else => false
+  }
+}
+
+// Returns the first token that starts at or after `from`.
+pub fn token_from(source: [u8], from: Size) -> Token {
+  var at = source.skip(from, blanks_and_line_ends)
+  while source.get(at) == '#' {
+    at = source.skip(at + source[at..].find_or_end('\n'), blanks_and_line_ends)
+  }
+
+  (kind, size) = longest_token(source[at..])
+  Token { kind, at, text: source[at..at + size] }
+}
+
+fn longest_token(rest: [u8]) -> (TokenKind, Size) {
+  first = rest.first() else return (:end, 0)
+  match first {
+    '0'..='9' => (:number, rest.skip(0, digits))
+    'a'..='z' | 'A'..='Z' | '_' => {
+      size = rest.skip(0, name_bytes)
+      (if is_reserved(rest[..size]) { :fixed } else { :name }, size)
+    }
+    '=' | '!' | '<' | '>' if rest.get(1) == '=' => (:fixed, 2)
+    '=' | '<' | '>' | '+' | '-' | '.' | ',' | ':' | ';' | '(' | ')' => (:fixed, 1)
+    else => (:stray, 1)
+  }
+}
