@@ -88,5 +88,22 @@ pub type Declaration =
   | define(Define)
   | rule(Rule)
 
+pub fn Declaration.name(self) -> read Name {
+  match self {
+    :day(name) | :teacher(name) | :subject(name) | :class(name, _) | :room(name, _) => name
+    :define(define) => define.name
+    :rule(rule) => rule.name
+  }
+}
+
+// The variables that belong to a define or a rule, in written order.
+pub fn Declaration.variables(self) -> List<Name> {
+  match self {
+    :define(define) => define.parameters.map(bind => bind.name)
+    :rule(rule) => rule.binds.map(bind => bind.name) + rule.lessons
+    :day(_) | :teacher(_) | :subject(_) | :class(_, _) | :room(_, _) => []
+  }
+}
+
 // The declarations are in file order, with one for each name.
 pub data Document { periods: Period, declarations: List<Declaration> }
