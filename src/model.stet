@@ -26,7 +26,8 @@ pub type Formula =
   | all(List<Formula>)
   | any(List<Formula>)
 
-pub data Define { formula: Formula }
+// `at` is the offset of the define's name.
+pub data Define { at: Size, formula: Formula }
 
 // What an `each` variable runs through.
 pub type Domain = weeks | periods | declared(Type)
@@ -43,3 +44,27 @@ pub data Rule {
 pub data Model { school: School, defines: List<Define>, rules: List<Rule> }
 
 pub fn term_of(take operand: Operand) -> Term { [Addend { is_subtracted: false, operand }] }
+
+// Visits this formula and every formula inside it, but doesn't follow calls.
+pub fn Formula.walk(self, visit: fn(Formula)) {
+  visit(self)
+  match self {
+    :constant(_) | :compare(_, _, _) | :runs(_, _) | :clash(_, _) | :call(_, _) => {}
+    :negation(inner) => inner.walk(visit)
+    :same(left, right) => {
+      left.walk(visit)
+      right.walk(visit)
+    }
+    :all(operands) | :any(operands) => for operand in operands { operand.walk(visit) }
+  }
+}
+
+// The defines that this formula calls directly.
+pub fn Formula.callees(self) -> List<Int> {
+  var callees = Set<Int>()
+  @walk(part => {
+    if part is :call(define, _) { callees.add(define) }
+  })
+
+  callees.keys()
+}

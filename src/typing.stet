@@ -44,7 +44,7 @@ fn Scope.declare(edit self, name: Str, kind: Type) {
 
 fn Scope.define(edit self, define: syntax.Define) -> model.Define {
   for bind in define.parameters { @declare(bind.name.text, bind.word.meaning) }
-  model.Define { formula: @formula(define.expression) }
+  model.Define { at: define.name.at, formula: @formula(define.expression) }
 }
 
 fn Scope.rule(edit self, rule: syntax.Rule) -> model.Rule {
