@@ -1,0 +1,49 @@
+// A lesson, and when it takes place (R9, R10).
+import ./syntax { Period, Week }
+
+pub type Weeks = only(Week) | both
+
+// A day, teacher, class, room or subject is its index among the model's names of that kind.
+pub data Lesson {
+  id: Text,
+  weeks: Weeks,
+  day: Size,
+  period: Period,
+  teacher: Size,
+  class: Size,
+  room: Size,
+  subject: Size,
+}
+
+spec fn holds(week: Week, lesson: Lesson) -> Bool {
+  lesson.weeks == :both or lesson.weeks == :only(week)
+}
+
+pub fn runs(lesson: Lesson, week: Week) -> Bool {
+  claim result == holds(week, lesson)
+
+  match lesson.weeks {
+    :only(own) => own == week
+    :both => true
+  }
+}
+
+// P1
+pub fn clash(first: Lesson, second: Lesson) -> Bool {
+  claim result
+    == (first.day == second.day
+      and first.period == second.period
+      and any week in Week.all { holds(week, first) and holds(week, second) })
+
+  // The harm: a lesson of week A alone is never blamed for one of week B alone.
+  claim if first.weeks == :only(:a) and second.weeks == :only(:b) { not result }
+
+  share_a_week = first.weeks is :both or second.weeks is :both or first.weeks == second.weeks
+  first.day == second.day and first.period == second.period and share_a_week
+}
+
+// Takes lessons in file order. The sort is stable, so that order settles ties.
+pub fn in_lesson_order(take lessons: List<Lesson>) -> List<Lesson> {
+  lessons.sort_by(lesson => (not runs(lesson, :a), lesson.day, lesson.period))
+  lessons
+}

@@ -1,0 +1,48 @@
+import ./checker
+import ./marks
+
+fn read_lessons(source: [u8]) -> List<Lesson> fails Problem {
+  declared = "days Tue, Mon; periods 4; teacher t, u; subject s; class c size 1; room r seats 1;"
+  parse(source, checker.check(declared).school)
+}
+
+fn refuses(code: Code, marked: Str) {
+  marks.expect_problem(code, marked, source => { _ = read_lessons(source) })
+}
+
+test "blanks and comments are skipped, and an ID may be any word" {
+  lessons =
+    read_lessons("# é\n \t\r\n\n rule\tAB Mon {"0".repeat(40)}4\ru c r s#x\r\nt B Tue 1 t c r s")
+  expect lessons.map(lesson => lesson.id) == ["rule", "t"]
+  expect lessons[0] == Lesson {
+    id: "rule",
+    weeks: :both,
+    day: 1,
+    period: 4,
+    teacher: 1,
+    class: 0,
+    room: 0,
+    subject: 0,
+  }
+
+  expect read_lessons("").is_empty()
+}
+
+test "lessons are ordered by first week, declared day, period and line" {
+  lines = ["f B Tue 1", "e A Mon 1", "c AB Tue 2", "d A Tue 2", "b A Tue 1", "g B Tue 1"]
+  lessons = read_lessons(lines.map(line => "{line} t c r s\n").join(""))
+  expect lessons.map(lesson => lesson.id).join(" ") == "b c d e f g"
+}
+
+test "a line without eight fields is a syntax error at column 1" {
+  line = each("  x", "x A Mon 1 t c r", "x A Mon 9 t c r s s", "x A Mon 1 t c r#s")
+  refuses(:syntax, "x A Mon 1 t c r s\n^{line}\n1")
+}
+
+test "the leftmost faulty field is reported" {
+  refuses(:syntax, each(" ^1x ? Mon 1", "^é A Mon 1", "x ^BA ? 1", "x A Mon ^+1") + " t c r ?")
+  refuses(:duplicate, "x A Mon 1 t c r s\n^x ? Mon 1 t c r s")
+  refuses(:range, "x A Mon ^{each("0", "5", "9".repeat(40))} ? c r s")
+  refuses(:unknown, each("x A ^mon 0 t c r s", "x A Mon 1 ^c c r s", "x A Mon 1 t ^r r s"))
+  refuses(:unknown, each("x A Mon 1 t c ^1 ?", "x A Mon 1 t c r ^s;"))
+}
