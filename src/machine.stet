@@ -1,0 +1,200 @@
+// Evaluates formulas (R9).
+//
+// 200 defines with 100 parentheses each are too deep for a recursive evaluator. So a formula is
+// compiled to a flat routine, and the calls that are under way are kept in a list.
+import ./exact { Value }
+import ./lesson { Lesson, clash, runs }
+import ./model { Formula, Operand, Slot, Term }
+import ./school { School }
+import ./syntax { Comparison, Field, Week }
+
+// This only bounds a cache's memory.
+const max_remembered_calls = 1 << 20
+
+// Instructions work on one bool, which is the routine's answer when it ends.
+type Instruction =
+  | set(Bool)
+  | compare(Term, Comparison, Term)
+  | runs(Operand, Operand)
+  | clash(Operand, Operand)
+  | call(define: Size, List<Term>)
+  | negate
+  | save
+  | compare_with_saved
+  | jump_if(Bool, target: Size)
+
+pub type Routine { code: List<Instruction> = [], makes_calls: Bool = false }
+
+pub fn compile(formula: Formula) -> Routine {
+  var routine = Routine {}
+  routine.add(formula)
+  routine
+}
+
+fn Routine.add(edit self, formula: Formula) {
+  match formula {
+    :constant(truth) => @code.push(:set(truth))
+    :compare(left, comparison, right) => @code.push(:compare(left, comparison, right))
+    :runs(lesson, week) => @code.push(:runs(lesson, week))
+    :clash(first, second) => @code.push(:clash(first, second))
+    :call(define, arguments) => {
+      @code.push(:call(define, arguments))
+      @makes_calls = true
+    }
+    :same(left, right) => {
+      @add(left)
+      @code.push(:save)
+      @add(right)
+      @code.push(:compare_with_saved)
+    }
+    :negation(inner) => {
+      @add(inner)
+      @code.push(:negate)
+    }
+    :all(operands) => @add_until(false, operands)
+    :any(operands) => @add_until(true, operands)
+  }
+}
+
+// Evaluates the operands in turn, until one of them gives `decisive`.
+fn Routine.add_until(edit self, decisive: Bool, operands: [Formula]) {
+  if operands.is_empty() { @code.push(:set(not decisive)) }
+  var jumps = List<Size>()
+  for index, operand in operands {
+    if index > 0 {
+      jumps.push(@code.size)
+      @code.push(:jump_if(decisive, 0))
+    }
+
+    @add(operand)
+  }
+
+  for jump in jumps { @code[jump] = :jump_if(decisive, @code.size) }
+}
+
+// Evaluates the formulas of one rule. `variables` holds that rule's variables, and above them the
+// arguments of each call that is under way.
+pub type Machine {
+  school: read School,
+  pub readonly lessons: [Lesson],
+  defines: [Routine],
+  variables: List<Value>,
+}
+
+// A routine that is running. Its variables start at `base`.
+data Frame { code: [Instruction], next: Size, base: Size }
+
+// A call that is under way, and the frame that waits for its answer.
+data Call { define: Size, caller: Frame }
+
+pub fn Machine.new(school: School, lessons: [Lesson], defines: [Routine], slots: Size) -> Machine {
+  Machine { school, lessons, defines, variables: List.filled(slots, Value.small(0)) }
+}
+
+pub fn Machine.set(edit self, slot: Slot, value: Int) { @variables[slot] = :small(value) }
+
+pub fn Machine.holds(edit self, routine: Routine) -> Bool {
+  var frame = Frame { code: routine.code, next: 0, base: 0 }
+  var truth = false, saved = List<Bool>(), calls = List<Call>()
+
+  // Defines that each call the next one twice would otherwise take 2^200 steps. A define that makes
+  // no calls is cheaper to run again than to look up.
+  var answers = Map<(Size, List<Value>), Bool>()
+  loop {
+    if frame.next == frame.code.size {
+      call = calls.pop() else return truth
+      if @defines[call.define].makes_calls and not calls.is_empty() {
+        if answers.size == max_remembered_calls { answers.clear() }
+        answers[(call.define, copy @variables[frame.base..])] = truth
+      }
+
+      @variables.truncate(frame.base)
+      frame = call.caller
+      continue
+    }
+
+    frame.next += 1
+    match frame.code[frame.next - 1] {
+      :set(constant) => truth = constant
+      :compare(left, comparison, right) => {
+        order = @term(left, frame.base).compare(@term(right, frame.base))
+        truth = satisfies(order, comparison)
+      }
+      :runs(lesson, week) =>
+        truth = runs(@lesson(lesson, frame.base), Week.all[@index(week, frame.base)])
+      :clash(first, second) =>
+        truth = clash(@lesson(first, frame.base), @lesson(second, frame.base))
+      :call(define, arguments) => {
+        base = @variables.size
+        for argument in arguments { @variables.push(@term(argument, frame.base)) }
+        if @defines[define].makes_calls
+            and not answers.is_empty()
+            and answers.get((define, copy @variables[base..])) is some(answer) {
+          truth = answer
+          @variables.truncate(base)
+        } else {
+          calls.push(Call { define, caller: frame })
+          frame = Frame { code: @defines[define].code, next: 0, base }
+        }
+      }
+      :negate => truth = not truth
+      :save => saved.push(truth)
+      :compare_with_saved => truth = truth == (saved.pop() else panic("a save comes first"))
+      :jump_if(decisive, target) => if truth == decisive { frame.next = target }
+    }
+  }
+}
+
+fn satisfies(order: Int, comparison: Comparison) -> Bool {
+  match comparison {
+    :equal => order == 0
+    :unequal => order != 0
+    :less => order < 0
+    :less_or_equal => order <= 0
+    :greater => order > 0
+    :greater_or_equal => order >= 0
+  }
+}
+
+fn Machine.term(self, term: Term, base: Size) -> Value {
+  var total = Value.small(0)
+  for addend in term {
+    value: Value = match addend.operand {
+      :variable(slot) => @variables[base + slot]
+      :constant(_) | :field(_, _) => :small(@index(addend.operand, base))
+    }
+
+    total = if addend.is_subtracted { total.minus(value) } else { total.plus(value) }
+  }
+
+  total
+}
+
+// Evaluates any operand but an int variable, which alone may be large.
+fn Machine.index(self, operand: Operand, base: Size) -> Int {
+  match operand {
+    :constant(number) => number
+    :variable(slot) => {
+      :small(index) = @variables[base + slot] else panic("only an int can be large")
+      index
+    }
+    :field(owner, field) => @field(@index(owner, base), field)
+  }
+}
+
+fn Machine.lesson(self, operand: Operand, base: Size) -> read Lesson {
+  @lessons[@index(operand, base)]
+}
+
+fn Machine.field(self, owner: Int, field: Field) -> Int {
+  match field {
+    :teacher => @lessons[owner].teacher
+    :class => @lessons[owner].class
+    :room => @lessons[owner].room
+    :subject => @lessons[owner].subject
+    :day => @lessons[owner].day
+    :period => @lessons[owner].period
+    :size => @school.class_sizes[owner]
+    :seats => @school.room_seats[owner]
+  }
+}
