@@ -1,10 +1,15 @@
 // check MODEL
+// test MODEL TIMETABLE
 //
 // This is the only module that reaches files and streams.
 import io
 import system { Setting }
 import ./checker
+import ./lesson { Lesson }
 import ./model { Model }
+import ./problem { Problem }
+import ./report
+import ./timetable
 
 const usage = "usage: check MODEL, or test MODEL TIMETABLE"
 
@@ -21,11 +26,18 @@ fn read_file(file: Setting) -> List<u8> {
   }
 }
 
+fn faulty_file(exit_code: u8, file: Setting, source: [u8], problem: Problem) -> Failure {
+  Failure { exit_code, line: concat([file.exact_bytes(), ":", problem.describe(source)]) }
+}
+
 fn load_model(file: Setting) -> Model {
   source = read_file(file)
-  checker.check(source) catch problem {
-    fail Failure { exit_code: 4, line: concat([file.exact_bytes(), ":", problem.describe(source)]) }
-  }
+  checker.check(source) catch problem { fail faulty_file(4, file, source, problem) }
+}
+
+fn load_timetable(file: Setting, model: Model) -> List<Lesson> {
+  source = read_file(file)
+  timetable.parse(source, model.school) catch problem { fail faulty_file(5, file, source, problem) }
 }
 
 fn run() -> u8 {
@@ -33,6 +45,12 @@ fn run() -> u8 {
     [command, model_file] if command == "check" => {
       Console.print("ok: {load_model(model_file).rules.size} rules")
       0
+    }
+    [command, model_file, timetable_file] if command == "test" => {
+      model = load_model(model_file)
+      verdicts = report.test_rules(model, load_timetable(timetable_file, model))
+      for line in verdicts.lines { Console.print(line) }
+      if verdicts.broken_rules == 0 { 0 } else { 1 }
     }
     else => fail Failure { exit_code: 2, line: usage.bytes }
   }

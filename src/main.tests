@@ -49,3 +49,134 @@ test "a model that can't be read is named as it was given" with scenarios {
   path = each("absent", "./no such file", ".", "", "--help", "m/x")
   expect_run("check '{path}'", "", "", failure(3, "{path}: cannot read"))
 }
+
+test "lessons in different weeks don't clash" with scenarios {
+  model_text = """
+    days Mon; periods 4; teacher ann; subject art; class c size 20; room r seats 25;
+    rule busy: never a, b where a.teacher == b.teacher and clash(a, b);
+
+    """
+  timetable_text = """
+    L1 A Mon 1 ann c r art
+    L2 B Mon 1 ann c r art
+
+    """
+  stdout = """
+    busy: ok
+    0 of 1 rules broken
+
+    """
+  expect_run("test m t", model_text, timetable_text, CommandResult { stdout })
+}
+
+test "a lesson in both weeks clashes with either" with scenarios {
+  model_text = """
+    days Mon; periods 4; teacher ann; subject art; class c size 20; room r seats 25;
+    rule busy: never a, b where a.teacher == b.teacher and clash(a, b);
+
+    """
+  timetable_text = """
+    L1 A Mon 1 ann c r art
+    L2 B Mon 1 ann c r art
+    L3 AB Mon 1 ann c r art
+
+    """
+  stdout = """
+    busy: broken by L1 L3
+    1 of 1 rules broken
+
+    """
+  expect_run("test m t", model_text, timetable_text, CommandResult { exit_code: 1, stdout })
+}
+
+test "the witness is the breach that is complete first" with scenarios {
+  model_text = """
+    days Mon; periods 4; teacher ann, bob; subject art; class c size 20; room r seats 25;
+    rule once: never a, b where a.teacher == b.teacher;
+    rule gap: never a, b where a.period - b.period == 3;
+    rule cap: each u: teacher: at most 1 l where l.teacher == u;
+
+    """
+  timetable_text = """
+    p4 A Mon 4 ann c r art
+    p3 A Mon 3 bob c r art
+    p2 A Mon 2 bob c r art
+    p1 A Mon 1 ann c r art
+
+    """
+  stdout = """
+    once: broken by p2 p3
+    gap: broken by p1 p4
+    cap: broken for u=bob by p2 p3
+    3 of 3 rules broken
+
+    """
+  expect_run("test m t", model_text, timetable_text, CommandResult { exit_code: 1, stdout })
+}
+
+test "the witness is the earliest over all bindings" with scenarios {
+  model_text = """
+    days Mon, Tue; periods 4; teacher ann, bob; subject art; class c size 30; room r seats 25;
+    rule load: each t: teacher, w: week: at most 1 l where l.teacher == t and runs(l, w);
+    rule used: each t: teacher: at least 4 l where l.teacher == t;
+    rule fit: never l where l.class.size > l.room.seats;
+    rule total: at most 3 l where true;
+
+    """
+  timetable_text = """
+    x B Mon 1 ann c r art
+    y AB Tue 1 ann c r art
+    z B Mon 2 ann c r art
+
+    """
+  stdout = """
+    load: broken for t=ann w=B by y x
+    used: broken for t=bob by -
+    fit: broken by y
+    total: ok
+    3 of 4 rules broken
+
+    """
+  expect_run("test m t", model_text, timetable_text, CommandResult { exit_code: 1, stdout })
+}
+
+test "an empty timetable, and a kind with no members" with scenarios {
+  model_text = """
+    days Mon, Tue; periods 2;
+    rule full: each d: day, p: period: at least 1 l where l.day == d and l.period == p;
+    rule nobody: each u: teacher: at least 1 l where l.teacher == u;
+    rule zero: at least 0 l where false;
+
+    """
+  timetable_text = """
+    # nothing yet
+
+
+    """
+  stdout = """
+    full: broken for d=Mon p=1 by -
+    nobody: ok
+    zero: ok
+    1 of 3 rules broken
+
+    """
+  expect_run("test m t", model_text, timetable_text, CommandResult { exit_code: 1, stdout })
+}
+
+test "a model with no rules is not broken" with scenarios {
+  expect_run("test m t", "days M; periods 1;", "", CommandResult {
+    stdout: "0 of 0 rules broken\n",
+  })
+}
+
+test "the model is checked before the timetable is opened" with scenarios {
+  head = "days Mon; periods 4;\n"
+  expect_run("test m absent", head + "teacher ann\n", "", failure(4, "m:3:1: syntax: expected `;`"))
+  expect_run("test m absent", head, "", failure(3, "absent: cannot read"))
+}
+
+test "an error in the timetable is reported in place of the rules" with scenarios {
+  model_text = "days Mon; periods 4; teacher ann; subject art; class c size 20; room r seats 25;\n"
+  expected = failure(5, "t:2:9: range: expected 1 to 4")
+  expect_run("test m t", model_text, "# draft\nk A Mon 5 zed c r art\n", expected)
+}

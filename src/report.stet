@@ -1,0 +1,35 @@
+// Tests every rule, and words the verdicts.
+import ./bindings { Bindings }
+import ./lesson { Lesson }
+import ./machine
+import ./model { Model }
+import ./search
+import ./witness { Candidate }
+
+// `lines` has one line for each rule, and then the total.
+pub data Report { lines: List<Text>, broken_rules: Size }
+
+// `lessons` must be in lesson order.
+pub fn test_rules(model: Model, lessons: [Lesson]) -> Report {
+  defines = model.defines.map(define => machine.compile(define.formula))
+  var lines = List<Text>(), broken_rules = 0
+  for rule in model.rules {
+    bindings = Bindings(model.school, rule)
+    if search.find_witness(rule, bindings, model.school, lessons, defines) is some(witness) {
+      lines.push("{rule.name}: {describe(witness, bindings, lessons)}")
+      broken_rules += 1
+    } else {
+      lines.push("{rule.name}: ok")
+    }
+  }
+
+  lines.push("{broken_rules} of {model.rules.size} rules broken")
+  Report { lines, broken_rules }
+}
+
+fn describe(witness: Candidate, bindings: Bindings, lessons: [Lesson]) -> Text {
+  values = bindings.describe(witness.binding)
+  ids = witness.lessons.reversed().map(rank => lessons[rank].id)
+  for_part = if values.is_empty() { "" } else { " for {values.join(" ")}" }
+  "broken{for_part} by {if ids.is_empty() { "-" } else { ids.join(" ") }}"
+}
