@@ -1,0 +1,158 @@
+// The simple model of P5, written from SPEC.md. It lists every binding and every proof set, and
+// shares no code with the program.
+
+// Every value is a number. A bool is 0 or 1, a lesson is its line, and a name is its place.
+pub type Expr =
+  | literal(Text, Int)
+  | variable(Text)
+  | field(Expr, Text)
+  | binary(Expr, operator: Text, Expr)
+  | negated(Expr)
+  | call(Text, List<Expr>)
+
+pub data Variable { name: Text, kind: Text }
+pub data Define { name: Text, parameters: List<Variable>, body: Expr }
+pub type Body = forbids | most(Int) | least(Int)
+pub data Rule { name: Text, binds: List<Variable>, body: Body, lessons: List<Text>, test: Expr }
+
+// `fields` has the day, period, teacher, class, room and subject.
+pub data Lesson { id: Text, weeks: Text, fields: Map<Text, Int> }
+
+// `values` lists how each kind's values are written, and the number that stands for each.
+pub data World {
+  values: Map<Text, List<(Text, Int)>>,
+  sizes: List<Int>,
+  seats: List<Int>,
+  defines: List<Define> = [],
+  rules: List<Rule> = [],
+  lessons: List<Lesson> = [],
+}
+
+type Scope = Map<Text, Int>
+
+pub fn World.values_of(self, kind: Str) -> [(Text, Int)] { @values.get(kind) else panic("a kind") }
+pub fn Lesson.get(self, field: Str) -> Int { @fields.get(field) else panic("a field") }
+
+fn World.evaluate(self, expr: Expr, scope: Scope) -> Int {
+  match expr {
+    :literal(_, value) => value
+    :variable(name) => scope.get(name) else panic("a variable")
+    :field(owner, "size") => @sizes[@evaluate(owner, scope)]
+    :field(owner, "seats") => @seats[@evaluate(owner, scope)]
+    :field(owner, field) => @lessons[@evaluate(owner, scope)].get(field)
+    :binary(left, operator, right) =>
+      apply(@evaluate(left, scope), operator, @evaluate(right, scope))
+    :negated(inner) => 1 - @evaluate(inner, scope)
+    :call(name, arguments) => @call(name, arguments.map(argument => @evaluate(argument, scope)))
+  }
+}
+
+fn apply(left: Int, operator: Str, right: Int) -> Int {
+  match operator {
+    "or" => max(left, right)
+    "and" => min(left, right)
+    "+" => left + right
+    "-" => left - right
+    "==" => Int(left == right)
+    "!=" => Int(left != right)
+    "<" => Int(left < right)
+    "<=" => Int(left <= right)
+    ">" => Int(left > right)
+    ">=" => Int(left >= right)
+    else => panic("an operator")
+  }
+}
+
+fn World.call(self, name: Str, values: [Int]) -> Int {
+  if name == "runs" {
+    return Int(@lessons[values[0]].weeks.contains(["A", "B"][values[1]]))
+  }
+
+  if name == "clash" {
+    a = @lessons[values[0]]
+    b = @lessons[values[1]]
+    share = ["A", "B"].any(week => a.weeks.contains(week) and b.weeks.contains(week))
+    return Int(a.get("day") == b.get("day") and a.get("period") == b.get("period") and share)
+  }
+
+  define = @defines.first_where(define => define.name == name) else panic("a define")
+  var scope = Scope()
+  for index, parameter in define.parameters { scope[parameter.name] = values[index] }
+  @evaluate(define.body, scope)
+}
+
+// R10, as a key that sorts lines.
+fn World.place(self, line: Int) -> (Bool, Int, Int, Int) {
+  lesson = @lessons[line]
+  (lesson.weeks == "B", lesson.get("day"), lesson.get("period"), line)
+}
+
+// R11: each binding, with how it's reported.
+fn World.bindings(self, binds: [Variable]) -> List<(Scope, Text)> {
+  var bindings: List<(Scope, Text)> = [(Scope(), if binds.is_empty() { "" } else { " for" })]
+  for bind in binds {
+    bindings = bindings.flat_map(((scope, shown)) => @values_of(bind.kind).map(((text, value)) => {
+      var wider = copy scope
+      wider[bind.name] = value
+      (wider, "{shown} {bind.name}={text}")
+    }))
+  }
+
+  bindings
+}
+
+// Every list of `size` of the lines in which `may_follow` allows each after those before it.
+fn selections(lines: [Int], size: Int, may_follow: fn([Int], Int) -> Bool) -> List<List<Int>> {
+  var lists: List<List<Int>> = [[]]
+  for _ in 0..size {
+    lists = lists.flat_map(
+      list => lines.filter(line => may_follow(list, line)).map(line => list + [line])
+    )
+  }
+
+  lists
+}
+
+// R12
+fn World.proof_sets(self, rule: Rule, binding: Scope) -> List<List<Int>> {
+  lines = List.filled_by(@lessons.size, line => line)
+  match rule.body {
+    :forbids => selections(lines, rule.lessons.size, (list, line) => not list.has(line))
+      .filter(list => @is_true(rule, binding, list))
+    :most(n) => {
+      matching = lines.filter(line => @is_true(rule, binding, [line]))
+      selections(matching, n + 1, (list, line) => list.all(other => other < line))
+    }
+    :least(n) => {
+      matching = lines.filter(line => @is_true(rule, binding, [line]))
+      if matching.size < n { [matching] } else { [] }
+    }
+  }
+}
+
+fn World.is_true(self, rule: Rule, binding: Scope, lines: [Int]) -> Bool {
+  var scope = copy binding
+  for index, name in rule.lessons { scope[name] = lines[index] }
+  @evaluate(rule.test, scope) == 1
+}
+
+// R13. Lists compare item by item, and one that runs out is less.
+fn World.verdict(self, rule: Rule) -> Text {
+  var verdict = "ok", earliest: List<(Bool, Int, Int, Int)>? = none
+  for (binding, shown) in @bindings(rule.binds) {
+    for set in @proof_sets(rule, binding) {
+      places = set.map(line => @place(line)).sorted()
+      if earliest is some(best) and best <= places.reversed() { continue }
+      earliest = places.reversed()
+      ids = places.map(place => @lessons[place.3].id).join(" ")
+      verdict = "broken{shown} by {if set.is_empty() { "-" } else { ids }}"
+    }
+  }
+
+  verdict
+}
+
+pub fn World.expected_lines(self) -> List<Text> {
+  lines = @rules.map(rule => "{rule.name}: {@verdict(rule)}")
+  lines + ["{lines.count(line => not line.ends_with(": ok"))} of {lines.size} rules broken"]
+}

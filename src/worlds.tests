@@ -1,0 +1,174 @@
+// Makes random valid inputs for the simple model, and writes them as the program's two files.
+import random { Rng }
+import ./plain { Body, Define, Expr, Lesson, Rule, Variable, World }
+
+const lesson_fields: List<Text> = ["day", "period", "teacher", "class", "room", "subject"]
+const comparisons: List<Text> = ["==", "!=", "<", "<=", ">", ">="]
+
+type Maker { rng: Rng, world: World, scope: List<Variable> = [] }
+
+// Kinds have few members, so that lessons often agree. Only a world with no lessons may lack some.
+pub fn random_world(seed: Int) -> World {
+  var rng = random.new(seed)
+  most_variables = 1 + rng.below(4)
+  lesson_count = rng.below([15, 14, 10, 8][most_variables - 1])
+  var values = Map<Text, List<(Text, Int)>>()
+  values["week"] = [("A", 0), ("B", 1)]
+  values["period"] = List.filled_by(1 + rng.below(4), index => ("{index + 1}", index + 1))
+  for kind in ["day", "teacher", "class", "room", "subject"] {
+    count = if lesson_count == 0 and kind != "day" { rng.below(2) } else { 1 + rng.below(3) }
+    values[kind] = List.filled_by(count, index => ("{kind}{9 - index}", index))
+  }
+
+  sizes = List.filled_by(3, _ => rng.below(4))
+  seats = List.filled_by(3, _ => rng.below(4))
+  var maker = Maker { rng, world: World { values, sizes, seats } }
+  for _ in 0..lesson_count { maker.add_lesson() }
+  for _ in 0..maker.rng.below(4) { maker.add_define() }
+  for _ in 0..4 { maker.add_rule(most_variables) }
+  maker.world
+}
+
+fn pick<T: Copy>(edit rng: Rng, items: [T]) -> T { items[rng.below(items.size)] }
+
+fn Maker.add_lesson(edit self) {
+  fields = Map.of(lesson_fields, kind => (kind, pick(edit @rng, @world.values_of(kind)).1))
+  weeks = pick(edit @rng, ["A", "B", "AB"])
+  @world.lessons.push(Lesson { id: "L{@world.lessons.size}", weeks, fields })
+}
+
+fn Maker.variables(edit self, prefix: Str, count: Int, kinds: [Text]) -> List<Variable> {
+  List.filled_by(count, index => Variable { name: "{prefix}{index}", kind: pick(edit @rng, kinds) })
+}
+
+fn Maker.add_define(edit self) {
+  @scope = @variables("l", 1 + @rng.below(2), ["lesson"])
+    + @variables("p", @rng.below(3), lesson_fields + ["int", "week"])
+  @rng.shuffle(edit @scope)
+  body = @condition(2)
+  @world.defines.push(Define { name: "f{@world.defines.size}", parameters: @scope, body })
+}
+
+fn Maker.add_rule(edit self, most_variables: Int) {
+  body = pick(edit @rng, [Body.forbids, :forbids, :most(@rng.below(4)), :least(@rng.below(4))])
+  binds = @variables("e", @rng.below(3), lesson_fields + ["week"])
+  lessons = @variables("l", if body is :forbids { most_variables } else { 1 }, ["lesson"])
+  @scope = binds + lessons
+  var test = @condition(2)
+  for _ in 0..@rng.below(4) { test = :binary(test, "and", @condition(@rng.below(2))) }
+  name = "r{@world.rules.size}"
+  @world.rules.push(Rule { name, binds, body, lessons: lessons.map(lesson => lesson.name), test })
+}
+
+fn Maker.condition(edit self, depth: Int) -> Expr {
+  match @rng.below(if depth == 0 { 12 } else { 24 }) {
+    0 => if @rng.chance(0.7) { :literal("true", 1) } else { :literal("false", 0) }
+    1 => :call("runs", [@value("lesson"), @value("week")])
+    2 => :call("clash", [@value("lesson"), @value("lesson")])
+    3..=5 if not @world.defines.is_empty() => {
+      define = pick(edit @rng, @world.defines)
+      :call(define.name, define.parameters.map(parameter => @value(parameter.kind)))
+    }
+    3..=11 => {
+      kind = pick(edit @rng, lesson_fields + ["int", "week", "lesson"])
+      operators = comparisons[..if kind is "int" | "period" | "day" { 6 } else { 2 }]
+      :binary(
+        @value(kind),
+        if @rng.chance(0.5) { "==" } else { pick(edit @rng, operators) },
+        @value(kind),
+      )
+    }
+    12..=14 => :negated(@condition(depth - 1))
+    else => {
+      operator = pick(edit @rng, ["and", "and", "and", "or", "or", "or", "==", "!="])
+      :binary(@condition(depth - 1), operator, @condition(depth - 1))
+    }
+  }
+}
+
+fn Maker.value(edit self, kind: Str) -> Expr {
+  variables = @scope.filter(variable => variable.kind == kind)
+  if kind == "lesson" or (not variables.is_empty() and @rng.chance(0.4)) {
+    return :variable(pick(edit @rng, variables).name)
+  }
+
+  if kind == "int" {
+    return match @rng.below(8) {
+      0 => :field(@value("class"), "size")
+      1 => :field(@value("room"), "seats")
+      2..=4 => :binary(@value("period"), pick(edit @rng, ["+", "-"]), @value("int"))
+      else => @value("period")
+    }
+  }
+
+  if kind == "week" or (not @world.values_of(kind).is_empty() and @rng.chance(0.25)) {
+    (text, value) = pick(edit @rng, @world.values_of(kind))
+    return :literal(text, value)
+  }
+
+  :field(@value("lesson"), kind)
+}
+
+// Writes only the parentheses that the grammar needs, where `level` is how tightly it must bind.
+fn write(expr: Expr, level: Int = 0) -> Text {
+  (text, own_level): (Text, Int) = match expr {
+    :literal(word, _) | :variable(word) => (word, 5)
+    :field(owner, field) => ("{write(owner, 5)}.{field}", 5)
+    :call(name, arguments) => ("{name}({arguments.map(argument => write(argument)).join(", ")})", 5)
+    :negated(inner) => ("not {write(inner, 2)}", 2)
+    :binary(left, "or", right) => ("{write(left, 0)} or {write(right, 1)}", 0)
+    :binary(left, "and", right) => ("{write(left, 1)} and {write(right, 2)}", 1)
+    :binary(left, sign, right) if sign is "+" | "-" =>
+      ("{write(left, 4)} {sign} {write(right, 5)}", 4)
+    :binary(left, operator, right) => ("{write(left, 4)} {operator} {write(right, 4)}", 3)
+  }
+
+  if own_level < level { "({text})" } else { text }
+}
+
+fn write_binds(binds: [Variable]) -> Text {
+  binds.map(bind => "{bind.name}: {bind.kind}").join(", ")
+}
+
+pub fn model_text(world: World) -> Text {
+  var text = "days {world.values_of("day").map(day => day.0).join(", ")};\n"
+  text.add("periods {world.values_of("period").size};\n")
+  for rule in world.rules {
+    binds = if rule.binds.is_empty() { "" } else { "each {write_binds(rule.binds)}: " }
+    body: Text = match rule.body {
+      :forbids => "never"
+      :most(n) => "at most {n}"
+      :least(n) => "at least {n}"
+    }
+
+    text.add(
+      "rule {rule.name}: {binds}{body} {rule.lessons.join(", ")} where {write(rule.test)};\n"
+    )
+  }
+
+  for define in reverse world.defines {
+    text.add("define {define.name}({write_binds(define.parameters)}) = {write(define.body)};\n")
+  }
+
+  for (name, _) in world.values_of("teacher") { text.add("teacher {name};\n") }
+  for (name, _) in world.values_of("subject") { text.add("subject {name};\n") }
+  for (name, at) in world.values_of("class") { text.add("class {name} size {world.sizes[at]};\n") }
+  for (name, at) in world.values_of("room") { text.add("room {name} seats {world.seats[at]};\n") }
+  text
+}
+
+pub fn timetable_text(world: World) -> Text {
+  var text = ""
+  for lesson in world.lessons {
+    text.add("{lesson.id} {lesson.weeks}")
+    for kind in lesson_fields {
+      (word, _) = world.values_of(kind).first_where(value => value.1 == lesson.get(kind))
+        else panic("a lesson's values are declared")
+      text.add(" {word}")
+    }
+
+    text.add("\n")
+  }
+
+  text
+}
