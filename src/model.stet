@@ -68,3 +68,33 @@ pub fn Formula.callees(self) -> List<Int> {
 
   callees.keys()
 }
+
+// The operands that this formula itself reads, without those of the formulas inside it.
+fn Formula.own_operands(self) -> List<Operand> {
+  match self {
+    :compare(left, _, right) => (left + right).map(addend => addend.operand)
+    :runs(first, second) | :clash(first, second) => [first, second]
+    :call(_, arguments) => arguments.flat_map(term => term.map(addend => addend.operand))
+    :constant(_) | :same(_, _) | :negation(_) | :all(_) | :any(_) => []
+  }
+}
+
+// Every operand in this formula, without following calls.
+pub fn Formula.operands(self) -> List<Operand> {
+  var operands = List<Operand>()
+  @walk(part => operands.append(part.own_operands()))
+  operands
+}
+
+// The variables that this formula's value can depend on.
+pub fn Formula.slots(self) -> Set<Slot> {
+  Set.of(@operands().filter_map(operand => operand.slot()))
+}
+
+pub fn Operand.slot(self) -> Slot? {
+  match self {
+    :constant(_) => none
+    :variable(slot) => slot
+    :field(owner, _) => owner.slot()
+  }
+}

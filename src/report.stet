@@ -15,7 +15,7 @@ pub fn test_rules(model: Model, lessons: [Lesson]) -> Report {
   var lines = List<Text>(), broken_rules = 0
   for rule in model.rules {
     bindings = Bindings(model.school, rule)
-    if search.find_witness(rule, bindings, model.school, lessons, defines) is some(witness) {
+    if search.find_witness(rule, bindings, model, lessons, defines) is some(witness) {
       lines.push("{rule.name}: {describe(witness, bindings, lessons)}")
       broken_rules += 1
     } else {

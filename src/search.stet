@@ -1,46 +1,38 @@
 // Finds a rule's witness (R12, R13).
 import ./bindings { Bindings }
+import ./conditions
 import ./lesson { Lesson }
 import ./machine { Machine, Routine }
-import ./model { Rule, Slot }
-import ./school { School }
+import ./model { Model, Rule }
+import ./plan { Plan, Step }
 import ./witness { Candidate, Rank }
 
-type Search {
-  machine: Machine,
-  condition: Routine,
-  first_lesson_slot: Slot,
-  binding: Int = 0,
-  best: Candidate? = none,
-}
+// `chosen` has the lessons of the steps that are under way.
+type Search { machine: Machine, binding: Int = 0, chosen: List<Rank> = [], best: Candidate? = none }
 
-// Returns none if the rule isn't broken.
+// Returns none if the rule isn't broken. `defines` has the routines of the model's defines.
 pub fn find_witness(
   rule: Rule,
   bindings: Bindings,
-  school: School,
+  model: Model,
   lessons: [Lesson],
   defines: [Routine],
 ) -> Candidate? {
-  var search = Search {
-    machine: Machine(school, lessons, defines, rule.each_variables.size + rule.lesson_variables),
-    condition: machine.compile(rule.formula),
-    first_lesson_slot: rule.each_variables.size,
-  }
-
+  slots = rule.each_variables.size + rule.lesson_variables
+  var search = Search { machine: Machine(model.school, lessons, defines, slots) }
+  ranks = List.filled_by(lessons.size, rank => Rank(rank))
+  plan = Plan(conditions.conjuncts(rule.formula, model.defines), rule, ranks, edit search.machine)
   while bindings.values(search.binding) is some(values) {
     for slot, value in values { search.machine.set(slot, value) }
     match rule.quantifier {
-      :never_all => {
-        var chosen = List<Rank>()
-        search.assign(edit chosen, rule.lesson_variables)
-      }
-      :at_most(limit) => if witness.at_most(limit, search.first_matches(limit + 1)) is some(ranks) {
-        search.offer(ranks)
+      :never_all => if search.machine.holds(plan.precondition) { search.assign(plan.steps) }
+      :at_most(limit) => if witness.at_most(limit, search.first_matches(plan, limit + 1))
+          is some(too_many) {
+        search.offer(too_many)
       }
       :at_least(needed) => {
-        ranks = search.first_matches(needed)
-        if ranks.size < needed { search.offer(ranks) }
+        matches = search.first_matches(plan, needed)
+        if matches.size < needed { search.offer(matches) }
       }
     }
 
@@ -56,30 +48,33 @@ fn Search.offer(edit self, ranks: [Rank]) {
   @best = if @best is some(best) { witness.choose([best, found]) } else { found }
 }
 
-// The first `wanted` lessons that the rule is true of, or all of them if there are fewer.
-fn Search.first_matches(edit self, wanted: Size) -> List<Rank> {
-  var ranks = List<Rank>()
-  for rank in 0..@machine.lessons.size {
-    if ranks.size == wanted { break }
-    @machine.set(@first_lesson_slot, rank)
-    if @machine.holds(@condition) { ranks.push(rank) }
-  }
-
-  ranks
+// Gives the step's variable this lesson, and says whether the conditions so far allow it.
+fn Search.accepts(edit self, step: Step, rank: Rank) -> Bool {
+  @machine.set(step.slot, rank)
+  @machine.holds(step.check)
 }
 
-// Tries every way to give different lessons to the variables after those that have `chosen`.
-fn Search.assign(edit self, edit chosen: List<Rank>, variables: Size) {
-  if chosen.size == variables {
-    if @machine.holds(@condition) { @offer(chosen) }
-    return
+// The first `wanted` lessons that a plan of one step accepts, or all of them if there are fewer.
+fn Search.first_matches(edit self, plan: Plan, wanted: Size) -> List<Rank> {
+  require plan.steps.size == 1
+
+  var matches = List<Rank>()
+  if not @machine.holds(plan.precondition) { return matches }
+  for rank in plan.steps[0].candidates() {
+    if matches.size == wanted { break }
+    if @accepts(plan.steps[0], rank) { matches.push(rank) }
   }
 
-  for rank in 0..@machine.lessons.size {
-    if chosen.has(rank) { continue }
-    @machine.set(@first_lesson_slot + chosen.size, rank)
-    chosen.push(rank)
-    @assign(edit chosen, variables)
-    _ = chosen.pop()
+  matches
+}
+
+// Tries the ways to give the remaining steps lessons that differ from each other and those chosen.
+fn Search.assign(edit self, steps: [Step]) {
+  step = steps.first() else return @offer(@chosen)
+  for rank in step.candidates() {
+    if @chosen.has(rank) or not @accepts(step, rank) { continue }
+    @chosen.push(rank)
+    @assign(steps[1..])
+    _ = @chosen.pop()
   }
 }
