@@ -93,6 +93,8 @@ pub fn Machine.new(school: School, lessons: [Lesson], defines: [Routine], slots:
 
 pub fn Machine.set(edit self, slot: Slot, value: Int) { @variables[slot] = :small(value) }
 
+pub fn Machine.values(self, terms: [Term]) -> List<Value> { terms.map(term => @term(term, 0)) }
+
 pub fn Machine.holds(edit self, routine: Routine) -> Bool {
   var frame = Frame { code: routine.code, next: 0, base: 0 }
   var truth = false, saved = List<Bool>(), calls = List<Call>()

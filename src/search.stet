@@ -60,9 +60,10 @@ fn Search.first_matches(edit self, plan: Plan, wanted: Size) -> List<Rank> {
 
   var matches = List<Rank>()
   if not @machine.holds(plan.precondition) { return matches }
-  for rank in plan.steps[0].candidates() {
+  step = plan.steps[0]
+  for rank in step.candidates(@machine.values(step.probe)) {
     if matches.size == wanted { break }
-    if @accepts(plan.steps[0], rank) { matches.push(rank) }
+    if @accepts(step, rank) { matches.push(rank) }
   }
 
   matches
@@ -71,7 +72,7 @@ fn Search.first_matches(edit self, plan: Plan, wanted: Size) -> List<Rank> {
 // Tries the ways to give the remaining steps lessons that differ from each other and those chosen.
 fn Search.assign(edit self, steps: [Step]) {
   step = steps.first() else return @offer(@chosen)
-  for rank in step.candidates() {
+  for rank in step.candidates(@machine.values(step.probe)) {
     if @chosen.has(rank) or not @accepts(step, rank) { continue }
     @chosen.push(rank)
     @assign(steps[1..])

@@ -1,0 +1,30 @@
+// That the search's answers are right is tested in report.tests. Each of these has so many lessons
+// or bindings that it only ends in time if the search skips what can't matter.
+import ./checker
+import ./report
+import ./timetable
+
+// Returns the report's line for `rule`, on 3,000 lessons that fill each day and period for each of
+// 30 teachers. L0 is first, and L(n + 30) is in the next period after Ln, with the same teacher.
+fn verdict(rule: Str) -> Text {
+  teachers = List.filled_by(30, index => "t{index}").join(", ")
+  checked = checker.check("""
+    days d0, d1, d2, d3, d4; periods 20; teacher {teachers};
+    subject s; class c size 1; room r seats 1;
+    define next(x: lesson, y: lesson) =
+      x.teacher == y.teacher and x.day == y.day and y.period - x.period == 1;
+    rule q: {rule};
+    """)
+  lines = List.filled_by(3000, n => "L{n} A d{n / 600} {n / 30 % 20 + 1} t{n % 30} c r s\n")
+  report.test_rules(checked, timetable.parse(lines.join(""), checked.school)).lines[0]
+}
+
+test "lessons are looked up by the equations that tie them together" {
+  expect verdict("never a, b, e, f where next(e, f) and next(a, e) and next(f, b) and clash(a, b)")
+    == "q: ok"
+  expect verdict("""
+    each t: teacher, u: teacher, d: day, p: period:
+    at least 1 l where l.teacher == t and d == l.day and l.period - p == 0
+    """)
+    == "q: ok"
+}
