@@ -7,7 +7,8 @@ import ./model { Model, Rule }
 import ./plan { Plan, Step }
 import ./witness { Candidate, Rank }
 
-// `chosen` has the lessons of the steps that are under way.
+// `binding` is the number of the binding that is being tried, and `chosen` has the lessons of the
+// steps that are under way.
 type Search { machine: Machine, binding: Int = 0, chosen: List<Rank> = [], best: Candidate? = none }
 
 // Returns none if the rule isn't broken. `defines` has the routines of the model's defines.
@@ -22,24 +23,54 @@ pub fn find_witness(
   var search = Search { machine: Machine(model.school, lessons, defines, slots) }
   ranks = List.filled_by(lessons.size, rank => Rank(rank))
   plan = Plan(conditions.conjuncts(rule.formula, model.defines), rule, ranks, edit search.machine)
-  while bindings.values(search.binding) is some(values) {
-    for slot, value in values { search.machine.set(slot, value) }
-    match rule.quantifier {
-      :never_all => if search.machine.holds(plan.precondition) { search.assign(plan.steps) }
-      :at_most(limit) => if witness.at_most(limit, search.first_matches(plan, limit + 1))
-          is some(too_many) {
-        search.offer(too_many)
-      }
-      :at_least(needed) => {
-        matches = search.first_matches(plan, needed)
-        if matches.size < needed { search.offer(matches) }
-      }
-    }
-
-    search.binding += 1
+  match rule.quantifier {
+    :never_all => search.never_all(plan, bindings, rule.lesson_variables)
+    :at_most(limit) => search.at_most(plan, bindings, limit)
+    :at_least(needed) => search.at_least(plan, bindings, needed)
   }
 
   search.best
+}
+
+fn Search.at_most(edit self, plan: Plan, bindings: Bindings, limit: Size) {
+  @each_binding(bindings, smallest_set: limit + 1, (edit search) => {
+    matches = search.first_matches(plan, limit + 1)
+    if witness.at_most(limit, matches) is some(too_many) { search.offer(too_many) }
+  })
+}
+
+fn Search.at_least(edit self, plan: Plan, bindings: Bindings, needed: Size) {
+  @each_binding(bindings, smallest_set: 0, (edit search) => {
+    matches = search.first_matches(plan, needed)
+    if matches.size < needed { search.offer(matches) }
+  })
+}
+
+// A set that lies wholly before some rank is earlier than any that doesn't. So this looks only
+// before a horizon, which it doubles, and an early breach is found without visiting later lessons.
+fn Search.never_all(edit self, plan: Plan, bindings: Bindings, variables: Size) {
+  lesson_count = @machine.lessons.size
+  var horizon = if variables == 1 { lesson_count } else { variables }
+  loop {
+    @each_binding(bindings, smallest_set: variables, (edit search) => {
+      if search.machine.holds(plan.precondition) { search.assign(plan.steps, horizon) }
+    })
+
+    if @best is not none or horizon >= lesson_count { return }
+    horizon *= 2
+  }
+}
+
+// Tries the bindings in order. No proof set has fewer lessons than `smallest_set`, so once that
+// many of the very first lessons are one, no later binding can win.
+fn Search.each_binding(edit self, bindings: Bindings, smallest_set: Size, visit: fn(edit Search)) {
+  @binding = 0
+  while bindings.values(@binding) is some(values) {
+    for slot, value in values { @machine.set(slot, value) }
+    visit(edit self)
+    if @best is some(best) and best.lessons.all(rank => rank < smallest_set) { return }
+    @binding += 1
+  }
 }
 
 // Keeps this proof set of the current binding, if it beats the best so far.
@@ -69,13 +100,23 @@ fn Search.first_matches(edit self, plan: Plan, wanted: Size) -> List<Rank> {
   matches
 }
 
-// Tries the ways to give the remaining steps lessons that differ from each other and those chosen.
-fn Search.assign(edit self, steps: [Step]) {
+// Tries the ways to give the remaining steps lessons before `horizon` that differ from each other
+// and from those chosen.
+fn Search.assign(edit self, steps: [Step], horizon: Int) {
   step = steps.first() else return @offer(@chosen)
   for rank in step.candidates(@machine.values(step.probe)) {
-    if @chosen.has(rank) or not @accepts(step, rank) { continue }
+    if @chosen.has(rank) { continue }
+    if rank >= horizon or not @could_win_with(rank) { break }
+    if not @accepts(step, rank) { continue }
     @chosen.push(rank)
-    @assign(steps[1..])
+    @assign(steps[1..], horizon)
     _ = @chosen.pop()
   }
+}
+
+// Adding a lesson to a set only makes it later, and so does using a later lesson in place of
+// `rank`. A tie can't win either, since the best so far is from this binding or an earlier one.
+fn Search.could_win_with(self, rank: Rank) -> Bool {
+  best = @best else return true
+  witness.is_earlier(witness.proof_set(@chosen + [rank]), best.lessons)
 }

@@ -28,3 +28,22 @@ test "lessons are looked up by the equations that tie them together" {
     """)
     == "q: ok"
 }
+
+test "an early breach is found without visiting the later lessons" {
+  expect verdict(
+    "never a, b, e, f where a.period + b.period + e.period + f.period > 5 and a.teacher != t0"
+  ) == "q: broken by L0 L1 L30 L31"
+}
+
+test "sets that can't beat the best so far are skipped" {
+  expect verdict("never a, b, e, f where f.day == d4 and (a.teacher != f.teacher or a.period > 1)")
+    == "q: broken by L0 L1 L2 L2400"
+}
+
+test "the bindings after an unbeatable one are skipped" {
+  binds = List.filled_by(30, index => "p{index}: period").join(", ")
+  sum = List.filled_by(30, index => "p{index}").join(" + ")
+  body = each("never l", "at most 0 l")
+  expect verdict("each {binds}: {body} where {sum} > 31").ends_with("p28=1 p29=3 by L0")
+  expect verdict("each {binds}: at least 1 l where {sum} < 32").ends_with("p28=1 p29=3 by -")
+}
