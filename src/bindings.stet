@@ -6,7 +6,14 @@ import ./school { School }
 pub type Bindings { school: read School, rule: read Rule, counts: List<Size> }
 
 pub fn Bindings.new(school: School, rule: Rule) -> Bindings {
-  counts = rule.each_variables.map(variable => count(school, variable.domain))
+  // A variable that the rule never mentions changes no proof set, and of bindings that tie, the
+  // first is reported. So only its first value is needed.
+  mentioned = rule.formula.slots()
+  counts: List<Size> = List.filled_by(rule.each_variables.size, slot => {
+    all_values = count(school, rule.each_variables[slot].domain)
+    if mentioned.has(slot) { all_values } else { min(all_values, 1) }
+  })
+
   Bindings { school, rule, counts }
 }
 

@@ -14,6 +14,11 @@ pub fn conjuncts(formula: Formula, defines: [Define]) -> List<Formula> {
   splitter.parts
 }
 
+// Returns formulas of which at least one holds exactly when `formula` does.
+pub fn alternatives(formula: Formula, defines: [Define]) -> List<Formula> {
+  conjuncts(:negation(formula), defines).map(part => Formula.negation(part))
+}
+
 // Adds parts that all hold exactly when the formula's value is `wanted`.
 fn Splitter.split(edit self, formula: Formula, wanted: Bool) {
   match formula {

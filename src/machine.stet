@@ -188,7 +188,7 @@ fn Machine.lesson(self, operand: Operand, base: Size) -> read Lesson {
   @lessons[@index(operand, base)]
 }
 
-fn Machine.field(self, owner: Int, field: Field) -> Int {
+pub fn Machine.field(self, owner: Int, field: Field) -> Int {
   match field {
     :teacher => @lessons[owner].teacher
     :class => @lessons[owner].class

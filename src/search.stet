@@ -2,10 +2,14 @@
 import ./bindings { Bindings }
 import ./conditions
 import ./lesson { Lesson }
+import ./lookalikes
 import ./machine { Machine, Routine }
-import ./model { Model, Rule }
+import ./model { Define, Model, Rule }
 import ./plan { Plan, Step }
 import ./witness { Candidate, Rank }
+
+// Each plan keeps its own lists of lessons, so a rule with more alternatives is searched whole.
+const max_plans = 64
 
 // `binding` is the number of the binding that is being tried, and `chosen` has the lessons of the
 // steps that are under way.
@@ -21,15 +25,32 @@ pub fn find_witness(
 ) -> Candidate? {
   slots = rule.each_variables.size + rule.lesson_variables
   var search = Search { machine: Machine(model.school, lessons, defines, slots) }
-  ranks = List.filled_by(lessons.size, rank => Rank(rank))
-  plan = Plan(conditions.conjuncts(rule.formula, model.defines), rule, ranks, edit search.machine)
   match rule.quantifier {
-    :never_all => search.never_all(plan, bindings, rule.lesson_variables)
-    :at_most(limit) => search.at_most(plan, bindings, limit)
-    :at_least(needed) => search.at_least(plan, bindings, needed)
+    :never_all => {
+      plans = search.plan_alternatives(rule, model.defines)
+      search.never_all(plans, bindings, rule.lesson_variables)
+    }
+    :at_most(limit) => search.at_most(search.plan(rule, model.defines), bindings, limit)
+    :at_least(needed) => search.at_least(search.plan(rule, model.defines), bindings, needed)
   }
 
   search.best
+}
+
+// Plans a rule of one variable, over all the lessons.
+fn Search.plan(edit self, rule: Rule, defines: [Define]) -> Plan {
+  ranks = List.filled_by(@machine.lessons.size, rank => Rank(rank))
+  Plan(conditions.conjuncts(rule.formula, defines), rule, ranks, edit @machine)
+}
+
+// The proof sets of `never … where x or y` are those of x and those of y, so each gets its own
+// plan.
+fn Search.plan_alternatives(edit self, rule: Rule, defines: [Define]) -> List<Plan> {
+  if rule.lesson_variables == 1 { return [@plan(rule, defines)] }
+  ranks = lookalikes.first_of_each(rule, defines, @machine)
+  var alternatives = conditions.alternatives(rule.formula, defines)
+  if alternatives.size > max_plans { alternatives = [rule.formula] }
+  alternatives.map(each => Plan(conditions.conjuncts(each, defines), rule, ranks, edit @machine))
 }
 
 fn Search.at_most(edit self, plan: Plan, bindings: Bindings, limit: Size) {
@@ -48,12 +69,14 @@ fn Search.at_least(edit self, plan: Plan, bindings: Bindings, needed: Size) {
 
 // A set that lies wholly before some rank is earlier than any that doesn't. So this looks only
 // before a horizon, which it doubles, and an early breach is found without visiting later lessons.
-fn Search.never_all(edit self, plan: Plan, bindings: Bindings, variables: Size) {
+fn Search.never_all(edit self, plans: [Plan], bindings: Bindings, variables: Size) {
   lesson_count = @machine.lessons.size
   var horizon = if variables == 1 { lesson_count } else { variables }
   loop {
     @each_binding(bindings, smallest_set: variables, (edit search) => {
-      if search.machine.holds(plan.precondition) { search.assign(plan.steps, horizon) }
+      for plan in plans {
+        if search.machine.holds(plan.precondition) { search.assign(plan.steps, horizon) }
+      }
     })
 
     if @best is not none or horizon >= lesson_count { return }

@@ -47,3 +47,29 @@ test "the bindings after an unbeatable one are skipped" {
   expect verdict("each {binds}: {body} where {sum} > 31").ends_with("p28=1 p29=3 by L0")
   expect verdict("each {binds}: at least 1 l where {sum} < 32").ends_with("p28=1 p29=3 by -")
 }
+
+test "of lessons that look alike, only the first few are tried" {
+  // Comparing with `true` keeps each rule from being taken apart.
+  circle = "a.day < b.day and b.day < e.day and e.day < f.day and f.day < a.day"
+  expect verdict("never a, b, e, f where ({circle}) == true") == "q: ok"
+  last_day = "a.day == d4 and b.day == d4 and e.day == d4 and f.day == d4"
+  expect verdict("never a, b, e, f where ({last_day}) == true")
+    == "q: broken by L2400 L2401 L2402 L2403"
+}
+
+test "a variable that the rule doesn't mention takes only its first value" {
+  binds = List.filled_by(70, index => "w{index}: week").join(", ")
+  line = verdict("each t: teacher, {binds}: never l where l.teacher == t and t == t29")
+  expect line.starts_with("q: broken for t=t29 w0=A ") and line.ends_with(" w69=A by L29")
+}
+
+test "each alternative of a rule is looked up by its own equations" {
+  run = "next(a, b) and next(b, e) and next(e, f)"
+  expect verdict("never a, b, e, f where {run} and clash(a, f) or {run} and e.day == d4")
+    == "q: broken by L2400 L2430 L2460 L2490"
+}
+
+test "a rule with too many alternatives to plan is still searched" {
+  alternatives = List.filled_by(100, index => "a.period - b.period == {118 - index}").join(" or ")
+  expect verdict("never a, b where {alternatives}") == "q: broken by L0 L570"
+}
