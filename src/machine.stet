@@ -2,14 +2,12 @@
 //
 // 200 defines with 100 parentheses each are too deep for a recursive evaluator. So a formula is
 // compiled to a flat routine, and the calls that are under way are kept in a list.
+import ./answers { Answers }
 import ./exact { Value }
 import ./lesson { Lesson, clash, runs }
 import ./model { Formula, Operand, Slot, Term }
 import ./school { School }
 import ./syntax { Comparison, Field, Week }
-
-// This only bounds a cache's memory.
-const max_remembered_calls = 1 << 20
 
 // Instructions work on one bool, which is the routine's answer when it ends.
 type Instruction =
@@ -23,7 +21,7 @@ type Instruction =
   | compare_with_saved
   | jump_if(Bool, target: Size)
 
-pub type Routine { code: List<Instruction> = [], makes_calls: Bool = false }
+pub type Routine { code: List<Instruction> = [] }
 
 pub fn compile(formula: Formula) -> Routine {
   var routine = Routine {}
@@ -37,10 +35,7 @@ fn Routine.add(edit self, formula: Formula) {
     :compare(left, comparison, right) => @code.push(:compare(left, comparison, right))
     :runs(lesson, week) => @code.push(:runs(lesson, week))
     :clash(first, second) => @code.push(:clash(first, second))
-    :call(define, arguments) => {
-      @code.push(:call(define, arguments))
-      @makes_calls = true
-    }
+    :call(define, arguments) => @code.push(:call(define, arguments))
     :same(left, right) => {
       @add(left)
       @code.push(:save)
@@ -84,8 +79,8 @@ pub type Machine {
 // A routine that is running. Its variables start at `base`.
 data Frame { code: [Instruction], next: Size, base: Size }
 
-// A call that is under way, and the frame that waits for its answer.
-data Call { define: Size, caller: Frame }
+// A call that is under way, the frame that waits for its answer, and how many calls preceded it.
+data Call { define: Size, caller: Frame, calls_before: Int }
 
 pub fn Machine.new(school: School, lessons: [Lesson], defines: [Routine], slots: Size) -> Machine {
   Machine { school, lessons, defines, variables: List.filled(slots, Value.small(0)) }
@@ -98,16 +93,12 @@ pub fn Machine.values(self, terms: [Term]) -> List<Value> { terms.map(term => @t
 pub fn Machine.holds(edit self, routine: Routine) -> Bool {
   var frame = Frame { code: routine.code, next: 0, base: 0 }
   var truth = false, saved = List<Bool>(), calls = List<Call>()
-
-  // Defines that each call the next one twice would otherwise take 2^200 steps. A define that makes
-  // no calls is cheaper to run again than to look up.
-  var answers = Map<(Size, List<Value>), Bool>()
+  var answers = Answers.new(), calls_made = 0
   loop {
     if frame.next == frame.code.size {
       call = calls.pop() else return truth
-      if @defines[call.define].makes_calls and not calls.is_empty() {
-        if answers.size == max_remembered_calls { answers.clear() }
-        answers[(call.define, copy @variables[frame.base..])] = truth
+      if not calls.is_empty() {
+        answers.offer(call.define, @variables[frame.base..], truth, calls_made - call.calls_before)
       }
 
       @variables.truncate(frame.base)
@@ -129,15 +120,15 @@ pub fn Machine.holds(edit self, routine: Routine) -> Bool {
       :call(define, arguments) => {
         base = @variables.size
         for argument in arguments { @variables.push(@term(argument, frame.base)) }
-        if @defines[define].makes_calls
-            and not answers.is_empty()
-            and answers.get((define, copy @variables[base..])) is some(answer) {
+        if answers.get(define, @variables[base..]) is some(answer) {
           truth = answer
           @variables.truncate(base)
         } else {
-          calls.push(Call { define, caller: frame })
+          calls.push(Call { define, caller: frame, calls_before: calls_made })
           frame = Frame { code: @defines[define].code, next: 0, base }
         }
+
+        calls_made += 1
       }
       :negate => truth = not truth
       :save => saved.push(truth)
