@@ -1,0 +1,88 @@
+#!/bin/sh
+set -e
+# Runs the built program on real files: each exit code, odd paths, and large inputs.
+
+# expect CODE STDOUT STDERR ARGUMENT...
+expect() {
+  wanted="$1|$2|$3"
+  shift 3
+  code=0
+  "$PROGRAM" "$@" > out 2> err || code=$?
+  found="$code|$(cat out)|$(cat err)"
+  if [ "$found" != "$wanted" ]; then
+    echo "$*: expected $wanted, but got $found"
+    exit 1
+  fi
+}
+
+# expect_verdict CODE VERDICT, for the one rule q in the file m, on the timetable t.
+expect_verdict() { expect "$1" "$(printf 'q: %s\n%s of 1 rules broken' "$2" "$1")" "" test m t; }
+
+repeat() { awk -v text="$1" -v n="$2" 'BEGIN { for (i = 0; i < n; i++) printf "%s", text }'; }
+
+# chain STEP LAST writes 200 defines. In STEP, @ stands for the next define.
+chain() {
+  awk -v step="$1" -v last="$2" 'BEGIN {
+    for (i = 0; i < 199; i++) {
+      body = step
+      gsub(/@/, "f" (i + 1), body)
+      print "define f" i "(x: int, y: int) = " body ";"
+    }
+    print "define f199(x: int, y: int) = " last ";"
+  }'
+}
+
+awk 'BEGIN {
+  print "days d0, d1, d2, d3, d4; periods 8; subject s;"
+  for (i = 0; i < 2500; i++) print "teacher t" i "; class c" i " size 20; room r" i " seats 25;"
+}' > school
+
+echo "Exit codes and paths"
+expect 2 "" "usage: check MODEL, or test MODEL TIMETABLE" --help
+odd=$(printf 'no such \377 file')
+expect 3 "" "$odd: cannot read" check "$odd"
+expect 3 "" ".: cannot read" test school .
+printf 'days \377' > ./-m
+expect 4 "" "-m:1:6: syntax: expected a name" check -m
+echo "x" > t
+expect 5 "" "t:1:1: syntax: expected 8 fields" test school t
+cat school | expect 0 "ok: 0 rules" "" check /dev/stdin
+
+echo "Long and deep expressions"
+echo "L A d0 1 t0 c0 r0 s" > t
+{ cat school; echo "rule q: never a where $(repeat 'not ' 1000001) true;"; } > m
+expect_verdict 0 "ok"
+{ cat school; echo "rule q: never a where $(repeat 'a.period + ' 300000) 0 == 300000;"; } > m
+expect_verdict 1 "broken by L"
+{ cat school; echo "rule q: never a where $(repeat 'true and ' 300000) false;"; } > m
+expect_verdict 0 "ok"
+{ cat school; echo "rule q: never a where f0(a.period, 0);"; } > calls
+deepest="$(repeat 'false or true and not false == (' 99) @(x + x, y) $(repeat ')' 99)"
+{ cat calls; chain "$deepest" "x + 1 > x and x > 0"; } > m
+expect_verdict 1 "broken by L"
+{ cat calls; chain "@(x + 1, y) and @(x, y + 1) and @(x, y)" "x + y <= 200"; } > m
+expect_verdict 1 "broken by L"
+
+echo "100,000 lessons, in which only the last is double booked"
+awk 'BEGIN {
+  for (n = 0; n < 100000; n++) {
+    i = n % 2500
+    print "L" n, "AB", "d" int(n / 20000), int(n / 2500) % 8 + 1, "t" i, "c" i, "r" i, "s"
+  }
+  print "extra B d4 8 t7 c7 r7 s"
+}' > t
+{ cat school; echo "rule q: never a, b where a.teacher == b.teacher and clash(a, b);"; } > m
+expect_verdict 1 "broken by L97507 extra"
+{
+  cat school
+  echo "rule q: each o: room, w: week, d: day:"
+  echo "at most 8 l where l.room == o and runs(l, w) and l.day == d;"
+} > m
+expect_verdict 1 "broken for o=r7 w=B d=d4 by $(seq -f 'L%g' -s ' ' 80007 2500 97507) extra"
+{
+  cat school
+  echo "define next(x: lesson, y: lesson) ="
+  echo "x.class == y.class and x.day == y.day and x.period + 1 == y.period;"
+  echo "rule q: never a, b, c, d where next(a, b) and next(b, c) and next(c, d) and a.room != d.room;"
+} > m
+expect_verdict 0 "ok"
