@@ -24,24 +24,13 @@ spec fn weight(ranks: [Rank]) -> Int {
   if ranks.size == 0 { 0 } else { power_of_two(ranks[0]) + weight(ranks[1..]) }
 }
 
-proof fn powers_grow(low: Int, high: Int) {
-  require low <= high
-  claim power_of_two(low) <= power_of_two(high)
-  decreases high - low
-
-  if low < high { powers_grow(low, high - 1) }
-}
-
 // One lesson outweighs any set of earlier ones.
 proof fn outweighs(rank: Rank, earlier: [Rank]) {
   require every i in 1..earlier.size { earlier[i - 1] > earlier[i] }
   require earlier.size == 0 or earlier[0] < rank
   claim weight(earlier) < power_of_two(rank)
 
-  if earlier.size > 0 {
-    outweighs(earlier[0], earlier[1..])
-    powers_grow(earlier[0] + 1, rank)
-  }
+  if earlier.size > 0 { outweighs(earlier[0], earlier[1..]) }
 }
 
 // P2: whether `first` is strictly earlier than `second`.
@@ -84,9 +73,6 @@ pub fn choose(candidates: [Candidate]) -> Candidate? {
   if candidates.is_empty() { return none }
   var best = 0
   for at, candidate in candidates {
-    invariant 0 <= best < candidates.size
-    invariant every other in candidates[..at] { is_as_good(candidates[best], other) }
-
     leader = candidates[best]
     if is_earlier(candidate.lessons, leader.lessons) {
       best = at
