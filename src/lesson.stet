@@ -42,8 +42,24 @@ pub fn clash(first: Lesson, second: Lesson) -> Bool {
   first.day == second.day and first.period == second.period and share_a_week
 }
 
-// Takes lessons in file order. The sort is stable, so that order settles ties.
+// When a lesson first occurs in the fortnight.
+spec fn first_time(lesson: Lesson) -> (Int, Int, Int) {
+  (if lesson.weeks == :only(:b) { 2 } else { 1 }, lesson.day, lesson.period)
+}
+
+// R10: takes lessons in file order, which settles ties.
 pub fn in_lesson_order(take lessons: List<Lesson>) -> List<Lesson> {
+  claim every j in 0..result.size {
+    every i in 0..j {
+      first_time(result[i]) < first_time(result[j])
+        or (first_time(result[i]) == first_time(result[j])
+          and appears_before(old lessons, result[i], result[j]))
+    }
+  }
+
+  // The harm: no lesson is lost, changed or counted twice, not even one of both weeks.
+  claim is_permutation(result, old lessons)
+
   lessons.sort_by(lesson => (not runs(lesson, :a), lesson.day, lesson.period))
   lessons
 }

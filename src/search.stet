@@ -63,7 +63,7 @@ fn Search.at_most(edit self, plan: Plan, bindings: Bindings, limit: Size) {
 fn Search.at_least(edit self, plan: Plan, bindings: Bindings, needed: Size) {
   @each_binding(bindings, smallest_set: 0, (edit search) => {
     matches = search.first_matches(plan, needed)
-    if matches.size < needed { search.offer(matches) }
+    if witness.at_least(needed, matches) is some(too_few) { search.offer(too_few) }
   })
 }
 

@@ -9,7 +9,11 @@ pub type ProofSet = List<Rank> where every i in 1..it.size { it[i - 1] > it[i] }
 pub data Candidate { binding: Int, lessons: ProofSet }
 
 // `ranks` may be in any order, but mustn't repeat a lesson.
-pub fn proof_set(ranks: [Rank]) -> ProofSet { ranks.sorted().reversed() }
+pub fn proof_set(ranks: [Rank]) -> ProofSet {
+  claim is_permutation(result, ranks)
+
+  ranks.sorted().reversed()
+}
 
 spec fn power_of_two(exponent: Int) -> Int {
   claim result >= 1
@@ -60,6 +64,14 @@ pub fn at_most(limit: Size, matching: [Rank]) -> List<Rank>? {
   claim if result is some(ranks) { ranks == matching[..limit + 1] }
 
   if matching.size > limit { copy matching[..limit + 1] } else { none }
+}
+
+// R12: the set that breaks `at least needed`, given the matching lessons.
+pub fn at_least(needed: Size, matching: [Rank]) -> List<Rank>? {
+  claim (result is not none) == (matching.size < needed)
+  claim if result is some(ranks) { ranks == matching }
+
+  if matching.size < needed { copy matching } else { none }
 }
 
 // P4: the candidate with the earliest set, and the least binding number among ties.

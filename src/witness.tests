@@ -15,6 +15,13 @@ test "at most N is broken by the first N + 1 matches" {
   expect at_most(1, [3, 5, 8]) == [3, 5]
 }
 
+test "at least N is broken by all the matches, if there are fewer than N" {
+  expect at_least(0, []) is none
+  expect at_least(2, [3, 5]) is none
+  expect at_least(1, []) == []
+  expect at_least(3, [3, 5]) == [3, 5]
+}
+
 test "the earliest set is chosen, and a tie goes to the first binding" {
   late = Candidate { binding: 0, lessons: [3, 0] }
   early = Candidate { binding: 1, lessons: [2, 1] }
