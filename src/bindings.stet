@@ -1,11 +1,68 @@
 // The bindings of a rule's `each` variables, numbered from 0 in their order (R11).
+part proofs/bindings
+
 import ./model { Domain, Rule }
 import ./school { School }
 
 // `counts` says how many values each variable runs through. Their product may not fit in an Int.
 pub type Bindings { school: read School, rule: read Rule, counts: List<Size> }
+  claim @counts.size == @rule.each_variables.size
+
+spec fn first_value(domain: Domain) -> Int {
+  if domain is :periods { 1 } else { 0 }
+}
+
+spec fn last_value(school: School, domain: Domain) -> Int {
+  match domain {
+    :weeks => 1
+    :periods => school.periods
+    :declared(kind) => school.names_of(kind).size - 1
+  }
+}
+
+// Whether `values` is one of the bindings that are tried.
+pub spec fn Bindings.has(self, values: [Int]) -> Bool {
+  values.size == @counts.size
+    and every slot in 0..values.size { 0 <= @values_before(values, slot) < @counts[slot] }
+}
+
+// How many values of one variable come before the one that it has.
+spec fn Bindings.values_before(self, values: [Int], slot: Int) -> Int {
+  if 0 <= slot < min(values.size, @counts.size) {
+    values[slot] - first_value(@rule.each_variables[slot].domain)
+  } else {
+    0
+  }
+}
+
+pub spec fn Bindings.total(self) -> Int { @total_from(0) }
+pub spec fn Bindings.number(self, values: [Int]) -> Int { @number_from(values, 0) }
+
+// How many bindings the variables from `slot` on have.
+spec fn Bindings.total_from(self, slot: Int) -> Int {
+  decreases @counts.size - slot
+  claim result >= 0
+
+  if 0 <= slot < @counts.size { @counts[slot] * @total_from(slot + 1) } else { 1 }
+}
+
+// A binding's number, if only the variables from `slot` on are counted.
+spec fn Bindings.number_from(self, values: [Int], slot: Int) -> Int {
+  decreases @counts.size - slot
+
+  if not (0 <= slot < @counts.size) { return 0 }
+  @values_before(values, slot) * @total_from(slot + 1) + @number_from(values, slot + 1)
+}
 
 pub fn Bindings.new(school: School, rule: Rule) -> Bindings {
+  claim every values: List<Int> {
+    result.has(values)
+      == (values.size == rule.each_variables.size and every slot, variable in rule.each_variables {
+        first_value(variable.domain) <= values[slot] <= last_value(school, variable.domain)
+          and (rule.formula.slots().has(slot) or values[slot] == first_value(variable.domain))
+      })
+  }
+
   // A variable that the rule never mentions changes no proof set, and of bindings that tie, the
   // first is reported. So only its first value is needed.
   mentioned = rule.formula.slots()
@@ -27,11 +84,26 @@ fn count(school: School, domain: Domain) -> Size {
 
 // The variables' values in one binding, or none if there aren't that many bindings.
 pub fn Bindings.values(self, number: Int) -> List<Int>? {
+  require number >= 0
+  claim (result is not none) == (number < @total())
+  claim if result is some(values) { @has(values) and @number(values) == number }
+
   var values = List.filled(@counts.size, 0), rest = number
   for slot, count in reverse @counts {
-    if count == 0 { return none }
+    invariant values.size == @counts.size and rest >= 0
+    invariant every done in slot..values.size { 0 <= @values_before(values, done) < @counts[done] }
+    invariant 0 <= @number_from(values, slot) < @total_from(slot)
+    invariant number == rest * @total_from(slot) + @number_from(values, slot)
+
+    if count == 0 {
+      proof no_bindings(self, slot, 0)
+      return none
+    }
+
+    spec before = values
     values[slot] = rest % count + Int(@rule.each_variables[slot].domain is :periods)
     rest /= count
+    proof same_end(self, before, values, slot + 1)
   }
 
   if rest == 0 { values } else { none }

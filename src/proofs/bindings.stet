@@ -1,0 +1,79 @@
+part of bindings
+
+// R11: the first variable in which two bindings differ decides their order.
+pub proof fn first_variable_changes_slowest(bindings: Bindings, a: [Int], b: [Int], slot: Int) {
+  require bindings.has(a), bindings.has(b), 0 <= slot < a.size
+  require a[..slot] == b[..slot], a[slot] < b[slot]
+  claim bindings.number(a) < bindings.number(b)
+
+  same_start(bindings, a, b, slot)
+  decides(bindings, a, b, slot)
+}
+
+// The harm: a binding is never missed. It has a number, and no other binding has that number.
+pub proof fn none_is_missed(bindings: Bindings, a: [Int], b: [Int]) {
+  require bindings.has(a), bindings.has(b)
+  claim 0 <= bindings.number(a) < bindings.total()
+  claim if bindings.number(a) == bindings.number(b) { a == b }
+
+  is_below_total(bindings, a, 0)
+  is_unique(bindings, a, b, 0)
+}
+
+proof fn is_below_total(bindings: Bindings, values: [Int], slot: Int) {
+  require bindings.has(values), 0 <= slot <= values.size
+  decreases values.size - slot
+  claim 0 <= bindings.number_from(values, slot) < bindings.total_from(slot)
+
+  if slot < values.size {
+    is_below_total(bindings, values, slot + 1)
+    passed = bindings.values_before(values, slot) + 1
+    mul_monotonic(passed, bindings.counts[slot], bindings.total_from(slot + 1))
+  }
+}
+
+proof fn decides(bindings: Bindings, a: [Int], b: [Int], slot: Int) {
+  require bindings.has(a), bindings.has(b), 0 <= slot < a.size, a[slot] < b[slot]
+  claim bindings.number_from(a, slot) < bindings.number_from(b, slot)
+
+  is_below_total(bindings, a, slot + 1)
+  is_below_total(bindings, b, slot + 1)
+  passed = bindings.values_before(a, slot) + 1
+  mul_monotonic(passed, bindings.values_before(b, slot), bindings.total_from(slot + 1))
+}
+
+proof fn is_unique(bindings: Bindings, a: [Int], b: [Int], slot: Int) {
+  require bindings.has(a), bindings.has(b), 0 <= slot <= a.size
+  decreases a.size - slot
+  claim if bindings.number_from(a, slot) == bindings.number_from(b, slot) { a[slot..] == b[slot..] }
+
+  if slot < a.size {
+    if a[slot] < b[slot] { decides(bindings, a, b, slot) }
+    if b[slot] < a[slot] { decides(bindings, b, a, slot) }
+    is_unique(bindings, a, b, slot + 1)
+  }
+}
+
+proof fn same_start(bindings: Bindings, a: [Int], b: [Int], slot: Int) {
+  require bindings.has(a), bindings.has(b), 0 <= slot <= a.size, a[..slot] == b[..slot]
+  claim bindings.number(a) - bindings.number_from(a, slot)
+    == bindings.number(b) - bindings.number_from(b, slot)
+
+  if slot > 0 { same_start(bindings, a, b, slot - 1) }
+}
+
+proof fn same_end(bindings: Bindings, a: [Int], b: [Int], slot: Int) {
+  require a.size == b.size == bindings.counts.size, 0 <= slot <= a.size, a[slot..] == b[slot..]
+  decreases a.size - slot
+  claim bindings.number_from(a, slot) == bindings.number_from(b, slot)
+
+  if slot < a.size { same_end(bindings, a, b, slot + 1) }
+}
+
+proof fn no_bindings(bindings: Bindings, empty: Int, slot: Int) {
+  require 0 <= slot <= empty < bindings.counts.size, bindings.counts[empty] == 0
+  decreases empty - slot
+  claim bindings.total_from(slot) == 0
+
+  if slot < empty { no_bindings(bindings, empty, slot + 1) }
+}
