@@ -16,19 +16,48 @@ test "P5: the report agrees with the simple model" (seed: u32) {
   expect lines_for(world) == world.expected_lines()
 }
 
-// Generated seeds lean toward a few values, so this tries many different ones too.
-test "P5: it agrees on a run of worlds, in which both verdicts are common" {
-  set_time_limit(120s)
-  var broken = 0, rules = 0
-  for seed in 0..1500 {
-    world = worlds.random_world(seed)
+// Generated seeds lean toward a few values, so this tries many different ones. Returns the rules'
+// lines, once it has checked that both verdicts are common.
+fn agreed_lines(world_count: Int, make_world: fn(Int) -> World) -> List<Text> {
+  var verdicts = List<Text>()
+  for seed in 0..world_count {
+    world = make_world(seed)
     lines = lines_for(world)
     expect (seed, lines) == (seed, world.expected_lines())
-    broken += lines.count(line => line.contains(": broken"))
-    rules += world.rules.size
+    verdicts.extend(lines[..world.rules.size])
   }
 
-  expect rules / 4 < broken < rules * 3 / 4
+  broken = verdicts.count(line => line.contains(": broken"))
+  expect verdicts.size / 4 < broken < verdicts.size * 3 / 4
+  verdicts
+}
+
+test "P5: it agrees on a run of worlds, in which both verdicts are common" {
+  set_time_limit(120s)
+  _ = agreed_lines(1500, worlds.random_world)
+}
+
+test "P5: it agrees on long timetables, where a breach may come late" {
+  set_time_limit(120s)
+  var late_breaches = 0
+  for seed in 0..400 {
+    world = worlds.long_world(seed)
+    checked = checker.check(worlds.model_text(world))
+    lessons = timetable.parse(worlds.timetable_text(world), checked.school)
+    lines = test_rules(checked, lessons).lines
+    expect (seed, lines) == (seed, world.expected_lines())
+    for at, rule in checked.rules {
+      is_late = lessons[8..].any(lesson => lines[at].ends_with(" {lesson.id}"))
+      if rule.lesson_variables > 1 and is_late { late_breaches += 1 }
+    }
+  }
+
+  expect late_breaches >= 60
+}
+
+test "P5: it agrees on rules of many `each` variables" {
+  set_time_limit(120s)
+  _ = agreed_lines(400, worlds.world_of_many_bindings)
 }
 
 test "P6: reordering the lines never changes which rules are broken" (seed: u32, order: u32) {

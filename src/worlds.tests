@@ -7,26 +7,72 @@ const comparisons: List<Text> = ["==", "!=", "<", "<=", ">", ">="]
 
 type Maker { rng: Rng, world: World, scope: List<Variable> = [] }
 
-// Kinds have few members, so that lessons often agree. Only a world with no lessons may lack some.
+// Kinds have few members, so that lessons often agree.
 pub fn random_world(seed: Int) -> World {
   var rng = random.new(seed)
-  most_variables = 1 + rng.below(4)
-  lesson_count = rng.below([15, 14, 10, 8][most_variables - 1])
+  variables = 1 + rng.below(4)
+  lesson_count = rng.below([15, 14, 10, 8][variables - 1])
+  var maker = Maker(rng, lesson_count, most_members: 3)
+  for _ in 0..4 {
+    maker.add_rule(maker.any_body(), variables, bind_count: maker.rng.below(3))
+    for _ in 0..maker.rng.below(4) { maker.restrict_rule(maker.condition(maker.rng.below(2))) }
+  }
+
+  maker.world
+}
+
+// Has as many lessons as the simple model can list the sets of. Its rules tie their lessons by
+// equations, as real ones do, and some need a lesson of week B alone, so that a breach comes late.
+pub fn long_world(seed: Int) -> World {
+  var rng = random.new(seed)
+  variables = 1 + rng.below(4)
+  most_lessons = [300, 70, 24, 13][variables - 1]
+  (lesson_count, most_members) =
+    (rng.between(most_lessons * 2 / 3, most_lessons), rng.between(2, 6))
+  var maker = Maker(rng, lesson_count, most_members)
+  for _ in 0..2 {
+    needed = maker.rng.below(lesson_count / 4)
+    body = pick(edit maker.rng, [Body.forbids, :forbids, :most(variables - 1), :least(needed)])
+    maker.add_rule(body, variables, bind_count: Int(maker.rng.chance(0.25)))
+    maker.restrict_rule(maker.ties(maker.rng.below(4)))
+    in_week_a = Expr.call("runs", [maker.value("lesson"), :literal("A", 0)])
+    if maker.rng.chance(0.5) { maker.restrict_rule(:negated(in_week_a)) }
+  }
+
+  maker.world
+}
+
+// Has rules of three to five `each` variables, most of which pick out lessons.
+pub fn world_of_many_bindings(seed: Int) -> World {
+  var rng = random.new(seed)
+  lesson_count = rng.below(7)
+  var maker = Maker(rng, lesson_count, most_members: 3)
+  for _ in 0..2 {
+    maker.add_rule(maker.any_body(), 1 + maker.rng.below(2), bind_count: maker.rng.between(3, 5))
+    maker.restrict_rule(maker.uses_of_binds())
+  }
+
+  maker.world
+}
+
+// Only a world with no lessons may lack members of some kind.
+fn Maker.new(take rng: Rng, lesson_count: Int, most_members: Int) -> Maker {
   var values = Map<Text, List<(Text, Int)>>()
   values["week"] = [("A", 0), ("B", 1)]
-  values["period"] = List.filled_by(1 + rng.below(4), index => ("{index + 1}", index + 1))
+  values["period"] =
+    List.filled_by(1 + rng.below(most_members + 1), index => ("{index + 1}", index + 1))
   for kind in ["day", "teacher", "class", "room", "subject"] {
-    count = if lesson_count == 0 and kind != "day" { rng.below(2) } else { 1 + rng.below(3) }
+    may_lack = lesson_count == 0 and kind != "day"
+    count = if may_lack { rng.below(2) } else { 1 + rng.below(most_members) }
     values[kind] = List.filled_by(count, index => ("{kind}{9 - index}", index))
   }
 
-  sizes = List.filled_by(3, _ => rng.below(4))
-  seats = List.filled_by(3, _ => rng.below(4))
+  sizes = List.filled_by(most_members, _ => rng.below(4))
+  seats = List.filled_by(most_members, _ => rng.below(4))
   var maker = Maker { rng, world: World { values, sizes, seats } }
   for _ in 0..lesson_count { maker.add_lesson() }
   for _ in 0..maker.rng.below(4) { maker.add_define() }
-  for _ in 0..4 { maker.add_rule(most_variables) }
-  maker.world
+  maker
 }
 
 fn pick<T: Copy>(edit rng: Rng, items: [T]) -> T { items[rng.below(items.size)] }
@@ -49,15 +95,62 @@ fn Maker.add_define(edit self) {
   @world.defines.push(Define { name: "f{@world.defines.size}", parameters: @scope, body })
 }
 
-fn Maker.add_rule(edit self, most_variables: Int) {
-  body = pick(edit @rng, [Body.forbids, :forbids, :most(@rng.below(4)), :least(@rng.below(4))])
-  binds = @variables("e", @rng.below(3), lesson_fields + ["week"])
+fn Maker.any_body(edit self) -> Body {
+  pick(edit @rng, [Body.forbids, :forbids, :most(@rng.below(4)), :least(@rng.below(4))])
+}
+
+fn Maker.add_rule(edit self, body: Body, most_variables: Int, bind_count: Int) {
+  binds = @variables("e", bind_count, lesson_fields + ["week"])
   lessons = @variables("l", if body is :forbids { most_variables } else { 1 }, ["lesson"])
   @scope = binds + lessons
-  var test = @condition(2)
-  for _ in 0..@rng.below(4) { test = :binary(test, "and", @condition(@rng.below(2))) }
+  test = @condition(2)
   name = "r{@world.rules.size}"
   @world.rules.push(Rule { name, binds, body, lessons: lessons.map(lesson => lesson.name), test })
+}
+
+// Adds a condition to the latest rule, whose variables are still in scope.
+fn Maker.restrict_rule(edit self, condition: Expr) {
+  edit rule = @world.rules[@world.rules.size - 1]
+  rule.test = :binary(rule.test, "and", condition)
+}
+
+fn joined(parts: [Expr], operator: Str) -> Expr {
+  var whole = parts.first() else return :literal("true", 1)
+  for part in parts[1..] { whole = :binary(whole, operator, part) }
+  whole
+}
+
+// Conditions that each tie two lessons together.
+fn Maker.ties(edit self, count: Int) -> Expr {
+  lessons = @scope.filter(variable => variable.kind == "lesson")
+  ties = List.filled_by(count, _ => {
+    pair = @rng.sample(lessons, min(2, lessons.size))
+    (first, second) = (Expr.variable(pair[0].name), Expr.variable(pair[pair.size - 1].name))
+    field = pick(edit @rng, lesson_fields)
+    match @rng.below(5) {
+      0 => Expr.call("clash", [first, second])
+      1 => :binary(
+        :binary(:field(first, "period"), "-", :field(second, "period")),
+        "==",
+        @value("int"),
+      )
+      else => :binary(:field(first, field), "==", :field(second, field))
+    }
+  })
+
+  joined(ties, "and")
+}
+
+// Conditions that tie a lesson to most of the `each` variables.
+fn Maker.uses_of_binds(edit self) -> Expr {
+  binds = @scope.filter(variable => variable.kind != "lesson" and @rng.chance(0.7))
+  conditions = binds.map(bind => if bind.kind == "week" {
+    Expr.call("runs", [@value("lesson"), :variable(bind.name)])
+  } else {
+    :binary(:field(@value("lesson"), bind.kind), "==", :variable(bind.name))
+  })
+
+  joined(conditions, "and")
 }
 
 fn Maker.condition(edit self, depth: Int) -> Expr {
