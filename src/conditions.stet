@@ -3,7 +3,7 @@ import ./model { Addend, Define, Formula, Operand, Term }
 
 // How many nodes of defines one split may copy in place of their calls. Copying them all could take
 // exponential room. Calls past this are evaluated as calls, so it never changes an answer.
-const max_inlined_size = 2000
+pub const max_inlined_size = 2000
 
 type Splitter { defines: [Define], room: Int = max_inlined_size, parts: List<Formula> = [] }
 

@@ -2,6 +2,7 @@
 // shares no code with the program.
 
 // Every value is a number. A bool is 0 or 1, a lesson is its line, and a name is its place.
+// An i128 holds the largest that a world works out, and would panic if it didn't.
 pub type Expr =
   | literal(Text, Int)
   | variable(Text)
@@ -28,18 +29,18 @@ pub data World {
   lessons: List<Lesson> = [],
 }
 
-type Scope = Map<Text, Int>
+type Scope = Map<Text, i128>
 
 pub fn World.values_of(self, kind: Str) -> [(Text, Int)] { @values.get(kind) else panic("a kind") }
 pub fn Lesson.get(self, field: Str) -> Int { @fields.get(field) else panic("a field") }
 
-fn World.evaluate(self, expr: Expr, scope: Scope) -> Int {
+fn World.evaluate(self, expr: Expr, scope: Scope) -> i128 {
   match expr {
     :literal(_, value) => value
     :variable(name) => scope.get(name) else panic("a variable")
-    :field(owner, "size") => @sizes[@evaluate(owner, scope)]
-    :field(owner, "seats") => @seats[@evaluate(owner, scope)]
-    :field(owner, field) => @lessons[@evaluate(owner, scope)].get(field)
+    :field(owner, "size") => @sizes[Int(@evaluate(owner, scope))]
+    :field(owner, "seats") => @seats[Int(@evaluate(owner, scope))]
+    :field(owner, field) => @lessons[Int(@evaluate(owner, scope))].get(field)
     :binary(left, operator, right) =>
       apply(@evaluate(left, scope), operator, @evaluate(right, scope))
     :negated(inner) => 1 - @evaluate(inner, scope)
@@ -47,7 +48,7 @@ fn World.evaluate(self, expr: Expr, scope: Scope) -> Int {
   }
 }
 
-fn apply(left: Int, operator: Str, right: Int) -> Int {
+fn apply(left: i128, operator: Str, right: i128) -> i128 {
   match operator {
     "or" => max(left, right)
     "and" => min(left, right)
@@ -63,14 +64,14 @@ fn apply(left: Int, operator: Str, right: Int) -> Int {
   }
 }
 
-fn World.call(self, name: Str, values: [Int]) -> Int {
+fn World.call(self, name: Str, values: [i128]) -> i128 {
   if name == "runs" {
-    return Int(@lessons[values[0]].weeks.contains(["A", "B"][values[1]]))
+    return Int(@lessons[Int(values[0])].weeks.contains(["A", "B"][Int(values[1])]))
   }
 
   if name == "clash" {
-    a = @lessons[values[0]]
-    b = @lessons[values[1]]
+    a = @lessons[Int(values[0])]
+    b = @lessons[Int(values[1])]
     share = ["A", "B"].any(week => a.weeks.contains(week) and b.weeks.contains(week))
     return Int(a.get("day") == b.get("day") and a.get("period") == b.get("period") and share)
   }

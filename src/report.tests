@@ -1,6 +1,8 @@
 import random
 import ./checker
+import ./conditions
 import ./lexer
+import ./model { Define, Rule }
 import ./plain { World }
 import ./timetable
 import ./worlds
@@ -16,48 +18,85 @@ test "P5: the report agrees with the simple model" (seed: u32) {
   expect lines_for(world) == world.expected_lines()
 }
 
-// Generated seeds lean toward a few values, so this tries many different ones. Returns the rules'
-// lines, once it has checked that both verdicts are common.
-fn agreed_lines(world_count: Int, make_world: fn(Int) -> World) -> List<Text> {
-  var verdicts = List<Text>()
+// Generated seeds lean toward a few values, so this tries many different ones. It also expects both
+// verdicts to be common, and returns how many rules were `is_wanted`, so that a test can tell that
+// its worlds still reach what they were made for.
+fn expect_agreement(
+  world_count: Int,
+  make_world: fn(Int) -> World,
+  is_wanted: fn(Trial) -> Bool,
+) -> Int {
+  var rules = 0, broken = 0, wanted = 0
   for seed in 0..world_count {
     world = make_world(seed)
-    lines = lines_for(world)
-    expect (seed, lines) == (seed, world.expected_lines())
-    verdicts.extend(lines[..world.rules.size])
-  }
-
-  broken = verdicts.count(line => line.contains(": broken"))
-  expect verdicts.size / 4 < broken < verdicts.size * 3 / 4
-  verdicts
-}
-
-test "P5: it agrees on a run of worlds, in which both verdicts are common" {
-  set_time_limit(120s)
-  _ = agreed_lines(1500, worlds.random_world)
-}
-
-test "P5: it agrees on long timetables, where a breach may come late" {
-  set_time_limit(120s)
-  var late_breaches = 0
-  for seed in 0..400 {
-    world = worlds.long_world(seed)
     checked = checker.check(worlds.model_text(world))
     lessons = timetable.parse(worlds.timetable_text(world), checked.school)
     lines = test_rules(checked, lessons).lines
     expect (seed, lines) == (seed, world.expected_lines())
     for at, rule in checked.rules {
-      is_late = lessons[8..].any(lesson => lines[at].ends_with(" {lesson.id}"))
-      if rule.lesson_variables > 1 and is_late { late_breaches += 1 }
+      rules += 1
+      broken += Int(lines[at].contains(": broken"))
+      wanted += Int(is_wanted(Trial { rule, defines: checked.defines, lessons, line: lines[at] }))
     }
   }
+
+  expect rules / 4 < broken < rules * 3 / 4
+  wanted
+}
+
+data Trial { rule: read Rule, defines: [Define], lessons: [Lesson], line: Str }
+
+test "P5: it agrees on a run of worlds, in which both verdicts are common" {
+  set_time_limit(120s)
+  _ = expect_agreement(1500, worlds.random_world, _ => true)
+}
+
+test "P5: it agrees on long timetables, where a breach may come late" {
+  set_time_limit(120s)
+  late_breaches = expect_agreement(400, worlds.long_world, trial => {
+    trial.rule.lesson_variables > 1
+      and trial.lessons[8..].any(lesson => trial.line.ends_with(" {lesson.id}"))
+  })
 
   expect late_breaches >= 60
 }
 
 test "P5: it agrees on rules of many `each` variables" {
   set_time_limit(120s)
-  _ = agreed_lines(400, worlds.world_of_many_bindings)
+  _ = expect_agreement(400, worlds.world_of_many_bindings, _ => true)
+}
+
+test "P5: it agrees on rules with too many alternatives to plan, and on those just short of it" {
+  set_time_limit(120s)
+  too_wide = expect_agreement(
+    200,
+    seed => worlds.wide_world(seed, search.max_plans),
+    trial => {
+      conditions.alternatives(trial.rule.formula, trial.defines).size > search.max_plans
+    },
+  )
+
+  expect 50 < too_wide < 150
+}
+
+test "P5: it agrees on defines that are too large to copy into a rule" {
+  set_time_limit(120s)
+  size = conditions.max_inlined_size
+  too_large = expect_agreement(
+    200,
+    seed => worlds.bulky_world(seed, size),
+    trial => {
+      conditions.conjuncts(trial.rule.formula, trial.defines)
+        .any(part => part is :call(_, arguments) and arguments.all(term => term.size == 1))
+    },
+  )
+
+  expect too_large >= 100
+}
+
+test "P5: it agrees on integers that are too large for an Int" {
+  set_time_limit(120s)
+  _ = expect_agreement(300, worlds.world_of_large_numbers, _ => true)
 }
 
 test "P6: reordering the lines never changes which rules are broken" (seed: u32, order: u32) {

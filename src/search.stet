@@ -9,7 +9,7 @@ import ./plan { Plan, Step }
 import ./witness { Candidate, Rank }
 
 // Each plan keeps its own lists of lessons, so a rule with more alternatives is searched whole.
-const max_plans = 64
+pub const max_plans = 64
 
 // `binding` is the number of the binding that is being tried, and `chosen` has the lessons of the
 // steps that are under way.

@@ -55,6 +55,98 @@ pub fn world_of_many_bindings(seed: Int) -> World {
   maker.world
 }
 
+// Has one `never` of about `alternatives` alternatives, each of which seldom holds.
+pub fn wide_world(seed: Int, alternatives: Int) -> World {
+  var rng = random.new(seed)
+  lesson_count = rng.between(2, 5)
+  var maker = Maker(rng, lesson_count, most_members: 6)
+  maker.add_rule(:forbids, 2, bind_count: maker.rng.below(2))
+  count = maker.rng.between(alternatives - 2, alternatives + 4)
+  parts = List.filled_by(count, _ => Expr.binary(maker.ties(5), "and", maker.condition(1)))
+  maker.rewrite_rule(joined(parts, "or"))
+  maker.world
+}
+
+// Has rules that call several defines, which are padded so that about two add up to `size`.
+pub fn bulky_world(seed: Int, size: Int) -> World {
+  var rng = random.new(seed)
+  lesson_count = rng.below(5)
+  var maker = Maker(rng, lesson_count, most_members: 3)
+  maker.add_define()
+  for edit define in maker.world.defines {
+    zeros = List.filled(maker.rng.between(size / 4, size * 5 / 4), Expr.literal("0", 0))
+    define.body = :binary(define.body, "and", :binary(balanced_sum(zeros), "==", :literal("0", 0)))
+  }
+
+  for _ in 0..2 {
+    maker.add_rule(maker.any_body(), 2, bind_count: 0)
+    maker.restrict_rule(maker.call())
+    maker.restrict_rule(maker.call())
+  }
+
+  maker.world
+}
+
+fn balanced_sum(parts: [Expr]) -> Expr {
+  half = parts.size / 2
+  if half == 0 { return parts[0] }
+  :binary(balanced_sum(parts[..half]), "+", balanced_sum(parts[half..]))
+}
+
+// Has rules that call a chain of defines. Each link about doubles x and y, so that the end of the
+// chain compares numbers that are near the ends of an Int, or far beyond them.
+pub fn world_of_large_numbers(seed: Int) -> World {
+  var rng = random.new(seed)
+  lesson_count = rng.between(1, 5)
+  var maker = Maker(rng, lesson_count, most_members: 3)
+  maker.world.defines = []
+  maker.scope =
+    [("x", "int"), ("y", "int"), ("l", "lesson")].map(((name, kind)) => Variable { name, kind })
+  maker.define_as(maker.large_comparison())
+  for _ in 0..pick(edit maker.rng, [60, 61, 62, 63, 64, 65, 100]) {
+    // A second call is what makes the program remember answers.
+    operator = pick(edit maker.rng, ["and", "or", "==", "!="])
+    calls = List.filled_by(1 + Int(maker.rng.chance(0.03)), _ => maker.doubling_call())
+    maker.define_as(joined(calls, operator))
+  }
+
+  // Only the head of the chain may be called.
+  chain = maker.world.defines.split_off(0)
+  maker.world.defines = [chain[chain.size - 1]]
+  for _ in 0..2 {
+    maker.add_rule(maker.any_body(), 2, bind_count: 0)
+    maker.rewrite_rule(maker.call())
+  }
+
+  World { ..maker.world, defines: chain }
+}
+
+fn Maker.doubling_call(edit self) -> Expr {
+  doubles = ["x", "y"].map(name => {
+    double = Expr.binary(:variable(name), "+", :variable(name))
+    if @rng.chance(0.03) {
+      Expr.binary(double, "-", :field(:variable("l"), "period"))
+    } else {
+      double
+    }
+  })
+
+  :call("f{@world.defines.size - 1}", doubles + [Expr.variable("l")])
+}
+
+fn Maker.large_comparison(edit self) -> Expr {
+  sides = List.filled_by(2, _ => {
+    addends = List.filled_by(@rng.between(1, 3), _ => pick(edit @rng, [
+      Expr.variable("x"),
+      :variable("y"),
+      :literal("1", 1),
+    ]))
+    joined(addends, pick(edit @rng, ["+", "-"]))
+  })
+
+  :binary(sides[0], pick(edit @rng, comparisons), sides[1])
+}
+
 // Only a world with no lessons may lack members of some kind.
 fn Maker.new(take rng: Rng, lesson_count: Int, most_members: Int) -> Maker {
   var values = Map<Text, List<(Text, Int)>>()
@@ -91,7 +183,11 @@ fn Maker.add_define(edit self) {
   @scope = @variables("l", 1 + @rng.below(2), ["lesson"])
     + @variables("p", @rng.below(3), lesson_fields + ["int", "week"])
   @rng.shuffle(edit @scope)
-  body = @condition(2)
+  @define_as(@condition(2))
+}
+
+// Adds a define whose parameters are the variables in scope.
+fn Maker.define_as(edit self, body: Expr) {
   @world.defines.push(Define { name: "f{@world.defines.size}", parameters: @scope, body })
 }
 
@@ -108,10 +204,11 @@ fn Maker.add_rule(edit self, body: Body, most_variables: Int, bind_count: Int) {
   @world.rules.push(Rule { name, binds, body, lessons: lessons.map(lesson => lesson.name), test })
 }
 
-// Adds a condition to the latest rule, whose variables are still in scope.
+// These two change the latest rule, whose variables are still in scope.
+fn Maker.rewrite_rule(edit self, test: Expr) { @world.rules[@world.rules.size - 1].test = test }
+
 fn Maker.restrict_rule(edit self, condition: Expr) {
-  edit rule = @world.rules[@world.rules.size - 1]
-  rule.test = :binary(rule.test, "and", condition)
+  @rewrite_rule(:binary(@world.rules[@world.rules.size - 1].test, "and", condition))
 }
 
 fn joined(parts: [Expr], operator: Str) -> Expr {
@@ -158,10 +255,7 @@ fn Maker.condition(edit self, depth: Int) -> Expr {
     0 => if @rng.chance(0.7) { :literal("true", 1) } else { :literal("false", 0) }
     1 => :call("runs", [@value("lesson"), @value("week")])
     2 => :call("clash", [@value("lesson"), @value("lesson")])
-    3..=5 if not @world.defines.is_empty() => {
-      define = pick(edit @rng, @world.defines)
-      :call(define.name, define.parameters.map(parameter => @value(parameter.kind)))
-    }
+    3..=5 if not @world.defines.is_empty() => @call()
     3..=11 => {
       kind = pick(edit @rng, lesson_fields + ["int", "week", "lesson"])
       operators = comparisons[..if kind is "int" | "period" | "day" { 6 } else { 2 }]
@@ -177,6 +271,11 @@ fn Maker.condition(edit self, depth: Int) -> Expr {
       :binary(@condition(depth - 1), operator, @condition(depth - 1))
     }
   }
+}
+
+fn Maker.call(edit self) -> Expr {
+  define = pick(edit @rng, @world.defines)
+  :call(define.name, define.parameters.map(parameter => @value(parameter.kind)))
 }
 
 fn Maker.value(edit self, kind: Str) -> Expr {
