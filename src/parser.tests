@@ -1,4 +1,6 @@
+import ./faults
 import ./marks
+import ./plain_reader
 import ./problem { Code }
 
 const head = "days Mon; periods 4;\n"
@@ -63,4 +65,22 @@ test "a model has at most 200 defines" {
   full = head + "define f(x: int) = true;".repeat(200)
   _ = parse(full)
   refuses(:limit, full + "^define $")
+}
+
+fn agreed_code(source: [u8]) -> Text {
+  marks.agreed_code(
+    source,
+    text => { _ = parse(text) },
+    text => { _ = plain_reader.read_model(text) },
+  )
+}
+
+test "a misspelled model has the error that the grammar itself gives" (seed: u32) {
+  _ = agreed_code(faults.misspelled_model(seed))
+}
+
+test "so does each of a run of them, in which every code is common" {
+  set_time_limit(120s)
+  codes = List.filled_by(1000, seed => agreed_code(faults.misspelled_model(seed)))
+  marks.expect_all_common(codes, ["ok", "syntax", "range", "limit"])
 }

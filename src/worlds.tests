@@ -167,7 +167,7 @@ fn Maker.new(take rng: Rng, lesson_count: Int, most_members: Int) -> Maker {
   maker
 }
 
-fn pick<T: Copy>(edit rng: Rng, items: [T]) -> T { items[rng.below(items.size)] }
+pub fn pick<T: Copy>(edit rng: Rng, items: [T]) -> T { items[rng.below(items.size)] }
 
 fn Maker.add_lesson(edit self) {
   fields = Map.of(lesson_fields, kind => (kind, pick(edit @rng, @world.values_of(kind)).1))
