@@ -1,4 +1,6 @@
+import ./faults
 import ./marks
+import ./plain_checker
 import ./problem { Code }
 
 const head = "days Mon; periods 4;\n"
@@ -29,4 +31,19 @@ test "the first phase with an error wins, wherever the others are" {
   refuses(:unknown, "{cycle} define g(x: int) = x; define h(x: int) = ^y;")
   refuses(:duplicate, "{cycle} define g(x: int) = x; define h(x: int) = y; subject ^f;")
   refuses(:range, "{cycle} define g(x: int) = x; subject f; room r seats ^1000001;")
+}
+
+fn agreed_code(source: [u8]) -> Text {
+  marks.agreed_code(source, text => { _ = check(text) }, plain_checker.check_model)
+}
+
+test "a faulty model has the error that R1 picks from a list of them all" (seed: u32) {
+  _ = agreed_code(faults.misworded_model(seed))
+  _ = agreed_code(faults.misspelled_model(seed))
+}
+
+test "so does each of a run of them, in which every code is common" {
+  set_time_limit(120s)
+  codes = List.filled_by(2000, seed => agreed_code(faults.misworded_model(seed)))
+  marks.expect_all_common(codes, ["ok", "duplicate", "unknown", "type", "arity", "cycle"])
 }

@@ -24,6 +24,14 @@ pub fn misspelled_model(seed: Int) -> List<u8> {
   source
 }
 
+// A model that mostly keeps to the grammar, so that its faults are in the later phases.
+pub fn misworded_model(seed: Int) -> List<u8> {
+  var draft = Draft(seed)
+  if draft.rng.chance(0.3) { draft.add_tangled_defines() }
+  for _ in 0..draft.rng.below(4) { draft.misword() }
+  draft.written()
+}
+
 fn Draft.new(seed: Int) -> Draft {
   tokens = plain_reader.tokens_of(worlds.model_text(worlds.random_world(seed)))
   Draft { rng: random.new(-1 - seed), tokens: tokens[..tokens.size - 1].map(token => token.text) }
@@ -66,5 +74,74 @@ fn Draft.misspell(edit self) {
       defines = List.filled_by(@rng.between(197, 201), n => "define g{n}(x: int) = true;")
       @tokens.insert(start, defines.join("\n"))
     }
+  }
+}
+
+fn is_name(token: Str) -> Bool { token[0].is_letter() and not fixed_tokens.has(token) }
+
+// Words that the grammar accepts in each other's place.
+const word_groups: List<List<Text>> = [
+  ["==", "!=", "<", "<=", ">", ">=", "+", "-", "and", "or"],
+  ["teacher", "class", "room", "subject", "day", "period", "size", "seats"],
+  ["teacher", "class", "day", "week", "period", "int", "lesson"],
+  ["true", "A", "1", "l0", "day9"],
+]
+
+// Ways to put something else where a value stood, which `@` stands for.
+const rewordings: List<Text> = [
+  "(@)",
+  "((@).day)",
+  "@.class.size",
+  "@.day.period",
+  "@.room.size",
+  "(not not @)",
+  "(@ or true)",
+  "(1 + @)",
+  "runs(@)",
+  "runs(@, A)",
+  "f0(@)",
+  "f1(@, 1).period",
+  "(clash(@) < 1)",
+  "(f0(@) + 1 == 2 and true)",
+  "(not clash(@, l0, l0))",
+  "r0(@)",
+  "l0(@)",
+]
+
+fn Draft.misword(edit self) {
+  names = @tokens.filter(token => is_name(token)) + ["zed"]
+  match @rng.below(8) {
+    0 | 1 => {
+      at = @place(token => is_name(token))
+      @tokens[at] = pick(edit @rng, names)
+    }
+    2 | 3 => {
+      group = pick(edit @rng, word_groups)
+      at = @place(token => group.has(token))
+      @tokens[at] = pick(edit @rng, group)
+    }
+    else => {
+      operands = List.filled_by(@tokens.size, at => at).filter(at => @is_operand(at))
+      at = pick(edit @rng, operands)
+      @tokens[at] = pick(edit @rng, rewordings).replace("@", @tokens[at])
+    }
+  }
+}
+
+fn Draft.is_operand(self, at: Int) -> Bool {
+  0 < at < @tokens.size - 1
+    and (@tokens[at - 1] is "where" | "not" | "(" or word_groups[0].has(@tokens[at - 1]))
+    and @tokens[at] is not "not" | "("
+    and @tokens[at + 1] is not "(" | ":"
+}
+
+// Defines that call each other at random, so that some are on a cycle and some only lead to one.
+fn Draft.add_tangled_defines(edit self) {
+  count = @rng.between(1, 6)
+  for index in 0..count {
+    calls = List.filled_by(@rng.below(3), _ => "g{@rng.below(count)}(x)") + ["true"]
+    operator = pick(edit @rng, ["and", "or not", "or true =="])
+    at = @place(token => token == "rule")
+    @tokens.insert(at, "define g{index}(x: int) = {calls.join(" {operator} ")};")
   }
 }
