@@ -1,5 +1,6 @@
 // Makes files that are probably faulty, by spoiling those of a random world in a few places.
 import random { Rng }
+import ./plain { World }
 import ./plain_reader { fixed_tokens }
 import ./worlds { pick }
 
@@ -144,4 +145,37 @@ fn Draft.add_tangled_defines(edit self) {
     at = @place(token => token == "rule")
     @tokens.insert(at, "define g{index}(x: int) = {calls.join(" {operator} ")};")
   }
+}
+
+const odd_fields: List<Text> = [
+  "L0", "L1", "rule", "_", "9L", "a-b", "BA", "ab", "ABA", "AB", "0", "01", "5", "+1", "1_0", "-1",
+  "Day9", "day9", "room9", "teacher9", "r0", "f0", "x#y", "",
+]
+
+// A timetable with odd blanks and comments, and with up to `most_faults` fields changed.
+pub fn untidy_timetable(world: World, seed: Int, most_faults: Int) -> List<u8> {
+  var rng = random.new(-1 - seed), text = ""
+  var rows = worlds.timetable_text(world).lines().map(line => line.words().map(word => Text(word)))
+  for _ in 0..if rows.is_empty() { 0 } else { rng.between(0, most_faults) } {
+    edit row = rows[rng.below(rows.size)]
+    column = pick(edit rng, [0, 3, rng.below(8), rng.below(8)])
+    row[column] = match rng.below(8) {
+      0 => row[column] + pick(edit rng, strays + [" x"])
+      1 | 2 => if column == 0 { "L0" } else { pick(edit rng, numbers) }
+      else => pick(edit rng, odd_fields)
+    }
+  }
+
+  for row in rows {
+    text.add(pick(edit rng, ["", "", " ", "\r\n", "# L0 A\n", " \t#\n\t"]))
+    text.add(row[0])
+    for field in row[1..] {
+      text.add(pick(edit rng, [" ", " ", "\t", "\r", " \t "]) + field)
+    }
+
+    text.add(pick(edit rng, ["\n", "\n", "\r\n", " \n", "#é x\n", " # \r x\n"]))
+  }
+
+  if rng.chance(0.5) { _ = text.pop() }
+  text.into_bytes()
 }

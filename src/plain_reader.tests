@@ -73,7 +73,7 @@ fn pattern_from(edit words: List<Text>) -> Pattern {
   :choice(options.map(option => Pattern.sequence(option)))
 }
 
-fn is_name_byte(byte: u8) -> Bool { byte is 'a'..='z' | 'A'..='Z' | '0'..='9' | '_' }
+pub fn is_name_byte(byte: u8) -> Bool { byte is 'a'..='z' | 'A'..='Z' | '0'..='9' | '_' }
 
 // The last token is END, or else STRAY for a byte that starts none.
 pub fn tokens_of(source: [u8]) -> List<Node> {

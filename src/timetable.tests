@@ -1,5 +1,8 @@
 import ./checker
+import ./faults
 import ./marks
+import ./plain_timetable
+import ./worlds
 
 fn read_lessons(source: [u8]) -> List<Lesson> fails Problem {
   declared = "days Tue, Mon; periods 4; teacher t, u; subject s; class c size 1; room r seats 1;"
@@ -45,4 +48,31 @@ test "the leftmost faulty field is reported" {
   refuses(:range, "x A Mon ^{each("0", "5", "9".repeat(40))} ? c r s")
   refuses(:unknown, each("x A ^mon 0 t c r s", "x A Mon 1 ^c c r s", "x A Mon 1 t ^r r s"))
   refuses(:unknown, each("x A Mon 1 t c ^1 ?", "x A Mon 1 t c r ^s;"))
+}
+
+test "blanks and comments never change the lessons" (seed: u32) {
+  world = worlds.random_world(seed)
+  school = checker.check(worlds.model_text(world)).school
+  expect parse(faults.untidy_timetable(world, seed, most_faults: 0), school)
+    == parse(worlds.timetable_text(world), school)
+}
+
+fn agreed_code(seed: Int) -> Text {
+  world = worlds.random_world(seed)
+  school = checker.check(worlds.model_text(world)).school
+  marks.agreed_code(
+    faults.untidy_timetable(world, seed, most_faults: 4),
+    text => { _ = parse(text, school) },
+    text => plain_timetable.check_timetable(text, world),
+  )
+}
+
+test "a faulty timetable has the error that the simple model gives" (seed: u32) {
+  _ = agreed_code(seed)
+}
+
+test "so does each of a run of them, in which every code is common" {
+  set_time_limit(120s)
+  codes = List.filled_by(2000, agreed_code)
+  marks.expect_all_common(codes, ["ok", "syntax", "duplicate", "range", "unknown"])
 }
