@@ -3,9 +3,28 @@
 import big
 
 // A number is `large` only if it doesn't fit in an Int, so `==` compares values.
-pub type Value = small(Int) | large(big.Integer)
+pub type Value = small(Int) | large(Large)
+pub type Large = big.Integer where it.to_int() is none
+
+pub spec fn Value.number(self) -> Int {
+  match self {
+    :small(number) => number
+    :large(number) => number.value()
+  }
+}
+
+pub spec fn numbers(values: [Value]) -> [Int] { values.map(value => value.number()) }
+
+// A number has just one form, so a lookup by its value can't miss it.
+pub proof fn has_one_form(a: Value, b: Value) {
+  claim (a == b) == (a.number() == b.number())
+
+  if a is :large(first) and b is :large(second) { first.equals_by_value(second) }
+}
 
 pub inline fn Value.plus(self, other: Value) -> Value {
+  claim result.number() == @number() + other.number()
+
   if self is :small(a) and other is :small(b) and a.checked_add(b) is some(sum) {
     return :small(sum)
   }
@@ -14,6 +33,8 @@ pub inline fn Value.plus(self, other: Value) -> Value {
 }
 
 pub inline fn Value.minus(self, other: Value) -> Value {
+  claim result.number() == @number() - other.number()
+
   if self is :small(a) and other is :small(b) and a.checked_sub(b) is some(difference) {
     return :small(difference)
   }
@@ -23,6 +44,8 @@ pub inline fn Value.minus(self, other: Value) -> Value {
 
 // Returns -1, 0 or 1 if this is less than, equal to or greater than `other`.
 pub inline fn Value.compare(self, other: Value) -> Int {
+  claim result == Int(@number() > other.number()) - Int(@number() < other.number())
+
   if self is :small(a) and other is :small(b) { return Int(a > b) - Int(a < b) }
   @widened().compare(other.widened())
 }

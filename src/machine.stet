@@ -3,9 +3,10 @@
 // 200 defines with 100 parentheses each are too deep for a recursive evaluator. So a formula is
 // compiled to a flat routine, and the calls that are under way are kept in a list.
 import ./answers { Answers }
-import ./exact { Value }
+import ./exact { Value, numbers }
 import ./lesson { Lesson, clash, runs }
-import ./model { Formula, Operand, Slot, Term }
+import ./meaning { Facts }
+import ./model { Formula, Model, Operand, Slot, Term }
 import ./school { School }
 import ./syntax { Comparison, Field, Week }
 
@@ -73,8 +74,10 @@ pub type Machine {
   school: read School,
   pub readonly lessons: [Lesson],
   defines: [Routine],
-  variables: List<Value>,
+  pub readonly variables: List<Value>,
+  pub readonly facts: ProofOnly<Facts>,
 }
+  claim identical(@facts.school, @school) and @facts.lessons == @lessons
 
 // A routine that is running. Its variables start at `base`.
 data Frame { code: [Instruction], next: Size, base: Size }
@@ -82,13 +85,24 @@ data Frame { code: [Instruction], next: Size, base: Size }
 // A call that is under way, the frame that waits for its answer, and how many calls preceded it.
 data Call { define: Size, caller: Frame, calls_before: Int }
 
-pub fn Machine.new(school: School, lessons: [Lesson], defines: [Routine], slots: Size) -> Machine {
-  Machine { school, lessons, defines, variables: List.filled(slots, Value.small(0)) }
+// `defines` has the routines of the model's defines.
+pub fn Machine.new(model: Model, lessons: [Lesson], defines: [Routine], slots: Size) -> Machine {
+  Machine {
+    school: model.school,
+    lessons,
+    defines,
+    variables: List.filled(slots, Value.small(0)),
+    facts: proof_only(meaning.facts_of(model, lessons)),
+  }
 }
 
 pub fn Machine.set(edit self, slot: Slot, value: Int) { @variables[slot] = :small(value) }
 
-pub fn Machine.values(self, terms: [Term]) -> List<Value> { terms.map(term => @term(term, 0)) }
+pub fn Machine.values(self, terms: [Term]) -> List<Value> {
+  claim numbers(result) == @facts.terms(terms, numbers(@variables))
+
+  terms.map(term => @term(term, 0))
+}
 
 pub fn Machine.holds(edit self, routine: Routine) -> Bool {
   var frame = Frame { code: routine.code, next: 0, base: 0 }
@@ -149,9 +163,18 @@ fn satisfies(order: Int, comparison: Comparison) -> Bool {
   }
 }
 
+// The variables of the routine that is running, which start at `base`.
+spec fn Machine.scope(self, base: Int) -> [Int] {
+  if 0 <= base <= @variables.size { numbers(@variables[base..]) } else { [] }
+}
+
 fn Machine.term(self, term: Term, base: Size) -> Value {
+  claim result.number() == @facts.term(term, @scope(base))
+
   var total = Value.small(0)
-  for addend in term {
+  for at, addend in term {
+    invariant total.number() == @facts.term(term[..at], @scope(base))
+
     value: Value = match addend.operand {
       :variable(slot) => @variables[base + slot]
       :constant(_) | :field(_, _) => :small(@index(addend.operand, base))
@@ -165,6 +188,8 @@ fn Machine.term(self, term: Term, base: Size) -> Value {
 
 // Evaluates any operand but an int variable, which alone may be large.
 fn Machine.index(self, operand: Operand, base: Size) -> Int {
+  claim result == @facts.operand(operand, @scope(base))
+
   match operand {
     :constant(number) => number
     :variable(slot) => {
@@ -180,6 +205,8 @@ fn Machine.lesson(self, operand: Operand, base: Size) -> read Lesson {
 }
 
 pub fn Machine.field(self, owner: Int, field: Field) -> Int {
+  claim result == @facts.field(owner, field)
+
   match field {
     :teacher => @lessons[owner].teacher
     :class => @lessons[owner].class

@@ -12,7 +12,7 @@ fn evaluate(expression: Str, defines: Str = "") -> Bool {
   lines = "x A Mon 3 ann c r art\ny AB Mon 3 bob d s gym\nz B Mon 3 ann c r art"
   lessons = timetable.parse(lines, checked.school)
   routines = checked.defines.map(define => compile(define.formula))
-  var machine = Machine(checked.school, lessons, routines, 3)
+  var machine = Machine(checked, lessons, routines, 3)
   for slot in 0..3 { machine.set(slot, slot) }
   machine.holds(compile(checked.rules[0].formula))
 }

@@ -24,7 +24,7 @@ pub fn find_witness(
   defines: [Routine],
 ) -> Candidate? {
   slots = rule.each_variables.size + rule.lesson_variables
-  var search = Search { machine: Machine(model.school, lessons, defines, slots) }
+  var search = Search { machine: Machine(model, lessons, defines, slots) }
   match rule.quantifier {
     :never_all => {
       plans = search.plan_alternatives(rule, model.defines)

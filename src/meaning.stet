@@ -1,0 +1,92 @@
+// What an expression means (R9). Only claims use this, so it is written to be plain and not quick.
+//
+// `variables` has the value of each slot. An index that is out of range has some meaning here, but
+// a model that has passed its checks has none.
+import ./lesson { Lesson, clash, runs }
+import ./model { Addend, Define, Formula, Model, Operand, Term }
+import ./school { School }
+import ./syntax { Comparison, Field }
+
+// All that an expression can depend on, apart from its variables. `lessons` is in lesson order.
+pub spec data Facts { school: School, defines: List<Define>, lessons: List<Lesson> }
+
+pub spec fn facts_of(model: Model, lessons: [Lesson]) -> Facts {
+  Facts { school: model.school, defines: model.defines, lessons }
+}
+
+pub spec fn Facts.field(self, owner: Int, field: Field) -> Int {
+  lesson = @lessons.get(owner)
+  match field {
+    :teacher => lesson?.teacher else 0
+    :class => lesson?.class else 0
+    :room => lesson?.room else 0
+    :subject => lesson?.subject else 0
+    :day => lesson?.day else 0
+    :period => lesson?.period else 0
+    :size => @school.class_sizes.get(owner) else 0
+    :seats => @school.room_seats.get(owner) else 0
+  }
+}
+
+pub spec fn Facts.operand(self, operand: Operand, variables: [Int]) -> Int {
+  match operand {
+    :constant(number) => number
+    :variable(slot) => variables.get(slot) else 0
+    :field(owner, field) => @field(@operand(owner, variables), field)
+  }
+}
+
+pub spec fn Facts.addend(self, addend: Addend, variables: [Int]) -> Int {
+  value = @operand(addend.operand, variables)
+  if addend.is_subtracted { -value } else { value }
+}
+
+pub spec fn Facts.term(self, term: [Addend], variables: [Int]) -> Int {
+  term.sum(addend => @addend(addend, variables))
+}
+
+pub spec fn Facts.terms(self, terms: [Term], variables: [Int]) -> [Int] {
+  terms.map(term => @term(term, variables))
+}
+
+pub spec fn compares(left: Int, comparison: Comparison, right: Int) -> Bool {
+  match comparison {
+    :equal => left == right
+    :unequal => left != right
+    :less => left < right
+    :less_or_equal => left <= right
+    :greater => left > right
+    :greater_or_equal => left >= right
+  }
+}
+
+pub spec fn Facts.runs(self, rank: Int, week: Int) -> Bool {
+  @lessons.get(rank) is some(lesson) and runs(lesson, if week == 0 { :a } else { :b })
+}
+
+pub spec fn Facts.clash(self, first: Int, second: Int) -> Bool {
+  @lessons.get(first) is some(a) and @lessons.get(second) is some(b) and clash(a, b)
+}
+
+// Calls can't nest deeper than there are defines, unless there is a cycle.
+pub spec fn Facts.is_true(self, formula: Formula, variables: [Int]) -> Bool {
+  @is_true_within(@defines.size, formula, variables)
+}
+
+pub spec fn Facts.is_true_within(self, depth: Int, formula: Formula, variables: [Int]) -> Bool {
+  match formula {
+    :constant(truth) => truth
+    :compare(left, comparison, right) =>
+      compares(@term(left, variables), comparison, @term(right, variables))
+    :runs(lesson, week) => @runs(@operand(lesson, variables), @operand(week, variables))
+    :clash(first, second) => @clash(@operand(first, variables), @operand(second, variables))
+    :call(define, arguments) => depth > 0
+      and define < @defines.size
+      and @is_true_within(depth - 1, @defines[define].formula, @terms(arguments, variables))
+    :same(left, right) =>
+      @is_true_within(depth, left, variables) == @is_true_within(depth, right, variables)
+    :negation(inner) => not @is_true_within(depth, inner, variables)
+    :all(operands) => every operand in operands { @is_true_within(depth, operand, variables) }
+    :any(operands) => any operand in operands { @is_true_within(depth, operand, variables) }
+  }
+}
