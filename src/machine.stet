@@ -2,6 +2,8 @@
 //
 // 200 defines with 100 parentheses each are too deep for a recursive evaluator. So a formula is
 // compiled to a flat routine, and the calls that are under way are kept in a list.
+part proofs/machine
+
 import ./answers { Answers }
 import ./exact { Value, numbers }
 import ./lesson { Lesson, clash, runs }
@@ -22,50 +24,61 @@ type Instruction =
   | compare_with_saved
   | jump_if(Bool, target: Size)
 
-pub type Routine { code: List<Instruction> = [] }
+// The code runs from its last instruction to its first, so that a jump's target is already known
+// when the jump is written. A target is the number of instructions that are left to run.
+pub type Routine { code: List<Instruction>, pub readonly formula: ProofOnly<Formula> }
+  claim evaluates(@code, @formula, then: [])
 
 pub fn compile(formula: Formula) -> Routine {
-  var routine = Routine {}
-  routine.add(formula)
-  routine
+  claim identical(result.formula, formula)
+
+  var code = List<Instruction>()
+  add(edit code, formula)
+  Routine { code, formula: proof_only(formula) }
 }
 
-fn Routine.add(edit self, formula: Formula) {
+// Adds instructions that evaluate `formula` before the code that is already there.
+fn add(edit code: List<Instruction>, formula: Formula) {
+  claim (old code).is_prefix_of(code) and evaluates(code, formula, then: old code)
+
   match formula {
-    :constant(truth) => @code.push(:set(truth))
-    :compare(left, comparison, right) => @code.push(:compare(left, comparison, right))
-    :runs(lesson, week) => @code.push(:runs(lesson, week))
-    :clash(first, second) => @code.push(:clash(first, second))
-    :call(define, arguments) => @code.push(:call(define, arguments))
+    :constant(truth) => code.push(:set(truth))
+    :compare(left, comparison, right) => code.push(:compare(left, comparison, right))
+    :runs(lesson, week) => code.push(:runs(lesson, week))
+    :clash(first, second) => code.push(:clash(first, second))
+    :call(define, arguments) => code.push(:call(define, arguments))
     :same(left, right) => {
-      @add(left)
-      @code.push(:save)
-      @add(right)
-      @code.push(:compare_with_saved)
+      code.push(:compare_with_saved)
+      add(edit code, right)
+      code.push(:save)
+      add(edit code, left)
     }
     :negation(inner) => {
-      @add(inner)
-      @code.push(:negate)
+      code.push(:negate)
+      add(edit code, inner)
     }
-    :all(operands) => @add_until(false, operands)
-    :any(operands) => @add_until(true, operands)
+    :all(operands) => add_until(edit code, false, operands)
+    :any(operands) => add_until(edit code, true, operands)
   }
 }
 
 // Evaluates the operands in turn, until one of them gives `decisive`.
-fn Routine.add_until(edit self, decisive: Bool, operands: [Formula]) {
-  if operands.is_empty() { @code.push(:set(not decisive)) }
-  var jumps = List<Size>()
-  for index, operand in operands {
-    if index > 0 {
-      jumps.push(@code.size)
-      @code.push(:jump_if(decisive, 0))
+fn add_until(edit code: List<Instruction>, decisive: Bool, operands: [Formula]) {
+  claim (old code).is_prefix_of(code) and evaluates_until(code, decisive, operands, then: old code)
+
+  end = code.size
+  if operands.is_empty() { return code.push(:set(not decisive)) }
+  for at, operand in reverse operands {
+    invariant (old code).is_prefix_of(code)
+    invariant if at == operands.size {
+      code.size == end
+    } else {
+      evaluates_until(code, decisive, operands[at..], then: old code)
     }
 
-    @add(operand)
+    if at < operands.size - 1 { code.push(:jump_if(decisive, end)) }
+    add(edit code, operand)
   }
-
-  for jump in jumps { @code[jump] = :jump_if(decisive, @code.size) }
 }
 
 // Evaluates the formulas of one rule. `variables` holds that rule's variables, and above them the
@@ -79,8 +92,8 @@ pub type Machine {
 }
   claim identical(@facts.school, @school) and @facts.lessons == @lessons
 
-// A routine that is running. Its variables start at `base`.
-data Frame { code: [Instruction], next: Size, base: Size }
+// A routine that is running. `code` is what is left of it, and its variables start at `base`.
+data Frame { code: [Instruction], base: Size }
 
 // A call that is under way, the frame that waits for its answer, and how many calls preceded it.
 data Call { define: Size, caller: Frame, calls_before: Int }
@@ -105,11 +118,11 @@ pub fn Machine.values(self, terms: [Term]) -> List<Value> {
 }
 
 pub fn Machine.holds(edit self, routine: Routine) -> Bool {
-  var frame = Frame { code: routine.code, next: 0, base: 0 }
+  var frame = Frame { code: routine.code, base: 0 }
   var truth = false, saved = List<Bool>(), calls = List<Call>()
   var answers = Answers.new(), calls_made = 0
   loop {
-    if frame.next == frame.code.size {
+    if frame.code.is_empty() {
       call = calls.pop() else return truth
       if not calls.is_empty() {
         answers.offer(call.define, @variables[frame.base..], truth, calls_made - call.calls_before)
@@ -120,8 +133,9 @@ pub fn Machine.holds(edit self, routine: Routine) -> Bool {
       continue
     }
 
-    frame.next += 1
-    match frame.code[frame.next - 1] {
+    code = frame.code
+    frame.code = code[..code.size - 1]
+    match code[code.size - 1] {
       :set(constant) => truth = constant
       :compare(left, comparison, right) => {
         order = @term(left, frame.base).compare(@term(right, frame.base))
@@ -139,7 +153,7 @@ pub fn Machine.holds(edit self, routine: Routine) -> Bool {
           @variables.truncate(base)
         } else {
           calls.push(Call { define, caller: frame, calls_before: calls_made })
-          frame = Frame { code: @defines[define].code, next: 0, base }
+          frame = Frame { code: @defines[define].code, base }
         }
 
         calls_made += 1
@@ -147,7 +161,7 @@ pub fn Machine.holds(edit self, routine: Routine) -> Bool {
       :negate => truth = not truth
       :save => saved.push(truth)
       :compare_with_saved => truth = truth == (saved.pop() else panic("a save comes first"))
-      :jump_if(decisive, target) => if truth == decisive { frame.next = target }
+      :jump_if(decisive, target) => if truth == decisive { frame.code = frame.code[..target] }
     }
   }
 }

@@ -74,6 +74,8 @@ pub spec fn Facts.is_true(self, formula: Formula, variables: [Int]) -> Bool {
 }
 
 pub spec fn Facts.is_true_within(self, depth: Int, formula: Formula, variables: [Int]) -> Bool {
+  decreases (depth, node_count(formula))
+
   match formula {
     :constant(truth) => truth
     :compare(left, comparison, right) =>
@@ -88,5 +90,19 @@ pub spec fn Facts.is_true_within(self, depth: Int, formula: Formula, variables: 
     :negation(inner) => not @is_true_within(depth, inner, variables)
     :all(operands) => every operand in operands { @is_true_within(depth, operand, variables) }
     :any(operands) => any operand in operands { @is_true_within(depth, operand, variables) }
+  }
+}
+
+pub spec fn node_count(formula: Formula) -> Int {
+  claim result >= 1
+  claim if formula is :all(operands) | :any(operands) {
+    every operand in operands { node_count(operand) < result }
+  }
+
+  match formula {
+    :constant(_) | :compare(_, _, _) | :runs(_, _) | :clash(_, _) | :call(_, _) => 1
+    :same(left, right) => 1 + node_count(left) + node_count(right)
+    :negation(inner) => 1 + node_count(inner)
+    :all(operands) | :any(operands) => 1 + operands.sum(operand => node_count(operand))
   }
 }
