@@ -7,6 +7,8 @@ import ./problem { Problem }
 import ./typing
 
 pub fn check(source: [u8]) -> Model {
+  claim if succeeds { model.has_no_cycle(result.defines) }
+
   document = parser.parse(source)
   names.check(document)
   checked = typing.check(document)
@@ -14,13 +16,51 @@ pub fn check(source: [u8]) -> Model {
   checked
 }
 
-// R8
+// R8. A call leads to a component with a lower label, unless it is part of a cycle.
 fn refuse_cycles(defines: [Define]) {
-  calls = Graph.of_lists(defines.map(define => define.formula.callees()))
-  components = calls.strongly_connected_components()
+  claim if succeeds { model.has_no_cycle(defines) }
+
+  callees = defines.map(define => define.formula.callees())
+  labels = Graph.of_lists(callees).strongly_connected_components().labels
   for index, define in defines {
-    if calls.is_on_cycle(components, index) {
+    invariant every done in 0..index { calls_lower_labels(done, defines, labels) }
+
+    if callees[index].any(callee => labels[callee] >= labels[index]) {
       fail Problem { at: define.at, code: :cycle, explanation: "this define calls itself" }
     }
   }
+
+  prove every define in 0..defines.size {
+    model.chains_end_within(defines.size, define, defines)
+  } by {
+    chains_end(defines.size, define, defines, labels)
+  }
+}
+
+spec fn calls_lower_labels(define: Int, defines: [Define], labels: [u32]) -> Bool {
+  0 <= define < defines.size == labels.size and every callee in 0..defines.size {
+    if defines[define].formula.calls(callee) { labels[callee] < labels[define] }
+  }
+}
+
+proof fn chains_end(length: Int, define: Int, defines: [Define], labels: [u32]) {
+  require 0 <= define < defines.size == labels.size
+  require every each in 0..defines.size { calls_lower_labels(each, defines, labels) }
+  require labels.count(label => label <= labels[define]) <= length
+  decreases length
+  claim model.chains_end_within(length, define, defines)
+
+  prove every callee in 0..defines.size {
+    if defines[define].formula.calls(callee) {
+      model.chains_end_within(length - 1, callee, defines)
+    }
+  } by {
+    fewer_labels(labels, labels[callee], define)
+    chains_end(length - 1, callee, defines, labels)
+  }
+}
+
+proof fn fewer_labels(labels: [u32], lower: Int, define: Int) {
+  require 0 <= define < labels.size, lower < labels[define]
+  claim labels.count(label => label <= lower) < labels.count(label => label <= labels[define])
 }

@@ -43,6 +43,17 @@ pub data Rule {
 
 pub data Model { school: School, defines: List<Define>, rules: List<Rule> }
 
+// R8: no chain of calls is longer than there are defines, so none comes back to where it began.
+pub spec fn has_no_cycle(defines: [Define]) -> Bool {
+  every define in 0..defines.size { chains_end_within(defines.size, define, defines) }
+}
+
+pub spec fn chains_end_within(length: Int, define: Int, defines: [Define]) -> Bool {
+  length > 0 and 0 <= define < defines.size and every callee in 0..defines.size {
+    if defines[define].formula.calls(callee) { chains_end_within(length - 1, callee, defines) }
+  }
+}
+
 pub fn term_of(take operand: Operand) -> Term { [Addend { is_subtracted: false, operand }] }
 
 // Visits this formula and every formula inside it, but doesn't follow calls.
@@ -59,14 +70,40 @@ pub fn Formula.walk(self, visit: fn(Formula)) {
   }
 }
 
+pub spec fn Formula.calls(self, define: Int) -> Bool {
+  match self {
+    :constant(_) | :compare(_, _, _) | :runs(_, _) | :clash(_, _) => false
+    :call(callee, _) => callee == define
+    :negation(inner) => inner.calls(define)
+    :same(left, right) => left.calls(define) or right.calls(define)
+    :all(operands) | :any(operands) => any operand in operands { operand.calls(define) }
+  }
+}
+
 // The defines that this formula calls directly.
 pub fn Formula.callees(self) -> List<Int> {
-  var callees = Set<Int>()
-  @walk(part => {
-    if part is :call(define, _) { callees.add(define) }
-  })
+  claim every define: Int { result.has(define) == @calls(define) }
 
+  var callees = Set<Int>()
+  @add_callees(edit callees)
   callees.keys()
+}
+
+fn Formula.add_callees(self, edit callees: Set<Int>) {
+  claim every define: Int {
+    callees.has(define) == ((old callees).has(define) or @calls(define))
+  }
+
+  match self {
+    :constant(_) | :compare(_, _, _) | :runs(_, _) | :clash(_, _) => {}
+    :call(define, _) => callees.add(define)
+    :negation(inner) => inner.add_callees(edit callees)
+    :same(left, right) => {
+      left.add_callees(edit callees)
+      right.add_callees(edit callees)
+    }
+    :all(operands) | :any(operands) => for operand in operands { operand.add_callees(edit callees) }
+  }
 }
 
 // The operands that this formula itself reads, without those of the formulas inside it.
