@@ -1,15 +1,33 @@
 // Remembers what calls of defines gave. Without it, defines that each call the next one twice
 // would take 2^200 steps.
-import ./exact { Value }
+import ./exact { Value, numbers }
+import ./meaning { Facts }
 
 // The bar for keeping an answer rises by one call each time that this many more are kept.
 const answers_per_step = 100_000
 
 pub type Answers { known: Map<(Size, List<Value>), Bool> = Map() }
 
-pub fn Answers.new() -> Answers { Answers {} }
+pub spec fn is_right(facts: Facts, define: Size, arguments: [Value], answer: Bool) -> Bool {
+  facts.defines.get(define) is some(called)
+    and answer == facts.is_true(called.formula, numbers(arguments))
+}
+
+pub spec fn Answers.are_right(self, facts: Facts) -> Bool {
+  every call, answer in @known { is_right(facts, call.0, call.1, answer) }
+}
+
+pub fn Answers.new() -> Answers {
+  claim every facts: Facts { result.are_right(facts) }
+
+  Answers {}
+}
 
 pub fn Answers.get(self, define: Size, arguments: [Value]) -> Bool? {
+  claim every facts: Facts {
+    if @are_right(facts) and result is some(answer) { is_right(facts, define, arguments, answer) }
+  }
+
   if @known.is_empty() { none } else { @known.get((define, copy arguments)) }
 }
 
@@ -17,6 +35,12 @@ pub fn Answers.get(self, define: Size, arguments: [Value]) -> Bool? {
 // included. The rising bar slows the growth of memory. Dropping answers to stay under a fixed size
 // would have them worked out over and over.
 pub fn Answers.offer(edit self, define: Size, arguments: [Value], answer: Bool, cost: Int) {
+  claim every facts: Facts {
+    if (old self).are_right(facts) and is_right(facts, define, arguments, answer) {
+      @are_right(facts)
+    }
+  }
+
   if cost > 1 + @known.size / answers_per_step { @known[(define, copy arguments)] = answer }
 }
 

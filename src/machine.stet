@@ -8,7 +8,7 @@ import ./answers { Answers }
 import ./exact { Value, numbers }
 import ./lesson { Lesson, clash, runs }
 import ./meaning { Facts }
-import ./model { Formula, Model, Operand, Slot, Term }
+import ./model { Define, Formula, Model, Operand, Slot, Term }
 import ./school { School }
 import ./syntax { Comparison, Field, Week }
 
@@ -91,6 +91,14 @@ pub type Machine {
   pub readonly facts: ProofOnly<Facts>,
 }
   claim identical(@facts.school, @school) and @facts.lessons == @lessons
+  claim can_run(@defines, @facts.defines)
+
+// Whether `routines` has the routine of each define, and no call leads into a cycle.
+pub spec fn can_run(routines: [Routine], defines: [Define]) -> Bool {
+  model.has_no_cycle(defines)
+    and routines.size == defines.size
+    and every at, routine in routines { identical(routine.formula, defines[at].formula) }
+}
 
 // A routine that is running. `code` is what is left of it, and its variables start at `base`.
 data Frame { code: [Instruction], base: Size }
@@ -98,8 +106,9 @@ data Frame { code: [Instruction], base: Size }
 // A call that is under way, the frame that waits for its answer, and how many calls preceded it.
 data Call { define: Size, caller: Frame, calls_before: Int }
 
-// `defines` has the routines of the model's defines.
 pub fn Machine.new(model: Model, lessons: [Lesson], defines: [Routine], slots: Size) -> Machine {
+  proved require can_run(defines, model.defines)
+
   Machine {
     school: model.school,
     lessons,
@@ -114,14 +123,22 @@ pub fn Machine.set(edit self, slot: Slot, value: Int) { @variables[slot] = :smal
 pub fn Machine.values(self, terms: [Term]) -> List<Value> {
   claim numbers(result) == @facts.terms(terms, numbers(@variables))
 
-  terms.map(term => @term(term, 0))
+  terms.map(term => @term(term, @variables))
 }
 
 pub fn Machine.holds(edit self, routine: Routine) -> Bool {
+  claim result == @facts.is_true(routine.formula, numbers(@variables))
+  claim identical(self, old self)
+
+  spec wanted = @facts.is_true(routine.formula, numbers(@variables))
   var frame = Frame { code: routine.code, base: 0 }
   var truth = false, saved = List<Bool>(), calls = List<Call>()
   var answers = Answers.new(), calls_made = 0
   loop {
+    invariant identical(self, Machine { ..old self, variables: @variables })
+    invariant answers.are_right(@facts)
+    invariant leads_to(wanted, old @variables, @facts, frame, calls, @variables, truth, saved)
+
     if frame.code.is_empty() {
       call = calls.pop() else return truth
       if not calls.is_empty() {
@@ -135,19 +152,23 @@ pub fn Machine.holds(edit self, routine: Routine) -> Bool {
 
     code = frame.code
     frame.code = code[..code.size - 1]
+    variables = @variables[frame.base..]
     match code[code.size - 1] {
       :set(constant) => truth = constant
       :compare(left, comparison, right) => {
-        order = @term(left, frame.base).compare(@term(right, frame.base))
+        order = @term(left, variables).compare(@term(right, variables))
         truth = satisfies(order, comparison)
       }
       :runs(lesson, week) =>
-        truth = runs(@lesson(lesson, frame.base), Week.all[@index(week, frame.base)])
-      :clash(first, second) =>
-        truth = clash(@lesson(first, frame.base), @lesson(second, frame.base))
+        truth = runs(@lesson(lesson, variables), Week.all[@index(week, variables)])
+      :clash(first, second) => truth = clash(@lesson(first, variables), @lesson(second, variables))
       :call(define, arguments) => {
         base = @variables.size
-        for argument in arguments { @variables.push(@term(argument, frame.base)) }
+        @push_arguments(arguments, frame.base)
+        proof if define < @defines.size {
+          meaning.call_means_its_define(@facts, define, numbers(@variables[base..]))
+        }
+
         if answers.get(define, @variables[base..]) is some(answer) {
           truth = answer
           @variables.truncate(base)
@@ -166,6 +187,20 @@ pub fn Machine.holds(edit self, routine: Routine) -> Bool {
   }
 }
 
+fn Machine.push_arguments(edit self, arguments: [Term], base: Size) {
+  require base <= @variables.size
+  claim identical(self, Machine { ..old self, variables: @variables })
+  claim (old @variables).is_prefix_of(@variables)
+  claim numbers(@variables[old @variables.size..])
+    == @facts.terms(arguments, numbers((old @variables)[base..]))
+
+  end = @variables.size
+  for argument in arguments {
+    value = @term(argument, @variables[base..end])
+    @variables.push(value)
+  }
+}
+
 fn satisfies(order: Int, comparison: Comparison) -> Bool {
   match comparison {
     :equal => order == 0
@@ -177,21 +212,16 @@ fn satisfies(order: Int, comparison: Comparison) -> Bool {
   }
 }
 
-// The variables of the routine that is running, which start at `base`.
-spec fn Machine.scope(self, base: Int) -> [Int] {
-  if 0 <= base <= @variables.size { numbers(@variables[base..]) } else { [] }
-}
-
-fn Machine.term(self, term: Term, base: Size) -> Value {
-  claim result.number() == @facts.term(term, @scope(base))
+fn Machine.term(self, term: Term, variables: [Value]) -> Value {
+  claim result.number() == @facts.term(term, numbers(variables))
 
   var total = Value.small(0)
   for at, addend in term {
-    invariant total.number() == @facts.term(term[..at], @scope(base))
+    invariant total.number() == @facts.term(term[..at], numbers(variables))
 
     value: Value = match addend.operand {
-      :variable(slot) => @variables[base + slot]
-      :constant(_) | :field(_, _) => :small(@index(addend.operand, base))
+      :variable(slot) => variables[slot]
+      :constant(_) | :field(_, _) => :small(@index(addend.operand, variables))
     }
 
     total = if addend.is_subtracted { total.minus(value) } else { total.plus(value) }
@@ -201,21 +231,21 @@ fn Machine.term(self, term: Term, base: Size) -> Value {
 }
 
 // Evaluates any operand but an int variable, which alone may be large.
-fn Machine.index(self, operand: Operand, base: Size) -> Int {
-  claim result == @facts.operand(operand, @scope(base))
+fn Machine.index(self, operand: Operand, variables: [Value]) -> Int {
+  claim result == @facts.operand(operand, numbers(variables))
 
   match operand {
     :constant(number) => number
     :variable(slot) => {
-      :small(index) = @variables[base + slot] else panic("only an int can be large")
+      :small(index) = variables[slot] else panic("only an int can be large")
       index
     }
-    :field(owner, field) => @field(@index(owner, base), field)
+    :field(owner, field) => @field(@index(owner, variables), field)
   }
 }
 
-fn Machine.lesson(self, operand: Operand, base: Size) -> read Lesson {
-  @lessons[@index(operand, base)]
+fn Machine.lesson(self, operand: Operand, variables: [Value]) -> read Lesson {
+  @lessons[@index(operand, variables)]
 }
 
 pub fn Machine.field(self, owner: Int, field: Field) -> Int {

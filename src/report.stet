@@ -2,7 +2,7 @@
 import ./bindings { Bindings }
 import ./lesson { Lesson }
 import ./machine
-import ./model { Model }
+import ./model { Model, has_no_cycle }
 import ./search
 import ./witness { Candidate }
 
@@ -11,6 +11,8 @@ pub data Report { lines: List<Text>, broken_rules: Size }
 
 // `lessons` must be in lesson order.
 pub fn test_rules(model: Model, lessons: [Lesson]) -> Report {
+  proved require has_no_cycle(model.defines)
+
   defines = model.defines.map(define => machine.compile(define.formula))
   var lines = List<Text>(), broken_rules = 0
   for rule in model.rules {

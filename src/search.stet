@@ -23,6 +23,8 @@ pub fn find_witness(
   lessons: [Lesson],
   defines: [Routine],
 ) -> Candidate? {
+  proved require machine.can_run(defines, model.defines)
+
   slots = rule.each_variables.size + rule.lesson_variables
   var search = Search { machine: Machine(model, lessons, defines, slots) }
   match rule.quantifier {

@@ -73,3 +73,34 @@ spec fn evaluates_until(
     run(code, facts, state) == run(then, facts, State { ..state, truth: is_decided == decisive })
   }
 }
+
+// Whether the frame and the calls that wait for it go on to give `wanted`, leaving
+// `first_variables`. Each of those calls gets the answer that its define means.
+spec fn leads_to(
+  wanted: Bool,
+  first_variables: [Value],
+  facts: Facts,
+  frame: Frame,
+  calls: [Call],
+  variables: [Value],
+  truth: Bool,
+  saved: [Bool],
+) -> Bool {
+  decreases calls.size
+
+  if frame.base > variables.size { return false }
+  end = run(frame.code, facts, State { variables: numbers(variables[frame.base..]), truth, saved })
+  call = calls.last()
+    else return frame.base == 0 and variables == first_variables and end.truth == wanted
+  answers.is_right(facts, call.define, variables[frame.base..], end.truth)
+    and leads_to(
+      wanted,
+      first_variables,
+      facts,
+      call.caller,
+      calls[..calls.size - 1],
+      variables[..frame.base],
+      end.truth,
+      end.saved,
+    )
+}
