@@ -1,4 +1,5 @@
 // Takes a formula apart, so that a search can test each part as soon as its variables have values.
+import ./meaning { Facts }
 import ./model { Addend, Define, Formula, Operand, Term }
 
 // How many nodes of defines one split may copy in place of their calls. Copying them all could take
@@ -9,6 +10,12 @@ type Splitter { defines: [Define], room: Int = max_inlined_size, parts: List<For
 
 // Returns formulas that all hold exactly when `formula` does.
 pub fn conjuncts(formula: Formula, defines: [Define]) -> List<Formula> {
+  claim every facts: Facts, variables: List<Int> {
+    if facts.has_defines(defines) {
+      facts.are_true(result, variables) == facts.is_true(formula, variables)
+    }
+  }
+
   var splitter = Splitter { defines }
   splitter.split(formula, true)
   splitter.parts
@@ -16,15 +23,41 @@ pub fn conjuncts(formula: Formula, defines: [Define]) -> List<Formula> {
 
 // Returns formulas of which at least one holds exactly when `formula` does.
 pub fn alternatives(formula: Formula, defines: [Define]) -> List<Formula> {
+  claim every facts: Facts, variables: List<Int> {
+    if facts.has_defines(defines) {
+      facts.is_true(:any(result), variables) == facts.is_true(formula, variables)
+    }
+  }
+
   conjuncts(:negation(formula), defines).map(part => Formula.negation(part))
 }
 
 // Adds parts that all hold exactly when the formula's value is `wanted`.
 fn Splitter.split(edit self, formula: Formula, wanted: Bool) {
+  claim identical(@defines, old @defines)
+  claim every facts: Facts, variables: List<Int> {
+    if facts.has_defines(@defines) {
+      facts.are_true(@parts, variables)
+        == (facts.are_true(old @parts, variables) and facts.is_true(formula, variables) == wanted)
+    }
+  }
+
   match formula {
     :negation(inner) => return @split(inner, not wanted)
     :all(operands) | :any(operands) if wanted == (formula is :all(_)) => {
-      for operand in operands { @split(operand, wanted) }
+      for at, operand in operands {
+        invariant identical(@defines, old @defines)
+        invariant every facts: Facts, variables: List<Int> {
+          if facts.has_defines(@defines) {
+            facts.are_true(@parts, variables)
+              == (facts.are_true(old @parts, variables)
+                and every done in 0..at { facts.is_true(operands[done], variables) == wanted })
+          }
+        }
+
+        @split(operand, wanted)
+      }
+
       return
     }
     :call(define, arguments) => if @inlined(define, arguments) is some(body) {
@@ -40,15 +73,37 @@ fn Splitter.split(edit self, formula: Formula, wanted: Bool) {
 
 // Returns the define's formula in the caller's variables, if there's room and no argument is a sum.
 fn Splitter.inlined(edit self, define: Size, arguments: [Term]) -> Formula? {
-  if @room <= 0 or arguments.any(term => term.size > 1) { return none }
+  claim identical(self, Splitter { ..old self, room: @room })
+  claim every facts: Facts, variables: List<Int> {
+    if facts.has_defines(@defines) and result is some(body) {
+      facts.is_true(body, variables) == facts.is_true(:call(define, arguments), variables)
+    }
+  }
+
+  if @room <= 0 or not arguments.all(model.is_one_operand) { return none }
   body = @defines[define].formula
   body.walk(_ => @room -= 1)
   @room -= body.operands().size
   if @room < 0 { return none }
-  substitute(body, arguments.map(term => term[0].operand))
+  operands = arguments.map(term => term[0].operand)
+  prove every facts: Facts, variables: List<Int> {
+    if facts.has_defines(@defines) {
+      facts.is_true(:call(define, arguments), variables)
+        == facts.is_true(body, facts.operands(operands, variables))
+    }
+  } by {
+    prove facts.terms(arguments, variables) == facts.operands(operands, variables)
+    meaning.call_means_its_define(facts, define, facts.terms(arguments, variables))
+  }
+
+  substitute(body, operands)
 }
 
 fn substitute(formula: Formula, arguments: [Operand]) -> Formula {
+  claim every facts: Facts, variables: List<Int> {
+    facts.is_true(result, variables) == facts.is_true(formula, facts.operands(arguments, variables))
+  }
+
   match formula {
     :constant(truth) => :constant(truth)
     :compare(left, comparison, right) =>
@@ -64,10 +119,18 @@ fn substitute(formula: Formula, arguments: [Operand]) -> Formula {
 }
 
 fn in_term(term: Term, arguments: [Operand]) -> Term {
+  claim every facts: Facts, variables: List<Int> {
+    facts.term(result, variables) == facts.term(term, facts.operands(arguments, variables))
+  }
+
   term.map(addend => Addend { ..addend, operand: in_operand(addend.operand, arguments) })
 }
 
 fn in_operand(operand: Operand, arguments: [Operand]) -> Operand {
+  claim every facts: Facts, variables: List<Int> {
+    facts.operand(result, variables) == facts.operand(operand, facts.operands(arguments, variables))
+  }
+
   match operand {
     :constant(number) => :constant(number)
     :variable(slot) => arguments[slot]

@@ -14,6 +14,10 @@ pub spec fn facts_of(model: Model, lessons: [Lesson]) -> Facts {
   Facts { school: model.school, defines: model.defines, lessons }
 }
 
+pub spec fn Facts.has_defines(self, defines: [Define]) -> Bool {
+  identical(@defines, defines) and model.has_no_cycle(defines)
+}
+
 pub spec fn Facts.field(self, owner: Int, field: Field) -> Int {
   lesson = @lessons.get(owner)
   match field {
@@ -34,6 +38,10 @@ pub spec fn Facts.operand(self, operand: Operand, variables: [Int]) -> Int {
     :variable(slot) => variables.get(slot) else 0
     :field(owner, field) => @field(@operand(owner, variables), field)
   }
+}
+
+pub spec fn Facts.operands(self, operands: [Operand], variables: [Int]) -> [Int] {
+  operands.map(operand => @operand(operand, variables))
 }
 
 pub spec fn Facts.addend(self, addend: Addend, variables: [Int]) -> Int {
@@ -71,6 +79,10 @@ pub spec fn Facts.clash(self, first: Int, second: Int) -> Bool {
 // Calls can't nest deeper than there are defines, unless there is a cycle.
 pub spec fn Facts.is_true(self, formula: Formula, variables: [Int]) -> Bool {
   @is_true_within(@defines.size, formula, variables)
+}
+
+pub spec fn Facts.are_true(self, formulas: [Formula], variables: [Int]) -> Bool {
+  every formula in formulas { @is_true(formula, variables) }
 }
 
 pub spec fn Facts.is_true_within(self, depth: Int, formula: Formula, variables: [Int]) -> Bool {

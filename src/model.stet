@@ -56,6 +56,8 @@ pub spec fn chains_end_within(length: Int, define: Int, defines: [Define]) -> Bo
 
 pub fn term_of(take operand: Operand) -> Term { [Addend { is_subtracted: false, operand }] }
 
+pub fn is_one_operand(term: Term) -> Bool { term is [addend] and not addend.is_subtracted }
+
 // Visits this formula and every formula inside it, but doesn't follow calls.
 pub fn Formula.walk(self, visit: fn(Formula)) {
   visit(self)
