@@ -16,10 +16,17 @@ pub spec fn Value.number(self) -> Int {
 pub spec fn numbers(values: [Value]) -> [Int] { values.map(value => value.number()) }
 
 // A number has just one form, so a lookup by its value can't miss it.
-pub proof fn has_one_form(a: Value, b: Value) {
+proof fn has_one_form(a: Value, b: Value) {
   claim (a == b) == (a.number() == b.number())
 
   if a is :large(first) and b is :large(second) { first.equals_by_value(second) }
+}
+
+pub proof fn lists_have_one_form(a: [Value], b: [Value]) {
+  require numbers(a) == numbers(b)
+  claim a == b
+
+  prove every at in 0..a.size { a[at] == b[at] } by { has_one_form(a[at], b[at]) }
 }
 
 pub inline fn Value.plus(self, other: Value) -> Value {

@@ -13,6 +13,8 @@ type Aspects { fields: Set<Field> = Set(), has_weeks: Bool = false }
 
 // Returns the lessons that the witness of a `never` can be made of, in ascending order.
 pub fn first_of_each(rule: Rule, defines: [Define], machine: Machine) -> List<Rank> {
+  claim witness.is_ascending(result)
+
   var aspects = Aspects {}
   aspects.add(rule.formula)
   for define in graph.reachable(rule.formula.callees(), at => defines[at].formula.callees()) {

@@ -118,7 +118,17 @@ pub fn Machine.new(model: Model, lessons: [Lesson], defines: [Routine], slots: S
   }
 }
 
-pub fn Machine.set(edit self, slot: Slot, value: Int) { @variables[slot] = :small(value) }
+// Whether the two differ only in the values of their variables.
+pub spec fn Machine.is_like(self, other: Machine) -> Bool {
+  identical(@facts, other.facts) and @variables.size == other.variables.size
+}
+
+pub fn Machine.set(edit self, slot: Slot, value: Int) {
+  claim @is_like(old self) and slot < @variables.size
+  claim numbers(@variables) == numbers(old @variables).with_item_at(slot, value)
+
+  @variables[slot] = :small(value)
+}
 
 pub fn Machine.values(self, terms: [Term]) -> List<Value> {
   claim numbers(result) == @facts.terms(terms, numbers(@variables))

@@ -2,8 +2,10 @@
 //
 // `variables` has the value of each slot. An index that is out of range has some meaning here, but
 // a model that has passed its checks has none.
+part proofs/meaning
+
 import ./lesson { Lesson, clash, runs }
-import ./model { Addend, Define, Formula, Model, Operand, Term }
+import ./model { Addend, Define, Formula, Model, Operand, Slot, Term }
 import ./school { School }
 import ./syntax { Comparison, Field }
 
@@ -116,49 +118,5 @@ pub spec fn node_count(formula: Formula) -> Int {
     :same(left, right) => 1 + node_count(left) + node_count(right)
     :negation(inner) => 1 + node_count(inner)
     :all(operands) | :any(operands) => 1 + operands.sum(operand => node_count(operand))
-  }
-}
-
-// Without a cycle, the limit on depth never cuts a call short.
-pub proof fn call_means_its_define(facts: Facts, define: Size, arguments: [Int]) {
-  require model.has_no_cycle(facts.defines), define < facts.defines.size
-  claim facts.is_true_within(facts.defines.size - 1, facts.defines[define].formula, arguments)
-    == facts.is_true(facts.defines[define].formula, arguments)
-
-  is_deep_enough(facts, facts.defines.size - 1, facts.defines[define].formula, arguments)
-}
-
-proof fn is_deep_enough(facts: Facts, depth: Int, formula: Formula, variables: [Int]) {
-  require depth >= 0
-  require every callee in 0..facts.defines.size {
-    if formula.calls(callee) { model.chains_end_within(depth, callee, facts.defines) }
-  }
-
-  decreases (depth, node_count(formula))
-  claim facts.is_true_within(depth, formula, variables)
-    == facts.is_true_within(depth + 1, formula, variables)
-
-  if formula is :call(define, arguments) and define < facts.defines.size {
-    is_deep_enough(
-      facts,
-      depth - 1,
-      facts.defines[define].formula,
-      facts.terms(arguments, variables),
-    )
-  }
-
-  if formula is :negation(inner) { is_deep_enough(facts, depth, inner, variables) }
-  if formula is :same(left, right) {
-    is_deep_enough(facts, depth, left, variables)
-    is_deep_enough(facts, depth, right, variables)
-  }
-
-  if formula is :all(operands) | :any(operands) {
-    prove every operand in operands {
-      facts.is_true_within(depth, operand, variables)
-        == facts.is_true_within(depth + 1, operand, variables)
-    } by {
-      is_deep_enough(facts, depth, operand, variables)
-    }
   }
 }

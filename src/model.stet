@@ -125,12 +125,83 @@ pub fn Formula.operands(self) -> List<Operand> {
   operands
 }
 
+pub spec fn Formula.mentions(self, slot: Int) -> Bool {
+  match self {
+    :constant(_) => false
+    :compare(left, _, right) => term_mentions(left, slot) or term_mentions(right, slot)
+    :runs(first, second) | :clash(first, second) => first.mentions(slot) or second.mentions(slot)
+    :call(_, arguments) => terms_mention(arguments, slot)
+    :negation(inner) => inner.mentions(slot)
+    :same(left, right) => left.mentions(slot) or right.mentions(slot)
+    :all(operands) | :any(operands) => any operand in operands { operand.mentions(slot) }
+  }
+}
+
+pub spec fn terms_mention(terms: [Term], slot: Int) -> Bool {
+  any term in terms { term_mentions(term, slot) }
+}
+
+pub spec fn term_mentions(term: [Addend], slot: Int) -> Bool {
+  any addend in term { addend.operand.mentions(slot) }
+}
+
+pub spec fn Operand.mentions(self, slot: Int) -> Bool {
+  match self {
+    :constant(_) => false
+    :variable(own) => own == slot
+    :field(owner, _) => owner.mentions(slot)
+  }
+}
+
 // The variables that this formula's value can depend on.
 pub fn Formula.slots(self) -> Set<Slot> {
-  Set.of(@operands().filter_map(operand => operand.slot()))
+  claim every slot: Slot { result.has(slot) == @mentions(slot) }
+
+  var slots = Set<Slot>()
+  @add_slots(edit slots)
+  slots
+}
+
+fn Formula.add_slots(self, edit slots: Set<Slot>) {
+  claim every slot: Slot {
+    slots.has(slot) == ((old slots).has(slot) or @mentions(slot))
+  }
+
+  match self {
+    :constant(_) => {}
+    :compare(left, _, right) => {
+      add_term_slots(left, edit slots)
+      add_term_slots(right, edit slots)
+    }
+    :runs(first, second) | :clash(first, second) => {
+      first.add_slot(edit slots)
+      second.add_slot(edit slots)
+    }
+    :call(_, arguments) => for term in arguments { add_term_slots(term, edit slots) }
+    :negation(inner) => inner.add_slots(edit slots)
+    :same(left, right) => {
+      left.add_slots(edit slots)
+      right.add_slots(edit slots)
+    }
+    :all(operands) | :any(operands) => for operand in operands { operand.add_slots(edit slots) }
+  }
+}
+
+fn add_term_slots(term: Term, edit slots: Set<Slot>) {
+  claim every slot: Slot {
+    slots.has(slot) == ((old slots).has(slot) or term_mentions(term, slot))
+  }
+
+  for addend in term { addend.operand.add_slot(edit slots) }
+}
+
+fn Operand.add_slot(self, edit slots: Set<Slot>) {
+  if @slot() is some(slot) { slots.add(slot) }
 }
 
 pub fn Operand.slot(self) -> Slot? {
+  claim every slot: Slot { (result == slot) == @mentions(slot) }
+
   match self {
     :constant(_) => none
     :variable(slot) => slot

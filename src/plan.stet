@@ -1,44 +1,58 @@
 // Plans the search for lessons that meet some conditions: which variable gets its lesson first, and
 // where each condition is tested. A plan decides how long a search takes, and never what it finds.
-import ./exact { Value }
+import ./exact { numbers }
+import ./lookup { Key, Lookup }
 import ./machine { Machine, Routine }
+import ./meaning { Facts }
 import ./model { Addend, Formula, Rule, Slot, Term, term_of }
 import ./syntax { Field }
-import ./witness { Rank }
+import ./witness { Rank, is_among, is_ascending }
 
 // `precondition` needs only a binding. Then each step gives a lesson to one variable.
 pub data Plan { precondition: Routine, steps: List<Step> }
 
-// A step has the conditions that become testable once `slot` has a lesson. `groups` has the lessons
-// by their own side of the equations among those, and `probe` has the other side of each. `check`
-// has the conditions that looking up a group doesn't ensure.
-pub type Step {
-  pub readonly slot: Slot,
-  pub readonly probe: List<Term>,
-  pub readonly check: Routine,
-  groups: Map<List<Value>, List<Rank>>,
+// A step has the conditions that become testable once `slot` has a lesson. `lessons` is filed by a
+// lesson's own side of the equations among those, and `probe` has the other side of each. `check`
+// has the conditions that the lookup doesn't ensure.
+pub data Step { slot: Slot, lessons: Lookup, probe: List<Term>, check: Routine }
+
+// Whether the step finds and accepts the lesson that its slot has in `variables`.
+pub spec fn Step.allows(self, facts: Facts, variables: [Int]) -> Bool {
+  variables.get(@slot) is some(rank)
+    and @lessons.has(Key { numbers: facts.terms(@probe, variables) }, rank)
+    and facts.is_true(@check.formula, variables)
 }
 
-// `waits_for` has the lesson variables that it mentions and that have no step yet.
-data Condition { formula: Formula, waits_for: List<Slot>, has_one_variable: Bool }
+// Whether `slot` must have its value before the step begins.
+pub spec fn Step.needs(self, slot: Slot) -> Bool {
+  model.terms_mention(@probe, slot) or (slot != @slot and @check.formula.mentions(slot))
+}
+
+type Condition { formula: Formula, slots: Set<Slot> }
+  claim every slot: Slot { @slots.has(slot) == @formula.mentions(slot) }
+
+fn Condition.new(take formula: Formula) -> Condition {
+  Condition { slots: formula.slots(), formula }
+}
+
+fn Condition.has_one_variable(self) -> Bool { @slots.size == 1 }
+
+spec fn are_met(conditions: [Condition], facts: Facts, variables: [Int]) -> Bool {
+  every condition in conditions { facts.is_true(condition.formula, variables) }
+}
 
 // `ranks` has the lessons to choose from, in ascending order.
 pub fn Plan.new(formulas: [Formula], rule: Rule, ranks: [Rank], edit evaluator: Machine) -> Plan {
-  first_slot = rule.each_variables.size
-  var conditions = (formulas + formulas.flat_map(implied_equations)).map(formula => {
-    slots = formula.slots()
-    waits_for = slots.keys().filter(slot => slot >= first_slot)
-    Condition { formula, waits_for, has_one_variable: slots.size == 1 }
-  })
+  proved require is_ascending(ranks)
 
-  lessonless = conditions.filter(condition => condition.waits_for.is_empty())
+  conditions = (formulas + formulas.flat_map(implied_equations)).map(formula => Condition(formula))
+  var open = List.filled_by(rule.lesson_variables, index => Slot(rule.each_variables.size + index))
+  lessonless = conditions.filter(condition => not open.any(slot => condition.slots.has(slot)))
   precondition = machine.compile(:all(lessonless.map(condition => condition.formula)))
-  var slots = List.filled_by(rule.lesson_variables, index => Slot(first_slot + index))
   var steps = List<Step>()
-  while slots.find_max_by(slot => narrowing(testable(conditions, slot))) is some(at) {
-    slot = slots.remove(at)
-    steps.push(Step(slot, testable(conditions, slot), ranks, edit evaluator))
-    for edit condition in conditions { condition.waits_for.retain(other => other != slot) }
+  while open.find_max_by(slot => narrowing(testable(conditions, slot, open))) is some(at) {
+    slot = open.remove(at)
+    steps.push(Step(slot, testable(conditions, slot, open), ranks, edit evaluator))
   }
 
   Plan { precondition, steps }
@@ -52,56 +66,206 @@ fn implied_equations(formula: Formula) -> List<Formula> {
   })
 }
 
-// The conditions that wait only for `slot`.
-fn testable(conditions: [Condition], slot: Slot) -> List<Condition> {
-  conditions.filter(condition => condition.waits_for == [slot])
+// The conditions that wait only for `slot`, where `open` has the variables that have no step yet.
+fn testable(conditions: [Condition], slot: Slot, open: [Slot]) -> List<Condition> {
+  conditions.filter(condition => {
+    condition.slots.has(slot) and open.all(other => other == slot or not condition.slots.has(other))
+  })
 }
 
 // A guess at how well these conditions narrow the choice of a lesson. Those that tie it to what is
 // already chosen count the most, and of those, equations.
 fn narrowing(conditions: [Condition]) -> (Int, Int, Int) {
-  ties = conditions.filter(condition => not condition.has_one_variable)
+  ties = conditions.filter(condition => not condition.has_one_variable())
   (ties.count(tie => tie.formula is :compare(_, :equal, _)), ties.size, conditions.size)
 }
 
 fn Step.new(slot: Slot, conditions: [Condition], ranks: [Rank], edit evaluator: Machine) -> Step {
-  var filters = List<Formula>(), checks = List<Formula>(), own = List<Term>(), probe = List<Term>()
-  for condition in conditions {
-    if condition.has_one_variable {
-      filters.push(condition.formula)
-    } else if condition.formula is :compare(left, :equal, right) {
-      (own_side, other_side) = solve_for(slot, left, right)
-      own.push(own_side)
-      probe.push(other_side)
-    } else {
-      checks.push(condition.formula)
+  proved require is_ascending(ranks),
+    every condition in conditions { condition.formula.mentions(slot) }
+  claim result.slot == slot and evaluator.is_like(old evaluator)
+  claim every other: Slot {
+    if result.needs(other) {
+      other != slot and any condition in conditions { condition.formula.mentions(other) }
     }
   }
 
-  // What depends on this lesson alone is worked out once, here, and not in the search.
-  filter = machine.compile(:all(filters))
-  var groups = Map<List<Value>, List<Rank>>()
-  for rank in ranks {
-    evaluator.set(slot, rank)
-    if evaluator.holds(filter) { groups.get_or_insert(evaluator.values(own), []).push(rank) }
+  claim every variables: List<Int> {
+    if slot < variables.size == evaluator.variables.size {
+      result.allows(evaluator.facts, variables)
+        == (is_among(variables[slot], ranks) and are_met(conditions, evaluator.facts, variables))
+    }
   }
 
-  Step { slot, probe, check: machine.compile(:all(checks)), groups }
+  Parts { filters, own, probe, checks } = sort_out(conditions, slot)
+  lessons = file_lessons(ranks, slot, machine.compile(:all(filters)), own, edit evaluator)
+  Step { slot, lessons, probe, check: machine.compile(:all(checks)) }
+}
+
+// A step's conditions. `filters` and `own` mention only its lesson, and each term of `own` has to
+// equal its partner in `probe`.
+data Parts {
+  filters: List<Formula> = [],
+  own: List<Term> = [],
+  probe: List<Term> = [],
+  checks: List<Formula> = [],
+}
+
+spec fn Parts.are_met(self, facts: Facts, variables: [Int]) -> Bool {
+  facts.are_true(@filters, variables)
+    and facts.are_true(@checks, variables)
+    and facts.terms(@own, variables) == facts.terms(@probe, variables)
+}
+
+spec fn Parts.are_sorted(self, conditions: [Condition], slot: Slot) -> Bool {
+  @own.size == @probe.size and not model.terms_mention(@probe, slot) and every other: Slot {
+    (other == slot
+        or not (Formula.all(@filters).mentions(other) or model.terms_mention(@own, other)))
+      and if Formula.all(@checks).mentions(other) or model.terms_mention(@probe, other) {
+        any condition in conditions { condition.formula.mentions(other) }
+      }
+  }
+}
+
+fn sort_out(conditions: [Condition], slot: Slot) -> Parts {
+  proved require every condition in conditions { condition.formula.mentions(slot) }
+  claim result.are_sorted(conditions, slot)
+  claim every facts: Facts, variables: List<Int> {
+    result.are_met(facts, variables) == are_met(conditions, facts, variables)
+  }
+
+  var parts = Parts {}
+  for at, condition in conditions {
+    invariant parts.are_sorted(conditions, slot)
+    invariant every facts: Facts, variables: List<Int> {
+      parts.are_met(facts, variables) == are_met(conditions[..at], facts, variables)
+    }
+
+    if condition.has_one_variable() {
+      parts.filters.push(condition.formula)
+    } else if condition.formula is :compare(left, :equal, right) {
+      (own_side, other_side) = solve_for(slot, left, right)
+      parts.own.push(own_side)
+      parts.probe.push(other_side)
+    } else {
+      parts.checks.push(condition.formula)
+    }
+  }
+
+  parts
+}
+
+// What depends on one lesson alone is worked out once, here, and not in the search.
+fn file_lessons(
+  ranks: [Rank],
+  slot: Slot,
+  filter: Routine,
+  own: [Term],
+  edit evaluator: Machine,
+) -> Lookup {
+  proved require is_ascending(ranks)
+  proved require every other: Slot {
+    if filter.formula.mentions(other) or model.terms_mention(own, other) { other == slot }
+  }
+
+  claim evaluator.is_like(old evaluator)
+  claim is_filed(result, ranks, slot, filter.formula, own, evaluator.facts)
+
+  var lessons = Lookup()
+  for at, rank in ranks {
+    invariant evaluator.is_like(old evaluator)
+    invariant every key: Key, other: Rank {
+      if lessons.has(key, other) { ranks[..at].has(other) }
+    }
+
+    invariant is_filed(lessons, ranks[..at], slot, filter.formula, own, evaluator.facts)
+
+    evaluator.set(slot, rank)
+    prove every variables: List<Int> {
+      if variables.get(slot) == rank {
+        evaluator.facts.is_true(filter.formula, variables)
+            == evaluator.facts.is_true(filter.formula, numbers(evaluator.variables))
+          and evaluator.facts.terms(own, variables)
+            == evaluator.facts.terms(own, numbers(evaluator.variables))
+      }
+    } by {
+      meaning.ignores_the_rest(
+        evaluator.facts,
+        filter.formula,
+        variables,
+        numbers(evaluator.variables),
+      )
+      meaning.terms_ignore_the_rest(evaluator.facts, own, variables, numbers(evaluator.variables))
+    }
+
+    if evaluator.holds(filter) { lessons.add(evaluator.values(own), rank) }
+  }
+
+  lessons
+}
+
+// Whether `lessons` has just the ranks that pass the filter, each under its own values.
+spec fn is_filed(
+  lessons: Lookup,
+  ranks: [Rank],
+  slot: Slot,
+  filter: Formula,
+  own: [Term],
+  facts: Facts,
+) -> Bool {
+  every key: Key, variables: List<Int> {
+    if variables.get(slot) is some(rank) {
+      lessons.has(key, rank)
+        == (is_among(rank, ranks)
+          and facts.is_true(filter, variables)
+          and key.numbers == facts.terms(own, variables))
+    }
+  }
 }
 
 // Rearranges `left == right`, so that one side has just the addends that mention `slot`.
 fn solve_for(slot: Slot, left: Term, right: Term) -> (Term, Term) {
+  claim every facts: Facts, variables: List<Int> {
+    facts.term(result.0, variables) - facts.term(result.1, variables)
+      == facts.term(left, variables) - facts.term(right, variables)
+  }
+
+  claim every other: Slot {
+    (if model.term_mentions(result.0, other) { other == slot })
+      and if model.term_mentions(result.1, other) {
+        other != slot and (model.term_mentions(left, other) or model.term_mentions(right, other))
+      }
+  }
+
   difference = left + negated(right)
   own_side = difference.filter(addend => addend.operand.slot() == slot)
-  (own_side, negated(difference.filter(addend => addend.operand.slot() != slot)))
+  other_side = difference.filter(addend => addend.operand.slot() != slot)
+  prove every facts: Facts, variables: List<Int> {
+    facts.term(own_side, variables) + facts.term(other_side, variables)
+      == facts.term(difference, variables)
+  } by {
+    splits_in_two(facts, difference, slot, variables)
+  }
+
+  (own_side, negated(other_side))
 }
 
 fn negated(term: Term) -> Term {
+  claim every facts: Facts, variables: List<Int> {
+    facts.term(result, variables) == -facts.term(term, variables)
+  }
+
+  claim every slot: Slot {
+    model.term_mentions(result, slot) == model.term_mentions(term, slot)
+  }
+
   term.map(addend => Addend { ..addend, is_subtracted: not addend.is_subtracted })
 }
 
-// The lessons that are worth trying at this step, in ascending order. `key` has the values of its
-// `probe`, given what is chosen so far.
-pub fn Step.candidates(self, key: [Value]) -> [Rank] {
-  if @groups.get(key) is some(ranks) { ranks } else { [] }
+proof fn splits_in_two(facts: Facts, term: [Addend], slot: Slot, variables: [Int]) {
+  claim facts.term(term.filter(addend => addend.operand.slot() == slot), variables)
+      + facts.term(term.filter(addend => addend.operand.slot() != slot), variables)
+    == facts.term(term, variables)
+
+  if term.size > 0 { splits_in_two(facts, term[..term.size - 1], slot, variables) }
 }

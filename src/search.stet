@@ -117,7 +117,7 @@ fn Search.first_matches(edit self, plan: Plan, wanted: Size) -> List<Rank> {
   var matches = List<Rank>()
   if not @machine.holds(plan.precondition) { return matches }
   step = plan.steps[0]
-  for rank in step.candidates(@machine.values(step.probe)) {
+  for rank in step.lessons.get(@machine.values(step.probe)) {
     if matches.size == wanted { break }
     if @accepts(step, rank) { matches.push(rank) }
   }
@@ -129,7 +129,7 @@ fn Search.first_matches(edit self, plan: Plan, wanted: Size) -> List<Rank> {
 // and from those chosen.
 fn Search.assign(edit self, steps: [Step], horizon: Int) {
   step = steps.first() else return @offer(@chosen)
-  for rank in step.candidates(@machine.values(step.probe)) {
+  for rank in step.lessons.get(@machine.values(step.probe)) {
     if @chosen.has(rank) { continue }
     if rank >= horizon or not @could_win_with(rank) { break }
     if not @accepts(step, rank) { continue }

@@ -8,6 +8,16 @@ pub type ProofSet = List<Rank> where every i in 1..it.size { it[i - 1] > it[i] }
 
 pub data Candidate { binding: Int, lessons: ProofSet }
 
+pub spec fn is_among(rank: Int, ranks: [Rank]) -> Bool {
+  any each in ranks { each == rank }
+}
+
+pub spec fn is_ascending(ranks: [Rank]) -> Bool {
+  every j in 0..ranks.size {
+    every i in 0..j { ranks[i] < ranks[j] }
+  }
+}
+
 // `ranks` may be in any order, but mustn't repeat a lesson.
 pub fn proof_set(ranks: [Rank]) -> ProofSet {
   claim is_permutation(result, ranks)
