@@ -33,12 +33,36 @@ pub data Define { at: Size, formula: Formula }
 pub type Domain = weeks | periods | declared(Type)
 pub data EachVariable { name: Text, domain: Domain }
 
+pub type LessonCount = Int where 1 <= it <= syntax.max_never_variables
+
 pub data Rule {
   name: Text,
   each_variables: List<EachVariable>,
   quantifier: Quantifier,
-  lesson_variables: Size,
+  lesson_variables: LessonCount,
   formula: Formula,
+} where quantifier is :never_all or lesson_variables == 1
+
+pub fn Rule.slot_count(self) -> Int { @each_variables.size + @lesson_variables }
+
+pub spec fn Rule.is_lesson_slot(self, slot: Int) -> Bool {
+  @each_variables.size <= slot < @slot_count()
+}
+
+// Whether `slots` has each lesson variable once, in any order.
+pub spec fn Rule.are_lesson_slots(self, slots: [Slot]) -> Bool {
+  slots.size == @lesson_variables and every slot: Slot { slots.has(slot) == @is_lesson_slot(slot) }
+}
+
+pub fn Rule.lesson_slots(self) -> List<Slot> {
+  claim @are_lesson_slots(result) and every at, slot in result { slot == @each_variables.size + at }
+
+  slots = List.filled_by(@lesson_variables, index => Slot(@each_variables.size + index))
+  prove every slot: Slot {
+    if @is_lesson_slot(slot) { slots[slot - @each_variables.size] == slot }
+  }
+
+  slots
 }
 
 pub data Model { school: School, defines: List<Define>, rules: List<Rule> }

@@ -6,7 +6,6 @@ import ./problem { Problem }
 import ./syntax { Addend, Bind, Callee, Comparison, Declaration, Define, Document, Expr, Field }
 import ./syntax { Form, Name, Number, Period, Quantifier, Rule, TypeWord }
 
-const max_never_variables = 4
 const max_open_parentheses = 100
 const max_defines = 200
 
@@ -144,8 +143,8 @@ fn Parser.rule(edit self) -> Rule {
   var lessons: List<Name> = [@name()]
   while quantifier is :never_all and @eat(",") {
     lesson = @name()
-    if lessons.size == max_never_variables {
-      fail too_many(lesson.at, max_never_variables, "variables after `never`")
+    if lessons.size == syntax.max_never_variables {
+      fail too_many(lesson.at, syntax.max_never_variables, "variables after `never`")
     }
 
     lessons.push(lesson)

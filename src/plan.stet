@@ -1,5 +1,7 @@
 // Plans the search for lessons that meet some conditions: which variable gets its lesson first, and
 // where each condition is tested. A plan decides how long a search takes, and never what it finds.
+part proofs/plan
+
 import ./exact { numbers }
 import ./lookup { Key, Lookup }
 import ./machine { Machine, Routine }
@@ -10,6 +12,31 @@ import ./witness { Rank, is_among, is_ascending }
 
 // `precondition` needs only a binding. Then each step gives a lesson to one variable.
 pub data Plan { precondition: Routine, steps: List<Step> }
+
+pub spec fn Plan.allows(self, facts: Facts, variables: [Int]) -> Bool {
+  facts.is_true(@precondition.formula, variables) and all_allow(@steps, facts, variables)
+}
+
+pub spec fn all_allow(steps: [Step], facts: Facts, variables: [Int]) -> Bool {
+  every step in steps { step.allows(facts, variables) }
+}
+
+// Whether each lesson variable has one step, and nothing is tested before its lessons are chosen.
+pub spec fn Plan.can_be_followed(self, rule: Rule) -> Bool {
+  rule.are_lesson_slots(slots_of(@steps))
+    and are_in_order(@steps)
+    and every step in @steps { not @precondition.formula.mentions(step.slot) }
+}
+
+pub spec fn slots_of(steps: [Step]) -> [Slot] { steps.map(step => step.slot) }
+
+pub spec fn are_in_order(steps: [Step]) -> Bool {
+  every j in 0..steps.size {
+    every i in 0..=j {
+      not steps[i].needs(steps[j].slot) and (i == j or steps[i].slot != steps[j].slot)
+    }
+  }
+}
 
 // A step has the conditions that become testable once `slot` has a lesson. `lessons` is filed by a
 // lesson's own side of the equations among those, and `probe` has the other side of each. `check`
@@ -35,6 +62,7 @@ fn Condition.new(take formula: Formula) -> Condition {
   Condition { slots: formula.slots(), formula }
 }
 
+fn Condition.waits_for(self, open: [Slot]) -> Bool { open.any(slot => @slots.has(slot)) }
 fn Condition.has_one_variable(self) -> Bool { @slots.size == 1 }
 
 spec fn are_met(conditions: [Condition], facts: Facts, variables: [Int]) -> Bool {
@@ -43,23 +71,77 @@ spec fn are_met(conditions: [Condition], facts: Facts, variables: [Int]) -> Bool
 
 // `ranks` has the lessons to choose from, in ascending order.
 pub fn Plan.new(formulas: [Formula], rule: Rule, ranks: [Rank], edit evaluator: Machine) -> Plan {
-  proved require is_ascending(ranks)
+  proved require is_ascending(ranks), evaluator.variables.size == rule.slot_count()
+  claim evaluator.is_like(old evaluator) and result.can_be_followed(rule)
+  claim every variables: List<Int> {
+    if variables.size == rule.slot_count() {
+      result.allows(evaluator.facts, variables)
+        == (evaluator.facts.are_true(formulas, variables)
+          and every slot in rule.each_variables.size..variables.size {
+            is_among(variables[slot], ranks)
+          })
+    }
+  }
 
-  conditions = (formulas + formulas.flat_map(implied_equations)).map(formula => Condition(formula))
-  var open = List.filled_by(rule.lesson_variables, index => Slot(rule.each_variables.size + index))
-  lessonless = conditions.filter(condition => not open.any(slot => condition.slots.has(slot)))
-  precondition = machine.compile(:all(lessonless.map(condition => condition.formula)))
-  var steps = List<Step>()
+  conditions = conditions_of(formulas)
+  var open = rule.lesson_slots(), steps = List<Step>()
+  precondition = machine.compile(lessonless(conditions, open))
   while open.find_max_by(slot => narrowing(testable(conditions, slot, open))) is some(at) {
-    slot = open.remove(at)
-    steps.push(Step(slot, testable(conditions, slot, open), ranks, edit evaluator))
+    invariant evaluator.is_like(old evaluator) and is_under_way(steps, open, rule)
+    invariant every variables: List<Int> {
+      if variables.size == rule.slot_count() {
+        (evaluator.facts.is_true(precondition.formula, variables)
+            and all_allow(steps, evaluator.facts, variables))
+          == (are_met_so_far(conditions, open, evaluator.facts, variables)
+            and choose_among(steps, ranks, variables))
+      }
+    }
+
+    step = Step(open[at], testable(conditions, open[at], open), ranks, edit evaluator)
+    proof stays_under_way(steps, step, open, at, rule)
+    prove every variables: List<Int> {
+      are_met_so_far(conditions, open.without(at), evaluator.facts, variables)
+        == (are_met_so_far(conditions, open, evaluator.facts, variables)
+          and are_met(testable(conditions, open[at], open), evaluator.facts, variables))
+    } by {
+      tests_no_less(conditions, open, at, evaluator.facts, variables)
+    }
+
+    steps.push(step)
+    _ = open.remove(at)
   }
 
   Plan { precondition, steps }
 }
 
+// The conditions that mention none of the `open` variables.
+fn lessonless(conditions: [Condition], open: [Slot]) -> Formula {
+  claim every slot in open { not result.mentions(slot) }
+  claim every facts: Facts, variables: List<Int> {
+    facts.is_true(result, variables) == are_met_so_far(conditions, open, facts, variables)
+  }
+
+  :all(
+    conditions
+      .filter(condition => not condition.waits_for(open))
+      .map(condition => condition.formula)
+  )
+}
+
+fn conditions_of(formulas: [Formula]) -> List<Condition> {
+  claim every facts: Facts, variables: List<Int> {
+    are_met(result, facts, variables) == facts.are_true(formulas, variables)
+  }
+
+  (formulas + formulas.flat_map(implied_equations)).map(formula => Condition(formula))
+}
+
 // Lessons that clash share a day and a period, so one can be looked up by the other's.
 fn implied_equations(formula: Formula) -> List<Formula> {
+  claim every facts: Facts, variables: List<Int> {
+    if facts.is_true(formula, variables) { facts.are_true(result, variables) }
+  }
+
   :clash(first, second) = formula else return []
   [Field.day, :period].map(field => {
     Formula.compare(term_of(:field(first, field)), :equal, term_of(:field(second, field)))
@@ -260,12 +342,4 @@ fn negated(term: Term) -> Term {
   }
 
   term.map(addend => Addend { ..addend, is_subtracted: not addend.is_subtracted })
-}
-
-proof fn splits_in_two(facts: Facts, term: [Addend], slot: Slot, variables: [Int]) {
-  claim facts.term(term.filter(addend => addend.operand.slot() == slot), variables)
-      + facts.term(term.filter(addend => addend.operand.slot() != slot), variables)
-    == facts.term(term, variables)
-
-  if term.size > 0 { splits_in_two(facts, term[..term.size - 1], slot, variables) }
 }

@@ -25,8 +25,7 @@ pub fn find_witness(
 ) -> Candidate? {
   proved require machine.can_run(defines, model.defines)
 
-  slots = rule.each_variables.size + rule.lesson_variables
-  var search = Search { machine: Machine(model, lessons, defines, slots) }
+  var search = Search { machine: Machine(model, lessons, defines, rule.slot_count()) }
   match rule.quantifier {
     :never_all => {
       plans = search.plan_alternatives(rule, model.defines)
@@ -41,6 +40,8 @@ pub fn find_witness(
 
 // Plans a rule of one variable, over all the lessons.
 fn Search.plan(edit self, rule: Rule, defines: [Define]) -> Plan {
+  proved require @machine.variables.size == rule.slot_count()
+
   ranks = List.filled_by(@machine.lessons.size, rank => Rank(rank))
   Plan(conditions.conjuncts(rule.formula, defines), rule, ranks, edit @machine)
 }
@@ -48,6 +49,8 @@ fn Search.plan(edit self, rule: Rule, defines: [Define]) -> Plan {
 // The proof sets of `never … where x or y` are those of x and those of y, so each gets its own
 // plan.
 fn Search.plan_alternatives(edit self, rule: Rule, defines: [Define]) -> List<Plan> {
+  proved require @machine.variables.size == rule.slot_count()
+
   if rule.lesson_variables == 1 { return [@plan(rule, defines)] }
   ranks = lookalikes.first_of_each(rule, defines, @machine)
   var alternatives = conditions.alternatives(rule.formula, defines)

@@ -5,6 +5,7 @@
 
 pub const max_number = 1_000_000
 pub const max_periods = 100
+pub const max_never_variables = 4
 
 pub type Number = Int where 0 <= it <= max_number
 pub type Period = Int where 1 <= it <= max_periods
