@@ -2,6 +2,8 @@
 //
 // Every value but a bool is a number: a declared name is its index in its kind, week A is 0 and
 // week B is 1, and a lesson is its rank.
+part inputs
+
 import ./school { School }
 import ./syntax { Comparison, Field, Number, Quantifier, Type }
 
@@ -96,42 +98,6 @@ pub fn Formula.walk(self, visit: fn(Formula)) {
   }
 }
 
-pub spec fn Formula.calls(self, define: Int) -> Bool {
-  match self {
-    :constant(_) | :compare(_, _, _) | :runs(_, _) | :clash(_, _) => false
-    :call(callee, _) => callee == define
-    :negation(inner) => inner.calls(define)
-    :same(left, right) => left.calls(define) or right.calls(define)
-    :all(operands) | :any(operands) => any operand in operands { operand.calls(define) }
-  }
-}
-
-// The defines that this formula calls directly.
-pub fn Formula.callees(self) -> List<Int> {
-  claim every define: Int { result.has(define) == @calls(define) }
-
-  var callees = Set<Int>()
-  @add_callees(edit callees)
-  callees.keys()
-}
-
-fn Formula.add_callees(self, edit callees: Set<Int>) {
-  claim every define: Int {
-    callees.has(define) == ((old callees).has(define) or @calls(define))
-  }
-
-  match self {
-    :constant(_) | :compare(_, _, _) | :runs(_, _) | :clash(_, _) => {}
-    :call(define, _) => callees.add(define)
-    :negation(inner) => inner.add_callees(edit callees)
-    :same(left, right) => {
-      left.add_callees(edit callees)
-      right.add_callees(edit callees)
-    }
-    :all(operands) | :any(operands) => for operand in operands { operand.add_callees(edit callees) }
-  }
-}
-
 // The operands that this formula itself reads, without those of the formulas inside it.
 fn Formula.own_operands(self) -> List<Operand> {
   match self {
@@ -147,88 +113,4 @@ pub fn Formula.operands(self) -> List<Operand> {
   var operands = List<Operand>()
   @walk(part => operands.append(part.own_operands()))
   operands
-}
-
-pub spec fn Formula.mentions(self, slot: Int) -> Bool {
-  match self {
-    :constant(_) => false
-    :compare(left, _, right) => term_mentions(left, slot) or term_mentions(right, slot)
-    :runs(first, second) | :clash(first, second) => first.mentions(slot) or second.mentions(slot)
-    :call(_, arguments) => terms_mention(arguments, slot)
-    :negation(inner) => inner.mentions(slot)
-    :same(left, right) => left.mentions(slot) or right.mentions(slot)
-    :all(operands) | :any(operands) => any operand in operands { operand.mentions(slot) }
-  }
-}
-
-pub spec fn terms_mention(terms: [Term], slot: Int) -> Bool {
-  any term in terms { term_mentions(term, slot) }
-}
-
-pub spec fn term_mentions(term: [Addend], slot: Int) -> Bool {
-  any addend in term { addend.operand.mentions(slot) }
-}
-
-pub spec fn Operand.mentions(self, slot: Int) -> Bool {
-  match self {
-    :constant(_) => false
-    :variable(own) => own == slot
-    :field(owner, _) => owner.mentions(slot)
-  }
-}
-
-// The variables that this formula's value can depend on.
-pub fn Formula.slots(self) -> Set<Slot> {
-  claim every slot: Slot { result.has(slot) == @mentions(slot) }
-
-  var slots = Set<Slot>()
-  @add_slots(edit slots)
-  slots
-}
-
-fn Formula.add_slots(self, edit slots: Set<Slot>) {
-  claim every slot: Slot {
-    slots.has(slot) == ((old slots).has(slot) or @mentions(slot))
-  }
-
-  match self {
-    :constant(_) => {}
-    :compare(left, _, right) => {
-      add_term_slots(left, edit slots)
-      add_term_slots(right, edit slots)
-    }
-    :runs(first, second) | :clash(first, second) => {
-      first.add_slot(edit slots)
-      second.add_slot(edit slots)
-    }
-    :call(_, arguments) => for term in arguments { add_term_slots(term, edit slots) }
-    :negation(inner) => inner.add_slots(edit slots)
-    :same(left, right) => {
-      left.add_slots(edit slots)
-      right.add_slots(edit slots)
-    }
-    :all(operands) | :any(operands) => for operand in operands { operand.add_slots(edit slots) }
-  }
-}
-
-fn add_term_slots(term: Term, edit slots: Set<Slot>) {
-  claim every slot: Slot {
-    slots.has(slot) == ((old slots).has(slot) or term_mentions(term, slot))
-  }
-
-  for addend in term { addend.operand.add_slot(edit slots) }
-}
-
-fn Operand.add_slot(self, edit slots: Set<Slot>) {
-  if @slot() is some(slot) { slots.add(slot) }
-}
-
-pub fn Operand.slot(self) -> Slot? {
-  claim every slot: Slot { (result == slot) == @mentions(slot) }
-
-  match self {
-    :constant(_) => none
-    :variable(slot) => slot
-    :field(owner, _) => owner.slot()
-  }
 }

@@ -20,6 +20,7 @@ proof fn is_deep_enough(facts: Facts, depth: Int, formula: Formula, variables: [
     == facts.is_true_within(depth + 1, formula, variables)
 
   if formula is :call(define, arguments) and define < facts.defines.size {
+    prove formula.calls(define)
     is_deep_enough(
       facts,
       depth - 1,
