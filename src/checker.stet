@@ -7,7 +7,7 @@ import ./problem { Problem }
 import ./typing
 
 pub fn check(source: [u8]) -> Model {
-  claim if succeeds { model.has_no_cycle(result.defines) }
+  claim if succeeds { model.has_no_cycle(result.defines) and result.hides_ranks() }
 
   document = parser.parse(source)
   names.check(document)

@@ -2,7 +2,7 @@
 //
 // Every value but a bool is a number: a declared name is its index in its kind, week A is 0 and
 // week B is 1, and a lesson is its rank.
-part inputs
+part inputs, lesson_uses
 
 import ./school { School }
 import ./syntax { Comparison, Field, Number, Quantifier, Type }
@@ -28,8 +28,8 @@ pub type Formula =
   | all(List<Formula>)
   | any(List<Formula>)
 
-// `at` is the offset of the define's name.
-pub data Define { at: Size, formula: Formula }
+// `at` is the offset of the define's name, and `is_lesson` says which parameters are lessons.
+pub data Define { at: Size, is_lesson: ProofOnly<List<Bool>>, formula: Formula }
 
 // What an `each` variable runs through.
 pub type Domain = weeks | periods | declared(Type)

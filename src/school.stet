@@ -2,7 +2,7 @@
 import ./syntax { Declaration, Document, Number, Period, Type }
 
 // A declared name. `index` is its place among the names of its kind, from 0.
-pub data Member { kind: Type, index: Size }
+pub data Member { kind: Type, index: Size } where kind is not :lesson
 
 pub type School {
   pub readonly periods: Period,

@@ -2,31 +2,67 @@
 //
 // A form's type doesn't depend on its operands. So an expression's own type is tested before
 // anything inside it, from left to right, and the first error that is met is the earliest.
-import ./model { Addend, Domain, EachVariable, Formula, Model, Operand, Slot, Term }
+import ./model { Addend, Domain, EachVariable, Formula, Model, Operand, Term }
 import ./problem { Problem }
 import ./school { Member, School }
-import ./syntax { Bind, Callee, Comparison, Document, Expr, Type }
+import ./syntax { Bind, Callee, Comparison, Declaration, Document, Expr, Type }
 
-data Signature { index: Size, parameters: List<Type> }
-data Variable { slot: Slot, kind: Type }
+// The types of some variables, each at its slot, or the parameters' types of some defines.
+type Table<T> { items: List<T> = [], places: Map<Text, Size> = Map() }
+
+fn Table.add(edit self, name: Str, take item: T) {
+  @places[name] = @items.size
+  @items.push(item)
+}
 
 type Scope {
   school: read School,
-  signatures: read Map<Text, Signature>,
-  variables: Map<Text, Variable> = Map(),
+  signatures: read Table<List<Type>>,
+  variables: Table<Type> = Table {},
+}
+
+spec fn lesson_flags(kinds: [Type]) -> [Bool] { kinds.map(kind => kind is :lesson) }
+spec fn Scope.is_lesson(self) -> [Bool] { lesson_flags(@variables.items) }
+
+spec fn flags_of(signatures: [List<Type>]) -> [List<Bool>] {
+  signatures.map(kinds => lesson_flags(kinds))
+}
+
+spec fn Scope.hides_ranks(self, formula: Formula) -> Bool {
+  formula.hides_ranks(@is_lesson(), flags_of(@signatures.items))
+}
+
+spec fn signatures_in(declarations: [Declaration]) -> [List<Type>] {
+  last = declarations.last() else return []
+  before = signatures_in(declarations[..declarations.size - 1])
+  if last is :define(define) {
+    before + [define.parameters.map(bind => bind.word.meaning)]
+  } else {
+    before
+  }
 }
 
 pub fn check(document: Document) -> Model {
+  claim if succeeds { result.hides_ranks() }
+
   school = School(document)
-  var signatures = Map<Text, Signature>()
-  for declaration in document.declarations {
+  var signatures = Table<List<Type>> {}
+  for at, declaration in document.declarations {
+    invariant signatures.items == signatures_in(document.declarations[..at])
+
     :define(define) = declaration else continue
-    parameters = define.parameters.map(bind => bind.word.meaning)
-    signatures[define.name.text] = Signature { index: signatures.size, parameters }
+    signatures.add(define.name.text, define.parameters.map(bind => bind.word.meaning))
   }
 
   var defines = List<model.Define>(), rules = List<model.Rule>()
-  for declaration in document.declarations {
+  for at, declaration in document.declarations {
+    invariant model.signatures_of(defines) == flags_of(signatures_in(document.declarations[..at]))
+    invariant every define in defines {
+      define.formula.hides_ranks(define.is_lesson, flags_of(signatures.items))
+    }
+
+    invariant every rule in rules { rule.hides_ranks(flags_of(signatures.items)) }
+
     var scope = Scope { school, signatures }
     match declaration {
       :define(define) => defines.push(scope.define(define))
@@ -38,28 +74,40 @@ pub fn check(document: Document) -> Model {
   Model { school, defines, rules }
 }
 
-fn Scope.declare(edit self, name: Str, kind: Type) {
-  @variables[name] = Variable { slot: @variables.size, kind }
+fn Scope.declare(edit self, binds: [Bind]) {
+  claim @variables.items == old @variables.items + binds.map(bind => bind.word.meaning)
+  claim identical(@signatures, old @signatures)
+
+  for bind in binds { @variables.add(bind.name.text, bind.word.meaning) }
 }
 
 fn Scope.define(edit self, define: syntax.Define) -> model.Define {
-  for bind in define.parameters { @declare(bind.name.text, bind.word.meaning) }
-  model.Define { at: define.name.at, formula: @formula(define.expression) }
+  @declare(define.parameters)
+  model.Define {
+    at: define.name.at,
+    is_lesson: proof_only(@is_lesson()),
+    formula: @formula(define.expression),
+  }
 }
 
 fn Scope.rule(edit self, rule: syntax.Rule) -> model.Rule {
-  for bind in rule.binds { @declare(bind.name.text, bind.word.meaning) }
-  for lesson in rule.lessons { @declare(lesson.text, :lesson) }
-  model.Rule {
+  proved require @variables.items.is_empty()
+  claim if succeeds { result.hides_ranks(flags_of(old @signatures.items)) }
+
+  each_variables =
+    rule.binds.map(bind => EachVariable { name: bind.name.text, domain: domain(bind) })
+  @declare(rule.binds)
+  @declare(rule.lessons.map(name => Bind { name, word: :lesson, word_at: name.at }))
+  checked = model.Rule {
     name: rule.name.text,
-    each_variables: rule.binds.map(bind => EachVariable {
-      name: bind.name.text,
-      domain: domain(bind),
-    }),
+    each_variables,
     quantifier: rule.quantifier,
     lesson_variables: rule.lessons.size,
     formula: @formula(rule.expression),
   }
+
+  prove checked.is_lesson() == @is_lesson()
+  checked
 }
 
 fn domain(bind: Bind) -> Domain {
@@ -78,15 +126,27 @@ fn Scope.member(self, name: Str) -> Member {
   @school.find(name) else panic("the names phase found every name")
 }
 
-fn Scope.signature(self, name: Str) -> read Signature {
-  @signatures.get(name) else panic("the names phase found every define")
+fn Scope.callee(self, name: Str) -> Size {
+  @signatures.places.get(name) else panic("the names phase found every define")
+}
+
+spec fn Scope.is_lesson_variable(self, expression: Expr) -> Bool {
+  expression.form is :name(name)
+    and @variables.places.get(name) is some(slot)
+    and @variables.items.get(slot) == :lesson
 }
 
 fn Scope.type_of(self, expression: Expr) -> Type {
+  claim expression.form is :group(_) or (result is :lesson) == @is_lesson_variable(expression)
+
   match expression.form {
     :number(_) | :sum(_) => :int
     :week(_) => :week
-    :name(name) => @variables.get(name)?.kind else @member(name).kind
+    :name(name) => if @variables.places.get(name) is some(slot) {
+      @variables.items[slot]
+    } else {
+      @member(name).kind
+    }
     :group(inner) => @type_of(inner)
     :fields(_, fields) => fields[fields.size - 1].gives
     :truth(_) | :call(_, _) | :compare(_, _, _) | :negated(_, _) | :all(_) | :any(_) => :bool
@@ -120,7 +180,7 @@ fn Scope.parameters(self, at: Size, callee: Callee, argument_count: Size) -> Lis
   parameters: List<Type> = match callee {
     :runs => [:lesson, :week]
     :clash => [:lesson, :lesson]
-    :define(name) => @signature(name).parameters
+    :define(name) => @signatures.items[@callee(name)]
   }
 
   if argument_count != parameters.size {
@@ -132,6 +192,8 @@ fn Scope.parameters(self, at: Size, callee: Callee, argument_count: Size) -> Lis
 }
 
 fn Scope.formula(self, expression: Expr) -> Formula {
+  claim if succeeds { @hides_ranks(result) }
+
   @check_type(expression, :bool)
   match expression.form {
     :truth(value) => :constant(value)
@@ -150,6 +212,8 @@ fn Scope.formula(self, expression: Expr) -> Formula {
 }
 
 fn Scope.call(self, at: Size, callee: Callee, arguments: [Expr]) -> Formula {
+  claim if succeeds { @hides_ranks(result) }
+
   var terms = List<Term>()
   for index, wanted in @parameters(at, callee, arguments.size) {
     terms.push(@term(arguments[index], wanted))
@@ -158,11 +222,13 @@ fn Scope.call(self, at: Size, callee: Callee, arguments: [Expr]) -> Formula {
   match callee {
     :runs => :runs(terms[0][0].operand, terms[1][0].operand)
     :clash => :clash(terms[0][0].operand, terms[1][0].operand)
-    :define(name) => :call(@signature(name).index, terms)
+    :define(name) => :call(@callee(name), terms)
   }
 }
 
 fn Scope.comparison(self, left: Expr, comparison: Comparison, right: Expr) -> Formula {
+  claim if succeeds { @hides_ranks(result) }
+
   kind = @type_of(left)
   if comparison is not :equal | :unequal and kind is not :int | :day {
     @refuse(left, "int or day", kind)
@@ -177,6 +243,14 @@ fn Scope.comparison(self, left: Expr, comparison: Comparison, right: Expr) -> Fo
 }
 
 fn Scope.term(self, expression: Expr, wanted: Type) -> Term {
+  claim if succeeds {
+    if wanted is :lesson {
+      model.is_one_lesson(result, @is_lesson())
+    } else {
+      model.is_rankless(result, @is_lesson())
+    }
+  }
+
   @check_type(expression, wanted)
   match expression.form {
     :number(number) => model.term_of(:constant(number))
@@ -191,11 +265,13 @@ fn Scope.term(self, expression: Expr, wanted: Type) -> Term {
 }
 
 fn Scope.named(self, name: Str) -> Operand {
-  if @variables.get(name) is some(variable) { return :variable(variable.slot) }
+  if @variables.places.get(name) is some(slot) { return :variable(slot) }
   :constant(@member(name).index)
 }
 
 fn Scope.fields(self, base: Expr, fields: [syntax.Field]) -> Operand {
+  claim if succeeds { result.is_rankless(@is_lesson()) }
+
   // Whatever stands before any of the dots starts at the base's first token.
   for index in 1..fields.size {
     (found, wanted) = (fields[index - 1].gives, fields[index].needs)
@@ -203,11 +279,22 @@ fn Scope.fields(self, base: Expr, fields: [syntax.Field]) -> Operand {
   }
 
   var operand = @term(base, fields[0].needs)[0].operand
-  for field in fields { operand = :field(operand, field) }
+  for at, field in fields {
+    invariant if at == 0 and fields[0].needs is :lesson {
+      operand.is_lesson(@is_lesson())
+    } else {
+      operand.is_rankless(@is_lesson())
+    }
+
+    operand = :field(operand, field)
+  }
+
   operand
 }
 
 fn Scope.sum(self, addends: [syntax.Addend]) -> Term {
+  claim if succeeds { model.is_rankless(result, @is_lesson()) }
+
   var sum = Term()
   for outer in addends {
     for inner in take @term(outer.operand, :int) {
