@@ -1,18 +1,55 @@
 // Lessons look alike to a rule if they agree in all that it reads. If a proof set of a `never` has
 // one of them and lacks an earlier one, swapping the two gives an earlier proof set. So a rule with
 // N variables needs only the first N of each sort.
+part proofs/lookalikes
+
 import ./lesson { runs }
 import ./machine { Machine }
 import ./meaning { Facts }
-import ./model { Define, Formula, Input, Rule }
-import ./witness { Rank, is_among }
+import ./model { Addend, Define, Formula, Input, Operand, Rule }
+import ./witness { Rank, is_among, weight }
 
 // Returns the lessons that the witness of a `never` can be made of, in ascending order.
 pub fn first_of_each(rule: Rule, defines: [Define], machine: Machine) -> List<Rank> {
-  claim witness.is_ascending(result)
+  proved require identical(machine.facts.defines, defines), rule.quantifier is :never_all
+  proved require model.defines_hide_ranks(defines), rule.hides_ranks(model.signatures_of(defines))
+  claim witness.is_ascending(result) and every rank in result { rank < machine.lessons.size }
+  claim are_enough(result, rule, machine.facts)
 
-  aspects = all_inputs(rule.formula, defines).filter(is_aspect)
-  first_of_each_sort(aspects, rule.lesson_variables, machine)
+  inputs = all_inputs(rule.formula, defines)
+  kept = first_of_each_sort(inputs.filter(is_aspect), rule.lesson_variables, machine)
+  prove every values: List<Int>, ranks: List<Int> {
+    if machine.facts.is_breach(rule, values, ranks) {
+      has_stand_in(kept, rule, machine.facts, values, weight(ranks))
+    }
+  } by {
+    swap_in_kept(kept, inputs, inputs.filter(is_aspect), rule, machine.facts, values, ranks)
+  }
+
+  kept
+}
+
+// For every breach there is one of `kept` lessons, under the same binding, that is no later.
+pub spec fn are_enough(kept: [Rank], rule: Rule, facts: Facts) -> Bool {
+  every values: List<Int>, ranks: List<Int> {
+    if facts.is_breach(rule, values, ranks) {
+      has_stand_in(kept, rule, facts, values, weight(ranks))
+    }
+  }
+}
+
+pub spec fn has_stand_in(
+  kept: [Rank],
+  rule: Rule,
+  facts: Facts,
+  values: [Int],
+  most_weight: Int,
+) -> Bool {
+  any ranks: List<Int> {
+    facts.is_breach(rule, values, ranks)
+      and weight(ranks) <= most_weight
+      and every rank in ranks { is_among(rank, kept) }
+  }
 }
 
 // Whether lessons can differ in this input.

@@ -1,13 +1,15 @@
-// What an expression means (R9). Only claims use this, so it is written to be plain and not quick.
+// What an expression means (R9), and what breaks a rule (R12). Only claims use this, so it is
+// written to be plain and not quick.
 //
 // `variables` has the value of each slot. An index that is out of range has some meaning here, but
 // a model that has passed its checks has none.
 part proofs/meaning
 
 import ./lesson { Lesson, clash, runs }
-import ./model { Addend, Define, Formula, Model, Operand, Slot, Term }
+import ./model { Addend, Define, Formula, Model, Operand, Rule, Slot, Term }
 import ./school { School }
 import ./syntax { Comparison, Field }
+import ./witness
 
 // All that an expression can depend on, apart from its variables. `lessons` is in lesson order.
 pub spec data Facts { school: School, defines: List<Define>, lessons: List<Lesson> }
@@ -105,6 +107,25 @@ pub spec fn Facts.is_true_within(self, depth: Int, formula: Formula, variables: 
     :all(operands) => every operand in operands { @is_true_within(depth, operand, variables) }
     :any(operands) => any operand in operands { @is_true_within(depth, operand, variables) }
   }
+}
+
+// R12: whether the lessons `ranks` are a proof set of the rule, under the binding `values`. For a
+// `never`, they are in the order of its variables.
+pub spec fn Facts.is_breach(self, rule: Rule, values: [Int], ranks: [Int]) -> Bool {
+  values.size == rule.each_variables.size
+    and @are_different_lessons(ranks)
+    and match rule.quantifier {
+      :never_all => ranks.size == rule.lesson_variables and @is_true(rule.formula, values + ranks)
+      :at_most(limit) => ranks.size == limit + 1
+        and every rank in ranks { @is_true(rule.formula, values + [rank]) }
+      :at_least(needed) => ranks.size < needed and every rank in 0..@lessons.size {
+        ranks.has(rank) == @is_true(rule.formula, values + [rank])
+      }
+    }
+}
+
+pub spec fn Facts.are_different_lessons(self, ranks: [Int]) -> Bool {
+  witness.are_different(ranks) and every rank in ranks { 0 <= rank < @lessons.size }
 }
 
 pub spec fn node_count(formula: Formula) -> Int {

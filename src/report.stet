@@ -11,7 +11,7 @@ pub data Report { lines: List<Text>, broken_rules: Size }
 
 // `lessons` must be in lesson order.
 pub fn test_rules(model: Model, lessons: [Lesson]) -> Report {
-  proved require has_no_cycle(model.defines)
+  proved require has_no_cycle(model.defines), model.hides_ranks()
 
   defines = model.defines.map(define => machine.compile(define.formula))
   var lines = List<Text>(), broken_rules = 0

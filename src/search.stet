@@ -4,7 +4,7 @@ import ./conditions
 import ./lesson { Lesson }
 import ./lookalikes
 import ./machine { Machine, Routine }
-import ./model { Define, Model, Rule }
+import ./model { Define, Model, Rule, defines_hide_ranks, signatures_of }
 import ./plan { Plan, Step }
 import ./witness { Candidate, Rank }
 
@@ -24,6 +24,7 @@ pub fn find_witness(
   defines: [Routine],
 ) -> Candidate? {
   proved require machine.can_run(defines, model.defines)
+  proved require defines_hide_ranks(model.defines), rule.hides_ranks(signatures_of(model.defines))
 
   var search = Search { machine: Machine(model, lessons, defines, rule.slot_count()) }
   match rule.quantifier {
@@ -50,6 +51,8 @@ fn Search.plan(edit self, rule: Rule, defines: [Define]) -> Plan {
 // plan.
 fn Search.plan_alternatives(edit self, rule: Rule, defines: [Define]) -> List<Plan> {
   proved require @machine.variables.size == rule.slot_count()
+  proved require identical(@machine.facts.defines, defines), rule.quantifier is :never_all
+  proved require defines_hide_ranks(defines), rule.hides_ranks(signatures_of(defines))
 
   if rule.lesson_variables == 1 { return [@plan(rule, defines)] }
   ranks = lookalikes.first_of_each(rule, defines, @machine)

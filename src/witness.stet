@@ -12,6 +12,12 @@ pub spec fn is_among(rank: Int, ranks: [Rank]) -> Bool {
   any each in ranks { each == rank }
 }
 
+pub spec fn are_different(ranks: [Int]) -> Bool {
+  every j in 0..ranks.size {
+    every i in 0..j { ranks[i] != ranks[j] }
+  }
+}
+
 pub spec fn is_ascending(ranks: [Rank]) -> Bool {
   every j in 0..ranks.size {
     every i in 0..j { ranks[i] < ranks[j] }
@@ -25,17 +31,22 @@ pub fn proof_set(ranks: [Rank]) -> ProofSet {
   ranks.sorted().reversed()
 }
 
-spec fn power_of_two(exponent: Int) -> Int {
+pub spec fn power_of_two(exponent: Int) -> Int {
   claim result >= 1
 
   if exponent <= 0 { 1 } else { 2 * power_of_two(exponent - 1) }
 }
 
 // The sum of 2 to the power of each rank.
-spec fn weight(ranks: [Rank]) -> Int {
-  claim result >= 0
+pub spec fn weight(ranks: [Int]) -> Int {
+  claim result >= 0 and result == ranks.sum(rank => power_of_two(rank))
 
   if ranks.size == 0 { 0 } else { power_of_two(ranks[0]) + weight(ranks[1..]) }
+}
+
+pub proof fn power_grows(low: Int, high: Int) {
+  require 0 <= low < high
+  claim 2 * power_of_two(low) <= power_of_two(high)
 }
 
 // One lesson outweighs any set of earlier ones.
