@@ -120,7 +120,13 @@ pub fn Machine.new(model: Model, lessons: [Lesson], defines: [Routine], slots: S
 
 // Whether the two differ only in the values of their variables.
 pub spec fn Machine.is_like(self, other: Machine) -> Bool {
-  identical(@facts, other.facts) and @variables.size == other.variables.size
+  identical(@facts, other.facts)
+    and @variables.size == other.variables.size
+    and (@has_small_variables() or not other.has_small_variables())
+}
+
+pub spec fn Machine.has_small_variables(self) -> Bool {
+  every value in @variables { value is :small(_) }
 }
 
 pub fn Machine.set(edit self, slot: Slot, value: Int) {
@@ -128,6 +134,13 @@ pub fn Machine.set(edit self, slot: Slot, value: Int) {
   claim numbers(@variables) == numbers(old @variables).with_item_at(slot, value)
 
   @variables[slot] = :small(value)
+}
+
+pub fn Machine.set_first(edit self, values: [Int]) {
+  claim @is_like(old self) and values.size <= @variables.size
+  claim numbers(@variables)[..values.size] == values
+
+  for slot, value in values { @set(slot, value) }
 }
 
 pub fn Machine.values(self, terms: [Term]) -> List<Value> {

@@ -1,4 +1,5 @@
 // Proof sets, and how the earliest one is chosen (R12, R13).
+part proofs/witness
 
 // A lesson's place in lesson order, from 0.
 pub type Rank = Size
@@ -26,7 +27,7 @@ pub spec fn is_ascending(ranks: [Rank]) -> Bool {
 
 // `ranks` may be in any order, but mustn't repeat a lesson.
 pub fn proof_set(ranks: [Rank]) -> ProofSet {
-  claim is_permutation(result, ranks)
+  claim is_permutation(result, ranks) and weight(result) == weight(ranks)
 
   ranks.sorted().reversed()
 }
@@ -42,20 +43,6 @@ pub spec fn weight(ranks: [Int]) -> Int {
   claim result >= 0 and result == ranks.sum(rank => power_of_two(rank))
 
   if ranks.size == 0 { 0 } else { power_of_two(ranks[0]) + weight(ranks[1..]) }
-}
-
-pub proof fn power_grows(low: Int, high: Int) {
-  require 0 <= low < high
-  claim 2 * power_of_two(low) <= power_of_two(high)
-}
-
-// One lesson outweighs any set of earlier ones.
-proof fn outweighs(rank: Rank, earlier: [Rank]) {
-  require every i in 1..earlier.size { earlier[i - 1] > earlier[i] }
-  require earlier.size == 0 or earlier[0] < rank
-  claim weight(earlier) < power_of_two(rank)
-
-  if earlier.size > 0 { outweighs(earlier[0], earlier[1..]) }
 }
 
 // P2: whether `first` is strictly earlier than `second`.
@@ -121,4 +108,11 @@ pub fn choose(candidates: [Candidate]) -> Candidate? {
 spec fn is_as_good(chosen: Candidate, other: Candidate) -> Bool {
   weight(chosen.lessons) < weight(other.lessons)
     or (weight(chosen.lessons) == weight(other.lessons) and chosen.binding <= other.binding)
+}
+
+// Whether `best` beats the set `ranks` of this binding, or ties with it.
+pub spec fn is_no_later(best: Candidate?, binding: Int, ranks: [Int]) -> Bool {
+  best is some(chosen)
+    and (weight(chosen.lessons) < weight(ranks)
+      or (weight(chosen.lessons) == weight(ranks) and chosen.binding <= binding))
 }

@@ -1,0 +1,75 @@
+part of witness
+
+pub proof fn power_grows(low: Int, high: Int) {
+  require 0 <= low < high
+  claim 2 * power_of_two(low) <= power_of_two(high)
+}
+
+// One lesson outweighs any set of earlier ones.
+proof fn outweighs(rank: Rank, earlier: [Rank]) {
+  require every i in 1..earlier.size { earlier[i - 1] > earlier[i] }
+  require earlier.size == 0 or earlier[0] < rank
+  claim weight(earlier) < power_of_two(rank)
+
+  if earlier.size > 0 { outweighs(earlier[0], earlier[1..]) }
+}
+
+// A set that lies wholly before the horizon is earlier than any that doesn't.
+pub proof fn horizon_divides(inside: [Int], outside: [Int], horizon: Int) {
+  require are_different(inside), every rank in inside { 0 <= rank < horizon }
+  require horizon >= 0, any rank in outside { rank >= horizon }
+  claim weight(inside) < weight(outside)
+
+  weight_below(inside, horizon)
+  if outside.find_where(rank => rank >= horizon) is some(at) {
+    if outside[at] > horizon { power_grows(horizon, outside[at]) }
+    weight_without(outside, at)
+  }
+}
+
+proof fn weight_without(ranks: [Int], at: Int) {
+  require 0 <= at < ranks.size
+  claim weight(ranks) == weight(ranks.without(at)) + power_of_two(ranks[at])
+}
+
+pub proof fn weight_below(ranks: [Int], horizon: Int) {
+  require are_different(ranks), horizon >= 0, every rank in ranks { 0 <= rank < horizon }
+  decreases horizon
+  claim weight(ranks) < power_of_two(horizon)
+
+  if horizon > 0 {
+    if ranks.find_where(rank => rank == horizon - 1) is some(at) {
+      weight_without(ranks, at)
+      weight_below(ranks.without(at), horizon - 1)
+    } else {
+      weight_below(ranks, horizon - 1)
+    }
+  }
+}
+
+// No set is earlier than as many of the very first lessons.
+pub proof fn least_weight(ranks: [Int]) {
+  require are_different(ranks), every rank in ranks { rank >= 0 }
+  decreases ranks.size
+  claim weight(ranks) >= power_of_two(ranks.size) - 1
+
+  if ranks.find_where(rank => rank >= ranks.size - 1) is some(at) {
+    if ranks[at] >= ranks.size { power_grows(ranks.size - 1, ranks[at]) }
+    weight_without(ranks, at)
+    least_weight(ranks.without(at))
+  } else if ranks.size > 0 {
+    pigeonhole_in_range(ranks, rank => rank, 0, ranks.size - 1)
+  }
+}
+
+pub proof fn part_is_no_later(part: [Int], whole: [Int]) {
+  require are_different(part), every rank in part { whole.has(rank) }
+  decreases part.size
+  claim weight(part) <= weight(whole) and part.size <= whole.size
+  claim if part.size == whole.size { weight(part) == weight(whole) }
+
+  if part.size > 0 and whole.find_where(rank => rank == part[0]) is some(at) {
+    weight_without(whole, at)
+    part_is_no_later(part[1..], whole.without(at))
+  }
+}
