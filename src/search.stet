@@ -41,6 +41,7 @@ pub fn find_witness(
   var horizon = if rule.lesson_variables == 1 { lessons.size } else { rule.lesson_variables }
   loop {
     invariant search.is_ready(rule) and search.best is none
+    invariant identical(search.machine.facts, meaning.facts_of(model, lessons))
 
     search.try_bindings(rule, bindings, plans, horizon)
     if search.best is not none or horizon >= lessons.size { return search.best }
@@ -51,28 +52,46 @@ pub fn find_witness(
 fn Search.lessons_to_try(self, rule: Rule, defines: [Define]) -> List<Rank> {
   proved require identical(@machine.facts.defines, defines)
   proved require defines_hide_ranks(defines), rule.hides_ranks(signatures_of(defines))
-  claim witness.is_ascending(result)
+  claim are_worth_trying(result, rule, @machine.facts)
 
   if rule.lesson_variables > 1 { return lookalikes.first_of_each(rule, defines, @machine) }
-  List.filled_by(@machine.lessons.size, rank => Rank(rank))
+  ranks = List.filled_by(@machine.lessons.size, rank => Rank(rank))
+  prove every rank in 0..@machine.lessons.size { ranks[rank] == rank and is_among(rank, ranks) }
+  ranks
 }
 
 // The proof sets of `never … where x or y` are those of x and those of y, so each gets its own
 // plan. A rule of one variable has one plan.
 fn Search.plan(edit self, rule: Rule, defines: [Define], ranks: [Rank]) -> List<Plan> {
-  proved require @is_ready(rule), witness.is_ascending(ranks)
+  spec facts = old @machine.facts
+  proved require @is_ready(rule), facts.has_defines(defines), are_worth_trying(ranks, rule, facts)
   claim @machine.is_like(old @machine) and identical(self, Search { ..old self, machine: @machine })
-  claim every each in result { each.can_be_followed(rule) }
+  claim are_plans_for(result, rule, facts) and cover(result, [rule.formula], ranks, rule, facts)
 
+  alternatives = alternatives_to_plan(rule, defines)
   var plans = List<Plan>()
-  for alternative in alternatives_to_plan(rule, defines) {
+  for at, alternative in alternatives {
+    invariant @machine.is_like(old @machine)
+      and identical(self, Search { ..old self, machine: @machine })
+    invariant plans.size == at and cover(plans, alternatives[..at], ranks, rule, facts)
+
     plans.push(Plan(conditions.conjuncts(alternative, defines), rule, ranks, edit @machine))
   }
 
+  prove cover(plans, [rule.formula], ranks, rule, facts)
+  proof covering_is_enough(plans, ranks, rule, facts)
   plans
 }
 
 fn alternatives_to_plan(rule: Rule, defines: [Define]) -> List<Formula> {
+  claim rule.lesson_variables > 1 or result.size == 1
+  claim every facts: Facts, variables: List<Int> {
+    if facts.has_defines(defines) {
+      facts.is_true(rule.formula, variables)
+        == any each in result { facts.is_true(each, variables) }
+    }
+  }
+
   if rule.lesson_variables == 1 { return [rule.formula] }
   alternatives = conditions.alternatives(rule.formula, defines)
   if alternatives.size > max_plans { [rule.formula] } else { alternatives }
@@ -81,7 +100,7 @@ fn alternatives_to_plan(rule: Rule, defines: [Define]) -> List<Formula> {
 // Tries the bindings in order. Once the very first lessons are a proof set, and no proof set can
 // have fewer, no later binding can win.
 fn Search.try_bindings(edit self, rule: Rule, bindings: Bindings, plans: [Plan], horizon: Int) {
-  proved require @is_ready(rule), @best is none, every each in plans { each.can_be_followed(rule) }
+  proved require @is_ready(rule), @best is none, are_plans_for(plans, rule, @machine.facts)
   claim @is_ready(rule) and @machine.is_like(old @machine)
 
   @binding = 0
@@ -104,23 +123,88 @@ fn smallest_set(rule: Rule) -> Int {
 }
 
 fn Search.try_binding(edit self, rule: Rule, plans: [Plan], horizon: Int) {
-  proved require @is_ready(rule), every each in plans { each.can_be_followed(rule) }
-  claim @has_searched(old self, rule)
+  spec goal = Goal { rule, plans, horizon, facts: old @machine.facts }
+  spec values = (old self).values(rule)
+  proved require @is_ready(rule), are_plans_for(plans, rule, goal.facts)
+  claim @has_searched(old self, rule) and goal.has_found(@best, old @best, @binding, values)
+  claim every ranks: List<Int> {
+    if goal.has(values, ranks) { is_no_later(@best, @binding, ranks) }
+  }
 
   match rule.quantifier {
-    :never_all => for each in plans {
-      invariant @has_searched(old self, rule)
+    :never_all => for at, each in plans {
+      invariant @has_searched(old self, rule) and goal.has_found(@best, old @best, @binding, values)
+      invariant every ranks: List<Int> {
+        if goal.has(values, ranks) and any_allows(plans[..at], goal.facts, values + ranks) {
+          is_no_later(@best, @binding, ranks)
+        }
+      }
 
-      if @machine.holds(each.precondition) { @assign(each.steps, horizon) }
+      @follow(each, rule, horizon)
     }
     :at_most(limit) => {
-      matches = @first_matches(plans[0], limit + 1)
+      matches = @first_matches(plans[0], rule, limit + 1)
+      proof decides_at_most(goal, values, matches, limit)
       if witness.at_most(limit, matches) is some(too_many) { @offer(too_many) }
     }
     :at_least(needed) => {
-      matches = @first_matches(plans[0], needed)
+      matches = @first_matches(plans[0], rule, needed)
+      proof decides_at_least(goal, values, matches, needed)
       if witness.at_least(needed, matches) is some(too_few) { @offer(too_few) }
     }
+  }
+}
+
+// Offers the sets before `horizon` that one plan of a `never` allows.
+fn Search.follow(edit self, plan: Plan, rule: Rule, horizon: Int) {
+  spec facts = old @machine.facts
+  spec values = (old self).values(rule)
+  proved require @is_ready(rule), plan.can_be_followed(rule)
+  claim @has_searched(old self, rule)
+  claim @best == old @best or any ranks: List<Int> {
+    allows_set(plan, rule, facts, values, ranks, horizon) and is_made_of(@best, @binding, ranks)
+  }
+
+  claim every ranks: List<Int> {
+    if allows_set(plan, rule, facts, values, ranks, horizon) { is_no_later(@best, @binding, ranks) }
+  }
+
+  spec ways = Ways {
+    facts,
+    start: numbers(@machine.variables),
+    chosen: [],
+    steps: plan.steps,
+    horizon,
+  }
+
+  prove every ranks: List<Int> {
+    if allows_set(plan, rule, facts, values, ranks, horizon) {
+      facts.is_true(plan.precondition.formula, ways.start)
+        and ways.has(values + ranks)
+        and weight(ways.lessons(values + ranks)) == weight(ranks)
+    }
+  } by {
+    ways_are_sets(ways, plan, rule, values, ranks)
+  }
+
+  if not @machine.holds(plan.precondition) { return }
+  prove fit_in_code(values)
+  @assign(plan.steps, horizon)
+  prove every ranks: List<Int> {
+    if allows_set(plan, rule, facts, values, ranks, horizon) { is_no_later(@best, @binding, ranks) }
+  } by {
+    prove fit_in_code(values + ranks)
+    prove is_no_later(@best, @binding, ways.lessons(values + ranks))
+  }
+
+  prove every variables: List<Int> {
+    if ways.has(variables) and is_made_of(@best, @binding, ways.lessons(variables)) {
+      allows_set(plan, rule, facts, values, variables[values.size..], horizon)
+        and is_made_of(@best, @binding, variables[values.size..])
+    }
+  } by {
+    prove variables == values + variables[values.size..]
+    ways_are_sets(ways, plan, rule, values, variables[values.size..])
   }
 }
 
@@ -141,17 +225,40 @@ fn Search.accepts(edit self, step: Step, rank: Rank) -> Bool {
 }
 
 // The first `wanted` lessons that a plan of one step accepts, or all of them if there are fewer.
-fn Search.first_matches(edit self, plan: Plan, wanted: Size) -> List<Rank> {
-  require plan.steps.size == 1
-  claim identical(self, Search { ..old self, machine: @machine }) and @machine.is_like(old @machine)
-  claim agree_outside(plan.steps, numbers(@machine.variables), numbers(old @machine.variables))
+fn Search.first_matches(edit self, plan: Plan, rule: Rule, wanted: Size) -> List<Rank> {
+  spec facts = old @machine.facts
+  spec values = (old self).values(rule)
+  proved require @is_ready(rule), rule.lesson_variables == 1, are_plans_for([plan], rule, facts)
+  claim @has_searched(old self, rule) and @best == old @best
+  claim are_first_matches(result, wanted, rule, facts, values)
+
+  step = plan.steps[0]
+  candidates = step.lessons.get(@machine.values(step.probe))
+  spec start = numbers(@machine.variables)
+  proof one_step_matches(plan, rule, facts, start, 0)
+  prove every rank: Int {
+    is_match(rank, rule, facts, values)
+      == (facts.is_true(plan.precondition.formula, start)
+        and is_among(rank, candidates)
+        and facts.is_true(step.check.formula, values + [rank]))
+  } by {
+    one_step_matches(plan, rule, facts, start, rank)
+  }
 
   var matches = List<Rank>()
   if not @machine.holds(plan.precondition) { return matches }
-  step = plan.steps[0]
-  for rank in step.lessons.get(@machine.values(step.probe)) {
+  for at, rank in candidates {
+    invariant @has_searched(old self, rule) and @best == old @best
+    invariant witness.is_ascending(matches) and matches.size <= wanted
+    invariant every each: Int {
+      is_among(each, matches)
+        == (is_among(each, candidates[..at]) and is_match(each, rule, facts, values))
+    }
+
     if matches.size == wanted { break }
-    if @accepts(step, rank) { matches.push(rank) }
+    is_accepted = @accepts(step, rank)
+    prove numbers(@machine.variables) == values + [rank]
+    if is_accepted { matches.push(rank) }
   }
 
   matches

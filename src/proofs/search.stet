@@ -132,3 +132,206 @@ proof fn only_gets_later(ways: Ways, variables: [Int], rank: Int) {
   prove weight(ways.lessons(variables))
     == weight(ways.chosen) + weight(picks(ways.steps, variables))
 }
+
+spec fn are_worth_trying(ranks: [Rank], rule: Rule, facts: Facts) -> Bool {
+  witness.is_ascending(ranks)
+    and (every rank in ranks { rank < facts.lessons.size })
+    and if rule.lesson_variables > 1 {
+      lookalikes.are_enough(ranks, rule, facts)
+    } else {
+      every rank in 0..facts.lessons.size { is_among(rank, ranks) }
+    }
+}
+
+spec fn any_allows(plans: [Plan], facts: Facts, variables: [Int]) -> Bool {
+  any each in plans { each.allows(facts, variables) }
+}
+
+// Whether the plans allow just the choices among `ranks` that make one of the formulas true.
+spec fn cover(plans: [Plan], formulas: [Formula], ranks: [Rank], rule: Rule, facts: Facts) -> Bool {
+  (every each in plans { each.can_be_followed(rule) }) and every variables: List<Int> {
+    if variables.size == rule.slot_count() {
+      any_allows(plans, facts, variables)
+        == ((any formula in formulas { facts.is_true(formula, variables) })
+          and every slot in rule.each_variables.size..variables.size {
+            is_among(variables[slot], ranks)
+          })
+    }
+  }
+}
+
+spec fn fits_rule(variables: [Int], rule: Rule, facts: Facts) -> Bool {
+  facts.is_true(rule.formula, variables)
+    and every slot in rule.each_variables.size..variables.size {
+      0 <= variables[slot] < facts.lessons.size
+    }
+}
+
+// The plans allow nothing that the rule doesn't, and a rule of one variable has one exact plan.
+spec fn are_plans_for(plans: [Plan], rule: Rule, facts: Facts) -> Bool {
+  (every each in plans { each.can_be_followed(rule) })
+    and (rule.lesson_variables > 1 or plans.size == 1)
+    and every variables: List<Int> {
+      if variables.size == rule.slot_count()
+          and (rule.lesson_variables == 1 or any_allows(plans, facts, variables)) {
+        any_allows(plans, facts, variables) == fits_rule(variables, rule, facts)
+      }
+    }
+}
+
+proof fn covering_is_enough(plans: [Plan], ranks: [Rank], rule: Rule, facts: Facts) {
+  require cover(plans, [rule.formula], ranks, rule, facts), are_worth_trying(ranks, rule, facts)
+  require rule.lesson_variables > 1 or plans.size == 1
+  claim are_plans_for(plans, rule, facts)
+}
+
+// The breaches that one round of the search looks for.
+spec data Goal { rule: Rule, plans: List<Plan>, horizon: Int, facts: Facts }
+
+spec fn Goal.has(self, values: [Int], ranks: [Int]) -> Bool {
+  @facts.is_breach(@rule, values, ranks)
+    and (@rule.quantifier is not :never_all
+      or (any_allows(@plans, @facts, values + ranks) and every rank in ranks { rank < @horizon }))
+}
+
+// Whether `best` is what it was before, or is one of these breaches under this binding.
+spec fn Goal.has_found(
+  self,
+  best: Candidate?,
+  before: Candidate?,
+  binding: Int,
+  values: [Int],
+) -> Bool {
+  best == before
+    or any ranks: List<Int> { @has(values, ranks) and is_made_of(best, binding, ranks) }
+}
+
+spec fn allows_set(
+  plan: Plan,
+  rule: Rule,
+  facts: Facts,
+  values: [Int],
+  ranks: [Int],
+  horizon: Int,
+) -> Bool {
+  ranks.size == rule.lesson_variables
+    and plan.allows(facts, values + ranks)
+    and are_different(ranks)
+    and every rank in ranks { rank < horizon }
+}
+
+// The steps choose the rule's lessons, in another order.
+proof fn ways_are_sets(ways: Ways, plan: Plan, rule: Rule, values: [Int], ranks: [Int]) {
+  require plan.can_be_followed(rule), identical(ways.steps, plan.steps), ways.chosen.size == 0
+  require values.size == rule.each_variables.size, ranks.size == rule.lesson_variables
+  require ways.start.size == rule.slot_count(), ways.start[..values.size] == values
+  claim is_permutation(ways.lessons(values + ranks), ranks)
+  claim allows_set(plan, rule, ways.facts, values, ranks, ways.horizon)
+    == (ways.facts.is_true(plan.precondition.formula, ways.start) and ways.has(values + ranks))
+
+  only_lessons_differ(plan, rule, ways.facts, values + ranks, ways.start)
+  picks_each_lesson(plan, rule, values, ranks)
+  prove ways.lessons(values + ranks) == picks(plan.steps, values + ranks)
+}
+
+proof fn only_lessons_differ(plan: Plan, rule: Rule, facts: Facts, a: [Int], b: [Int]) {
+  require plan.can_be_followed(rule), a.size == b.size == rule.slot_count()
+  require a[..rule.each_variables.size] == b[..rule.each_variables.size]
+  claim agree_outside(plan.steps, a, b)
+  claim facts.is_true(plan.precondition.formula, a) == facts.is_true(plan.precondition.formula, b)
+
+  prove every slot in rule.each_variables.size..a.size { slots_of(plan.steps).has(slot) }
+  prove agree_outside(plan.steps, a, b)
+
+  meaning.ignores_the_rest(facts, plan.precondition.formula, a, b)
+}
+
+proof fn picks_each_lesson(plan: Plan, rule: Rule, values: [Int], ranks: [Int]) {
+  require plan.can_be_followed(rule)
+  require values.size == rule.each_variables.size, ranks.size == rule.lesson_variables
+  claim is_permutation(picks(plan.steps, values + ranks), ranks)
+
+  places = plan.steps.map(step => step.slot - values.size)
+  prove every step in plan.steps { slots_of(plan.steps).has(step.slot) }
+  witness.same_members(places, range_list(0, ranks.size))
+  permutation_map(places, range_list(0, ranks.size), place => ranks.get(place) else 0)
+  prove places.map(place => ranks.get(place) else 0) == picks(plan.steps, values + ranks)
+  prove range_list(0, ranks.size).map(place => ranks.get(place) else 0) == ranks
+}
+
+spec fn is_match(rank: Int, rule: Rule, facts: Facts, values: [Int]) -> Bool {
+  0 <= rank < facts.lessons.size and facts.is_true(rule.formula, values + [rank])
+}
+
+spec fn are_first_matches(
+  matches: [Rank],
+  wanted: Int,
+  rule: Rule,
+  facts: Facts,
+  values: [Int],
+) -> Bool {
+  witness.is_ascending(matches)
+    and matches.size <= wanted
+    and (every rank in matches { is_match(rank, rule, facts, values) })
+    and every rank: Int {
+      if is_match(rank, rule, facts, values) and not is_among(rank, matches) {
+        matches.size == wanted and every earlier in matches { earlier < rank }
+      }
+    }
+}
+
+proof fn one_step_matches(plan: Plan, rule: Rule, facts: Facts, start: [Int], rank: Int) {
+  spec values = start[..rule.each_variables.size]
+
+  require rule.lesson_variables == 1,
+    start.size == rule.slot_count(),
+    are_plans_for([plan], rule, facts)
+  require fit_in_code(start[..rule.each_variables.size] + [rank])
+
+  claim plan.steps.size == 1 and plan.steps[0].slot == values.size
+  claim is_match(rank, rule, facts, values)
+    == (facts.is_true(plan.precondition.formula, start)
+      and plan.steps[0].lessons.has(Key { numbers: facts.terms(plan.steps[0].probe, start) }, rank)
+      and facts.is_true(plan.steps[0].check.formula, values + [rank]))
+
+  prove slots_of(plan.steps).has(plan.steps[0].slot)
+  only_lessons_differ(plan, rule, facts, values + [rank], start)
+  probes_alike(plan.steps, facts, values + [rank], start)
+  prove any_allows([plan], facts, values + [rank]) == fits_rule(values + [rank], rule, facts)
+}
+
+// Claims that are about every list only cover those that code could hold.
+spec fn fit_in_code(numbers: [Int]) -> Bool {
+  numbers.size <= Size.max_items()
+    and every number in numbers { Int.min_value() <= number <= Int.max_value() }
+}
+
+proof fn decides_at_most(goal: Goal, values: [Int], matches: [Rank], limit: Int) {
+  require goal.rule.quantifier is :at_most(most) and most == limit,
+    values.size == goal.rule.each_variables.size
+  require are_first_matches(matches, limit + 1, goal.rule, goal.facts, values)
+  claim if matches.size > limit { goal.has(values, matches) }
+  claim every ranks: List<Int> {
+    if goal.has(values, ranks) { matches.size > limit and weight(matches) <= weight(ranks) }
+  } by {
+    if ranks.first_where(rank => not is_among(rank, matches)) is some(later) {
+      prove is_match(later, goal.rule, goal.facts, values)
+      witness.horizon_divides(matches, ranks, later)
+    } else {
+      witness.part_is_no_later(ranks, matches)
+    }
+  }
+}
+
+proof fn decides_at_least(goal: Goal, values: [Int], matches: [Rank], needed: Int) {
+  require goal.rule.quantifier is :at_least(least) and least == needed,
+    values.size == goal.rule.each_variables.size
+  require are_first_matches(matches, needed, goal.rule, goal.facts, values),
+    goal.facts.lessons.size <= Size.max_items()
+  claim if matches.size < needed { goal.has(values, matches) }
+  claim every ranks: List<Int> {
+    if goal.has(values, ranks) { matches.size < needed and weight(matches) <= weight(ranks) }
+  } by {
+    witness.part_is_no_later(matches, ranks)
+  }
+}

@@ -73,3 +73,13 @@ pub proof fn part_is_no_later(part: [Int], whole: [Int]) {
     part_is_no_later(part[1..], whole.without(at))
   }
 }
+
+pub proof fn same_members(part: [Int], whole: [Int]) {
+  require are_different(part), part.size == whole.size, every rank in part { whole.has(rank) }
+  decreases part.size
+  claim is_permutation(part, whole)
+
+  if part.size > 0 and whole.find_where(rank => rank == part[0]) is some(at) {
+    same_members(part[1..], whole.without(at))
+  }
+}
