@@ -1,24 +1,13 @@
 // The bindings of a rule's `each` variables, numbered from 0 in their order (R11).
 part proofs/bindings
 
+import ./meaning { first_value, is_binding }
 import ./model { Domain, Rule }
 import ./school { School }
 
 // `counts` says how many values each variable runs through. Their product may not fit in an Int.
-pub type Bindings { school: read School, rule: read Rule, counts: List<Size> }
+pub type Bindings { rule: read Rule, counts: List<Size> }
   claim @counts.size == @rule.each_variables.size
-
-spec fn first_value(domain: Domain) -> Int {
-  if domain is :periods { 1 } else { 0 }
-}
-
-spec fn last_value(school: School, domain: Domain) -> Int {
-  match domain {
-    :weeks => 1
-    :periods => school.periods
-    :declared(kind) => school.names_of(kind).size - 1
-  }
-}
 
 // Whether `values` is one of the bindings that are tried.
 pub spec fn Bindings.has(self, values: [Int]) -> Bool {
@@ -54,14 +43,18 @@ spec fn Bindings.number_from(self, values: [Int], slot: Int) -> Int {
   @values_before(values, slot) * @total_from(slot + 1) + @number_from(values, slot + 1)
 }
 
-pub fn Bindings.new(school: School, rule: Rule) -> Bindings {
-  claim every values: List<Int> {
-    result.has(values)
-      == (values.size == rule.each_variables.size and every slot, variable in rule.each_variables {
-        first_value(variable.domain) <= values[slot] <= last_value(school, variable.domain)
-          and (rule.formula.slots().has(slot) or values[slot] == first_value(variable.domain))
+// Whether these are the rule's bindings, but for the later values of variables that it ignores.
+pub spec fn Bindings.are_for(self, school: School, rule: Rule) -> Bool {
+  every values: List<Int> {
+    @has(values)
+      == (is_binding(values, rule, school) and every slot, variable in rule.each_variables {
+        rule.formula.mentions(slot) or values[slot] == first_value(variable.domain)
       })
   }
+}
+
+pub fn Bindings.new(school: School, rule: Rule) -> Bindings {
+  claim result.are_for(school, rule)
 
   // A variable that the rule never mentions changes no proof set, and of bindings that tie, the
   // first is reported. So only its first value is needed.
@@ -71,7 +64,7 @@ pub fn Bindings.new(school: School, rule: Rule) -> Bindings {
     if mentioned.has(slot) { all_values } else { min(all_values, 1) }
   })
 
-  Bindings { school, rule, counts }
+  Bindings { rule, counts }
 }
 
 fn count(school: School, domain: Domain) -> Size {
@@ -110,14 +103,13 @@ pub fn Bindings.values(self, number: Int) -> List<Int>? {
 }
 
 // Returns "VAR=VALUE" for each variable, in written order.
-pub fn Bindings.describe(self, number: Int) -> List<Text> {
-  values = @values(number) else panic("only a binding that was tried is described")
+pub fn describe(values: [Int], rule: Rule, school: School) -> List<Text> {
   var items = List<Text>()
-  for slot, variable in @rule.each_variables {
+  for slot, variable in rule.each_variables {
     shown: Text = match variable.domain {
       :weeks => if values[slot] == 0 { "A" } else { "B" }
       :periods => "{values[slot]}"
-      :declared(kind) => @school.names_of(kind)[values[slot]]
+      :declared(kind) => school.names_of(kind)[values[slot]]
     }
 
     items.push("{variable.name}={shown}")

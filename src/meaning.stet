@@ -1,15 +1,15 @@
-// What an expression means (R9), and what breaks a rule (R12). Only claims use this, so it is
-// written to be plain and not quick.
+// What an expression means (R9), and what breaks a rule (R11 to R13). Only claims use this, so it
+// is written to be plain and not quick.
 //
 // `variables` has the value of each slot. An index that is out of range has some meaning here, but
 // a model that has passed its checks has none.
 part proofs/meaning
 
 import ./lesson { Lesson, clash, runs }
-import ./model { Addend, Define, Formula, Model, Operand, Rule, Slot, Term }
+import ./model { Addend, Define, Domain, Formula, Model, Operand, Rule, Slot, Term }
 import ./school { School }
 import ./syntax { Comparison, Field }
-import ./witness
+import ./witness { weight }
 
 // All that an expression can depend on, apart from its variables. `lessons` is in lesson order.
 pub spec data Facts { school: School, defines: List<Define>, lessons: List<Lesson> }
@@ -109,6 +109,32 @@ pub spec fn Facts.is_true_within(self, depth: Int, formula: Formula, variables: 
   }
 }
 
+// R11
+pub spec fn is_binding(values: [Int], rule: Rule, school: School) -> Bool {
+  values.size == rule.each_variables.size and every slot, variable in rule.each_variables {
+    first_value(variable.domain) <= values[slot] <= last_value(variable.domain, school)
+  }
+}
+
+pub spec fn first_value(domain: Domain) -> Int {
+  if domain is :periods { 1 } else { 0 }
+}
+
+spec fn last_value(domain: Domain, school: School) -> Int {
+  match domain {
+    :weeks => 1
+    :periods => school.periods
+    :declared(kind) => school.names_of(kind).size - 1
+  }
+}
+
+// R11: the first variable in which two bindings differ decides their order.
+pub spec fn is_no_later_binding(a: [Int], b: [Int]) -> Bool {
+  a.size == b.size and every slot in 0..a.size {
+    if a[..slot] == b[..slot] { a[slot] <= b[slot] }
+  }
+}
+
 // R12: whether the lessons `ranks` are a proof set of the rule, under the binding `values`. For a
 // `never`, they are in the order of its variables.
 pub spec fn Facts.is_breach(self, rule: Rule, values: [Int], ranks: [Int]) -> Bool {
@@ -126,6 +152,28 @@ pub spec fn Facts.is_breach(self, rule: Rule, values: [Int], ranks: [Int]) -> Bo
 
 pub spec fn Facts.are_different_lessons(self, ranks: [Int]) -> Bool {
   witness.are_different(ranks) and every rank in ranks { 0 <= rank < @lessons.size }
+}
+
+// R12
+pub spec fn Facts.is_broken(self, rule: Rule) -> Bool {
+  any values: List<Int>, ranks: List<Int> {
+    is_binding(values, rule, @school) and @is_breach(rule, values, ranks)
+  }
+}
+
+// R13: whether `lessons` is the earliest proof set, and `binding` the first that yields it. The
+// earlier of two sets has the smaller weight (P2).
+pub spec fn Facts.is_witness(self, rule: Rule, binding: [Int], lessons: [Int]) -> Bool {
+  is_binding(binding, rule, @school)
+    and (any ranks: List<Int> {
+      is_permutation(lessons, ranks) and @is_breach(rule, binding, ranks)
+    })
+    and every values: List<Int>, ranks: List<Int> {
+      if is_binding(values, rule, @school) and @is_breach(rule, values, ranks) {
+        weight(lessons) < weight(ranks)
+          or (weight(lessons) == weight(ranks) and is_no_later_binding(binding, values))
+      }
+    }
 }
 
 pub spec fn node_count(formula: Formula) -> Int {

@@ -1,10 +1,10 @@
 // Tests every rule, and words the verdicts.
-import ./bindings { Bindings }
+import ./bindings
 import ./lesson { Lesson }
 import ./machine
-import ./model { Model, has_no_cycle }
-import ./search
-import ./witness { Candidate }
+import ./model { Model, Rule, has_no_cycle }
+import ./school { School }
+import ./search { Witness }
 
 // `lines` has one line for each rule, and then the total.
 pub data Report { lines: List<Text>, broken_rules: Size }
@@ -16,9 +16,8 @@ pub fn test_rules(model: Model, lessons: [Lesson]) -> Report {
   defines = model.defines.map(define => machine.compile(define.formula))
   var lines = List<Text>(), broken_rules = 0
   for rule in model.rules {
-    bindings = Bindings(model.school, rule)
-    if search.find_witness(rule, bindings, model, lessons, defines) is some(witness) {
-      lines.push("{rule.name}: {describe(witness, bindings, lessons)}")
+    if search.find_witness(rule, model, lessons, defines) is some(witness) {
+      lines.push("{rule.name}: {describe(witness, rule, model.school, lessons)}")
       broken_rules += 1
     } else {
       lines.push("{rule.name}: ok")
@@ -29,8 +28,8 @@ pub fn test_rules(model: Model, lessons: [Lesson]) -> Report {
   Report { lines, broken_rules }
 }
 
-fn describe(witness: Candidate, bindings: Bindings, lessons: [Lesson]) -> Text {
-  values = bindings.describe(witness.binding)
+fn describe(witness: Witness, rule: Rule, school: School, lessons: [Lesson]) -> Text {
+  values = bindings.describe(witness.binding, rule, school)
   ids = witness.lessons.reversed().map(rank => lessons[rank].id)
   for_part = if values.is_empty() { "" } else { " for {values.join(" ")}" }
   "broken{for_part} by {if ids.is_empty() { "-" } else { ids.join(" ") }}"

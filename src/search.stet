@@ -9,9 +9,9 @@ import ./lookalikes
 import ./lookup { Key }
 import ./machine { Machine, Routine }
 import ./meaning { Facts }
-import ./model { Define, Formula, Model, Rule, defines_hide_ranks, signatures_of }
+import ./model { Define, Formula, Model, Rule, Slot, defines_hide_ranks, signatures_of }
 import ./plan { Plan, Step, all_allow, are_in_order, slots_of }
-import ./witness { Candidate, Rank, are_different, is_among, is_no_later, weight }
+import ./witness { Candidate, ProofSet, Rank, are_different, is_among, is_no_later, weight }
 
 // Each plan keeps its own lists of lessons, so a rule with more alternatives is searched whole.
 pub const max_plans = 64
@@ -20,18 +20,21 @@ pub const max_plans = 64
 // steps that are under way.
 type Search { machine: Machine, binding: Int = 0, chosen: List<Rank> = [], best: Candidate? = none }
 
+// `binding` has the values of the rule's `each` variables.
+pub data Witness { binding: List<Int>, lessons: ProofSet }
+
 // Returns none if the rule isn't broken. `defines` has the routines of the model's defines.
-pub fn find_witness(
-  rule: Rule,
-  bindings: Bindings,
-  model: Model,
-  lessons: [Lesson],
-  defines: [Routine],
-) -> Candidate? {
+pub fn find_witness(rule: Rule, model: Model, lessons: [Lesson], defines: [Routine]) -> Witness? {
+  spec facts = meaning.facts_of(model, lessons)
   proved require machine.can_run(defines, model.defines)
   proved require defines_hide_ranks(model.defines), rule.hides_ranks(signatures_of(model.defines))
+  claim if result is some(found) { facts.is_witness(rule, found.binding, found.lessons) }
+
+  // The harm: a broken rule passes as ok.
+  claim if result is none { not facts.is_broken(rule) }
 
   var search = Search { machine: Machine(model, lessons, defines, rule.slot_count()) }
+  bindings = Bindings(model.school, rule)
   ranks = search.lessons_to_try(rule, model.defines)
   plans = search.plan(rule, model.defines, ranks)
 
@@ -40,11 +43,22 @@ pub fn find_witness(
   // lessons.
   var horizon = if rule.lesson_variables == 1 { lessons.size } else { rule.lesson_variables }
   loop {
-    invariant search.is_ready(rule) and search.best is none
-    invariant identical(search.machine.facts, meaning.facts_of(model, lessons))
+    invariant search.is_ready(rule) and search.best is none and horizon >= 0
+    invariant identical(search.machine.facts, facts)
 
     search.try_bindings(rule, bindings, plans, horizon)
-    if search.best is not none or horizon >= lessons.size { return search.best }
+    spec goal = Goal { rule, plans, horizon, facts }
+    if search.best is some(best) {
+      binding = bindings.values(best.binding) else panic("this binding was tried")
+      proof found_the_witness(goal, bindings, ranks, best, binding)
+      return Witness { binding, lessons: best.lessons }
+    }
+
+    if horizon >= lessons.size {
+      proof found_no_breach(goal, bindings, ranks)
+      return none
+    }
+
     horizon *= 2
   }
 }
@@ -100,16 +114,27 @@ fn alternatives_to_plan(rule: Rule, defines: [Define]) -> List<Formula> {
 // Tries the bindings in order. Once the very first lessons are a proof set, and no proof set can
 // have fewer, no later binding can win.
 fn Search.try_bindings(edit self, rule: Rule, bindings: Bindings, plans: [Plan], horizon: Int) {
-  proved require @is_ready(rule), @best is none, are_plans_for(plans, rule, @machine.facts)
+  spec goal = Goal { rule, plans, horizon, facts: old @machine.facts }
+  proved require @is_ready(rule), @best is none, are_plans_for(plans, rule, goal.facts)
+  proved require bindings.are_for(goal.facts.school, rule)
   claim @is_ready(rule) and @machine.is_like(old @machine)
+  claim goal.is_real(@best, bindings) and goal.is_best(@best, bindings, bindings.total())
 
   @binding = 0
   while bindings.values(@binding) is some(values) {
     invariant @is_ready(rule) and @machine.is_like(old @machine) and @binding >= 0
+    invariant goal.is_real(@best, bindings) and goal.is_best(@best, bindings, @binding)
 
+    spec before = @best
     @machine.set_first(values)
+    prove @values(rule) == values
     @try_binding(rule, plans, horizon)
-    if @best is some(best) and best.lessons.all(rank => rank < smallest_set(rule)) { return }
+    proof one_binding_on(goal, bindings, @best, before, values)
+    if @best is some(best) and best.lessons.all(rank => rank < smallest_set(rule)) {
+      proof is_unbeatable(goal, bindings, best, @binding + 1)
+      return
+    }
+
     @binding += 1
   }
 }

@@ -77,3 +77,34 @@ proof fn no_bindings(bindings: Bindings, empty: Int, slot: Int) {
 
   if slot < empty { no_bindings(bindings, empty, slot + 1) }
 }
+
+// The binding that is tried in place of `values`.
+pub spec fn tried_for(values: [Int], rule: Rule) -> [Int] {
+  range_list(0, min(values.size, rule.each_variables.size)).map(slot => {
+    if Size.of(slot) is some(at) and rule.formula.mentions(at) {
+      values[slot]
+    } else {
+      first_value(rule.each_variables[slot].domain)
+    }
+  })
+}
+
+pub proof fn is_tried_first(bindings: Bindings, school: School, rule: Rule, values: List<Int>) {
+  require bindings.are_for(school, rule), is_binding(values, rule, school)
+  claim bindings.has(tried_for(values, rule))
+  claim every other: List<Int> {
+    if bindings.has(other) and bindings.number(other) <= bindings.number(tried_for(values, rule)) {
+      meaning.is_no_later_binding(other, values)
+    }
+  } by {
+    tried = tried_for(values, rule)
+    prove every slot in 0..values.size {
+      if other[..slot] == values[..slot] { other[slot] <= values[slot] }
+    } by {
+      prove tried[..slot] == other[..slot]
+      first_variable_changes_slowest(bindings, tried, other, slot)
+    }
+  }
+
+  prove is_binding(tried_for(values, rule), rule, school)
+}

@@ -335,3 +335,177 @@ proof fn decides_at_least(goal: Goal, values: [Int], matches: [Rank], needed: In
     witness.part_is_no_later(matches, ranks)
   }
 }
+
+// Whether `best` is none, or one of the breaches that are looked for.
+spec fn Goal.is_real(self, best: Candidate?, bindings: Bindings) -> Bool {
+  best is none or any values: List<Int>, ranks: List<Int> {
+    bindings.has(values)
+      and @has(values, ranks)
+      and is_made_of(best, bindings.number(values), ranks)
+  }
+}
+
+// Whether none of the breaches under the first `count` bindings beats `best`.
+spec fn Goal.is_best(self, best: Candidate?, bindings: Bindings, count: Int) -> Bool {
+  every values: List<Int>, ranks: List<Int> {
+    if bindings.has(values) and bindings.number(values) < count and @has(values, ranks) {
+      is_no_later(best, bindings.number(values), ranks)
+    }
+  }
+}
+
+proof fn one_binding_on(
+  goal: Goal,
+  all: Bindings,
+  best: Candidate?,
+  before: Candidate?,
+  tried: [Int],
+) {
+  spec number = all.number(tried)
+
+  require all.has(tried),
+    fit_in_code(tried),
+    goal.is_real(before, all),
+    goal.is_best(before, all, number)
+  require is_no_worse(best, before), goal.has_found(best, before, number, tried)
+  require every ranks: List<Int> {
+    if goal.has(tried, ranks) { is_no_later(best, number, ranks) }
+  }
+
+  claim goal.is_real(best, all) and goal.is_best(best, all, number + 1)
+
+  prove every values: List<Int> {
+    if all.has(values) and all.number(values) == number { values == tried }
+  } by {
+    bindings.none_is_missed(all, values, tried)
+  }
+}
+
+proof fn is_unbeatable(goal: Goal, all: Bindings, best: Candidate, count: Int) {
+  require goal.is_best(best, all, count), best.binding < count
+  require every rank in best.lessons { rank < smallest_set(goal.rule) }
+  claim goal.is_best(best, all, all.total())
+
+  witness.descending_are_different(best.lessons)
+  witness.weight_below(best.lessons, smallest_set(goal.rule))
+  prove every values: List<Int>, ranks: List<Int> {
+    if goal.has(values, ranks) { weight(best.lessons) <= weight(ranks) }
+  } by {
+    witness.least_weight(ranks)
+  }
+}
+
+// What a round of the search began with, and what it came to.
+spec fn Goal.was_searched(self, all: Bindings, kept: [Rank], best: Candidate?) -> Bool {
+  all.are_for(@facts.school, @rule)
+    and are_worth_trying(kept, @rule, @facts)
+    and @horizon >= 0
+    and cover(@plans, [@rule.formula], kept, @rule, @facts)
+    and @rule.slot_count() <= Size.max_items()
+    and @facts.lessons.size <= Size.max_items()
+    and @is_real(best, all)
+    and @is_best(best, all, all.total())
+}
+
+// Every breach is either beyond the horizon, or no earlier than `best`.
+proof fn is_accounted_for(
+  goal: Goal,
+  all: Bindings,
+  kept: [Rank],
+  best: Candidate?,
+  values: [Int],
+  ranks: [Int],
+) {
+  spec tried = bindings.tried_for(values, goal.rule)
+
+  require goal.was_searched(all, kept, best), fit_in_code(values), fit_in_code(ranks)
+  require meaning.is_binding(values, goal.rule, goal.facts.school),
+    goal.facts.is_breach(goal.rule, values, ranks)
+  require best is not none or goal.horizon >= goal.facts.lessons.size
+
+  claim is_no_later(best, all.number(tried), ranks)
+
+  bindings.is_tried_first(all, goal.facts.school, goal.rule, values)
+  bindings.none_is_missed(all, tried, tried)
+  same_breaches(goal.rule, goal.facts, values, tried, ranks)
+  prove fit_in_code(tried)
+  if goal.rule.quantifier is :never_all {
+    prove lookalikes.has_stand_in(kept, goal.rule, goal.facts, tried, weight(ranks))
+    prove every other: List<Int> {
+      if goal.facts.is_breach(goal.rule, tried, other)
+          and every rank in other { is_among(rank, kept) } {
+        is_no_later(best, all.number(tried), other)
+      }
+    } by {
+      prove any_allows(goal.plans, goal.facts, tried + other)
+      if best is some(found) and any rank in other { rank >= goal.horizon } {
+        witness.descending_are_different(found.lessons)
+        witness.horizon_divides(found.lessons, other, goal.horizon)
+      } else {
+        prove goal.has(tried, other)
+      }
+    }
+  } else {
+    prove goal.has(tried, ranks)
+  }
+}
+
+// Bindings that differ only in variables that the rule ignores have the same breaches.
+proof fn same_breaches(rule: Rule, facts: Facts, a: [Int], b: [Int], ranks: [Int]) {
+  require a.size == b.size, facts.is_breach(rule, a, ranks)
+  require every slot: Slot {
+    if slot < a.size and rule.formula.mentions(slot) { a[slot] == b[slot] }
+  }
+
+  claim facts.is_breach(rule, b, ranks)
+
+  meaning.ignores_the_rest(facts, rule.formula, a + ranks, b + ranks)
+  prove every rank in 0..facts.lessons.size {
+    facts.is_true(rule.formula, a + [rank]) == facts.is_true(rule.formula, b + [rank])
+  } by {
+    meaning.ignores_the_rest(facts, rule.formula, a + [rank], b + [rank])
+  }
+}
+
+proof fn found_no_breach(goal: Goal, all: Bindings, kept: [Rank]) {
+  require goal.was_searched(all, kept, none), goal.horizon >= goal.facts.lessons.size
+  claim not goal.facts.is_broken(goal.rule)
+
+  prove every values: List<Int>, ranks: List<Int> {
+    not (meaning.is_binding(values, goal.rule, goal.facts.school)
+      and goal.facts.is_breach(goal.rule, values, ranks))
+  } by {
+    is_accounted_for(goal, all, kept, none, values, ranks)
+  }
+}
+
+proof fn found_the_witness(
+  goal: Goal,
+  all: Bindings,
+  kept: [Rank],
+  best: Candidate,
+  binding: [Int],
+) {
+  require goal.was_searched(all, kept, best),
+    all.has(binding),
+    all.number(binding) == best.binding,
+    fit_in_code(binding)
+  claim goal.facts.is_witness(goal.rule, binding, best.lessons)
+
+  prove every values: List<Int> {
+    if all.has(values) and all.number(values) == best.binding { values == binding }
+  } by {
+    bindings.none_is_missed(all, values, binding)
+  }
+
+  prove every values: List<Int>, ranks: List<Int> {
+    if meaning.is_binding(values, goal.rule, goal.facts.school)
+        and goal.facts.is_breach(goal.rule, values, ranks) {
+      weight(best.lessons) < weight(ranks)
+        or (weight(best.lessons) == weight(ranks) and meaning.is_no_later_binding(binding, values))
+    }
+  } by {
+    is_accounted_for(goal, all, kept, best, values, ranks)
+    bindings.is_tried_first(all, goal.facts.school, goal.rule, values)
+  }
+}

@@ -83,3 +83,10 @@ pub proof fn same_members(part: [Int], whole: [Int]) {
     same_members(part[1..], whole.without(at))
   }
 }
+
+pub proof fn descending_are_different(ranks: [Int]) {
+  require every i in 1..ranks.size { ranks[i - 1] > ranks[i] }
+  claim every j in 0..ranks.size {
+    every i in 0..j { ranks[i] > ranks[j] }
+  }
+}
