@@ -41,6 +41,14 @@ fn load_timetable(file: Setting, model: Model) -> List<Lesson> {
 }
 
 fn run() -> u8 {
+  // A failure comes with no report, and can't be taken for a verdict.
+  claim if fails failure { 2 <= failure.exit_code <= 5 and Console.print never called }
+
+  // The exit code is 0 just when no rule is broken.
+  claim every report.test_rules(_, _) returned verdicts {
+    succeeds and result == if verdicts.broken_rules == 0 { 0 } else { 1 }
+  }
+
   match Env.args() {
     [command, model_file] if command == "check" => {
       Console.print("ok: {load_model(model_file).rules.size} rules")
