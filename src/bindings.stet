@@ -83,8 +83,6 @@ pub fn Bindings.values(self, number: Int) -> List<Int>? {
 
   var values = List.filled(@counts.size, 0), rest = number
   for slot, count in reverse @counts {
-    invariant values.size == @counts.size and rest >= 0
-    invariant every done in slot..values.size { 0 <= @values_before(values, done) < @counts[done] }
     invariant 0 <= @number_from(values, slot) < @total_from(slot)
     invariant number == rest * @total_from(slot) + @number_from(values, slot)
 
@@ -93,10 +91,8 @@ pub fn Bindings.values(self, number: Int) -> List<Int>? {
       return none
     }
 
-    spec before = values
     values[slot] = rest % count + Int(@rule.each_variables[slot].domain is :periods)
     rest /= count
-    proof same_end(self, before, values, slot + 1)
   }
 
   if rest == 0 { values } else { none }

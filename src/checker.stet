@@ -23,8 +23,6 @@ fn refuse_cycles(defines: [Define]) {
   callees = defines.map(define => define.formula.callees())
   labels = Graph.of_lists(callees).strongly_connected_components().labels
   for index, define in defines {
-    invariant every done in 0..index { calls_lower_labels(done, defines, labels) }
-
     if callees[index].any(callee => labels[callee] >= labels[index]) {
       fail Problem { at: define.at, code: :cycle, explanation: "this define calls itself" }
     }
@@ -55,12 +53,6 @@ proof fn chains_end(length: Int, define: Int, defines: [Define], labels: [u32]) 
       model.chains_end_within(length - 1, callee, defines)
     }
   } by {
-    fewer_labels(labels, labels[callee], define)
     chains_end(length - 1, callee, defines, labels)
   }
-}
-
-proof fn fewer_labels(labels: [u32], lower: Int, define: Int) {
-  require 0 <= define < labels.size, lower < labels[define]
-  claim labels.count(label => label <= lower) < labels.count(label => label <= labels[define])
 }

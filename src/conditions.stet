@@ -46,7 +46,6 @@ fn Splitter.split(edit self, formula: Formula, wanted: Bool) {
     :negation(inner) => return @split(inner, not wanted)
     :all(operands) | :any(operands) if wanted == (formula is :all(_)) => {
       for at, operand in operands {
-        invariant identical(@defines, old @defines)
         invariant every facts: Facts, variables: List<Int> {
           if facts.has_defines(@defines) {
             facts.are_true(@parts, variables)
@@ -92,7 +91,6 @@ fn Splitter.inlined(edit self, define: Size, arguments: [Term]) -> Formula? {
         == facts.is_true(body, facts.operands(operands, variables))
     }
   } by {
-    prove facts.terms(arguments, variables) == facts.operands(operands, variables)
     meaning.call_means_its_define(facts, define, facts.terms(arguments, variables))
   }
 

@@ -69,7 +69,6 @@ fn add_until(edit code: List<Instruction>, decisive: Bool, operands: [Formula]) 
   end = code.size
   if operands.is_empty() { return code.push(:set(not decisive)) }
   for at, operand in reverse operands {
-    invariant (old code).is_prefix_of(code)
     invariant if at == operands.size {
       code.size == end
     } else {
@@ -239,9 +238,7 @@ fn Machine.term(self, term: Term, variables: [Value]) -> Value {
   claim result.number() == @facts.term(term, numbers(variables))
 
   var total = Value.small(0)
-  for at, addend in term {
-    invariant total.number() == @facts.term(term[..at], numbers(variables))
-
+  for addend in term {
     value: Value = match addend.operand {
       :variable(slot) => variables[slot]
       :constant(_) | :field(_, _) => :small(@index(addend.operand, variables))

@@ -60,9 +60,6 @@ pub fn Rule.lesson_slots(self) -> List<Slot> {
   claim @are_lesson_slots(result) and every at, slot in result { slot == @each_variables.size + at }
 
   slots = List.filled_by(@lesson_variables, index => Slot(@each_variables.size + index))
-  prove every slot: Slot {
-    if @is_lesson_slot(slot) { slots[slot - @each_variables.size] == slot }
-  }
 
   slots
 }

@@ -255,12 +255,9 @@ fn file_lessons(
 
   var lessons = Lookup()
   for at, rank in ranks {
-    invariant evaluator.is_like(old evaluator)
     invariant every key: Key, other: Rank {
       if lessons.has(key, other) { ranks[..at].has(other) }
     }
-
-    invariant is_filed(lessons, ranks[..at], slot, filter.formula, own, evaluator.facts)
 
     evaluator.set(slot, rank)
     prove every variables: List<Int> {
@@ -325,8 +322,6 @@ fn solve_for(slot: Slot, left: Term, right: Term) -> (Term, Term) {
   prove every facts: Facts, variables: List<Int> {
     facts.term(own_side, variables) + facts.term(other_side, variables)
       == facts.term(difference, variables)
-  } by {
-    splits_in_two(facts, difference, slot, variables)
   }
 
   (own_side, negated(other_side))

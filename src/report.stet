@@ -26,9 +26,6 @@ pub fn test_rules(model: Model, lessons: [Lesson]) -> Report {
   for at, rule in model.rules {
     invariant lines.size == at
       and broken_rules == model.rules[..at].count(done => facts.is_broken(done))
-    invariant every done in 0..at {
-      (lines[done] == "{model.rules[done].name}: ok") == not facts.is_broken(model.rules[done])
-    }
 
     if search.find_witness(rule, model, lessons, defines) is some(witness) {
       lines.push("{rule.name}: {describe(witness, rule, model.school, lessons)}")

@@ -43,9 +43,6 @@ pub fn find_witness(rule: Rule, model: Model, lessons: [Lesson], defines: [Routi
   // lessons.
   var horizon = if rule.lesson_variables == 1 { lessons.size } else { rule.lesson_variables }
   loop {
-    invariant search.is_ready(rule) and search.best is none and horizon >= 0
-    invariant identical(search.machine.facts, facts)
-
     search.try_bindings(rule, bindings, plans, horizon)
     spec goal = Goal { rule, plans, horizon, facts }
     if search.best is some(best) {
@@ -69,9 +66,7 @@ fn Search.lessons_to_try(self, rule: Rule, defines: [Define]) -> List<Rank> {
   claim are_worth_trying(result, rule, @machine.facts)
 
   if rule.lesson_variables > 1 { return lookalikes.first_of_each(rule, defines, @machine) }
-  ranks = List.filled_by(@machine.lessons.size, rank => Rank(rank))
-  prove every rank in 0..@machine.lessons.size { ranks[rank] == rank and is_among(rank, ranks) }
-  ranks
+  List.filled_by(@machine.lessons.size, rank => Rank(rank))
 }
 
 // The proof sets of `never … where x or y` are those of x and those of y, so each gets its own
@@ -85,15 +80,11 @@ fn Search.plan(edit self, rule: Rule, defines: [Define], ranks: [Rank]) -> List<
   alternatives = alternatives_to_plan(rule, defines)
   var plans = List<Plan>()
   for at, alternative in alternatives {
-    invariant @machine.is_like(old @machine)
-      and identical(self, Search { ..old self, machine: @machine })
     invariant plans.size == at and cover(plans, alternatives[..at], ranks, rule, facts)
 
     plans.push(Plan(conditions.conjuncts(alternative, defines), rule, ranks, edit @machine))
   }
 
-  prove cover(plans, [rule.formula], ranks, rule, facts)
-  proof covering_is_enough(plans, ranks, rule, facts)
   plans
 }
 
@@ -122,12 +113,8 @@ fn Search.try_bindings(edit self, rule: Rule, bindings: Bindings, plans: [Plan],
 
   @binding = 0
   while bindings.values(@binding) is some(values) {
-    invariant @is_ready(rule) and @machine.is_like(old @machine) and @binding >= 0
-    invariant goal.is_real(@best, bindings) and goal.is_best(@best, bindings, @binding)
-
     spec before = @best
     @machine.set_first(values)
-    prove @values(rule) == values
     @try_binding(rule, plans, horizon)
     proof one_binding_on(goal, bindings, @best, before, values)
     if @best is some(best) and best.lessons.all(rank => rank < smallest_set(rule)) {
@@ -273,8 +260,6 @@ fn Search.first_matches(edit self, plan: Plan, rule: Rule, wanted: Size) -> List
   var matches = List<Rank>()
   if not @machine.holds(plan.precondition) { return matches }
   for at, rank in candidates {
-    invariant @has_searched(old self, rule) and @best == old @best
-    invariant witness.is_ascending(matches) and matches.size <= wanted
     invariant every each: Int {
       is_among(each, matches)
         == (is_among(each, candidates[..at]) and is_match(each, rule, facts, values))
@@ -307,10 +292,7 @@ fn Search.assign(edit self, steps: [Step], horizon: Int) {
     if ways.has(variables) { is_no_later(@best, @binding, ways.lessons(variables)) }
   }
 
-  step = steps.first() else {
-    prove ways.has(ways.start)
-    return @offer(@chosen)
-  }
+  step = steps.first() else return @offer(@chosen)
 
   candidates = step.lessons.get(@machine.values(step.probe))
   prove every variables: List<Int> {

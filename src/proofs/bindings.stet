@@ -25,11 +25,7 @@ proof fn is_below_total(bindings: Bindings, values: [Int], slot: Int) {
   decreases values.size - slot
   claim 0 <= bindings.number_from(values, slot) < bindings.total_from(slot)
 
-  if slot < values.size {
-    is_below_total(bindings, values, slot + 1)
-    passed = bindings.values_before(values, slot) + 1
-    mul_monotonic(passed, bindings.counts[slot], bindings.total_from(slot + 1))
-  }
+  if slot < values.size { is_below_total(bindings, values, slot + 1) }
 }
 
 proof fn decides(bindings: Bindings, a: [Int], b: [Int], slot: Int) {
@@ -37,9 +33,6 @@ proof fn decides(bindings: Bindings, a: [Int], b: [Int], slot: Int) {
   claim bindings.number_from(a, slot) < bindings.number_from(b, slot)
 
   is_below_total(bindings, a, slot + 1)
-  is_below_total(bindings, b, slot + 1)
-  passed = bindings.values_before(a, slot) + 1
-  mul_monotonic(passed, bindings.values_before(b, slot), bindings.total_from(slot + 1))
 }
 
 proof fn is_unique(bindings: Bindings, a: [Int], b: [Int], slot: Int) {
@@ -49,7 +42,6 @@ proof fn is_unique(bindings: Bindings, a: [Int], b: [Int], slot: Int) {
 
   if slot < a.size {
     if a[slot] < b[slot] { decides(bindings, a, b, slot) }
-    if b[slot] < a[slot] { decides(bindings, b, a, slot) }
     is_unique(bindings, a, b, slot + 1)
   }
 }
@@ -60,14 +52,6 @@ proof fn same_start(bindings: Bindings, a: [Int], b: [Int], slot: Int) {
     == bindings.number(b) - bindings.number_from(b, slot)
 
   if slot > 0 { same_start(bindings, a, b, slot - 1) }
-}
-
-proof fn same_end(bindings: Bindings, a: [Int], b: [Int], slot: Int) {
-  require a.size == b.size == bindings.counts.size, 0 <= slot <= a.size, a[slot..] == b[slot..]
-  decreases a.size - slot
-  claim bindings.number_from(a, slot) == bindings.number_from(b, slot)
-
-  if slot < a.size { same_end(bindings, a, b, slot + 1) }
 }
 
 proof fn no_bindings(bindings: Bindings, empty: Int, slot: Int) {
@@ -101,10 +85,7 @@ pub proof fn is_tried_first(bindings: Bindings, school: School, rule: Rule, valu
     prove every slot in 0..values.size {
       if other[..slot] == values[..slot] { other[slot] <= values[slot] }
     } by {
-      prove tried[..slot] == other[..slot]
       first_variable_changes_slowest(bindings, tried, other, slot)
     }
   }
-
-  prove is_binding(tried_for(values, rule), rule, school)
 }

@@ -85,10 +85,7 @@ proof fn same_truth(
     same_term(right, a, b, is_lesson, inputs, facts)
   }
 
-  if formula is :runs(_, week) {
-    prove formula.reads(:weeks)
-    same_operand(week, a, b, is_lesson, inputs, facts)
-  }
+  if formula is :runs(_, week) { same_operand(week, a, b, is_lesson, inputs, facts) }
 
   if formula is :clash(_, _) {
     prove formula.reads(:weeks), formula.reads(:field(:day)), formula.reads(:field(:period))

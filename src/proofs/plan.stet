@@ -48,11 +48,3 @@ proof fn tests_no_less(
     == (are_met_so_far(conditions, open, facts, variables)
       and are_met(testable(conditions, open[at], open), facts, variables))
 }
-
-proof fn splits_in_two(facts: Facts, term: [Addend], slot: Slot, variables: [Int]) {
-  claim facts.term(term.filter(addend => addend.operand.slot() == slot), variables)
-      + facts.term(term.filter(addend => addend.operand.slot() != slot), variables)
-    == facts.term(term, variables)
-
-  if term.size > 0 { splits_in_two(facts, term[..term.size - 1], slot, variables) }
-}

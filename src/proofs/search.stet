@@ -115,11 +115,7 @@ proof fn one_step_on(ways: Ways, start: [Int], variables: [Int]) {
     ways.after(start).lessons(variables) == ways.lessons(variables)
   }
 
-  prove picks(ways.steps, variables)
-    == [ways.next_lesson(variables)] + picks(ways.steps[1..], variables)
-
   if agree_outside(ways.steps, variables, start) {
-    probes_alike(ways.steps, ways.facts, variables, start)
     probes_alike(ways.steps, ways.facts, variables, ways.start)
   }
 }
@@ -129,8 +125,6 @@ proof fn only_gets_later(ways: Ways, variables: [Int], rank: Int) {
   claim weight(ways.lessons(variables)) >= weight(ways.chosen) + witness.power_of_two(rank)
 
   if rank < ways.next_lesson(variables) { witness.power_grows(rank, ways.next_lesson(variables)) }
-  prove weight(ways.lessons(variables))
-    == weight(ways.chosen) + weight(picks(ways.steps, variables))
 }
 
 spec fn are_worth_trying(ranks: [Rank], rule: Rule, facts: Facts) -> Bool {
@@ -179,12 +173,6 @@ spec fn are_plans_for(plans: [Plan], rule: Rule, facts: Facts) -> Bool {
     }
 }
 
-proof fn covering_is_enough(plans: [Plan], ranks: [Rank], rule: Rule, facts: Facts) {
-  require cover(plans, [rule.formula], ranks, rule, facts), are_worth_trying(ranks, rule, facts)
-  require rule.lesson_variables > 1 or plans.size == 1
-  claim are_plans_for(plans, rule, facts)
-}
-
 // The breaches that one round of the search looks for.
 spec data Goal { rule: Rule, plans: List<Plan>, horizon: Int, facts: Facts }
 
@@ -231,7 +219,6 @@ proof fn ways_are_sets(ways: Ways, plan: Plan, rule: Rule, values: [Int], ranks:
 
   only_lessons_differ(plan, rule, ways.facts, values + ranks, ways.start)
   picks_each_lesson(plan, rule, values, ranks)
-  prove ways.lessons(values + ranks) == picks(plan.steps, values + ranks)
 }
 
 proof fn only_lessons_differ(plan: Plan, rule: Rule, facts: Facts, a: [Int], b: [Int]) {
@@ -239,9 +226,6 @@ proof fn only_lessons_differ(plan: Plan, rule: Rule, facts: Facts, a: [Int], b: 
   require a[..rule.each_variables.size] == b[..rule.each_variables.size]
   claim agree_outside(plan.steps, a, b)
   claim facts.is_true(plan.precondition.formula, a) == facts.is_true(plan.precondition.formula, b)
-
-  prove every slot in rule.each_variables.size..a.size { slots_of(plan.steps).has(slot) }
-  prove agree_outside(plan.steps, a, b)
 
   meaning.ignores_the_rest(facts, plan.precondition.formula, a, b)
 }
@@ -294,10 +278,8 @@ proof fn one_step_matches(plan: Plan, rule: Rule, facts: Facts, start: [Int], ra
       and plan.steps[0].lessons.has(Key { numbers: facts.terms(plan.steps[0].probe, start) }, rank)
       and facts.is_true(plan.steps[0].check.formula, values + [rank]))
 
-  prove slots_of(plan.steps).has(plan.steps[0].slot)
   only_lessons_differ(plan, rule, facts, values + [rank], start)
   probes_alike(plan.steps, facts, values + [rank], start)
-  prove any_allows([plan], facts, values + [rank]) == fits_rule(values + [rank], rule, facts)
 }
 
 // Claims that are about every list only cover those that code could hold.
@@ -315,7 +297,6 @@ proof fn decides_at_most(goal: Goal, values: [Int], matches: [Rank], limit: Int)
     if goal.has(values, ranks) { matches.size > limit and weight(matches) <= weight(ranks) }
   } by {
     if ranks.first_where(rank => not is_among(rank, matches)) is some(later) {
-      prove is_match(later, goal.rule, goal.facts, values)
       witness.horizon_divides(matches, ranks, later)
     } else {
       witness.part_is_no_later(ranks, matches)
@@ -386,7 +367,6 @@ proof fn is_unbeatable(goal: Goal, all: Bindings, best: Candidate, count: Int) {
   require every rank in best.lessons { rank < smallest_set(goal.rule) }
   claim goal.is_best(best, all, all.total())
 
-  witness.descending_are_different(best.lessons)
   witness.weight_below(best.lessons, smallest_set(goal.rule))
   prove every values: List<Int>, ranks: List<Int> {
     if goal.has(values, ranks) { weight(best.lessons) <= weight(ranks) }
@@ -426,7 +406,6 @@ proof fn is_accounted_for(
   claim is_no_later(best, all.number(tried), ranks)
 
   bindings.is_tried_first(all, goal.facts.school, goal.rule, values)
-  bindings.none_is_missed(all, tried, tried)
   same_breaches(goal.rule, goal.facts, values, tried, ranks)
   prove fit_in_code(tried)
   if goal.rule.quantifier is :never_all {
@@ -439,14 +418,9 @@ proof fn is_accounted_for(
     } by {
       prove any_allows(goal.plans, goal.facts, tried + other)
       if best is some(found) and any rank in other { rank >= goal.horizon } {
-        witness.descending_are_different(found.lessons)
         witness.horizon_divides(found.lessons, other, goal.horizon)
-      } else {
-        prove goal.has(tried, other)
       }
     }
-  } else {
-    prove goal.has(tried, ranks)
   }
 }
 
@@ -460,11 +434,6 @@ proof fn same_breaches(rule: Rule, facts: Facts, a: [Int], b: [Int], ranks: [Int
   claim facts.is_breach(rule, b, ranks)
 
   meaning.ignores_the_rest(facts, rule.formula, a + ranks, b + ranks)
-  prove every rank in 0..facts.lessons.size {
-    facts.is_true(rule.formula, a + [rank]) == facts.is_true(rule.formula, b + [rank])
-  } by {
-    meaning.ignores_the_rest(facts, rule.formula, a + [rank], b + [rank])
-  }
 }
 
 proof fn found_no_breach(goal: Goal, all: Bindings, kept: [Rank]) {

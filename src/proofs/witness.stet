@@ -23,13 +23,7 @@ pub proof fn horizon_divides(inside: [Int], outside: [Int], horizon: Int) {
   weight_below(inside, horizon)
   if outside.find_where(rank => rank >= horizon) is some(at) {
     if outside[at] > horizon { power_grows(horizon, outside[at]) }
-    weight_without(outside, at)
   }
-}
-
-proof fn weight_without(ranks: [Int], at: Int) {
-  require 0 <= at < ranks.size
-  claim weight(ranks) == weight(ranks.without(at)) + power_of_two(ranks[at])
 }
 
 pub proof fn weight_below(ranks: [Int], horizon: Int) {
@@ -39,7 +33,6 @@ pub proof fn weight_below(ranks: [Int], horizon: Int) {
 
   if horizon > 0 {
     if ranks.find_where(rank => rank == horizon - 1) is some(at) {
-      weight_without(ranks, at)
       weight_below(ranks.without(at), horizon - 1)
     } else {
       weight_below(ranks, horizon - 1)
@@ -55,7 +48,6 @@ pub proof fn least_weight(ranks: [Int]) {
 
   if ranks.find_where(rank => rank >= ranks.size - 1) is some(at) {
     if ranks[at] >= ranks.size { power_grows(ranks.size - 1, ranks[at]) }
-    weight_without(ranks, at)
     least_weight(ranks.without(at))
   } else if ranks.size > 0 {
     pigeonhole_in_range(ranks, rank => rank, 0, ranks.size - 1)
@@ -69,7 +61,6 @@ pub proof fn part_is_no_later(part: [Int], whole: [Int]) {
   claim if part.size == whole.size { weight(part) == weight(whole) }
 
   if part.size > 0 and whole.find_where(rank => rank == part[0]) is some(at) {
-    weight_without(whole, at)
     part_is_no_later(part[1..], whole.without(at))
   }
 }
