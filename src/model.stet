@@ -59,9 +59,7 @@ pub spec fn Rule.are_lesson_slots(self, slots: [Slot]) -> Bool {
 pub fn Rule.lesson_slots(self) -> List<Slot> {
   claim @are_lesson_slots(result) and every at, slot in result { slot == @each_variables.size + at }
 
-  slots = List.filled_by(@lesson_variables, index => Slot(@each_variables.size + index))
-
-  slots
+  List.filled_by(@lesson_variables, index => Slot(@each_variables.size + index))
 }
 
 pub data Model { school: School, defines: List<Define>, rules: List<Rule> }

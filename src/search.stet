@@ -30,7 +30,7 @@ pub fn find_witness(rule: Rule, model: Model, lessons: [Lesson], defines: [Routi
   proved require defines_hide_ranks(model.defines), rule.hides_ranks(signatures_of(model.defines))
   claim if result is some(found) { facts.is_witness(rule, found.binding, found.lessons) }
 
-  // The harm: a broken rule passes as ok.
+  // The harm: a rule that is broken never passes as ok.
   claim if result is none { not facts.is_broken(rule) }
 
   var search = Search { machine: Machine(model, lessons, defines, rule.slot_count()) }
@@ -181,43 +181,8 @@ fn Search.follow(edit self, plan: Plan, rule: Rule, horizon: Int) {
     if allows_set(plan, rule, facts, values, ranks, horizon) { is_no_later(@best, @binding, ranks) }
   }
 
-  spec ways = Ways {
-    facts,
-    start: numbers(@machine.variables),
-    chosen: [],
-    steps: plan.steps,
-    horizon,
-  }
-
-  prove every ranks: List<Int> {
-    if allows_set(plan, rule, facts, values, ranks, horizon) {
-      facts.is_true(plan.precondition.formula, ways.start)
-        and ways.has(values + ranks)
-        and weight(ways.lessons(values + ranks)) == weight(ranks)
-    }
-  } by {
-    ways_are_sets(ways, plan, rule, values, ranks)
-  }
-
-  if not @machine.holds(plan.precondition) { return }
-  prove fit_in_code(values)
-  @assign(plan.steps, horizon)
-  prove every ranks: List<Int> {
-    if allows_set(plan, rule, facts, values, ranks, horizon) { is_no_later(@best, @binding, ranks) }
-  } by {
-    prove fit_in_code(values + ranks)
-    prove is_no_later(@best, @binding, ways.lessons(values + ranks))
-  }
-
-  prove every variables: List<Int> {
-    if ways.has(variables) and is_made_of(@best, @binding, ways.lessons(variables)) {
-      allows_set(plan, rule, facts, values, variables[values.size..], horizon)
-        and is_made_of(@best, @binding, variables[values.size..])
-    }
-  } by {
-    prove variables == values + variables[values.size..]
-    ways_are_sets(ways, plan, rule, values, variables[values.size..])
-  }
+  proof following_finds_sets(@ways(plan.steps, horizon), plan, rule, values)
+  if @machine.holds(plan.precondition) { @assign(plan.steps, horizon) }
 }
 
 // Keeps this proof set of the current binding, if it beats the best so far.
@@ -246,17 +211,7 @@ fn Search.first_matches(edit self, plan: Plan, rule: Rule, wanted: Size) -> List
 
   step = plan.steps[0]
   candidates = step.lessons.get(@machine.values(step.probe))
-  spec start = numbers(@machine.variables)
-  proof one_step_matches(plan, rule, facts, start, 0)
-  prove every rank: Int {
-    is_match(rank, rule, facts, values)
-      == (facts.is_true(plan.precondition.formula, start)
-        and is_among(rank, candidates)
-        and facts.is_true(step.check.formula, values + [rank]))
-  } by {
-    one_step_matches(plan, rule, facts, start, rank)
-  }
-
+  proof one_step_finds_matches(plan, rule, facts, numbers(@machine.variables))
   var matches = List<Rank>()
   if not @machine.holds(plan.precondition) { return matches }
   for at, rank in candidates {
@@ -277,14 +232,7 @@ fn Search.first_matches(edit self, plan: Plan, rule: Rule, wanted: Size) -> List
 // Tries the ways to give the remaining steps lessons before `horizon` that differ from each other
 // and from those chosen.
 fn Search.assign(edit self, steps: [Step], horizon: Int) {
-  spec ways = Ways {
-    facts: old @machine.facts,
-    start: numbers(old @machine.variables),
-    chosen: old @chosen,
-    steps,
-    horizon,
-  }
-
+  spec ways = (old self).ways(steps, horizon)
   proved require are_in_order(steps), are_different(@chosen), @machine.has_small_variables()
   proved require if @best is some(best) { best.binding <= @binding }
   claim @has_tried(old self, steps) and ways.have_found(@best, old @best, @binding)
@@ -293,14 +241,8 @@ fn Search.assign(edit self, steps: [Step], horizon: Int) {
   }
 
   step = steps.first() else return @offer(@chosen)
-
   candidates = step.lessons.get(@machine.values(step.probe))
-  prove every variables: List<Int> {
-    if ways.has(variables) { is_among(ways.next_lesson(variables), candidates) }
-  } by {
-    probes_alike(steps, ways.facts, variables, ways.start)
-  }
-
+  proof lookup_misses_no_way(ways)
   for at, rank in candidates {
     invariant @has_tried(old self, steps) and ways.have_found(@best, old @best, @binding)
     invariant every variables: List<Int> {
@@ -311,27 +253,12 @@ fn Search.assign(edit self, steps: [Step], horizon: Int) {
 
     if @chosen.has(rank) { continue }
     if rank >= horizon or not @could_win_with(rank) {
-      prove every variables: List<Int> {
-        if ways.has(variables) and ways.next_lesson(variables) >= rank {
-          weight(ways.lessons(variables)) >= weight(ways.chosen) + witness.power_of_two(rank)
-        }
-      } by {
-        only_gets_later(ways, variables, rank)
-      }
-
+      proof only_gets_later(ways, rank)
       break
     }
 
     is_accepted = @accepts(step, rank)
-    spec rest = ways.after(numbers(@machine.variables))
-    prove every variables: List<Int> {
-      (ways.has(variables) and ways.next_lesson(variables) == rank)
-          == (is_accepted and rest.has(variables))
-        and if rest.has(variables) { rest.lessons(variables) == ways.lessons(variables) }
-    } by {
-      one_step_on(ways, rest.start, variables)
-    }
-
+    proof one_step_on(ways, numbers(@machine.variables))
     if not is_accepted { continue }
     @chosen.push(rank)
     @assign(steps[1..], horizon)

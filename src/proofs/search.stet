@@ -58,6 +58,16 @@ spec data Ways {
   horizon: Int,
 }
 
+spec fn Search.ways(self, steps: [Step], horizon: Int) -> Ways {
+  Ways {
+    facts: @machine.facts,
+    start: numbers(@machine.variables),
+    chosen: @chosen,
+    steps,
+    horizon,
+  }
+}
+
 spec fn Ways.has(self, variables: [Int]) -> Bool {
   agree_outside(@steps, variables, @start)
     and all_allow(@steps, @facts, variables)
@@ -68,6 +78,11 @@ spec fn Ways.has(self, variables: [Int]) -> Bool {
 spec fn Ways.lessons(self, variables: [Int]) -> [Int] { @chosen + picks(@steps, variables) }
 
 spec fn Ways.next_lesson(self, variables: [Int]) -> Int { picks(@steps, variables).first() else 0 }
+
+// What the next step looks its lessons up by.
+spec fn Ways.key(self) -> Key {
+  Key { numbers: if @steps.first() is some(step) { @facts.terms(step.probe, @start) } else { [] } }
+}
 
 // The ways that are left once the next step has the lesson that it has in `start`.
 spec fn Ways.after(self, start: [Int]) -> Ways {
@@ -100,31 +115,50 @@ proof fn probes_alike(steps: [Step], facts: Facts, a: [Int], b: [Int]) {
   }
 }
 
-proof fn one_step_on(ways: Ways, start: [Int], variables: [Int]) {
-  require ways.steps.size > 0,
-    are_in_order(ways.steps),
-    agree_outside(ways.steps, start, ways.start)
-  require ways.steps[0].slot < start.size, ways.next_lesson(start) < ways.horizon
-  require ways.steps[0].lessons.has(
-    Key { numbers: ways.facts.terms(ways.steps[0].probe, ways.start) },
-    ways.next_lesson(start),
-  )
-  claim (ways.has(variables) and ways.next_lesson(variables) == ways.next_lesson(start))
-    == (ways.facts.is_true(ways.steps[0].check.formula, start) and ways.after(start).has(variables))
-  claim if ways.after(start).has(variables) {
-    ways.after(start).lessons(variables) == ways.lessons(variables)
-  }
-
-  if agree_outside(ways.steps, variables, start) {
+proof fn lookup_misses_no_way(ways: Ways) {
+  require ways.steps.size > 0, are_in_order(ways.steps)
+  claim every variables: List<Int> {
+    if ways.has(variables) {
+      ways.steps[0].lessons.has(ways.key(), ways.next_lesson(variables))
+    }
+  } by {
     probes_alike(ways.steps, ways.facts, variables, ways.start)
   }
 }
 
-proof fn only_gets_later(ways: Ways, variables: [Int], rank: Int) {
-  require ways.steps.size > 0, 0 <= rank <= ways.next_lesson(variables)
-  claim weight(ways.lessons(variables)) >= weight(ways.chosen) + witness.power_of_two(rank)
+// The ways that begin with the next lesson in `start` are those that are left once it is accepted.
+proof fn one_step_on(ways: Ways, start: [Int]) {
+  spec rest = ways.after(start)
 
-  if rank < ways.next_lesson(variables) { witness.power_grows(rank, ways.next_lesson(variables)) }
+  require ways.steps.size > 0,
+    are_in_order(ways.steps),
+    agree_outside(ways.steps, start, ways.start)
+  require ways.steps[0].slot < start.size, ways.next_lesson(start) < ways.horizon
+  require ways.steps[0].lessons.has(ways.key(), ways.next_lesson(start))
+
+  claim every variables: List<Int> {
+    (ways.has(variables) and ways.next_lesson(variables) == ways.next_lesson(start))
+        == (ways.facts.is_true(ways.steps[0].check.formula, start) and rest.has(variables))
+      and if rest.has(variables) { rest.lessons(variables) == ways.lessons(variables) }
+  } by {
+    prove picks(ways.steps, variables)
+      == [ways.next_lesson(variables)] + picks(ways.steps[1..], variables)
+    if agree_outside(ways.steps, variables, start) {
+      probes_alike(ways.steps, ways.facts, variables, start)
+      probes_alike(ways.steps, ways.facts, variables, ways.start)
+    }
+  }
+}
+
+proof fn only_gets_later(ways: Ways, rank: Int) {
+  require ways.steps.size > 0, rank >= 0
+  claim every variables: List<Int> {
+    if ways.next_lesson(variables) >= rank {
+      weight(ways.lessons(variables)) >= weight(ways.chosen) + witness.power_of_two(rank)
+    }
+  } by {
+    if rank < ways.next_lesson(variables) { witness.power_grows(rank, ways.next_lesson(variables)) }
+  }
 }
 
 spec fn are_worth_trying(ranks: [Rank], rule: Rule, facts: Facts) -> Bool {
@@ -208,6 +242,38 @@ spec fn allows_set(
     and every rank in ranks { rank < horizon }
 }
 
+// Each set that a plan allows is one of the ways to follow it, and each way is such a set.
+proof fn following_finds_sets(ways: Ways, plan: Plan, rule: Rule, values: [Int]) {
+  spec may_start = ways.facts.is_true(plan.precondition.formula, ways.start)
+
+  require plan.can_be_followed(rule), identical(ways.steps, plan.steps), ways.chosen.size == 0
+  require values.size == rule.each_variables.size, fit_in_code(ways.start)
+  require ways.start.size == rule.slot_count(), ways.start[..values.size] == values
+
+  claim every ranks: List<Int> {
+    if allows_set(plan, rule, ways.facts, values, ranks, ways.horizon) {
+      may_start and any variables: List<Int> {
+        ways.has(variables) and weight(ways.lessons(variables)) == weight(ranks)
+      }
+    }
+  } by {
+    ways_are_sets(ways, plan, rule, values, ranks)
+    prove fit_in_code(values + ranks)
+  }
+
+  claim every variables: List<Int> {
+    if may_start and ways.has(variables) {
+      any ranks: List<Int> {
+        allows_set(plan, rule, ways.facts, values, ranks, ways.horizon)
+          and is_permutation(ways.lessons(variables), ranks)
+      }
+    }
+  } by {
+    prove variables == values + variables[values.size..]
+    ways_are_sets(ways, plan, rule, values, variables[values.size..])
+  }
+}
+
 // The steps choose the rule's lessons, in another order.
 proof fn ways_are_sets(ways: Ways, plan: Plan, rule: Rule, values: [Int], ranks: [Int]) {
   require plan.can_be_followed(rule), identical(ways.steps, plan.steps), ways.chosen.size == 0
@@ -264,22 +330,27 @@ spec fn are_first_matches(
     }
 }
 
-proof fn one_step_matches(plan: Plan, rule: Rule, facts: Facts, start: [Int], rank: Int) {
+// The matches of a rule of one variable are the lessons that its one step finds and accepts.
+proof fn one_step_finds_matches(plan: Plan, rule: Rule, facts: Facts, start: [Int]) {
   spec values = start[..rule.each_variables.size]
 
-  require rule.lesson_variables == 1,
-    start.size == rule.slot_count(),
-    are_plans_for([plan], rule, facts)
-  require fit_in_code(start[..rule.each_variables.size] + [rank])
+  require rule.lesson_variables == 1, start.size == rule.slot_count(), fit_in_code(start)
+  require are_plans_for([plan], rule, facts)
 
   claim plan.steps.size == 1 and plan.steps[0].slot == values.size
-  claim is_match(rank, rule, facts, values)
-    == (facts.is_true(plan.precondition.formula, start)
-      and plan.steps[0].lessons.has(Key { numbers: facts.terms(plan.steps[0].probe, start) }, rank)
-      and facts.is_true(plan.steps[0].check.formula, values + [rank]))
-
-  only_lessons_differ(plan, rule, facts, values + [rank], start)
-  probes_alike(plan.steps, facts, values + [rank], start)
+  claim every rank: Int {
+    is_match(rank, rule, facts, values)
+      == (facts.is_true(plan.precondition.formula, start)
+        and plan.steps[0].lessons.has(
+          Key { numbers: facts.terms(plan.steps[0].probe, start) },
+          rank,
+        )
+        and facts.is_true(plan.steps[0].check.formula, values + [rank]))
+  } by {
+    prove fit_in_code(values + [rank])
+    only_lessons_differ(plan, rule, facts, values + [rank], start)
+    probes_alike(plan.steps, facts, values + [rank], start)
+  }
 }
 
 // Claims that are about every list only cover those that code could hold.
