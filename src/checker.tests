@@ -42,7 +42,7 @@ test "a faulty model has the error that R1 picks from a list of them all" (seed:
   _ = agreed_code(faults.misspelled_model(seed))
 }
 
-test "so does each of a run of them, in which every code is common" {
+test "the simple model agrees on a run of misworded models, in which every code is common" {
   set_time_limit(120s)
   codes = List.filled_by(2000, seed => agreed_code(faults.misworded_model(seed)))
   marks.expect_all_common(codes, ["ok", "duplicate", "unknown", "type", "arity", "cycle"])

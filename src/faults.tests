@@ -105,6 +105,9 @@ const rewordings: List<Text> = [
   "(clash(@) < 1)",
   "(f0(@) + 1 == 2 and true)",
   "(not clash(@, l0, l0))",
+  "(runs(@) + 1 or true)",
+  "runs(clash(@) == true, A)",
+  "runs(runs(@) or true, A)",
   "r0(@)",
   "l0(@)",
 ]

@@ -79,7 +79,7 @@ test "a misspelled model has the error that the grammar itself gives" (seed: u32
   _ = agreed_code(faults.misspelled_model(seed))
 }
 
-test "so does each of a run of them, in which every code is common" {
+test "the simple model agrees on a run of misspelled models, in which every code is common" {
   set_time_limit(120s)
   codes = List.filled_by(1000, seed => agreed_code(faults.misspelled_model(seed)))
   marks.expect_all_common(codes, ["ok", "syntax", "range", "limit"])

@@ -71,7 +71,7 @@ test "a faulty timetable has the error that the simple model gives" (seed: u32) 
   _ = agreed_code(seed)
 }
 
-test "so does each of a run of them, in which every code is common" {
+test "the simple model agrees on a run of faulty timetables, in which every code is common" {
   set_time_limit(120s)
   codes = List.filled_by(2000, agreed_code)
   marks.expect_all_common(codes, ["ok", "syntax", "duplicate", "range", "unknown"])
