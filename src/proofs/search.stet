@@ -141,10 +141,7 @@ proof fn one_step_on(ways: Ways, start: [Int]) {
         == (ways.facts.is_true(ways.steps[0].check.formula, start) and rest.has(variables))
       and if rest.has(variables) { rest.lessons(variables) == ways.lessons(variables) }
   } by {
-    prove picks(ways.steps, variables)
-      == [ways.next_lesson(variables)] + picks(ways.steps[1..], variables)
     if agree_outside(ways.steps, variables, start) {
-      probes_alike(ways.steps, ways.facts, variables, start)
       probes_alike(ways.steps, ways.facts, variables, ways.start)
     }
   }
@@ -258,7 +255,6 @@ proof fn following_finds_sets(ways: Ways, plan: Plan, rule: Rule, values: [Int])
     }
   } by {
     ways_are_sets(ways, plan, rule, values, ranks)
-    prove fit_in_code(values + ranks)
   }
 
   claim every variables: List<Int> {
@@ -347,7 +343,6 @@ proof fn one_step_finds_matches(plan: Plan, rule: Rule, facts: Facts, start: [In
         )
         and facts.is_true(plan.steps[0].check.formula, values + [rank]))
   } by {
-    prove fit_in_code(values + [rank])
     only_lessons_differ(plan, rule, facts, values + [rank], start)
     probes_alike(plan.steps, facts, values + [rank], start)
   }
@@ -487,7 +482,6 @@ proof fn is_accounted_for(
         is_no_later(best, all.number(tried), other)
       }
     } by {
-      prove any_allows(goal.plans, goal.facts, tried + other)
       if best is some(found) and any rank in other { rank >= goal.horizon } {
         witness.horizon_divides(found.lessons, other, goal.horizon)
       }
