@@ -36,34 +36,65 @@ since they can then be looked up: a double booking among a million lessons takes
 Otherwise a `never` that isn't broken may have to try every combination of its lessons.
 
 ## What's proved
+**A rule is called `ok` exactly when nothing breaks it.** Otherwise the witness is the earliest proof
+set over all bindings, with the first binding that yields it (R9, R11 to R13). The total counts just
+the broken rules. This holds for a model and a timetable of any size, and for integers of any size.
+It covers evaluation and each of the search's shortcuts: look-alike lessons, lookups by equation,
+splitting a rule and copying its defines in, the horizon, and skipped sets and bindings.
+
+The claims are on `find_witness` and `test_rules`, and src/meaning.stet says what they take a rule
+to mean. They stop in three places, and what lies beyond is only tested:
+- They start from the model and the lessons as they were read, and not from the files' text.
+- They end at the witness's lessons and values, and not at the IDs and names that are printed.
+- They are about runs that finish. They don't rule out a crash, or say how long a run takes.
+
+These are proved too:
+- Lessons are sorted by first week, day and period, ties keep the order that they were read in, and
+  none is lost or repeated (R10).
+- A model with a cycle of defines is never accepted. Which define is blamed, and that a model with
+  no cycle isn't refused, are only tested.
+- Once the rules have been tested, the command's exit code is 0 if none is broken, and otherwise 1.
+  A failure's code is 2 to 5, and no report is printed with it. Which code it gets is only tested.
 - The clash function is true exactly when two lessons share a day, a period and a week (P1).
 - One set of lessons is called earlier than another exactly when its sum of 2 to the power of each
   rank is smaller (P2).
 - Given the matching lessons, `at most N` has a witness exactly when there are more than N, and it
-  is the first N + 1 (P3). Finding those lessons is only tested.
+  is the first N + 1 (P3). `at least N` has one exactly when there are fewer, and it is all of them.
 - Of the candidates that it's given, the chooser picks an earliest set, with the first binding among
-  ties, and picks none only if there are none (P4). That the search gives it the right candidates is
-  only tested.
+  ties, and picks none only if there are none (P4).
+
+The proofs assume the claims of Stet's own libraries, such as its sort and its big integers.
 
 ## What's only tested
-- The report equals that of a simple model that lists every binding and every proof set, on small
-  random models and timetables (P5). This covers lesson order, evaluation and the search's shortcuts.
+- From the two files' text to the report's lines, the program agrees with a simple model that lists
+  every binding and every proof set (P5). The random inputs have up to 300 lessons for a rule of one
+  variable, and 70, 24 and 13 for two, three and four. Others have up to five `each` variables, too
+  many alternatives to plan, defines too large to copy in, or integers of about 100 bits.
 - Reordering a timetable's lines doesn't change which rules are broken (P6).
 - A model that is accepted can be tested without an error (P7). This is tried on random models with
   one token changed, on integers of over 300 bits, and on the deepest defines that the limits allow.
-- Each error's code and position, and each exit code, by examples.
+- Which error is reported, with its line and column (R1 to R8, R14 and the limits). Random faulty
+  files are compared with a simple checker, which interprets the spec's grammar and lists every
+  error of the later phases before it picks one. There are chosen examples too.
+- The arguments, the messages and each exit code, by examples.
+- The built program on 100,000 lessons, and on very long and deep expressions (test/run.sh).
 
 ## What's checked as it runs
 - The program can only read what its arguments name, and can't change any file (package.stet).
 - Each proof set is in strictly descending order, which P2 relies on.
+- Every index is in range, a `never` has one to four variables, and any other rule has one.
 
 ## The code
+`stet doc FILE --code` prints a file without its proofs.
+
 | Job | In src/ |
 |-|-|
 | Arguments, files and exit codes | main |
 | A model's five phases | checker, which calls parser (with lexer and syntax), names and typing |
-| What was read | model, school, timetable, lesson and problem |
+| What was read | model (with inputs and lesson_uses), school, timetable, lesson and problem |
 | Evaluating an expression | machine, exact and answers |
-| Finding a rule's witness | search, bindings, conditions, plan, lookalikes and witness |
+| Finding a rule's witness | search, bindings, conditions, plan, lookup, lookalikes and witness |
 | The report's lines | report |
+| What the claims take a rule to mean, and their lemmas | meaning and proofs/ |
 | The simple model and its random inputs | plain.tests and worlds.tests |
+| The simple checker and its faulty files | plain_reader.tests, plain_checker.tests, plain_timetable.tests and faults.tests |
