@@ -2,17 +2,21 @@
 set -e
 # Runs the built program on real files: each exit code, odd paths, and large inputs.
 
+# same WHAT WANTED FOUND
+same() {
+  if [ "$3" != "$2" ]; then
+    echo "$1: expected $2, but got $3"
+    exit 1
+  fi
+}
+
 # expect CODE STDOUT STDERR ARGUMENT...
 expect() {
   wanted="$1|$2|$3"
   shift 3
   code=0
   "$PROGRAM" "$@" > out 2> err || code=$?
-  found="$code|$(cat out)|$(cat err)"
-  if [ "$found" != "$wanted" ]; then
-    echo "$*: expected $wanted, but got $found"
-    exit 1
-  fi
+  same "$*" "$wanted" "$code|$(cat out)|$(cat err)"
 }
 
 # expect_verdict CODE VERDICT, for the one rule q in the file m, on the timetable t.
@@ -48,8 +52,19 @@ echo "x" > t
 expect 5 "" "t:1:1: syntax: expected 8 fields" test school t
 cat school | expect 0 "ok: 0 rules" "" check /dev/stdin
 
-echo "Long and deep expressions"
+echo "Output that is lost never passes for a verdict"
 echo "L A d0 1 t0 c0 r0 s" > t
+{ cat school; seq -f 'rule q%g: never a where true;' 20000; } > many
+echo "rule q: never a where true;" | cat school - > one
+for command in "check one" "test school t" "test one t" "test many t"; do
+  code=0
+  "$PROGRAM" $command > /dev/full 2> err || code=$?
+  same "$command on a full disk" "101, 1 line" "$code, $(grep -c . err) line"
+done
+{ "$PROGRAM" test many t 2> err || echo $? > code; } | head -n 1 > out
+same "a closed pipe" "141|q1: broken by L|" "$(cat code)|$(cat out)|$(cat err)"
+
+echo "Long and deep expressions"
 { cat school; echo "rule q: never a where $(repeat 'not ' 1000001) true;"; } > m
 expect_verdict 0 "ok"
 { cat school; echo "rule q: never a where $(repeat 'a.period + ' 300000) 0 == 300000;"; } > m
