@@ -65,6 +65,10 @@ fn run() -> u8 {
 }
 
 fn main() -> u8 {
+  // The harm: output that was lost, or cut short, never passes for a verdict.
+  claim if result <= 1 { io.write_stdout returned _ and io.write_stdout never failed }
+  claim never uses Stdout except [io.write_stdout]
+
   run() catch failure {
     _ = Stderr.write(concat([failure.line, "\n"]))  // There's nowhere to report it if this fails.
     failure.exit_code
