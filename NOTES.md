@@ -4,7 +4,8 @@
 - A failure is one line, and FILE is the path as given. A path with a line break in it can't be
   both. The path is printed byte for byte, so that failure takes two lines.
 - The spec gives no exit code for a report that can't be written. A closed pipe ends the program
-  with 141, and any other lost output with 101, so neither passes for a verdict.
+  quietly with 141. Any other lost output gives `standard output: cannot write` and 101. So neither
+  passes for a verdict.
 
 ## Rules that must always hold
 1. A rule is called broken exactly when my timetable breaks it.

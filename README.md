@@ -53,8 +53,10 @@ These are proved too:
   none is lost or repeated (R10).
 - A model with a cycle of defines is never accepted. Which define is blamed, and that a model with
   no cycle isn't refused, are only tested.
-- Once the rules have been tested, the command's exit code is 0 if none is broken, and otherwise 1.
-  A failure's code is 2 to 5, and no report is printed with it. Which code it gets is only tested.
+- Once the report has been written, the exit code is 0 if no rule is broken, and otherwise 1. If
+  writing it fails, the code is neither.
+- Any other failure's code is 2 to 5, and no report is printed with it. Which code it gets is only
+  tested.
 - The clash function is true exactly when two lessons share a day, a period and a week (P1).
 - One set of lessons is called earlier than another exactly when its sum of 2 to the power of each
   rank is smaller (P2).

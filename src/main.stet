@@ -16,6 +16,9 @@ const usage = "usage: check MODEL, or test MODEL TIMETABLE"
 // `line` is bytes, since a path is printed as it was given, and needn't be UTF-8.
 data Failure { exit_code: u8, line: List<u8> }
 
+// What a command has to print, and its exit code once that is written.
+data Output { exit_code: u8, text: Text }
+
 fn read_file(file: Setting) -> List<u8> {
   // Unlike `io.read`, a reader also takes a pipe.
   {
@@ -40,28 +43,34 @@ fn load_timetable(file: Setting, model: Model) -> List<Lesson> {
   timetable.parse(source, model.school) catch problem { fail faulty_file(5, file, source, problem) }
 }
 
-fn run() -> u8 {
+fn run() -> Output {
   // A failure comes with no report, and can't be taken for a verdict.
-  claim if fails failure { 2 <= failure.exit_code <= 5 and Console.print never called }
+  claim if fails failure { 2 <= failure.exit_code <= 5 }
+  claim never uses Stdout
 
   // The exit code is 0 just when no rule is broken.
   claim every report.test_rules(_, _) returned verdicts {
-    succeeds and result == if verdicts.broken_rules == 0 { 0 } else { 1 }
+    succeeds and result.exit_code == if verdicts.broken_rules == 0 { 0 } else { 1 }
   }
 
   match Env.args() {
-    [command, model_file] if command == "check" => {
-      Console.print("ok: {load_model(model_file).rules.size} rules")
-      0
+    [command, model_file] if command == "check" => Output {
+      exit_code: 0,
+      text: "ok: {load_model(model_file).rules.size} rules\n",
     }
     [command, model_file, timetable_file] if command == "test" => {
       model = load_model(model_file)
       verdicts = report.test_rules(model, load_timetable(timetable_file, model))
-      for line in verdicts.lines { Console.print(line) }
-      if verdicts.broken_rules == 0 { 0 } else { 1 }
+      exit_code: u8 = if verdicts.broken_rules == 0 { 0 } else { 1 }
+      Output { exit_code, text: verdicts.lines.join("\n") + "\n" }
     }
     else => fail Failure { exit_code: 2, line: usage.bytes }
   }
+}
+
+fn complain(failure: Failure) -> u8 {
+  _ = Stderr.write(concat([failure.line, "\n"]))  // There's nowhere to report it if this fails.
+  failure.exit_code
 }
 
 fn main() -> u8 {
@@ -69,8 +78,14 @@ fn main() -> u8 {
   claim if result <= 1 { io.write_stdout returned _ and io.write_stdout never failed }
   claim never uses Stdout except [io.write_stdout]
 
-  run() catch failure {
-    _ = Stderr.write(concat([failure.line, "\n"]))  // There's nowhere to report it if this fails.
-    failure.exit_code
+  claim after run() returned output { io.write_stdout failed or result == output.exit_code }
+  claim every run() failed failure { io.write_stdout never called and result == failure.exit_code }
+
+  output = run() catch failure { return complain(failure) }
+  io.write_stdout(output.text) catch error {
+    if error.reason is :closed { return 141 }  // The reader wanted no more, as with `| head`.
+    return complain(Failure { exit_code: 101, line: "standard output: cannot write".bytes })
   }
+
+  output.exit_code
 }

@@ -61,8 +61,11 @@ for command in "check one" "test school t" "test one t" "test many t"; do
   "$PROGRAM" $command > /dev/full 2> err || code=$?
   same "$command on a full disk" "101, 1 line" "$code, $(grep -c . err) line"
 done
-{ "$PROGRAM" test many t 2> err || echo $? > code; } | head -n 1 > out
-same "a closed pipe" "141|q1: broken by L|" "$(cat code)|$(cat out)|$(cat err)"
+
+# The program only starts once its reader has gone, since a pipe could hold the whole report.
+mkfifo gone
+{ cat gone; "$PROGRAM" test many t 2> err || echo $? > code; } | { exec <&-; : > gone; }
+same "a closed pipe" "141|" "$(cat code)|$(cat err)"
 
 echo "Long and deep expressions"
 { cat school; echo "rule q: never a where $(repeat 'not ' 1000001) true;"; } > m
