@@ -6,13 +6,14 @@ import ./timetable
 
 // Returns the report's line for `rule`, on 3,000 lessons that fill each day and period for each of
 // 30 teachers. L0 is first, and L(n + 30) is in the next period after Ln, with the same teacher.
-fn verdict(rule: Str) -> Text {
+fn verdict(rule: Str, defines: Str = "") -> Text {
   teachers = List.filled_by(30, index => "t{index}").join(", ")
   checked = checker.check("""
     days d0, d1, d2, d3, d4; periods 20; teacher {teachers};
     subject s; class c size 1; room r seats 1;
     define next(x: lesson, y: lesson) =
       x.teacher == y.teacher and x.day == y.day and y.period - x.period == 1;
+    {defines}
     rule q: {rule};
     """)
   lines = List.filled_by(3000, n => "L{n} A d{n / 600} {n / 30 % 20 + 1} t{n % 30} c r s\n")
@@ -27,6 +28,14 @@ test "lessons are looked up by the equations that tie them together" {
     at least 1 l where l.teacher == t and d == l.day and l.period - p == 0
     """)
     == "q: ok"
+}
+
+test "a define's equations are used when it is given a sum" {
+  defines = """
+    define ends_in(p: int, x: lesson, y: lesson, z: lesson) =
+      next(x, y) and next(y, z) and z.period == p;
+    """
+  expect verdict("never a, b, e where ends_in(a.period + 1, a, b, e)", defines) == "q: ok"
 }
 
 test "an early breach is found without visiting the later lessons" {
