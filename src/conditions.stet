@@ -1,6 +1,6 @@
 // Takes a formula apart, so that a search can test each part as soon as its variables have values.
 import ./meaning { Facts }
-import ./model { Addend, Define, Formula, Operand, Term }
+import ./model { Addend, Define, Formula, Operand, Slot, Term }
 
 // How many nodes of defines one split may copy in place of their calls. Copying them all could take
 // exponential room. Calls past this are evaluated as calls, so it never changes an answer.
@@ -70,7 +70,7 @@ fn Splitter.split(edit self, formula: Formula, wanted: Bool) {
   @parts.push(if wanted { formula } else { :negation(formula) })
 }
 
-// Returns the define's formula in the caller's variables, if there's room and no argument is a sum.
+// Returns the define's formula in the caller's variables, if there's room.
 fn Splitter.inlined(edit self, define: Size, arguments: [Term]) -> Formula? {
   claim identical(self, Splitter { ..old self, room: @room })
   claim every facts: Facts, variables: List<Int> {
@@ -79,27 +79,26 @@ fn Splitter.inlined(edit self, define: Size, arguments: [Term]) -> Formula? {
     }
   }
 
-  if @room <= 0 or not arguments.all(model.is_one_operand) { return none }
+  if @room <= 0 { return none }
   body = @defines[define].formula
   body.walk(_ => @room -= 1)
-  @room -= body.operands().size
+  @room -= body.operands().size * (arguments.map(term => term.size).max() else 1)
   if @room < 0 { return none }
-  operands = arguments.map(term => term[0].operand)
   prove every facts: Facts, variables: List<Int> {
     if facts.has_defines(@defines) {
       facts.is_true(:call(define, arguments), variables)
-        == facts.is_true(body, facts.operands(operands, variables))
+        == facts.is_true(body, facts.terms(arguments, variables))
     }
   } by {
     meaning.call_means_its_define(facts, define, facts.terms(arguments, variables))
   }
 
-  substitute(body, operands)
+  substitute(body, arguments)
 }
 
-fn substitute(formula: Formula, arguments: [Operand]) -> Formula {
+fn substitute(formula: Formula, arguments: [Term]) -> Formula {
   claim every facts: Facts, variables: List<Int> {
-    facts.is_true(result, variables) == facts.is_true(formula, facts.operands(arguments, variables))
+    facts.is_true(result, variables) == facts.is_true(formula, facts.terms(arguments, variables))
   }
 
   match formula {
@@ -116,22 +115,50 @@ fn substitute(formula: Formula, arguments: [Operand]) -> Formula {
   }
 }
 
-fn in_term(term: Term, arguments: [Operand]) -> Term {
+fn in_term(term: Term, arguments: [Term]) -> Term {
   claim every facts: Facts, variables: List<Int> {
-    facts.term(result, variables) == facts.term(term, facts.operands(arguments, variables))
+    facts.term(result, variables) == facts.term(term, facts.terms(arguments, variables))
   }
 
-  term.map(addend => Addend { ..addend, operand: in_operand(addend.operand, arguments) })
+  term.flat_map(addend => in_addend(addend, arguments))
 }
 
-fn in_operand(operand: Operand, arguments: [Operand]) -> Operand {
+fn in_addend(addend: Addend, arguments: [Term]) -> Term {
   claim every facts: Facts, variables: List<Int> {
-    facts.operand(result, variables) == facts.operand(operand, facts.operands(arguments, variables))
+    facts.term(result, variables) == facts.addend(addend, facts.terms(arguments, variables))
+  }
+
+  term: Term = match addend.operand {
+    :variable(slot) => arguments[slot]
+    :constant(_) | :field(_, _) => model.term_of(in_operand(addend.operand, arguments))
+  }
+
+  if addend.is_subtracted { negated(term) } else { term }
+}
+
+fn in_operand(operand: Operand, arguments: [Term]) -> Operand {
+  claim every facts: Facts, variables: List<Int> {
+    facts.operand(result, variables) == facts.operand(operand, facts.terms(arguments, variables))
   }
 
   match operand {
     :constant(number) => :constant(number)
-    :variable(slot) => arguments[slot]
+    :variable(slot) => {
+      if not model.is_one_operand(arguments[slot]) { panic("only an int can be a sum") }
+      arguments[slot][0].operand
+    }
     :field(owner, field) => :field(in_operand(owner, arguments), field)
   }
+}
+
+pub fn negated(term: Term) -> Term {
+  claim every facts: Facts, variables: List<Int> {
+    facts.term(result, variables) == -facts.term(term, variables)
+  }
+
+  claim every slot: Slot {
+    model.term_mentions(result, slot) == model.term_mentions(term, slot)
+  }
+
+  term.map(addend => Addend { ..addend, is_subtracted: not addend.is_subtracted })
 }

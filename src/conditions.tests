@@ -32,8 +32,15 @@ test "a formula is split through `and`, `not` and calls" {
   ])
 }
 
-test "a choice, or a call that is given a sum, stays whole" {
-  expression = each("a == b or true", "not (a == b and true)", "near(a, b.period + 1)")
+test "a sum takes the place of its parameter" {
+  expect_conjuncts("near(a, b.period - 2)", [
+    "a.period >= b.period - 2",
+    "a.period <= b.period - 2 + 1",
+  ])
+}
+
+test "a choice stays whole" {
+  expression = each("a == b or true", "not (a == b and true)")
   expect_conjuncts(expression, [expression])
 }
 

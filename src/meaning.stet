@@ -44,10 +44,6 @@ pub spec fn Facts.operand(self, operand: Operand, variables: [Int]) -> Int {
   }
 }
 
-pub spec fn Facts.operands(self, operands: [Operand], variables: [Int]) -> [Int] {
-  operands.map(operand => @operand(operand, variables))
-}
-
 pub spec fn Facts.addend(self, addend: Addend, variables: [Int]) -> Int {
   value = @operand(addend.operand, variables)
   if addend.is_subtracted { -value } else { value }

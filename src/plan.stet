@@ -4,9 +4,10 @@ part proofs/plan
 
 import ./exact { numbers }
 import ./lookup { Key, Lookup }
+import ./conditions { negated }
 import ./machine { Machine, Routine }
 import ./meaning { Facts }
-import ./model { Addend, Formula, Rule, Slot, Term, term_of }
+import ./model { Formula, Rule, Slot, Term, term_of }
 import ./syntax { Field }
 import ./witness { Rank, is_among, is_ascending }
 
@@ -325,16 +326,4 @@ fn solve_for(slot: Slot, left: Term, right: Term) -> (Term, Term) {
   }
 
   (own_side, negated(other_side))
-}
-
-fn negated(term: Term) -> Term {
-  claim every facts: Facts, variables: List<Int> {
-    facts.term(result, variables) == -facts.term(term, variables)
-  }
-
-  claim every slot: Slot {
-    model.term_mentions(result, slot) == model.term_mentions(term, slot)
-  }
-
-  term.map(addend => Addend { ..addend, is_subtracted: not addend.is_subtracted })
 }
