@@ -38,6 +38,16 @@ test "a define's equations are used when it is given a sum" {
   expect verdict("never a, b, e where ends_in(a.period + 1, a, b, e)", defines) == "q: ok"
 }
 
+test "a define's equations are used after a long list of times off" {
+  times = List.filled_by(70, n => "l.teacher == t{n % 30} and l.day == d{n % 5} and l.period == 9")
+  defines = """
+    define off(l: lesson) = {times.join(" or ")};
+    define run(x: lesson, y: lesson, z: lesson) = next(x, y) and next(y, z) and x.day != z.day;
+    """
+  rule = "never a, b, e where not off(a) and not off(b) and not off(e) and run(a, b, e)"
+  expect verdict(rule, defines) == "q: ok"
+}
+
 test "an early breach is found without visiting the later lessons" {
   expect verdict(
     "never a, b, e, f where a.period + b.period + e.period + f.period > 5 and a.teacher != t0"
