@@ -58,6 +58,11 @@ fn random_call(edit rng: Rng, defines: [Wording]) -> Wording {
 }
 
 fn random_condition(edit rng: Rng) -> Wording {
+  if rng.chance(0.1) {
+    list = List.filled_by(rng.between(1, 300), at => "X.period == {at} and Y.room.seats == N")
+    return as_is("not ({list.join(" or ")})")
+  }
+
   as_is(pick(edit rng, [
     "X.day == Y.day",
     "clash(X, Y)",
@@ -79,6 +84,7 @@ fn random_wording(edit rng: Rng, defines: [Wording]) -> Wording {
 
 // A plan is made from the conjuncts alone, so this shows that defines don't slow a search.
 test "a rule that uses defines has the conditions that it would have if written out" {
+  set_time_limit(120s)
   for seed in 0..100 {
     var rng = random.new(seed), defines = List<Wording>(), text = "days Mon; periods 4;\n"
     for at in 0..rng.between(1, 3) {
