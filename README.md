@@ -95,7 +95,7 @@ The proofs assume the claims of Stet's own libraries, such as its sort and its b
 | A model's five phases | checker, which calls parser (with lexer and syntax), names and typing |
 | What was read | model (with inputs and lesson_uses), school, timetable, lesson and problem |
 | Evaluating an expression | machine, exact and answers |
-| Finding a rule's witness | search, bindings, conditions, plan, lookup, lookalikes and witness |
+| Finding a rule's witness | search, bindings, conditions, room, plan, lookup, lookalikes and witness |
 | The report's lines | report |
 | What the claims take a rule to mean, and their lemmas | meaning and proofs/ |
 | The simple model and its random inputs | plain.tests and worlds.tests |

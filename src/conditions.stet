@@ -1,24 +1,36 @@
 // Takes a formula apart, so that a search can test each part as soon as its variables have values.
 import ./meaning { Facts }
 import ./model { Addend, Define, Formula, Operand, Slot, Term }
+import ./room { Room }
 
-// How many nodes of defines one split may copy in place of their calls. Copying them all could take
-// exponential room. Calls past this are evaluated as calls, so it never changes an answer.
-pub const max_inlined_size = 2000
-
-type Splitter { defines: [Define], room: Int = max_inlined_size, parts: List<Formula> = [] }
-
-// Returns formulas that all hold exactly when `formula` does.
-pub fn conjuncts(formula: Formula, defines: [Define]) -> List<Formula> {
+// Returns formulas that all hold exactly when `formula` does. `shares` is the number of formulas
+// that have to share one rule's room for copies of defines.
+pub fn conjuncts(formula: Formula, defines: [Define], shares: Size = 1) -> List<Formula> {
   claim every facts: Facts, variables: List<Int> {
     if facts.has_defines(defines) {
       facts.are_true(result, variables) == facts.is_true(formula, variables)
     }
   }
 
-  var splitter = Splitter { defines }
-  splitter.split(formula, true)
-  splitter.parts
+  // Calls nest too deeply for recursion, so the parts wait on a stack.
+  var parts = List<Formula>(), waiting = List<Formula>(), room = Room(formula, shares)
+  split(formula, true, edit waiting)
+  while waiting.pop() is some(part) {
+    invariant every facts: Facts, variables: List<Int> {
+      if facts.has_defines(defines) {
+        (facts.are_true(parts, variables) and facts.are_true(waiting, variables))
+          == facts.is_true(formula, variables)
+      }
+    }
+
+    if inlined(part, defines, edit room) is some(body) {
+      split(body, true, edit waiting)
+    } else {
+      parts.push(part)
+    }
+  }
+
+  parts
 }
 
 // Returns formulas of which at least one holds exactly when `formula` does.
@@ -32,62 +44,47 @@ pub fn alternatives(formula: Formula, defines: [Define]) -> List<Formula> {
   conjuncts(:negation(formula), defines).map(part => Formula.negation(part))
 }
 
-// Adds parts that all hold exactly when the formula's value is `wanted`.
-fn Splitter.split(edit self, formula: Formula, wanted: Bool) {
-  claim identical(@defines, old @defines)
+// Adds parts that all hold exactly when the formula's value is `wanted`, from the last to the
+// first.
+fn split(formula: Formula, wanted: Bool, edit parts: List<Formula>) {
   claim every facts: Facts, variables: List<Int> {
-    if facts.has_defines(@defines) {
-      facts.are_true(@parts, variables)
-        == (facts.are_true(old @parts, variables) and facts.is_true(formula, variables) == wanted)
-    }
+    facts.are_true(parts, variables)
+      == (facts.are_true(old parts, variables) and facts.is_true(formula, variables) == wanted)
   }
 
   match formula {
-    :negation(inner) => return @split(inner, not wanted)
-    :all(operands) | :any(operands) if wanted == (formula is :all(_)) => {
-      for at, operand in operands {
+    :negation(inner) => split(inner, not wanted, edit parts)
+    :all(operands) | :any(operands)
+      if wanted == (formula is :all(_)) => for at, operand in reverse operands {
         invariant every facts: Facts, variables: List<Int> {
-          if facts.has_defines(@defines) {
-            facts.are_true(@parts, variables)
-              == (facts.are_true(old @parts, variables)
-                and every done in 0..at { facts.is_true(operands[done], variables) == wanted })
-          }
+          facts.are_true(parts, variables)
+            == (facts.are_true(old parts, variables) and every done in at..operands.size {
+              facts.is_true(operands[done], variables) == wanted
+            })
         }
 
-        @split(operand, wanted)
+        split(operand, wanted, edit parts)
       }
-
-      return
-    }
-    :call(define, arguments) => if @inlined(define, arguments) is some(body) {
-      return @split(body, wanted)
-    }
-    :compare(left, :unequal, right) if not wanted =>
-      return @parts.push(:compare(left, :equal, right))
-    else => {}
+    :compare(left, :unequal, right) if not wanted => parts.push(:compare(left, :equal, right))
+    else => parts.push(if wanted { formula } else { :negation(formula) })
   }
-
-  @parts.push(if wanted { formula } else { :negation(formula) })
 }
 
-// Returns the define's formula in the caller's variables, if there's room.
-fn Splitter.inlined(edit self, define: Size, arguments: [Term]) -> Formula? {
-  claim identical(self, Splitter { ..old self, room: @room })
+// If `part` is a call or its negation, and there's room, returns it with the define written out.
+fn inlined(part: Formula, defines: [Define], edit room: Room) -> Formula? {
   claim every facts: Facts, variables: List<Int> {
-    if facts.has_defines(@defines) and result is some(body) {
-      facts.is_true(body, variables) == facts.is_true(:call(define, arguments), variables)
+    if facts.has_defines(defines) and result is some(body) {
+      facts.is_true(body, variables) == facts.is_true(part, variables)
     }
   }
 
-  if @room <= 0 { return none }
-  body = @defines[define].formula
-  body.walk(_ => @room -= 1)
-  @room -= body.operands().size * (arguments.map(term => term.size).max() else 1)
-  if @room < 0 { return none }
+  if part is :negation(inner) { return :negation(try inlined(inner, defines, edit room)) }
+  :call(define, arguments) = part else return none
+  body = defines[define].formula
+  if not room.reserve(define, body, arguments) { return none }
   prove every facts: Facts, variables: List<Int> {
-    if facts.has_defines(@defines) {
-      facts.is_true(:call(define, arguments), variables)
-        == facts.is_true(body, facts.terms(arguments, variables))
+    if facts.has_defines(defines) {
+      facts.is_true(part, variables) == facts.is_true(body, facts.terms(arguments, variables))
     }
   } by {
     meaning.call_means_its_define(facts, define, facts.terms(arguments, variables))

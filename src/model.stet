@@ -79,33 +79,15 @@ pub fn term_of(take operand: Operand) -> Term { [Addend { is_subtracted: false, 
 
 pub fn is_one_operand(term: Term) -> Bool { term is [addend] and not addend.is_subtracted }
 
-// Visits this formula and every formula inside it, but doesn't follow calls.
-pub fn Formula.walk(self, visit: fn(Formula)) {
-  visit(self)
-  match self {
-    :constant(_) | :compare(_, _, _) | :runs(_, _) | :clash(_, _) | :call(_, _) => {}
-    :negation(inner) => inner.walk(visit)
-    :same(left, right) => {
-      left.walk(visit)
-      right.walk(visit)
-    }
-    :all(operands) | :any(operands) => for operand in operands { operand.walk(visit) }
+// How many formulas and operands this one is made of, without following calls.
+pub fn Formula.size(self) -> Int {
+  1 + match self {
+    :constant(_) => 0
+    :compare(left, _, right) => left.size + right.size
+    :runs(_, _) | :clash(_, _) => 2
+    :call(_, arguments) => arguments.sum(term => term.size)
+    :same(left, right) => left.size() + right.size()
+    :negation(inner) => inner.size()
+    :all(operands) | :any(operands) => operands.sum(operand => operand.size())
   }
-}
-
-// The operands that this formula itself reads, without those of the formulas inside it.
-fn Formula.own_operands(self) -> List<Operand> {
-  match self {
-    :compare(left, _, right) => (left + right).map(addend => addend.operand)
-    :runs(first, second) | :clash(first, second) => [first, second]
-    :call(_, arguments) => arguments.flat_map(term => term.map(addend => addend.operand))
-    :constant(_) | :same(_, _) | :negation(_) | :all(_) | :any(_) => []
-  }
-}
-
-// Every operand in this formula, without following calls.
-pub fn Formula.operands(self) -> List<Operand> {
-  var operands = List<Operand>()
-  @walk(part => operands.append(part.own_operands()))
-  operands
 }

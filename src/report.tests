@@ -81,15 +81,10 @@ test "P5: it agrees on rules with too many alternatives to plan, and on those ju
 
 test "P5: it agrees on defines that are too large to copy into a rule" {
   set_time_limit(120s)
-  size = conditions.max_inlined_size
-  too_large = expect_agreement(
-    200,
-    seed => worlds.bulky_world(seed, size),
-    trial => {
-      conditions.conjuncts(trial.rule.formula, trial.defines)
-        .any(part => part is :call(_, arguments) and arguments.all(term => term.size == 1))
-    },
-  )
+  too_large = expect_agreement(200, worlds.bulky_world, trial => {
+    conditions.conjuncts(trial.rule.formula, trial.defines)
+      .any(part => part is :call(_, arguments) and arguments.all(term => term.size == 1))
+  })
 
   expect too_large >= 100
 }

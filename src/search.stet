@@ -82,7 +82,8 @@ fn Search.plan(edit self, rule: Rule, defines: [Define], ranks: [Rank]) -> List<
   for at, alternative in alternatives {
     invariant plans.size == at and cover(plans, alternatives[..at], ranks, rule, facts)
 
-    plans.push(Plan(conditions.conjuncts(alternative, defines), rule, ranks, edit @machine))
+    conjuncts = conditions.conjuncts(alternative, defines, shares: alternatives.size)
+    plans.push(Plan(conjuncts, rule, ranks, edit @machine))
   }
 
   plans

@@ -67,15 +67,27 @@ pub fn wide_world(seed: Int, alternatives: Int) -> World {
   maker.world
 }
 
-// Has rules that call several defines, which are padded so that about two add up to `size`.
-pub fn bulky_world(seed: Int, size: Int) -> World {
+// Has rules that call several defines, which are padded. A rule reaches each through a chain whose
+// links call the next one twice, so that it would be copied in 32 to 256 times.
+pub fn bulky_world(seed: Int) -> World {
   var rng = random.new(seed)
   lesson_count = rng.below(5)
   var maker = Maker(rng, lesson_count, most_members: 3)
   maker.add_define()
+  var links = List<Define>()
   for edit define in maker.world.defines {
-    zeros = List.filled(maker.rng.between(size / 4, size * 5 / 4), Expr.literal("0", 0))
-    define.body = :binary(define.body, "and", :binary(balanced_sum(zeros), "==", :literal("0", 0)))
+    links.push(define)
+    arguments = define.parameters.map(parameter => Expr.variable(parameter.name))
+    zeros = List.filled(maker.rng.between(10, 50), Expr.literal("0", 0))
+    padding = Expr.binary(balanced_sum(zeros), "==", :literal("0", 0))
+    define.body = :binary(:call(define.name, arguments), "and", padding)
+    define.name += "_"
+    for _ in 0..maker.rng.between(5, 8) {
+      links.push(define)
+      call = Expr.call(define.name, arguments)
+      define.body = :binary(call, "and", call)
+      define.name += "_"
+    }
   }
 
   for _ in 0..2 {
@@ -84,7 +96,7 @@ pub fn bulky_world(seed: Int, size: Int) -> World {
     maker.restrict_rule(maker.call())
   }
 
-  maker.world
+  World { ..maker.world, defines: links + maker.world.defines }
 }
 
 fn balanced_sum(parts: [Expr]) -> Expr {

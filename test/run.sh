@@ -78,6 +78,9 @@ expect_verdict 0 "ok"
 deepest="$(repeat 'false or true and not false == (' 99) @(x + x, y) $(repeat ')' 99)"
 { cat calls; chain "$deepest" "x + 1 > x and x > 0"; } > m
 expect_verdict 1 "broken by L"
+divisible="$(repeat 'true and not (false or not (' 49) @(x, y) $(repeat '))' 49)"
+{ cat calls; chain "$divisible" "x > y"; } > m
+expect_verdict 1 "broken by L"
 { cat calls; chain "@(x + 1, y) and @(x, y + 1) and @(x, y)" "x + y <= 200"; } > m
 expect_verdict 1 "broken by L"
 
