@@ -88,6 +88,11 @@ test "each alternative of a rule is looked up by its own equations" {
     == "q: broken by L2400 L2430 L2460 L2490"
 }
 
+test "a rule with 65 alternatives is looked up too" {
+  alternatives = List.filled_by(65, n => "next(a, b) and next(b, e) and a.period == e.period + {n}")
+  expect verdict("never a, b, e where {alternatives.join(" or ")}") == "q: ok"
+}
+
 test "a rule with too many alternatives to plan is still searched" {
   alternatives = List.filled_by(100, index => "a.period - b.period == {118 - index}").join(" or ")
   expect verdict("never a, b where {alternatives}") == "q: broken by L0 L570"
