@@ -1,5 +1,6 @@
 // That the search's answers are right is tested in report.tests. Each of these has so many lessons
 // or bindings that it only ends in time if the search skips what can't matter.
+import random
 import ./checker
 import ./report
 import ./timetable
@@ -91,6 +92,20 @@ test "each alternative of a rule is looked up by its own equations" {
 test "a rule with 65 alternatives is looked up too" {
   alternatives = List.filled_by(65, n => "next(a, b) and next(b, e) and a.period == e.period + {n}")
   expect verdict("never a, b, e where {alternatives.join(" or ")}") == "q: ok"
+}
+
+// A school may list an alternative for each of its teachers, classes or rooms.
+test "a list of alternatives is looked up, at any length that a school would write" {
+  set_time_limit(120s)
+  var rng = random.new(0)
+  for shortest in [2, 30, 100, 400] {
+    alternatives = List.filled_by(rng.between(shortest, shortest * 3 / 2), _ => {
+      teachers = ["a", "b", "e"].map(lesson => "{lesson}.teacher == t{rng.below(30)}")
+      "{teachers.join(" and ")} and clash(a, b) and clash(b, e) and a.period < e.period"
+    })
+
+    expect verdict("never a, b, e where {alternatives.join(" or ")}") == "q: ok"
+  }
 }
 
 test "a rule with too many alternatives to plan is still searched" {
