@@ -70,9 +70,10 @@ test "P5: it agrees on rules with too many alternatives to plan, and on those ju
   set_time_limit(120s)
   too_wide = expect_agreement(
     200,
-    seed => worlds.wide_world(seed, search.max_plans),
+    seed => worlds.wide_world(seed, search.max_plans(0)),
     trial => {
-      conditions.alternatives(trial.rule.formula, trial.defines).size > search.max_plans
+      conditions.alternatives(trial.rule.formula, trial.defines).size
+        > search.max_plans(trial.lessons.size)
     },
   )
 

@@ -13,8 +13,9 @@ import ./model { Define, Formula, Model, Rule, Slot, defines_hide_ranks, signatu
 import ./plan { Plan, Step, all_allow, are_in_order, slots_of }
 import ./witness { Candidate, ProofSet, Rank, are_different, is_among, is_no_later, weight }
 
-// Each plan keeps its own lists of lessons, so a rule with more alternatives is searched whole.
-pub const max_plans = 64
+// Each plan keeps its own lists of the lessons, so the more lessons, the fewer plans fit in memory.
+// A rule with more alternatives than this is searched whole.
+pub fn max_plans(lesson_count: Size) -> Int { (2_000_000 / max(lesson_count, 1)).clamp(64, 1000) }
 
 // `binding` is the number of the binding that is being tried, and `chosen` has the lessons of the
 // steps that are under way.
@@ -77,7 +78,7 @@ fn Search.plan(edit self, rule: Rule, defines: [Define], ranks: [Rank]) -> List<
   claim @machine.is_like(old @machine) and identical(self, Search { ..old self, machine: @machine })
   claim are_plans_for(result, rule, facts) and cover(result, [rule.formula], ranks, rule, facts)
 
-  alternatives = alternatives_to_plan(rule, defines)
+  alternatives = alternatives_to_plan(rule, defines, ranks.size)
   var plans = List<Plan>()
   for at, alternative in alternatives {
     invariant plans.size == at and cover(plans, alternatives[..at], ranks, rule, facts)
@@ -89,7 +90,7 @@ fn Search.plan(edit self, rule: Rule, defines: [Define], ranks: [Rank]) -> List<
   plans
 }
 
-fn alternatives_to_plan(rule: Rule, defines: [Define]) -> List<Formula> {
+fn alternatives_to_plan(rule: Rule, defines: [Define], lesson_count: Size) -> List<Formula> {
   claim rule.lesson_variables > 1 or result.size == 1
   claim every facts: Facts, variables: List<Int> {
     if facts.has_defines(defines) {
@@ -100,7 +101,7 @@ fn alternatives_to_plan(rule: Rule, defines: [Define]) -> List<Formula> {
 
   if rule.lesson_variables == 1 { return [rule.formula] }
   alternatives = conditions.alternatives(rule.formula, defines)
-  if alternatives.size > max_plans { [rule.formula] } else { alternatives }
+  if alternatives.size > max_plans(lesson_count) { [rule.formula] } else { alternatives }
 }
 
 // Tries the bindings in order. Once the very first lessons are a proof set, and no proof set can

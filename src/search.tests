@@ -109,6 +109,7 @@ test "a list of alternatives is looked up, at any length that a school would wri
 }
 
 test "a rule with too many alternatives to plan is still searched" {
-  alternatives = List.filled_by(100, index => "a.period - b.period == {118 - index}").join(" or ")
-  expect verdict("never a, b where {alternatives}") == "q: broken by L0 L570"
+  count = max_plans(0) + 1
+  alternatives = List.filled_by(count, index => "a.period - b.period == {18 + count - index}")
+  expect verdict("never a, b where {alternatives.join(" or ")}") == "q: broken by L0 L570"
 }

@@ -55,15 +55,17 @@ pub fn world_of_many_bindings(seed: Int) -> World {
   maker.world
 }
 
-// Has one `never` of about `alternatives` alternatives, each of which seldom holds.
+// Has one `never` of about `alternatives` alternatives. Some 64 seldom hold, and the rest never do.
 pub fn wide_world(seed: Int, alternatives: Int) -> World {
   var rng = random.new(seed)
   lesson_count = rng.between(2, 5)
   var maker = Maker(rng, lesson_count, most_members: 6)
   maker.add_rule(:forbids, 2, bind_count: maker.rng.below(2))
   count = maker.rng.between(alternatives - 2, alternatives + 4)
-  parts = List.filled_by(count, _ => Expr.binary(maker.ties(5), "and", maker.condition(1)))
-  maker.rewrite_rule(joined(parts, "or"))
+  var parts = List.filled_by(64, _ => Expr.binary(maker.ties(5), "and", maker.condition(1)))
+  parts.grow_to(count, :literal("false", 0))
+  maker.rng.shuffle(edit parts)
+  maker.rewrite_rule(balanced(parts, "or"))
   maker.world
 }
 
@@ -79,7 +81,7 @@ pub fn bulky_world(seed: Int) -> World {
     links.push(define)
     arguments = define.parameters.map(parameter => Expr.variable(parameter.name))
     zeros = List.filled(maker.rng.between(10, 50), Expr.literal("0", 0))
-    padding = Expr.binary(balanced_sum(zeros), "==", :literal("0", 0))
+    padding = Expr.binary(balanced(zeros, "+"), "==", :literal("0", 0))
     define.body = :binary(:call(define.name, arguments), "and", padding)
     define.name += "_"
     for _ in 0..maker.rng.between(5, 8) {
@@ -99,10 +101,10 @@ pub fn bulky_world(seed: Int) -> World {
   World { ..maker.world, defines: links + maker.world.defines }
 }
 
-fn balanced_sum(parts: [Expr]) -> Expr {
+fn balanced(parts: [Expr], operator: Str) -> Expr {
   half = parts.size / 2
   if half == 0 { return parts[0] }
-  :binary(balanced_sum(parts[..half]), "+", balanced_sum(parts[half..]))
+  :binary(balanced(parts[..half], operator), operator, balanced(parts[half..], operator))
 }
 
 // Has rules that call a chain of defines. Each link about doubles x and y, so that the end of the
