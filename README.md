@@ -37,15 +37,16 @@ Otherwise a `never` that isn't broken may have to try every combination of its l
 
 ## What's proved
 **A rule is called `ok` exactly when nothing breaks it.** Otherwise the witness is the earliest proof
-set over all bindings, with the first binding that yields it (R9, R11 to R13). The total counts just
-the broken rules. This holds for a model and a timetable of any size, and for integers of any size.
+set over all bindings, with the first binding that yields it (R9, R11 to R13). The last line counts
+just the broken rules. This holds for a model and a timetable of any size, and for integers of any size.
 It covers evaluation and each of the search's shortcuts: look-alike lessons, lookups by equation,
 splitting a rule and copying its defines in, the horizon, and skipped sets and bindings.
 
 The claims are on `find_witness` and `test_rules`, and src/meaning.stet says what they take a rule
 to mean. They stop in three places, and what lies beyond is only tested:
 - They start from the model and the lessons as they were read, and not from the files' text.
-- They end at the witness's lessons and values, and not at the IDs and names that are printed.
+- They say which lines read `ok`. For a broken rule they end at the witness's lessons and values,
+  and not at the IDs and names that are printed. Nor do they cover joining the lines into one text.
 - They are about runs that finish. They don't rule out a crash, or say how long a run takes.
 
 These are proved too:

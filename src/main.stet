@@ -43,14 +43,18 @@ fn load_timetable(file: Setting, model: Model) -> List<Lesson> {
   timetable.parse(source, model.school) catch problem { fail faulty_file(5, file, source, problem) }
 }
 
+fn as_text(lines: [Text]) -> Text { lines.join("\n") + "\n" }
+
 fn run() -> Output {
   // A failure comes with no report, and can't be taken for a verdict.
   claim if fails failure { 2 <= failure.exit_code <= 5 }
   claim never uses Stdout
 
-  // The exit code is 0 just when no rule is broken.
+  // The whole report is passed on, and the exit code is 0 just when no rule is broken.
   claim every report.test_rules(_, _) returned verdicts {
-    succeeds and result.exit_code == if verdicts.broken_rules == 0 { 0 } else { 1 }
+    succeeds
+      and result.text == as_text(verdicts.lines)
+      and result.exit_code == if verdicts.broken_rules == 0 { 0 } else { 1 }
   }
 
   match Env.args() {
@@ -62,7 +66,7 @@ fn run() -> Output {
       model = load_model(model_file)
       verdicts = report.test_rules(model, load_timetable(timetable_file, model))
       exit_code: u8 = if verdicts.broken_rules == 0 { 0 } else { 1 }
-      Output { exit_code, text: verdicts.lines.join("\n") + "\n" }
+      Output { exit_code, text: as_text(verdicts.lines) }
     }
     else => fail Failure { exit_code: 2, line: usage.bytes }
   }
@@ -78,6 +82,7 @@ fn main() -> u8 {
   claim if result <= 1 { io.write_stdout returned _ and io.write_stdout never failed }
   claim never uses Stdout except [io.write_stdout]
 
+  claim before io.write_stdout(text) { last run() returned output and text == output.text.bytes }
   claim after run() returned output { io.write_stdout failed or result == output.exit_code }
   claim every run() failed failure { io.write_stdout never called and result == failure.exit_code }
 

@@ -20,6 +20,7 @@ pub fn test_rules(model: Model, lessons: [Lesson]) -> Report {
   }
 
   claim result.broken_rules == model.rules.count(rule => facts.is_broken(rule))
+  claim result.lines[model.rules.size] == "{result.broken_rules} of {model.rules.size} rules broken"
 
   defines = model.defines.map(define => machine.compile(define.formula))
   var lines = List<Text>(), broken_rules = 0

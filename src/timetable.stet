@@ -13,6 +13,10 @@ data Field { at: Size, text: [u8] }
 
 // Returns the lessons in lesson order, so that a lesson's index is its rank.
 pub fn parse(source: [u8], school: School) -> List<Lesson> {
+  claim if succeeds {
+    any in_lesson_order(_) returned ordered { result == ordered }
+  }
+
   var lessons = List<Lesson>(), ids = Set<[u8]>(), line_start = 0
   for line in source.split('\n') {
     fields = split_fields(line, line_start)
