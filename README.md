@@ -33,7 +33,13 @@ fit: ok
 
 A rule is quick when `and` ties its lessons together by `==` or `clash`, directly or in a define,
 since they can then be looked up: a double booking among a million lessons takes about two seconds.
-Otherwise a `never` that isn't broken may have to try every combination of its lessons.
+Each alternative of an outermost `or` is looked up in the same way. But a rule that isn't broken
+tries every binding, and every combination of lessons that its lookups leave. So these can be slow:
+- Ties that are only inside an `or`, as in `x and (y or z)`. Write `x and y or x and z`.
+- An `or` in a rule of one lesson, when it has very many bindings.
+- Over 1,000 alternatives, or fewer on a long timetable: 700 for 2,800 lessons, and at least 64.
+- Four lessons that are only loosely tied, as by their class alone.
+- Defines that would make a rule some 32 times as long, or a million terms, if written out.
 
 ## What's proved
 **A rule is called `ok` exactly when nothing breaks it.** Otherwise the witness is the earliest proof
@@ -79,7 +85,9 @@ The proofs assume the claims of Stet's own libraries, such as its sort and its b
 - Which error is reported, with its line and column (R1 to R8, R14 and the limits). Random faulty
   files are compared with a simple checker, which interprets the spec's grammar and lists every
   error of the later phases before it picks one. There are chosen examples too.
-- The arguments, the messages and each exit code, by examples.
+- The arguments, the messages and each exit code, by examples, with a full disk and a closed pipe.
+- Speed. Random rules give the search the same conditions as they do with their defines written
+  out, and chosen and random rules on 3,000 lessons have to end in time.
 - The built program on 100,000 lessons, and on very long and deep expressions (test/run.sh).
 
 ## What's checked as it runs
