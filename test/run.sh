@@ -45,6 +45,8 @@ echo "Exit codes and paths"
 expect 2 "" "usage: check MODEL, or test MODEL TIMETABLE" --help
 odd=$(printf 'no such \377 file')
 expect 3 "" "$odd: cannot read" check "$odd"
+two_lines=$(printf 'no such\nfile')
+expect 3 "" "$two_lines: cannot read" check "$two_lines"
 expect 3 "" ".: cannot read" test school .
 printf 'days \377' > ./-m
 expect 4 "" "-m:1:6: syntax: expected a name" check -m
