@@ -3,6 +3,20 @@ import ./meaning { Facts }
 import ./model { Addend, Define, Formula, Operand, Slot, Term }
 import ./room { Room }
 
+// Conditions that all have to hold. It is one of the ways to meet a rule, and gets its own plan.
+pub type Alternative = List<Formula>
+
+pub spec fn any_holds(alternatives: [Alternative], facts: Facts, variables: [Int]) -> Bool {
+  any each in alternatives { facts.are_true(each, variables) }
+}
+
+// Whether the formula holds exactly when one of the alternatives does.
+pub spec fn stand_for(alternatives: [Alternative], formula: Formula, facts: Facts) -> Bool {
+  every variables: List<Int> {
+    any_holds(alternatives, facts, variables) == facts.is_true(formula, variables)
+  }
+}
+
 // Returns formulas that all hold exactly when `formula` does. `shares` is the number of formulas
 // that have to share one rule's room for copies of defines.
 pub fn conjuncts(formula: Formula, defines: [Define], shares: Size = 1) -> List<Formula> {

@@ -11,6 +11,7 @@ import ./meaning { Facts }
 import ./model { Define, Formula, Model, Operand, Slot, Term }
 import ./school { School }
 import ./syntax { Comparison, Field, Week }
+import ./work { Meter }
 
 // Instructions work on one bool, which is the routine's answer when it ends.
 type Instruction =
@@ -81,13 +82,14 @@ fn add_until(edit code: List<Instruction>, decisive: Bool, operands: [Formula]) 
 }
 
 // Evaluates the formulas of one rule. `variables` holds that rule's variables, and above them the
-// arguments of each call that is under way.
+// arguments of each call that is under way. Once it has failed with `OverLimit`, it is of no use.
 pub type Machine {
   school: read School,
   pub readonly lessons: [Lesson],
   defines: [Routine],
   pub readonly variables: List<Value>,
   pub readonly facts: ProofOnly<Facts>,
+  pub readonly meter: Meter = Meter(work.unlimited),
 }
   claim identical(@facts.school, @school) and @facts.lessons == @lessons
   claim can_run(@defines, @facts.defines)
@@ -117,7 +119,21 @@ pub fn Machine.new(model: Model, lessons: [Lesson], defines: [Routine], slots: S
   }
 }
 
-// Whether the two differ only in the values of their variables.
+// A copy that has done no work yet, and may do this much.
+pub fn Machine.limited_to(self, limit: Int) -> Machine {
+  claim result.is_like(self)
+
+  Machine { ..self, meter: Meter(limit) }
+}
+
+// Counts work that is done for this machine's rule outside it.
+pub fn Machine.spend(edit self, amount: Int) {
+  claim identical(self, Machine { ..old self, meter: @meter })
+
+  @meter.spend(amount)
+}
+
+// Whether the two differ only in their meters and the values of their variables.
 pub spec fn Machine.is_like(self, other: Machine) -> Bool {
   identical(@facts, other.facts)
     and @variables.size == other.variables.size
@@ -149,15 +165,19 @@ pub fn Machine.values(self, terms: [Term]) -> List<Value> {
 }
 
 pub fn Machine.holds(edit self, routine: Routine) -> Bool {
-  claim result == @facts.is_true(routine.formula, numbers(@variables))
-  claim identical(self, old self)
+  claim if succeeds {
+    result == @facts.is_true(routine.formula, numbers(@variables))
+  }
+
+  claim if succeeds { identical(self, Machine { ..old self, meter: @meter }) }
 
   spec wanted = @facts.is_true(routine.formula, numbers(@variables))
   var frame = Frame { code: routine.code, base: 0 }
   var truth = false, saved = List<Bool>(), calls = List<Call>()
   var answers = Answers.new(), calls_made = 0
+  @meter.spend(work.to_start_routine)
   loop {
-    invariant identical(self, Machine { ..old self, variables: @variables })
+    invariant identical(self, Machine { ..old self, variables: @variables, meter: @meter })
     invariant answers.are_right(@facts)
     invariant leads_to(wanted, old @variables, @facts, frame, calls, @variables, truth, saved)
 
@@ -172,6 +192,7 @@ pub fn Machine.holds(edit self, routine: Routine) -> Bool {
       continue
     }
 
+    @meter.spend(1)
     code = frame.code
     frame.code = code[..code.size - 1]
     variables = @variables[frame.base..]

@@ -7,12 +7,12 @@ const head = """
   """
 
 // Evaluates `expression` where the lessons x, y and z share a day and a period.
-fn evaluate(expression: Str, defines: Str = "") -> Bool {
+fn evaluate(expression: Str, defines: Str = "", limit: Int = work.unlimited) -> Bool {
   checked = checker.check("{head} {defines} rule q: never x, y, z where {expression};")
   lines = "x A Mon 3 ann c r art\ny AB Mon 3 bob d s gym\nz B Mon 3 ann c r art"
   lessons = timetable.parse(lines, checked.school)
   routines = checked.defines.map(define => compile(define.formula))
-  var machine = Machine(checked, lessons, routines, 3)
+  var machine = Machine(checked, lessons, routines, 3).limited_to(limit)
   for slot in 0..3 { machine.set(slot, slot) }
   machine.holds(compile(checked.rules[0].formula))
 }
@@ -63,4 +63,10 @@ test "repeated calls don't take exponential time" {
 test "the deepest defines don't run out of stack" {
   step = "false or true and not false == (".repeat(99) + "$(n + 1)" + ")".repeat(99)
   expect evaluate("f0(0) and not f0(1)", chain(step, "n == 199"))
+}
+
+test "only the work that is done counts toward the limit, even inside a call" {
+  endless = chain("$(n + n) or $(n + n + 1)", "n < 0")
+  expect evaluate("true or f0(1)", endless, limit: 10)
+  expect evaluate("false or f0(1)", endless, limit: 10_000) fails work.OverLimit {}
 }

@@ -10,6 +10,7 @@ import ./meaning { Facts }
 import ./model { Formula, Rule, Slot, Term, term_of }
 import ./syntax { Field }
 import ./witness { Rank, is_among, is_ascending }
+import ./work
 
 // `precondition` needs only a binding. Then each step gives a lesson to one variable.
 pub data Plan { precondition: Routine, steps: List<Step> }
@@ -73,9 +74,12 @@ spec fn are_met(conditions: [Condition], facts: Facts, variables: [Int]) -> Bool
 // `ranks` has the lessons to choose from, in ascending order.
 pub fn Plan.new(formulas: [Formula], rule: Rule, ranks: [Rank], edit evaluator: Machine) -> Plan {
   proved require is_ascending(ranks), evaluator.variables.size == rule.slot_count()
-  claim evaluator.is_like(old evaluator) and result.can_be_followed(rule)
+  claim if succeeds {
+    evaluator.is_like(old evaluator) and result.can_be_followed(rule)
+  }
+
   claim every variables: List<Int> {
-    if variables.size == rule.slot_count() {
+    if succeeds and variables.size == rule.slot_count() {
       result.allows(evaluator.facts, variables)
         == (evaluator.facts.are_true(formulas, variables)
           and every slot in rule.each_variables.size..variables.size {
@@ -84,6 +88,7 @@ pub fn Plan.new(formulas: [Formula], rule: Rule, ranks: [Rank], edit evaluator: 
     }
   }
 
+  evaluator.spend(work_to_arrange(formulas))
   conditions = conditions_of(formulas)
   var open = rule.lesson_slots(), steps = List<Step>()
   precondition = machine.compile(lessonless(conditions, open))
@@ -113,6 +118,11 @@ pub fn Plan.new(formulas: [Formula], rule: Rule, ranks: [Rank], edit evaluator: 
   }
 
   Plan { precondition, steps }
+}
+
+// The part of planning that doesn't depend on how many lessons there are.
+pub fn work_to_arrange(formulas: [Formula]) -> Int {
+  work.to_plan_node * formulas.sum(formula => formula.size())
 }
 
 // The conditions that mention none of the `open` variables.
@@ -166,15 +176,15 @@ fn narrowing(conditions: [Condition]) -> (Int, Int, Int) {
 fn Step.new(slot: Slot, conditions: [Condition], ranks: [Rank], edit evaluator: Machine) -> Step {
   proved require is_ascending(ranks),
     every condition in conditions { condition.formula.mentions(slot) }
-  claim result.slot == slot and evaluator.is_like(old evaluator)
+  claim if succeeds { result.slot == slot and evaluator.is_like(old evaluator) }
   claim every other: Slot {
-    if result.needs(other) {
+    if succeeds and result.needs(other) {
       other != slot and any condition in conditions { condition.formula.mentions(other) }
     }
   }
 
   claim every variables: List<Int> {
-    if slot < variables.size == evaluator.variables.size {
+    if succeeds and slot < variables.size == evaluator.variables.size {
       result.allows(evaluator.facts, variables)
         == (is_among(variables[slot], ranks) and are_met(conditions, evaluator.facts, variables))
     }
@@ -251,8 +261,10 @@ fn file_lessons(
     if filter.formula.mentions(other) or model.terms_mention(own, other) { other == slot }
   }
 
-  claim evaluator.is_like(old evaluator)
-  claim is_filed(result, ranks, slot, filter.formula, own, evaluator.facts)
+  claim if succeeds { evaluator.is_like(old evaluator) }
+  claim if succeeds {
+    is_filed(result, ranks, slot, filter.formula, own, evaluator.facts)
+  }
 
   var lessons = Lookup()
   for at, rank in ranks {
@@ -278,7 +290,9 @@ fn file_lessons(
       meaning.terms_ignore_the_rest(evaluator.facts, own, variables, numbers(evaluator.variables))
     }
 
-    if evaluator.holds(filter) { lessons.add(evaluator.values(own), rank) }
+    if not evaluator.holds(filter) { continue }
+    evaluator.spend(work.to_file_lesson)
+    lessons.add(evaluator.values(own), rank)
   }
 
   lessons

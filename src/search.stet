@@ -2,16 +2,17 @@
 part proofs/search
 
 import ./bindings { Bindings }
-import ./conditions
+import ./conditions { Alternative, stand_for }
 import ./exact { numbers }
 import ./lesson { Lesson }
 import ./lookalikes
 import ./lookup { Key }
 import ./machine { Machine, Routine }
 import ./meaning { Facts }
-import ./model { Define, Formula, Model, Rule, Slot, defines_hide_ranks, signatures_of }
+import ./model { Define, Model, Rule, Slot, defines_hide_ranks, signatures_of }
 import ./plan { Plan, Step, all_allow, are_in_order, slots_of }
 import ./witness { Candidate, ProofSet, Rank, are_different, is_among, is_no_later, weight }
+import ./work
 
 // Each plan keeps its own lists of the lessons, so the more lessons, the fewer plans fit in memory.
 // A rule with more alternatives than this is searched whole.
@@ -34,74 +35,102 @@ pub fn find_witness(rule: Rule, model: Model, lessons: [Lesson], defines: [Routi
   // The harm: a rule that is broken never passes as ok.
   claim if result is none { not facts.is_broken(rule) }
 
-  var search = Search { machine: Machine(model, lessons, defines, rule.slot_count()) }
-  bindings = Bindings(model.school, rule)
-  ranks = search.lessons_to_try(rule, model.defines)
-  plans = search.plan(rule, model.defines, ranks)
-
-  // A set that lies wholly before some rank is earlier than any that doesn't. So this looks only
-  // before a horizon, which it doubles, and an early breach is found without visiting later
-  // lessons.
-  var horizon = if rule.lesson_variables == 1 { lessons.size } else { rule.lesson_variables }
-  loop {
-    search.try_bindings(rule, bindings, plans, horizon)
-    spec goal = Goal { rule, plans, horizon, facts }
-    if search.best is some(best) {
-      binding = bindings.values(best.binding) else panic("this binding was tried")
-      proof found_the_witness(goal, bindings, ranks, best, binding)
-      return Witness { binding, lessons: best.lessons }
-    }
-
-    if horizon >= lessons.size {
-      proof found_no_breach(goal, bindings, ranks)
-      return none
-    }
-
-    horizon *= 2
+  job = Job(rule, model, lessons, defines)
+  written = alternatives_as_written(rule, model.defines, job.ranks.size)
+  {
+    var evaluator = job.machine.limited_to(work.unlimited)
+    plans = job.plan(written, edit evaluator)
+    job.search(plans, evaluator)
+  } catch _ {
+    panic("there was no limit")
   }
 }
 
-fn Search.lessons_to_try(self, rule: Rule, defines: [Define]) -> List<Rank> {
-  proved require identical(@machine.facts.defines, defines)
-  proved require defines_hide_ranks(defines), rule.hides_ranks(signatures_of(defines))
-  claim are_worth_trying(result, rule, @machine.facts)
+// What every attempt at one rule starts from. `ranks` has the lessons that are worth trying.
+type Job { rule: read Rule, bindings: Bindings, ranks: List<Rank>, machine: Machine }
+  claim @bindings.are_for(@machine.facts.school, @rule)
+  claim are_worth_trying(@ranks, @rule, @machine.facts)
+  claim @machine.variables.size == @rule.slot_count() and @machine.has_small_variables()
 
-  if rule.lesson_variables > 1 { return lookalikes.first_of_each(rule, defines, @machine) }
-  List.filled_by(@machine.lessons.size, rank => Rank(rank))
+fn Job.new(rule: Rule, model: Model, lessons: [Lesson], defines: [Routine]) -> Job {
+  proved require machine.can_run(defines, model.defines)
+  proved require defines_hide_ranks(model.defines), rule.hides_ranks(signatures_of(model.defines))
+  claim identical(result.rule, rule)
+  claim identical(result.machine.facts, meaning.facts_of(model, lessons))
+
+  evaluator = Machine(model, lessons, defines, rule.slot_count())
+  ranks = if rule.lesson_variables > 1 {
+    lookalikes.first_of_each(rule, model.defines, evaluator)
+  } else {
+    List.filled_by(lessons.size, rank => Rank(rank))
+  }
+
+  Job { rule, bindings: Bindings(model.school, rule), ranks, machine: evaluator }
 }
 
 // The proof sets of `never … where x or y` are those of x and those of y, so each gets its own
 // plan. A rule of one variable has one plan.
-fn Search.plan(edit self, rule: Rule, defines: [Define], ranks: [Rank]) -> List<Plan> {
-  spec facts = old @machine.facts
-  proved require @is_ready(rule), facts.has_defines(defines), are_worth_trying(ranks, rule, facts)
-  claim @machine.is_like(old @machine) and identical(self, Search { ..old self, machine: @machine })
-  claim are_plans_for(result, rule, facts) and cover(result, [rule.formula], ranks, rule, facts)
+fn alternatives_as_written(rule: Rule, defines: [Define], lesson_count: Size) -> List<Alternative> {
+  claim rule.lesson_variables > 1 or result.size == 1
+  claim every facts: Facts {
+    if facts.has_defines(defines) { stand_for(result, rule.formula, facts) }
+  }
 
-  alternatives = alternatives_to_plan(rule, defines, ranks.size)
+  if rule.lesson_variables > 1 {
+    outermost = conditions.alternatives(rule.formula, defines)
+    if outermost.size <= max_plans(lesson_count) {
+      return outermost.map(each => conditions.conjuncts(each, defines, shares: outermost.size))
+    }
+  }
+
+  [conditions.conjuncts(rule.formula, defines)]
+}
+
+fn Job.plan(self, alternatives: [Alternative], edit evaluator: Machine) -> List<Plan> {
+  spec facts = @machine.facts
+  proved require evaluator.is_like(@machine), stand_for(alternatives, @rule.formula, facts)
+  proved require @rule.lesson_variables > 1 or alternatives.size == 1
+  claim if succeeds { evaluator.is_like(@machine) and @has_plans(result) }
+
   var plans = List<Plan>()
   for at, alternative in alternatives {
-    invariant plans.size == at and cover(plans, alternatives[..at], ranks, rule, facts)
+    invariant evaluator.is_like(@machine) and plans.size == at
+    invariant cover(plans, alternatives[..at], @ranks, @rule, facts)
 
-    conjuncts = conditions.conjuncts(alternative, defines, shares: alternatives.size)
-    plans.push(Plan(conjuncts, rule, ranks, edit @machine))
+    plans.push(Plan(alternative, @rule, @ranks, edit evaluator))
   }
 
   plans
 }
 
-fn alternatives_to_plan(rule: Rule, defines: [Define], lesson_count: Size) -> List<Formula> {
-  claim rule.lesson_variables > 1 or result.size == 1
-  claim every facts: Facts, variables: List<Int> {
-    if facts.has_defines(defines) {
-      facts.is_true(rule.formula, variables)
-        == any each in result { facts.is_true(each, variables) }
-    }
-  }
+fn Job.search(self, plans: [Plan], take evaluator: Machine) -> Witness? {
+  spec facts = @machine.facts
+  proved require evaluator.is_like(@machine), @has_plans(plans)
+  claim if succeeds { is_verdict(result, @rule, facts) }
 
-  if rule.lesson_variables == 1 { return [rule.formula] }
-  alternatives = conditions.alternatives(rule.formula, defines)
-  if alternatives.size > max_plans(lesson_count) { [rule.formula] } else { alternatives }
+  var search = Search { machine: evaluator }
+  lesson_count = @machine.lessons.size
+
+  // A set that lies wholly before some rank is earlier than any that doesn't. So this looks only
+  // before a horizon, which it doubles, and an early breach is found without visiting later
+  // lessons.
+  var horizon = if @rule.lesson_variables == 1 { lesson_count } else { @rule.lesson_variables }
+  loop {
+    search.try_bindings(@rule, @bindings, plans, horizon)
+    spec goal = Goal { rule: @rule, plans, horizon, facts }
+    if search.best is some(best) {
+      binding = @bindings.values(best.binding) else panic("this binding was tried")
+      proof found_the_witness(goal, @bindings, @ranks, best, binding)
+      return Witness { binding, lessons: best.lessons }
+    }
+
+    if horizon >= lesson_count {
+      proof found_no_breach(goal, @bindings, @ranks)
+      return none
+    }
+
+    horizon *= 2
+  }
 }
 
 // Tries the bindings in order. Once the very first lessons are a proof set, and no proof set can
@@ -110,8 +139,10 @@ fn Search.try_bindings(edit self, rule: Rule, bindings: Bindings, plans: [Plan],
   spec goal = Goal { rule, plans, horizon, facts: old @machine.facts }
   proved require @is_ready(rule), @best is none, are_plans_for(plans, rule, goal.facts)
   proved require bindings.are_for(goal.facts.school, rule)
-  claim @is_ready(rule) and @machine.is_like(old @machine)
-  claim goal.is_real(@best, bindings) and goal.is_best(@best, bindings, bindings.total())
+  claim if succeeds { @is_ready(rule) and @machine.is_like(old @machine) }
+  claim if succeeds {
+    goal.is_real(@best, bindings) and goal.is_best(@best, bindings, bindings.total())
+  }
 
   @binding = 0
   while bindings.values(@binding) is some(values) {
@@ -140,9 +171,12 @@ fn Search.try_binding(edit self, rule: Rule, plans: [Plan], horizon: Int) {
   spec goal = Goal { rule, plans, horizon, facts: old @machine.facts }
   spec values = (old self).values(rule)
   proved require @is_ready(rule), are_plans_for(plans, rule, goal.facts)
-  claim @has_searched(old self, rule) and goal.has_found(@best, old @best, @binding, values)
+  claim if succeeds {
+    @has_searched(old self, rule) and goal.has_found(@best, old @best, @binding, values)
+  }
+
   claim every ranks: List<Int> {
-    if goal.has(values, ranks) { is_no_later(@best, @binding, ranks) }
+    if succeeds and goal.has(values, ranks) { is_no_later(@best, @binding, ranks) }
   }
 
   match rule.quantifier {
@@ -174,13 +208,15 @@ fn Search.follow(edit self, plan: Plan, rule: Rule, horizon: Int) {
   spec facts = old @machine.facts
   spec values = (old self).values(rule)
   proved require @is_ready(rule), plan.can_be_followed(rule)
-  claim @has_searched(old self, rule)
-  claim @best == old @best or any ranks: List<Int> {
+  claim if succeeds { @has_searched(old self, rule) }
+  claim fails or @best == old @best or any ranks: List<Int> {
     allows_set(plan, rule, facts, values, ranks, horizon) and is_made_of(@best, @binding, ranks)
   }
 
   claim every ranks: List<Int> {
-    if allows_set(plan, rule, facts, values, ranks, horizon) { is_no_later(@best, @binding, ranks) }
+    if succeeds and allows_set(plan, rule, facts, values, ranks, horizon) {
+      is_no_later(@best, @binding, ranks)
+    }
   }
 
   proof following_finds_sets(@ways(plan.steps, horizon), plan, rule, values)
@@ -208,10 +244,11 @@ fn Search.first_matches(edit self, plan: Plan, rule: Rule, wanted: Size) -> List
   spec facts = old @machine.facts
   spec values = (old self).values(rule)
   proved require @is_ready(rule), rule.lesson_variables == 1, are_plans_for([plan], rule, facts)
-  claim @has_searched(old self, rule) and @best == old @best
-  claim are_first_matches(result, wanted, rule, facts, values)
+  claim if succeeds { @has_searched(old self, rule) and @best == old @best }
+  claim if succeeds { are_first_matches(result, wanted, rule, facts, values) }
 
   step = plan.steps[0]
+  @machine.spend(work.to_look_up)
   candidates = step.lessons.get(@machine.values(step.probe))
   proof one_step_finds_matches(plan, rule, facts, numbers(@machine.variables))
   var matches = List<Rank>()
@@ -237,12 +274,16 @@ fn Search.assign(edit self, steps: [Step], horizon: Int) {
   spec ways = (old self).ways(steps, horizon)
   proved require are_in_order(steps), are_different(@chosen), @machine.has_small_variables()
   proved require if @best is some(best) { best.binding <= @binding }
-  claim @has_tried(old self, steps) and ways.have_found(@best, old @best, @binding)
+  claim if succeeds {
+    @has_tried(old self, steps) and ways.have_found(@best, old @best, @binding)
+  }
+
   claim every variables: List<Int> {
-    if ways.has(variables) { is_no_later(@best, @binding, ways.lessons(variables)) }
+    if succeeds and ways.has(variables) { is_no_later(@best, @binding, ways.lessons(variables)) }
   }
 
   step = steps.first() else return @offer(@chosen)
+  @machine.spend(work.to_look_up)
   candidates = step.lessons.get(@machine.values(step.probe))
   proof lookup_misses_no_way(ways)
   for at, rank in candidates {

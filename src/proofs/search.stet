@@ -172,12 +172,18 @@ spec fn any_allows(plans: [Plan], facts: Facts, variables: [Int]) -> Bool {
   any each in plans { each.allows(facts, variables) }
 }
 
-// Whether the plans allow just the choices among `ranks` that make one of the formulas true.
-spec fn cover(plans: [Plan], formulas: [Formula], ranks: [Rank], rule: Rule, facts: Facts) -> Bool {
+// Whether the plans allow just the choices among `ranks` that meet one of the alternatives.
+spec fn cover(
+  plans: [Plan],
+  alternatives: [Alternative],
+  ranks: [Rank],
+  rule: Rule,
+  facts: Facts,
+) -> Bool {
   (every each in plans { each.can_be_followed(rule) }) and every variables: List<Int> {
     if variables.size == rule.slot_count() {
       any_allows(plans, facts, variables)
-        == ((any formula in formulas { facts.is_true(formula, variables) })
+        == (conditions.any_holds(alternatives, facts, variables)
           and every slot in rule.each_variables.size..variables.size {
             is_among(variables[slot], ranks)
           })
@@ -202,6 +208,19 @@ spec fn are_plans_for(plans: [Plan], rule: Rule, facts: Facts) -> Bool {
         any_allows(plans, facts, variables) == fits_rule(variables, rule, facts)
       }
     }
+}
+
+spec fn Job.has_plans(self, plans: [Plan]) -> Bool {
+  are_plans_for(plans, @rule, @machine.facts)
+    and cover(plans, [[@rule.formula]], @ranks, @rule, @machine.facts)
+}
+
+spec fn is_verdict(verdict: Witness?, rule: Rule, facts: Facts) -> Bool {
+  if verdict is some(found) {
+    facts.is_witness(rule, found.binding, found.lessons)
+  } else {
+    not facts.is_broken(rule)
+  }
 }
 
 // The breaches that one round of the search looks for.
@@ -446,7 +465,7 @@ spec fn Goal.was_searched(self, all: Bindings, kept: [Rank], best: Candidate?) -
   all.are_for(@facts.school, @rule)
     and are_worth_trying(kept, @rule, @facts)
     and @horizon >= 0
-    and cover(@plans, [@rule.formula], kept, @rule, @facts)
+    and cover(@plans, [[@rule.formula]], kept, @rule, @facts)
     and @rule.slot_count() <= Size.max_items()
     and @facts.lessons.size <= Size.max_items()
     and @is_real(best, all)
