@@ -1,6 +1,7 @@
 // The bindings of a rule's `each` variables, numbered from 0 in their order (R11).
 part proofs/bindings
 
+import random { Rng }
 import ./meaning { first_value, is_binding }
 import ./model { Domain, Rule }
 import ./school { School }
@@ -96,6 +97,20 @@ pub fn Bindings.values(self, number: Int) -> List<Int>? {
   }
 
   if rest == 0 { values } else { none }
+}
+
+pub fn Bindings.rough_total(self) -> F64 {
+  var total = 1.0
+  for count in @counts { total *= F64(count) }
+  total
+}
+
+// The variables' values in a random binding, or none if there are no bindings.
+pub fn Bindings.draw(self, edit rng: Rng) -> List<Int>? {
+  if @counts.has(0) { return none }
+  List.filled_by(@counts.size, slot => {
+    rng.below(@counts[slot]) + Int(@rule.each_variables[slot].domain is :periods)
+  })
 }
 
 // Returns "VAR=VALUE" for each variable, in written order.

@@ -49,3 +49,14 @@ pub fn Lookup.get(self, values: [Value]) -> [Rank] {
 
   if @groups.get(values) is some(ranks) { ranks } else { [] }
 }
+
+// How many other lessons a lesson is filed with, on average.
+pub fn Lookup.mean_companions(self) -> F64 {
+  var pairs = 0.0, lessons = 0
+  for _, ranks in @groups {
+    pairs += F64(ranks.size) * F64(ranks.size - 1)
+    lessons += ranks.size
+  }
+
+  if lessons == 0 { 0.0 } else { pairs / F64(lessons) }
+}
