@@ -59,13 +59,16 @@ pub fn Estimator.new(
   Estimator { rule, machine, sample, scale, trials, binding_count: bindings.rough_total() }
 }
 
+pub fn Estimator.spent(self) -> Int { @machine.meter.spent }
+pub fn Estimator.spend(edit self, amount: Int) { @machine.spend(amount) }
+
 pub fn Estimator.estimate(edit self, conditions: [Formula]) -> Estimate {
   require @machine.variables.size == @rule.slot_count()
 
-  before = @machine.meter.spent
+  before = @spent()
   trial_plan = Plan(conditions, @rule, @sample, edit @machine)
   arranging = work_to_arrange(conditions)
-  filing = @machine.meter.spent - before - arranging
+  filing = @spent() - before - arranging
 
   group_sizes = trial_plan.steps.map(step => 1.0 + step.lessons.mean_companions() * F64(@scale))
   var search = 0.0
@@ -109,7 +112,7 @@ fn Estimator.search_one_binding(
 
 // Returns the routine's answer, and the work that it took.
 fn Estimator.measure(edit self, routine: Routine) -> (Bool, F64) {
-  before = @machine.meter.spent
+  before = @spent()
   truth = @machine.holds(routine)
-  (truth, F64(@machine.meter.spent - before))
+  (truth, F64(@spent() - before))
 }

@@ -1,0 +1,164 @@
+// Multiplies `x and (y or z)` out to `x and y or x and z`, so that the equations in y and z can be
+// looked up. Each alternative needs its own plan, so this only splits an `or` where that should
+// save work.
+import ./conditions { Alternative, any_holds }
+import ./estimate { Estimate, Estimator }
+import ./meaning { Facts }
+import ./model { Define, Formula }
+import ./plan { work_to_arrange }
+
+// A split has to leave less than this share of the work, and so do all of them together.
+const share_after_one_split = 0.9
+const share_after_all_splits = 0.5
+
+// A rule multiplied out, and about how much work it takes to plan.
+pub data Split { alternatives: List<Alternative>, planning: Int }
+
+data Branch { conditions: Alternative, estimate: Estimate }
+
+fn Branch.new(take conditions: Alternative, edit estimator: Estimator) -> Branch {
+  claim if succeeds { identical(result.conditions, old conditions) }
+
+  Branch { estimate: estimator.estimate(conditions), conditions }
+}
+
+spec fn any_is_met(branches: [Branch], facts: Facts, variables: [Int]) -> Bool {
+  any branch in branches { facts.are_true(branch.conditions, variables) }
+}
+
+fn total(branches: [Branch]) -> F64 { branches.sum(branch => branch.estimate.total()) }
+
+// Whether this is an `or` that the search has to check. One of a single variable is no such cost,
+// since it's worked out once for each value.
+pub fn is_choice(condition: Formula) -> Bool {
+  condition is :any(_) | :negation(:all(_)) and condition.slots().size > 1
+}
+
+// Returns at most `most` alternatives, or none if `written` is about as quick as it is.
+pub fn multiply_out(
+  written: [Alternative],
+  most: Int,
+  defines: [Define],
+  edit estimator: Estimator,
+) -> Split? {
+  claim every facts: Facts, variables: List<Int> {
+    if succeeds and result is some(split) and facts.has_defines(defines) {
+      any_holds(split.alternatives, facts, variables) == any_holds(written, facts, variables)
+    }
+  }
+
+  var done = List<Branch>(), waiting = written.map(each => Branch(each, edit estimator))
+  limit = total(waiting) * share_after_all_splits
+  while waiting.pop() is some(branch) {
+    invariant every facts: Facts, variables: List<Int> {
+      if facts.has_defines(defines) {
+        (any_is_met(done, facts, variables) or any_is_met(waiting, facts, variables))
+          == any_holds(written, facts, variables)
+      }
+    }
+
+    parts = best_split(branch, 0, most - done.size - waiting.size, defines, edit estimator)
+    if parts.size == 1 { done.append(parts) } else { waiting.append(parts) }
+  }
+
+  if total(done) >= limit { return none }
+  Split {
+    alternatives: done.map(branch => branch.conditions),
+    planning: done.sum(branch => branch.estimate.planning),
+  }
+}
+
+// Splits the branch at the best of its choices from `first` on, or returns it whole.
+fn best_split(
+  branch: Branch,
+  first: Size,
+  most: Int,
+  defines: [Define],
+  edit estimator: Estimator,
+) -> List<Branch> {
+  claim every facts: Facts, variables: List<Int> {
+    if succeeds and facts.has_defines(defines) {
+      any_is_met(result, facts, variables) == facts.are_true(branch.conditions, variables)
+    }
+  }
+
+  var best: List<Branch> = [branch]
+  if branch.estimate.search <= F64(branch.estimate.planning) { return best }
+  began = estimator.spent()
+  for at in choices(branch.conditions, first) {
+    invariant every facts: Facts, variables: List<Int> {
+      if facts.has_defines(defines) {
+        any_is_met(best, facts, variables) == facts.are_true(branch.conditions, variables)
+      }
+    }
+
+    // Looking any further would cost more than it could save.
+    if F64(estimator.spent() - began) > total(best) { break }
+    limit = total(best) * share_after_one_split
+    best = split_at(branch.conditions, at, most, limit, defines, edit estimator) else continue
+  }
+
+  best
+}
+
+// The places of the choices from `first` on. Those with an equation are likeliest to help, so they
+// come first.
+fn choices(whole: [Formula], first: Size) -> List<Size> {
+  List
+    .filled_by(whole.size, at => Size(at))
+    .filter(at => at >= first and is_choice(whole[at]))
+    .sorted_by(at => not may_have_equation(whole[at], wanted: true))
+}
+
+fn may_have_equation(formula: Formula, wanted: Bool) -> Bool {
+  match formula {
+    :constant(_) | :runs(_, _) | :same(_, _) => false
+    :compare(_, comparison, _) => comparison == if wanted { :equal } else { :unequal }
+    :clash(_, _) => wanted
+    :call(_, _) => true
+    :negation(inner) => may_have_equation(inner, not wanted)
+    :all(operands) | :any(operands) => operands.any(operand => may_have_equation(operand, wanted))
+  }
+}
+
+// Returns a branch for each alternative of the choice `whole[at]`, unless there would be more than
+// `most`, or their work would reach `limit`.
+fn split_at(
+  whole: [Formula],
+  at: Size,
+  most: Int,
+  limit: F64,
+  defines: [Define],
+  edit estimator: Estimator,
+) -> List<Branch>? {
+  claim every facts: Facts, variables: List<Int> {
+    if succeeds and result is some(parts) and facts.has_defines(defines) {
+      any_is_met(parts, facts, variables) == facts.are_true(whole, variables)
+    }
+  }
+
+  options = conditions.alternatives(whole[at], defines)
+  estimator.spend(work_to_arrange(options))
+  if options.size > most { return none }
+  shared = whole[..at] + whole[at + 1..]
+  var parts = List<Branch>()
+  for index, option in options {
+    invariant every facts: Facts, variables: List<Int> {
+      if facts.has_defines(defines) {
+        any_is_met(parts, facts, variables)
+          == (facts.are_true(shared, variables)
+            and any done in options[..index] { facts.is_true(done, variables) })
+      }
+    }
+
+    own = conditions.conjuncts(option, defines, shares: options.size)
+    branch = Branch(shared + own, edit estimator)
+
+    // The option's equations may be inside a further `or`, so it's judged once that is split too.
+    room = most - parts.size - (options.size - index - 1)
+    parts.append(best_split(branch, shared.size, room, defines, edit estimator))
+    if total(parts) >= limit { return none }
+  }
+
+  parts
+}

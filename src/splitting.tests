@@ -1,0 +1,45 @@
+import ./ordinary
+
+// How many alternatives the rule is multiplied out to, or none if it's left as it is.
+fn split_size(rule: Str, most: Int = 1000) -> Int? {
+  ordinary.with_estimator(rule, (checked, edit estimator) => {
+    written = conditions.conjuncts(checked.rules[0].formula, checked.defines)
+    multiply_out([written], most, checked.defines, edit estimator)?.alternatives.size
+  })
+}
+
+const side_by_side =
+  "never a, b, c, d where not apart(a, b) and not apart(b, c) and not apart(c, d)"
+
+test "an `or` that hides equations is multiplied out" {
+  expect split_size("never a, b where a.day < b.day and (a.class == b.class or a.room == b.room)")
+    == 2
+  expect split_size(side_by_side) == 8
+}
+
+test "an `or` is multiplied out for the sake of one inside it" {
+  expect split_size("""
+    never a, b where a.period < b.period and not apart(a, b) or a.day <= b.day and not apart(b, a)
+    """)
+    == 4
+}
+
+test "an `or` is left whole if splitting it wouldn't narrow the search" {
+  expect split_size(
+    "never a, b where " + each(
+      "a.day < b.day or a.period < b.period",
+      "a.class == b.class and (a.class == b.class or a.teacher == b.teacher)",
+      "clash(a, b) and a.teacher == b.teacher and (a.class == b.class or a.room == b.room)",
+    )
+  ) is none
+}
+
+test "the `or` that helps is found among many that don't" {
+  others = List.filled_by(70, n => "not (a.teacher == t{n} and b.period == 3)").join(" and ")
+  expect split_size("never a, b where {others} and not apart(a, b)") == 2
+}
+
+test "there are never more alternatives than there is room for" {
+  most = each(1..=8)
+  expect (split_size(side_by_side, most) else 1) <= most
+}
