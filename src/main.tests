@@ -180,3 +180,51 @@ test "an error in the timetable is reported in place of the rules" with scenario
   expected = failure(5, "t:2:9: range: expected 1 to 4")
   expect_run("test m t", model_text, "# draft\nk A Mon 5 zed c r art\n", expected)
 }
+
+const two_classes = """
+  days Mon, Tue; periods 4; teacher ann, bob; subject art;
+  class c1 size 20; class c2 size 20; room r1 seats 25; room r2 seats 25;
+  """
+
+test "the first binding is reported, whichever alternative it meets" with scenarios {
+  model_text = """
+    {two_classes}
+    rule once: each w: week: never a, b
+      where runs(a, w) and clash(a, b) and (a.teacher == b.teacher or a.room == b.room);
+    rule first: each k: class: never a, b where clash(a, b)
+      and (a.class == k and k == c2 and a.room == b.room
+        or a.class == k and a.room == b.room and k == c1);
+    """
+  timetable_text = """
+    L1 AB Mon 1 ann c2 r1 art
+    L2 AB Mon 1 bob c1 r1 art
+    L3 A Mon 2 ann c1 r1 art
+    L4 A Mon 2 ann c2 r2 art
+    """
+  stdout = """
+    once: broken for w=A by L1 L2
+    first: broken for k=c1 by L1 L2
+    2 of 2 rules broken
+
+    """
+  expect_run("test m t", model_text, timetable_text, CommandResult { exit_code: 1, stdout })
+}
+
+test "a rule may have 40 `or`s side by side" with scenarios {
+  choices = List.filled_by(40, n => {
+    "(a.teacher == b.teacher or a.period + {n + 1} == b.period or a.room == b.room)"
+  })
+
+  model_text = """
+    {two_classes}
+    rule many: never a, b where a.day == b.day and {choices.join(" and ")};
+    """
+  timetable_text = """
+    L1 A Mon 1 ann c1 r1 art
+    L2 A Mon 2 bob c2 r2 art
+    L3 A Mon 3 bob c1 r2 art
+    L4 A Mon 4 ann c1 r1 art
+    """
+  stdout = "many: broken by L2 L3\n1 of 1 rules broken\n"
+  expect_run("test m t", model_text, timetable_text, CommandResult { exit_code: 1, stdout })
+}

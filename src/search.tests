@@ -2,6 +2,7 @@
 // or bindings that it only ends in time if the search skips what can't matter.
 import random
 import ./checker
+import ./ordinary
 import ./report
 import ./timetable
 
@@ -112,4 +113,31 @@ test "a rule with too many alternatives to plan is still searched" {
   count = max_plans(0) + 1
   alternatives = List.filled_by(count, index => "a.period - b.period == {18 + count - index}")
   expect verdict("never a, b where {alternatives.join(" or ")}") == "q: broken by L0 L570"
+}
+
+// Returns the rules' lines, on the ordinary school.
+fn ordinary_verdicts(declarations: Str) -> List<Text> {
+  checked = ordinary.model_with(declarations)
+  copy report.test_rules(checked, ordinary.lessons_for(checked)).lines[..checked.rules.size]
+}
+
+test "lessons that are tied only inside an `or` are looked up" {
+  expect ordinary_verdicts("""
+    rule long: each w: week: never a, b, c, d
+      where runs(a, w) and runs(b, w) and runs(c, w) and runs(d, w)
+      and (class_run(a, b) and class_run(b, c) and class_run(c, d)
+        or room_run(a, b) and room_run(b, c) and room_run(c, d));
+    """)
+    == ["long: broken for w=B by X1 X2 X3 X4"]
+}
+
+test "an `or` may be in a define, spelled with `not`, beside others or inside another" {
+  expect ordinary_verdicts("""
+    rule in_a: never a, b, c, d
+      where runs(a, A) and not apart(a, b) and not apart(b, c) and not apart(c, d);
+    rule nested: never a, b, c where runs(a, A)
+      and (class_run(a, b) and (class_run(b, c) or room_run(b, c))
+        or room_run(a, b) and room_run(b, c));
+    """)
+    == ["in_a: ok", "nested: ok"]
 }

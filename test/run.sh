@@ -15,7 +15,7 @@ expect() {
   wanted="$1|$2|$3"
   shift 3
   code=0
-  "$PROGRAM" "$@" > out 2> err || code=$?
+  timeout 30 "$PROGRAM" "$@" > out 2> err || code=$?
   same "$*" "$wanted" "$code|$(cat out)|$(cat err)"
 }
 
@@ -95,6 +95,9 @@ awk 'BEGIN {
   print "extra B d4 8 t7 c7 r7 s"
 }' > t
 { cat school; echo "rule q: never a, b where a.teacher == b.teacher and clash(a, b);"; } > m
+expect_verdict 1 "broken by L97507 extra"
+shared="a.teacher == b.teacher or a.class == b.class or a.room == b.room"
+{ cat school; echo "rule q: never a, b where clash(a, b) and ($shared);"; } > m
 expect_verdict 1 "broken by L97507 extra"
 {
   cat school
