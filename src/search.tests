@@ -4,6 +4,7 @@ import random
 import ./checker
 import ./ordinary
 import ./report
+import ./spellings { Speller }
 import ./timetable
 
 // Returns the report's line for `rule`, on 3,000 lessons that fill each day and period for each of
@@ -140,4 +141,21 @@ test "an `or` may be in a define, spelled with `not`, beside others or inside an
         or room_run(a, b) and room_run(b, c));
     """)
     == ["in_a: ok", "nested: ok"]
+}
+
+test "a `never` ends as it would if multiplied out by hand, wherever its `or`s are" {
+  set_time_limit(120s)
+  var broken = 0
+  for seed in 0..40 {
+    lessons: List<Text> = if seed % 4 == 0 { ["a", "b", "c"] } else { ["a", "b", "c", "d"] }
+    var speller = Speller(seed, lessons.map(name => (name, "lesson")) + [("w", "week")])
+    condition = speller.ties(lessons, depth: 2)
+    head = "rule z: each w: week: never {lessons.join(", ")} where"
+    lines = ordinary_verdicts("{speller.defines.join("\n")} {head} {condition.text};")
+    expect (seed, lines)
+      == (seed, ordinary_verdicts("{head} {condition.alternatives.join(" or ")};"))
+    broken += Int(lines != ["z: ok"])
+  }
+
+  expect 5 <= broken <= 35
 }
