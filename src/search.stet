@@ -1,8 +1,9 @@
 // Finds a rule's witness (R12, R13).
-part proofs/search
+part turns, proofs/search
 
 import ./bindings { Bindings }
 import ./conditions { Alternative, stand_for }
+import ./estimate { Estimator }
 import ./exact { numbers }
 import ./lesson { Lesson }
 import ./lookalikes
@@ -11,11 +12,12 @@ import ./machine { Machine, Routine }
 import ./meaning { Facts }
 import ./model { Define, Model, Rule, Slot, defines_hide_ranks, signatures_of }
 import ./plan { Plan, Step, all_allow, are_in_order, slots_of }
+import ./splitting { Split }
 import ./witness { Candidate, ProofSet, Rank, are_different, is_among, is_no_later, weight }
 import ./work
 
 // Each plan keeps its own lists of the lessons, so the more lessons, the fewer plans fit in memory.
-// A rule with more alternatives than this is searched whole.
+// A rule with more alternatives than this is searched whole, and none is multiplied out to more.
 pub fn max_plans(lesson_count: Size) -> Int { (2_000_000 / max(lesson_count, 1)).clamp(64, 1000) }
 
 // `binding` is the number of the binding that is being tried, and `chosen` has the lessons of the
@@ -37,13 +39,7 @@ pub fn find_witness(rule: Rule, model: Model, lessons: [Lesson], defines: [Routi
 
   job = Job(rule, model, lessons, defines)
   written = alternatives_as_written(rule, model.defines, job.ranks.size)
-  {
-    var evaluator = job.machine.limited_to(work.unlimited)
-    plans = job.plan(written, edit evaluator)
-    job.search(plans, evaluator)
-  } catch _ {
-    panic("there was no limit")
-  }
+  job.decide(written, model.defines) catch _ { panic("only a turn has a limit") }
 }
 
 // What every attempt at one rule starts from. `ranks` has the lessons that are worth trying.

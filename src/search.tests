@@ -159,3 +159,31 @@ test "a `never` ends as it would if multiplied out by hand, wherever its `or`s a
 
   expect 5 <= broken <= 35
 }
+
+// Defines f0(x) so that it takes 2^100 calls.
+fn endless_defines() -> Text {
+  links = List.filled_by(100, n => "define f{n}(x: int) = f{n + 1}(x + x) or f{n + 1}(x + x + 1);")
+  "{links.join("\n")} define f100(x: int) = x < 0;"
+}
+
+test "a rule that is quick as written ends, even if it wouldn't when multiplied out" {
+  // The second alternative is never reached. Alone, its call would be made for every lesson, or for
+  // the four of teacher t80, which the estimate's sample may well lack.
+  endless = each("f0(a.period)", "not (a.teacher == t80 and a.period == 4 and f0(1))")
+  expect ordinary_verdicts("""
+    {endless_defines()}
+    rule z: never a, b where a.day == b.day and a.class.size > b.class.size
+      and (a.class == b.class or a.room == b.room and {endless});
+    """)
+    == ["z: ok"]
+}
+
+test "a rule that is quick as written ends, however many `or`s it has" {
+  count = each(3, 10, 40, 1000)
+  choices = List.filled_by(count, n => "(a.class == b.class or a.period + {n} == b.period)")
+  expect ordinary_verdicts("""
+    rule tied: never a, b where clash(a, b) and a.teacher == b.teacher and {choices.join(" and ")};
+    rule early: never a, b where {choices.join(" and ")};
+    """)
+    == ["tied: ok", "early: broken by L0 L40"]
+}

@@ -1,0 +1,64 @@
+// Searches a rule as it is written or multiplied out, whichever ends first.
+//
+// No estimate can foresee an early breach, which makes any plan quick. So the rule as written goes
+// first, and what is spent on another form of it, in time and in memory, is never more than a few
+// times what it has had. Each turn starts afresh, with more work allowed than the last.
+part of search
+
+// A search of up to about this much work isn't worth improving on.
+const least_allowance = 10_000
+
+const growth_per_turn = 4
+
+// The multiplied-out rule is expected to win, so besides its planning it gets this many times as
+// much work in each turn.
+const split_lead = 4
+
+fn Job.decide(self, written: [Alternative], defines: [Define]) -> Witness? {
+  spec facts = @machine.facts
+  proved require facts.has_defines(defines), stand_for(written, @rule.formula, facts)
+  claim if succeeds { is_verdict(result, @rule, facts) }
+
+  var evaluator = @machine.limited_to(work.unlimited)
+  plans = @plan(written, edit evaluator)
+  if @rule.lesson_variables > 1 and written.any(each => each.any(splitting.is_choice)) {
+    var allowance = max(evaluator.meter.spent, least_allowance)
+    loop {
+      { return @search(plans, @machine.limited_to(allowance)) } catch _ {}
+      {
+        var estimator = Estimator(@rule, @bindings, @ranks, @machine.limited_to(allowance))
+        split = splitting.multiply_out(written, max_plans(@ranks.size), defines, edit estimator)
+          else break
+        return @take_turns(plans, split, allowance)
+      } catch _ {
+        allowance *= growth_per_turn
+      }
+    }
+  }
+
+  @search(plans, evaluator)
+}
+
+// `plans` are those of the rule as written, for which `tried` was too little work.
+fn Job.take_turns(self, plans: [Plan], split: Split, tried: Int) -> Witness? {
+  proved require @has_plans(plans), stand_for(split.alternatives, @rule.formula, @machine.facts)
+  claim is_verdict(result, @rule, @machine.facts)
+
+  var allowance = tried
+  loop {
+    // Planning is what takes memory, so the rule as written has to use half as much work first.
+    if allowance < split.planning / 2 {
+      allowance = split.planning / 2
+    } else {
+      {
+        var evaluator = @machine.limited_to(split.planning + allowance * split_lead)
+        split_plans = @plan(split.alternatives, edit evaluator)
+        return @search(split_plans, evaluator)
+      } catch _ {
+        allowance *= growth_per_turn
+      }
+    }
+
+    { return @search(plans, @machine.limited_to(allowance)) } catch _ {}
+  }
+}
