@@ -228,3 +228,25 @@ test "a rule may have 40 `or`s side by side" with scenarios {
   stdout = "many: broken by L2 L3\n1 of 1 rules broken\n"
   expect_run("test m t", model_text, timetable_text, CommandResult { exit_code: 1, stdout })
 }
+
+test "a lesson that meets two alternatives counts once" with scenarios {
+  model_text = """
+    {two_classes}
+    rule two: each t: teacher, k: class: at most 2 l where l.teacher == t or l.class == k;
+    rule three: each t: teacher, k: class: at most 3 l where l.teacher == t or l.class == k;
+    rule enough: each t: teacher, k: class: at least 2 l where l.teacher == t or l.class == k;
+    """
+  timetable_text = """
+    L1 A Mon 1 ann c1 r1 art
+    L2 A Mon 2 bob c2 r1 art
+    L3 A Mon 3 ann c1 r1 art
+    """
+  stdout = """
+    two: broken for t=ann k=c2 by L1 L2 L3
+    three: ok
+    enough: broken for t=bob k=c2 by L2
+    2 of 3 rules broken
+
+    """
+  expect_run("test m t", model_text, timetable_text, CommandResult { exit_code: 1, stdout })
+}

@@ -187,3 +187,11 @@ test "a rule that is quick as written ends, however many `or`s it has" {
     """)
     == ["tied: ok", "early: broken by L0 L40"]
 }
+
+test "the alternatives of a rule of one lesson are looked up under each binding" {
+  expect ordinary_verdicts("""
+    rule pair: each t: teacher, k: class, w: week, d: day, p: period:
+      at most 2 l where l.teacher == t and now(l, w, d, p) or l.class == k and now(l, w, d, p);
+    """)
+    == ["pair: ok"]
+}
