@@ -195,3 +195,22 @@ test "the alternatives of a rule of one lesson are looked up under each binding"
     """)
     == ["pair: ok"]
 }
+
+test "a rule of one lesson ends, with the same line, wherever its `or`s are" {
+  set_time_limit(120s)
+  body = each("never l", "at most 2 l", "at least 1 l")
+  variables: List<(Text, Text)> = [
+    ("l", "lesson"),
+    ("t", "teacher"),
+    ("k", "class"),
+    ("d", "day"),
+    ("p", "period"),
+  ]
+  head = "rule z: each t: teacher, k: class, d: day, p: period: {body} where"
+  for seed in 0..4 {
+    var speller = Speller(seed + 10 * body.size, variables)
+    condition = speller.picks(depth: 1 + seed % 2)
+    expect (seed, ordinary_verdicts("{speller.defines.join("\n")} {head} {condition.text};"))
+      == (seed, ordinary_verdicts("{head} {condition.alternatives.join(" or ")};"))
+  }
+}

@@ -62,3 +62,19 @@ pub fn Speller.ties(edit self, lessons: [Text], depth: Int) -> Spelling {
     "clash({x}, {y}) and {x}.room == {y}.room",
   ])
 }
+
+// A condition on a lesson l, in which each alternative picks a few lessons out by some of a teacher
+// t, a class k, a day d and a period p.
+pub fn Speller.picks(edit self, depth: Int) -> Spelling {
+  if depth == 0 {
+    return @one_of([
+      "l.teacher == t and now(l, A, d, p)",
+      "l.class == k and now(l, B, d, p)",
+      "l.teacher == t and l.class == k",
+      "l.teacher == t and l.period == p + 1",
+    ])
+  }
+
+  choice = @either(@picks(depth - 1), @picks(@rng.below(depth)))
+  @both(choice, @one_of(["l.day == d", "l.period >= p", "l.day > Mon", "d != Tue"]))
+}
