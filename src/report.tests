@@ -1,9 +1,10 @@
 import random
 import ./checker
 import ./conditions
+import ./estimate { Estimator }
 import ./lexer
-import ./model { Define, Rule }
 import ./plain { World }
+import ./splitting
 import ./timetable
 import ./worlds
 
@@ -36,7 +37,7 @@ fn expect_agreement(
     for at, rule in checked.rules {
       rules += 1
       broken += Int(lines[at].contains(": broken"))
-      wanted += Int(is_wanted(Trial { rule, defines: checked.defines, lessons, line: lines[at] }))
+      wanted += Int(is_wanted(Trial { rule, model: checked, lessons, line: lines[at] }))
     }
   }
 
@@ -44,7 +45,7 @@ fn expect_agreement(
   wanted
 }
 
-data Trial { rule: read Rule, defines: [Define], lessons: [Lesson], line: Str }
+data Trial { rule: read Rule, model: read Model, lessons: [Lesson], line: Str }
 
 test "P5: it agrees on a run of worlds, in which both verdicts are common" {
   set_time_limit(120s)
@@ -72,7 +73,7 @@ test "P5: it agrees on rules with too many alternatives to plan, and on those ju
     200,
     seed => worlds.wide_world(seed, search.max_plans(0)),
     trial => {
-      conditions.alternatives(trial.rule.formula, trial.defines).size
+      conditions.alternatives(trial.rule.formula, trial.model.defines).size
         > search.max_plans(trial.lessons.size)
     },
   )
@@ -80,10 +81,30 @@ test "P5: it agrees on rules with too many alternatives to plan, and on those ju
   expect 50 < too_wide < 150
 }
 
+test "P5: it agrees on rules that are multiplied out" {
+  set_time_limit(120s)
+  multiplied = expect_agreement(100, worlds.world_of_choices, is_worth_multiplying_out)
+  expect multiplied >= 40
+}
+
+fn is_worth_multiplying_out(trial: Trial) -> Bool {
+  routines = trial.model.defines.map(define => machine.compile(define.formula))
+  evaluator = machine.Machine(trial.model, trial.lessons, routines, trial.rule.slot_count())
+  all_bindings = bindings.Bindings(trial.model.school, trial.rule)
+  ranks = List.filled_by(trial.lessons.size, rank => Size(rank))
+  var estimator = Estimator(trial.rule, all_bindings, ranks, evaluator)
+  written = conditions.conjuncts(trial.rule.formula, trial.model.defines)
+  split = splitting.multiply_out([written], 1000, trial.model.defines, edit estimator) catch _ {
+    panic("the estimator has no limit")
+  }
+
+  split is not none
+}
+
 test "P5: it agrees on defines that are too large to copy into a rule" {
   set_time_limit(120s)
   too_large = expect_agreement(200, worlds.bulky_world, trial => {
-    conditions.conjuncts(trial.rule.formula, trial.defines)
+    conditions.conjuncts(trial.rule.formula, trial.model.defines)
       .any(part => part is :call(_, arguments) and arguments.all(term => term.size == 1))
   })
 

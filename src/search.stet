@@ -65,9 +65,8 @@ fn Job.new(rule: Rule, model: Model, lessons: [Lesson], defines: [Routine]) -> J
 }
 
 // The proof sets of `never … where x or y` are those of x and those of y, so each gets its own
-// plan. A rule of one variable has one plan.
+// plan. A rule of one variable starts with one plan, since it often needs just its first matches.
 fn alternatives_as_written(rule: Rule, defines: [Define], lesson_count: Size) -> List<Alternative> {
-  claim rule.lesson_variables > 1 or result.size == 1
   claim every facts: Facts {
     if facts.has_defines(defines) { stand_for(result, rule.formula, facts) }
   }
@@ -85,12 +84,11 @@ fn alternatives_as_written(rule: Rule, defines: [Define], lesson_count: Size) ->
 fn Job.plan(self, alternatives: [Alternative], edit evaluator: Machine) -> List<Plan> {
   spec facts = @machine.facts
   proved require evaluator.is_like(@machine), stand_for(alternatives, @rule.formula, facts)
-  proved require @rule.lesson_variables > 1 or alternatives.size == 1
   claim if succeeds { evaluator.is_like(@machine) and @has_plans(result) }
 
   var plans = List<Plan>()
   for at, alternative in alternatives {
-    invariant evaluator.is_like(@machine) and plans.size == at
+    invariant evaluator.is_like(@machine)
     invariant cover(plans, alternatives[..at], @ranks, @rule, facts)
 
     plans.push(Plan(alternative, @rule, @ranks, edit evaluator))
@@ -187,12 +185,12 @@ fn Search.try_binding(edit self, rule: Rule, plans: [Plan], horizon: Int) {
       @follow(each, rule, horizon)
     }
     :at_most(limit) => {
-      matches = @first_matches(plans[0], rule, limit + 1)
+      matches = @first_matches(plans, rule, limit + 1)
       proof decides_at_most(goal, values, matches, limit)
       if witness.at_most(limit, matches) is some(too_many) { @offer(too_many) }
     }
     :at_least(needed) => {
-      matches = @first_matches(plans[0], rule, needed)
+      matches = @first_matches(plans, rule, needed)
       proof decides_at_least(goal, values, matches, needed)
       if witness.at_least(needed, matches) is some(too_few) { @offer(too_few) }
     }
@@ -235,13 +233,33 @@ fn Search.accepts(edit self, step: Step, rank: Rank) -> Bool {
   @machine.holds(step.check)
 }
 
-// The first `wanted` lessons that a plan of one step accepts, or all of them if there are fewer.
-fn Search.first_matches(edit self, plan: Plan, rule: Rule, wanted: Size) -> List<Rank> {
+// The first `wanted` lessons that match a rule of one variable, or all of them if there are fewer.
+fn Search.first_matches(edit self, plans: [Plan], rule: Rule, wanted: Size) -> List<Rank> {
   spec facts = old @machine.facts
   spec values = (old self).values(rule)
-  proved require @is_ready(rule), rule.lesson_variables == 1, are_plans_for([plan], rule, facts)
+  proved require @is_ready(rule), rule.lesson_variables == 1, are_plans_for(plans, rule, facts)
   claim if succeeds { @has_searched(old self, rule) and @best == old @best }
   claim if succeeds { are_first_matches(result, wanted, rule, facts, values) }
+
+  var matches = List<Rank>()
+  for at, each in plans {
+    invariant @has_searched(old self, rule) and @best == old @best
+    invariant are_first_allowed(matches, wanted, plans[..at], facts, values)
+
+    allowed = @first_allowed(each, rule, wanted)
+    matches = if at == 0 { allowed } else { witness.first_of_both(matches, allowed, wanted) }
+  }
+
+  matches
+}
+
+// The same, for the lessons that one plan allows.
+fn Search.first_allowed(edit self, plan: Plan, rule: Rule, wanted: Size) -> List<Rank> {
+  spec facts = old @machine.facts
+  spec values = (old self).values(rule)
+  proved require @is_ready(rule), rule.lesson_variables == 1, plan.can_be_followed(rule)
+  claim if succeeds { @has_searched(old self, rule) and @best == old @best }
+  claim if succeeds { are_first_allowed(result, wanted, [plan], facts, values) }
 
   step = plan.steps[0]
   @machine.spend(work.to_look_up)
@@ -252,7 +270,7 @@ fn Search.first_matches(edit self, plan: Plan, rule: Rule, wanted: Size) -> List
   for at, rank in candidates {
     invariant every each: Int {
       is_among(each, matches)
-        == (is_among(each, candidates[..at]) and is_match(each, rule, facts, values))
+        == (is_among(each, candidates[..at]) and plan.allows(facts, values + [each]))
     }
 
     if matches.size == wanted { break }

@@ -21,7 +21,7 @@ fn Job.decide(self, written: [Alternative], defines: [Define]) -> Witness? {
 
   var evaluator = @machine.limited_to(work.unlimited)
   plans = @plan(written, edit evaluator)
-  if @rule.lesson_variables > 1 and written.any(each => each.any(splitting.is_choice)) {
+  if written.any(each => each.any(splitting.is_choice)) {
     var allowance = max(evaluator.meter.spent, least_allowance)
     loop {
       { return @search(plans, @machine.limited_to(allowance)) } catch _ {}

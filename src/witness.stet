@@ -82,6 +82,46 @@ pub fn at_least(needed: Size, matching: [Rank]) -> List<Rank>? {
   if matching.size < needed { copy matching } else { none }
 }
 
+// The first `wanted` lessons that are in either list, or all of them if there are fewer. One that
+// is in both counts once.
+pub fn first_of_both(a: [Rank], b: [Rank], wanted: Size) -> List<Rank> {
+  proved require is_ascending(a), is_ascending(b)
+  claim is_ascending(result) and result.size <= wanted
+  claim every rank in result { is_among(rank, a) or is_among(rank, b) }
+  claim every rank: Int {
+    if has_or_ends_before(rank, a, wanted) or has_or_ends_before(rank, b, wanted) {
+      has_or_ends_before(rank, result, wanted)
+    }
+  }
+
+  var merged = List<Rank>(), i = 0, j = 0
+  while merged.size < wanted and (i < a.size or j < b.size) {
+    invariant 0 <= i <= min(a.size, merged.size) and 0 <= j <= min(b.size, merged.size)
+    invariant is_ascending(merged) and merged.size <= wanted
+    invariant every rank in merged {
+      (i == a.size or rank < a[i]) and (j == b.size or rank < b[j])
+    }
+
+    invariant every rank: Int {
+      is_among(rank, merged) == (is_among(rank, a[..i]) or is_among(rank, b[..j]))
+    }
+
+    invariant (i < merged.size or merged == a[..i]) and (j < merged.size or merged == b[..j])
+
+    next = if j == b.size or (i < a.size and a[i] < b[j]) { a[i] } else { b[j] }
+    merged.push(next)
+    if a.get(i) == next { i += 1 }
+    if b.get(j) == next { j += 1 }
+  }
+
+  merged
+}
+
+// Whether a list of the first `wanted` lessons has this one, or is full before it.
+pub spec fn has_or_ends_before(rank: Int, first: [Rank], wanted: Int) -> Bool {
+  is_among(rank, first) or (first.size == wanted and every earlier in first { earlier < rank })
+}
+
 // P4: the candidate with the earliest set, and the least binding number among ties.
 pub fn choose(candidates: [Candidate]) -> Candidate? {
   claim (result is none) == candidates.is_empty()

@@ -30,3 +30,10 @@ test "the earliest set is chosen, and a tie goes to the first binding" {
   expect choose([late, tied, early]) == early
   expect choose([early, tied, late]) == early
 }
+
+test first_of_both {
+  [1, 4, 6], [2, 4, 5], 9 => [1, 2, 4, 5, 6]
+  [1, 4, 6], [2, 4, 5], 4 => [1, 2, 4, 5]
+  [], [3, 7], 1           => [3]
+  [3], [3], 0             => []
+}

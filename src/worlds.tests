@@ -55,6 +55,28 @@ pub fn world_of_many_bindings(seed: Int) -> World {
   maker.world
 }
 
+// Has rules whose equations are inside an `or`, and enough lessons and bindings for it to be worth
+// multiplying out. A lesson often meets several of the alternatives.
+pub fn world_of_choices(seed: Int) -> World {
+  var rng = random.new(seed)
+  variables = pick(edit rng, [1, 1, 2])
+  var maker = Maker(rng, [100, 70][variables - 1], most_members: 10)
+  count = maker.rng.below(2)
+  body = if variables == 2 {
+    Body.forbids
+  } else {
+    pick(edit maker.rng, [Body.most(count), :least(count + 1)])
+  }
+
+  maker.add_rule(body, variables, bind_count: [3, 1][variables - 1])
+  alternatives = List.filled_by(maker.rng.between(2, 3), _ => {
+    Expr.binary(maker.uses_of_binds(), "and", maker.ties(4 * (variables - 1)))
+  })
+
+  maker.restrict_rule(joined(alternatives, "or"))
+  maker.world
+}
+
 // Has one `never` of about `alternatives` alternatives. Some 64 seldom hold, and the rest never do.
 pub fn wide_world(seed: Int, alternatives: Int) -> World {
   var rng = random.new(seed)

@@ -198,16 +198,14 @@ spec fn fits_rule(variables: [Int], rule: Rule, facts: Facts) -> Bool {
     }
 }
 
-// The plans allow nothing that the rule doesn't, and a rule of one variable has one exact plan.
+// The plans allow nothing that the rule doesn't, and those of a rule of one variable are exact.
 spec fn are_plans_for(plans: [Plan], rule: Rule, facts: Facts) -> Bool {
-  (every each in plans { each.can_be_followed(rule) })
-    and (rule.lesson_variables > 1 or plans.size == 1)
-    and every variables: List<Int> {
-      if variables.size == rule.slot_count()
-          and (rule.lesson_variables == 1 or any_allows(plans, facts, variables)) {
-        any_allows(plans, facts, variables) == fits_rule(variables, rule, facts)
-      }
+  (every each in plans { each.can_be_followed(rule) }) and every variables: List<Int> {
+    if variables.size == rule.slot_count()
+        and (rule.lesson_variables == 1 or any_allows(plans, facts, variables)) {
+      any_allows(plans, facts, variables) == fits_rule(variables, rule, facts)
     }
+  }
 }
 
 spec fn Job.has_plans(self, plans: [Plan]) -> Bool {
@@ -345,16 +343,33 @@ spec fn are_first_matches(
     }
 }
 
-// The matches of a rule of one variable are the lessons that its one step finds and accepts.
+spec fn are_first_allowed(
+  matches: [Rank],
+  wanted: Int,
+  plans: [Plan],
+  facts: Facts,
+  values: [Int],
+) -> Bool {
+  witness.is_ascending(matches)
+    and matches.size <= wanted
+    and (every rank in matches { any_allows(plans, facts, values + [rank]) })
+    and every rank: Int {
+      if any_allows(plans, facts, values + [rank]) {
+        witness.has_or_ends_before(rank, matches, wanted)
+      }
+    }
+}
+
+// A plan of one step allows the lessons that the step finds and accepts.
 proof fn one_step_finds_matches(plan: Plan, rule: Rule, facts: Facts, start: [Int]) {
   spec values = start[..rule.each_variables.size]
 
   require rule.lesson_variables == 1, start.size == rule.slot_count(), fit_in_code(start)
-  require are_plans_for([plan], rule, facts)
+  require plan.can_be_followed(rule)
 
   claim plan.steps.size == 1 and plan.steps[0].slot == values.size
   claim every rank: Int {
-    is_match(rank, rule, facts, values)
+    plan.allows(facts, values + [rank])
       == (facts.is_true(plan.precondition.formula, start)
         and plan.steps[0].lessons.has(
           Key { numbers: facts.terms(plan.steps[0].probe, start) },
