@@ -343,6 +343,10 @@ spec fn are_first_matches(
     }
 }
 
+spec fn is_allowed(rank: Int, plans: [Plan], facts: Facts, values: [Int]) -> Bool {
+  Rank.of(rank) is not none and any_allows(plans, facts, values + [rank])
+}
+
 spec fn are_first_allowed(
   matches: [Rank],
   wanted: Int,
@@ -352,9 +356,9 @@ spec fn are_first_allowed(
 ) -> Bool {
   witness.is_ascending(matches)
     and matches.size <= wanted
-    and (every rank in matches { any_allows(plans, facts, values + [rank]) })
+    and (every rank in matches { is_allowed(rank, plans, facts, values) })
     and every rank: Int {
-      if any_allows(plans, facts, values + [rank]) {
+      if is_allowed(rank, plans, facts, values) {
         witness.has_or_ends_before(rank, matches, wanted)
       }
     }
@@ -369,7 +373,7 @@ proof fn one_step_finds_matches(plan: Plan, rule: Rule, facts: Facts, start: [In
 
   claim plan.steps.size == 1 and plan.steps[0].slot == values.size
   claim every rank: Int {
-    plan.allows(facts, values + [rank])
+    is_allowed(rank, [plan], facts, values)
       == (facts.is_true(plan.precondition.formula, start)
         and plan.steps[0].lessons.has(
           Key { numbers: facts.terms(plan.steps[0].probe, start) },
