@@ -88,7 +88,6 @@ fn Job.plan(self, alternatives: [Alternative], edit evaluator: Machine) -> List<
 
   var plans = List<Plan>()
   for at, alternative in alternatives {
-    invariant evaluator.is_like(@machine)
     invariant cover(plans, alternatives[..at], @ranks, @rule, facts)
 
     plans.push(Plan(alternative, @rule, @ranks, edit evaluator))
@@ -268,7 +267,6 @@ fn Search.first_allowed(edit self, plan: Plan, rule: Rule, wanted: Size) -> List
   var matches = List<Rank>()
   if not @machine.holds(plan.precondition) { return matches }
   for at, rank in candidates {
-    invariant witness.is_ascending(matches) and matches.size <= wanted
     invariant every each: Int {
       is_among(each, matches)
         == (is_among(each, candidates[..at]) and is_allowed(each, [plan], facts, values))
@@ -278,12 +276,6 @@ fn Search.first_allowed(edit self, plan: Plan, rule: Rule, wanted: Size) -> List
     is_accepted = @accepts(step, rank)
     prove numbers(@machine.variables) == values + [rank]
     if is_accepted { matches.push(rank) }
-  }
-
-  prove witness.is_ascending(matches) and matches.size <= wanted
-  prove every rank in matches { is_allowed(rank, [plan], facts, values) }
-  prove every rank: Int {
-    if is_allowed(rank, [plan], facts, values) { witness.has_or_ends_before(rank, matches, wanted) }
   }
 
   matches

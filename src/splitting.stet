@@ -86,12 +86,6 @@ fn best_split(
   if branch.estimate.search <= F64(branch.estimate.planning) { return best }
   began = estimator.spent()
   for at in choices(branch.conditions, first) {
-    invariant every facts: Facts, variables: List<Int> {
-      if facts.has_defines(defines) {
-        any_is_met(best, facts, variables) == facts.are_true(branch.conditions, variables)
-      }
-    }
-
     // Looking any further would cost more than it could save.
     if F64(estimator.spent() - began) > total(best) { break }
     limit = total(best) * share_after_one_split

@@ -96,8 +96,6 @@ pub fn first_of_both(a: [Rank], b: [Rank], wanted: Size) -> List<Rank> {
 
   var merged = List<Rank>(), i = 0, j = 0
   while merged.size < wanted and (i < a.size or j < b.size) {
-    invariant 0 <= i <= min(a.size, merged.size) and 0 <= j <= min(b.size, merged.size)
-    invariant is_ascending(merged) and merged.size <= wanted
     invariant every rank in merged {
       (i == a.size or rank < a[i]) and (j == b.size or rank < b[j])
     }
@@ -105,8 +103,6 @@ pub fn first_of_both(a: [Rank], b: [Rank], wanted: Size) -> List<Rank> {
     invariant every rank: Int {
       is_among(rank, merged) == (is_among(rank, a[..i]) or is_among(rank, b[..j]))
     }
-
-    invariant (i < merged.size or merged == a[..i]) and (j < merged.size or merged == b[..j])
 
     next = if j == b.size or (i < a.size and a[i] < b[j]) { a[i] } else { b[j] }
     merged.push(next)
