@@ -3,7 +3,7 @@ part turns, proofs/search
 
 import ./bindings { Bindings }
 import ./conditions { Alternative, stand_for }
-import ./estimate { Estimator }
+import ./estimate { Estimate, Estimator }
 import ./exact { numbers }
 import ./lesson { Lesson }
 import ./lookalikes

@@ -214,3 +214,8 @@ test "a rule of one lesson ends, with the same line, wherever its `or`s are" {
       == (seed, ordinary_verdicts("{head} {condition.alternatives.join(" or ")};"))
   }
 }
+
+test "a split gets a longer turn only if it should end in it" {
+  expect allowance_for_split(Estimate { planning: 50, search: 400.0 }, as_written: 100) == 450
+  expect allowance_for_split(Estimate { planning: 50, search: 401.0 }, as_written: 100) == 150
+}

@@ -11,8 +11,8 @@ import ./plan { work_to_arrange }
 const share_after_one_split = 0.9
 const share_after_all_splits = 0.5
 
-// A rule multiplied out, and about how much work it takes to plan.
-pub data Split { alternatives: List<Alternative>, planning: Int }
+// A rule multiplied out, and about how much work it takes.
+pub data Split { alternatives: List<Alternative>, estimate: Estimate }
 
 data Branch { conditions: Alternative, estimate: Estimate }
 
@@ -62,10 +62,12 @@ pub fn multiply_out(
   }
 
   if total(done) >= limit { return none }
-  Split {
-    alternatives: done.map(branch => branch.conditions),
+  estimate = Estimate {
     planning: done.sum(branch => branch.estimate.planning),
+    search: done.sum(branch => branch.estimate.search),
   }
+
+  Split { alternatives: done.map(branch => branch.conditions), estimate }
 }
 
 // Splits the branch at the best of its choices from `first` on, or returns it whole.

@@ -10,9 +10,12 @@ const least_allowance = 10_000
 
 const growth_per_turn = 4
 
-// The multiplied-out rule is expected to win, so besides its planning it gets this many times as
-// much work in each turn.
-const split_lead = 4
+// Besides its planning, the multiplied-out rule gets as much work as the written one has had, or
+// four times as much if that should be enough for it to end.
+fn allowance_for_split(split: Estimate, as_written: Int) -> Int {
+  longer = 4 * as_written
+  split.planning + if split.search <= F64(longer) { longer } else { as_written }
+}
 
 fn Job.decide(self, written: [Alternative], defines: [Define]) -> Witness? {
   spec facts = @machine.facts
@@ -47,11 +50,11 @@ fn Job.take_turns(self, plans: [Plan], split: Split, tried: Int) -> Witness? {
   var allowance = tried
   loop {
     // Planning is what takes memory, so the rule as written has to use half as much work first.
-    if allowance < split.planning / 2 {
-      allowance = split.planning / 2
+    if allowance < split.estimate.planning / 2 {
+      allowance = split.estimate.planning / 2
     } else {
       {
-        var evaluator = @machine.limited_to(split.planning + allowance * split_lead)
+        var evaluator = @machine.limited_to(allowance_for_split(split.estimate, allowance))
         split_plans = @plan(split.alternatives, edit evaluator)
         return @search(split_plans, evaluator)
       } catch _ {
