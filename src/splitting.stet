@@ -67,6 +67,8 @@ pub fn multiply_out(
     search: done.sum(branch => branch.estimate.search),
   }
 
+  // This restores the written order, which decides how soon a breach prunes the later plans.
+  done.reverse()
   Split { alternatives: done.map(branch => branch.conditions), estimate }
 }
 

@@ -1,12 +1,14 @@
 import ./ordinary
 
-// How many alternatives the rule is multiplied out to, or none if it's left as it is.
-fn split_size(rule: Str, most: Int = 1000) -> Int? {
+// What the rule is multiplied out to, or none if it's left as it is.
+fn split_of(rule: Str, most: Int = 1000) -> List<Alternative>? {
   ordinary.with_estimator(rule, (checked, edit estimator) => {
     written = conditions.conjuncts(checked.rules[0].formula, checked.defines)
-    multiply_out([written], most, checked.defines, edit estimator)?.alternatives.size
+    multiply_out([written], most, checked.defines, edit estimator)?.alternatives
   })
 }
+
+fn split_size(rule: Str, most: Int = 1000) -> Int? { split_of(rule, most)?.size }
 
 const side_by_side =
   "never a, b, c, d where not apart(a, b) and not apart(b, c) and not apart(c, d)"
@@ -42,4 +44,13 @@ test "the `or` that helps is found among many that don't" {
 test "there are never more alternatives than there is room for" {
   most = each(1..=8)
   expect (split_size(side_by_side, most) else 1) <= most
+}
+
+test "the alternatives keep their written order" {
+  rule = "never a, b where a.day < b.day and (a.class == b.class or a.room == b.room)"
+  by_hand = ordinary.model_with("""
+    rule first: never a, b where a.day < b.day and a.class == b.class;
+    rule second: never a, b where a.day < b.day and a.room == b.room;
+    """)
+  expect split_of(rule) == by_hand.rules.map(each => conditions.conjuncts(each.formula, []))
 }
