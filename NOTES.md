@@ -14,7 +14,8 @@ None.
 7. Only the files that I name are read, and none is changed.
 8. Exit code 0 or 1 means that the whole report was written.
 9. A lesson that meets two alternatives of an `or` counts once.
-10. A rule that is quick and small as written stays so, however many `or`s it has.
+10. However many `or`s a rule has, it takes at most a few times as long as it would if searched just
+    as written, and it only takes more memory in proportion to that time.
 
 ## Other rules that a user would notice
 - `x and (y or z)` is about as quick as `x and y or x and z`, in every kind of rule and however the

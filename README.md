@@ -33,11 +33,19 @@ fit: ok
 
 A rule is quick when `and` ties its lessons together by `==` or `clash`, directly or in a define,
 since they can then be looked up: a double booking among a million lessons takes about two seconds.
-Each alternative of an outermost `or` is looked up in the same way. But a rule that isn't broken
-tries every binding, and every combination of lessons that its lookups leave. So these can be slow:
-- Ties that are only inside an `or`, as in `x and (y or z)`. Write `x and y or x and z`.
-- An `or` in a rule of one lesson, when it has very many bindings.
-- Over 1,000 alternatives, or fewer on a long timetable: 700 for 2,800 lessons, and at least 64.
+The same goes for `==` between a lesson and an `each` variable.
+
+It matters little where an `or` stands. If `x and (y or z)` is slow as written, the search also tries
+`x and y or x and z`, in turns, and stops when either ends. That takes up to a few times as long as
+the quicker of the two would alone. Only the `or`s that should save work are multiplied out.
+
+But a rule that isn't broken tries every binding, and every combination of lessons that its lookups
+leave. So these can be slow:
+- An alternative that has no such ties, either of its own or in the part that it shares.
+- Ties that take over 1,000 alternatives to bring out, or fewer on a long timetable: 700 for 2,800
+  lessons, and at least 64. `or`s side by side multiply, so seven of three alternatives are too many.
+- Ties inside a comparison of two bools, as in `(x or y) == z`.
+- Many millions of bindings.
 - Four lessons that are only loosely tied, as by their class alone.
 - Defines that would make a rule some 32 times as long, or a million terms, if written out.
 
@@ -46,7 +54,9 @@ tries every binding, and every combination of lessons that its lookups leave. So
 set over all bindings, with the first binding that yields it (R9, R11 to R13). The last line counts
 just the broken rules. This holds for a model and a timetable of any size, and for integers of any size.
 It covers evaluation and each of the search's shortcuts: look-alike lessons, lookups by equation,
-splitting a rule and copying its defines in, the horizon, and skipped sets and bindings.
+splitting a rule, multiplying it out and copying its defines in, the horizon, and skipped sets and
+bindings. So the answer is the same whichever form of a rule ends first, and a lesson that meets two
+alternatives counts once.
 
 The claims are on `find_witness` and `test_rules`, and src/meaning.stet says what they take a rule
 to mean. They stop in three places, and what lies beyond is only tested:
@@ -78,7 +88,8 @@ The proofs assume the claims of Stet's own libraries, such as its sort and its b
 - From the two files' text to the report's lines, the program agrees with a simple model that lists
   every binding and every proof set (P5). The random inputs have up to 300 lessons for a rule of one
   variable, and 70, 24 and 13 for two, three and four. Others have up to five `each` variables, too
-  many alternatives to plan, defines too large to copy in, or integers of about 100 bits.
+  many alternatives to plan, `or`s that are worth multiplying out, defines too large to copy in, or
+  integers of about 100 bits.
 - Reordering a timetable's lines doesn't change which rules are broken (P6).
 - A model that is accepted can be tested without an error (P7). This is tried on random models with
   one token changed, on integers of over 300 bits, and on the deepest defines that the limits allow.
@@ -87,7 +98,9 @@ The proofs assume the claims of Stet's own libraries, such as its sort and its b
   error of the later phases before it picks one. There are chosen examples too.
 - The arguments, the messages and each exit code, by examples, with a full disk and a closed pipe.
 - Speed. Random rules give the search the same conditions as they do with their defines written
-  out, and chosen and random rules on 3,000 lessons have to end in time.
+  out, and chosen and random rules on 3,000 lessons have to end in time. So do random rules with an
+  `or` in any place, on 1,204 lessons, and rules that are quick as written with up to 1,000 `or`s.
+  Memory is only measured by hand.
 - The built program on 100,000 lessons, and on very long and deep expressions (test/run.sh).
 
 ## What's checked as it runs
@@ -105,7 +118,9 @@ The proofs assume the claims of Stet's own libraries, such as its sort and its b
 | What was read | model (with inputs and lesson_uses), school, timetable, lesson and problem |
 | Evaluating an expression | machine, exact and answers |
 | Finding a rule's witness | search, bindings, conditions, room, plan, lookup, lookalikes and witness |
+| Multiplying a slow rule out | turns (a part of search), splitting, estimate and work |
 | The report's lines | report |
 | What the claims take a rule to mean, and their lemmas | meaning and proofs/ |
 | The simple model and its random inputs | plain.tests and worlds.tests |
+| A school and random rules for the tests of speed | ordinary.tests and spellings.tests |
 | The simple checker and its faulty files | plain_reader.tests, plain_checker.tests, plain_timetable.tests and faults.tests |
