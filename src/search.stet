@@ -12,8 +12,9 @@ import ./machine { Machine, Routine }
 import ./meaning { Facts }
 import ./model { Define, Model, Rule, Slot, defines_hide_ranks, signatures_of }
 import ./plan { Plan, Step, all_allow, are_in_order, slots_of }
+import ./shortlist { Shortlist }
 import ./splitting { Split }
-import ./witness { Candidate, ProofSet, Rank, are_different, is_among, is_no_later, weight }
+import ./witness { Candidate, ProofSet, Rank, are_different, is_among, weight }
 import ./work
 
 // Each plan keeps its own lists of the lessons, so the more lessons, the fewer plans fit in memory.
@@ -22,7 +23,7 @@ pub fn max_plans(lesson_count: Size) -> Int { (2_000_000 / max(lesson_count, 1))
 
 // `binding` is the number of the binding that is being tried, and `chosen` has the lessons of the
 // steps that are under way.
-type Search { machine: Machine, binding: Int = 0, chosen: List<Rank> = [], best: Candidate? = none }
+type Search { machine: Machine, found: Shortlist, binding: Int = 0, chosen: List<Rank> = [] }
 
 // `binding` has the values of the rule's `each` variables.
 pub data Witness { binding: List<Int>, lessons: ProofSet }
@@ -101,7 +102,7 @@ fn Job.search(self, plans: [Plan], take evaluator: Machine) -> Witness? {
   proved require evaluator.is_like(@machine), @has_plans(plans)
   claim if succeeds { is_verdict(result, @rule, facts) }
 
-  var search = Search { machine: evaluator }
+  var search = Search { machine: evaluator, found: Shortlist(0, @rule.quantifier is :never_all) }
   lesson_count = @machine.lessons.size
 
   // A set that lies wholly before some rank is earlier than any that doesn't. So this looks only
@@ -111,14 +112,14 @@ fn Job.search(self, plans: [Plan], take evaluator: Machine) -> Witness? {
   loop {
     search.try_bindings(@rule, @bindings, plans, horizon)
     spec goal = Goal { rule: @rule, plans, horizon, facts }
-    if search.best is some(best) {
+    if search.found.next is some(best) {
       binding = @bindings.values(best.binding) else panic("this binding was tried")
-      proof found_the_witness(goal, @bindings, @ranks, best, binding)
+      proof found_the_witness(goal, @bindings, @ranks, search.found, best, binding)
       return Witness { binding, lessons: best.lessons }
     }
 
     if horizon >= lesson_count {
-      proof found_no_breach(goal, @bindings, @ranks)
+      proof found_no_breach(goal, @bindings, @ranks, search.found)
       return none
     }
 
@@ -130,21 +131,24 @@ fn Job.search(self, plans: [Plan], take evaluator: Machine) -> Witness? {
 // have fewer, no later binding can win.
 fn Search.try_bindings(edit self, rule: Rule, bindings: Bindings, plans: [Plan], horizon: Int) {
   spec goal = Goal { rule, plans, horizon, facts: old @machine.facts }
-  proved require @is_ready(rule), @best is none, are_plans_for(plans, rule, goal.facts)
+  proved require @is_ready(rule), @found.all().size == 0, are_plans_for(plans, rule, goal.facts)
   proved require bindings.are_for(goal.facts.school, rule)
-  claim if succeeds { @is_ready(rule) and @machine.is_like(old @machine) }
   claim if succeeds {
-    goal.is_real(@best, bindings) and goal.is_best(@best, bindings, bindings.total())
+    @is_ready(rule) and @machine.is_like(old @machine) and @found.follows(old @found)
+  }
+
+  claim if succeeds {
+    goal.is_real(@found, bindings) and goal.is_covered(@found, bindings, bindings.total())
   }
 
   @binding = 0
   while bindings.values(@binding) is some(values) {
-    spec before = @best
+    spec before = @found
     @machine.set_first(values)
     @try_binding(rule, plans, horizon)
-    proof one_binding_on(goal, bindings, @best, before, values)
-    if @best is some(best) and best.lessons.all(rank => rank < smallest_set(rule)) {
-      proof is_unbeatable(goal, bindings, best, @binding + 1)
+    proof one_binding_on(goal, bindings, @found, before, values)
+    if @found.next is some(next) and next.lessons.all(rank => rank < smallest_set(rule)) {
+      proof is_unbeatable(goal, bindings, @found, next, @binding + 1)
       return
     }
 
@@ -165,19 +169,20 @@ fn Search.try_binding(edit self, rule: Rule, plans: [Plan], horizon: Int) {
   spec values = (old self).values(rule)
   proved require @is_ready(rule), are_plans_for(plans, rule, goal.facts)
   claim if succeeds {
-    @has_searched(old self, rule) and goal.has_found(@best, old @best, @binding, values)
+    @has_searched(old self, rule) and goal.has_found(@found, old @found, @binding, values)
   }
 
   claim every ranks: List<Int> {
-    if succeeds and goal.has(values, ranks) { is_no_later(@best, @binding, ranks) }
+    if succeeds and goal.has(values, ranks) { @found.covers(@binding, ranks) }
   }
 
   match rule.quantifier {
     :never_all => for at, each in plans {
-      invariant @has_searched(old self, rule) and goal.has_found(@best, old @best, @binding, values)
+      invariant @has_searched(old self, rule)
+        and goal.has_found(@found, old @found, @binding, values)
       invariant every ranks: List<Int> {
         if goal.has(values, ranks) and any_allows(plans[..at], goal.facts, values + ranks) {
-          is_no_later(@best, @binding, ranks)
+          @found.covers(@binding, ranks)
         }
       }
 
@@ -202,13 +207,15 @@ fn Search.follow(edit self, plan: Plan, rule: Rule, horizon: Int) {
   spec values = (old self).values(rule)
   proved require @is_ready(rule), plan.can_be_followed(rule)
   claim if succeeds { @has_searched(old self, rule) }
-  claim fails or @best == old @best or any ranks: List<Int> {
-    allows_set(plan, rule, facts, values, ranks, horizon) and is_made_of(@best, @binding, ranks)
+  claim every each in @found.all() {
+    fails or (old @found).all().has(each) or any ranks: List<Int> {
+      allows_set(plan, rule, facts, values, ranks, horizon) and is_made_of(each, @binding, ranks)
+    }
   }
 
   claim every ranks: List<Int> {
     if succeeds and allows_set(plan, rule, facts, values, ranks, horizon) {
-      is_no_later(@best, @binding, ranks)
+      @found.covers(@binding, ranks)
     }
   }
 
@@ -216,14 +223,16 @@ fn Search.follow(edit self, plan: Plan, rule: Rule, horizon: Int) {
   if @machine.holds(plan.precondition) { @assign(plan.steps, horizon) }
 }
 
-// Keeps this proof set of the current binding, if it beats the best so far.
+// Keeps this proof set of the current binding, if it is among the first so far.
 fn Search.offer(edit self, ranks: [Rank]) {
-  claim identical(self, Search { ..old self, best: @best }) and is_no_worse(@best, old @best)
-  claim is_no_later(@best, @binding, ranks)
-  claim @best == old @best or is_made_of(@best, @binding, ranks)
+  proved require @found.is_up_to(@binding)
+  claim identical(self, Search { ..old self, found: @found }) and @found.follows(old @found)
+  claim @found.covers(@binding, ranks)
+  claim every each in @found.all() {
+    (old @found).all().has(each) or is_made_of(each, @binding, ranks)
+  }
 
-  found = Candidate { binding: @binding, lessons: witness.proof_set(ranks) }
-  @best = if @best is some(best) { witness.choose([best, found]) } else { found }
+  @found.offer(Candidate { binding: @binding, lessons: witness.proof_set(ranks) })
 }
 
 // Gives the step's variable this lesson, and says whether the conditions so far allow it.
@@ -237,12 +246,15 @@ fn Search.first_matches(edit self, plans: [Plan], rule: Rule, wanted: Size) -> L
   spec facts = old @machine.facts
   spec values = (old self).values(rule)
   proved require @is_ready(rule), rule.lesson_variables == 1, are_plans_for(plans, rule, facts)
-  claim if succeeds { @has_searched(old self, rule) and @best == old @best }
+  claim if succeeds {
+    @has_searched(old self, rule) and identical(@found, old @found)
+  }
+
   claim if succeeds { are_first_matches(result, wanted, rule, facts, values) }
 
   var matches = List<Rank>()
   for at, each in plans {
-    invariant @has_searched(old self, rule) and @best == old @best
+    invariant @has_searched(old self, rule) and identical(@found, old @found)
     invariant are_first_allowed(matches, wanted, plans[..at], facts, values)
 
     allowed = @first_allowed(each, rule, wanted)
@@ -257,7 +269,10 @@ fn Search.first_allowed(edit self, plan: Plan, rule: Rule, wanted: Size) -> List
   spec facts = old @machine.facts
   spec values = (old self).values(rule)
   proved require @is_ready(rule), rule.lesson_variables == 1, plan.can_be_followed(rule)
-  claim if succeeds { @has_searched(old self, rule) and @best == old @best }
+  claim if succeeds {
+    @has_searched(old self, rule) and identical(@found, old @found)
+  }
+
   claim if succeeds { are_first_allowed(result, wanted, [plan], facts, values) }
 
   step = plan.steps[0]
@@ -286,13 +301,13 @@ fn Search.first_allowed(edit self, plan: Plan, rule: Rule, wanted: Size) -> List
 fn Search.assign(edit self, steps: [Step], horizon: Int) {
   spec ways = (old self).ways(steps, horizon)
   proved require are_in_order(steps), are_different(@chosen), @machine.has_small_variables()
-  proved require if @best is some(best) { best.binding <= @binding }
+  proved require @found.is_up_to(@binding)
   claim if succeeds {
-    @has_tried(old self, steps) and ways.have_found(@best, old @best, @binding)
+    @has_tried(old self, steps) and ways.have_found(@found, old @found, @binding)
   }
 
   claim every variables: List<Int> {
-    if succeeds and ways.has(variables) { is_no_later(@best, @binding, ways.lessons(variables)) }
+    if succeeds and ways.has(variables) { @found.covers(@binding, ways.lessons(variables)) }
   }
 
   step = steps.first() else return @offer(@chosen)
@@ -300,10 +315,10 @@ fn Search.assign(edit self, steps: [Step], horizon: Int) {
   candidates = step.lessons.get(@machine.values(step.probe))
   proof lookup_misses_no_way(ways)
   for at, rank in candidates {
-    invariant @has_tried(old self, steps) and ways.have_found(@best, old @best, @binding)
+    invariant @has_tried(old self, steps) and ways.have_found(@found, old @found, @binding)
     invariant every variables: List<Int> {
       if ways.has(variables) and is_among(ways.next_lesson(variables), candidates[..at]) {
-        is_no_later(@best, @binding, ways.lessons(variables))
+        @found.covers(@binding, ways.lessons(variables))
       }
     }
 
@@ -323,12 +338,12 @@ fn Search.assign(edit self, steps: [Step], horizon: Int) {
 }
 
 // Adding a lesson to a set only makes it later, and so does using a later lesson in place of
-// `rank`. A tie can't win either, since the best so far is from this binding or an earlier one.
+// `rank`. A tie can't win either, since `next` is from this binding or an earlier one.
 fn Search.could_win_with(self, rank: Rank) -> Bool {
   claim result
-    or (@best is some(best)
-      and weight(best.lessons) <= weight(@chosen) + witness.power_of_two(rank))
+    or (@found.next is some(next)
+      and weight(next.lessons) <= weight(@chosen) + witness.power_of_two(rank))
 
-  best = @best else return true
-  witness.is_earlier(witness.proof_set(@chosen + [rank]), best.lessons)
+  next = @found.next else return true
+  witness.is_earlier(witness.proof_set(@chosen + [rank]), next.lessons)
 }

@@ -1,28 +1,26 @@
 part of search
 
-spec fn is_no_worse(best: Candidate?, before: Candidate?) -> Bool {
-  if before is some(earlier) { is_no_later(best, earlier.binding, earlier.lessons) } else { true }
+spec fn is_made_of(found: Candidate, binding: Int, ranks: [Int]) -> Bool {
+  found.binding == binding and is_permutation(found.lessons, ranks)
 }
 
-spec fn is_made_of(best: Candidate?, binding: Int, ranks: [Int]) -> Bool {
-  best is some(found) and found.binding == binding and is_permutation(found.lessons, ranks)
-}
-
-// Whether all that has changed since `before` is the lessons of these steps, and a better best.
+// Whether all that has changed since `before` is the lessons of these steps, and more breaches
+// found.
 spec fn Search.has_tried(self, before: Search, steps: [Step]) -> Bool {
   @machine.is_like(before.machine)
     and @binding == before.binding
     and @chosen == before.chosen
     and agree_outside(steps, numbers(@machine.variables), numbers(before.machine.variables))
-    and is_no_worse(@best, before.best)
-    and if @best is some(best) { best.binding <= @binding } else { true }
+    and @found.follows(before.found)
+    and @found.is_up_to(@binding)
 }
 
 spec fn Search.is_ready(self, rule: Rule) -> Bool {
   @machine.variables.size == rule.slot_count()
     and @machine.has_small_variables()
     and @chosen.is_empty()
-    and if @best is some(best) { best.binding <= @binding } else { true }
+    and @found.is_by_set == (rule.quantifier is :never_all)
+    and @found.is_up_to(@binding)
 }
 
 // The values of the binding that is being tried.
@@ -30,13 +28,13 @@ spec fn Search.values(self, rule: Rule) -> [Int] {
   numbers(@machine.variables)[..min(rule.each_variables.size, @machine.variables.size)]
 }
 
-// Whether all that has changed since `before` is the rule's lessons, and a better best.
+// Whether all that has changed since `before` is the rule's lessons, and more breaches found.
 spec fn Search.has_searched(self, before: Search, rule: Rule) -> Bool {
   @is_ready(rule)
     and @machine.is_like(before.machine)
     and @binding == before.binding
     and @values(rule) == before.values(rule)
-    and is_no_worse(@best, before.best)
+    and @found.follows(before.found)
 }
 
 spec fn agree_outside(steps: [Step], a: [Int], b: [Int]) -> Bool {
@@ -94,10 +92,12 @@ spec fn Ways.after(self, start: [Int]) -> Ways {
   }
 }
 
-// Whether `best` is what it was before, or is one of these ways.
-spec fn Ways.have_found(self, best: Candidate?, before: Candidate?, binding: Int) -> Bool {
-  best == before or any variables: List<Int> {
-    @has(variables) and is_made_of(best, binding, @lessons(variables))
+// Whether each breach in `found` was there before, or is one of these ways.
+spec fn Ways.have_found(self, found: Shortlist, before: Shortlist, binding: Int) -> Bool {
+  every each in found.all() {
+    before.all().has(each) or any variables: List<Int> {
+      @has(variables) and is_made_of(each, binding, @lessons(variables))
+    }
   }
 }
 
@@ -230,16 +230,18 @@ spec fn Goal.has(self, values: [Int], ranks: [Int]) -> Bool {
       or (any_allows(@plans, @facts, values + ranks) and every rank in ranks { rank < @horizon }))
 }
 
-// Whether `best` is what it was before, or is one of these breaches under this binding.
+// Whether each breach in `found` was there before, or is one of these under this binding.
 spec fn Goal.has_found(
   self,
-  best: Candidate?,
-  before: Candidate?,
+  found: Shortlist,
+  before: Shortlist,
   binding: Int,
   values: [Int],
 ) -> Bool {
-  best == before
-    or any ranks: List<Int> { @has(values, ranks) and is_made_of(best, binding, ranks) }
+  every each in found.all() {
+    before.all().has(each)
+      or any ranks: List<Int> { @has(values, ranks) and is_made_of(each, binding, ranks) }
+  }
 }
 
 spec fn allows_set(
@@ -421,20 +423,22 @@ proof fn decides_at_least(goal: Goal, values: [Int], matches: [Rank], needed: In
   }
 }
 
-// Whether `best` is none, or one of the breaches that are looked for.
-spec fn Goal.is_real(self, best: Candidate?, bindings: Bindings) -> Bool {
-  best is none or any values: List<Int>, ranks: List<Int> {
-    bindings.has(values)
-      and @has(values, ranks)
-      and is_made_of(best, bindings.number(values), ranks)
+// Whether `found` has only breaches that are looked for.
+spec fn Goal.is_real(self, found: Shortlist, bindings: Bindings) -> Bool {
+  every each in found.all() {
+    any values: List<Int>, ranks: List<Int> {
+      bindings.has(values)
+        and @has(values, ranks)
+        and is_made_of(each, bindings.number(values), ranks)
+    }
   }
 }
 
-// Whether none of the breaches under the first `count` bindings beats `best`.
-spec fn Goal.is_best(self, best: Candidate?, bindings: Bindings, count: Int) -> Bool {
+// Whether `found` covers all of the breaches under the first `count` bindings.
+spec fn Goal.is_covered(self, found: Shortlist, bindings: Bindings, count: Int) -> Bool {
   every values: List<Int>, ranks: List<Int> {
     if bindings.has(values) and bindings.number(values) < count and @has(values, ranks) {
-      is_no_later(best, bindings.number(values), ranks)
+      found.covers(bindings.number(values), ranks)
     }
   }
 }
@@ -442,8 +446,8 @@ spec fn Goal.is_best(self, best: Candidate?, bindings: Bindings, count: Int) -> 
 proof fn one_binding_on(
   goal: Goal,
   all: Bindings,
-  best: Candidate?,
-  before: Candidate?,
+  found: Shortlist,
+  before: Shortlist,
   tried: [Int],
 ) {
   spec number = all.number(tried)
@@ -451,13 +455,13 @@ proof fn one_binding_on(
   require all.has(tried),
     fit_in_code(tried),
     goal.is_real(before, all),
-    goal.is_best(before, all, number)
-  require is_no_worse(best, before), goal.has_found(best, before, number, tried)
+    goal.is_covered(before, all, number)
+  require found.follows(before), goal.has_found(found, before, number, tried)
   require every ranks: List<Int> {
-    if goal.has(tried, ranks) { is_no_later(best, number, ranks) }
+    if goal.has(tried, ranks) { found.covers(number, ranks) }
   }
 
-  claim goal.is_real(best, all) and goal.is_best(best, all, number + 1)
+  claim goal.is_real(found, all) and goal.is_covered(found, all, number + 1)
 
   prove every values: List<Int> {
     if all.has(values) and all.number(values) == number { values == tried }
@@ -466,48 +470,49 @@ proof fn one_binding_on(
   }
 }
 
-proof fn is_unbeatable(goal: Goal, all: Bindings, best: Candidate, count: Int) {
-  require goal.is_best(best, all, count), best.binding < count
-  require every rank in best.lessons { rank < smallest_set(goal.rule) }
-  claim goal.is_best(best, all, all.total())
+proof fn is_unbeatable(goal: Goal, all: Bindings, found: Shortlist, next: Candidate, count: Int) {
+  require goal.is_covered(found, all, count), found.next == next, next.binding < count
+  require every rank in next.lessons { rank < smallest_set(goal.rule) }
+  claim goal.is_covered(found, all, all.total())
 
-  witness.weight_below(best.lessons, smallest_set(goal.rule))
+  witness.weight_below(next.lessons, smallest_set(goal.rule))
   prove every values: List<Int>, ranks: List<Int> {
-    if goal.has(values, ranks) { weight(best.lessons) <= weight(ranks) }
+    if goal.has(values, ranks) { weight(next.lessons) <= weight(ranks) }
   } by {
     witness.least_weight(ranks)
   }
 }
 
 // What a round of the search began with, and what it came to.
-spec fn Goal.was_searched(self, all: Bindings, kept: [Rank], best: Candidate?) -> Bool {
+spec fn Goal.was_searched(self, all: Bindings, kept: [Rank], found: Shortlist) -> Bool {
   all.are_for(@facts.school, @rule)
     and are_worth_trying(kept, @rule, @facts)
     and @horizon >= 0
     and cover(@plans, [[@rule.formula]], kept, @rule, @facts)
     and @rule.slot_count() <= Size.max_items()
     and @facts.lessons.size <= Size.max_items()
-    and @is_real(best, all)
-    and @is_best(best, all, all.total())
+    and found.room == 0
+    and @is_real(found, all)
+    and @is_covered(found, all, all.total())
 }
 
-// Every breach is either beyond the horizon, or no earlier than `best`.
+// Every breach is either beyond the horizon, or covered by `found`.
 proof fn is_accounted_for(
   goal: Goal,
   all: Bindings,
   kept: [Rank],
-  best: Candidate?,
+  found: Shortlist,
   values: [Int],
   ranks: [Int],
 ) {
   spec tried = bindings.tried_for(values, goal.rule)
 
-  require goal.was_searched(all, kept, best), fit_in_code(values), fit_in_code(ranks)
+  require goal.was_searched(all, kept, found), fit_in_code(values), fit_in_code(ranks)
   require meaning.is_binding(values, goal.rule, goal.facts.school),
     goal.facts.is_breach(goal.rule, values, ranks)
-  require best is not none or goal.horizon >= goal.facts.lessons.size
+  require found.next is not none or goal.horizon >= goal.facts.lessons.size
 
-  claim is_no_later(best, all.number(tried), ranks)
+  claim found.covers(all.number(tried), ranks)
 
   bindings.is_tried_first(all, goal.facts.school, goal.rule, values)
   same_breaches(goal.rule, goal.facts, values, tried, ranks)
@@ -517,11 +522,11 @@ proof fn is_accounted_for(
     prove every other: List<Int> {
       if goal.facts.is_breach(goal.rule, tried, other)
           and every rank in other { is_among(rank, kept) } {
-        is_no_later(best, all.number(tried), other)
+        found.covers(all.number(tried), other)
       }
     } by {
-      if best is some(found) and any rank in other { rank >= goal.horizon } {
-        witness.horizon_divides(found.lessons, other, goal.horizon)
+      if found.next is some(next) and any rank in other { rank >= goal.horizon } {
+        witness.horizon_divides(next.lessons, other, goal.horizon)
       }
     }
   }
@@ -539,15 +544,17 @@ proof fn same_breaches(rule: Rule, facts: Facts, a: [Int], b: [Int], ranks: [Int
   meaning.ignores_the_rest(facts, rule.formula, a + ranks, b + ranks)
 }
 
-proof fn found_no_breach(goal: Goal, all: Bindings, kept: [Rank]) {
-  require goal.was_searched(all, kept, none), goal.horizon >= goal.facts.lessons.size
+proof fn found_no_breach(goal: Goal, all: Bindings, kept: [Rank], found: Shortlist) {
+  require goal.was_searched(all, kept, found),
+    found.next is none,
+    goal.horizon >= goal.facts.lessons.size
   claim not goal.facts.is_broken(goal.rule)
 
   prove every values: List<Int>, ranks: List<Int> {
     not (meaning.is_binding(values, goal.rule, goal.facts.school)
       and goal.facts.is_breach(goal.rule, values, ranks))
   } by {
-    is_accounted_for(goal, all, kept, none, values, ranks)
+    is_accounted_for(goal, all, kept, found, values, ranks)
   }
 }
 
@@ -555,10 +562,12 @@ proof fn found_the_witness(
   goal: Goal,
   all: Bindings,
   kept: [Rank],
+  found: Shortlist,
   best: Candidate,
   binding: [Int],
 ) {
-  require goal.was_searched(all, kept, best),
+  require goal.was_searched(all, kept, found),
+    found.next == best,
     all.has(binding),
     all.number(binding) == best.binding,
     fit_in_code(binding)
@@ -577,7 +586,7 @@ proof fn found_the_witness(
         or (weight(best.lessons) == weight(ranks) and meaning.is_no_later_binding(binding, values))
     }
   } by {
-    is_accounted_for(goal, all, kept, best, values, ranks)
+    is_accounted_for(goal, all, kept, found, values, ranks)
     bindings.is_tried_first(all, goal.facts.school, goal.rule, values)
   }
 }
