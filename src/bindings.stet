@@ -7,7 +7,8 @@ import ./model { Domain, Rule }
 import ./school { School }
 
 // `counts` says how many values each variable runs through. Their product may not fit in an Int.
-pub type Bindings { rule: read Rule, counts: List<Size> }
+// `skipped` says how many later values each has besides.
+pub type Bindings { rule: read Rule, counts: List<Size>, skipped: List<Size> }
   claim @counts.size == @rule.each_variables.size
 
 // Whether `values` is one of the bindings that are tried.
@@ -65,7 +66,11 @@ pub fn Bindings.new(school: School, rule: Rule) -> Bindings {
     if mentioned.has(slot) { all_values } else { min(all_values, 1) }
   })
 
-  Bindings { rule, counts }
+  skipped: List<Size> = List.filled_by(counts.size, slot => {
+    count(school, rule.each_variables[slot].domain) - counts[slot]
+  })
+
+  Bindings { rule, counts, skipped }
 }
 
 fn count(school: School, domain: Domain) -> Size {
@@ -92,11 +97,40 @@ pub fn Bindings.values(self, number: Int) -> List<Int>? {
       return none
     }
 
-    values[slot] = rest % count + Int(@rule.each_variables[slot].domain is :periods)
+    values[slot] = rest % count + @first_value(slot)
     rest /= count
   }
 
   if rest == 0 { values } else { none }
+}
+
+// The binding that is tried in place of `values`.
+pub fn Bindings.first_alike(self, values: [Int]) -> List<Int> {
+  List.filled_by(values.size, slot => if @skipped[slot] > 0 {
+    @first_value(slot)
+  } else {
+    values[slot]
+  })
+}
+
+// The next binding that differs only in variables that the rule never mentions.
+pub fn Bindings.next_alike(self, values: [Int]) -> List<Int>? {
+  var next = copy values
+  for slot, skipped in reverse @skipped {
+    if skipped == 0 { continue }
+    if values[slot] - @first_value(slot) < skipped {
+      next[slot] += 1
+      return next
+    }
+
+    next[slot] = @first_value(slot)
+  }
+
+  none
+}
+
+fn Bindings.first_value(self, slot: Size) -> Int {
+  Int(@rule.each_variables[slot].domain is :periods)
 }
 
 pub fn Bindings.rough_total(self) -> F64 {
@@ -108,9 +142,7 @@ pub fn Bindings.rough_total(self) -> F64 {
 // The variables' values in a random binding, or none if there are no bindings.
 pub fn Bindings.draw(self, edit rng: Rng) -> List<Int>? {
   if @counts.has(0) { return none }
-  List.filled_by(@counts.size, slot => {
-    rng.below(@counts[slot]) + Int(@rule.each_variables[slot].domain is :periods)
-  })
+  List.filled_by(@counts.size, slot => { rng.below(@counts[slot]) + @first_value(slot) })
 }
 
 // Returns "VAR=VALUE" for each variable, in written order.

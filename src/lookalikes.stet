@@ -29,6 +29,22 @@ pub fn first_of_each(rule: Rule, defines: [Define], machine: Machine) -> List<Ra
   kept
 }
 
+// Gives each lesson before `horizon` the next one there that looks alike, if there is one.
+pub fn next_of_each(
+  rule: Rule,
+  defines: [Define],
+  machine: Machine,
+  horizon: Int,
+) -> Map<Rank, Rank> {
+  aspects = all_inputs(rule.formula, defines).filter(is_aspect)
+  var next = Map<Rank, Rank>(), latest = Map<List<Int>, Rank>()
+  for rank in 0..min(horizon, machine.lessons.size) {
+    if latest.put(sort(rank, aspects, machine), rank) is some(earlier) { next[earlier] = rank }
+  }
+
+  next
+}
+
 // For every breach there is one of `kept` lessons, under the same binding, that is no later.
 pub spec fn are_enough(kept: [Rank], rule: Rule, facts: Facts) -> Bool {
   every values: List<Int>, ranks: List<Int> {

@@ -157,3 +157,60 @@ pub fn World.expected_lines(self) -> List<Text> {
   lines = @rules.map(rule => "{rule.name}: {@verdict(rule)}")
   lines + ["{lines.count(line => not line.ends_with(": ok"))} of {lines.size} rules broken"]
 }
+
+// R16 and R17: each breach's line, but for the rule's name.
+fn World.breaches(self, rule: Rule) -> List<Text> {
+  var found = List<(List<(Bool, Int, Int, Int)>, Text)>(), seen = Set<List<Int>>()
+  in_order = List.filled_by(@lessons.size, line => line).sorted_by(line => @place(line))
+  for (binding, shown) in @bindings(rule.binds) {
+    matching = if rule.body is :forbids {
+      []
+    } else {
+      in_order.filter(line => @is_true(rule, binding, [line]))
+    }
+
+    // The lessons that are named, how many of them are compared, and the line's ending.
+    breaches: List<(List<Int>, Int, Text)> = match rule.body {
+      :forbids => @proof_sets(rule, binding)
+        .map(set => (set.sorted_by(line => @place(line)), set.size, Text("")))
+      :most(n) if matching.size > n => [(matching, n + 1, " ({matching.size - n} over)")]
+      :least(n) if matching.size < n => [(matching, matching.size, " ({n - matching.size} short)")]
+      else => []
+    }
+
+    for (set, compared, ending) in breaches {
+      if rule.body is :forbids and not seen.add(set) { continue }
+      ids = if set.is_empty() { "-" } else { set.map(line => @lessons[line].id).join(" ") }
+      places = set[..compared].map(line => @place(line)).reversed()
+      found.push((places, "broken{shown} by {ids}{ending}"))
+    }
+  }
+
+  // The sort is stable, so ties stay in binding order.
+  found.sorted_by(breach => breach.0[..]).map(breach => breach.1)
+}
+
+// Each rule's breaches, which `expected_list` takes so that it can be tried with many a MAX.
+pub fn World.all_breaches(self) -> List<List<Text>> { @rules.map(rule => @breaches(rule)) }
+
+// R18
+pub fn World.expected_list(self, breaches: [List<Text>], most: Int) -> List<Text> {
+  var lines = List<Text>()
+  for at, rule in @rules {
+    count = breaches[at].size
+    heading: Text = if count == 0 {
+      "ok"
+    } else if count > most {
+      "more than {most} breaches"
+    } else {
+      "{count} breaches"
+    }
+
+    for line in [heading] + breaches[at].first_items(most) { lines.push("{rule.name}: {line}") }
+  }
+
+  start = if breaches.any(each => each.size > most) { "more than " } else { "" }
+  total = breaches.sum(each => min(each.size, most))
+  broken = breaches.count(each => not each.is_empty())
+  lines + ["{start}{total} breaches, {broken} of {@rules.size} rules broken"]
+}

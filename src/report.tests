@@ -34,6 +34,7 @@ fn expect_agreement(
     lessons = timetable.parse(worlds.timetable_text(world), checked.school)
     lines = test_rules(checked, lessons).lines
     expect (seed, lines) == (seed, world.expected_lines())
+    expect_same_lists(seed, world, checked, lessons)
     for at, rule in checked.rules {
       rules += 1
       broken += Int(lines[at].contains(": broken"))
@@ -43,6 +44,16 @@ fn expect_agreement(
 
   expect rules / 4 < broken < rules * 3 / 4
   wanted
+}
+
+// Tries `list` with a MAX that is small, one that is about a rule's count, and the largest.
+fn expect_same_lists(seed: Int, world: World, checked: Model, lessons: [Lesson]) {
+  all = world.all_breaches()
+  count = all[seed % all.size].size
+  for most in Set.of([1 + seed % 5, max(count - seed % 2, 1), 1_000_000]) {
+    expect (seed, most, list_breaches(checked, lessons, most).lines)
+      == (seed, most, world.expected_list(all, most))
+  }
 }
 
 data Trial { rule: read Rule, model: read Model, lessons: [Lesson], line: Str }

@@ -1,7 +1,8 @@
-// Finds a rule's witness (R12, R13).
+// Finds a rule's first breaches, of which the very first is its witness (R12, R13, R16, R17).
 part turns, proofs/search
 
 import ./bindings { Bindings }
+import ./breaches { Breach, Skipped }
 import ./conditions { Alternative, stand_for }
 import ./estimate { Estimate, Estimator }
 import ./exact { numbers }
@@ -25,11 +26,8 @@ pub fn max_plans(lesson_count: Size) -> Int { (2_000_000 / max(lesson_count, 1))
 // steps that are under way.
 type Search { machine: Machine, found: Shortlist, binding: Int = 0, chosen: List<Rank> = [] }
 
-// `binding` has the values of the rule's `each` variables.
-pub data Witness { binding: List<Int>, lessons: ProofSet }
-
 // Returns none if the rule isn't broken. `defines` has the routines of the model's defines.
-pub fn find_witness(rule: Rule, model: Model, lessons: [Lesson], defines: [Routine]) -> Witness? {
+pub fn find_witness(rule: Rule, model: Model, lessons: [Lesson], defines: [Routine]) -> Breach? {
   spec facts = meaning.facts_of(model, lessons)
   proved require machine.can_run(defines, model.defines)
   proved require defines_hide_ranks(model.defines), rule.hides_ranks(signatures_of(model.defines))
@@ -38,21 +36,44 @@ pub fn find_witness(rule: Rule, model: Model, lessons: [Lesson], defines: [Routi
   // The harm: a rule that is broken never passes as ok.
   claim if result is none { not facts.is_broken(rule) }
 
-  job = Job(rule, model, lessons, defines)
-  written = alternatives_as_written(rule, model.defines, job.ranks.size)
-  job.decide(written, model.defines) catch _ { panic("only a turn has a limit") }
+  find_breaches(rule, model, lessons, defines, 0).first()
 }
 
-// What every attempt at one rule starts from. `ranks` has the lessons that are worth trying.
-type Job { rule: read Rule, bindings: Bindings, ranks: List<Rank>, machine: Machine }
+// Returns the first `most` breaches, and one more if there is one. That one lacks its `surplus`.
+pub fn find_breaches(
+  rule: Rule,
+  model: Model,
+  lessons: [Lesson],
+  defines: [Routine],
+  most: Size,
+) -> List<Breach> {
+  proved require machine.can_run(defines, model.defines)
+  proved require defines_hide_ranks(model.defines), rule.hides_ranks(signatures_of(model.defines))
+
+  job = Job(rule, model, lessons, defines, most)
+  written = alternatives_as_written(rule, model.defines, job.ranks.size)
+  job.decide(written) catch _ { panic("only a turn has a limit") }
+}
+
+// What every attempt at one rule starts from. `ranks` has the lessons that are worth trying, and
+// `most` is how many breaches will be shown.
+type Job {
+  rule: read Rule,
+  defines: [Define],
+  bindings: Bindings,
+  ranks: List<Rank>,
+  machine: Machine,
+  most: Size,
+}
+  claim @machine.facts.has_defines(@defines)
   claim @bindings.are_for(@machine.facts.school, @rule)
   claim are_worth_trying(@ranks, @rule, @machine.facts)
   claim @machine.variables.size == @rule.slot_count() and @machine.has_small_variables()
 
-fn Job.new(rule: Rule, model: Model, lessons: [Lesson], defines: [Routine]) -> Job {
+fn Job.new(rule: Rule, model: Model, lessons: [Lesson], defines: [Routine], most: Size) -> Job {
   proved require machine.can_run(defines, model.defines)
   proved require defines_hide_ranks(model.defines), rule.hides_ranks(signatures_of(model.defines))
-  claim identical(result.rule, rule)
+  claim identical(result.rule, rule) and result.most == most
   claim identical(result.machine.facts, meaning.facts_of(model, lessons))
 
   evaluator = Machine(model, lessons, defines, rule.slot_count())
@@ -62,7 +83,14 @@ fn Job.new(rule: Rule, model: Model, lessons: [Lesson], defines: [Routine]) -> J
     List.filled_by(lessons.size, rank => Rank(rank))
   }
 
-  Job { rule, bindings: Bindings(model.school, rule), ranks, machine: evaluator }
+  Job {
+    rule,
+    defines: model.defines,
+    bindings: Bindings(model.school, rule),
+    ranks,
+    machine: evaluator,
+    most,
+  }
 }
 
 // The proof sets of `never … where x or y` are those of x and those of y, so each gets its own
@@ -97,12 +125,12 @@ fn Job.plan(self, alternatives: [Alternative], edit evaluator: Machine) -> List<
   plans
 }
 
-fn Job.search(self, plans: [Plan], take evaluator: Machine) -> Witness? {
+fn Job.search(self, plans: [Plan], take evaluator: Machine) -> List<Breach> {
   spec facts = @machine.facts
   proved require evaluator.is_like(@machine), @has_plans(plans)
-  claim if succeeds { is_verdict(result, @rule, facts) }
 
-  var search = Search { machine: evaluator, found: Shortlist(0, @rule.quantifier is :never_all) }
+  nothing_yet = Shortlist(@most, is_by_set: @rule.quantifier is :never_all)
+  var search = Search { machine: evaluator, found: nothing_yet }
   lesson_count = @machine.lessons.size
 
   // A set that lies wholly before some rank is earlier than any that doesn't. So this looks only
@@ -111,19 +139,48 @@ fn Job.search(self, plans: [Plan], take evaluator: Machine) -> Witness? {
   var horizon = if @rule.lesson_variables == 1 { lesson_count } else { @rule.lesson_variables }
   loop {
     search.try_bindings(@rule, @bindings, plans, horizon)
-    spec goal = Goal { rule: @rule, plans, horizon, facts }
-    if search.found.next is some(best) {
-      binding = @bindings.values(best.binding) else panic("this binding was tried")
-      proof found_the_witness(goal, @bindings, @ranks, search.found, best, binding)
-      return Witness { binding, lessons: best.lessons }
-    }
+    var first = @first_breaches(replace(edit search.found, nothing_yet), horizon)
+    if first.size > @most or horizon >= lesson_count {
+      if @rule.quantifier is :at_most(_) {
+        search.add_surplus(edit first[..min(first.size, @most)], @rule, @bindings, plans)
+      }
 
-    if horizon >= lesson_count {
-      proof found_no_breach(goal, @bindings, @ranks, search.found)
-      return none
+      return first
     }
 
     horizon *= 2
+  }
+}
+
+// The first breaches before `horizon`, with those that the search skipped.
+fn Job.first_breaches(self, take found: Shortlist, horizon: Int) -> List<Breach> {
+  tried = found.into_list().map(each => Breach {
+    binding: @bindings.values(each.binding) else panic("this binding was tried"),
+    lessons: each.lessons,
+  })
+
+  if @most == 0 or tried.is_empty() { return tried }
+  skipped: Skipped = if @rule.quantifier is not :never_all {
+    :bindings(@bindings)
+  } else if @rule.lesson_variables > 1 {
+    :lessons(lookalikes.next_of_each(@rule, @defines, @machine, horizon))
+  } else {
+    :lessons(Map())
+  }
+
+  breaches.first_of_all(tried, skipped, @most + 1)
+}
+
+// Gives each breach of an `at most` the rest of its matches. Only those that are shown are worth
+// the time and the memory.
+fn Search.add_surplus(edit self, edit shown: [Breach], rule: Rule, all: Bindings, plans: [Plan]) {
+  var known = Map<List<Int>, List<Rank>>()
+  for edit breach in shown {
+    values = all.first_alike(breach.binding)
+    breach.surplus = known.get_or_insert_by(values, () => {
+      @machine.set_first(values)
+      copy @first_matches(plans, rule, @machine.lessons.size)[breach.lessons.size..]
+    })
   }
 }
 

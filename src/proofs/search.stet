@@ -213,7 +213,7 @@ spec fn Job.has_plans(self, plans: [Plan]) -> Bool {
     and cover(plans, [[@rule.formula]], @ranks, @rule, @machine.facts)
 }
 
-spec fn is_verdict(verdict: Witness?, rule: Rule, facts: Facts) -> Bool {
+spec fn is_verdict(verdict: Breach?, rule: Rule, facts: Facts) -> Bool {
   if verdict is some(found) {
     facts.is_witness(rule, found.binding, found.lessons)
   } else {
