@@ -1,5 +1,6 @@
 // check MODEL
 // test MODEL TIMETABLE
+// list MODEL TIMETABLE [MAX]
 //
 // This is the only module that reaches files and streams.
 import io
@@ -8,10 +9,14 @@ import ./checker
 import ./lesson { Lesson }
 import ./model { Model }
 import ./problem { Problem }
-import ./report
+import ./report { Report }
 import ./timetable
 
-const usage = "usage: check MODEL, or test MODEL TIMETABLE"
+const usage = "usage: check MODEL, test MODEL TIMETABLE, or list MODEL TIMETABLE [MAX]"
+
+// R18
+type Max = Int where 1 <= it <= 1_000_000
+const default_max: Max = 100
 
 // `line` is bytes, since a path is printed as it was given, and needn't be UTF-8.
 data Failure { exit_code: u8, line: List<u8> }
@@ -45,30 +50,54 @@ fn load_timetable(file: Setting, model: Model) -> List<Lesson> {
 
 fn as_text(lines: [Text]) -> Text { lines.join("\n") + "\n" }
 
+fn output_of(verdicts: Report) -> Output {
+  Output {
+    exit_code: if verdicts.broken_rules == 0 { 0 } else { 1 },
+    text: as_text(verdicts.lines),
+  }
+}
+
+spec fn passes_on(output: Output, verdicts: Report) -> Bool {
+  output.text == as_text(verdicts.lines)
+    and output.exit_code == if verdicts.broken_rules == 0 { 0 } else { 1 }
+}
+
+fn misuse() -> Failure { Failure { exit_code: 2, line: usage.bytes } }
+
+// Takes the arguments after TIMETABLE.
+fn parse_max(arguments: [Setting]) -> Max? {
+  if arguments.is_empty() { return default_max }
+  [digits] = arguments else return none
+  Max.of(try digits.parse_digits(10))
+}
+
 fn run() -> Output {
   // A failure comes with no report, and can't be taken for a verdict.
   claim if fails failure { 2 <= failure.exit_code <= 5 }
   claim never uses Stdout
 
   // The whole report is passed on, and the exit code is 0 just when no rule is broken.
-  claim every report.test_rules(_, _) returned verdicts {
-    succeeds
-      and result.text == as_text(verdicts.lines)
-      and result.exit_code == if verdicts.broken_rules == 0 { 0 } else { 1 }
+  claim every report.test_rules(_, _) returned verdicts { succeeds and passes_on(result, verdicts) }
+  claim every report.list_breaches(_, _, _) returned verdicts {
+    succeeds and passes_on(result, verdicts)
   }
 
-  match Env.args() {
+  arguments = Env.args()
+  match arguments {
     [command, model_file] if command == "check" => Output {
       exit_code: 0,
       text: "ok: {load_model(model_file).rules.size} rules\n",
     }
     [command, model_file, timetable_file] if command == "test" => {
       model = load_model(model_file)
-      verdicts = report.test_rules(model, load_timetable(timetable_file, model))
-      exit_code: u8 = if verdicts.broken_rules == 0 { 0 } else { 1 }
-      Output { exit_code, text: as_text(verdicts.lines) }
+      output_of(report.test_rules(model, load_timetable(timetable_file, model)))
     }
-    else => fail Failure { exit_code: 2, line: usage.bytes }
+    [command, model_file, timetable_file, ..] if command == "list" => {
+      most = parse_max(arguments[3..]) else fail misuse()
+      model = load_model(model_file)
+      output_of(report.list_breaches(model, load_timetable(timetable_file, model), most))
+    }
+    else => fail misuse()
   }
 }
 

@@ -42,7 +42,7 @@ awk 'BEGIN {
 }' > school
 
 echo "Exit codes and paths"
-expect 2 "" "usage: check MODEL, or test MODEL TIMETABLE" --help
+expect 2 "" "usage: check MODEL, test MODEL TIMETABLE, or list MODEL TIMETABLE [MAX]" --help
 odd=$(printf 'no such \377 file')
 expect 3 "" "$odd: cannot read" check "$odd"
 two_lines=$(printf 'no such\nfile')
