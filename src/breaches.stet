@@ -1,27 +1,27 @@
 // The search skips breaches that only repeat an earlier one: those with a later lesson that looks
 // alike, and those with a later value for a variable that the rule ignores. This puts them back,
 // and puts all of them in order (R16, R17).
+import sorted { SortedMap }
 import ./bindings { Bindings }
-import ./witness { ProofSet, Rank, is_earlier }
+import ./witness { ProofSet, Rank }
 
 // `binding` has the values of the rule's `each` variables. For `at most N`, `lessons` has the first
 // N + 1 matches, and `surplus` has the rest, in ascending order.
-pub data Breach { binding: List<Int>, lessons: ProofSet, surplus: List<Rank> = [] }
+pub data Breach { lessons: ProofSet, binding: List<Int>, surplus: List<Rank> = [] }
+
+// R17: lists compare item by item, just as R13 compares sets and R11 orders bindings.
+pub Breach is Ordered
 
 // What was skipped. `lessons` has the next look-alike of each lesson that has one.
 pub type Skipped = lessons(Map<Rank, Rank>) | bindings(Bindings)
 
-fn is_before(a: Breach, b: Breach) -> Bool {
-  if a.lessons == b.lessons { a.binding < b.binding } else { is_earlier(a.lessons, b.lessons) }
-}
-
 // The first `wanted` of the breaches that were `found`, and of those that they stand for.
 pub fn first_of_all(take found: List<Breach>, skipped: Skipped, wanted: Size) -> List<Breach> {
-  var first = List<Breach>(), waiting = Heap.of(found, is_before)
+  var first = List<Breach>(), waiting = SortedMap<Breach, ()>()
+  for breach in take found { _ = waiting.put(breach, ()) }
   while first.size < wanted {
-    breach = waiting.pop(is_before) else break
-    if first.last() == breach { continue }  // A set can be reached from several earlier ones.
-    for later in take skipped.after(breach) { waiting.push(later, is_before) }
+    breach = waiting.pop_first()?.key else break
+    for later in take skipped.after(breach) { _ = waiting.put(later, ()) }
     first.push(breach)
   }
 
