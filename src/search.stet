@@ -138,7 +138,7 @@ fn Job.search(self, plans: [Plan], take evaluator: Machine) -> List<Breach> {
   // lessons.
   var horizon = if @rule.lesson_variables == 1 { lesson_count } else { @rule.lesson_variables }
   loop {
-    search.try_bindings(@rule, @bindings, plans, horizon)
+    search.try_bindings(@rule, @bindings, @ranks, plans, horizon)
     var first = @first_breaches(replace(edit search.found, nothing_yet), horizon)
     if first.size > @most or horizon >= lesson_count {
       if @rule.quantifier is :at_most(_) {
@@ -185,8 +185,16 @@ fn Search.add_surplus(edit self, edit shown: [Breach], rule: Rule, all: Bindings
 }
 
 // Tries the bindings in order. Once the very first lessons are a proof set, and no proof set can
-// have fewer, no later binding can win.
-fn Search.try_bindings(edit self, rule: Rule, bindings: Bindings, plans: [Plan], horizon: Int) {
+// have fewer, no later binding can win. Nor can one add to a `never` that has every set of the
+// `kept` lessons so far. That takes long to see, so it's checked ever more rarely.
+fn Search.try_bindings(
+  edit self,
+  rule: Rule,
+  bindings: Bindings,
+  kept: [Rank],
+  plans: [Plan],
+  horizon: Int,
+) {
   spec goal = Goal { rule, plans, horizon, facts: old @machine.facts }
   proved require @is_ready(rule), @found.all().size == 0, are_plans_for(plans, rule, goal.facts)
   proved require bindings.are_for(goal.facts.school, rule)
@@ -200,6 +208,11 @@ fn Search.try_bindings(edit self, rule: Rule, bindings: Bindings, plans: [Plan],
 
   @binding = 0
   while bindings.values(@binding) is some(values) {
+    if @found.is_by_set and @binding.is_power_of_two() {
+      in_sight = kept[..kept.partition_point(rank => rank < horizon)]
+      if @found.has_every_set(rule.lesson_variables, in_sight) { return }
+    }
+
     spec before = @found
     @machine.set_first(values)
     @try_binding(rule, plans, horizon)

@@ -7,9 +7,10 @@ import ./report
 import ./spellings { Speller }
 import ./timetable
 
-// Returns the report's line for `rule`, on 3,000 lessons that fill each day and period for each of
-// 30 teachers. L0 is first, and L(n + 30) is in the next period after Ln, with the same teacher.
-fn verdict(rule: Str, defines: Str = "") -> Text {
+// Returns a model whose one rule is `rule`, and 3,000 lessons that fill each day and period for
+// each of 30 teachers. L0 is first, and L(n + 30) is in the next period after Ln, with the same
+// teacher.
+fn full_school(rule: Str, defines: Str = "") -> (Model, List<Lesson>) {
   teachers = List.filled_by(30, index => "t{index}").join(", ")
   checked = checker.check("""
     days d0, d1, d2, d3, d4; periods 20; teacher {teachers};
@@ -20,7 +21,20 @@ fn verdict(rule: Str, defines: Str = "") -> Text {
     rule q: {rule};
     """)
   lines = List.filled_by(3000, n => "L{n} A d{n / 600} {n / 30 % 20 + 1} t{n % 30} c r s\n")
-  report.test_rules(checked, timetable.parse(lines.join(""), checked.school)).lines[0]
+  lessons = timetable.parse(lines.join(""), checked.school)
+  (checked, lessons)
+}
+
+fn verdict(rule: Str, defines: Str = "") -> Text {
+  (checked, lessons) = full_school(rule, defines)
+  report.test_rules(checked, lessons).lines[0]
+}
+
+// Returns the heading that `list` gives the rule, and its last line.
+fn listed(rule: Str, most: Size = 100) -> (Text, Text) {
+  (checked, lessons) = full_school(rule)
+  lines = report.list_breaches(checked, lessons, most).lines
+  (lines[0], lines[lines.size - 2])
 }
 
 test "lessons are looked up by the equations that tie them together" {
@@ -218,4 +232,16 @@ test "a rule of one lesson ends, with the same line, wherever its `or`s are" {
 test "a split gets a longer turn only if it should end in it" {
   expect allowance_for_split(Estimate { planning: 50, search: 400.0 }, as_written: 100) == 450
   expect allowance_for_split(Estimate { planning: 50, search: 401.0 }, as_written: 100) == 150
+}
+
+test "a runaway `never` skips the bindings that can't add to its list" {
+  binds = List.filled_by(30, index => "p{index}: period").join(", ")
+  sum = List.filled_by(30, index => "p{index}").join(" + ")
+  (body, ending) = each(
+    ("never a where", "by L99"),
+    ("never a, b where", "by L8 L14"),
+    ("never a, b, e, f where a.teacher != b.teacher and", "by L3 L4 L6 L8"),
+  )
+  (heading, last) = listed("each {binds}: {body} {sum} > 31")
+  expect heading == "q: more than 100 breaches" and last.ends_with("p28=1 p29=3 {ending}")
 }

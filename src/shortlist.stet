@@ -1,5 +1,5 @@
 // Keeps the first few of the breaches that a search comes upon, in whatever order it does (R17).
-import ./witness { Candidate, ProofSet, is_earlier, is_no_later, weight }
+import ./witness { Candidate, ProofSet, Rank, is_earlier, is_no_later, weight }
 
 // `held` has the first `room` breaches, with the latest on top. `next` is the first of the rest, so
 // with no room it is the witness. If `is_by_set`, a set is one breach whatever its binding, and
@@ -85,6 +85,18 @@ fn Shortlist.hold(edit self, take found: Candidate) -> Candidate? {
   left_out = @held.replace_first(found, is_later)
   _ = @sets.swap_remove(left_out.lessons)
   left_out
+}
+
+// Whether nothing would change if `chosen` were offered with any `count` of `ranks`. Those are in
+// ascending order, and come before all of `chosen`.
+pub fn Shortlist.has_every_set(self, count: Size, ranks: [Rank], chosen: ProofSet = []) -> Bool {
+  if @next is some(next) and not is_earlier(chosen, next.lessons) { return true }
+  if count == 0 { return @sets.has(chosen) }
+  for at, rank in ranks {
+    if not @has_every_set(count - 1, ranks[..at], copy chosen + [rank]) { return false }
+  }
+
+  true
 }
 
 // The breaches that are held, and `next`, in no order.

@@ -28,3 +28,16 @@ test "the first breaches are kept, and one more" (masks: List<u8>, is_by_set: Bo
   expect found.next == expected.get(room)
   expect in_order(found.into_list()) == expected.first_items(room + 1)
 }
+
+test "it has every set only if none that comes before `next` is missing" {
+  var found = Shortlist(2, is_by_set: true)
+  for lessons in [ProofSet([1, 0]), [5, 1], [9, 0]] {
+    found.offer(Candidate { binding: 0, lessons })
+  }
+
+  expect found.has_every_set(2, [0, 1, 9])
+  expect not found.has_every_set(2, [0, 1, 5, 9])
+
+  found.offer(Candidate { binding: 1, lessons: [5, 0] })
+  expect found.has_every_set(2, [0, 1, 5, 9])
+}
