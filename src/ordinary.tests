@@ -1,4 +1,5 @@
 // An ordinary school of 1,204 lessons, for the tests of how much work a rule takes.
+import random
 import ./bindings { Bindings }
 import ./checker
 import ./estimate { Estimator }
@@ -38,6 +39,18 @@ pub fn lessons_for(model: Model) -> List<Lesson> {
 
   run = List.filled_by(4, n => "X{n + 1} B Fri {n + 3} t80 c40 r40 s0\n")
   timetable.parse((regular + run).join(""), model.school)
+}
+
+// The same classes and periods, with random teachers, rooms and subjects. Hundreds of lessons are
+// double booked, or run on.
+pub fn careless_lessons_for(model: Model) -> List<Lesson> {
+  var rng = random.new(0)
+  lines = List.filled_by(1200, n => {
+    places = "t{rng.below(40)} c{n % 40} r{rng.below(40)} s{rng.below(2)}"
+    "L{n} AB {days[n / 240]} {n / 40 % 6 + 1} {places}\n"
+  })
+
+  timetable.parse(lines.join(""), model.school)
 }
 
 // Calls `use` with a model whose one rule is `rule`, and an estimator for it.

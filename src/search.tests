@@ -245,3 +245,63 @@ test "a runaway `never` skips the bindings that can't add to its list" {
   (heading, last) = listed("each {binds}: {body} {sum} > 31")
   expect heading == "q: more than 100 breaches" and last.ends_with("p28=1 p29=3 {ending}")
 }
+
+test "a runaway rule gives its first breaches without looking for the rest" {
+  (rule, last) = each(
+    ("never a, b, e, f where true", "L3 L4 L6 L8"),
+    ("never a, b, e, f where a.teacher != b.teacher or clash(e, f)", "L3 L4 L6 L8"),
+    ("never a, b, e, f where f.day == d4 and a.teacher != f.teacher", "L0 L6 L9 L2400"),
+  )
+  expect listed(rule) == ("q: more than 100 breaches", "q: broken by {last}")
+}
+
+test "a list is made of look-alike lessons without trying them" {
+  // Comparing with `true` keeps each rule from being taken apart.
+  circle = "a.day < b.day and b.day < e.day and e.day < f.day and f.day < a.day"
+  expect listed("never a, b, e, f where ({circle}) == true", 1_000_000).0 == "q: ok"
+  last_day = "a.day == d4 and b.day == d4 and e.day == d4 and f.day == d4"
+  expect listed("never a, b, e, f where ({last_day}) == true")
+    == ("q: more than 100 breaches", "q: broken by L2403 L2404 L2406 L2408")
+}
+
+test "a variable that the rule doesn't mention gives more breaches, and no more work" {
+  binds = List.filled_by(70, index => "w{index}: week").join(", ")
+  head = "each {binds}, t: teacher:"
+  expect listed("{head} at least 100 l where l.teacher == t").0 == "q: ok"
+  expect listed("{head} never l where l.teacher == t and t == t29").0 == "q: 100 breaches"
+  (heading, last) = listed("{head} at least 1 l where l.teacher == t and t != t3 and t != t7", 6)
+  expect heading == "q: more than 6 breaches"
+  expect last.ends_with(" w67=A w68=B w69=A t=t7 by - (1 short)")
+}
+
+// Returns all of the lines of `list`, on a careless draft for the ordinary school.
+fn careless_list(declarations: Str) -> List<Text> {
+  checked = ordinary.model_with(declarations)
+  report.list_breaches(checked, ordinary.careless_lessons_for(checked), 1_000_000).lines
+}
+
+test "a tied `never` lists all of its breaches in time, wherever its `or`s are" {
+  set_time_limit(120s)
+  var total = 0
+  for seed in 0..20 {
+    lessons: List<Text> = if seed % 4 == 0 { ["a", "b", "c"] } else { ["a", "b", "c", "d"] }
+    var speller = Speller(seed, lessons.map(name => (name, "lesson")) + [("w", "week")])
+    condition = speller.ties(lessons, depth: 2)
+    head = "rule z: each w: week: never {lessons.join(", ")} where"
+    lines = careless_list("{speller.defines.join("\n")} {head} {condition.text};")
+    expect (seed, lines) == (seed, careless_list("{head} {condition.alternatives.join(" or ")};"))
+    total += lines.size
+  }
+
+  expect total > 10_000
+}
+
+test "an `at most` names each match once, when its alternatives are looked up" {
+  head = "rule z: each t: teacher, k: class, d: day, p: period: at most 4 l where"
+  lines = careless_list("{head} now(l, A, d, p) and (l.teacher == t or l.class == k);")
+  expect lines.size > 100
+
+  // This is searched whole, and looked up by its day and period alone.
+  expect lines
+    == careless_list("{head} now(l, A, d, p) and (l.teacher == t or l.class == k) == true;")
+}

@@ -58,7 +58,7 @@ echo "Output that is lost never passes for a verdict"
 echo "L A d0 1 t0 c0 r0 s" > t
 { cat school; seq -f 'rule q%g: never a where true;' 20000; } > many
 echo "rule q: never a where true;" | cat school - > one
-for command in "check one" "test school t" "test one t" "test many t"; do
+for command in "check one" "test school t" "test one t" "test many t" "list school t" "list many t"; do
   code=0
   "$PROGRAM" $command > /dev/full 2> err || code=$?
   same "$command on a full disk" "101, 1 line" "$code, $(grep -c . err) line"
@@ -66,8 +66,11 @@ done
 
 # The program only starts once its reader has gone, since a pipe could hold the whole report.
 mkfifo gone
-{ cat gone; "$PROGRAM" test many t 2> err || echo $? > code; } | { exec <&-; : > gone; }
-same "a closed pipe" "141|" "$(cat code)|$(cat err)"
+for command in test list; do
+  { cat gone; "$PROGRAM" $command many t 2> err || echo $? > code; } | { exec <&-; : > gone; }
+  same "$command on a closed pipe" "141|" "$(cat code)|$(cat err)"
+  rm code
+done
 
 echo "Long and deep expressions"
 { cat school; echo "rule q: never a where $(repeat 'not ' 1000001) true;"; } > m
@@ -112,3 +115,27 @@ expect_verdict 1 "broken for o=r7 w=B d=d4 by $(seq -f 'L%g' -s ' ' 80007 2500 9
   echo "rule q: never a, b, c, d where next(a, b) and next(b, c) and next(c, d) and a.room != d.room;"
 } > m
 expect_verdict 0 "ok"
+
+# expect_list HEADING LAST_BREACH RULE, with the largest MAX, on the timetable t.
+expect_list() {
+  { cat school; echo "rule q: $3;"; } > m
+  code=0
+  timeout 60 "$PROGRAM" list m t 1000000 > out || code=$?
+  same "$3" "1|q: $1|q: $2" "$code|$(head -n 1 out)|$(tail -n 2 out | head -n 1)"
+}
+
+echo "100,000 lessons, in which every teacher is always double booked"
+awk 'BEGIN {
+  for (n = 0; n < 100000; n++) {
+    i = n % 2500
+    print "L" n, "AB", "d" int(n / 20000), int(n / 2500) % 8 + 1, "t" int(i / 2), "c" i, "r" i, "s"
+  }
+}' > t
+expect_list "50000 breaches" "broken by L99998 L99999" "never a, b where clash(a, b) and ($shared)"
+expect_list "50000 breaches" "broken for u=t1249 d=d4 p=8 by L99998 L99999 (1 over)" \
+  "each u: teacher, d: day, p: period: at most 1 l where l.teacher == u and l.day == d and l.period == p"
+
+echo "A million breaches of a runaway rule"
+expect_list "more than 1000000 breaches" "broken by L14 L36 L56 L71" "never a, b, c, d where true"
+expect_list "more than 1000000 breaches" "broken for k=c399 u=t2499 by - (1 short)" \
+  "each k: class, u: teacher: at least 1 l where k != k and l.teacher == u"
