@@ -2,14 +2,14 @@
 part proofs/bindings
 
 import random { Rng }
-import ./meaning { first_value, is_binding }
-import ./model { Domain, Rule }
+import ./meaning { first_value, is_binding, last_value }
+import ./model { Domain, Rule, Slot }
 import ./school { School }
 
 // `counts` says how many values each variable runs through. Their product may not fit in an Int.
 // `skipped` says how many later values each has besides.
 pub type Bindings { rule: read Rule, counts: List<Size>, skipped: List<Size> }
-  claim @counts.size == @rule.each_variables.size
+  claim @counts.size == @rule.each_variables.size == @skipped.size
 
 // Whether `values` is one of the bindings that are tried.
 pub spec fn Bindings.has(self, values: [Int]) -> Bool {
@@ -55,8 +55,28 @@ pub spec fn Bindings.are_for(self, school: School, rule: Rule) -> Bool {
   }
 }
 
+// Whether just those later values are `skipped`.
+pub spec fn Bindings.skip_for(self, school: School, rule: Rule) -> Bool {
+  identical(@rule.each_variables, rule.each_variables)
+    and every slot, variable in rule.each_variables {
+      @skipped[slot]
+        == if rule.formula.mentions(slot) {
+          0
+        } else {
+          max(last_value(variable.domain, school) - first_value(variable.domain), 0)
+        }
+    }
+}
+
+// Whether two bindings differ only in variables that the rule ignores.
+pub spec fn are_alike(a: [Int], b: [Int], rule: Rule) -> Bool {
+  a.size == b.size and every slot: Slot {
+    if slot < a.size and rule.formula.mentions(slot) { a[slot] == b[slot] }
+  }
+}
+
 pub fn Bindings.new(school: School, rule: Rule) -> Bindings {
-  claim result.are_for(school, rule)
+  claim result.are_for(school, rule) and result.skip_for(school, rule)
 
   // A variable that the rule never mentions changes no proof set, and of bindings that tie, the
   // first is reported. So only its first value is needed.
@@ -106,6 +126,10 @@ pub fn Bindings.values(self, number: Int) -> List<Int>? {
 
 // The binding that is tried in place of `values`.
 pub fn Bindings.first_alike(self, values: [Int]) -> List<Int> {
+  claim every school: School, rule: Rule {
+    if @skip_for(school, rule) { are_alike(result, values, rule) }
+  }
+
   List.filled_by(values.size, slot => if @skipped[slot] > 0 {
     @first_value(slot)
   } else {
@@ -113,10 +137,37 @@ pub fn Bindings.first_alike(self, values: [Int]) -> List<Int> {
   })
 }
 
+pub spec fn is_later_alike(later: [Int], values: [Int], rule: Rule, school: School) -> Bool {
+  is_binding(later, rule, school) and are_alike(later, values, rule) and values < later
+}
+
 // The next binding that differs only in variables that the rule never mentions.
 pub fn Bindings.next_alike(self, values: [Int]) -> List<Int>? {
+  proved require values.size == @rule.each_variables.size
+  claim every school: School, rule: Rule {
+    if @skip_for(school, rule) and is_binding(values, rule, school) and result is some(next) {
+      is_later_alike(next, values, rule, school)
+    }
+  }
+
+  claim every school: School, rule: Rule, other: List<Int> {
+    if @skip_for(school, rule)
+        and is_binding(values, rule, school)
+        and is_later_alike(other, values, rule, school) {
+      result is some(next) and next <= other
+    }
+  }
+
   var next = copy values
   for slot, skipped in reverse @skipped {
+    invariant next.size == values.size and every at in 0..values.size {
+      if at < slot or @skipped[at] == 0 {
+        next[at] == values[at]
+      } else {
+        next[at] == @first_value(at) and values[at] - next[at] >= @skipped[at]
+      }
+    }
+
     if skipped == 0 { continue }
     if values[slot] - @first_value(slot) < skipped {
       next[slot] += 1

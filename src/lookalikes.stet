@@ -9,14 +9,29 @@ import ./meaning { Facts }
 import ./model { Addend, Define, Formula, Input, Operand, Rule }
 import ./witness { Rank, is_among, weight }
 
+// Whether `inputs` has all that a `never` reads, and it can't tell lessons apart in any other way.
+pub spec fn are_inputs_of(inputs: [Input], rule: Rule, facts: Facts) -> Bool {
+  rule.quantifier is :never_all
+    and has_inputs_of(inputs, rule.formula)
+    and follows_calls(inputs, facts.defines, inputs.size)
+    and model.defines_hide_ranks(facts.defines)
+    and rule.hides_ranks(model.signatures_of(facts.defines))
+}
+
+// Whether a lesson is only left out of `kept` if `wanted` earlier ones are of its sort.
+pub spec fn are_firsts(kept: [Rank], inputs: [Input], wanted: Int, facts: Facts) -> Bool {
+  every rank in 0..facts.lessons.size {
+    is_among(rank, kept) or place_in_sort(rank, inputs.filter(is_aspect), facts) >= wanted
+  }
+}
+
 // Returns the lessons that the witness of a `never` can be made of, in ascending order.
-pub fn first_of_each(rule: Rule, defines: [Define], machine: Machine) -> List<Rank> {
-  proved require identical(machine.facts.defines, defines), rule.quantifier is :never_all
-  proved require model.defines_hide_ranks(defines), rule.hides_ranks(model.signatures_of(defines))
+pub fn first_of_each(rule: Rule, inputs: [Input], machine: Machine) -> List<Rank> {
+  proved require are_inputs_of(inputs, rule, machine.facts)
   claim witness.is_ascending(result) and every rank in result { rank < machine.lessons.size }
   claim are_enough(result, rule, machine.facts)
+  claim are_firsts(result, inputs, rule.lesson_variables, machine.facts)
 
-  inputs = all_inputs(rule.formula, defines)
   kept = first_of_each_sort(inputs.filter(is_aspect), rule.lesson_variables, machine)
   prove every values: List<Int>, ranks: List<Int> {
     if machine.facts.is_breach(rule, values, ranks) {
@@ -30,15 +45,26 @@ pub fn first_of_each(rule: Rule, defines: [Define], machine: Machine) -> List<Ra
 }
 
 // Gives each lesson before `horizon` the next one there that looks alike, if there is one.
-pub fn next_of_each(
-  rule: Rule,
-  defines: [Define],
-  machine: Machine,
-  horizon: Int,
-) -> Map<Rank, Rank> {
-  aspects = all_inputs(rule.formula, defines).filter(is_aspect)
+pub fn next_of_each(inputs: [Input], machine: Machine, horizon: Int) -> Map<Rank, Rank> {
+  spec facts = machine.facts
+  proved require horizon >= 0
+  claim is_chain(result, inputs.filter(is_aspect), facts, min(horizon, facts.lessons.size))
+
+  aspects = inputs.filter(is_aspect)
   var next = Map<Rank, Rank>(), latest = Map<List<Int>, Rank>()
   for rank in 0..min(horizon, machine.lessons.size) {
+    invariant is_chain(next, aspects, facts, rank)
+    invariant every sort: List<Int> {
+      if latest.get(sort) is some(last) {
+        last < rank
+          and not next.has(last)
+          and sort_of(last, aspects, facts) == sort
+          and count_before(rank, sort, aspects, facts) == place_in_sort(last, aspects, facts) + 1
+      } else {
+        count_before(rank, sort, aspects, facts) == 0
+      }
+    }
+
     if latest.put(sort(rank, aspects, machine), rank) is some(earlier) { next[earlier] = rank }
   }
 
@@ -74,7 +100,7 @@ fn is_aspect(input: Input) -> Bool {
 }
 
 // What the formula may read, by itself or through calls.
-fn all_inputs(formula: Formula, defines: [Define]) -> List<Input> {
+pub fn all_inputs(formula: Formula, defines: [Define]) -> List<Input> {
   claim has_inputs_of(result, formula) and follows_calls(result, defines, result.size)
 
   var inputs = formula.inputs(), done = 0
@@ -93,14 +119,14 @@ fn all_inputs(formula: Formula, defines: [Define]) -> List<Input> {
   inputs
 }
 
-spec fn has_inputs_of(inputs: [Input], formula: Formula) -> Bool {
+pub spec fn has_inputs_of(inputs: [Input], formula: Formula) -> Bool {
   every input: Input {
     if formula.reads(input) { inputs.has(input) }
   }
 }
 
 // Whether `inputs` has the inputs of each define that is among its first `count`.
-spec fn follows_calls(inputs: [Input], defines: [Define], count: Int) -> Bool {
+pub spec fn follows_calls(inputs: [Input], defines: [Define], count: Int) -> Bool {
   every place in 0..min(count, inputs.size) {
     if inputs[place] is :define(at) and defines.get(at) is some(define) {
       has_inputs_of(inputs, define.formula)
@@ -162,4 +188,20 @@ spec fn sort_of(rank: Int, aspects: [Input], facts: Facts) -> [Int] {
 
 spec fn count_before(rank: Int, sort: [Int], aspects: [Input], facts: Facts) -> Int {
   range_list(0, rank).count(earlier => sort_of(earlier, aspects, facts) == sort)
+}
+
+spec fn place_in_sort(rank: Int, aspects: [Input], facts: Facts) -> Int {
+  count_before(rank, sort_of(rank, aspects, facts), aspects, facts)
+}
+
+// Whether `next` links all of the lessons of each sort that come before `end`, in order.
+spec fn is_chain(next: Map<Rank, Rank>, aspects: [Input], facts: Facts, end: Int) -> Bool {
+  (every rank, later in next {
+    rank < later < end
+      and sort_of(rank, aspects, facts) == sort_of(later, aspects, facts)
+      and place_in_sort(later, aspects, facts) == place_in_sort(rank, aspects, facts) + 1
+  })
+    and every rank in 0..end {
+      place_in_sort(rank, aspects, facts) == 0 or any _, later in next { later == rank }
+    }
 }

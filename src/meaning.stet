@@ -1,10 +1,11 @@
-// What an expression means (R9), and what breaks a rule (R11 to R13). Only claims use this, so it
-// is written to be plain and not quick.
+// What an expression means (R9), and what breaks a rule (R11 to R13, R16, R17). Only claims use
+// this, so it is written to be plain and not quick.
 //
 // `variables` has the value of each slot. An index that is out of range has some meaning here, but
 // a model that has passed its checks has none.
 part proofs/meaning
 
+import ./breaches { Breach }
 import ./lesson { Lesson, clash, runs }
 import ./model { Addend, Define, Domain, Formula, Model, Operand, Rule, Slot, Term }
 import ./school { School }
@@ -116,7 +117,7 @@ pub spec fn first_value(domain: Domain) -> Int {
   if domain is :periods { 1 } else { 0 }
 }
 
-spec fn last_value(domain: Domain, school: School) -> Int {
+pub spec fn last_value(domain: Domain, school: School) -> Int {
   match domain {
     :weeks => 1
     :periods => school.periods
@@ -170,6 +171,70 @@ pub spec fn Facts.is_witness(self, rule: Rule, binding: [Int], lessons: [Int]) -
           or (weight(lessons) == weight(ranks) and is_no_later_binding(binding, values))
       }
     }
+}
+
+// Whether `values` is a binding that yields this proof set. Only one set has each weight.
+pub spec fn Facts.yields(self, rule: Rule, values: [Int], lessons: [Int]) -> Bool {
+  is_binding(values, rule, @school) and any ranks: List<Int> {
+    @is_breach(rule, values, ranks) and weight(ranks) == weight(lessons)
+  }
+}
+
+// R16: whether this is one of the breaches that `list` counts. For a `never`, that is a proof set
+// with its first binding. Otherwise it is a binding with its earliest proof set.
+pub spec fn Facts.is_listed(self, rule: Rule, binding: [Int], lessons: [Int]) -> Bool {
+  @yields(rule, binding, lessons)
+    and if rule.quantifier is :never_all {
+      every values: List<Int> {
+        if @yields(rule, values, lessons) { binding <= values }
+      }
+    } else {
+      every ranks: List<Int> {
+        if @is_breach(rule, binding, ranks) { weight(lessons) <= weight(ranks) }
+      }
+    }
+}
+
+pub spec fn is_at(breach: Breach, values: [Int], ranks: [Int]) -> Bool {
+  breach.binding == values and weight(breach.lessons) == weight(ranks)
+}
+
+// R17
+pub spec fn comes_before(breach: Breach, values: [Int], ranks: [Int]) -> Bool {
+  weight(breach.lessons) < weight(ranks)
+    or (weight(breach.lessons) == weight(ranks) and breach.binding < values)
+}
+
+pub spec fn are_in_list_order(first: [Breach]) -> Bool {
+  every j in 0..first.size {
+    every i in 0..j { comes_before(first[i], first[j].binding, first[j].lessons) }
+  }
+}
+
+// Whether a list of the first `wanted` breaches has this one, or is full before it.
+pub spec fn is_reached(first: [Breach], wanted: Int, values: [Int], ranks: [Int]) -> Bool {
+  (any each in first { is_at(each, values, ranks) })
+    or (first.size == wanted and every each in first { comes_before(each, values, ranks) })
+}
+
+// R18: whether these are the rule's first `wanted` breaches, or all of them if there are fewer.
+pub spec fn Facts.are_first_breaches(self, rule: Rule, first: [Breach], wanted: Int) -> Bool {
+  first.size <= wanted
+    and are_in_list_order(first)
+    and (every each in first { @is_listed(rule, each.binding, each.lessons) })
+    and every values: List<Int>, ranks: List<Int> {
+      if @is_listed(rule, values, ranks) { is_reached(first, wanted, values, ranks) }
+    }
+}
+
+// R16: whether `surplus` has just the matches that come after the breach's `lessons`, in order.
+pub spec fn Facts.has_surplus(self, rule: Rule, breach: Breach) -> Bool {
+  witness.is_ascending(breach.surplus) and every rank: Int {
+    witness.is_among(rank, breach.surplus)
+      == (0 <= rank < @lessons.size
+        and @is_true(rule.formula, breach.binding + [rank])
+        and every named in breach.lessons { named < rank })
+  }
 }
 
 pub spec fn node_count(formula: Formula) -> Int {

@@ -45,10 +45,14 @@ pub fn test_rules(model: Model, lessons: [Lesson]) -> Report {
 // breaches (R18).
 pub fn list_breaches(model: Model, lessons: [Lesson], most: Size) -> Report {
   proved require has_no_cycle(model.defines), model.hides_ranks()
+  spec facts = facts_of(model, lessons)
+  claim result.broken_rules == model.rules.count(rule => facts.is_broken(rule))
 
   defines = model.defines.map(define => machine.compile(define.formula))
   var lines = List<Text>(), broken_rules = 0, total = 0, is_any_cut = false
-  for rule in model.rules {
+  for at, rule in model.rules {
+    invariant broken_rules == model.rules[..at].count(done => facts.is_broken(done))
+
     found = search.find_breaches(rule, model, lessons, defines, most)
     if found.is_empty() {
       lines.push("{rule.name}: ok")

@@ -1,8 +1,8 @@
 // Finds a rule's first breaches, of which the very first is its witness (R12, R13, R16, R17).
-part turns, proofs/search
+part turns, proofs/search, proofs/listing
 
 import ./bindings { Bindings }
-import ./breaches { Breach, Skipped }
+import ./breaches { Breach, Scope, Skipped }
 import ./conditions { Alternative, stand_for }
 import ./estimate { Estimate, Estimator }
 import ./exact { numbers }
@@ -10,8 +10,8 @@ import ./lesson { Lesson }
 import ./lookalikes
 import ./lookup { Key }
 import ./machine { Machine, Routine }
-import ./meaning { Facts }
-import ./model { Define, Model, Rule, Slot, defines_hide_ranks, signatures_of }
+import ./meaning { Facts, comes_before, fit_in_code, is_at, is_binding, is_reached }
+import ./model { Define, Input, Model, Rule, Slot, defines_hide_ranks, signatures_of }
 import ./plan { Plan, Step, all_allow, are_in_order, slots_of }
 import ./shortlist { Shortlist }
 import ./splitting { Split }
@@ -47,27 +47,45 @@ pub fn find_breaches(
   defines: [Routine],
   most: Size,
 ) -> List<Breach> {
+  spec facts = meaning.facts_of(model, lessons)
   proved require machine.can_run(defines, model.defines)
   proved require defines_hide_ranks(model.defines), rule.hides_ranks(signatures_of(model.defines))
+  claim is_list(result, most, rule, facts)
+
+  // The harm: a rule that is broken never passes as ok, and the list begins with its witness.
+  claim result.is_empty() == not facts.is_broken(rule)
+  claim if result.first() is some(found) { facts.is_witness(rule, found.binding, found.lessons) }
 
   job = Job(rule, model, lessons, defines, most)
   written = alternatives_as_written(rule, model.defines, job.ranks.size)
-  job.decide(written) catch _ { panic("only a turn has a limit") }
+  first = job.decide(written, model.defines) catch _ { panic("only a turn has a limit") }
+  proof begins_with_the_witness(first, most + 1, rule, facts, job.bindings)
+  first
+}
+
+spec fn is_list(first: [Breach], most: Int, rule: Rule, facts: Facts) -> Bool {
+  facts.are_first_breaches(rule, first, most + 1) and every at, each in first {
+    if rule.quantifier is :at_most(_) and at < most {
+      facts.has_surplus(rule, each)
+    } else {
+      each.surplus.is_empty()
+    }
+  }
 }
 
 // What every attempt at one rule starts from. `ranks` has the lessons that are worth trying, and
-// `most` is how many breaches will be shown.
+// `inputs` has what told them apart. `most` is how many breaches will be shown.
 type Job {
   rule: read Rule,
-  defines: [Define],
   bindings: Bindings,
+  inputs: List<Input>,
   ranks: List<Rank>,
   machine: Machine,
   most: Size,
 }
-  claim @machine.facts.has_defines(@defines)
   claim @bindings.are_for(@machine.facts.school, @rule)
-  claim are_worth_trying(@ranks, @rule, @machine.facts)
+    and @bindings.skip_for(@machine.facts.school, @rule)
+  claim are_worth_trying(@ranks, @inputs, @rule, @machine.facts)
   claim @machine.variables.size == @rule.slot_count() and @machine.has_small_variables()
 
 fn Job.new(rule: Rule, model: Model, lessons: [Lesson], defines: [Routine], most: Size) -> Job {
@@ -77,20 +95,20 @@ fn Job.new(rule: Rule, model: Model, lessons: [Lesson], defines: [Routine], most
   claim identical(result.machine.facts, meaning.facts_of(model, lessons))
 
   evaluator = Machine(model, lessons, defines, rule.slot_count())
-  ranks = if rule.lesson_variables > 1 {
-    lookalikes.first_of_each(rule, model.defines, evaluator)
+  has_several = rule.lesson_variables > 1
+  inputs: List<Input> = if has_several {
+    lookalikes.all_inputs(rule.formula, model.defines)
+  } else {
+    []
+  }
+
+  ranks = if has_several {
+    lookalikes.first_of_each(rule, inputs, evaluator)
   } else {
     List.filled_by(lessons.size, rank => Rank(rank))
   }
 
-  Job {
-    rule,
-    defines: model.defines,
-    bindings: Bindings(model.school, rule),
-    ranks,
-    machine: evaluator,
-    most,
-  }
+  Job { rule, bindings: Bindings(model.school, rule), inputs, ranks, machine: evaluator, most }
 }
 
 // The proof sets of `never … where x or y` are those of x and those of y, so each gets its own
@@ -128,6 +146,7 @@ fn Job.plan(self, alternatives: [Alternative], edit evaluator: Machine) -> List<
 fn Job.search(self, plans: [Plan], take evaluator: Machine) -> List<Breach> {
   spec facts = @machine.facts
   proved require evaluator.is_like(@machine), @has_plans(plans)
+  claim if succeeds { is_list(result, @most, @rule, facts) }
 
   nothing_yet = Shortlist(@most, is_by_set: @rule.quantifier is :never_all)
   var search = Search { machine: evaluator, found: nothing_yet }
@@ -138,13 +157,22 @@ fn Job.search(self, plans: [Plan], take evaluator: Machine) -> List<Breach> {
   // lessons.
   var horizon = if @rule.lesson_variables == 1 { lesson_count } else { @rule.lesson_variables }
   loop {
+    invariant horizon >= 0 and (@rule.lesson_variables > 1 or horizon >= lesson_count)
+    invariant identical(search.found, nothing_yet)
+      and search.is_ready(@rule)
+      and search.machine.is_like(@machine)
+
     search.try_bindings(@rule, @bindings, @ranks, plans, horizon)
-    var first = @first_breaches(replace(edit search.found, nothing_yet), horizon)
+    spec goal = Goal { rule: @rule, plans, horizon, facts }
+    var first = @first_breaches(replace(edit search.found, nothing_yet), horizon, proof_only(goal))
     if first.size > @most or horizon >= lesson_count {
+      proof nothing_is_beyond(goal.scope(@ranks), first, @most + 1)
+      spec before = first
       if @rule.quantifier is :at_most(_) {
-        search.add_surplus(edit first[..min(first.size, @most)], @rule, @bindings, plans)
+        search.add_surplus(edit first, @most, @rule, @bindings, plans)
       }
 
+      proof surplus_changes_no_order(before, first, @most + 1, @rule, facts)
       return first
     }
 
@@ -153,35 +181,96 @@ fn Job.search(self, plans: [Plan], take evaluator: Machine) -> List<Breach> {
 }
 
 // The first breaches before `horizon`, with those that the search skipped.
-fn Job.first_breaches(self, take found: Shortlist, horizon: Int) -> List<Breach> {
+fn Job.first_breaches(
+  self,
+  take found: Shortlist,
+  horizon: Int,
+  goal: ProofOnly<Goal>,
+) -> List<Breach> {
+  proved require identical(goal.rule, @rule),
+    identical(goal.facts, @machine.facts),
+    goal.horizon == horizon
+  proved require goal.was_searched(@bindings, @ranks, found), found.room == @most
+  claim goal.scope(@ranks).are_first(result, @most + 1)
+
+  spec scope = goal.scope(@ranks)
   tried = found.into_list().map(each => Breach {
     binding: @bindings.values(each.binding) else panic("this binding was tried"),
     lessons: each.lessons,
   })
 
-  if @most == 0 or tried.is_empty() { return tried }
-  skipped: Skipped = if @rule.quantifier is not :never_all {
-    :bindings(@bindings)
-  } else if @rule.lesson_variables > 1 {
-    :lessons(lookalikes.next_of_each(@rule, @defines, @machine, horizon))
-  } else {
-    :lessons(Map())
+  proof found_the_first(goal, @bindings, @ranks, old found, tried)
+
+  // What was skipped comes after what stands for it, so it can't be the very first.
+  if @most == 0 or tried.is_empty() {
+    proof needs_no_steps(goal, @bindings, @ranks, @inputs, old found, tried)
+    return tried
   }
 
-  breaches.first_of_all(tried, skipped, @most + 1)
+  skipped = @skipped(horizon, proof_only(scope))
+  spec unordered = tried
+  first = breaches.first_of_all(tried, skipped, @most + 1, proof_only(scope))
+  proof breaches.closure_is_complete(first, unordered, skipped, @most + 1, scope)
+  first
 }
 
-// Gives each breach of an `at most` the rest of its matches. Only those that are shown are worth
-// the time and the memory.
-fn Search.add_surplus(edit self, edit shown: [Breach], rule: Rule, all: Bindings, plans: [Plan]) {
+fn Job.skipped(self, horizon: Int, scope: ProofOnly<Scope>) -> Skipped {
+  proved require horizon >= 0,
+    identical(scope, Scope { rule: @rule, facts: @machine.facts, kept: @ranks, horizon })
+  claim result.fits(scope)
+
+  if @rule.quantifier is not :never_all { return :bindings(@bindings) }
+  if @rule.lesson_variables == 1 { return :lessons(Map()) }
+  next = lookalikes.next_of_each(@inputs, @machine, horizon)
+  proof lookalikes.chain_has_links(next, @ranks, @inputs, @rule, @machine.facts, horizon)
+  :lessons(next)
+}
+
+// Gives the first `most` breaches of an `at most` the rest of their matches. Only those that are
+// shown are worth the time and the memory.
+fn Search.add_surplus(
+  edit self,
+  edit first: [Breach],
+  most: Size,
+  rule: Rule,
+  all: Bindings,
+  plans: [Plan],
+) {
+  spec facts = old @machine.facts
+  proved require @is_ready(rule), rule.lesson_variables == 1, are_plans_for(plans, rule, facts)
+  proved require all.skip_for(facts.school, rule)
+  proved require every each in first { each.binding.size == rule.each_variables.size }
+  claim if succeeds { have_surplus(first, old first, most, rule, facts) }
+
   var known = Map<List<Int>, List<Rank>>()
-  for edit breach in shown {
-    values = all.first_alike(breach.binding)
-    breach.surplus = known.get_or_insert_by(values, () => {
+  for at in 0..min(first.size, most) {
+    invariant @is_ready(rule) and @machine.is_like(old @machine)
+    invariant have_surplus(first, old first, at, rule, facts)
+    invariant every values, matches in known { are_all_matches(matches, rule, facts, values) }
+
+    values = all.first_alike(first[at].binding)
+    if not known.has(values) {
       @machine.set_first(values)
-      copy @first_matches(plans, rule, @machine.lessons.size)[breach.lessons.size..]
-    })
+      all_matches = @first_matches(plans, rule, @machine.lessons.size + 1)
+      proof no_match_is_left(all_matches, rule, facts, values)
+      known[values] = all_matches
+    }
+
+    matches = known.get(values) else panic("they were just found")
+    proof same_matches(matches, rule, facts, values, first[at].binding)
+    first[at].surplus = later_than(first[at].lessons, matches)
   }
+}
+
+fn later_than(lessons: ProofSet, ranks: [Rank]) -> List<Rank> {
+  proved require witness.is_ascending(ranks)
+  claim witness.is_ascending(result) and every rank: Int {
+    is_among(rank, result) == (is_among(rank, ranks) and every named in lessons { named < rank })
+  }
+
+  proof witness.descending_are_different(lessons)
+  last = lessons.first() else return copy ranks
+  ranks.filter(rank => rank > last)
 }
 
 // Tries the bindings in order. Once the very first lessons are a proof set, and no proof set can
@@ -197,7 +286,8 @@ fn Search.try_bindings(
 ) {
   spec goal = Goal { rule, plans, horizon, facts: old @machine.facts }
   proved require @is_ready(rule), @found.all().size == 0, are_plans_for(plans, rule, goal.facts)
-  proved require bindings.are_for(goal.facts.school, rule)
+  proved require bindings.are_for(goal.facts.school, rule), witness.is_ascending(kept)
+  proved require cover(plans, [[rule.formula]], kept, rule, goal.facts)
   claim if succeeds {
     @is_ready(rule) and @machine.is_like(old @machine) and @found.follows(old @found)
   }
@@ -208,9 +298,16 @@ fn Search.try_bindings(
 
   @binding = 0
   while bindings.values(@binding) is some(values) {
+    invariant @is_ready(rule) and @machine.is_like(old @machine) and @found.follows(old @found)
+    invariant @binding >= 0 and @found.is_up_to(@binding - 1)
+    invariant goal.is_real(@found, bindings) and goal.is_covered(@found, bindings, @binding)
+
     if @found.is_by_set and @binding.is_power_of_two() {
       in_sight = kept[..kept.partition_point(rank => rank < horizon)]
-      if @found.has_every_set(rule.lesson_variables, in_sight) { return }
+      if @found.has_every_set(rule.lesson_variables, in_sight) {
+        proof has_all_there_are(goal, bindings, kept, in_sight, @found, @binding)
+        return
+      }
     }
 
     spec before = @found
@@ -237,7 +334,9 @@ fn smallest_set(rule: Rule) -> Int {
 fn Search.try_binding(edit self, rule: Rule, plans: [Plan], horizon: Int) {
   spec goal = Goal { rule, plans, horizon, facts: old @machine.facts }
   spec values = (old self).values(rule)
-  proved require @is_ready(rule), are_plans_for(plans, rule, goal.facts)
+  proved require @is_ready(rule),
+    are_plans_for(plans, rule, goal.facts),
+    @found.is_open_to(@binding)
   claim if succeeds {
     @has_searched(old self, rule) and goal.has_found(@found, old @found, @binding, values)
   }
@@ -275,7 +374,7 @@ fn Search.try_binding(edit self, rule: Rule, plans: [Plan], horizon: Int) {
 fn Search.follow(edit self, plan: Plan, rule: Rule, horizon: Int) {
   spec facts = old @machine.facts
   spec values = (old self).values(rule)
-  proved require @is_ready(rule), plan.can_be_followed(rule)
+  proved require @is_ready(rule), plan.can_be_followed(rule), @found.is_by_set
   claim if succeeds { @has_searched(old self, rule) }
   claim every each in @found.all() {
     fails or (old @found).all().has(each) or any ranks: List<Int> {
@@ -295,7 +394,7 @@ fn Search.follow(edit self, plan: Plan, rule: Rule, horizon: Int) {
 
 // Keeps this proof set of the current binding, if it is among the first so far.
 fn Search.offer(edit self, ranks: [Rank]) {
-  proved require @found.is_up_to(@binding)
+  proved require @found.is_open_to(@binding)
   claim identical(self, Search { ..old self, found: @found }) and @found.follows(old @found)
   claim @found.covers(@binding, ranks)
   claim every each in @found.all() {
@@ -371,7 +470,7 @@ fn Search.first_allowed(edit self, plan: Plan, rule: Rule, wanted: Size) -> List
 fn Search.assign(edit self, steps: [Step], horizon: Int) {
   spec ways = (old self).ways(steps, horizon)
   proved require are_in_order(steps), are_different(@chosen), @machine.has_small_variables()
-  proved require @found.is_up_to(@binding)
+  proved require @found.is_by_set, @found.is_up_to(@binding)
   claim if succeeds {
     @has_tried(old self, steps) and ways.have_found(@found, old @found, @binding)
   }

@@ -305,3 +305,11 @@ test "an `at most` names each match once, when its alternatives are looked up" {
   expect lines
     == careless_list("{head} now(l, A, d, p) and (l.teacher == t or l.class == k) == true;")
 }
+
+test "a set that can be reached from several earlier ones is listed once" {
+  // L0 to L29 all look alike.
+  (checked, lessons) = full_school("never a, b where a.day == b.day")
+  sets = ["L0 L1", "L0 L2", "L1 L2", "L0 L3", "L1 L3", "L2 L3"]
+  expect report.list_breaches(checked, lessons, 6).lines[1..7]
+    == sets.map(set => "q: broken by {set}")
+}

@@ -17,9 +17,10 @@ fn allowance_for_split(split: Estimate, as_written: Int) -> Int {
   split.planning + if split.search <= F64(longer) { longer } else { as_written }
 }
 
-fn Job.decide(self, written: [Alternative]) -> List<Breach> {
+fn Job.decide(self, written: [Alternative], defines: [Define]) -> List<Breach> {
   spec facts = @machine.facts
-  proved require stand_for(written, @rule.formula, facts)
+  proved require facts.has_defines(defines), stand_for(written, @rule.formula, facts)
+  claim if succeeds { is_list(result, @most, @rule, facts) }
 
   var evaluator = @machine.limited_to(work.unlimited)
   plans = @plan(written, edit evaluator)
@@ -29,7 +30,7 @@ fn Job.decide(self, written: [Alternative]) -> List<Breach> {
       { return @search(plans, @machine.limited_to(allowance)) } catch _ {}
       {
         var estimator = Estimator(@rule, @bindings, @ranks, @machine.limited_to(allowance))
-        split = splitting.multiply_out(written, max_plans(@ranks.size), @defines, edit estimator)
+        split = splitting.multiply_out(written, max_plans(@ranks.size), defines, edit estimator)
           else break
         return @take_turns(plans, split, allowance)
       } catch _ {
@@ -44,6 +45,7 @@ fn Job.decide(self, written: [Alternative]) -> List<Breach> {
 // `plans` are those of the rule as written, for which `tried` was too little work.
 fn Job.take_turns(self, plans: [Plan], split: Split, tried: Int) -> List<Breach> {
   proved require @has_plans(plans), stand_for(split.alternatives, @rule.formula, @machine.facts)
+  claim is_list(result, @most, @rule, @machine.facts)
 
   var allowance = tried
   loop {

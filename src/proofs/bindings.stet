@@ -89,3 +89,28 @@ pub proof fn is_tried_first(bindings: Bindings, school: School, rule: Rule, valu
     }
   }
 }
+
+pub proof fn stands_in(rule: Rule, school: School, values: List<Int>, tried: List<Int>) {
+  require is_binding(values, rule, school), tried == tried_for(values, rule)
+  claim is_binding(tried, rule, school) and are_alike(values, tried, rule) and tried <= values
+  claim tried == tried_for(tried, rule)
+  claim if meaning.fit_in_code(values) { meaning.fit_in_code(tried) }
+}
+
+// Bindings are numbered in the order of their lists.
+pub proof fn numbers_compare_alike(bindings: Bindings, a: List<Int>, b: List<Int>) {
+  require bindings.has(a), bindings.has(b)
+  claim (bindings.number(a) < bindings.number(b)) == (a < b)
+  claim (bindings.number(a) == bindings.number(b)) == (a == b)
+
+  none_is_missed(bindings, a, b)
+  prove every slot in 0..a.size {
+    if a[..slot] == b[..slot] {
+      (a[slot] >= b[slot] or bindings.number(a) < bindings.number(b))
+        and (b[slot] >= a[slot] or bindings.number(b) < bindings.number(a))
+    }
+  } by {
+    if a[slot] < b[slot] { first_variable_changes_slowest(bindings, a, b, slot) }
+    if b[slot] < a[slot] { first_variable_changes_slowest(bindings, b, a, slot) }
+  }
+}

@@ -203,3 +203,126 @@ proof fn one_is_unused(earlier: [Int], ranks: [Int], at: Int) {
 
   if every rank in earlier { ranks.has(rank) } { pigeonhole(earlier, rank => rank, ranks) }
 }
+
+// Whether a breach stays one when lesson `to` takes the place of lesson `from`.
+pub spec fn can_swap(from: Int, to: Int, rule: Rule, facts: Facts) -> Bool {
+  opaque
+  every values: List<Int>, ranks: List<Int>, at: Size {
+    if facts.is_breach(rule, values, ranks) and ranks.get(at) == from and not ranks.has(to) {
+      facts.is_breach(rule, values, ranks.with_item_at(at, to))
+    }
+  }
+}
+
+proof fn look_alikes_swap(from: Int, to: Int, inputs: [Input], rule: Rule, facts: Facts) {
+  require are_inputs_of(inputs, rule, facts)
+  require 0 <= from < facts.lessons.size, 0 <= to < facts.lessons.size
+  require sort_of(from, inputs.filter(is_aspect), facts)
+    == sort_of(to, inputs.filter(is_aspect), facts)
+  claim can_swap(from, to, rule, facts)
+
+  prove every input in inputs {
+    if is_aspect(input) { inputs.filter(is_aspect).has(input) }
+  }
+
+  prove look_alike(from, to, inputs, facts)
+  prove every values: List<Int>, ranks: List<Int>, at: Size {
+    if facts.is_breach(rule, values, ranks) and ranks.get(at) == from and not ranks.has(to) {
+      facts.is_breach(rule, values, ranks.with_item_at(at, to))
+    }
+  } by {
+    swapped = ranks.with_item_at(at, to)
+    prove are_alike(values + ranks, values + swapped, rule.is_lesson(), inputs, facts)
+    same_truth(
+      facts.defines.size,
+      rule.formula,
+      values + ranks,
+      values + swapped,
+      rule.is_lesson(),
+      inputs,
+      facts,
+    )
+  }
+}
+
+// Whether each link of `next` keeps a breach one, both ways, and each set before `horizon` that
+// isn't all of `kept` lessons is one link on from another.
+pub spec fn are_links(
+  next: Map<Rank, Rank>,
+  kept: [Rank],
+  rule: Rule,
+  facts: Facts,
+  horizon: Int,
+) -> Bool {
+  (every rank, later in next {
+    rank < later < horizon
+      and can_swap(rank, later, rule, facts)
+      and can_swap(later, rank, rule, facts)
+  })
+    and every ranks: List<Int> {
+      if ranks.size == rule.lesson_variables
+          and every rank in ranks { 0 <= rank < min(horizon, facts.lessons.size) } {
+        (every rank in ranks { is_among(rank, kept) })
+          or any rank, later in next { ranks.has(later) and not ranks.has(rank) }
+      }
+    }
+}
+
+pub proof fn chain_has_links(
+  next: Map<Rank, Rank>,
+  kept: [Rank],
+  inputs: [Input],
+  rule: Rule,
+  facts: Facts,
+  horizon: Int,
+) {
+  spec aspects = inputs.filter(is_aspect)
+  spec end = min(horizon, facts.lessons.size)
+
+  require are_inputs_of(inputs, rule, facts), are_firsts(kept, inputs, rule.lesson_variables, facts)
+  require is_chain(next, aspects, facts, end)
+
+  claim are_links(next, kept, rule, facts, horizon)
+
+  prove every rank, later in next {
+    can_swap(rank, later, rule, facts) and can_swap(later, rank, rule, facts)
+  } by {
+    look_alikes_swap(rank, later, inputs, rule, facts)
+    look_alikes_swap(later, rank, inputs, rule, facts)
+  }
+
+  prove every ranks: List<Int> {
+    if (every rank in ranks { 0 <= rank < end })
+        and every rank, later in next { ranks.has(rank) or not ranks.has(later) } {
+      every rank in ranks { place_in_sort(rank, aspects, facts) < ranks.size }
+    }
+  } by {
+    prove every rank in ranks { place_in_sort(rank, aspects, facts) < ranks.size } by {
+      has_whole_chain(ranks, rank, next, aspects, facts, end)
+    }
+  }
+}
+
+// If no link leads into a set from outside, it has all that come before a member in its sort.
+proof fn has_whole_chain(
+  ranks: [Int],
+  member: Int,
+  next: Map<Rank, Rank>,
+  aspects: [Input],
+  facts: Facts,
+  end: Int,
+) {
+  require is_chain(next, aspects, facts, end), ranks.has(member), 0 <= member < end
+  require every rank, later in next { ranks.has(rank) or not ranks.has(later) }
+  decreases member
+  claim place_in_sort(member, aspects, facts) < ranks.count(rank => rank <= member)
+
+  prove every rank, later in next {
+    if later == member {
+      place_in_sort(member, aspects, facts) < ranks.count(each => each <= member)
+    }
+  } by {
+    has_whole_chain(ranks, rank, next, aspects, facts, end)
+    prove ranks.count(each => each <= rank) < ranks.count(each => each <= member)
+  }
+}

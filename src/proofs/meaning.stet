@@ -108,3 +108,9 @@ proof fn operand_ignores_the_rest(facts: Facts, operand: Operand, a: [Int], b: [
 
   claim facts.operand(operand, a) == facts.operand(operand, b)
 }
+
+// Claims that are about every list only cover those that code could hold.
+pub spec fn fit_in_code(numbers: [Int]) -> Bool {
+  numbers.size <= Size.max_items()
+    and every number in numbers { Int.min_value() <= number <= Int.max_value() }
+}

@@ -158,11 +158,13 @@ proof fn only_gets_later(ways: Ways, rank: Int) {
   }
 }
 
-spec fn are_worth_trying(ranks: [Rank], rule: Rule, facts: Facts) -> Bool {
+spec fn are_worth_trying(ranks: [Rank], inputs: [Input], rule: Rule, facts: Facts) -> Bool {
   witness.is_ascending(ranks)
     and (every rank in ranks { rank < facts.lessons.size })
     and if rule.lesson_variables > 1 {
-      lookalikes.are_enough(ranks, rule, facts)
+      lookalikes.are_inputs_of(inputs, rule, facts)
+        and lookalikes.are_enough(ranks, rule, facts)
+        and lookalikes.are_firsts(ranks, inputs, rule.lesson_variables, facts)
     } else {
       every rank in 0..facts.lessons.size { is_among(rank, ranks) }
     }
@@ -211,14 +213,6 @@ spec fn are_plans_for(plans: [Plan], rule: Rule, facts: Facts) -> Bool {
 spec fn Job.has_plans(self, plans: [Plan]) -> Bool {
   are_plans_for(plans, @rule, @machine.facts)
     and cover(plans, [[@rule.formula]], @ranks, @rule, @machine.facts)
-}
-
-spec fn is_verdict(verdict: Breach?, rule: Rule, facts: Facts) -> Bool {
-  if verdict is some(found) {
-    facts.is_witness(rule, found.binding, found.lessons)
-  } else {
-    not facts.is_broken(rule)
-  }
 }
 
 // The breaches that one round of the search looks for.
@@ -388,12 +382,6 @@ proof fn one_step_finds_matches(plan: Plan, rule: Rule, facts: Facts, start: [In
   }
 }
 
-// Claims that are about every list only cover those that code could hold.
-spec fn fit_in_code(numbers: [Int]) -> Bool {
-  numbers.size <= Size.max_items()
-    and every number in numbers { Int.min_value() <= number <= Int.max_value() }
-}
-
 proof fn decides_at_most(goal: Goal, values: [Int], matches: [Rank], limit: Int) {
   require goal.rule.quantifier is :at_most(most) and most == limit,
     values.size == goal.rule.each_variables.size
@@ -483,110 +471,35 @@ proof fn is_unbeatable(goal: Goal, all: Bindings, found: Shortlist, next: Candid
   }
 }
 
-// What a round of the search began with, and what it came to.
-spec fn Goal.was_searched(self, all: Bindings, kept: [Rank], found: Shortlist) -> Bool {
-  all.are_for(@facts.school, @rule)
-    and are_worth_trying(kept, @rule, @facts)
-    and @horizon >= 0
-    and cover(@plans, [[@rule.formula]], kept, @rule, @facts)
-    and @rule.slot_count() <= Size.max_items()
-    and @facts.lessons.size <= Size.max_items()
-    and found.room == 0
-    and @is_real(found, all)
-    and @is_covered(found, all, all.total())
-}
-
-// Every breach is either beyond the horizon, or covered by `found`.
-proof fn is_accounted_for(
+proof fn has_all_there_are(
   goal: Goal,
   all: Bindings,
   kept: [Rank],
+  in_sight: [Rank],
   found: Shortlist,
-  values: [Int],
-  ranks: [Int],
+  count: Int,
 ) {
-  spec tried = bindings.tried_for(values, goal.rule)
-
-  require goal.was_searched(all, kept, found), fit_in_code(values), fit_in_code(ranks)
-  require meaning.is_binding(values, goal.rule, goal.facts.school),
-    goal.facts.is_breach(goal.rule, values, ranks)
-  require found.next is not none or goal.horizon >= goal.facts.lessons.size
-
-  claim found.covers(all.number(tried), ranks)
-
-  bindings.is_tried_first(all, goal.facts.school, goal.rule, values)
-  same_breaches(goal.rule, goal.facts, values, tried, ranks)
-  prove fit_in_code(tried)
-  if goal.rule.quantifier is :never_all {
-    prove lookalikes.has_stand_in(kept, goal.rule, goal.facts, tried, weight(ranks))
-    prove every other: List<Int> {
-      if goal.facts.is_breach(goal.rule, tried, other)
-          and every rank in other { is_among(rank, kept) } {
-        found.covers(all.number(tried), other)
-      }
-    } by {
-      if found.next is some(next) and any rank in other { rank >= goal.horizon } {
-        witness.horizon_divides(next.lessons, other, goal.horizon)
-      }
+  require goal.rule.quantifier is :never_all, found.is_by_set, found.is_up_to(count)
+  require goal.is_covered(found, all, count),
+    cover(goal.plans, [[goal.rule.formula]], kept, goal.rule, goal.facts)
+  require goal.rule.slot_count() <= Size.max_items()
+  require every rank in kept { rank >= goal.horizon or is_among(rank, in_sight) }
+  require every ranks: List<Int> {
+    if shortlist.are_some_of(ranks, goal.rule.lesson_variables, in_sight) {
+      found.has_weight(weight(ranks))
     }
   }
-}
 
-// Bindings that differ only in variables that the rule ignores have the same breaches.
-proof fn same_breaches(rule: Rule, facts: Facts, a: [Int], b: [Int], ranks: [Int]) {
-  require a.size == b.size, facts.is_breach(rule, a, ranks)
-  require every slot: Slot {
-    if slot < a.size and rule.formula.mentions(slot) { a[slot] == b[slot] }
-  }
-
-  claim facts.is_breach(rule, b, ranks)
-
-  meaning.ignores_the_rest(facts, rule.formula, a + ranks, b + ranks)
-}
-
-proof fn found_no_breach(goal: Goal, all: Bindings, kept: [Rank], found: Shortlist) {
-  require goal.was_searched(all, kept, found),
-    found.next is none,
-    goal.horizon >= goal.facts.lessons.size
-  claim not goal.facts.is_broken(goal.rule)
+  claim goal.is_covered(found, all, all.total())
 
   prove every values: List<Int>, ranks: List<Int> {
-    not (meaning.is_binding(values, goal.rule, goal.facts.school)
-      and goal.facts.is_breach(goal.rule, values, ranks))
+    if goal.has(values, ranks) { found.has_weight(weight(ranks)) }
   } by {
-    is_accounted_for(goal, all, kept, found, values, ranks)
-  }
-}
-
-proof fn found_the_witness(
-  goal: Goal,
-  all: Bindings,
-  kept: [Rank],
-  found: Shortlist,
-  best: Candidate,
-  binding: [Int],
-) {
-  require goal.was_searched(all, kept, found),
-    found.next == best,
-    all.has(binding),
-    all.number(binding) == best.binding,
-    fit_in_code(binding)
-  claim goal.facts.is_witness(goal.rule, binding, best.lessons)
-
-  prove every values: List<Int> {
-    if all.has(values) and all.number(values) == best.binding { values == binding }
-  } by {
-    bindings.none_is_missed(all, values, binding)
-  }
-
-  prove every values: List<Int>, ranks: List<Int> {
-    if meaning.is_binding(values, goal.rule, goal.facts.school)
-        and goal.facts.is_breach(goal.rule, values, ranks) {
-      weight(best.lessons) < weight(ranks)
-        or (weight(best.lessons) == weight(ranks) and meaning.is_no_later_binding(binding, values))
+    prove fit_in_code(values + ranks)
+    prove every at, rank in ranks {
+      (values + ranks)[values.size + at] == rank and is_among(rank, kept)
     }
-  } by {
-    is_accounted_for(goal, all, kept, found, values, ranks)
-    bindings.is_tried_first(all, goal.facts.school, goal.rule, values)
+
+    prove shortlist.are_some_of(ranks, goal.rule.lesson_variables, in_sight)
   }
 }

@@ -81,3 +81,45 @@ pub proof fn descending_are_different(ranks: [Int]) {
     every i in 0..j { ranks[i] > ranks[j] }
   }
 }
+
+// Sets are in the same order as their lists.
+pub proof fn lists_compare_alike(a: [Rank], b: [Rank]) {
+  require every i in 1..a.size { a[i - 1] > a[i] }
+  require every i in 1..b.size { b[i - 1] > b[i] }
+  decreases a.size
+  claim (a < b) == (weight(a) < weight(b)) and (a == b) == (weight(a) == weight(b))
+
+  if a.size > 0 and b.size > 0 {
+    if a[0] < b[0] { outweighs(b[0], a) }
+    if b[0] < a[0] { outweighs(a[0], b) }
+    lists_compare_alike(a[1..], b[1..])
+  }
+}
+
+pub spec fn is_set(ranks: [Int]) -> Bool {
+  are_different(ranks) and every rank in ranks { rank >= 0 }
+}
+
+// Only one set has each weight.
+pub proof fn same_weight(a: [Int], b: [Int]) {
+  require is_set(a), is_set(b), weight(a) == weight(b)
+  claim is_permutation(a, b)
+
+  same_weight_below(a, b, max(a.max() else 0, b.max() else 0) + 1)
+}
+
+proof fn same_weight_below(a: [Int], b: [Int], horizon: Int) {
+  require is_set(a), is_set(b), weight(a) == weight(b), horizon >= 0
+  require every rank in a { rank < horizon }, every rank in b { rank < horizon }
+  decreases horizon
+  claim is_permutation(a, b)
+
+  if horizon > 0 {
+    match (a.find_where(rank => rank == horizon - 1), b.find_where(rank => rank == horizon - 1)) {
+      (some(i), some(j)) => same_weight_below(a.without(i), b.without(j), horizon - 1)
+      (some(_), none) => horizon_divides(b, a, horizon - 1)
+      (none, some(_)) => horizon_divides(a, b, horizon - 1)
+      (none, none) => same_weight_below(a, b, horizon - 1)
+    }
+  }
+}
