@@ -1,6 +1,6 @@
 // Lessons look alike to a rule if they agree in all that it reads. If a proof set of a `never` has
 // one of them and lacks an earlier one, swapping the two gives an earlier proof set. So a rule with
-// N variables needs only the first N of each sort.
+// N variables needs only the first N of each sort, and its other breaches follow by swapping back.
 part proofs/lookalikes
 
 import ./lesson { runs }

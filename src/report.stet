@@ -50,9 +50,7 @@ pub fn list_breaches(model: Model, lessons: [Lesson], most: Size) -> Report {
 
   defines = model.defines.map(define => machine.compile(define.formula))
   var lines = List<Text>(), broken_rules = 0, total = 0, is_any_cut = false
-  for at, rule in model.rules {
-    invariant broken_rules == model.rules[..at].count(done => facts.is_broken(done))
-
+  for rule in model.rules {
     found = search.find_breaches(rule, model, lessons, defines, most)
     if found.is_empty() {
       lines.push("{rule.name}: ok")

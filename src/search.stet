@@ -157,11 +157,6 @@ fn Job.search(self, plans: [Plan], take evaluator: Machine) -> List<Breach> {
   // lessons.
   var horizon = if @rule.lesson_variables == 1 { lesson_count } else { @rule.lesson_variables }
   loop {
-    invariant horizon >= 0 and (@rule.lesson_variables > 1 or horizon >= lesson_count)
-    invariant identical(search.found, nothing_yet)
-      and search.is_ready(@rule)
-      and search.machine.is_like(@machine)
-
     search.try_bindings(@rule, @bindings, @ranks, plans, horizon)
     spec goal = Goal { rule: @rule, plans, horizon, facts }
     var first = @first_breaches(replace(edit search.found, nothing_yet), horizon, proof_only(goal))
@@ -244,7 +239,6 @@ fn Search.add_surplus(
 
   var known = Map<List<Int>, List<Rank>>()
   for at in 0..min(first.size, most) {
-    invariant @is_ready(rule) and @machine.is_like(old @machine)
     invariant have_surplus(first, old first, at, rule, facts)
     invariant every values, matches in known { are_all_matches(matches, rule, facts, values) }
 
@@ -268,7 +262,6 @@ fn later_than(lessons: ProofSet, ranks: [Rank]) -> List<Rank> {
     is_among(rank, result) == (is_among(rank, ranks) and every named in lessons { named < rank })
   }
 
-  proof witness.descending_are_different(lessons)
   last = lessons.first() else return copy ranks
   ranks.filter(rank => rank > last)
 }
@@ -298,8 +291,7 @@ fn Search.try_bindings(
 
   @binding = 0
   while bindings.values(@binding) is some(values) {
-    invariant @is_ready(rule) and @machine.is_like(old @machine) and @found.follows(old @found)
-    invariant @binding >= 0 and @found.is_up_to(@binding - 1)
+    // All that is found is real, and the bindings so far have nothing to add.
     invariant goal.is_real(@found, bindings) and goal.is_covered(@found, bindings, @binding)
 
     if @found.is_by_set and @binding.is_power_of_two() {
@@ -501,7 +493,9 @@ fn Search.assign(edit self, steps: [Step], horizon: Int) {
     proof one_step_on(ways, numbers(@machine.variables))
     if not is_accepted { continue }
     @chosen.push(rank)
+    spec (rest, before) = (@ways(steps[1..], horizon), @found)
     @assign(steps[1..], horizon)
+    proof found_further_on(ways, rest, @found, before, old @found, @binding)
     _ = @chosen.pop()
   }
 }

@@ -177,6 +177,4 @@ pub proof fn has_the_first_form(found: Shortlist, breach: Candidate, binding: In
   require found.all().has(breach), found.covers(binding, ranks)
   require identity(breach, found.is_by_set) == if found.is_by_set { weight(ranks) } else { binding }
   claim found.is_same_breach(breach, binding, ranks)
-
-  is_in_order(found)
 }

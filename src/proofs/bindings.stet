@@ -103,7 +103,6 @@ pub proof fn numbers_compare_alike(bindings: Bindings, a: List<Int>, b: List<Int
   claim (bindings.number(a) < bindings.number(b)) == (a < b)
   claim (bindings.number(a) == bindings.number(b)) == (a == b)
 
-  none_is_missed(bindings, a, b)
   prove every slot in 0..a.size {
     if a[..slot] == b[..slot] {
       (a[slot] >= b[slot] or bindings.number(a) < bindings.number(b))

@@ -161,7 +161,6 @@ pub proof fn alike_yield_alike(rule: Rule, facts: Facts, a: [Int], b: [Int]) {
     facts.is_breach(rule, a, ranks) == facts.is_breach(rule, b, ranks)
   } by {
     if facts.is_breach(rule, a, ranks) { same_breaches(rule, facts, a, b, ranks) }
-    if facts.is_breach(rule, b, ranks) { same_breaches(rule, facts, b, a, ranks) }
   }
 }
 
@@ -241,24 +240,17 @@ proof fn one_breach_on(
 
   claim is_under_way(first + [breach], after, found, skipped, scope)
 
-  prove before.has(breach)
   prove every each in first { comes_before(each, breach.binding, breach.lessons) } by {
     order_is_r17(each, breach)
   }
 
   prove every each in added { after.has(each) }
-  prove are_in_list_order(first + [breach])
   prove every later: Breach {
     if after.has(later) {
       scope.has(later) and every each in first + [breach] { each < later }
     }
   } by {
-    prove rest.has(later) or added.has(later)
-    prove scope.has(later) and breach < later by { cases rest.has(later) }
-    prove every each in first { each < later } by {
-      prove each < breach
-      order_is_transitive(each, breach, later)
-    }
+    prove every each in first { each < later } by { order_is_transitive(each, breach, later) }
   }
 
   prove every values: List<Int>, ranks: List<Int> {
@@ -269,7 +261,6 @@ proof fn one_breach_on(
     if skipped.leads(breach, values, ranks, scope) {
       prove any each in added { skipped.approaches(each, values, ranks, scope) }
     } else if not is_at(breach, values, ranks) {
-      prove is_approached(first, found, skipped, values, ranks, scope)
       prove is_pending(first, before, skipped, values, ranks, scope)
     }
   }
@@ -383,12 +374,6 @@ pub proof fn closure_is_complete(
     scope.were_found(found, wanted)
   require scope.keeps_enough()
   claim scope.are_first(first, wanted)
-
-  prove every each in found { is_reached(first, wanted, each.binding, each.lessons) } by {
-    copied: List<Int> = each.lessons.map(rank => Int(rank))
-    prove is_at(each, each.binding, copied)
-    prove is_approached(first, found, skipped, each.binding, copied, scope)
-  }
 
   prove every values: List<Int>, ranks: List<Int> {
     if scope.sees(values, ranks) { is_reached(first, wanted, values, ranks) }

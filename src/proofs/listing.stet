@@ -34,9 +34,9 @@ proof fn is_sought(
 
   bindings.none_is_missed(all, values, values)
   if goal.rule.quantifier is :never_all { prove fit_in_code(values + ranks) }
-  prove goal.has(values, ranks)
 }
 
+// The plans of a `never` choose only among the kept lessons.
 proof fn is_kept(
   goal: Goal,
   all: Bindings,
@@ -77,6 +77,7 @@ proof fn found_is_listed(
   prove weight(each.lessons) == weight(ranks)
   prove facts.yields(rule, values, each.lessons)
   if rule.quantifier is :never_all {
+    // Any other form of this set has the same lessons, so the search looked for that too.
     is_kept(goal, all, kept, found, values, ranks)
     prove every other: List<Int>, order: List<Int> {
       if is_binding(other, rule, facts.school)
@@ -98,6 +99,7 @@ proof fn found_is_listed(
     prove every other: List<Int> {
       if facts.is_breach(rule, values, other) { weight(each.lessons) <= weight(other) }
     } by {
+      // The search looked for every proof set of this binding.
       is_sought(goal, all, kept, found, values, other)
       shortlist.has_the_first_form(found, each, all.number(values), other)
     }
@@ -120,7 +122,6 @@ proof fn found_the_first(
   shortlist.is_in_order(found)
   prove every at, breach in tried { scope.has(breach) } by {
     each = found.all()[at]
-    prove found.all().has(each)
     prove every values: List<Int>, ranks: List<Int> {
       if all.has(values)
           and goal.has(values, ranks)
@@ -139,7 +140,6 @@ proof fn found_the_first(
       is_reached(tried, found.room + 1, values, ranks)
     }
   } by {
-    bindings.is_tried_first(all, goal.facts.school, goal.rule, values)
     is_sought(goal, all, kept, found, values, ranks)
     covered_is_reached(scope, all, found, tried, values, ranks)
   }
@@ -168,7 +168,6 @@ proof fn covered_is_reached(
   require scope.sees(values, ranks), all.has(values), found.covers(all.number(values), ranks)
   claim is_reached(tried, found.room + 1, values, ranks)
 
-  shortlist.is_in_order(found)
   prove every at, each in tried {
     (found.all()[at].binding < all.number(values)) == (each.binding < values)
       and (found.all()[at].binding == all.number(values)) == (each.binding == values)
@@ -176,15 +175,7 @@ proof fn covered_is_reached(
     bindings.numbers_compare_alike(all, each.binding, values)
   }
 
-  if witness.is_no_later(found.next, all.number(values), ranks) {
-    prove every at, each in tried {
-      witness.is_no_later(found.all()[at], all.number(values), ranks)
-    }
-
-    prove every each in tried {
-      is_at(each, values, ranks) or comes_before(each, values, ranks)
-    }
-  } else {
+  if not witness.is_no_later(found.next, all.number(values), ranks) {
     prove every at, each in tried {
       if found.is_same_breach(found.all()[at], all.number(values), ranks) {
         is_at(each, values, ranks)
@@ -220,7 +211,6 @@ proof fn needs_no_steps(
     if scope.sees(values, ranks) { is_reached(tried, found.room + 1, values, ranks) }
   } by {
     first: List<Int> = bindings.tried_for(values, rule)
-    bindings.stands_in(rule, facts.school, values, first)
     bindings.is_tried_first(all, facts.school, rule, values)
     breaches.same_breaches(rule, facts, values, first, ranks)
     prove lookalikes.has_stand_in(kept, rule, facts, first, weight(ranks))
@@ -259,11 +249,8 @@ proof fn nothing_is_beyond(scope: Scope, first: [Breach], wanted: Int) {
   } by {
     if any rank in ranks { rank >= scope.horizon } {
       prove every each in first { comes_before(each, values, lessons) } by {
-        witness.descending_are_different(each.lessons)
         witness.horizon_divides(each.lessons, ranks, scope.horizon)
       }
-    } else {
-      prove scope.sees(values, ranks)
     }
   }
 }
@@ -339,7 +326,6 @@ proof fn first_is_no_later(
 
   spec holds =
     first.size > 0 and (is_at(first[0], values, ranks) or comes_before(first[0], values, ranks))
-  bindings.none_is_missed(all, values, values)
   prove facts.yields(rule, values, ranks)
   prove every other: List<Int> {
     if facts.is_breach(rule, values, other) and weight(other) < weight(ranks) { holds }
@@ -356,11 +342,8 @@ proof fn first_is_no_later(
     }
   } by {
     tried: List<Int> = bindings.tried_for(other, rule)
-    bindings.stands_in(rule, facts.school, other, tried)
     bindings.is_tried_first(all, facts.school, rule, other)
     breaches.same_breaches(rule, facts, other, tried, order)
-    bindings.numbers_compare_alike(all, tried, values)
-    bindings.none_is_missed(all, tried, tried)
     first_is_no_later(first, wanted, rule, facts, all, tried, order)
   }
 
@@ -390,17 +373,11 @@ proof fn begins_with_the_witness(
     bindings.stands_in(rule, facts.school, values, tried)
     bindings.is_tried_first(all, facts.school, rule, values)
     breaches.same_breaches(rule, facts, values, tried, ranks)
-    prove fit_in_code(tried)
-    prove all.has(tried)
-    prove facts.is_breach(rule, tried, ranks)
     first_is_no_later(first, wanted, rule, facts, all, tried, ranks)
-    prove facts.is_listed(rule, first[0].binding, first[0].lessons)
     prove weight(first[0].lessons) < weight(ranks) or first[0].binding <= values
   }
 
   if first.size > 0 {
-    prove facts.is_listed(rule, first[0].binding, first[0].lessons)
-    witness.descending_are_different(first[0].lessons)
     prove every ranks: List<Int> {
       if facts.is_breach(rule, first[0].binding, ranks)
           and weight(ranks) == weight(first[0].lessons) {

@@ -221,18 +221,12 @@ proof fn look_alikes_swap(from: Int, to: Int, inputs: [Input], rule: Rule, facts
     == sort_of(to, inputs.filter(is_aspect), facts)
   claim can_swap(from, to, rule, facts)
 
-  prove every input in inputs {
-    if is_aspect(input) { inputs.filter(is_aspect).has(input) }
-  }
-
-  prove look_alike(from, to, inputs, facts)
   prove every values: List<Int>, ranks: List<Int>, at: Size {
     if facts.is_breach(rule, values, ranks) and ranks.get(at) == from and not ranks.has(to) {
       facts.is_breach(rule, values, ranks.with_item_at(at, to))
     }
   } by {
     swapped = ranks.with_item_at(at, to)
-    prove are_alike(values + ranks, values + swapped, rule.is_lesson(), inputs, facts)
     same_truth(
       facts.defines.size,
       rule.formula,
@@ -288,7 +282,6 @@ pub proof fn chain_has_links(
     can_swap(rank, later, rule, facts) and can_swap(later, rank, rule, facts)
   } by {
     look_alikes_swap(rank, later, inputs, rule, facts)
-    look_alikes_swap(later, rank, inputs, rule, facts)
   }
 
   prove every ranks: List<Int> {
@@ -323,6 +316,5 @@ proof fn has_whole_chain(
     }
   } by {
     has_whole_chain(ranks, rank, next, aspects, facts, end)
-    prove ranks.count(each => each <= rank) < ranks.count(each => each <= member)
   }
 }

@@ -147,6 +147,25 @@ proof fn one_step_on(ways: Ways, start: [Int]) {
   }
 }
 
+// What is found among the ways that are left is found among all of the ways.
+proof fn found_further_on(
+  ways: Ways,
+  rest: Ways,
+  found: Shortlist,
+  before: Shortlist,
+  first: Shortlist,
+  binding: Int,
+) {
+  require ways.have_found(before, first, binding), rest.have_found(found, before, binding)
+  require every variables: List<Int> {
+    if rest.has(variables) {
+      ways.has(variables) and rest.lessons(variables) == ways.lessons(variables)
+    }
+  }
+
+  claim ways.have_found(found, first, binding)
+}
+
 proof fn only_gets_later(ways: Ways, rank: Int) {
   require ways.steps.size > 0, rank >= 0
   claim every variables: List<Int> {
@@ -494,12 +513,5 @@ proof fn has_all_there_are(
 
   prove every values: List<Int>, ranks: List<Int> {
     if goal.has(values, ranks) { found.has_weight(weight(ranks)) }
-  } by {
-    prove fit_in_code(values + ranks)
-    prove every at, rank in ranks {
-      (values + ranks)[values.size + at] == rank and is_among(rank, kept)
-    }
-
-    prove shortlist.are_some_of(ranks, goal.rule.lesson_variables, in_sight)
   }
 }
