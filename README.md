@@ -1,7 +1,8 @@
 # Timetable constraint language
 
 Write a school's constraints once, in a small typed language, and test draft timetables against
-them. For each broken rule, the program names the earliest set of lessons that shows the breach.
+them. For each broken rule, the program names the earliest set of lessons that shows the breach, or
+lists all of its breaches.
 SPEC.md has the language, the messages and the exit codes.
 
 ## Running it
@@ -31,6 +32,24 @@ fit: ok
 2 of 3 rules broken
 ```
 
+`list MODEL TIMETABLE [MAX]` gives each rule's breaches, earliest first, and counts by which to
+compare drafts. A rule shows its first 100, or its first MAX, up to 1,000,000. If it has more, its
+heading and the last line say `more than`.
+
+```sh
+tmp/main list tmp/school tmp/draft
+```
+```text
+busy: 2 breaches
+busy: broken by L1 L3
+busy: broken by L3 L2
+used: 1 breaches
+used: broken for t=bob by - (1 short)
+fit: ok
+3 breaches, 2 of 3 rules broken
+```
+
+## Speed
 A rule is quick when `and` ties its lessons together by `==` or `clash`, directly or in a define,
 since they can then be looked up: a double booking among a million lessons takes about two seconds.
 The same goes for `==` between a lesson and an `each` variable.
@@ -49,6 +68,18 @@ leave. So these can be slow:
 - Four lessons that are only loosely tied, as by their class alone.
 - Defines that would make a rule some 32 times as long, or a million terms, if written out.
 
+`list` makes the same search, and stops one breach after MAX. So a rule that isn't broken takes as
+long as in `test`, and memory only grows with what is shown. On 84,000 lessons, the 84,000 breaches
+of a three-way double booking take a second. `never a, b, c, d where true` gives its first 100 at
+once, and its first million in under three seconds. These can be slow in `list`, though `test` is quick:
+- A rule of one of the shapes above, that has an early breach but no more than MAX in all, or whose
+  others come late. Ruling out more is as slow as on a clean draft.
+- A runaway `never` of four lessons that it tells apart, with a very large MAX. Each set is met in up
+  to 24 orders, so `where a.teacher != b.teacher` takes about 25 seconds for a million breaches.
+- A `never` with a great many bindings that yield the same sets over again, as with `each t: teacher,
+  k: class` and `l.teacher != t and l.class != k and l.day > Mon`. Every binding goes through up to
+  MAX sets, unless there is no earlier set left that isn't a breach.
+
 ## What's proved
 **A rule is called `ok` exactly when nothing breaks it.** Otherwise the witness is the earliest proof
 set over all bindings, with the first binding that yields it (R9, R11 to R13). The last line counts
@@ -58,11 +89,20 @@ splitting a rule, multiplying it out and copying its defines in, the horizon, an
 bindings. So the answer is the same whichever form of a rule ends first, and a lesson that meets two
 alternatives counts once.
 
-The claims are on `find_witness` and `test_rules`, and src/meaning.stet says what they take a rule
-to mean. They stop in three places, and what lies beyond is only tested:
+**The breaches that are found for `list` are real, and none is found twice.** They are in order, a set
+of a `never` has its first binding, and an `at most` has all of its matches (R16, R17). None is
+missing, unless MAX + 1 were found, and then all that are missing come after those. A rule has
+breaches exactly when `test` calls it broken, and the first is `test`'s witness. This covers the same
+shortcuts, and putting back the look-alike lessons and the bindings that they skip.
+
+The claims are on `find_breaches`, `find_witness`, `test_rules` and `list_breaches`, and
+src/meaning.stet says what they take a rule to mean. They stop in three places, and what lies beyond
+is only tested:
 - They start from the model and the lessons as they were read, and not from the files' text.
-- They say which lines read `ok`. For a broken rule they end at the witness's lessons and values,
-  and not at the IDs and names that are printed. Nor do they cover joining the lines into one text.
+- They say which of `test`'s lines read `ok`. For a broken rule they end at the witness's lessons and
+  values, and not at the IDs and names that are printed. For `list` they end at the breaches and the
+  number of broken rules, so all of its wording is only tested: the headings, the cut at MAX, `over`,
+  `short` and the last line. Nor do they cover joining the lines into one text.
 - They are about runs that finish. They don't rule out a crash, or say how long a run takes.
 
 These are proved too:
@@ -82,26 +122,30 @@ These are proved too:
 - Of the candidates that it's given, the chooser picks an earliest set, with the first binding among
   ties, and picks none only if there are none (P4).
 
-The proofs assume the claims of Stet's own libraries, such as its sort and its big integers.
+The proofs assume the claims of Stet's own libraries, such as its sort, its heap, its sorted map and
+its big integers.
 
 ## What's only tested
 - From the two files' text to the report's lines, the program agrees with a simple model that lists
   every binding and every proof set (P5). The random inputs have up to 300 lessons for a rule of one
   variable, and 70, 24 and 13 for two, three and four. Others have up to five `each` variables, too
   many alternatives to plan, `or`s that are worth multiplying out, defines too large to copy in, or
-  integers of about 100 bits.
+  integers of about 100 bits. `list` is compared on them too, with a small MAX, the largest, and one at
+  or just under a rule's count.
 - Reordering a timetable's lines doesn't change which rules are broken (P6).
 - A model that is accepted can be tested without an error (P7). This is tried on random models with
   one token changed, on integers of over 300 bits, and on the deepest defines that the limits allow.
 - Which error is reported, with its line and column (R1 to R8, R14 and the limits). Random faulty
   files are compared with a simple checker, which interprets the spec's grammar and lists every
   error of the later phases before it picks one. There are chosen examples too.
-- The arguments, the messages and each exit code, by examples, with a full disk and a closed pipe.
+- The arguments, MAX, the messages and each exit code, by examples, with a full disk and a closed pipe.
 - Speed. Random rules give the search the same conditions as they do with their defines written
   out, and chosen and random rules on 3,000 lessons have to end in time. So do random rules with an
   `or` in any place, on 1,204 lessons, and rules that are quick as written with up to 1,000 `or`s.
-  Memory is only measured by hand.
-- The built program on 100,000 lessons, and on very long and deep expressions (test/run.sh).
+  `list` has to end on runaway rules, and on random tied rules with thousands of breaches. Memory is
+  only measured by hand.
+- The built program on 100,000 lessons, on a million breaches, and on very long and deep expressions
+  (test/run.sh).
 
 ## What's checked as it runs
 - The program can only read what its arguments name, and can't change any file (package.stet).
@@ -118,6 +162,7 @@ The proofs assume the claims of Stet's own libraries, such as its sort and its b
 | What was read | model (with inputs and lesson_uses), school, timetable, lesson and problem |
 | Evaluating an expression | machine, exact and answers |
 | Finding a rule's witness | search, bindings, conditions, room, plan, lookup, lookalikes and witness |
+| Keeping its first breaches, and adding those that were skipped | shortlist and breaches |
 | Multiplying a slow rule out | turns (a part of search), splitting, estimate and work |
 | The report's lines | report |
 | What the claims take a rule to mean, and their lemmas | meaning and proofs/ |
