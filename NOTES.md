@@ -18,8 +18,8 @@ None.
     as written, and it only takes more memory in proportion to that time.
 11. Every line of `list` is a real breach, and none is shown twice. None is missing, unless the rule
     says `more than`, and then all that are missing come after those shown.
-12. `list` and `test` call the same rules broken, and a rule's first breach has the binding and begins
-    with the lessons that `test` names.
+12. `list` and `test` call the same rules broken, and a rule's first breach has the binding and
+    begins with the lessons that `test` names.
 
 ## Other rules that a user would notice
 - `x and (y or z)` is about as quick as `x and y or x and z`, in every kind of rule and however the
@@ -27,8 +27,8 @@ None.
 - `list` takes about as long as `test` on a rule that isn't broken. A tied rule stays quick with
   thousands of breaches, a runaway rule gives its first MAX at once, and breaches that aren't shown
   take no memory.
-- Under `at most` and `at least`, an `each` variable that the rule never mentions still gives a breach
-  for each of its values.
+- Under `at most` and `at least`, an `each` variable that the rule never mentions still gives a
+  breach for each of its values.
 - There are no options, so an argument such as `--help` is an unknown command or a file's name.
 - The parentheses of calls count toward the 100 that may be open.
 - A byte-order mark is not skipped: like any other byte outside ASCII, it is only valid in a comment.

@@ -71,14 +71,15 @@ leave. So these can be slow:
 `list` makes the same search, and stops one breach after MAX. So a rule that isn't broken takes as
 long as in `test`, and memory only grows with what is shown. On 84,000 lessons, the 84,000 breaches
 of a three-way double booking take a second. `never a, b, c, d where true` gives its first 100 at
-once, and its first million in under three seconds. These can be slow in `list`, though `test` is quick:
+once, and its first million in under three seconds. These can be slow in `list`, though `test` is
+quick:
 - A rule of one of the shapes above, that has an early breach but no more than MAX in all, or whose
   others come late. Ruling out more is as slow as on a clean draft.
-- A runaway `never` of four lessons that it tells apart, with a very large MAX. Each set is met in up
-  to 24 orders, so `where a.teacher != b.teacher` takes about 25 seconds for a million breaches.
-- A `never` with a great many bindings that yield the same sets over again, as with `each t: teacher,
-  k: class` and `l.teacher != t and l.class != k and l.day > Mon`. Every binding goes through up to
-  MAX sets, unless there is no earlier set left that isn't a breach.
+- A runaway `never` of four lessons that it tells apart, with a very large MAX. Each set is met in
+  up to 24 orders, so `where a.teacher != b.teacher` takes about 25 seconds for a million breaches.
+- A `never` with a great many bindings that yield the same sets over again, as with
+  `each t: teacher, k: class` and `l.teacher != t and l.class != k and l.day > Mon`. Every binding
+  goes through up to MAX sets, unless there is no earlier set left that isn't a breach.
 
 ## What's proved
 **A rule is called `ok` exactly when nothing breaks it.** Otherwise the witness is the earliest proof
@@ -89,20 +90,20 @@ splitting a rule, multiplying it out and copying its defines in, the horizon, an
 bindings. So the answer is the same whichever form of a rule ends first, and a lesson that meets two
 alternatives counts once.
 
-**The breaches that are found for `list` are real, and none is found twice.** They are in order, a set
-of a `never` has its first binding, and an `at most` has all of its matches (R16, R17). None is
+**The breaches that are found for `list` are real, and none is found twice.** They are in order, a
+set of a `never` has its first binding, and an `at most` has all of its matches (R16, R17). None is
 missing, unless MAX + 1 were found, and then all that are missing come after those. A rule has
-breaches exactly when `test` calls it broken, and the first is `test`'s witness. This covers the same
-shortcuts, and putting back the look-alike lessons and the bindings that they skip.
+breaches exactly when `test` calls it broken, and the first is `test`'s witness. This covers the
+same shortcuts, and putting back the look-alike lessons and the bindings that they skip.
 
 The claims are on `find_breaches`, `find_witness`, `test_rules` and `list_breaches`, and
 src/meaning.stet says what they take a rule to mean. They stop in three places, and what lies beyond
 is only tested:
 - They start from the model and the lessons as they were read, and not from the files' text.
-- They say which of `test`'s lines read `ok`. For a broken rule they end at the witness's lessons and
-  values, and not at the IDs and names that are printed. For `list` they end at the breaches and the
-  number of broken rules, so all of its wording is only tested: the headings, the cut at MAX, `over`,
-  `short` and the last line. Nor do they cover joining the lines into one text.
+- They say which of `test`'s lines read `ok`. For a broken rule they end at the witness's lessons
+  and values, and not at the IDs and names that are printed. For `list` they end at the breaches and
+  the number of broken rules, so all of its wording is only tested: the headings, the cut at MAX,
+  `over`, `short` and the last line. Nor do they cover joining the lines into one text.
 - They are about runs that finish. They don't rule out a crash, or say how long a run takes.
 
 These are proved too:
@@ -130,15 +131,16 @@ its big integers.
   every binding and every proof set (P5). The random inputs have up to 300 lessons for a rule of one
   variable, and 70, 24 and 13 for two, three and four. Others have up to five `each` variables, too
   many alternatives to plan, `or`s that are worth multiplying out, defines too large to copy in, or
-  integers of about 100 bits. `list` is compared on them too, with a small MAX, the largest, and one at
-  or just under a rule's count.
+  integers of about 100 bits. `list` is compared on them too, with a small MAX, the largest, and one
+  at or just under a rule's count.
 - Reordering a timetable's lines doesn't change which rules are broken (P6).
 - A model that is accepted can be tested without an error (P7). This is tried on random models with
   one token changed, on integers of over 300 bits, and on the deepest defines that the limits allow.
 - Which error is reported, with its line and column (R1 to R8, R14 and the limits). Random faulty
   files are compared with a simple checker, which interprets the spec's grammar and lists every
   error of the later phases before it picks one. There are chosen examples too.
-- The arguments, MAX, the messages and each exit code, by examples, with a full disk and a closed pipe.
+- The arguments, MAX, the messages and each exit code, by examples, with a full disk and a closed
+  pipe.
 - Speed. Random rules give the search the same conditions as they do with their defines written
   out, and chosen and random rules on 3,000 lessons have to end in time. So do random rules with an
   `or` in any place, on 1,204 lessons, and rules that are quick as written with up to 1,000 `or`s.
