@@ -1,7 +1,11 @@
 # Notes
 
 ## Open questions about the spec
-None.
+- How do two different lessons compare if they first take place at the same time? The ticket doesn't
+  say. Reports put them in the file's order, but if `<` did that, reordering the lines could change
+  which rules are broken, against rule 4 below. So neither is `<` the other. Each is `<=` the other,
+  which reads as "no later than", though they aren't `==` (R19). The ticket would also allow `<=` to
+  be false both ways, which a rule can get with `a < b or a == b`.
 
 ## Rules that must always hold
 1. A rule is called broken exactly when my timetable breaks it.
@@ -20,10 +24,15 @@ None.
     says `more than`, and then all that are missing come after those shown.
 12. `list` and `test` call the same rules broken, and a rule's first breach has the binding and
     begins with the lessons that `test` names.
+13. Of lessons, `a < b` and `b < a` are never both true, and if `a < b` and `b < c`, then `a < c`.
+14. A model that puts no lessons in order gives the same answers, as quickly, as it did before
+    lessons could be.
 
 ## Other rules that a user would notice
 - `x and (y or z)` is about as quick as `x and y or x and z`, in every kind of rule and however the
   `or` is spelled, unless there are too many combinations of alternatives.
+- A rule that is quick because `==` or `clash` ties its lessons stays quick if it also puts them in
+  order.
 - `list` takes about as long as `test` on a rule that isn't broken. A tied rule stays quick with
   thousands of breaches, a runaway rule gives its first MAX at once, and breaches that aren't shown
   take no memory.
