@@ -118,6 +118,7 @@ fn substitute(formula: Formula, arguments: [Term]) -> Formula {
       :compare(in_term(left, arguments), comparison, in_term(right, arguments))
     :runs(lesson, week) => :runs(in_operand(lesson, arguments), in_operand(week, arguments))
     :clash(first, second) => :clash(in_operand(first, arguments), in_operand(second, arguments))
+    :earlier(first, second) => :earlier(in_operand(first, arguments), in_operand(second, arguments))
     :call(define, terms) => :call(define, terms.map(term => in_term(term, arguments)))
     :same(left, right) => :same(substitute(left, arguments), substitute(right, arguments))
     :negation(inner) => :negation(substitute(inner, arguments))

@@ -9,7 +9,7 @@ pub spec fn Formula.reads(self, input: Input) -> Bool {
     :constant(_) => false
     :compare(left, _, right) => term_reads(left, input) or term_reads(right, input)
     :runs(lesson, week) => input is :weeks or lesson.reads(input) or week.reads(input)
-    :clash(first, second) =>
+    :clash(first, second) | :earlier(first, second) =>
       input is :weeks | :field(:day | :period) or first.reads(input) or second.reads(input)
     :call(define, arguments) => input == :define(define) or terms_read(arguments, input)
     :negation(inner) => inner.reads(input)
@@ -74,9 +74,9 @@ fn Formula.add_inputs(self, edit inputs: Set<Input>) {
       add_term_inputs(left, edit inputs)
       add_term_inputs(right, edit inputs)
     }
-    :runs(first, second) | :clash(first, second) => {
+    :runs(first, second) | :clash(first, second) | :earlier(first, second) => {
       inputs.add(:weeks)
-      if self is :clash(_, _) { inputs.extend([:field(:day), :field(:period)]) }
+      if self is not :runs(_, _) { inputs.extend([:field(:day), :field(:period)]) }
       first.add_inputs(edit inputs)
       second.add_inputs(edit inputs)
     }

@@ -1,4 +1,4 @@
-// A lesson, and when it takes place (R9, R10).
+// A lesson, and when it takes place (R9, R10, R19).
 import ./syntax { Period, Week }
 
 pub type Weeks = only(Week) | both
@@ -47,6 +47,28 @@ spec fn first_time(lesson: Lesson) -> (Int, Int, Int) {
   (if lesson.weeks == :only(:b) { 2 } else { 1 }, lesson.day, lesson.period)
 }
 
+// R19. Ranks would be quicker to compare, but they settle a tie by the order of the file's lines,
+// which must never decide whether a rule is broken (P6).
+pub fn is_earlier(first: Lesson, second: Lesson) -> Bool {
+  claim result == (first_time(first) < first_time(second))
+
+  // The harm: a lesson of week B alone is never put before one that takes place in week A.
+  claim if holds(:a, second) and not holds(:a, first) { not result }
+
+  sort_key(first) < sort_key(second)
+}
+
+// P8
+claim every a: Lesson, b: Lesson { not (is_earlier(a, b) and is_earlier(b, a)) }
+
+claim every a: Lesson, b: Lesson, c: Lesson {
+  if is_earlier(a, b) and is_earlier(b, c) { is_earlier(a, c) }
+}
+
+fn sort_key(lesson: Lesson) -> (Bool, Size, Period) {
+  (not runs(lesson, :a), lesson.day, lesson.period)
+}
+
 // R10: takes lessons in file order, which settles ties.
 pub fn in_lesson_order(take lessons: List<Lesson>) -> List<Lesson> {
   claim every j in 0..result.size {
@@ -60,6 +82,6 @@ pub fn in_lesson_order(take lessons: List<Lesson>) -> List<Lesson> {
   // The harm: no lesson is lost, changed or counted twice, not even one of both weeks.
   claim is_permutation(result, old lessons)
 
-  lessons.sort_by(lesson => (not runs(lesson, :a), lesson.day, lesson.period))
+  lessons.sort_by(sort_key)
   lessons
 }

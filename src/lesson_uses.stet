@@ -37,7 +37,8 @@ pub spec fn Formula.hides_ranks(self, is_lesson: [Bool], signatures: [List<Bool>
         and is_one_lesson(left, is_lesson)
         and is_one_lesson(right, is_lesson))
     :runs(lesson, week) => lesson.is_lesson(is_lesson) and week.is_rankless(is_lesson)
-    :clash(first, second) => first.is_lesson(is_lesson) and second.is_lesson(is_lesson)
+    :clash(first, second) | :earlier(first, second) =>
+      first.is_lesson(is_lesson) and second.is_lesson(is_lesson)
     :call(define, arguments) =>
       signatures.get(define) is some(signature) and are_arguments(arguments, signature, is_lesson)
     :negation(inner) => inner.hides_ranks(is_lesson, signatures)

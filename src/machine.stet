@@ -6,7 +6,7 @@ part proofs/machine
 
 import ./answers { Answers }
 import ./exact { Value, numbers }
-import ./lesson { Lesson, clash, runs }
+import ./lesson { Lesson, clash, is_earlier, runs }
 import ./meaning { Facts }
 import ./model { Define, Formula, Model, Operand, Slot, Term }
 import ./school { School }
@@ -19,6 +19,7 @@ type Instruction =
   | compare(Term, Comparison, Term)
   | runs(Operand, Operand)
   | clash(Operand, Operand)
+  | earlier(Operand, Operand)
   | call(define: Size, List<Term>)
   | negate
   | save
@@ -47,6 +48,7 @@ fn add(edit code: List<Instruction>, formula: Formula) {
     :compare(left, comparison, right) => code.push(:compare(left, comparison, right))
     :runs(lesson, week) => code.push(:runs(lesson, week))
     :clash(first, second) => code.push(:clash(first, second))
+    :earlier(first, second) => code.push(:earlier(first, second))
     :call(define, arguments) => code.push(:call(define, arguments))
     :same(left, right) => {
       code.push(:compare_with_saved)
@@ -205,6 +207,8 @@ pub fn Machine.holds(edit self, routine: Routine) -> Bool {
       :runs(lesson, week) =>
         truth = runs(@lesson(lesson, variables), Week.all[@index(week, variables)])
       :clash(first, second) => truth = clash(@lesson(first, variables), @lesson(second, variables))
+      :earlier(first, second) =>
+        truth = is_earlier(@lesson(first, variables), @lesson(second, variables))
       :call(define, arguments) => {
         base = @variables.size
         @push_arguments(arguments, frame.base)

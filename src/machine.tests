@@ -38,6 +38,8 @@ test "operators have their usual meanings" {
     "x == x and x != z and A != B",
     "runs(x, A) and not runs(x, B) and runs(y, A) and runs(y, B) and runs(z, B)",
     "clash(x, y) and clash(z, y) and clash(x, x) and not clash(x, z)",
+    "x < z and y < z and z > y and y <= z and z >= y and not z < y and not z <= y and not y >= z",
+    "x <= y and y <= x and x >= y and x <= x and not x < y and not y < x and not x < x",
   )
   expect evaluate(expression) and not evaluate("not ({expression})")
 }

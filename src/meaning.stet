@@ -1,12 +1,12 @@
-// What an expression means (R9), and what breaks a rule (R11 to R13, R16, R17). Only claims use
-// this, so it is written to be plain and not quick.
+// What an expression means (R9, R19), and what breaks a rule (R11 to R13, R16, R17). Only claims
+// use this, so it is written to be plain and not quick.
 //
 // `variables` has the value of each slot. An index that is out of range has some meaning here, but
 // a model that has passed its checks has none.
 part proofs/meaning
 
 import ./breaches { Breach }
-import ./lesson { Lesson, clash, runs }
+import ./lesson { Lesson, clash, is_earlier, runs }
 import ./model { Addend, Define, Domain, Formula, Model, Operand, Rule, Slot, Term }
 import ./school { School }
 import ./syntax { Comparison, Field }
@@ -77,6 +77,10 @@ pub spec fn Facts.clash(self, first: Int, second: Int) -> Bool {
   @lessons.get(first) is some(a) and @lessons.get(second) is some(b) and clash(a, b)
 }
 
+pub spec fn Facts.is_earlier(self, first: Int, second: Int) -> Bool {
+  @lessons.get(first) is some(a) and @lessons.get(second) is some(b) and is_earlier(a, b)
+}
+
 // Calls can't nest deeper than there are defines, unless there is a cycle.
 pub spec fn Facts.is_true(self, formula: Formula, variables: [Int]) -> Bool {
   @is_true_within(@defines.size, formula, variables)
@@ -95,6 +99,7 @@ pub spec fn Facts.is_true_within(self, depth: Int, formula: Formula, variables: 
       compares(@term(left, variables), comparison, @term(right, variables))
     :runs(lesson, week) => @runs(@operand(lesson, variables), @operand(week, variables))
     :clash(first, second) => @clash(@operand(first, variables), @operand(second, variables))
+    :earlier(first, second) => @is_earlier(@operand(first, variables), @operand(second, variables))
     :call(define, arguments) => depth > 0
       and define < @defines.size
       and @is_true_within(depth - 1, @defines[define].formula, @terms(arguments, variables))
@@ -244,7 +249,8 @@ pub spec fn node_count(formula: Formula) -> Int {
   }
 
   match formula {
-    :constant(_) | :compare(_, _, _) | :runs(_, _) | :clash(_, _) | :call(_, _) => 1
+    :constant(_) | :compare(_, _, _) | :runs(_, _) | :clash(_, _) | :earlier(_, _) | :call(_, _) =>
+      1
     :same(left, right) => 1 + node_count(left) + node_count(right)
     :negation(inner) => 1 + node_count(inner)
     :all(operands) | :any(operands) => 1 + operands.sum(operand => node_count(operand))

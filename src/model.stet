@@ -22,6 +22,7 @@ pub type Formula =
   | compare(Term, Comparison, Term)
   | runs(lesson: Operand, week: Operand)
   | clash(Operand, Operand)
+  | earlier(Operand, than: Operand)
   | call(define: Size, List<Term>)
   | same(Formula, Formula)
   | negation(Formula)
@@ -84,7 +85,7 @@ pub fn Formula.size(self) -> Int {
   1 + match self {
     :constant(_) => 0
     :compare(left, _, right) => left.size + right.size
-    :runs(_, _) | :clash(_, _) => 2
+    :runs(_, _) | :clash(_, _) | :earlier(_, _) => 2
     :call(_, arguments) => arguments.sum(term => term.size)
     :same(left, right) => left.size() + right.size()
     :negation(inner) => inner.size()

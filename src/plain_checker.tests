@@ -125,7 +125,7 @@ fn Checker.type_of(edit self, node: Node) -> Text {
     "cmp" => {
       left = @type_of(operands[0])
       is_ordering = node.children[1].text is not "==" | "!="
-      if is_ordering and left is not "int" | "day" { @add(node.at, "type") }
+      if is_ordering and left is not "int" | "day" | "lesson" { @add(node.at, "type") }
       @need(operands[1], left)
       "bool"
     }

@@ -110,7 +110,7 @@ fn choices(whole: [Formula], first: Size) -> List<Size> {
 
 fn may_have_equation(formula: Formula, wanted: Bool) -> Bool {
   match formula {
-    :constant(_) | :runs(_, _) | :same(_, _) => false
+    :constant(_) | :runs(_, _) | :earlier(_, _) | :same(_, _) => false
     :compare(_, comparison, _) => comparison == if wanted { :equal } else { :unequal }
     :clash(_, _) => wanted
     :call(_, _) => true

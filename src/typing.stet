@@ -230,8 +230,12 @@ fn Scope.comparison(self, left: Expr, comparison: Comparison, right: Expr) -> Fo
   claim if succeeds { @hides_ranks(result) }
 
   kind = @type_of(left)
-  if comparison is not :equal | :unequal and kind is not :int | :day {
-    @refuse(left, "int or day", kind)
+  if comparison is not :equal | :unequal and kind is not :int | :day | :lesson {
+    @refuse(left, "int, day or lesson", kind)
+  }
+
+  if kind is :lesson {
+    return compare_lessons(@term(left, kind), comparison, @term(right, kind))
   }
 
   if kind is not :bool {
@@ -240,6 +244,18 @@ fn Scope.comparison(self, left: Expr, comparison: Comparison, right: Expr) -> Fo
 
   same = Formula.same(@formula(left), @formula(right))
   if comparison is :equal { same } else { :negation(same) }
+}
+
+// R19
+fn compare_lessons(left: Term, comparison: Comparison, right: Term) -> Formula {
+  (a, b) = (left[0].operand, right[0].operand)
+  match comparison {
+    :equal | :unequal => :compare(left, comparison, right)
+    :less => :earlier(a, than: b)
+    :greater => :earlier(b, than: a)
+    :less_or_equal => :negation(:earlier(b, than: a))
+    :greater_or_equal => :negation(:earlier(a, than: b))
+  }
 }
 
 fn Scope.term(self, expression: Expr, wanted: Type) -> Term {

@@ -20,6 +20,7 @@ test "well-typed expressions are accepted" {
     "a.teacher == ann and a.subject != art or not a.class == c",
     "(a).room.seats - (c.size + p) >= 0 and a.day < Mon",
     "runs(a, (A)) == clash(a, a) and (a == a) != (A == B) and f(p + 1, a)",
+    "a < a or a <= (a) or (a) > a or a >= a",
   )
   expect check(parser.parse(rule_where(expression))).rules.size == 1
 }
@@ -27,7 +28,8 @@ test "well-typed expressions are accepted" {
 test "an operand of the wrong type is reported at its first token" {
   refuses(:wrong_type, rule_where(each("true or ^1", "^p + 1 and true", "not not ^a", "^a.day")))
   refuses(:wrong_type, rule_where(each("1 + ^Mon == 2", "a.day == ^1", "true == ^1", "1 < ^true")))
-  refuses(:wrong_type, rule_where(each("^ann < ann", "^true >= 1", "^A < B", "^a <= a")))
+  refuses(:wrong_type, rule_where(each("^ann < ann", "^true >= 1", "^A < B", "^art <= art")))
+  refuses(:wrong_type, rule_where(each("^c > c", "^r < r", "a <= ^1", "a > ^(a.day)", "1 < ^a")))
   refuses(:wrong_type, rule_where(each("^a.size == 1", "1 == ^a.room.size", "^c.day.day == Mon")))
   refuses(:wrong_type, rule_where(each("runs(a, ^a)", "clash(^A, 1)", "f(^true, a)", "f(1, ^c)")))
 }

@@ -38,6 +38,11 @@ spec fn after(instruction: Instruction, facts: Facts, state: State) -> State {
       truth: facts.is_true(:clash(first, second), variables),
       saved,
     }
+    :earlier(first, second) => State {
+      variables,
+      truth: facts.is_true(:earlier(first, second), variables),
+      saved,
+    }
     :call(define, arguments) => State {
       variables,
       truth: facts.is_true(:call(define, arguments), variables),
