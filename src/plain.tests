@@ -8,6 +8,7 @@ pub type Expr =
   | variable(Text)
   | field(Expr, Text)
   | binary(Expr, operator: Text, Expr)
+  | lesson_order(Expr, operator: Text, Expr)
   | negated(Expr)
   | call(Text, List<Expr>)
 
@@ -43,6 +44,8 @@ fn World.evaluate(self, expr: Expr, scope: Scope) -> i128 {
     :field(owner, field) => @lessons[Int(@evaluate(owner, scope))].get(field)
     :binary(left, operator, right) =>
       apply(@evaluate(left, scope), operator, @evaluate(right, scope))
+    :lesson_order(left, operator, right) =>
+      apply(@start(@evaluate(left, scope)), operator, @start(@evaluate(right, scope)))
     :negated(inner) => 1 - @evaluate(inner, scope)
     :call(name, arguments) => @call(name, arguments.map(argument => @evaluate(argument, scope)))
   }
@@ -62,6 +65,13 @@ fn apply(left: i128, operator: Str, right: i128) -> i128 {
     ">=" => Int(left >= right)
     else => panic("an operator")
   }
+}
+
+// R19: the period in which a lesson first takes place, counted through the whole fortnight.
+fn World.start(self, line: i128) -> Int {
+  lesson = @lessons[Int(line)]
+  days_before_week = if lesson.weeks.contains("A") { 0 } else { @values_of("day").size }
+  (days_before_week + lesson.get("day")) * @values_of("period").size + lesson.get("period")
 }
 
 fn World.call(self, name: Str, values: [i128]) -> i128 {

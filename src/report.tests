@@ -127,8 +127,19 @@ test "P5: it agrees on integers that are too large for an Int" {
   _ = expect_agreement(300, worlds.world_of_large_numbers, _ => true)
 }
 
+test "P5: it agrees on rules that put lessons in order" {
+  set_time_limit(120s)
+  _ = expect_agreement(400, worlds.world_of_orders, _ => true)
+}
+
 test "P6: reordering the lines never changes which rules are broken" (seed: u32, order: u32) {
-  var world = worlds.random_world(seed), rng = random.new(order)
+  var world = if each(true, false) {
+    worlds.random_world(seed)
+  } else {
+    worlds.world_of_orders(seed)
+  }
+
+  var rng = random.new(order)
   before = lines_for(world).map(line => line.ends_with(": ok"))
   rng.shuffle(edit world.lessons)
   expect lines_for(world).map(line => line.ends_with(": ok")) == before

@@ -3,7 +3,8 @@ import random { Rng }
 import ./plain { Body, Define, Expr, Lesson, Rule, Variable, World }
 
 const lesson_fields: List<Text> = ["day", "period", "teacher", "class", "room", "subject"]
-const comparisons: List<Text> = ["==", "!=", "<", "<=", ">", ">="]
+const orderings: List<Text> = ["<", "<=", ">", ">="]
+const comparisons: List<Text> = ["==", "!="] + orderings
 
 type Maker { rng: Rng, world: World, scope: List<Variable> = [] }
 
@@ -37,6 +38,32 @@ pub fn long_world(seed: Int) -> World {
     maker.restrict_rule(maker.ties(maker.rng.below(4)))
     in_week_a = Expr.call("runs", [maker.value("lesson"), :literal("A", 0)])
     if maker.rng.chance(0.5) { maker.restrict_rule(:negated(in_week_a)) }
+  }
+
+  maker.world
+}
+
+// Has rules that put their lessons in order, directly or in a define, and that read little else.
+// There are few times, so lessons often share one, or look alike in all but their time.
+pub fn world_of_orders(seed: Int) -> World {
+  var rng = random.new(seed)
+  variables = rng.between(2, 4)
+  lesson_count = rng.between(variables, [20, 12, 8][variables - 2])
+  var maker = Maker(rng, lesson_count, most_members: 2)
+  maker.world.defines = []
+  maker.scope = maker.variables("l", 2, ["lesson"])
+  maker.define_as(maker.order())
+  for _ in 0..3 {
+    maker.add_rule(:forbids, variables, bind_count: maker.rng.below(2))
+    maker.rewrite_rule(:binary(maker.uses_of_binds(), "and", maker.ties(maker.rng.below(3))))
+    for _ in 0..maker.rng.between(1, 4) {
+      maker.restrict_rule(match maker.rng.below(6) {
+        0 => maker.call()
+        1 => :negated(maker.order())
+        2 => :binary(maker.order(), pick(edit maker.rng, ["or", "==", "!="]), maker.order())
+        else => maker.order()
+      })
+    }
   }
 
   maker.world
@@ -274,6 +301,12 @@ fn Maker.ties(edit self, count: Int) -> Expr {
   joined(ties, "and")
 }
 
+// A condition that puts two different lessons in order.
+fn Maker.order(edit self) -> Expr {
+  pair = @rng.sample(@scope.filter(variable => variable.kind == "lesson"), 2)
+  :lesson_order(:variable(pair[0].name), pick(edit @rng, orderings), :variable(pair[1].name))
+}
+
 // Conditions that tie a lesson to most of the `each` variables.
 fn Maker.uses_of_binds(edit self) -> Expr {
   binds = @scope.filter(variable => variable.kind != "lesson" and @rng.chance(0.7))
@@ -294,12 +327,14 @@ fn Maker.condition(edit self, depth: Int) -> Expr {
     3..=5 if not @world.defines.is_empty() => @call()
     3..=11 => {
       kind = pick(edit @rng, lesson_fields + ["int", "week", "lesson"])
-      operators = comparisons[..if kind is "int" | "period" | "day" { 6 } else { 2 }]
-      :binary(
-        @value(kind),
-        if @rng.chance(0.5) { "==" } else { pick(edit @rng, operators) },
-        @value(kind),
-      )
+      operators = comparisons[..if kind is "int" | "period" | "day" | "lesson" { 6 } else { 2 }]
+      left = @value(kind)
+      operator: Text = if @rng.chance(0.5) { "==" } else { pick(edit @rng, operators) }
+      if kind == "lesson" and orderings.has(operator) {
+        :lesson_order(left, operator, @value(kind))
+      } else {
+        :binary(left, operator, @value(kind))
+      }
     }
     12..=14 => :negated(@condition(depth - 1))
     else => {
@@ -348,7 +383,8 @@ fn write(expr: Expr, level: Int = 0) -> Text {
     :binary(left, "and", right) => ("{write(left, 1)} and {write(right, 2)}", 1)
     :binary(left, sign, right) if sign is "+" | "-" =>
       ("{write(left, 4)} {sign} {write(right, 5)}", 4)
-    :binary(left, operator, right) => ("{write(left, 4)} {operator} {write(right, 4)}", 3)
+    :binary(left, operator, right) | :lesson_order(left, operator, right) =>
+      ("{write(left, 4)} {operator} {write(right, 4)}", 3)
   }
 
   if own_level < level { "({text})" } else { text }
