@@ -167,10 +167,22 @@ fn testable(conditions: [Condition], slot: Slot, open: [Slot]) -> List<Condition
 }
 
 // A guess at how well these conditions narrow the choice of a lesson. Those that tie it to what is
-// already chosen count the most, and of those, equations.
-fn narrowing(conditions: [Condition]) -> (Int, Int, Int) {
+// already chosen count the most, and of those, equations. An order of lessons only rules out about
+// half, so it doesn't count, and adding one never draws a rule away from its best lookup.
+fn narrowing(take conditions: List<Condition>) -> (Int, Int, Int) {
+  conditions.retain(condition => not is_only_order(condition.formula))
   ties = conditions.filter(condition => not condition.has_one_variable())
   (ties.count(tie => tie.formula is :compare(_, :equal, _)), ties.size, conditions.size)
+}
+
+fn is_only_order(formula: Formula) -> Bool {
+  match formula {
+    :earlier(_, _) => true
+    :constant(_) | :compare(_, _, _) | :runs(_, _) | :clash(_, _) | :call(_, _) => false
+    :negation(inner) => is_only_order(inner)
+    :same(left, right) => is_only_order(left) and is_only_order(right)
+    :all(operands) | :any(operands) => operands.all(operand => is_only_order(operand))
+  }
 }
 
 fn Step.new(slot: Slot, conditions: [Condition], ranks: [Rank], edit evaluator: Machine) -> Step {

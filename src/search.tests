@@ -65,6 +65,20 @@ test "a define's equations are used after a long list of times off" {
   expect verdict(rule, defines) == "q: ok"
 }
 
+test "lessons that are also put in order are still looked up" {
+  defines = "define before(x: lesson, y: lesson) = x < y;"
+  order = each("f < a", "a >= f", "not a <= f", "before(f, a)", "(f < a or b > e)")
+  rule = "never a, b, e, f where {order} and next(a, b) and next(b, e) and next(e, f)"
+  expect verdict(rule, defines) == "q: ok"
+}
+
+test "an order doesn't draw the search to the lessons that are tied more loosely" {
+  // Looking b up finds nothing, but there are 600 lessons for each of e and f.
+  ties = "b.period == a.period + 20 and e.day == a.day and f.day == e.day"
+  order = each("a < e and e < f", "a <= e and f >= e", "(a < e or e < a) and (e < f) != (f < e)")
+  expect verdict("never a, b, e, f where {ties} and a.teacher != t0 and {order}") == "q: ok"
+}
+
 test "an early breach is found without visiting the later lessons" {
   expect verdict(
     "never a, b, e, f where a.period + b.period + e.period + f.period > 5 and a.teacher != t0"

@@ -115,6 +115,10 @@ expect_verdict 1 "broken for o=r7 w=B d=d4 by $(seq -f 'L%g' -s ' ' 80007 2500 9
   echo "rule q: never a, b, c, d where next(a, b) and next(b, c) and next(c, d) and a.room != d.room;"
 } > m
 expect_verdict 0 "ok"
+{ cat school; echo "rule q: never a, b where a.class == b.class and a < b and a.day > b.day;"; } > m
+expect_verdict 0 "ok"
+{ cat school; echo "rule q: never a, b where a > b and clash(a, b) and ($shared);"; } > m
+expect_verdict 1 "broken by L97507 extra"
 
 # expect_list HEADING LAST_BREACH RULE, with the largest MAX, on the timetable t.
 expect_list() {
@@ -132,6 +136,8 @@ awk 'BEGIN {
   }
 }' > t
 expect_list "50000 breaches" "broken by L99998 L99999" "never a, b where clash(a, b) and ($shared)"
+expect_list "50000 breaches" "broken by L99998 L99999" \
+  "never a, b where a.teacher == b.teacher and a <= b and a >= b"
 expect_list "50000 breaches" "broken for u=t1249 d=d4 p=8 by L99998 L99999 (1 over)" \
   "each u: teacher, d: day, p: period: at most 1 l where l.teacher == u and l.day == d and l.period == p"
 
