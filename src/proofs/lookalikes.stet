@@ -87,7 +87,7 @@ proof fn same_truth(
 
   if formula is :runs(_, week) { same_operand(week, a, b, is_lesson, inputs, facts) }
 
-  if formula is :clash(_, _) {
+  if formula is :clash(_, _) | :earlier(_, _) {
     prove formula.reads(:weeks), formula.reads(:field(:day)), formula.reads(:field(:period))
   }
 

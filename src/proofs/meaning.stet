@@ -58,7 +58,7 @@ pub proof fn ignores_the_rest(facts: Facts, formula: Formula, a: [Int], b: [Int]
     term_ignores_the_rest(facts, right, a, b)
   }
 
-  if formula is :runs(first, second) | :clash(first, second) {
+  if formula is :runs(first, second) | :clash(first, second) | :earlier(first, second) {
     operand_ignores_the_rest(facts, first, a, b)
     operand_ignores_the_rest(facts, second, a, b)
   }
