@@ -33,7 +33,6 @@ proof fn is_sought(
   claim found.covers(all.number(values), ranks)
 
   bindings.none_is_missed(all, values, values)
-  if goal.rule.quantifier is :never_all { prove fit_in_code(values + ranks) }
 }
 
 // The plans of a `never` choose only among the kept lessons.
@@ -49,11 +48,6 @@ proof fn is_kept(
     goal.has(values, ranks),
     goal.rule.quantifier is :never_all
   claim every rank in ranks { is_among(rank, kept) }
-
-  prove fit_in_code(values + ranks)
-  prove every at, rank in ranks {
-    (values + ranks)[values.size + at] == rank and is_among(rank, kept)
-  }
 }
 
 // Nothing that the search looked for is the same breach as one that it found, and comes sooner.
@@ -374,7 +368,6 @@ proof fn begins_with_the_witness(
     bindings.is_tried_first(all, facts.school, rule, values)
     breaches.same_breaches(rule, facts, values, tried, ranks)
     first_is_no_later(first, wanted, rule, facts, all, tried, ranks)
-    prove weight(first[0].lessons) < weight(ranks) or first[0].binding <= values
   }
 
   if first.size > 0 {
