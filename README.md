@@ -49,10 +49,37 @@ fit: ok
 3 breaches, 2 of 3 rules broken
 ```
 
+## One lesson before another
+`<`, `<=`, `>` and `>=` compare two lessons by when they first take place: `A` and `AB` lessons
+before all `B` lessons, then by day, and then by period. Here the lab is on a Monday, but in week B:
+
+```sh
+cat > tmp/labs <<'END'
+days Mon, Tue; periods 4;
+teacher ann; subject theory, lab; class c size 20; room r seats 25;
+rule theory_first: never a, b where a.class == b.class
+  and a.subject == lab and b.subject == theory and a < b;
+END
+cat > tmp/term <<'END'
+T1 A Tue 4 ann c r theory
+X  B Mon 1 ann c r lab
+T2 B Mon 2 ann c r theory
+END
+tmp/main test tmp/labs tmp/term
+```
+```text
+theory_first: broken by X T2
+1 of 1 rules broken
+```
+
+If two lessons first take place at the same time, neither is `<` the other and each is `<=` the
+other, whichever is written first. So write `a <= b` to forbid a lab at the theory's own time too.
+
 ## Speed
 A rule is quick when `and` ties its lessons together by `==` or `clash`, directly or in a define,
 since they can then be looked up: a double booking among a million lessons takes about two seconds.
-The same goes for `==` between a lesson and an `each` variable.
+The same goes for `==` between a lesson and an `each` variable. Putting the lessons in order too, as
+with `and a < b`, keeps those lookups: `theory_first` takes about a second on a million lessons.
 
 It matters little where an `or` stands. If `x and (y or z)` is slow as written, the search also tries
 `x and y or x and z`, in turns, and stops when either ends. That takes up to a few times as long as
@@ -60,12 +87,16 @@ the quicker of the two would alone. Only the `or`s that should save work are mul
 
 But a rule that isn't broken tries every binding, and every combination of lessons that its lookups
 leave. So these can be slow:
-- An alternative that has no such ties, either of its own or in the part that it shares.
+- An alternative that has no such ties, either of its own or in the part that it shares. An order is
+  no tie, and neither is `a <= b and b <= a`.
 - Ties that take over 1,000 alternatives to bring out, or fewer on a long timetable: 700 for 2,800
   lessons, and at least 64. `or`s side by side multiply, so seven of three alternatives are too many.
 - Ties inside a comparison of two bools, as in `(x or y) == z`.
 - Many millions of bindings.
-- Four lessons that are only loosely tied, as by their class alone.
+- Four lessons that are only loosely tied, as by their class alone. Such a rule may be quick while
+  it reads no times, since most of a class's lessons then look alike. But `a < b` reads them, as
+  `.day` and `.period` do. For 40 classes, that takes a second with 30 lessons each, and 40 seconds
+  with 80 each, where a rule of three lessons takes one.
 - Defines that would make a rule some 32 times as long, or a million terms, if written out.
 
 `list` makes the same search, and stops one breach after MAX. So a rule that isn't broken takes as
@@ -109,7 +140,11 @@ is only tested:
 These are proved too:
 - Lessons are sorted by first week, day and period, ties keep the order that they were read in, and
   none is lost or repeated (R10).
-- A model with a cycle of defines is never accepted. Which define is blamed, and that a model with
+- One lesson is called earlier than another exactly when its first week, day and period come first
+  (R19). Two lessons are never each earlier than the other, and if a is earlier than b, and b than
+  c, then a is earlier than c (P8). That `<`, `<=`, `>` and `>=` in a model's text each ask this the
+  right way round is only tested.
+ of defines is never accepted. Which define is blamed, and that a model with
   no cycle isn't refused, are only tested.
 - Once the report has been written, the exit code is 0 if no rule is broken, and otherwise 1. If
   writing it fails, the code is neither.
@@ -130,9 +165,9 @@ its big integers.
 - From the two files' text to the report's lines, the program agrees with a simple model that lists
   every binding and every proof set (P5). The random inputs have up to 300 lessons for a rule of one
   variable, and 70, 24 and 13 for two, three and four. Others have up to five `each` variables, too
-  many alternatives to plan, `or`s that are worth multiplying out, defines too large to copy in, or
-  integers of about 100 bits. `list` is compared on them too, with a small MAX, the largest, and one
-  at or just under a rule's count.
+  many alternatives to plan, `or`s that are worth multiplying out, defines too large to copy in,
+  integers of about 100 bits, or orders of lessons that often share a time. `list` is compared on
+  them too, with a small MAX, the largest, and one at or just under a rule's count.
 - Reordering a timetable's lines doesn't change which rules are broken (P6).
 - A model that is accepted can be tested without an error (P7). This is tried on random models with
   one token changed, on integers of over 300 bits, and on the deepest defines that the limits allow.
