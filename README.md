@@ -113,53 +113,51 @@ quick:
   goes through up to MAX sets, unless there is no earlier set left that isn't a breach.
 
 ## What's proved
-**A rule is called `ok` exactly when nothing breaks it.** Otherwise the witness is the earliest proof
-set over all bindings, with the first binding that yields it (R9, R11 to R13). The last line counts
-just the broken rules. This holds for a model and a timetable of any size, and for integers of any size.
-It covers evaluation and each of the search's shortcuts: look-alike lessons, lookups by equation,
-splitting a rule, multiplying it out and copying its defines in, the horizon, and skipped sets and
-bindings. So the answer is the same whichever form of a rule ends first, and a lesson that meets two
-alternatives counts once.
+**A rule is called `ok` exactly when nothing breaks it.** Otherwise `test` finds the earliest set of
+lessons that shows a breach, and the first values of the `each` variables that give that set (R9,
+R11 to R13). Its last line counts just the broken rules.
 
-**The breaches that are found for `list` are real, and none is found twice.** They are in order, a
-set of a `never` has its first binding, and an `at most` has all of its matches (R16, R17). None is
-missing, unless MAX + 1 were found, and then all that are missing come after those. A rule has
-breaches exactly when `test` calls it broken, and the first is `test`'s witness. This covers the
-same shortcuts, and putting back the look-alike lessons and the bindings that they skip.
+**The breaches that are found for `list` are real, and none is found twice.** They come earliest
+first. A breach of a `never` has the first `each` values that give it, and one of an `at most` has
+all of its matching lessons (R16, R17). None is missing, unless there are more than MAX, and then all
+that are missing come after those found. `list` and `test` call the same rules broken, and a rule's
+first breach begins with the lessons that `test` finds.
 
-The claims are on `find_breaches`, `find_witness`, `test_rules` and `list_breaches`, and
-src/meaning.stet says what they take a rule to mean. They stop in three places, and what lies beyond
-is only tested:
-- They start from the model and the lessons as they were read, and not from the files' text.
-- They say which of `test`'s lines read `ok`. For a broken rule they end at the witness's lessons
-  and values, and not at the IDs and names that are printed. For `list` they end at the breaches and
-  the number of broken rules, so all of its wording is only tested: the headings, the cut at MAX,
-  `over`, `short` and the last line. Nor do they cover joining the lines into one text.
-- They are about runs that finish. They don't rule out a crash, or say how long a run takes.
+Both hold for models, timetables and integers of any size, whichever shortcuts the search takes. So
+a lesson that meets two alternatives of an `or` counts once.
 
 These are proved too:
-- Lessons are sorted by first week, day and period, ties keep the order that they were read in, and
-  none is lost or repeated (R10).
-- One lesson is called earlier than another exactly when its first week, day and period come first
-  (R19). Two lessons are never each earlier than the other, and if a is earlier than b, and b than
-  c, then a is earlier than c (P8). That `<`, `<=`, `>` and `>=` in a model's text each ask this the
-  right way round is only tested.
- of defines is never accepted. Which define is blamed, and that a model with
-  no cycle isn't refused, are only tested.
+- Two lessons clash exactly when they share a day, a period and a week (P1).
+- One lesson is earlier than another exactly when its first week, day and period come first (R19).
+  Two lessons are never each earlier than the other, and if a is earlier than b, and b than c, then
+  a is earlier than c (P8).
+- Lessons are sorted in that order, ties keep the order that they were read in, and sorting loses
+  or repeats none (R10).
+- Of two sets of lessons, the earlier is the one without the latest lesson that they don't share
+  (P2). Of the breaches that are compared, the earliest is chosen, and a tie goes to the first
+  `each` values (P4).
+- `at most N` is broken exactly when more than N lessons match, and the first N + 1 show it (P3).
+  `at least N` is broken exactly when fewer than N match, and all of them show it.
+- A model is never accepted if a define calls itself, directly or through others. Which define is
+  blamed, and that no other model is refused for this, are only tested.
 - Once the report has been written, the exit code is 0 if no rule is broken, and otherwise 1. If
   writing it fails, the code is neither.
-- Any other failure's code is 2 to 5, and no report is printed with it. Which code it gets is only
-  tested.
-- The clash function is true exactly when two lessons share a day, a period and a week (P1).
-- One set of lessons is called earlier than another exactly when its sum of 2 to the power of each
-  rank is smaller (P2).
-- Given the matching lessons, `at most N` has a witness exactly when there are more than N, and it
-  is the first N + 1 (P3). `at least N` has one exactly when there are fewer, and it is all of them.
-- Of the candidates that it's given, the chooser picks an earliest set, with the first binding among
-  ties, and picks none only if there are none (P4).
+- When the arguments or a file are refused, no report is printed, and the exit code is 2 to 5. Which
+  of those it is, is only tested.
 
-The proofs assume the claims of Stet's own libraries, such as its sort, its heap, its sorted map and
-its big integers.
+The proofs stop in three places, and what lies beyond is only tested:
+- **Reading the files.** They start from the rules and lessons as the program understood them, and
+  not from the text. So it isn't proved that every line is read, or that a name or an operator is
+  read as you meant it, such as `<`, `<=`, `>` and `>=` the right way round.
+- **Printing the breaches.** They say which of `test`'s lines read `ok`, and what its last line
+  says. They don't cover the IDs and names in its other lines, or joining the lines into one text.
+  Nor do they cover any of `list`'s text: its `ok`s, headings and breaches, the cut at MAX, `over`,
+  `short` and the last line.
+- **Finishing.** They don't rule out a crash, or running out of memory, or say how long a run takes.
+
+The main claims are on `find_breaches`, `find_witness`, `test_rules` and `list_breaches`, and
+src/meaning.stet says what they take a rule to mean. The proofs assume the claims of Stet's own
+libraries, such as its sort, its heap, its sorted map and its big integers.
 
 ## What's only tested
 - From the two files' text to the report's lines, the program agrees with a simple model that lists
