@@ -81,3 +81,59 @@ These follow SPEC.md, or README.md warns of them, but they could hurt a user.
   for `test /dev/stdin /dev/stdin` on a pipe. No line of the report says how many lessons were read.
 - **A byte-order mark is refused.** A timetable that starts with one gets "an ID must have the shape
   of a name" at 1:1, where an editor shows nothing wrong.
+
+## 2027-01-07, a second review, at 138304b
+I found no wrong answer and no crash, and two more bugs of speed. The code is as it was above, so
+bugs 1 and 2 are still open.
+
+Tried on the built program, where the first review didn't look:
+- 50,000 random models, most of them faulty. The error's code, line and column agreed with a checker
+  written afresh from SPEC.md, and `list` gave no error on the 14,000 that were accepted.
+- Signals while it reads, searches and writes. Non-blocking pipes, a terminal, a limit on file size,
+  `..` after a link, and about 35 other odd paths.
+- A report of 4.4 GB, and a model of 20,000 rules. The first took 17 GB of memory.
+- The speed that the earlier tickets promise: 1,250 random rules `x and (y or z)` on 2,086 or 84,697
+  lessons, the slow ones beside their long form, and 500 rules with one slip in them.
+- 600 rules, of which the 120 slowest were timed on the builds from before each of the last three
+  tickets. One had slowed by more than twice, from 0.35 s to 1 s.
+
+Both bugs use `school` and `draft` from the first review, and are run in the same way.
+
+### Bug 3: `x and (y or z)` takes minutes, where `x and y or x and z` takes no time
+```
+rule q: never a, b, c where a.day == b.day and a.day == c.day
+  and (a.teacher == b.teacher and clash(a, b) or a.class.size > c.room.seats);
+```
+
+- **Right:** `q: ok` at once. With its first line's two equations repeated in each alternative, the
+  rule takes 0.16 s. The ticket on `or`s (15ffeae) and NOTES.md both say that the two forms are about
+  as quick, and README.md says "It matters little where an `or` stands". None of its slow shapes
+  fits: there are three lessons and two alternatives, and the shared part ties them all.
+- **Seen:** `q: ok` after about 115 s, in `test` and in `list`.
+
+It isn't rare. Of 1,000 random rules of this form on 2,086 lessons, 19 took over 2 s and over eight
+times as long as their long form. This one, of four periods running, takes 167 s against 0.06 s:
+
+```
+rule q: never a, b, c, d where a.day == b.day and a.day == c.day and a.day == d.day
+  and b.period == a.period + 1 and c.period == a.period + 2 and d.period == a.period + 3
+  and (a.class.size > b.room.seats or a.class.size > c.room.seats or a.class.size > d.room.seats);
+```
+
+### Bug 4: a runaway rule takes minutes to give its first breaches
+```
+rule q: never a, b, c, d
+  where a.period + b.period + c.period + d.period > 24 and a.teacher != b.teacher;
+```
+
+- **Right:** `q: broken by L10_0 L10_1 L10_2 L12_0` at once, and from `list` the first 100 at once.
+  It has billions of breaches, which begin on the first day of week A. The ticket on `list` (ae8bcd3)
+  and NOTES.md both say that a runaway rule gives its first MAX at once. Without
+  `and a.teacher != b.teacher`, `list` takes 0.06 s.
+- **Seen:** the right line after 340 s in `test`, and `more than 100 breaches` after as long in `list`.
+
+Likewise `a.day < b.day and b.day < c.day and c.day < d.day` takes 0.01 s, but 200 s with
+`and a.teacher != d.teacher`, and 49 s with `and a.teacher == d.teacher`.
+
+This is the lesser bug, since README.md warns that a rule without ties can be slow. But it says so of
+a rule that isn't broken, or whose breaches are few or late, and NOTES.md makes no exception.
