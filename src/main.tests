@@ -662,3 +662,29 @@ test "neither of two lessons at one time is earlier, whichever is written first"
   stdout = "strict: ok\nloose: broken by {ids}\n1 of 2 rules broken\n"
   expect_run("test m t", model_text, timetable_text, CommandResult { exit_code: 1, stdout })
 }
+
+const one_teacher =
+  "days Mon; periods 2; teacher ann; subject art; class c size 20; room r seats 25;"
+
+const busy_rule = "rule busy: never a, b where a.teacher == b.teacher and clash(a, b);"
+const lone_cr = "syntax: only blanks may follow a CR in a comment, since a line ends with LF"
+
+test "a file whose lines end in CR alone isn't lost in a comment" with scenarios {
+  draft = "# draft\rL1 A Mon 1 ann c r art\rL2 A Mon 1 ann c r art\r"
+  expect_run("test m t", "{one_teacher}\n{busy_rule}\n", draft, failure(5, "t:1:8: {lone_cr}"))
+  expect_run(
+    "check m",
+    "{one_teacher}\r# rules\r{busy_rule}\r",
+    "",
+    failure(4, "m:1:89: {lone_cr}"),
+  )
+}
+
+test "CR LF may end a comment, and a CR outside one is a blank" with scenarios {
+  expect_run(
+    "test m t",
+    "{one_teacher}\r{busy_rule} # once\r\n",
+    "# draft\r\nL1 A Mon 1 ann c r art # first\r \t\r\nL2 A Mon 1\rann c r art # last\r",
+    CommandResult { exit_code: 1, stdout: "busy: broken by L1 L2\n1 of 1 rules broken\n" },
+  )
+}
