@@ -30,6 +30,7 @@
 13. Of lessons, `a < b` and `b < a` are never both true, and if `a < b` and `b < c`, then `a < c`.
 14. A model that puts no lessons in order gives the same answers, as quickly, as it did before
     lessons could be.
+15. Nothing written after a CR is ever skipped as part of the comment before it.
 
 ## Other rules that a user would notice
 - `x and (y or z)` is about as quick as `x and y or x and z`, in every kind of rule and however the

@@ -11,8 +11,11 @@ const numbers: List<Text> = [
 const strays: List<Text> = ["!", "$", "é", "\u{0}", "\u{c}", "\u{feff}", "\""]
 
 const separators: List<Text> = [
-  " ", " ", " ", " ", "\n", "\t", "\r", "\r\n", " # é $ (\r;\n", "#\n\n",
+  " ", " ", " ", " ", "\n", "\t", "\r", "\r\n", " # é $ (;\r \r\n", "#\n\n",
 ]
+
+// Comments that go on after a CR.
+const cut_comments: List<Text> = ["#\r;", " # é\r \r\tx \r", "# a\r# b", "#\r\u{c}"]
 
 type Draft { rng: Rng, tokens: List<Text> }
 
@@ -51,7 +54,7 @@ fn Draft.place(edit self, is_wanted: fn(Text) -> Bool) -> Int {
 fn Draft.misspell(edit self) {
   at = @rng.below(@tokens.size - 1)
   word = pick(edit @rng, fixed_tokens + numbers + strays + ["zed", "_9", "AB", "Days"])
-  match @rng.below(10) {
+  match @rng.below(11) {
     0 => @tokens[at] = word
     1 => @tokens.insert(at, word)
     2 => _ = @tokens.remove(at)
@@ -70,6 +73,7 @@ fn Draft.misspell(edit self) {
       opened = List.filled_by(depth, _ => pick(edit @rng, ["(", "(", "(", "f0(", "runs("]))
       @tokens[start] += " {opened.join("")} true {")".repeat(depth)} and"
     }
+    9 => @tokens[at] += pick(edit @rng, cut_comments) + "\n"
     else => {
       start = @place(token => token is "rule" | "define")
       defines = List.filled_by(@rng.between(197, 201), n => "define g{n}(x: int) = true;")
@@ -161,9 +165,10 @@ pub fn untidy_timetable(world: World, seed: Int, most_faults: Int) -> List<u8> {
   var rows = worlds.timetable_text(world).lines().map(line => line.words().map(word => Text(word)))
   for _ in 0..if rows.is_empty() { 0 } else { rng.between(0, most_faults) } {
     edit row = rows[rng.below(rows.size)]
-    column = pick(edit rng, [0, 3, rng.below(8), rng.below(8)])
-    row[column] = match rng.below(8) {
+    column = pick(edit rng, [0, 3, 7, rng.below(8), rng.below(8)])
+    row[column] = match rng.below(9) {
       0 => row[column] + pick(edit rng, strays + [" x"])
+      3 => row[column] + pick(edit rng, ["", "\n"]) + pick(edit rng, cut_comments)
       1 | 2 => if column == 0 { "L0" } else { pick(edit rng, numbers) }
       else => pick(edit rng, odd_fields)
     }
@@ -176,7 +181,7 @@ pub fn untidy_timetable(world: World, seed: Int, most_faults: Int) -> List<u8> {
       text.add(pick(edit rng, [" ", " ", "\t", "\r", " \t "]) + field)
     }
 
-    text.add(pick(edit rng, ["\n", "\n", "\r\n", " \n", "#é x\n", " # \r x\n"]))
+    text.add(pick(edit rng, ["\n", "\n", "\r\n", " \n", "#é x\n", " # x\r \r\n"]))
   }
 
   if rng.chance(0.5) { _ = text.pop() }

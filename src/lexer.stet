@@ -28,8 +28,18 @@ fn is_reserved(word: [u8]) -> Bool {
   }
 }
 
+// Whether a byte is a blank or LF, or follows a `#` with no CR or LF in between.
+spec fn is_skippable(source: [u8], at: Int) -> Bool {
+  source.get(at) is some(' ' | '\t' | '\r' | '\n') or any start in 0..=at {
+    source.get(start) == '#' and every i in start..at { source.get(i) is not some('\r' | '\n') }
+  }
+}
+
 // Returns the first token that starts at or after `from`.
 pub fn token_from(source: [u8], from: Size) -> Token {
+  // The harm: text that an editor shows on a line of its own is never skipped.
+  claim every at in from..result.at { is_skippable(source, at) }
+
   var at = source.skip(from, blanks_and_line_ends)
   while source.get(at) == '#' {
     at = source.skip(at + source[at..].find_or_end('\n'), blanks_and_line_ends)

@@ -75,10 +75,29 @@ fn pattern_from(edit words: List<Text>) -> Pattern {
 
 pub fn is_name_byte(byte: u8) -> Bool { byte is 'a'..='z' | 'A'..='Z' | '0'..='9' | '_' }
 
-// The last token is END, or else STRAY for a byte that starts none.
+// The first CR of the first comment that has more than blanks after a CR.
+pub fn misplaced_cr(source: [u8]) -> Int? {
+  var in_comment = false, first_cr: Int? = none
+  for at, byte in source {
+    in_comment = byte == '#' or (in_comment and byte != '\n')
+    if not in_comment {
+      first_cr = none
+    } else if first_cr is none {
+      if byte == '\r' { first_cr = at }
+    } else if byte is not ' ' | '\t' | '\r' {
+      return first_cr
+    }
+  }
+
+  none
+}
+
+// The last token is END, or else STRAY for a byte that starts none or for a misplaced CR.
 pub fn tokens_of(source: [u8]) -> List<Node> {
   var tokens = List<Node>(), at = 0, in_comment = false
+  misplaced = misplaced_cr(source)
   while at < source.size {
+    if misplaced == at { return tokens + [Node { kind: "STRAY", at }] }
     in_comment = source[at] == '#' or (in_comment and source[at] != '\n')
     if in_comment or source[at] is ' ' | '\t' | '\r' | '\n' {
       at += 1

@@ -1,6 +1,6 @@
 // A simple model of a timetable's errors (R14), which shares no code with the program.
 import ./plain { World }
-import ./plain_reader { Fault, is_name_byte, is_within }
+import ./plain_reader { Fault, is_name_byte, is_within, misplaced_cr }
 
 data Word { at: Int, line_start: Int, text: List<u8> }
 
@@ -21,7 +21,9 @@ fn words_of(source: [u8]) -> List<Word> {
 
 pub fn check_timetable(source: [u8], world: World) fails Fault {
   var ids = List<List<u8>>()
-  for line_start, fields in words_of(source).group_by(word => word.line_start) {
+  misplaced = misplaced_cr(source)
+  before = source[..misplaced else source.size]
+  for line_start, fields in words_of(before).group_by(word => word.line_start) {
     if fields.size != 8 { fail Fault { at: line_start, code: "syntax" } }
     kinds = ["id", "weeks", "day", "period", "teacher", "class", "room", "subject"]
     for place, field in fields {
@@ -32,6 +34,8 @@ pub fn check_timetable(source: [u8], world: World) fails Fault {
 
     ids.push(fields[0].text)
   }
+
+  if misplaced is some(at) { fail Fault { at, code: "syntax" } }
 }
 
 fn code_for(text: [u8], kind: Str, ids: [List<u8>], world: World) -> Text? {

@@ -1,3 +1,4 @@
+import random
 import ./checker
 import ./faults
 import ./marks
@@ -55,6 +56,19 @@ test "blanks and comments never change the lessons" (seed: u32) {
   school = checker.check(worlds.model_text(world)).school
   expect parse(faults.untidy_timetable(world, seed, most_faults: 0), school)
     == parse(worlds.timetable_text(world), school)
+}
+
+test "a timetable is refused or read in full, however its lines end" (seed: u32) {
+  world = worlds.random_world(seed)
+  school = checker.check(worlds.model_text(world)).school
+  var rng = random.new(seed), text = ""
+  for line in [""] + worlds.timetable_text(world).lines() {
+    text.add(line + worlds.pick(edit rng, ["", " # x", "#"]))
+    text.add(worlds.pick(edit rng, ["\n", "\n", "\r\n", "\r\r\n", "\n\r", "\r"]))
+  }
+
+  lessons = parse(text, school) catch _ { return }
+  expect lessons.size == world.lessons.size
 }
 
 fn agreed_code(seed: Int) -> Text {
