@@ -1,4 +1,5 @@
 // Splits a model into tokens.
+import ./problem { Problem }
 
 pub const blanks = ascii_set(" \t\r")
 const blanks_and_line_ends = ascii_set(" \t\r\n")
@@ -6,8 +7,8 @@ const digits = ascii_set("0123456789")
 const name_bytes = ascii_set_where(c => c is 'a'..='z' | 'A'..='Z' | '0'..='9' | '_')
 
 // `fixed` is a reserved word or a symbol. `stray` is a byte that starts no token. No grammar rule
-// accepts one, so the parser reports it only if nothing before it is wrong.
-pub type TokenKind = name | number | fixed | stray | end
+// accepts that or a `misplaced_cr`, so the parser reports them only if nothing earlier is wrong.
+pub type TokenKind = name | number | fixed | stray | misplaced_cr | end
 
 pub data Token { kind: TokenKind, at: Size, text: [u8] }
 
@@ -42,11 +43,28 @@ pub fn token_from(source: [u8], from: Size) -> Token {
 
   var at = source.skip(from, blanks_and_line_ends)
   while source.get(at) == '#' {
-    at = source.skip(at + source[at..].find_or_end('\n'), blanks_and_line_ends)
+    comment = source[at..at + source[at..].find_or_end('\n')]
+    if misplaced_cr(comment) is some(cr) {
+      return Token { kind: :misplaced_cr, at: at + cr, text: comment[cr..] }
+    }
+
+    at = source.skip(at + comment.size, blanks_and_line_ends)
   }
 
   (kind, size) = longest_token(source[at..])
   Token { kind, at, text: source[at..at + size] }
+}
+
+// Returns the place of a comment's first CR, if more than blanks follow it. An editor may show that
+// text as a line of its own.
+pub fn misplaced_cr(comment: [u8]) -> Size? {
+  cr = try comment.find('\r')
+  if comment.skip(cr, blanks) < comment.size { cr } else { none }
+}
+
+pub fn cr_problem(at: Size) -> Problem {
+  explanation = "only blanks may follow a CR in a comment, since a line ends with LF"
+  Problem { at, code: :syntax, explanation }
 }
 
 fn longest_token(rest: [u8]) -> (TokenKind, Size) {

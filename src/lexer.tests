@@ -18,8 +18,9 @@ test "only the grammar's own words are reserved" {
     == "fixed days, fixed day, name Day, name dayz, fixed A, name AB, name bool"
 }
 
-test "a comment may hold any bytes, and only LF ends it" {
-  expect tokens(concat(["a#", [u8(0), 255], "\rb\n#\n\t\rc # d"])) == "name a, name c"
+test "a comment may hold any bytes, but only blanks after a CR" {
+  expect tokens(concat(["a#", [u8(0), 255], "\r \r\n#\n\t\rc # d"])) == "name a, name c"
+  expect tokens("a # b\r \rc\nd") == "name a, misplaced_cr \r \rc, name d"
 }
 
 test "the end comes after the last byte" { expect token_from("a # b", 1).at == 5 }

@@ -33,6 +33,7 @@ fn Parser.pass(edit self, text: Str) {
 }
 
 fn Parser.expected(self, what: Str) -> Problem {
+  if @token.kind is :misplaced_cr { return lexer.cr_problem(@token.at) }
   Problem { at: @token.at, code: :syntax, explanation: "expected {what}" }
 }
 

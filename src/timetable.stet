@@ -26,6 +26,10 @@ pub fn parse(source: [u8], school: School) -> List<Lesson> {
       fail Problem { at: line_start, code: :syntax, explanation: "expected {field_count} fields" }
     }
 
+    if line.find('#') is some(start) and lexer.misplaced_cr(line[start..]) is some(cr) {
+      fail lexer.cr_problem(line_start + start + cr)
+    }
+
     line_start += line.size + 1
   }
 

@@ -51,6 +51,11 @@ test "the leftmost faulty field is reported" {
   refuses(:unknown, each("x A Mon 1 t c ^1 ?", "x A Mon 1 t c r ^s;"))
 }
 
+test "a comment that goes on after a CR is refused, unless its line has another fault" {
+  refuses(:syntax, each("#^\r \rx\n?", "x A Mon 1 t c r s # a^\r# b", "^x A Mon 1 # a\r t c r s"))
+  refuses(:range, "x A Mon ^5 t c r s # a\rb")
+}
+
 test "blanks and comments never change the lessons" (seed: u32) {
   world = worlds.random_world(seed)
   school = checker.check(worlds.model_text(world)).school
