@@ -34,7 +34,8 @@
 
 ## Other rules that a user would notice
 - `x and (y or z)` is about as quick as `x and y or x and z`, in every kind of rule and however the
-  `or` is spelled, unless there are too many combinations of alternatives.
+  `or` is spelled, on a clean draft or a broken one, unless there are too many combinations of
+  alternatives.
 - A rule that is quick because `==` or `clash` ties its lessons stays quick if it also puts them in
   order, unless it also relied on reading no times (see the open questions).
 - `list` takes about as long as `test` on a rule that isn't broken. A tied rule stays quick with

@@ -1,7 +1,9 @@
 // The school of REVIEWS.md, whose 2,520 lessons are enough for a bad search to take minutes.
+import random { Rng }
 import ./checker
 import ./report
 import ./timetable
+import ./worlds { pick }
 
 // In a `clean` draft nothing is double booked, every class fits every room, each teacher has one
 // subject and one room, and each subject has three teachers. The other has one more lesson, X, in
@@ -36,4 +38,23 @@ pub fn expect_ok(rule: Str, defines: Str = "") {
   for most in [Size.of(100), none] {
     expect (rule, lines("{defines} rule q: {rule};", :clean, most)[0]) == (rule, "q: ok")
   }
+}
+
+// Ties two lessons, but leaves each with hundreds of partners. It also reads more of them, so that
+// few lessons look alike.
+pub fn loose_tie(edit rng: Rng, x: Str, y: Str) -> Text {
+  tie = pick(edit rng, ["day", "day", "period"])
+  other = pick(edit rng, ["teacher", "class", "room"])
+  "{x}.{tie} == {y}.{tie} and {x}.{other} != {y}.{other}"
+}
+
+// No two lessons of the clean draft meet this, though X and another may.
+pub fn fault(edit rng: Rng, x: Str, y: Str) -> Text {
+  pick(edit rng, [
+    "{x}.teacher == {y}.teacher and clash({x}, {y})",
+    "{x}.class == {y}.class and clash({y}, {x})",
+    "{x}.teacher == {y}.teacher and {x}.subject != {y}.subject",
+    "{x}.room == {y}.room and {x}.teacher != {y}.teacher",
+    "{x}.day == {y}.day and {x}.class.size > {y}.room.seats",
+  ])
 }

@@ -1,4 +1,5 @@
 // Each of these rules takes minutes if it's only searched as it is written.
+import random
 import ./drafts
 
 const trio = """
@@ -22,4 +23,18 @@ test "it is multiplied out on a draft with a late breach too" {
     "trio: broken by L56_0 L69_0 X",
     "trio: broken by L56_1 L69_0 X",
   ]
+}
+
+test "`x and (y or z)` ends as `x and y or x and z` does, whatever makes that quick" {
+  set_time_limit(120s)
+  seed = each(0..8)
+  var rng = random.new(seed)
+  others: List<Text> = if seed % 4 == 0 { ["b", "c"] } else { ["b", "c", "d"] }
+  ties = others.map(other => drafts.loose_tie(edit rng, "a", other)).join(" and ")
+  faults = rng.sample(others, 2).map(other => drafts.fault(edit rng, "a", other))
+  head = "rule q: never a, {others.join(", ")} where"
+  long = faults.map(fault => "{ties} and {fault}").join(" or ")
+  (draft, most): (drafts.Draft, Size?) = each((:clean, none), (:with_late_fault, 5))
+  expect drafts.lines("{head} {ties} and ({faults.join(" or ")});", draft, most)
+    == drafts.lines("{head} {long};", draft, most)
 }
