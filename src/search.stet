@@ -16,7 +16,7 @@ import ./plan { Plan, Step, all_allow, are_in_order, slots_of }
 import ./shortlist { Shortlist }
 import ./splitting { Split }
 import ./witness { Candidate, ProofSet, Rank, are_different, is_among, weight }
-import ./work
+import ./work { Meter }
 
 // Each plan keeps its own lists of the lessons, so the more lessons, the fewer plans fit in memory.
 // A rule with more alternatives than this is searched whole, and none is multiplied out to more.

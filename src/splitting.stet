@@ -1,11 +1,13 @@
 // Multiplies `x and (y or z)` out to `x and y or x and z`, so that the equations in y and z can be
-// looked up. Each alternative needs its own plan, so this only splits an `or` where that should
-// save work.
+// looked up, and their other conditions tested sooner. Each alternative needs its own plan, so
+// `multiply_out` only splits an `or` where that should save work. `long_form` splits all that
+// could.
 import ./conditions { Alternative, any_holds }
 import ./estimate { Estimate, Estimator }
 import ./meaning { Facts }
 import ./model { Define, Formula }
 import ./plan { work_to_arrange }
+import ./work { Meter }
 
 // A split has to leave less than this share of the work, and so do all of them together.
 const share_after_one_split = 0.9
@@ -32,6 +34,68 @@ fn total(branches: [Branch]) -> F64 { branches.sum(branch => branch.estimate.tot
 // since it's worked out once for each value.
 pub fn is_choice(condition: Formula) -> Bool {
   condition is :any(_) | :negation(:all(_)) and condition.slots().size > 1
+}
+
+// Returns none if there's nothing to multiply out, or that would give over `most` alternatives.
+pub fn long_form(
+  written: [Alternative],
+  most: Int,
+  defines: [Define],
+  edit meter: Meter,
+) -> List<Alternative>? {
+  claim every facts: Facts, variables: List<Int> {
+    if succeeds and result is some(long) and facts.has_defines(defines) {
+      any_holds(long, facts, variables) == any_holds(written, facts, variables)
+    }
+  }
+
+  var done = List<Alternative>(), waiting = written.reversed()
+  while waiting.pop() is some(whole) {
+    invariant every facts: Facts, variables: List<Int> {
+      if facts.has_defines(defines) {
+        (any_holds(done, facts, variables) or any_holds(waiting, facts, variables))
+          == any_holds(written, facts, variables)
+      }
+    }
+
+    if whole.find_where(could_gain) is some(at) {
+      options = conditions.alternatives(whole[at], defines)
+      if done.size + waiting.size + options.size > most { return none }
+      shared = whole[..at] + whole[at + 1..]
+      meter.spend(work_to_arrange(shared) * options.size)
+      waiting.append(with_each(shared, options, defines).reversed())
+    } else {
+      done.push(whole)
+    }
+  }
+
+  if done.size > written.size { done } else { none }
+}
+
+fn with_each(shared: [Formula], options: [Formula], defines: [Define]) -> List<Alternative> {
+  claim every facts: Facts, variables: List<Int> {
+    if facts.has_defines(defines) {
+      any_holds(result, facts, variables)
+        == (facts.are_true(shared, variables) and facts.is_true(:any(options), variables))
+    }
+  }
+
+  options.map(option => shared + conditions.conjuncts(option, defines, shares: options.size))
+}
+
+// Splitting a choice can only help if some part of it can be looked up, or needs fewer variables.
+fn could_gain(condition: Formula) -> Bool {
+  is_choice(condition)
+    and (may_have_equation(condition, wanted: true)
+      or fewest_variables(condition) < condition.slots().size)
+}
+
+fn fewest_variables(formula: Formula) -> Int {
+  match formula {
+    :negation(inner) => fewest_variables(inner)
+    :all(operands) | :any(operands) => operands.map(fewest_variables).min() else 0
+    else => formula.slots().size
+  }
 }
 
 // Returns at most `most` alternatives, or none if `written` is about as quick as it is.

@@ -54,3 +54,17 @@ test "the alternatives keep their written order" {
     """)
   expect split_of(rule) == by_hand.rules.map(each => conditions.conjuncts(each.formula, []))
 }
+
+fn long_size(condition: Str, most: Int = 1000) -> Int? {
+  checked = ordinary.model_with("rule z: never a, b, c where {condition};")
+  written = conditions.conjuncts(checked.rules[0].formula, checked.defines)
+  var meter = Meter(work.unlimited)
+  long_form([written], most, checked.defines, edit meter)?.size
+}
+
+test "the long form splits each `or` that has an equation, or a part with fewer variables" {
+  expect long_size("a < b and (a.day < b.day or a.day < c.day)") == 2
+  expect long_size("not apart(a, b) and (a < c or b < c and (a < b or c.period > 1))") == 6
+  expect long_size("not apart(a, b) and not apart(b, c)", most: 3) is none
+  expect long_size("(a.day < b.day or a < b) and (a.day == Mon or a.period == 1)") is none
+}

@@ -24,44 +24,52 @@ fn Job.decide(self, written: [Alternative], defines: [Define]) -> List<Breach> {
 
   var evaluator = @machine.limited_to(work.unlimited)
   plans = @plan(written, edit evaluator)
-  if written.any(each => each.any(splitting.is_choice)) {
-    var allowance = max(evaluator.meter.spent, least_allowance)
-    loop {
-      { return @search(plans, @machine.limited_to(allowance)) } catch _ {}
-      {
-        var estimator = Estimator(@rule, @bindings, @ranks, @machine.limited_to(allowance))
-        split = splitting.multiply_out(written, max_plans(@ranks.size), defines, edit estimator)
-          else break
-        return @take_turns(plans, split, allowance)
-      } catch _ {
-        allowance *= growth_per_turn
-      }
-    }
+  if not written.any(each => each.any(splitting.is_choice)) { return @search(plans, evaluator) }
+  var allowance = max(evaluator.meter.spent, least_allowance)
+  loop {
+    { return @search(plans, @machine.limited_to(allowance)) } catch _ {}
+    if @try_rivals(written, defines, allowance) is some(first) { return first }
+    allowance *= growth_per_turn
   }
-
-  @search(plans, evaluator)
 }
 
-// `plans` are those of the rule as written, for which `tried` was too little work.
-fn Job.take_turns(self, plans: [Plan], split: Split, tried: Int) -> List<Breach> {
-  proved require @has_plans(plans), stand_for(split.alternatives, @rule.formula, @machine.facts)
-  claim is_list(result, @most, @rule, @machine.facts)
+// Gives the rule's other forms a turn, once `allowance` has been too little for it as written.
+fn Job.try_rivals(
+  self,
+  written: [Alternative],
+  defines: [Define],
+  allowance: Int,
+) -> List<Breach>? {
+  spec facts = @machine.facts
+  proved require facts.has_defines(defines), stand_for(written, @rule.formula, facts)
+  claim if result is some(first) { is_list(first, @most, @rule, facts) }
 
-  var allowance = tried
-  loop {
-    // Planning is what takes memory, so the rule as written has to use half as much work first.
-    if allowance < split.estimate.planning / 2 {
-      allowance = split.estimate.planning / 2
-    } else {
-      {
-        var evaluator = @machine.limited_to(allowance_for_split(split.estimate, allowance))
-        split_plans = @plan(split.alternatives, edit evaluator)
-        return @search(split_plans, evaluator)
-      } catch _ {
-        allowance *= growth_per_turn
-      }
-    }
+  most_plans = max_plans(@ranks.size)
+  var estimator = Estimator(@rule, @bindings, @ranks, @machine.limited_to(allowance))
+  promising = splitting.multiply_out(written, most_plans, defines, edit estimator) catch _ { none }
+  if promising is some(split) and @try_split(split, allowance) is some(first) { return first }
 
-    { return @search(plans, @machine.limited_to(allowance)) } catch _ {}
-  }
+  // The estimate only foresees what lookups save, so the long form is tried whatever it says.
+  var meter = Meter(allowance)
+  long = splitting.long_form(written, most_plans, defines, edit meter) catch _ { none }
+  @attempt(try long, allowance)
+}
+
+fn Job.try_split(self, split: Split, allowance: Int) -> List<Breach>? {
+  proved require stand_for(split.alternatives, @rule.formula, @machine.facts)
+  claim if result is some(first) { is_list(first, @most, @rule, @machine.facts) }
+
+  // Planning is what takes memory, so the rule as written has to use a good part as much first.
+  if split.estimate.planning > allowance * growth_per_turn { return none }
+  @attempt(split.alternatives, allowance_for_split(split.estimate, allowance))
+}
+
+// Plans and searches one form of the rule, or returns none if that takes more work than `limit`.
+fn Job.attempt(self, alternatives: [Alternative], limit: Int) -> List<Breach>? {
+  proved require stand_for(alternatives, @rule.formula, @machine.facts)
+  claim if result is some(first) { is_list(first, @most, @rule, @machine.facts) }
+
+  var evaluator = @machine.limited_to(limit)
+  plans = @plan(alternatives, edit evaluator) catch _ { return none }
+  @search(plans, evaluator) catch _ { return none }
 }
