@@ -38,3 +38,13 @@ test "`x and (y or z)` ends as `x and y or x and z` does, whatever makes that qu
   expect drafts.lines("{head} {ties} and ({faults.join(" or ")});", draft, most)
     == drafts.lines("{head} {long};", draft, most)
 }
+
+const four_teachers = """
+  never a, b, c, d where a.subject == b.subject and b.subject == c.subject and c.subject == d.subject
+  and a.teacher != b.teacher and a.teacher != c.teacher and a.teacher != d.teacher
+  and b.teacher != c.teacher and b.teacher != d.teacher and c.teacher != d.teacher
+  """
+
+test "a rule that reads no times stays quick when its lessons are put in order" {
+  drafts.expect_ok("{four_teachers} and {each("a < b and b < c and c < d", "a < b")}")
+}
