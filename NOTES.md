@@ -1,14 +1,7 @@
 # Notes
 
 ## Open questions about the spec
-- How do two different lessons compare if they first take place at the same time? The ticket doesn't
-  say. Reports put them in the file's order, but if `<` did that, reordering the lines could change
-  which rules are broken, against rule 4 below. So neither is `<` the other. Each is `<=` the other,
-  which reads as "no later than", though they aren't `==` (R19). The ticket would also allow `<=` to
-  be false both ways, which a rule can get with `a < b or a == b`.
-- Must a rule stay quick with `a < b` in it, if it ties three or four lessons only loosely, as by
-  their class, and reads no times? I took that as no. It is quick because so many lessons look alike
-  to it, which they don't once it reads their times. README.md has the cost.
+None.
 
 ## Rules that must always hold
 1. A rule is called broken exactly when my timetable breaks it.
@@ -36,8 +29,8 @@
 - `x and (y or z)` is about as quick as `x and y or x and z`, in every kind of rule and however the
   `or` is spelled, on a clean draft or a broken one, unless there are too many combinations of
   alternatives.
-- A rule that is quick because `==` or `clash` ties its lessons stays quick if it also puts them in
-  order, unless it also relied on reading no times (see the open questions).
+- A `never` that is quick and unbroken stays quick when comparisons of its lessons are added with
+  `and`, directly or in a define. One that is broken without them may slow down with them.
 - `list` takes about as long as `test` on a rule that isn't broken. A tied rule stays quick with
   thousands of breaches, a runaway rule gives its first MAX at once, and breaches that aren't shown
   take no memory.

@@ -1,6 +1,7 @@
 // Each of these rules takes minutes if it's only searched as it is written.
-import random
+import random { Rng }
 import ./drafts
+import ./worlds { pick }
 
 const trio = """
   never a, b, c where a.day == b.day and a.day == c.day
@@ -47,4 +48,47 @@ const four_teachers = """
 
 test "a rule that reads no times stays quick when its lessons are put in order" {
   drafts.expect_ok("{four_teachers} and {each("a < b and b < c and c < d", "a < b")}")
+}
+
+// Compares some of the lessons a to d, and nothing else.
+fn comparisons(edit rng: Rng) -> Text {
+  parts = List.filled_by(rng.between(1, 4), _ => {
+    [x, y, z] = rng.sample(["a", "b", "c", "d"], 3) else panic("three were asked for")
+    pick(edit rng, [
+      "{x} {pick(edit rng, ["<", "<=", ">", ">="])} {y}",
+      "not {x} < {y} and {x} != {z}",
+      "({x} < {y} or {x} == {y})",
+      "({x} < {y} or {y} < {z})",
+      "({x} < {y}) != ({z} < {y})",
+      "not apart({x}, {y})",
+      "(before({x}, {y}) or before({z}, {x}))",
+    ])
+  })
+
+  parts.join(" and ")
+}
+
+test "an unbroken rule stays quick with any comparisons of its lessons, wherever they're added" {
+  set_time_limit(120s)
+  seed = each(0..16)
+  var rng = random.new(seed)
+  other = pick(edit rng, ["teacher", "room"])
+  (first, second) = (comparisons(edit rng), comparisons(edit rng))
+  tied =
+    "alike(a, b) and alike(b, c) and alike(c, d) and alike(a, c) and alike(a, d) and alike(b, d)"
+  condition = [
+    "{first} and {tied}",
+    "all(a, b, c, d)",
+    "{tied} and {first} or {tied} and a.subject == s0 and {second}",
+    "a.subject != s1 and ({tied} and {first} or a.class.size > 20)",
+  ][seed % 4]
+  drafts.expect_ok(
+    "never a, b, c, d where {condition}",
+    """
+      define alike(x: lesson, y: lesson) = x.subject == y.subject and x.{other} != y.{other};
+      define before(x: lesson, y: lesson) = x < y;
+      define apart(x: lesson, y: lesson) = before(x, y) or x > y;
+      define all(a: lesson, b: lesson, c: lesson, d: lesson) = {tied} and {first};
+      """,
+  )
 }
