@@ -85,7 +85,7 @@ fn split(formula: Formula, wanted: Bool, edit parts: List<Formula>) {
 }
 
 // If `part` is a call or its negation, and there's room, returns it with the define written out.
-fn inlined(part: Formula, defines: [Define], edit room: Room) -> Formula? {
+pub fn inlined(part: Formula, defines: [Define], edit room: Room) -> Formula? {
   claim every facts: Facts, variables: List<Int> {
     if facts.has_defines(defines) and result is some(body) {
       facts.is_true(body, variables) == facts.is_true(part, variables)

@@ -8,6 +8,7 @@ import ./estimate { Estimate, Estimator }
 import ./exact { numbers }
 import ./lesson { Lesson }
 import ./lookalikes
+import ./loosening
 import ./lookup { Key }
 import ./machine { Machine, Routine }
 import ./meaning { Facts, comes_before, fit_in_code, is_at, is_binding, is_reached }
@@ -56,11 +57,13 @@ pub fn find_breaches(
   claim result.is_empty() == not facts.is_broken(rule)
   claim if result.first() is some(found) { facts.is_witness(rule, found.binding, found.lessons) }
 
-  job = Job(rule, model, lessons, defines, most)
-  written = alternatives_as_written(rule, model.defines, job.ranks.size)
-  first = job.decide(written, model.defines) catch _ { panic("only a turn has a limit") }
-  proof begins_with_the_witness(first, most + 1, rule, facts, job.bindings)
-  first
+  var race = Race(rule, model, lessons, defines, most)
+  if loosening.without_comparisons(rule, model.defines) is some(looser)
+      and race.run_beside(looser, model, lessons, defines) is some(first) {
+    return first
+  }
+
+  race.finish()
 }
 
 spec fn is_list(first: [Breach], most: Int, rule: Rule, facts: Facts) -> Bool {
@@ -87,6 +90,14 @@ type Job {
     and @bindings.skip_for(@machine.facts.school, @rule)
   claim are_worth_trying(@ranks, @inputs, @rule, @machine.facts)
   claim @machine.variables.size == @rule.slot_count() and @machine.has_small_variables()
+
+// Whether these are the breaches that `find_breaches` promises.
+spec fn Job.is_answer(self, first: [Breach]) -> Bool {
+  facts = @machine.facts
+  is_list(first, @most, @rule, facts)
+    and (first.size > 0) == facts.is_broken(@rule)
+    and (first.size == 0 or facts.is_witness(@rule, first[0].binding, first[0].lessons))
+}
 
 fn Job.new(rule: Rule, model: Model, lessons: [Lesson], defines: [Routine], most: Size) -> Job {
   proved require machine.can_run(defines, model.defines)
@@ -146,7 +157,7 @@ fn Job.plan(self, alternatives: [Alternative], edit evaluator: Machine) -> List<
 fn Job.search(self, plans: [Plan], take evaluator: Machine) -> List<Breach> {
   spec facts = @machine.facts
   proved require evaluator.is_like(@machine), @has_plans(plans)
-  claim if succeeds { is_list(result, @most, @rule, facts) }
+  claim if succeeds { @is_answer(result) }
 
   nothing_yet = Shortlist(@most, is_by_set: @rule.quantifier is :never_all)
   var search = Search { machine: evaluator, found: nothing_yet }
@@ -168,6 +179,7 @@ fn Job.search(self, plans: [Plan], take evaluator: Machine) -> List<Breach> {
       }
 
       proof surplus_changes_no_order(before, first, @most + 1, @rule, facts)
+      proof begins_with_the_witness(first, @most + 1, @rule, facts, @bindings)
       return first
     }
 

@@ -80,7 +80,7 @@ test "an unbroken rule stays quick with any comparisons of its lessons, wherever
     "{first} and {tied}",
     "all(a, b, c, d)",
     "{tied} and {first} or {tied} and a.subject == s0 and {second}",
-    "a.subject != s1 and ({tied} and {first} or a.class.size > 20)",
+    "a.subject != s1 and ({tied} and {first} or a.{other} != a.{other})",
   ][seed % 4]
   drafts.expect_ok(
     "never a, b, c, d where {condition}",
