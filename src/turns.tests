@@ -92,3 +92,22 @@ test "an unbroken rule stays quick with any comparisons of its lessons, wherever
       """,
   )
 }
+
+const two_subjects = """
+  never a, b, c, d where a.day == b.day and b.day == c.day
+  and a.teacher == d.teacher and a.subject != d.subject
+  """
+
+const apart = "a.period != b.period and b.period != c.period"
+
+test "the lessons that rule most out are chosen first, though their names come last" {
+  drafts.expect_ok("{two_subjects} and {each(apart, "(a < b or a == b) and (b < c or b == c)")}")
+}
+
+test "they are chosen first on a draft with a late breach too" {
+  expect drafts.lines("rule apart: {two_subjects} and {apart};", :with_late_fault, 2)[..3] == [
+    "apart: more than 2 breaches",
+    "apart: broken by L0_0 L0_1 L2_0 X",
+    "apart: broken by L0_0 L0_2 L2_0 X",
+  ]
+}
