@@ -31,6 +31,8 @@ None.
   alternatives.
 - A `never` that is quick and unbroken stays quick when comparisons of its lessons are added with
   `and`, directly or in a define. One that is broken without them may slow down with them.
+- A tied rule that is quick with the names after `never` in one order is about as quick in any other,
+  on a clean draft or a broken one.
 - `list` takes about as long as `test` on a rule that isn't broken. A tied rule stays quick with
   thousands of breaches, a runaway rule gives its first MAX at once, and breaches that aren't shown
   take no memory.

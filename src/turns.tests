@@ -111,3 +111,23 @@ test "they are chosen first on a draft with a late breach too" {
     "apart: broken by L0_0 L0_2 L2_0 X",
   ]
 }
+
+test "a tied rule ends with the same lines in any order of its names" {
+  set_time_limit(120s)
+  var rng = random.new(each(0..8))
+
+  // Any tree of ties may join the lessons. The first is the one that rules most out.
+  names: List<Text> = ["a", "b", "c", "d"]
+  var ties: List<Text> = [drafts.fault(edit rng, "a", "b")]
+  for at in 2..4 {
+    ties.push(drafts.loose_tie(edit rng, names[rng.below(at)], names[at]))
+  }
+
+  rng.shuffle(edit ties)
+  (draft, most): (drafts.Draft, Size?) = each((:clean, none), (:with_late_fault, 5))
+  expected = drafts.lines("rule q: never a, b, c, d where {ties.join(" and ")};", draft, most)
+  for order in [rng.sample(names, 4), ["d", "c", "b", "a"], ["c", "a", "d", "b"]] {
+    rule = "rule q: never {order.join(", ")} where {ties.join(" and ")};"
+    expect (rule, drafts.lines(rule, draft, most)) == (rule, expected)
+  }
+}
