@@ -1,16 +1,21 @@
 // Plans the search for lessons that meet some conditions: which variable gets its lesson first, and
 // where each condition is tested. A plan decides how long a search takes, and never what it finds.
-part proofs/plan
+part survey, proofs/plan
 
+import random { Rng }
+import ./bindings { Bindings }
 import ./exact { numbers }
 import ./lookup { Key, Lookup }
-import ./conditions { negated }
+import ./conditions { Alternative, negated }
 import ./machine { Machine, Routine }
 import ./meaning { Facts }
 import ./model { Formula, Rule, Slot, Term, term_of }
 import ./syntax { Field }
 import ./witness { Rank, is_among, is_ascending }
 import ./work
+
+// The order in which the lesson variables get their lessons.
+pub type Route = List<Slot>
 
 // `precondition` needs only a binding. Then each step gives a lesson to one variable.
 pub data Plan { precondition: Routine, steps: List<Step> }
@@ -71,8 +76,14 @@ spec fn are_met(conditions: [Condition], facts: Facts, variables: [Int]) -> Bool
   every condition in conditions { facts.is_true(condition.formula, variables) }
 }
 
-// `ranks` has the lessons to choose from, in ascending order.
-pub fn Plan.new(formulas: [Formula], rule: Rule, ranks: [Rank], edit evaluator: Machine) -> Plan {
+// `ranks` has the lessons to choose from, in ascending order. With no `route`, this guesses one.
+pub fn Plan.new(
+  formulas: [Formula],
+  rule: Rule,
+  ranks: [Rank],
+  edit evaluator: Machine,
+  route: [Slot] = [],
+) -> Plan {
   proved require is_ascending(ranks), evaluator.variables.size == rule.slot_count()
   claim if succeeds {
     evaluator.is_like(old evaluator) and result.can_be_followed(rule)
@@ -92,7 +103,7 @@ pub fn Plan.new(formulas: [Formula], rule: Rule, ranks: [Rank], edit evaluator: 
   conditions = conditions_of(formulas)
   var open = rule.lesson_slots(), steps = List<Step>()
   precondition = machine.compile(lessonless(conditions, open))
-  while open.find_max_by(slot => narrowing(testable(conditions, slot, open))) is some(at) {
+  while next_place(conditions, open, route) is some(at) {
     invariant evaluator.is_like(old evaluator) and is_under_way(steps, open, rule)
     invariant every variables: List<Int> {
       if variables.size == rule.slot_count() {
@@ -164,6 +175,14 @@ fn testable(conditions: [Condition], slot: Slot, open: [Slot]) -> List<Condition
   conditions.filter(condition => {
     condition.slots.has(slot) and open.all(other => other == slot or not condition.slots.has(other))
   })
+}
+
+// The place in `open` of the variable that gets the next step.
+fn next_place(conditions: [Condition], open: [Slot], route: [Slot]) -> Int? {
+  claim if result is some(at) { 0 <= at < open.size } else { open.size == 0 }
+
+  route.filter_map(slot => open.find(slot)).first()
+    else open.find_max_by(slot => narrowing(testable(conditions, slot, open)))
 }
 
 // A guess at how well these conditions narrow the choice of a lesson. Those that tie it to what is

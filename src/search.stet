@@ -13,7 +13,7 @@ import ./lookup { Key }
 import ./machine { Machine, Routine }
 import ./meaning { Facts, comes_before, fit_in_code, is_at, is_binding, is_reached }
 import ./model { Define, Input, Model, Rule, Slot, defines_hide_ranks, signatures_of }
-import ./plan { Plan, Step, all_allow, are_in_order, slots_of }
+import ./plan { Plan, Route, Step, Survey, all_allow, are_in_order, slots_of }
 import ./shortlist { Shortlist }
 import ./splitting { Split }
 import ./witness { Candidate, ProofSet, Rank, are_different, is_among, weight }
@@ -139,7 +139,13 @@ fn alternatives_as_written(rule: Rule, defines: [Define], lesson_count: Size) ->
   [conditions.conjuncts(rule.formula, defines)]
 }
 
-fn Job.plan(self, alternatives: [Alternative], edit evaluator: Machine) -> List<Plan> {
+// `routes` has one for each alternative, or is empty if they're to be guessed.
+fn Job.plan(
+  self,
+  alternatives: [Alternative],
+  routes: [Route],
+  edit evaluator: Machine,
+) -> List<Plan> {
   spec facts = @machine.facts
   proved require evaluator.is_like(@machine), stand_for(alternatives, @rule.formula, facts)
   claim if succeeds { evaluator.is_like(@machine) and @has_plans(result) }
@@ -148,7 +154,7 @@ fn Job.plan(self, alternatives: [Alternative], edit evaluator: Machine) -> List<
   for at, alternative in alternatives {
     invariant cover(plans, alternatives[..at], @ranks, @rule, facts)
 
-    plans.push(Plan(alternative, @rule, @ranks, edit evaluator))
+    plans.push(Plan(alternative, @rule, @ranks, edit evaluator, routes.get(at) else []))
   }
 
   plans

@@ -32,7 +32,7 @@ fn total(branches: [Branch]) -> F64 { branches.sum(branch => branch.estimate.tot
 
 // Whether this is an `or` that the search has to check. One of a single variable is no such cost,
 // since it's worked out once for each value.
-pub fn is_choice(condition: Formula) -> Bool {
+fn is_choice(condition: Formula) -> Bool {
   condition is :any(_) | :negation(:all(_)) and condition.slots().size > 1
 }
 
@@ -84,7 +84,7 @@ fn with_each(shared: [Formula], options: [Formula], defines: [Define]) -> List<A
 }
 
 // Splitting a choice can only help if some part of it can be looked up, or needs fewer variables.
-fn could_gain(condition: Formula) -> Bool {
+pub fn could_gain(condition: Formula) -> Bool {
   is_choice(condition)
     and (may_have_equation(condition, wanted: true)
       or fewest_variables(condition) < condition.slots().size)

@@ -10,6 +10,19 @@ const least_allowance = 10_000
 
 const growth_per_turn = 4
 
+// A rival is the favorite if it should be this many times as quick as the rule as written. Any
+// other is an outsider, and gets only a part of a turn.
+const clear_lead = 2.0
+const outsiders_share = 4
+
+// With no favorite, the rule as written gets enough to end, with a margin for the earlier horizons
+// and a poor survey. But the outsiders mustn't wait for more than this many of its last turn.
+const margin = 3.0
+const longest_turn = 32
+
+// Another way to search a rule. `routes` is empty if they're to be guessed.
+data Rival { alternatives: List<Alternative>, routes: List<Route> = [], estimate: Estimate }
+
 // Besides its planning, the multiplied-out rule gets as much work as the written one has had, or
 // four times as much if that should be enough for it to end.
 fn allowance_for_split(split: Estimate, as_written: Int) -> Int {
@@ -23,6 +36,7 @@ type Race {
   defines: [Define],
   written: List<Alternative>,
   plans: List<Plan>,
+  planning: Int,
   allowance: Int,
 }
   claim @job.machine.facts.has_defines(@defines)
@@ -37,9 +51,10 @@ fn Race.new(rule: Rule, model: Model, lessons: [Lesson], defines: [Routine], mos
   job = Job(rule, model, lessons, defines, most)
   written = alternatives_as_written(rule, model.defines, job.ranks.size)
   var evaluator = job.machine.limited_to(work.unlimited)
-  plans = job.plan(written, edit evaluator) catch _ { panic("only a turn has a limit") }
-  allowance = max(evaluator.meter.spent, least_allowance)
-  Race { job, defines: model.defines, written, plans, allowance }
+  plans = job.plan(written, [], edit evaluator) catch _ { panic("only a turn has a limit") }
+  planning = evaluator.meter.spent
+  allowance = max(planning, least_allowance)
+  Race { job, defines: model.defines, written, plans, planning, allowance }
 }
 
 // Takes turns with a looser rule, until that turns out to be broken. If it isn't, nor is this one.
@@ -60,7 +75,7 @@ fn Race.run_beside(
   if @take_turn() is some(first) { return first }
   var other = Race(looser, model, lessons, defines, 0)
   loop {
-    if other.allowance > @allowance {
+    if other.allowance > @allowance / 2 {
       if @take_turn() is some(first) { return first }
     } else if other.take_turn() is some(found) {
       return if found.is_empty() { found } else { none }
@@ -71,62 +86,120 @@ fn Race.run_beside(
 fn Race.finish(edit self) -> List<Breach> {
   claim (old @job).is_answer(result)
 
-  if not @written.any(each => each.any(splitting.is_choice)) { @allowance = work.unlimited }
+  // Two lessons with no `each` variable make as many pairs from either end.
+  has_routes = @job.rule.lesson_variables > 1 and @job.rule.slot_count() > 2
+  if not (has_routes or @written.any(each => each.any(splitting.could_gain))) {
+    @allowance = work.unlimited
+  }
+
   loop {
     if @take_turn() is some(first) { return first }
   }
 }
 
+// Gives the rule a turn as it is written, and then one to each of its rivals.
 fn Race.take_turn(edit self) -> List<Breach>? {
   claim identical(@job, old @job)
   claim if result is some(first) { @job.is_answer(first) }
 
-  {
-    return @job.search(@plans, @job.machine.limited_to(@allowance))
-  } catch _ {}
-
-  if @job.try_rivals(@written, @defines, @allowance) is some(first) { return first }
+  had = @allowance
+  { return @job.search(@plans, @job.machine.limited_to(had)) } catch _ {}
   @allowance *= growth_per_turn
+  if @split(had) is some(split) and @job.attempt(split, had) is some(first) { return first }
+
+  (as_written, rivals) = @rivals(had)
+  favorite = rivals.find_min_by(rival => rival.estimate.search)
+  if favorite is some(at) and rivals[at].estimate.search * clear_lead < as_written {
+    if @job.attempt(rivals[at], had) is some(first) { return first }
+  } else if (as_written * margin).to_int(0, had * longest_turn) is some(enough) {
+    @allowance = max(@allowance, enough)
+    return none
+  }
+
+  for rival in rivals {
+    if @job.search_as(rival, had / outsiders_share) is some(first) { return first }
+  }
+
   none
 }
 
-// Gives the rule's other forms a turn, once `allowance` has been too little for it as written.
-fn Job.try_rivals(
-  self,
-  written: [Alternative],
-  defines: [Define],
-  allowance: Int,
-) -> List<Breach>? {
-  spec facts = @machine.facts
-  proved require facts.has_defines(defines), stand_for(written, @rule.formula, facts)
-  claim if result is some(first) { @is_answer(first) }
+// The rule with those of its `or`s multiplied out whose lookups should save work.
+fn Race.split(self, allowance: Int) -> Rival? {
+  claim if result is some(rival) { @job.has_form(rival.alternatives) }
 
-  most_plans = max_plans(@ranks.size)
-  var estimator = Estimator(@rule, @bindings, @ranks, @machine.limited_to(allowance))
-  promising = splitting.multiply_out(written, most_plans, defines, edit estimator) catch _ { none }
-  if promising is some(split) and @try_split(split, allowance) is some(first) { return first }
+  if not @written.any(each => each.any(splitting.could_gain)) { return none }
+  Job { rule, bindings, ranks, machine: evaluator, .. } = @job
+  var estimator = Estimator(rule, bindings, ranks, evaluator.limited_to(allowance))
+  split = splitting.multiply_out(
+    @written,
+    max_plans(ranks.size),
+    @defines,
+    edit estimator,
+  ) catch _ {
+    none
+  }
 
-  // The estimate only foresees what lookups save, so the long form is tried whatever it says.
-  var meter = Meter(allowance)
-  long = splitting.long_form(written, most_plans, defines, edit meter) catch _ { none }
-  @attempt(try long, allowance)
+  Split { alternatives, estimate } = try split
+  Rival { alternatives, estimate }
 }
 
-fn Job.try_split(self, split: Split, allowance: Int) -> List<Breach>? {
-  proved require stand_for(split.alternatives, @rule.formula, @machine.facts)
+// Returns about how much work the rule takes as written, and its other forms that are worth a turn.
+// The long form always is, since it may be quick for a reason that nothing here foresees.
+fn Race.rivals(self, allowance: Int) -> (F64, List<Rival>) {
+  claim every rival in result.1 { @job.has_form(rival.alternatives) }
+
+  var forms: List<List<Alternative>> = [@written]
+  var meter = Meter(allowance / 2)
+  long = splitting.long_form(@written, max_plans(@job.ranks.size), @defines, edit meter) catch _ {
+    none
+  }
+
+  if long is some(form) { forms.push(form) }
+  evaluator = @job.machine.limited_to(allowance / 2)
+  surveys = plan.survey(forms, @job.rule, @job.bindings, @job.ranks, @job.most + 1, evaluator)
+    else forms.map(_ => Survey { as_guessed: F64.infinity(), by_routes: F64.infinity() })
+
+  var rivals = List<Rival>()
+  for at, alternatives in forms {
+    Survey { as_guessed, by_routes, routes } = surveys[at]
+    planning = @planning / @written.size * alternatives.size
+    if at > 0 {
+      rivals.push(Rival { alternatives, estimate: Estimate { planning, search: as_guessed } })
+    }
+
+    if by_routes * clear_lead < as_guessed {
+      rivals.push(Rival {
+        alternatives,
+        routes,
+        estimate: Estimate { planning, search: by_routes },
+      })
+    }
+  }
+
+  (surveys[0].as_guessed, rivals)
+}
+
+spec fn Job.has_form(self, alternatives: [Alternative]) -> Bool {
+  stand_for(alternatives, @rule.formula, @machine.facts)
+}
+
+// Gives a promising rival its turn, once the rule as written has had `as_written`.
+fn Job.attempt(self, rival: Rival, as_written: Int) -> List<Breach>? {
+  proved require @has_form(rival.alternatives)
   claim if result is some(first) { @is_answer(first) }
 
   // Planning is what takes memory, so the rule as written has to use a good part as much first.
-  if split.estimate.planning > allowance * growth_per_turn { return none }
-  @attempt(split.alternatives, allowance_for_split(split.estimate, allowance))
+  if rival.estimate.planning > as_written * growth_per_turn { return none }
+  @search_as(rival, allowance_for_split(rival.estimate, as_written))
 }
 
-// Plans and searches one form of the rule, or returns none if that takes more work than `limit`.
-fn Job.attempt(self, alternatives: [Alternative], limit: Int) -> List<Breach>? {
-  proved require stand_for(alternatives, @rule.formula, @machine.facts)
+// Returns none if planning and searching the rival takes more work than `limit`.
+fn Job.search_as(self, rival: Rival, limit: Int) -> List<Breach>? {
+  proved require @has_form(rival.alternatives)
   claim if result is some(first) { @is_answer(first) }
 
+  if rival.estimate.planning > limit { return none }
   var evaluator = @machine.limited_to(limit)
-  plans = @plan(alternatives, edit evaluator) catch _ { return none }
+  plans = @plan(rival.alternatives, rival.routes, edit evaluator) catch _ { return none }
   @search(plans, evaluator) catch _ { return none }
 }

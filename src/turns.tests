@@ -1,6 +1,9 @@
 // Each of these rules takes minutes if it's only searched as it is written.
 import random { Rng }
+import ./checker
 import ./drafts
+import ./plain { World }
+import ./timetable
 import ./worlds { pick }
 
 const trio = """
@@ -130,4 +133,50 @@ test "a tied rule ends with the same lines in any order of its names" {
     rule = "rule q: never {order.join(", ")} where {ties.join(" and ")};"
     expect (rule, drafts.lines(rule, draft, most)) == (rule, expected)
   }
+}
+
+// A small world seldom outlasts its first turn, so this searches each rival to its end. The rule as
+// written is compared with the simple model in report.tests. Returns the rivals that were tried.
+fn expect_rivals_agree(world: World, seed: Int) -> List<Rival> {
+  checked = checker.check(worlds.model_text(world))
+  lessons = timetable.parse(worlds.timetable_text(world), checked.school)
+  defines = checked.defines.map(define => machine.compile(define.formula))
+  var rng = random.new(seed), tried = List<Rival>()
+  for rule in checked.rules {
+    race = Race(rule, checked, lessons, defines, pick(edit rng, [Size(0), 3, 1000]))
+    expected = race.job.search(race.plans, race.job.machine.limited_to(work.unlimited))
+    (_, rivals) = race.rivals(200_000)
+    for rival in rivals
+        + [Rival { alternatives: race.written, estimate: Estimate { planning: 0, search: 0.0 } }] {
+      routes = rival.alternatives.map(_ => rng.sample(rule.lesson_slots(), rule.lesson_variables))
+      for form in [rival, Rival { ..rival, routes }] {
+        expect (seed, race.job.search_as(form, work.unlimited)) == (seed, expected)
+      }
+    }
+
+    if loosening.without_comparisons(rule, checked.defines) is some(looser) {
+      expect expected.is_empty() or find_witness(looser, checked, lessons, defines) is not none
+    }
+
+    tried.append(rivals)
+  }
+
+  tried
+}
+
+test "every rival finds the breaches that the rule as written does, by any route" {
+  set_time_limit(120s)
+  var rivals = List<Rival>()
+  for seed in 0..150 {
+    for world in [
+      worlds.random_world(seed),
+      worlds.long_world(seed),
+      worlds.world_of_orders(seed),
+    ] {
+      rivals.append(expect_rivals_agree(world, seed))
+    }
+  }
+
+  expect rivals.count(rival => rival.routes.is_empty()) >= 30
+  expect rivals.count(rival => not rival.routes.is_empty()) >= 30
 }

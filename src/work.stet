@@ -4,6 +4,7 @@
 pub const to_start_routine = 2
 pub const to_look_up = 8
 pub const to_file_lesson = 20
+pub const to_make_trial = 20
 
 // For each formula and operand that a condition is made of.
 pub const to_plan_node = 50
@@ -13,7 +14,7 @@ pub const unlimited = Int.max_value()
 
 pub data OverLimit {}
 
-pub type Meter { limit: Int, pub readonly spent: Int = 0 }
+pub type Meter { pub readonly limit: Int, pub readonly spent: Int = 0 }
 
 pub fn Meter.new(limit: Int) -> Meter { Meter { limit } }
 
