@@ -180,3 +180,14 @@ test "every rival finds the breaches that the rule as written does, by any route
   expect rivals.count(rival => rival.routes.is_empty()) >= 30
   expect rivals.count(rival => not rival.routes.is_empty()) >= 30
 }
+
+test "a runaway rule gives its first breaches, though it tells two of its lessons apart" {
+  rule = """
+    rule late: never a, b, c, d
+      where a.period + b.period + c.period + d.period > 24 and a.teacher != b.teacher;
+    """
+  sets = ["L10_0 L10_1 L10_2 L12_0", "L10_0 L10_1 L10_3 L12_0", "L10_0 L10_2 L10_3 L12_0"]
+  lines = sets.map(set => "late: broken by {set}")
+  expect drafts.lines(rule, :clean)[0] == lines[0]
+  expect drafts.lines(rule, :clean, 3)[..4] == ["late: more than 3 breaches"] + lines
+}
