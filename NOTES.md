@@ -34,8 +34,10 @@ None.
 - A tied rule that is quick with the names after `never` in one order is about as quick in any other,
   on a clean draft or a broken one.
 - `list` takes about as long as `test` on a rule that isn't broken. A tied rule stays quick with
-  thousands of breaches, a runaway rule gives its first MAX at once, and breaches that aren't shown
-  take no memory.
+  thousands of breaches, and breaches that aren't shown take no memory.
+- A runaway `never` gives its first breaches quickly if its very first lessons break it. So does one
+  that only adds up or compares its lessons' periods or days, even if two of them must also agree or
+  differ in their teacher, class, room or subject. Any other rule with an untied lesson may be slow.
 - Under `at most` and `at least`, an `each` variable that the rule never mentions still gives a
   breach for each of its values.
 - There are no options, so an argument such as `--help` is an unknown command or a file's name.

@@ -191,3 +191,18 @@ test "a runaway rule gives its first breaches, though it tells two of its lesson
   expect drafts.lines(rule, :clean)[0] == lines[0]
   expect drafts.lines(rule, :clean, 3)[..4] == ["late: more than 3 breaches"] + lines
 }
+
+test "a runaway rule on times stays quick if any two of its lessons must agree or differ" {
+  set_time_limit(120s)
+  var rng = random.new(each(0..12))
+  times = pick(edit rng, [
+    "a.period + b.period + c.period + d.period > {rng.between(22, 27)}",
+    "a.day < b.day and b.day < c.day and c.day < d.day",
+  ])
+  field = pick(edit rng, ["teacher", "class", "room", "subject"])
+  pair = rng.sample(["a", "b", "c", "d"], 2).map(lesson => "{lesson}.{field}")
+  rule = "rule q: never a, b, c, d where {times} and {pair.join(pick(edit rng, [" == ", " != "]))};"
+  lines = drafts.lines(rule, :clean, 100)
+  expect (rule, lines[0]) == (rule, "q: more than 100 breaches")
+  expect (rule, drafts.lines(rule, :clean)[0]) == (rule, lines[1])
+}
