@@ -163,6 +163,22 @@ fn in_operand(operand: Operand, arguments: [Term]) -> Operand {
   }
 }
 
+// Terms whose values decide the formula's.
+pub fn deciding_terms(formula: Formula) -> List<Term> {
+  match formula {
+    :constant(_) => []
+    :compare(left, _, right) => [left + negated(right)]
+    :runs(first, second) | :clash(first, second) | :earlier(first, second) => [
+      model.term_of(first),
+      model.term_of(second),
+    ]
+    :call(_, arguments) => arguments
+    :same(left, right) => deciding_terms(left) + deciding_terms(right)
+    :negation(inner) => deciding_terms(inner)
+    :all(operands) | :any(operands) => operands.flat_map(operand => deciding_terms(operand))
+  }
+}
+
 pub fn negated(term: Term) -> Term {
   claim every facts: Facts, variables: List<Int> {
     facts.term(result, variables) == -facts.term(term, variables)

@@ -28,7 +28,7 @@ type Instruction =
 
 // The code runs from its last instruction to its first, so that a jump's target is already known
 // when the jump is written. A target is the number of instructions that are left to run.
-pub type Routine { code: List<Instruction>, pub readonly formula: ProofOnly<Formula> }
+pub type Routine { code: List<Instruction>, pub readonly formula: Formula }
   claim evaluates(@code, @formula, then: [])
 
 pub fn compile(formula: Formula) -> Routine {
@@ -36,7 +36,7 @@ pub fn compile(formula: Formula) -> Routine {
 
   var code = List<Instruction>()
   add(edit code, formula)
-  Routine { code, formula: proof_only(formula) }
+  Routine { code, formula }
 }
 
 // Adds instructions that evaluate `formula` before the code that is already there.

@@ -1,18 +1,18 @@
 // Finds a rule's first breaches, of which the very first is its witness (R12, R13, R16, R17).
-part turns, proofs/search, proofs/listing
+part turns, foresight, proofs/search, proofs/listing
 
 import ./bindings { Bindings }
 import ./breaches { Breach, Scope, Skipped }
 import ./conditions { Alternative, stand_for }
 import ./estimate { Estimate, Estimator }
-import ./exact { numbers }
+import ./exact { Value, numbers }
 import ./lesson { Lesson }
 import ./lookalikes
 import ./loosening
 import ./lookup { Key }
 import ./machine { Machine, Routine }
 import ./meaning { Facts, comes_before, fit_in_code, is_at, is_binding, is_reached }
-import ./model { Define, Input, Model, Rule, Slot, defines_hide_ranks, signatures_of }
+import ./model { Define, Input, Model, Rule, Slot, Term, defines_hide_ranks, signatures_of }
 import ./plan { Plan, Route, Step, Survey, all_allow, are_in_order, slots_of }
 import ./shortlist { Shortlist }
 import ./splitting { Split }
@@ -25,7 +25,13 @@ pub fn max_plans(lesson_count: Size) -> Int { (2_000_000 / max(lesson_count, 1))
 
 // `binding` is the number of the binding that is being tried, and `chosen` has the lessons of the
 // steps that are under way.
-type Search { machine: Machine, found: Shortlist, binding: Int = 0, chosen: List<Rank> = [] }
+type Search {
+  machine: Machine,
+  found: Shortlist,
+  has_foresight: Bool,
+  binding: Int = 0,
+  chosen: List<Rank> = [],
+}
 
 // Returns none if the rule isn't broken. `defines` has the routines of the model's defines.
 pub fn find_witness(rule: Rule, model: Model, lessons: [Lesson], defines: [Routine]) -> Breach? {
@@ -160,13 +166,18 @@ fn Job.plan(
   plans
 }
 
-fn Job.search(self, plans: [Plan], take evaluator: Machine) -> List<Breach> {
+fn Job.search(
+  self,
+  plans: [Plan],
+  take evaluator: Machine,
+  has_foresight: Bool = false,
+) -> List<Breach> {
   spec facts = @machine.facts
   proved require evaluator.is_like(@machine), @has_plans(plans)
   claim if succeeds { @is_answer(result) }
 
   nothing_yet = Shortlist(@most, is_by_set: @rule.quantifier is :never_all)
-  var search = Search { machine: evaluator, found: nothing_yet }
+  var search = Search { machine: evaluator, found: nothing_yet, has_foresight }
   lesson_count = @machine.lessons.size
 
   // A set that lies wholly before some rank is earlier than any that doesn't. So this looks only
@@ -365,7 +376,9 @@ fn Search.try_binding(edit self, rule: Rule, plans: [Plan], horizon: Int) {
         }
       }
 
-      @follow(each, rule, horizon)
+      var foresight: Foresight? = none
+      if @has_foresight { foresight = @look_ahead(each, rule, horizon) }
+      @follow(each, rule, horizon, edit foresight)
     }
     :at_most(limit) => {
       matches = @first_matches(plans, rule, limit + 1)
@@ -381,7 +394,7 @@ fn Search.try_binding(edit self, rule: Rule, plans: [Plan], horizon: Int) {
 }
 
 // Offers the sets before `horizon` that one plan of a `never` allows.
-fn Search.follow(edit self, plan: Plan, rule: Rule, horizon: Int) {
+fn Search.follow(edit self, plan: Plan, rule: Rule, horizon: Int, edit foresight: Foresight?) {
   spec facts = old @machine.facts
   spec values = (old self).values(rule)
   proved require @is_ready(rule), plan.can_be_followed(rule), @found.is_by_set
@@ -399,7 +412,7 @@ fn Search.follow(edit self, plan: Plan, rule: Rule, horizon: Int) {
   }
 
   proof following_finds_sets(@ways(plan.steps, horizon), plan, rule, values)
-  if @machine.holds(plan.precondition) { @assign(plan.steps, horizon) }
+  if @machine.holds(plan.precondition) { @assign(plan.steps, horizon, edit foresight) }
 }
 
 // Keeps this proof set of the current binding, if it is among the first so far.
@@ -477,7 +490,7 @@ fn Search.first_allowed(edit self, plan: Plan, rule: Rule, wanted: Size) -> List
 
 // Tries the ways to give the remaining steps lessons before `horizon` that differ from each other
 // and from those chosen.
-fn Search.assign(edit self, steps: [Step], horizon: Int) {
+fn Search.assign(edit self, steps: [Step], horizon: Int, edit foresight: Foresight?) {
   spec ways = (old self).ways(steps, horizon)
   proved require are_in_order(steps), are_different(@chosen), @machine.has_small_variables()
   proved require @found.is_by_set, @found.is_up_to(@binding)
@@ -493,6 +506,7 @@ fn Search.assign(edit self, steps: [Step], horizon: Int) {
   @machine.spend(work.to_look_up)
   candidates = step.lessons.get(@machine.values(step.probe))
   proof lookup_misses_no_way(ways)
+  if edit foresight is some(ahead) and not @could_finish(steps, horizon, edit ahead) { return }
   for at, rank in candidates {
     invariant @has_tried(old self, steps) and ways.have_found(@found, old @found, @binding)
     invariant every variables: List<Int> {
@@ -512,7 +526,7 @@ fn Search.assign(edit self, steps: [Step], horizon: Int) {
     if not is_accepted { continue }
     @chosen.push(rank)
     spec (rest, before) = (@ways(steps[1..], horizon), @found)
-    @assign(steps[1..], horizon)
+    @assign(steps[1..], horizon, edit foresight)
     proof found_further_on(ways, rest, @found, before, old @found, @binding)
     _ = @chosen.pop()
   }

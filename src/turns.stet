@@ -13,7 +13,7 @@ const growth_per_turn = 4
 // A rival is the favorite if it should be this many times as quick as the rule as written. Any
 // other is an outsider, and gets only a part of a turn.
 const clear_lead = 2.0
-const outsiders_share = 4
+const outsiders_share = 2
 
 // With no favorite, the rule as written gets enough to end, with a margin for the earlier horizons
 // and a poor survey. But the outsiders mustn't wait for more than this many of its last turn.
@@ -21,13 +21,19 @@ const margin = 3.0
 const longest_turn = 32
 
 // Another way to search a rule. `routes` is empty if they're to be guessed.
-data Rival { alternatives: List<Alternative>, routes: List<Route> = [], estimate: Estimate }
+data Rival {
+  alternatives: List<Alternative>,
+  routes: List<Route> = [],
+  has_foresight: Bool = false,
+  estimate: Estimate,
+}
 
 // Besides its planning, the multiplied-out rule gets as much work as the written one has had, or
 // four times as much if that should be enough for it to end.
 fn allowance_for_split(split: Estimate, as_written: Int) -> Int {
   longer = 4 * as_written
-  split.planning + if split.search <= F64(longer) { longer } else { as_written }
+  enough = (split.search * margin).to_int_clamped(as_written, longer)
+  split.planning + if split.search <= F64(longer) { enough } else { as_written }
 }
 
 // A rule's turns. `plans` are those of `written`, and `allowance` is the work that they get next.
@@ -108,19 +114,25 @@ fn Race.take_turn(edit self) -> List<Breach>? {
   if @split(had) is some(split) and @job.attempt(split, had) is some(first) { return first }
 
   (as_written, rivals) = @rivals(had)
-  favorite = rivals.find_min_by(rival => rival.estimate.search)
-  if favorite is some(at) and rivals[at].estimate.search * clear_lead < as_written {
+  favorite = favorite_of(rivals, as_written)
+  if favorite is some(at) {
     if @job.attempt(rivals[at], had) is some(first) { return first }
-  } else if (as_written * margin).to_int(0, had * longest_turn) is some(enough) {
+  } else if (as_written * margin).to_int(had, had * longest_turn) is some(enough) {
     @allowance = max(@allowance, enough)
     return none
   }
 
-  for rival in rivals {
+  for at, rival in rivals {
+    if at == favorite { continue }
     if @job.search_as(rival, had / outsiders_share) is some(first) { return first }
   }
 
   none
+}
+
+fn favorite_of(rivals: [Rival], as_written: F64) -> Int? {
+  best = try rivals.find_min_by(rival => rival.estimate.search)
+  if rivals[best].estimate.search * clear_lead < as_written { best } else { none }
 }
 
 // The rule with those of its `or`s multiplied out whose lookups should save work.
@@ -174,6 +186,12 @@ fn Race.rivals(self, allowance: Int) -> (F64, List<Rival>) {
         estimate: Estimate { planning, search: by_routes },
       })
     }
+
+    // Foresight may save nearly all of the work, or none, and only trying it can tell.
+    if @job.rule.lesson_variables > 2 {
+      estimate = Estimate { planning, search: F64.infinity() }
+      rivals.push(Rival { alternatives, routes, has_foresight: true, estimate })
+    }
   }
 
   (surveys[0].as_guessed, rivals)
@@ -201,5 +219,5 @@ fn Job.search_as(self, rival: Rival, limit: Int) -> List<Breach>? {
   if rival.estimate.planning > limit { return none }
   var evaluator = @machine.limited_to(limit)
   plans = @plan(rival.alternatives, rival.routes, edit evaluator) catch _ { return none }
-  @search(plans, evaluator) catch _ { return none }
+  @search(plans, evaluator, rival.has_foresight) catch _ { return none }
 }

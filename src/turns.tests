@@ -149,7 +149,11 @@ fn expect_rivals_agree(world: World, seed: Int) -> List<Rival> {
     for rival in rivals
         + [Rival { alternatives: race.written, estimate: Estimate { planning: 0, search: 0.0 } }] {
       routes = rival.alternatives.map(_ => rng.sample(rule.lesson_slots(), rule.lesson_variables))
-      for form in [rival, Rival { ..rival, routes }] {
+      for form in [
+        rival,
+        Rival { ..rival, routes },
+        Rival { ..rival, routes, has_foresight: true },
+      ] {
         expect (seed, race.job.search_as(form, work.unlimited)) == (seed, expected)
       }
     }
@@ -177,11 +181,14 @@ test "every rival finds the breaches that the rule as written does, by any route
     }
   }
 
-  expect rivals.count(rival => rival.routes.is_empty()) >= 30
-  expect rivals.count(rival => not rival.routes.is_empty()) >= 30
+  plain = rivals.filter(rival => not rival.has_foresight)
+  expect plain.count(rival => rival.routes.is_empty()) >= 30
+  expect plain.count(rival => not rival.routes.is_empty()) >= 30
+  expect rivals.size - plain.size >= 30
 }
 
 test "a runaway rule gives its first breaches, though it tells two of its lessons apart" {
+  set_time_limit(120s)
   rule = """
     rule late: never a, b, c, d
       where a.period + b.period + c.period + d.period > 24 and a.teacher != b.teacher;

@@ -32,6 +32,29 @@ pub fn proof_set(ranks: [Rank]) -> ProofSet {
   ranks.sorted().reversed()
 }
 
+// The set that comes where these lessons would, if one that is repeated counted each time. Two of
+// one lesson weigh as much as the next.
+pub fn with_same_weight(ranks: [Rank]) -> ProofSet {
+  claim weight(result) == weight(ranks)
+
+  var set = List<Rank>()
+  for at, rank in ranks {
+    invariant weight(set) == weight(ranks[..at])
+
+    var carry = rank
+    while set.find(carry) is some(place) {
+      invariant weight(set) + power_of_two(carry) == weight(ranks[..at]) + power_of_two(rank)
+
+      _ = set.remove(place)
+      carry += 1
+    }
+
+    set.push(carry)
+  }
+
+  proof_set(set)
+}
+
 pub spec fn power_of_two(exponent: Int) -> Int {
   claim result >= 1
 

@@ -4,6 +4,7 @@
 pub const to_start_routine = 2
 pub const to_look_up = 8
 pub const to_file_lesson = 20
+pub const to_foresee = 12
 pub const to_make_trial = 20
 
 // For each formula and operand that a condition is made of.
