@@ -59,8 +59,15 @@ fn Race.new(rule: Rule, model: Model, lessons: [Lesson], defines: [Routine], mos
   var evaluator = job.machine.limited_to(work.unlimited)
   plans = job.plan(written, [], edit evaluator) catch _ { panic("only a turn has a limit") }
   planning = evaluator.meter.spent
+
+  // Multiplying out may pay at once, but no other rival could make up for its planning so soon.
   allowance = max(planning, least_allowance)
+    * if could_split(written) { 1 } else { growth_per_turn }
   Race { job, defines: model.defines, written, plans, planning, allowance }
+}
+
+fn could_split(written: [Alternative]) -> Bool {
+  written.any(each => each.any(splitting.could_gain))
 }
 
 // Takes turns with a looser rule, until that turns out to be broken. If it isn't, nor is this one.
@@ -94,9 +101,7 @@ fn Race.finish(edit self) -> List<Breach> {
 
   // Two lessons with no `each` variable make as many pairs from either end.
   has_routes = @job.rule.lesson_variables > 1 and @job.rule.slot_count() > 2
-  if not (has_routes or @written.any(each => each.any(splitting.could_gain))) {
-    @allowance = work.unlimited
-  }
+  if not (has_routes or could_split(@written)) { @allowance = work.unlimited }
 
   loop {
     if @take_turn() is some(first) { return first }
@@ -117,7 +122,7 @@ fn Race.take_turn(edit self) -> List<Breach>? {
   favorite = favorite_of(rivals, as_written)
   if favorite is some(at) {
     if @job.attempt(rivals[at], had) is some(first) { return first }
-  } else if (as_written * margin).to_int(had, had * longest_turn) is some(enough) {
+  } else if (as_written * margin).to_int(had / 4, had * longest_turn) is some(enough) {
     @allowance = max(@allowance, enough)
     return none
   }
@@ -139,7 +144,7 @@ fn favorite_of(rivals: [Rival], as_written: F64) -> Int? {
 fn Race.split(self, allowance: Int) -> Rival? {
   claim if result is some(rival) { @job.has_form(rival.alternatives) }
 
-  if not @written.any(each => each.any(splitting.could_gain)) { return none }
+  if not could_split(@written) { return none }
   Job { rule, bindings, ranks, machine: evaluator, .. } = @job
   var estimator = Estimator(rule, bindings, ranks, evaluator.limited_to(allowance))
   split = splitting.multiply_out(
