@@ -1,7 +1,7 @@
 // Multiplies `x and (y or z)` out to `x and y or x and z`, so that the equations in y and z can be
 // looked up, and their other conditions tested sooner. Each alternative needs its own plan, so
 // `multiply_out` only splits an `or` where that should save work. `long_form` splits all that
-// could.
+// could, and `short_form` one of them.
 import ./conditions { Alternative, any_holds }
 import ./estimate { Estimate, Estimator }
 import ./meaning { Facts }
@@ -59,11 +59,8 @@ pub fn long_form(
     }
 
     if whole.find_where(could_gain) is some(at) {
-      options = conditions.alternatives(whole[at], defines)
-      if done.size + waiting.size + options.size > most { return none }
-      shared = whole[..at] + whole[at + 1..]
-      meter.spend(work_to_arrange(shared) * options.size)
-      waiting.append(with_each(shared, options, defines).reversed())
+      parts = try multiplied(whole, at, most - done.size - waiting.size, defines, edit meter)
+      waiting.append(parts.reversed())
     } else {
       done.push(whole)
     }
@@ -72,14 +69,58 @@ pub fn long_form(
   if done.size > written.size { done } else { none }
 }
 
-fn with_each(shared: [Formula], options: [Formula], defines: [Define]) -> List<Alternative> {
+// Multiplies out just one `or` of each alternative, which is the `nth` that could gain. Returns
+// none if no alternative has that many, or there would be over `most` alternatives.
+pub fn short_form(
+  written: [Alternative],
+  nth: Size,
+  most: Int,
+  defines: [Define],
+  edit meter: Meter,
+) -> List<Alternative>? {
   claim every facts: Facts, variables: List<Int> {
-    if facts.has_defines(defines) {
-      any_holds(result, facts, variables)
-        == (facts.are_true(shared, variables) and facts.is_true(:any(options), variables))
+    if succeeds and result is some(short) and facts.has_defines(defines) {
+      any_holds(short, facts, variables) == any_holds(written, facts, variables)
     }
   }
 
+  var done = List<Alternative>()
+  for index, whole in written {
+    invariant every facts: Facts, variables: List<Int> {
+      if facts.has_defines(defines) {
+        any_holds(done, facts, variables) == any_holds(written[..index], facts, variables)
+      }
+    }
+
+    if choices(whole, 0).filter(at => could_gain(whole[at])).get(nth) is some(at) {
+      room = most - done.size - (written.size - index - 1)
+      done.append(try multiplied(whole, at, room, defines, edit meter))
+    } else {
+      done.push(whole)
+    }
+  }
+
+  if done.size > written.size { done } else { none }
+}
+
+// Returns an alternative for each of those of `whole[at]`, or none if it has over `most`.
+fn multiplied(
+  whole: [Formula],
+  at: Size,
+  most: Int,
+  defines: [Define],
+  edit meter: Meter,
+) -> List<Alternative>? {
+  claim every facts: Facts, variables: List<Int> {
+    if succeeds and result is some(parts) and facts.has_defines(defines) {
+      any_holds(parts, facts, variables) == facts.are_true(whole, variables)
+    }
+  }
+
+  options = conditions.alternatives(whole[at], defines)
+  if options.size > most { return none }
+  shared = whole[..at] + whole[at + 1..]
+  meter.spend(work_to_arrange(options) + work_to_arrange(shared) * options.size)
   options.map(option => shared + conditions.conjuncts(option, defines, shares: options.size))
 }
 

@@ -68,3 +68,14 @@ test "the long form splits each `or` that has an equation, or a part with fewer 
   expect long_size("not apart(a, b) and not apart(b, c)", most: 3) is none
   expect long_size("(a.day < b.day or a < b) and (a.day == Mon or a.period == 1)") is none
 }
+
+test "a short form splits one `or`, and those with an equation come first" {
+  checked = ordinary.model_with("""
+    rule z: never a, b, c where (a < b or a < c or b < c) and (a < b or b < a) and not apart(a, b);
+    """)
+  written = conditions.conjuncts(checked.rules[0].formula, checked.defines)
+  var meter = Meter(work.unlimited)
+  sizes = List.filled_by(3, nth => short_form([written], nth, 9, checked.defines, edit meter)?.size)
+  expect sizes == [2, 3, none]
+  expect short_form([written], 1, 2, checked.defines, edit meter) is none
+}

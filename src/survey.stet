@@ -36,6 +36,13 @@ type Surveyor {
 }
   claim is_ascending(@ranks)
 
+// About how much work the first round takes for one form.
+pub fn work_to_survey(form: [Alternative], rule: Rule) -> Int {
+  steps = rule.lesson_variables << (rule.lesson_variables - 1)
+  trying = steps * least_trials * (work.to_file_lesson + work.to_make_trial)
+  form.sum(formulas => work_to_arrange(formulas) + trying)
+}
+
 // Surveys each form in ever larger rounds, within `evaluator`'s limit. Returns none if that is too
 // little for one round.
 pub fn survey(

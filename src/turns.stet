@@ -10,15 +10,15 @@ const least_allowance = 10_000
 
 const growth_per_turn = 4
 
-// A rival is the favorite if it should be this many times as quick as the rule as written. Any
-// other is an outsider, and gets only a part of a turn.
+// A rival is the favorite if it should be this many times as quick as the rule as written.
 const clear_lead = 2.0
-const outsiders_share = 2
 
 // With no favorite, the rule as written gets enough to end, with a margin for the earlier horizons
 // and a poor survey. But the outsiders mustn't wait for more than this many of its last turn.
 const margin = 3.0
 const longest_turn = 32
+
+const unknown = Survey { as_guessed: F64.infinity(), by_routes: F64.infinity() }
 
 // Another way to search a rule. `routes` is empty if they're to be guessed.
 data Rival {
@@ -87,8 +87,11 @@ fn Race.run_beside(
 
   if @take_turn() is some(first) { return first }
   var other = Race(looser, model, lessons, defines, 0)
+
+  // Unless more lessons look alike to it, the looser rule is seldom the quicker.
+  share = if other.job.ranks.size < @job.ranks.size { 2 } else { 8 }
   loop {
-    if other.allowance > @allowance / 2 {
+    if other.allowance > @allowance / share {
       if @take_turn() is some(first) { return first }
     } else if other.take_turn() is some(found) {
       return if found.is_empty() { found } else { none }
@@ -127,17 +130,19 @@ fn Race.take_turn(edit self) -> List<Breach>? {
     return none
   }
 
+  // Any other rival is an outsider, and they share one turn.
+  share = had / max(rivals.size, 2)
   for at, rival in rivals {
     if at == favorite { continue }
-    if @job.search_as(rival, had / outsiders_share) is some(first) { return first }
+    if @job.search_as(rival, share) is some(first) { return first }
   }
 
   none
 }
 
 fn favorite_of(rivals: [Rival], as_written: F64) -> Int? {
-  best = try rivals.find_min_by(rival => rival.estimate.search)
-  if rivals[best].estimate.search * clear_lead < as_written { best } else { none }
+  best = try rivals.find_min_by(rival => rival.estimate.total())
+  if rivals[best].estimate.total() * clear_lead < as_written { best } else { none }
 }
 
 // The rule with those of its `or`s multiplied out whose lookups should save work.
@@ -161,45 +166,76 @@ fn Race.split(self, allowance: Int) -> Rival? {
 }
 
 // Returns about how much work the rule takes as written, and its other forms that are worth a turn.
-// The long form always is, since it may be quick for a reason that nothing here foresees.
 fn Race.rivals(self, allowance: Int) -> (F64, List<Rival>) {
   claim every rival in result.1 { @job.has_form(rival.alternatives) }
 
-  var forms: List<List<Alternative>> = [@written]
-  var meter = Meter(allowance / 2)
+  var meter = Meter(allowance / 4)
   long = splitting.long_form(@written, max_plans(@job.ranks.size), @defines, edit meter) catch _ {
     none
   }
 
-  if long is some(form) { forms.push(form) }
+  forms = @forms_to_survey(long, allowance / 8)
   evaluator = @job.machine.limited_to(allowance / 2)
-  surveys = plan.survey(forms, @job.rule, @job.bindings, @job.ranks, @job.most + 1, evaluator)
-    else forms.map(_ => Survey { as_guessed: F64.infinity(), by_routes: F64.infinity() })
+  surveys =
+    plan.survey(forms, @job.rule, @job.bindings, @job.ranks, @job.most + 1, evaluator) else []
+  as_written = surveys.first() else unknown
+  var rivals = @reroutings(@written, as_written)
 
-  var rivals = List<Rival>()
-  for at, alternatives in forms {
-    Survey { as_guessed, by_routes, routes } = surveys[at]
-    planning = @planning / @written.size * alternatives.size
-    if at > 0 {
-      rivals.push(Rival { alternatives, estimate: Estimate { planning, search: as_guessed } })
-    }
-
-    if by_routes * clear_lead < as_guessed {
-      rivals.push(Rival {
-        alternatives,
-        routes,
-        estimate: Estimate { planning, search: by_routes },
-      })
-    }
-
-    // Foresight may save nearly all of the work, or none, and only trying it can tell.
-    if @job.rule.lesson_variables > 2 {
-      estimate = Estimate { planning, search: F64.infinity() }
-      rivals.push(Rival { alternatives, routes, has_foresight: true, estimate })
-    }
+  // The long form always gets a turn, since it may be quick for a reason that no survey sees.
+  if long is some(form) {
+    found = if forms.get(1) == form { surveys.get(1) else unknown } else { unknown }
+    rivals.push(@rival(form, [], found.as_guessed))
+    rivals.append(@reroutings(form, found))
   }
 
-  (surveys[0].as_guessed, rivals)
+  // A short form only does if it should be the quickest of all.
+  if surveys.find_min_by(each => each.by_routes) is some(at) and at > 0 and forms[at] != long {
+    rivals.push(@rival(forms[at], surveys[at].routes, surveys[at].by_routes))
+  }
+
+  (as_written.as_guessed, rivals)
+}
+
+// The rule as written, and as many of its long and short forms as a first round has room for.
+fn Race.forms_to_survey(self, long: List<Alternative>?, limit: Int) -> List<List<Alternative>> {
+  proved require if long is some(form) { @job.has_form(form) }
+  claim every form in result { @job.has_form(form) }
+
+  var forms: List<List<Alternative>> = [@written]
+  var meter = Meter(limit), nth = 0
+  if long is some(form) and plan.work_to_survey(form, @job.rule) <= limit { forms.push(form) }
+  {
+    while splitting.short_form(@written, nth, max_plans(@job.ranks.size), @defines, edit meter)
+        is some(form) {
+      meter.spend(plan.work_to_survey(form, @job.rule))
+      forms.push_unique(form)
+      nth += 1
+    }
+  } catch _ {}
+
+  forms
+}
+
+// The ways to search a form by the routes that its survey found.
+fn Race.reroutings(self, form: [Alternative], found: Survey) -> List<Rival> {
+  claim every rival in result { identical(rival.alternatives, form) }
+
+  var rivals = List<Rival>()
+  if found.by_routes * clear_lead < found.as_guessed {
+    rivals.push(@rival(form, found.routes, found.by_routes))
+  }
+
+  // Foresight may save nearly all of the work, or none, and only trying it can tell.
+  if @job.rule.lesson_variables > 2 {
+    rivals.push(Rival { ..@rival(form, found.routes, F64.infinity()), has_foresight: true })
+  }
+
+  rivals
+}
+
+fn Race.rival(self, alternatives: [Alternative], routes: [Route], search: F64) -> Rival {
+  planning = @planning / @written.size * alternatives.size
+  Rival { alternatives, routes, estimate: Estimate { planning, search } }
 }
 
 spec fn Job.has_form(self, alternatives: [Alternative]) -> Bool {

@@ -43,6 +43,15 @@ test "`x and (y or z)` ends as `x and y or x and z` does, whatever makes that qu
     == drafts.lines("{head} {long};", draft, most)
 }
 
+test "the one `or` that helps is multiplied out alone, among others that don't" {
+  set_time_limit(120s)
+  others = List.filled_by(each(3, 12), n => "(b.teacher != t{n} or c.class != d.class)")
+  drafts.expect_ok("""
+    never a, b, c, d where a.day == b.day and a.day == c.day and a.day == d.day
+    and {others.join(" and ")} and (a.period + b.period > 14 or a.period + d.period > 14)
+    """)
+}
+
 const four_teachers = """
   never a, b, c, d where a.subject == b.subject and b.subject == c.subject and c.subject == d.subject
   and a.teacher != b.teacher and a.teacher != c.teacher and a.teacher != d.teacher
