@@ -86,6 +86,14 @@ fn split(formula: Formula, wanted: Bool, edit parts: List<Formula>) {
 
 // If `part` is a call or its negation, and there's room, returns it with the define written out.
 pub fn inlined(part: Formula, defines: [Define], edit room: Room) -> Formula? {
+  claim every is_lesson: List<Bool> {
+    if model.defines_hide_ranks(defines)
+        and part.hides_ranks(is_lesson, model.signatures_of(defines))
+        and result is some(body) {
+      body.hides_ranks(is_lesson, model.signatures_of(defines))
+    }
+  }
+
   claim every facts: Facts, variables: List<Int> {
     if facts.has_defines(defines) and result is some(body) {
       facts.is_true(body, variables) == facts.is_true(part, variables)
@@ -108,6 +116,13 @@ pub fn inlined(part: Formula, defines: [Define], edit room: Room) -> Formula? {
 }
 
 fn substitute(formula: Formula, arguments: [Term]) -> Formula {
+  claim every inner: List<Bool>, outer: List<Bool>, defines: List<Define> {
+    if model.are_arguments(arguments, inner, outer)
+        and formula.hides_ranks(inner, model.signatures_of(defines)) {
+      result.hides_ranks(outer, model.signatures_of(defines))
+    }
+  }
+
   claim every facts: Facts, variables: List<Int> {
     facts.is_true(result, variables) == facts.is_true(formula, facts.terms(arguments, variables))
   }
@@ -127,7 +142,18 @@ fn substitute(formula: Formula, arguments: [Term]) -> Formula {
   }
 }
 
+// Whether a term that is one lesson, or that hides every rank, still does with the arguments in it.
+spec fn keeps_kind(term: [Addend], substituted: [Addend], arguments: [Term]) -> Bool {
+  every inner: List<Bool>, outer: List<Bool> {
+    if model.are_arguments(arguments, inner, outer) {
+      (model.is_one_lesson(substituted, outer) or not model.is_one_lesson(term, inner))
+        and (model.is_rankless(substituted, outer) or not model.is_rankless(term, inner))
+    }
+  }
+}
+
 fn in_term(term: Term, arguments: [Term]) -> Term {
+  claim keeps_kind(term, result, arguments)
   claim every facts: Facts, variables: List<Int> {
     facts.term(result, variables) == facts.term(term, facts.terms(arguments, variables))
   }
@@ -136,6 +162,7 @@ fn in_term(term: Term, arguments: [Term]) -> Term {
 }
 
 fn in_addend(addend: Addend, arguments: [Term]) -> Term {
+  claim keeps_kind([addend], result, arguments)
   claim every facts: Facts, variables: List<Int> {
     facts.term(result, variables) == facts.addend(addend, facts.terms(arguments, variables))
   }
@@ -149,6 +176,13 @@ fn in_addend(addend: Addend, arguments: [Term]) -> Term {
 }
 
 fn in_operand(operand: Operand, arguments: [Term]) -> Operand {
+  claim every inner: List<Bool>, outer: List<Bool> {
+    if model.are_arguments(arguments, inner, outer) {
+      (result.is_lesson(outer) or not operand.is_lesson(inner))
+        and (result.is_rankless(outer) or not operand.is_rankless(inner))
+    }
+  }
+
   claim every facts: Facts, variables: List<Int> {
     facts.operand(result, variables) == facts.operand(operand, facts.terms(arguments, variables))
   }
@@ -163,8 +197,19 @@ fn in_operand(operand: Operand, arguments: [Term]) -> Operand {
   }
 }
 
-// Terms whose values decide the formula's.
+// Whether the values of these terms decide the formula's.
+pub spec fn are_deciding(terms: [Term], formula: Formula) -> Bool {
+  every facts: Facts, a: List<Int>, b: List<Int> {
+    if facts.agree_on(terms, a, b) { facts.is_true(formula, a) == facts.is_true(formula, b) }
+  }
+}
+
 pub fn deciding_terms(formula: Formula) -> List<Term> {
+  claim are_deciding(result, formula)
+  claim every slot: Slot {
+    if model.terms_mention(result, slot) { formula.mentions(slot) }
+  }
+
   match formula {
     :constant(_) => []
     :compare(left, _, right) => [left + negated(right)]
@@ -175,7 +220,19 @@ pub fn deciding_terms(formula: Formula) -> List<Term> {
     :call(_, arguments) => arguments
     :same(left, right) => deciding_terms(left) + deciding_terms(right)
     :negation(inner) => deciding_terms(inner)
-    :all(operands) | :any(operands) => operands.flat_map(operand => deciding_terms(operand))
+    :all(operands) | :any(operands) => {
+      var terms = List<Term>()
+      for at, operand in operands {
+        invariant every done in operands[..at] { are_deciding(terms, done) }
+        invariant every slot: Slot {
+          if model.terms_mention(terms, slot) { formula.mentions(slot) }
+        }
+
+        terms.append(deciding_terms(operand))
+      }
+
+      terms
+    }
   }
 }
 

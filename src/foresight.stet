@@ -13,37 +13,156 @@ type Foresight {
   horizon: Int,
   keys: List<List<Term>>,
   known: Map<(Size, List<Value>), ProofSet?> = Map(),
+  outlook: ProofOnly<Outlook>,
 }
-
-fn Foresight.new(steps: [Step], horizon: Int) -> Foresight {
-  var keys: List<List<Term>> = [[]]
-  for step in reverse steps {
-    needed = conditions.deciding_terms(step.check.formula) + keys[keys.size - 1]
-    keys.push(step.probe + given_parts(needed, step.slot))
+  claim @horizon == @outlook.horizon
+  claim @keys.size == @outlook.steps.size + 1 and @outlook.has_keys(@keys)
+  claim every entry, least in @known {
+    entry.0 < @keys.size
+      and @outlook.is_bound(least, @outlook.last(entry.0), @keys[entry.0], numbers(entry.1))
   }
 
-  Foresight { horizon, keys }
+fn Foresight.new(steps: [Step], horizon: Int, facts: ProofOnly<Facts>) -> Foresight {
+  spec outlook = Outlook { facts, steps, horizon }
+  proved require are_in_order(steps)
+  claim identical(result.outlook, outlook)
+
+  var keys: List<List<Term>> = [[]]
+  for at, step in reverse steps {
+    invariant keys.size == steps.size - at + 1 and outlook.has_keys(keys)
+
+    keys.push(key_of(step, keys[keys.size - 1]))
+  }
+
+  Foresight { horizon, keys, outlook: proof_only(outlook) }
 }
 
-// The part of each term that depends on variables other than `slot`.
-fn given_parts(terms: [Term], slot: Slot) -> List<Term> {
-  parts =
-    terms.map(term => term.filter(addend => addend.operand.slot() is some(own) and own != slot))
-  Set.of(parts.filter(part => not part.is_empty())).keys()
+// What the step and those after it need, if the later ones need `next`.
+fn key_of(step: Step, next: [Term]) -> List<Term> {
+  claim leads_on(result, step, next)
+  claim every slot: Slot {
+    if model.terms_mention(result, slot) {
+      step.needs(slot) or (slot != step.slot and model.terms_mention(next, slot))
+    }
+  }
+
+  var key = copy step.probe
+  needed = conditions.deciding_terms(step.check.formula) + next
+  for at, term in needed {
+    invariant step.probe.is_prefix_of(key)
+    invariant every slot: Slot {
+      if model.terms_mention(key, slot) {
+        model.terms_mention(step.probe, slot)
+          or (slot != step.slot and model.terms_mention(needed, slot))
+      }
+    }
+
+    invariant every facts: Facts, a: List<Int>, b: List<Int> {
+      if facts.agree_on(key, a, b) and a.get(step.slot) == b.get(step.slot) {
+        facts.agree_on(needed[..at], a, b)
+      }
+    }
+
+    given = given_part(term, step.slot)
+    if not given.is_empty() { key.push_unique(given) }
+  }
+
+  key
 }
 
-// Returns a set that is no later than any that these last steps can choose before the horizon,
-// or none if they can't choose one.
+// The part of a sum that depends on variables other than `slot`.
+fn given_part(term: Term, slot: Slot) -> Term {
+  claim every other: Slot {
+    if model.term_mentions(result, other) { other != slot and model.term_mentions(term, other) }
+  }
+
+  claim every facts: Facts, a: List<Int>, b: List<Int> {
+    if facts.term(result, a) == facts.term(result, b) and a.get(slot) == b.get(slot) {
+      facts.term(term, a) == facts.term(term, b)
+    }
+  }
+
+  var given = Term()
+  for at, addend in term {
+    invariant every other: Slot {
+      if model.term_mentions(given, other) { other != slot and model.term_mentions(term, other) }
+    }
+
+    invariant every facts: Facts, a: List<Int>, b: List<Int> {
+      if a.get(slot) == b.get(slot) {
+        facts.term(term[..at], a) - facts.term(given, a)
+          == facts.term(term[..at], b) - facts.term(given, b)
+      }
+    }
+
+    if addend.operand.slot() is some(own) and own != slot {
+      given.push(addend)
+    } else {
+      prove every facts: Facts, a: List<Int>, b: List<Int> {
+        if a.get(slot) == b.get(slot) { facts.addend(addend, a) == facts.addend(addend, b) }
+      } by {
+        meaning.operand_ignores_the_rest(facts, addend.operand, a, b)
+      }
+    }
+  }
+
+  given
+}
+
+// Returns a set that is no later than any that these last steps can choose before the horizon, or
+// none if they can't choose one.
 fn Foresight.earliest(edit self, steps: [Step], edit evaluator: Machine) -> ProofSet? {
+  spec start = numbers((old evaluator).variables)
+  spec outlook = old @outlook
+  proved require @outlook.ends_with(steps), identical(@outlook.facts, evaluator.facts)
+  proved require evaluator.has_small_variables()
+  claim identical(self, Foresight { ..old self, known: @known })
+  claim if succeeds {
+    evaluator.is_like(old evaluator) and agree_outside(steps, numbers(evaluator.variables), start)
+  }
+
+  claim if succeeds {
+    outlook.is_bound(
+      result,
+      steps,
+      @keys[steps.size],
+      outlook.facts.terms(@keys[steps.size], start),
+    )
+  }
+
   step = steps.first() else return []
+  spec (key, next) = (@keys[steps.size], @keys[steps.size - 1])
   evaluator.spend(work.to_foresee)
   entry = (steps.size, evaluator.values(@keys[steps.size]))
   if @known.get(entry) is some(answer) { return answer }
 
   var best: ProofSet? = none
-  for rank in step.lessons.get(evaluator.values(step.probe)) {
-    if rank >= @horizon or (best is some(set) and set.all(last => last < rank)) { break }
+  candidates = step.lessons.get(evaluator.values(step.probe))
+  proof way_begins(outlook, steps, key, next, start)
+  for at, rank in candidates {
+    invariant identical(self, Foresight { ..old self, known: @known })
+    invariant evaluator.is_like(old evaluator)
+      and agree_outside(steps, numbers(evaluator.variables), start)
+    invariant every variables: List<Int> {
+      if outlook.has_way(steps, key, numbers(entry.1), variables)
+          and is_among(variables.get(step.slot) else 0, candidates[..at]) {
+        is_no_heavier(best, picks(steps, variables))
+      }
+    }
+
+    if rank >= @horizon or (best is some(set) and not witness.is_earlier([rank], set)) {
+      prove every later: Int {
+        if rank < later { witness.power_of_two(rank) <= witness.power_of_two(later) }
+      } by {
+        witness.power_grows(rank, later)
+      }
+
+      break
+    }
+
     evaluator.set(step.slot, rank)
+    proof key_stays(outlook.facts, key, steps, numbers(evaluator.variables), start)
+    proof way_goes_on(outlook, steps, key, next, numbers(evaluator.variables))
     if not evaluator.holds(step.check) { continue }
     rest = @earliest(steps[1..], edit evaluator) else continue
     both = witness.with_same_weight(rest + [rank])
@@ -51,31 +170,65 @@ fn Foresight.earliest(edit self, steps: [Step], edit evaluator: Machine) -> Proo
     best = both
   }
 
+  prove outlook.is_bound(best, steps, key, numbers(entry.1))
   if @known.size == max_foreseen { fail work.OverLimit {} }
   @known[entry] = best
   best
 }
 
 // Whether the steps that are left might add a set to those found.
-fn Search.could_finish(edit self, steps: [Step], horizon: Int, edit foresight: Foresight) -> Bool {
-  rest = foresight.earliest(steps, edit @machine) else return false
+fn Search.could_finish(edit self, steps: [Step], horizon: Int, edit foresight: Foresight?) -> Bool {
+  spec ways = (old self).ways(steps, horizon)
+  proved require steps.size > 0, serves(foresight, steps, horizon, @machine.facts)
+  proved require @machine.has_small_variables(), @found.is_up_to(@binding)
+  claim has_same_outlook(foresight, old foresight)
+  claim if succeeds {
+    @has_tried(old self, steps) and identical(@found, old @found)
+  }
+
+  claim every variables: List<Int> {
+    if succeeds and not result and ways.has(variables) {
+      @found.covers(@binding, ways.lessons(variables))
+    }
+  }
+
+  edit ahead = foresight else return true
+  least = ahead.earliest(steps, edit @machine)
+  proof ways_were_foreseen(ways, ahead.outlook, ahead.keys[steps.size], least)
+  rest = least else return false
   if rest.first() is some(last) and last >= horizon { return false }
   next = @found.next else return true
   witness.is_earlier(witness.with_same_weight(@chosen + rest), next.lessons)
 }
 
-// Returns foresight for the plan, and uses it to offer the plan's sets that end soonest. The search
-// would otherwise begin with its first lessons, whose sets may end late and so rule little out.
-fn Search.look_ahead(edit self, plan: Plan, rule: Rule, horizon: Int) -> Foresight? {
-  if not @machine.holds(plan.precondition) { return none }
-  @machine.spend(work.to_plan_node * plan.steps.sum(step => step.check.formula.size()))
-  var ahead = Foresight(plan.steps, horizon)
-  soonest = ahead.earliest(plan.steps, edit @machine)?.first() else horizon
-  var foresight: Foresight? = ahead, gap = 1
-  while soonest + gap < horizon and @could_win_with(soonest + gap) {
-    @follow(plan, rule, soonest + gap, edit foresight)
-    gap *= 2
+// Does what `follow` does, and begins with the plan's sets that end soonest. Those of its first
+// lessons may end late, and so rule little out.
+fn Search.follow_with_foresight(edit self, plan: Plan, rule: Rule, horizon: Int) {
+  spec facts = old @machine.facts
+  proved require @is_ready(rule), plan.can_be_followed(rule), @found.is_by_set
+  claim if succeeds { @has_followed(old self, plan, rule, horizon) }
+
+  var foresight: Foresight? = none
+  if @machine.holds(plan.precondition) {
+    @machine.spend(work.to_plan_node * plan.steps.sum(step => step.check.formula.size()))
+    var ahead = Foresight(plan.steps, horizon, proof_only(facts))
+    soonest = ahead.earliest(plan.steps, edit @machine)?.first() else horizon
+    proof keeps_the_binding(
+      plan,
+      rule,
+      numbers(@machine.variables),
+      numbers(old @machine.variables),
+    )
+    foresight = ahead
+    var gap = 1
+    while soonest + gap < horizon and @could_win_with(soonest + gap) {
+      invariant @has_searched(old self, rule) and serves(foresight, plan.steps, horizon, facts)
+      invariant @has_found_by(old self, plan, rule, horizon)
+
+      @follow(plan, rule, soonest + gap, edit foresight)
+      gap *= 2
+    }
   }
 
-  foresight
+  @follow(plan, rule, horizon, edit foresight)
 }

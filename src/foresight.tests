@@ -12,7 +12,8 @@ fn foresee(condition: Str, horizon: Int = 1204) -> (ProofSet?, Int) {
     0,
   )
   steps = race.plans[0].steps
-  var foresight = Foresight(steps, horizon), evaluator = race.job.machine.limited_to(work.unlimited)
+  var foresight = Foresight(steps, horizon, race.job.machine.facts)
+  var evaluator = race.job.machine.limited_to(work.unlimited)
   (foresight.earliest(steps, edit evaluator), foresight.known.size)
 }
 

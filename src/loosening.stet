@@ -15,6 +15,7 @@ type Loosener { rule: read Rule, defines: [Define], room: Room, left_out: Int = 
 // Returns none if the rule compares no lessons.
 pub fn without_comparisons(rule: Rule, defines: [Define]) -> Rule? {
   proved require defines_hide_ranks(defines), rule.hides_ranks(signatures_of(defines))
+  proved require rule.slot_count() <= Size.max_items()
   claim if result is some(looser) { looser.hides_ranks(signatures_of(defines)) }
   claim every facts: Facts {
     if facts.has_defines(defines) and result is some(looser) and facts.is_broken(rule) {
@@ -25,11 +26,34 @@ pub fn without_comparisons(rule: Rule, defines: [Define]) -> Rule? {
   if rule.lesson_variables == 1 { return none }
   var loosener = Loosener { rule, defines, room: Room(rule.formula, shares: 1) }
   formula = loosener.loosen(rule.formula, true, depth: 0)
-  if loosener.left_out == 0 { none } else { Rule { ..rule, formula } }
+  if loosener.left_out == 0 { return none }
+  looser = Rule { ..rule, formula }
+  prove looser.is_lesson() == rule.is_lesson()
+  prove every facts: Facts, values: List<Int>, ranks: List<Int> {
+    if facts.has_defines(defines) and facts.is_breach(rule, values, ranks) {
+      facts.is_breach(looser, values, ranks)
+    }
+  }
+
+  looser
 }
 
 // Returns a formula whose value is `wanted` whenever this one's is.
 fn Loosener.loosen(edit self, formula: Formula, wanted: Bool, depth: Int) -> Formula {
+  spec signatures = signatures_of(old @defines)
+  claim identical(@defines, old @defines)
+  claim every facts: Facts, variables: List<Int> {
+    if facts.has_defines(old @defines) and facts.is_true(formula, variables) == wanted {
+      facts.is_true(result, variables) == wanted
+    }
+  }
+
+  claim every is_lesson: List<Bool> {
+    if defines_hide_ranks(old @defines) and formula.hides_ranks(is_lesson, signatures) {
+      result.hides_ranks(is_lesson, signatures)
+    }
+  }
+
   before = @left_out
   match formula {
     :earlier(_, _) => @leave_out(wanted)

@@ -1,5 +1,5 @@
 // Finds a rule's first breaches, of which the very first is its witness (R12, R13, R16, R17).
-part turns, foresight, proofs/search, proofs/listing
+part turns, foresight, proofs/search, proofs/foresight, proofs/listing
 
 import ./bindings { Bindings }
 import ./breaches { Breach, Scope, Skipped }
@@ -376,9 +376,12 @@ fn Search.try_binding(edit self, rule: Rule, plans: [Plan], horizon: Int) {
         }
       }
 
-      var foresight: Foresight? = none
-      if @has_foresight { foresight = @look_ahead(each, rule, horizon) }
-      @follow(each, rule, horizon, edit foresight)
+      if @has_foresight {
+        @follow_with_foresight(each, rule, horizon)
+      } else {
+        var foresight: Foresight? = none
+        @follow(each, rule, horizon, edit foresight)
+      }
     }
     :at_most(limit) => {
       matches = @first_matches(plans, rule, limit + 1)
@@ -398,18 +401,9 @@ fn Search.follow(edit self, plan: Plan, rule: Rule, horizon: Int, edit foresight
   spec facts = old @machine.facts
   spec values = (old self).values(rule)
   proved require @is_ready(rule), plan.can_be_followed(rule), @found.is_by_set
-  claim if succeeds { @has_searched(old self, rule) }
-  claim every each in @found.all() {
-    fails or (old @found).all().has(each) or any ranks: List<Int> {
-      allows_set(plan, rule, facts, values, ranks, horizon) and is_made_of(each, @binding, ranks)
-    }
-  }
-
-  claim every ranks: List<Int> {
-    if succeeds and allows_set(plan, rule, facts, values, ranks, horizon) {
-      @found.covers(@binding, ranks)
-    }
-  }
+  proved require serves(foresight, plan.steps, horizon, facts)
+  claim if succeeds { @has_followed(old self, plan, rule, horizon) }
+  claim has_same_outlook(foresight, old foresight)
 
   proof following_finds_sets(@ways(plan.steps, horizon), plan, rule, values)
   if @machine.holds(plan.precondition) { @assign(plan.steps, horizon, edit foresight) }
@@ -494,6 +488,8 @@ fn Search.assign(edit self, steps: [Step], horizon: Int, edit foresight: Foresig
   spec ways = (old self).ways(steps, horizon)
   proved require are_in_order(steps), are_different(@chosen), @machine.has_small_variables()
   proved require @found.is_by_set, @found.is_up_to(@binding)
+  proved require serves(foresight, steps, horizon, @machine.facts)
+  claim has_same_outlook(foresight, old foresight)
   claim if succeeds {
     @has_tried(old self, steps) and ways.have_found(@found, old @found, @binding)
   }
@@ -506,8 +502,9 @@ fn Search.assign(edit self, steps: [Step], horizon: Int, edit foresight: Foresig
   @machine.spend(work.to_look_up)
   candidates = step.lessons.get(@machine.values(step.probe))
   proof lookup_misses_no_way(ways)
-  if edit foresight is some(ahead) and not @could_finish(steps, horizon, edit ahead) { return }
+  if not @could_finish(steps, horizon, edit foresight) { return }
   for at, rank in candidates {
+    invariant has_same_outlook(foresight, old foresight)
     invariant @has_tried(old self, steps) and ways.have_found(@found, old @found, @binding)
     invariant every variables: List<Int> {
       if ways.has(variables) and is_among(ways.next_lesson(variables), candidates[..at]) {

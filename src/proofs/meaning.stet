@@ -101,12 +101,16 @@ proof fn term_ignores_the_rest(facts: Facts, term: [Addend], a: [Int], b: [Int])
   }
 }
 
-proof fn operand_ignores_the_rest(facts: Facts, operand: Operand, a: [Int], b: [Int]) {
+pub proof fn operand_ignores_the_rest(facts: Facts, operand: Operand, a: [Int], b: [Int]) {
   require every slot: Slot {
     if operand.mentions(slot) { a.get(slot) == b.get(slot) }
   }
 
   claim facts.operand(operand, a) == facts.operand(operand, b)
+}
+
+pub spec fn Facts.agree_on(self, terms: [Term], a: [Int], b: [Int]) -> Bool {
+  every term in terms { @term(term, a) == @term(term, b) }
 }
 
 // Claims that are about every list only cover those that code could hold.

@@ -271,6 +271,27 @@ spec fn allows_set(
     and every rank in ranks { rank < horizon }
 }
 
+// Whether each breach that is new since `before` is a set that the plan allows.
+spec fn Search.has_found_by(self, before: Search, plan: Plan, rule: Rule, horizon: Int) -> Bool {
+  every each in @found.all() {
+    before.found.all().has(each) or any ranks: List<Int> {
+      allows_set(plan, rule, before.machine.facts, before.values(rule), ranks, horizon)
+        and is_made_of(each, @binding, ranks)
+    }
+  }
+}
+
+// Whether just the sets that the plan allows have been offered since `before`.
+spec fn Search.has_followed(self, before: Search, plan: Plan, rule: Rule, horizon: Int) -> Bool {
+  @has_searched(before, rule)
+    and @has_found_by(before, plan, rule, horizon)
+    and every ranks: List<Int> {
+      if allows_set(plan, rule, before.machine.facts, before.values(rule), ranks, horizon) {
+        @found.covers(@binding, ranks)
+      }
+    }
+}
+
 // Each set that a plan allows is one of the ways to follow it, and each way is such a set.
 proof fn following_finds_sets(ways: Ways, plan: Plan, rule: Rule, values: [Int]) {
   spec may_start = ways.facts.is_true(plan.precondition.formula, ways.start)
