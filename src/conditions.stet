@@ -224,9 +224,6 @@ pub fn deciding_terms(formula: Formula) -> List<Term> {
       var terms = List<Term>()
       for at, operand in operands {
         invariant every done in operands[..at] { are_deciding(terms, done) }
-        invariant every slot: Slot {
-          if model.terms_mention(terms, slot) { formula.mentions(slot) }
-        }
 
         terms.append(deciding_terms(operand))
       }

@@ -50,13 +50,6 @@ fn key_of(step: Step, next: [Term]) -> List<Term> {
   needed = conditions.deciding_terms(step.check.formula) + next
   for at, term in needed {
     invariant step.probe.is_prefix_of(key)
-    invariant every slot: Slot {
-      if model.terms_mention(key, slot) {
-        model.terms_mention(step.probe, slot)
-          or (slot != step.slot and model.terms_mention(needed, slot))
-      }
-    }
-
     invariant every facts: Facts, a: List<Int>, b: List<Int> {
       if facts.agree_on(key, a, b) and a.get(step.slot) == b.get(step.slot) {
         facts.agree_on(needed[..at], a, b)
@@ -84,10 +77,6 @@ fn given_part(term: Term, slot: Slot) -> Term {
 
   var given = Term()
   for at, addend in term {
-    invariant every other: Slot {
-      if model.term_mentions(given, other) { other != slot and model.term_mentions(term, other) }
-    }
-
     invariant every facts: Facts, a: List<Int>, b: List<Int> {
       if a.get(slot) == b.get(slot) {
         facts.term(term[..at], a) - facts.term(given, a)

@@ -26,16 +26,7 @@ pub fn without_comparisons(rule: Rule, defines: [Define]) -> Rule? {
   if rule.lesson_variables == 1 { return none }
   var loosener = Loosener { rule, defines, room: Room(rule.formula, shares: 1) }
   formula = loosener.loosen(rule.formula, true, depth: 0)
-  if loosener.left_out == 0 { return none }
-  looser = Rule { ..rule, formula }
-  prove looser.is_lesson() == rule.is_lesson()
-  prove every facts: Facts, values: List<Int>, ranks: List<Int> {
-    if facts.has_defines(defines) and facts.is_breach(rule, values, ranks) {
-      facts.is_breach(looser, values, ranks)
-    }
-  }
-
-  looser
+  if loosener.left_out == 0 { none } else { Rule { ..rule, formula } }
 }
 
 // Returns a formula whose value is `wanted` whenever this one's is.

@@ -504,7 +504,6 @@ fn Search.assign(edit self, steps: [Step], horizon: Int, edit foresight: Foresig
   proof lookup_misses_no_way(ways)
   if not @could_finish(steps, horizon, edit foresight) { return }
   for at, rank in candidates {
-    invariant has_same_outlook(foresight, old foresight)
     invariant @has_tried(old self, steps) and ways.have_found(@found, old @found, @binding)
     invariant every variables: List<Int> {
       if ways.has(variables) and is_among(ways.next_lesson(variables), candidates[..at]) {

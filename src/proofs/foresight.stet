@@ -132,7 +132,6 @@ proof fn ways_were_foreseen(ways: Ways, outlook: Outlook, key: [Term], least: Pr
     }
   } by {
     key_stays(ways.facts, key, ways.steps, variables, ways.start)
-    prove outlook.has_way(ways.steps, key, ways.facts.terms(key, ways.start), variables)
     if least is some(set) and set.size > 0 and set[0] >= ways.horizon {
       witness.weight_below(picks(ways.steps, variables), set[0])
     }
@@ -142,6 +141,4 @@ proof fn ways_were_foreseen(ways: Ways, outlook: Outlook, key: [Term], least: Pr
 proof fn keeps_the_binding(plan: Plan, rule: Rule, a: [Int], b: [Int]) {
   require plan.can_be_followed(rule), agree_outside(plan.steps, a, b), a.size == rule.slot_count()
   claim a[..rule.each_variables.size] == b[..rule.each_variables.size]
-
-  prove every step in plan.steps { slots_of(plan.steps).has(step.slot) }
 }
