@@ -244,8 +244,8 @@ test "a rule of one lesson ends, with the same line, wherever its `or`s are" {
 }
 
 test "a split gets a longer turn only if it should end in it" {
-  expect allowance_for_split(Estimate { planning: 50, search: 400.0 }, as_written: 100) == 450
-  expect allowance_for_split(Estimate { planning: 50, search: 401.0 }, as_written: 100) == 150
+  expect allowance_for_rival(Estimate { planning: 50, search: 400.0 }, as_written: 100) == 450
+  expect allowance_for_rival(Estimate { planning: 50, search: 401.0 }, as_written: 100) == 150
 }
 
 test "a runaway `never` skips the bindings that can't add to its list" {

@@ -13,9 +13,12 @@ const growth_per_turn = 4
 // A rival is the favorite if it should be this many times as quick as the rule as written.
 const clear_lead = 2.0
 
-// With no favorite, the rule as written gets enough to end, with a margin for the earlier horizons
-// and a poor survey. But the outsiders mustn't wait for more than this many of its last turn.
+// An estimate leaves out the earlier horizons, and may be poor, so a search gets this many times
+// it.
 const margin = 3.0
+
+// With no favorite, the rule as written gets enough to end, unless that is over this many times its
+// last turn. Then the other rivals go first.
 const longest_turn = 32
 
 const unknown = Survey { as_guessed: F64.infinity(), by_routes: F64.infinity() }
@@ -28,15 +31,18 @@ data Rival {
   estimate: Estimate,
 }
 
-// Besides its planning, the multiplied-out rule gets as much work as the written one has had, or
+fn Rival.repeats(self, other: Rival) -> Bool { Rival { ..self, estimate: other.estimate } == other }
+
+// Besides its planning, a promising rival gets as much work as the written rule has had, or up to
 // four times as much if that should be enough for it to end.
-fn allowance_for_split(split: Estimate, as_written: Int) -> Int {
+fn allowance_for_rival(rival: Estimate, as_written: Int) -> Int {
   longer = 4 * as_written
-  enough = (split.search * margin).to_int_clamped(as_written, longer)
-  split.planning + if split.search <= F64(longer) { enough } else { as_written }
+  enough = (rival.search * margin).to_int_clamped(as_written, longer)
+  rival.planning + if rival.search <= F64(longer) { enough } else { as_written }
 }
 
-// A rule's turns. `plans` are those of `written`, and `allowance` is the work that they get next.
+// A rule's turns. `plans` are those of `written`. `planning` is the work that they took to make,
+// and `allowance` is the work that they get next.
 type Race {
   job: Job,
   defines: [Define],
@@ -88,8 +94,8 @@ fn Race.run_beside(
   if @take_turn() is some(first) { return first }
   var other = Race(looser, model, lessons, defines, 0)
 
-  // Unless more lessons look alike to it, the looser rule is seldom the quicker.
-  share = if other.job.ranks.size < @job.ranks.size { 2 } else { 8 }
+  // Unless many more lessons look alike to it, the looser rule is seldom the quicker.
+  share = if other.job.ranks.size <= @job.ranks.size * 3 / 4 { 1 } else { 8 }
   loop {
     if other.allowance > @allowance / share {
       if @take_turn() is some(first) { return first }
@@ -119,13 +125,16 @@ fn Race.take_turn(edit self) -> List<Breach>? {
   had = @allowance
   { return @job.search(@plans, @job.machine.limited_to(had)) } catch _ {}
   @allowance *= growth_per_turn
-  if @split(had) is some(split) and @job.attempt(split, had) is some(first) { return first }
+  split = @split(had)
+  if split is some(rival) and @job.attempt(rival, had) is some(first) { return first }
 
-  (as_written, rivals) = @rivals(had)
+  (as_written, all_rivals) = @rivals(had)
+  rivals = all_rivals.filter(rival => not (split is some(tried) and rival.repeats(tried)))
   favorite = favorite_of(rivals, as_written)
   if favorite is some(at) {
     if @job.attempt(rivals[at], had) is some(first) { return first }
   } else if (as_written * margin).to_int(had / 4, had * longest_turn) is some(enough) {
+    // An estimate under that range has been proved wrong.
     @allowance = max(@allowance, enough)
     return none
   }
@@ -249,7 +258,7 @@ fn Job.attempt(self, rival: Rival, as_written: Int) -> List<Breach>? {
 
   // Planning is what takes memory, so the rule as written has to use a good part as much first.
   if rival.estimate.planning > as_written * growth_per_turn { return none }
-  @search_as(rival, allowance_for_split(rival.estimate, as_written))
+  @search_as(rival, allowance_for_rival(rival.estimate, as_written))
 }
 
 // Returns none if planning and searching the rival takes more work than `limit`.

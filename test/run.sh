@@ -88,6 +88,9 @@ divisible="$(repeat 'true and not (false or not (' 49) @(x, y) $(repeat '))' 49)
 expect_verdict 1 "broken by L"
 { cat calls; chain "@(x + 1, y) and @(x, y + 1) and @(x, y)" "x + y <= 200"; } > m
 expect_verdict 1 "broken by L"
+{ cat school; echo "rule q: never a, b where a < b and f0(a.period, b.period);"; } > calls
+{ cat calls; chain "$deepest" "x + 1 > x and x > 0"; } > m
+expect_verdict 0 "ok"
 
 echo "100,000 lessons, in which only the last is double booked"
 awk 'BEGIN {
@@ -119,6 +122,19 @@ expect_verdict 0 "ok"
 expect_verdict 0 "ok"
 { cat school; echo "rule q: never a, b where a > b and clash(a, b) and ($shared);"; } > m
 expect_verdict 1 "broken by L97507 extra"
+{
+  cat school
+  echo "rule q: never a, b, c, d where a.day == b.day and b.day == c.day and a.period != b.period"
+  echo "and b.room != c.room and a.teacher == d.teacher and clash(a, d);"
+} > m
+expect_verdict 1 "broken by L80000 L80001 L97507 extra"
+{
+  cat school
+  echo "rule q: never a, b, c, d where a.teacher == b.teacher and b.teacher == c.teacher"
+  echo "and c.teacher == d.teacher and a.room.seats + b.room.seats < c.class.size + d.class.size"
+  echo "and a < b and b < c and c < d;"
+} > m
+expect_verdict 0 "ok"
 
 # expect_list HEADING LAST_BREACH RULE, with the largest MAX, on the timetable t.
 expect_list() {
