@@ -36,13 +36,35 @@ spec fn is_skippable(source: [u8], at: Int) -> Bool {
   }
 }
 
+spec fn follows_cr_in_comment(source: [u8], from: Int, at: Int) -> Bool {
+  any start in from..at {
+    source.get(start) == '#'
+      and (any i in start..at { source.get(i) == '\r' })
+      and every i in start..at { source.get(i) != '\n' }
+  }
+}
+
 // Returns the first token that starts at or after `from`.
 pub fn token_from(source: [u8], from: Size) -> Token {
   // The harm: text that an editor shows on a line of its own is never skipped.
   claim every at in from..result.at { is_skippable(source, at) }
 
+  // Nor is a second comment, if it comes after the first one's CR.
+  claim every at in from..result.at {
+    source[at] is ' ' | '\t' | '\r' | '\n' or not follows_cr_in_comment(source, from, at)
+  }
+
   var at = source.skip(from, blanks_and_line_ends)
   while source.get(at) == '#' {
+    invariant every done in from..min(at + 1, source.size) {
+      source[done] is ' ' | '\t' | '\r' | '\n' or not follows_cr_in_comment(source, from, done)
+    }
+
+    // Every earlier comment has ended.
+    invariant at >= source.size or every start in from..at {
+      source[start] != '#' or any end in start..at { source[end] == '\n' }
+    }
+
     comment = source[at..at + source[at..].find_or_end('\n')]
     if misplaced_cr(comment) is some(cr) {
       return Token { kind: :misplaced_cr, at: at + cr, text: comment[cr..] }
