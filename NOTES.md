@@ -1,7 +1,10 @@
 # Notes
 
 ## Open questions about the spec
-None.
+- How much may a rule slow down, to be sure that no quicker form of it is missed? The ticket wants a
+  quick rule to stay quick, and rule 14 says "as quickly". I took a few times as allowed, as rule 10
+  does for `or`s: a rule that outlasts its first turn now shares its time with other ways to search
+  it. Most take as long as before or less, but some take two or three times as long.
 
 ## Rules that must always hold
 1. A rule is called broken exactly when my timetable breaks it.
@@ -24,6 +27,7 @@ None.
 14. A model that puts no lessons in order gives the same answers, as quickly, as it did before
     lessons could be.
 15. Nothing written after a CR is ever skipped as part of the comment before it.
+16. A rule that is quick and small stays so, whatever is done to make other rules quick.
 
 ## Other rules that a user would notice
 - `x and (y or z)` is about as quick as `x and y or x and z`, in every kind of rule and however the
@@ -31,13 +35,14 @@ None.
   alternatives.
 - A `never` that is quick and unbroken stays quick when comparisons of its lessons are added with
   `and`, directly or in a define. One that is broken without them may slow down with them.
-- A tied rule that is quick with the names after `never` in one order is about as quick in any other,
-  on a clean draft or a broken one.
+- A tied rule that is quick with the names after `never` in one order is about as quick in any
+  other, on a clean draft or a broken one.
 - `list` takes about as long as `test` on a rule that isn't broken. A tied rule stays quick with
   thousands of breaches, and breaches that aren't shown take no memory.
-- A runaway `never` gives its first breaches quickly if its very first lessons break it. So does one
-  that only adds up or compares its lessons' periods or days, even if two of them must also agree or
-  differ in their teacher, class, room or subject. Any other rule with an untied lesson may be slow.
+- A runaway `never` gives its first 100 breaches quickly if they are among its very first lessons.
+  So does one that limits the sum of its lessons' periods, or asks for rising days, on a school of a
+  few thousand lessons. Two of those lessons may also have to agree or differ in their teacher,
+  class, room or subject. Other rules with an untied lesson may be slow, and so may a large MAX.
 - Under `at most` and `at least`, an `each` variable that the rule never mentions still gives a
   breach for each of its values.
 - There are no options, so an argument such as `--help` is an unknown command or a file's name.

@@ -49,6 +49,9 @@ fit: ok
 3 breaches, 2 of 3 rules broken
 ```
 
+Lines end with LF or CR LF. A comment that goes on after a CR is refused, so a file whose lines end
+in CR alone can't be lost in its first comment.
+
 ## One lesson before another
 `<`, `<=`, `>` and `>=` compare two lessons by when they first take place: `A` and `AB` lessons
 before all `B` lessons, then by day, and then by period. Here the lab is on a Monday, but in week B:
@@ -81,22 +84,34 @@ since they can then be looked up: a double booking among a million lessons takes
 The same goes for `==` between a lesson and an `each` variable. Putting the lessons in order too, as
 with `and a < b`, keeps those lookups: `theory_first` takes about a second on a million lessons.
 
-It matters little where an `or` stands. If `x and (y or z)` is slow as written, the search also tries
-`x and y or x and z`, in turns, and stops when either ends. That takes up to a few times as long as
-the quicker of the two would alone. Only the `or`s that should save work are multiplied out.
+A rule that isn't over at once is also searched in other forms, in turns, until one of them ends:
+- **Multiplied out,** so `x and (y or z)` is about as quick as `x and y or x and z`.
+- **With its lessons chosen in another order,** which is found by trying each on a sample. So the
+  order of the names after `never` matters little.
+- **Without its comparisons of lessons,** such as `a < b`. If nothing breaks that, the rule is `ok`.
+- **With foresight,** which remembers how early the lessons that are left could be found, by the
+  little that they depend on. On 2,520 lessons, `a.period + b.period + c.period + d.period > 24 and
+  a.teacher != b.teacher` gives its first 100 breaches in about a second or less.
+
+The turns cost time too. A rule takes up to a few times as long as it would just as written, and
+may take five or ten times as long as its quickest form would alone.
 
 But a rule that isn't broken tries every binding, and every combination of lessons that its lookups
-leave. So these can be slow:
-- An alternative that has no such ties, either of its own or in the part that it shares. An order is
-  no tie, and neither is `a <= b and b <= a`.
+leave. So these can be slow, and so can the search up to a first breach:
+- An alternative with a lesson that has no such tie, either of its own or in the part that it
+  shares. An order is no tie, and neither is `a <= b and b <= a`. Foresight only helps while the
+  conditions read little: the sum above is slow on 100,000 lessons.
 - Ties that take over 1,000 alternatives to bring out, or fewer on a long timetable: 700 for 2,800
   lessons, and at least 64. `or`s side by side multiply, so seven of three alternatives are too many.
 - Ties inside a comparison of two bools, as in `(x or y) == z`.
-- Many millions of bindings.
-- Four lessons that are only loosely tied, as by their class alone. Such a rule may be quick while
-  it reads no times, since most of a class's lessons then look alike. But `a < b` reads them, as
-  `.day` and `.period` do. For 40 classes, that takes a second with 30 lessons each, and 40 seconds
-  with 80 each, where a rule of three lessons takes one.
+- Many bindings that no `==` narrows, or many millions of any kind. A double booking among 2,520
+  lessons takes over a minute under 46,656 bindings that it only uses with `!=`.
+- Four lessons that are only loosely tied, as by `clash` alone, or by their class or their day,
+  unless two of them already rule most out. With `clash`, a limit on the sum of four class sizes
+  takes one to three minutes on 48 classes.
+- A `never` that is only unbroken because of its comparisons of lessons. It may be quick without
+  them, while it reads no times and most lessons look alike. But `a < b` reads them, as `.day` and
+  `.period` do.
 - Defines that would make a rule some 32 times as long, or a million terms, if written out.
 
 `list` makes the same search, and stops one breach after MAX. So a rule that isn't broken takes as
@@ -108,6 +123,8 @@ quick:
   others come late. Ruling out more is as slow as on a clean draft.
 - A runaway `never` of four lessons that it tells apart, with a very large MAX. Each set is met in
   up to 24 orders, so `where a.teacher != b.teacher` takes about 25 seconds for a million breaches.
+  One that needs foresight slows much sooner: the sum of periods above takes 4 seconds for 1,000
+  breaches, and 20 or more for 10,000.
 - A `never` with a great many bindings that yield the same sets over again, as with
   `each t: teacher, k: class` and `l.teacher != t and l.class != k and l.day > Mon`. Every binding
   goes through up to MAX sets, unless there is no earlier set left that isn't a breach.
@@ -140,6 +157,8 @@ These are proved too:
   `at least N` is broken exactly when fewer than N match, and all of them show it.
 - A model is never accepted if a define calls itself, directly or through others. Which define is
   blamed, and that no other model is refused for this, are only tested.
+- In a model, nothing but blanks is skipped after a comment's CR, on its line. The refusal and its
+  place, that other comments are accepted, and the same rule for a timetable, are only tested.
 - Once the report has been written, the exit code is 0 if no rule is broken, and otherwise 1. If
   writing it fails, the code is neither.
 - When the arguments or a file are refused, no report is printed, and the exit code is 2 to 5. Which
@@ -179,6 +198,9 @@ libraries, such as its sort, its heap, its sorted map and its big integers.
   `or` in any place, on 1,204 lessons, and rules that are quick as written with up to 1,000 `or`s.
   `list` has to end on runaway rules, and on random tied rules with thousands of breaches. Memory is
   only measured by hand.
+- Speed on 2,520 lessons, of random rules with an `or` beside their long form, with comparisons of
+  lessons added, with their names in other orders, and of runaway rules on periods or days. Each
+  only has to end in time, so how the forms' times compare is only measured by hand.
 - The built program on 100,000 lessons, on a million breaches, and on very long and deep expressions
   (test/run.sh).
 
@@ -198,9 +220,10 @@ libraries, such as its sort, its heap, its sorted map and its big integers.
 | Evaluating an expression | machine, exact and answers |
 | Finding a rule's witness | search, bindings, conditions, room, plan, lookup, lookalikes and witness |
 | Keeping its first breaches, and adding those that were skipped | shortlist and breaches |
-| Multiplying a slow rule out | turns (a part of search), splitting, estimate and work |
+| Giving a slow rule's other forms their turns | turns (a part of search) and work |
+| Those forms | splitting (with estimate), survey (a part of plan), loosening and foresight (a part of search) |
 | The report's lines | report |
 | What the claims take a rule to mean, and their lemmas | meaning and proofs/ |
 | The simple model and its random inputs | plain.tests and worlds.tests |
-| A school and random rules for the tests of speed | ordinary.tests and spellings.tests |
+| Schools and random rules for the tests of speed | ordinary.tests, drafts.tests and spellings.tests |
 | The simple checker and its faulty files | plain_reader.tests, plain_checker.tests, plain_timetable.tests and faults.tests |
