@@ -407,6 +407,10 @@ fn Search.follow(edit self, plan: Plan, rule: Rule, horizon: Int, edit foresight
 
   proof following_finds_sets(@ways(plan.steps, horizon), plan, rule, values)
   if @machine.holds(plan.precondition) { @assign(plan.steps, horizon, edit foresight) }
+
+  // Taken apart, the claim needs no long search.
+  prove @has_searched(old self, rule)
+  prove @has_found_by(old self, plan, rule, horizon)
 }
 
 // Keeps this proof set of the current binding, if it is among the first so far.
