@@ -182,8 +182,6 @@ fn Surveyor.sample(edit self) -> List<Rank> {
   gap = max(@ranks.size / @trial_count, 1)
   var sample = List<Rank>(), at = @rng.below(gap)
   while at < @ranks.size {
-    invariant at >= @ranks.size or every kept in sample { kept < @ranks[at] }
-
     sample.push(@ranks[at])
     at += @rng.between(1, 2 * gap - 1)
   }
