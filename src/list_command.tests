@@ -1,6 +1,6 @@
 // Examples of the report of `list`, from the real main.
 import server/scenarios { CommandResult }
-import ./main { busy_rule, expect_run }
+import ./main { busy_rule, expect_run, two_teachers }
 
 const three_teachers = """
   days Mon, Tue; periods 4; teacher ann, bob, cat; subject art;
@@ -106,6 +106,29 @@ test "each binding of a counting rule is one breach, with all of its matches" wi
     daily: broken for d=Mon g=k by x3 x4 (1 short)
     daily: broken for d=Tue g=c by x5 (2 short)
     9 breaches, 3 of 3 rules broken
+
+    """
+  expect_run("list m t", model_text, timetable_text, CommandResult { exit_code: 1, stdout })
+}
+
+test "an unmentioned `each` variable repeats a count's breaches, but not a set" with scenarios {
+  model_text = """
+    {two_teachers}
+    rule cap: each w: week, t: teacher: at most 1 l where l.teacher == t;
+    rule pair: each w: week: never a, b where clash(a, b);
+    """
+  timetable_text = """
+    L1 A Mon 1 ann c r art
+    L2 AB Mon 1 ann c r art
+    L3 B Mon 2 bob c r art
+    """
+  stdout = """
+    cap: 2 breaches
+    cap: broken for w=A t=ann by L1 L2 (1 over)
+    cap: broken for w=B t=ann by L1 L2 (1 over)
+    pair: 1 breaches
+    pair: broken for w=A by L1 L2
+    3 breaches, 2 of 2 rules broken
 
     """
   expect_run("list m t", model_text, timetable_text, CommandResult { exit_code: 1, stdout })

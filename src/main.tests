@@ -5,6 +5,9 @@ import server/scenarios { CommandResult, run_command }
 pub const one_teacher =
   "days Mon; periods 4; teacher ann; subject art; class c size 20; room r seats 25;"
 
+pub const two_teachers =
+  "days Mon; periods 2; teacher ann, bob; subject art; class c size 20; room r seats 25;"
+
 pub const busy_rule = "rule busy: never a, b where a.teacher == b.teacher and clash(a, b);"
 
 const usage_line = "usage: check MODEL, test MODEL TIMETABLE, or list MODEL TIMETABLE [MAX]"
@@ -87,6 +90,32 @@ test "check reports one error in the model" with scenarios {
   expect_run("check m", "days Mon; periods 4;\n" + declarations, "", failure(4, line))
 }
 
+test "a variable can't have a name that is declared later" with scenarios {
+  model_text = "{two_teachers}\nrule q: never gym where zed;\nsubject gym;\n"
+  expect_run(
+    "check m",
+    model_text,
+    "",
+    failure(4, "m:2:15: duplicate: `gym` is also a global name"),
+  )
+}
+
+test "a call with too few arguments is `arity`, though its type is wrong too" with scenarios {
+  model_text = "{two_teachers}\nrule q: never l where runs(l) + 1 > 0;\n"
+  expect_run("check m", model_text, "", failure(4, "m:2:23: arity: expected 2 arguments"))
+}
+
+test "the parenthesis of a call counts toward the 100 that may be open" with scenarios {
+  nested = "(".repeat(100) + "runs(l, A)" + ")".repeat(100)
+  model_text = "{two_teachers}\nrule q: never l where {nested};\n"
+  expect_run(
+    "check m",
+    model_text,
+    "",
+    failure(4, "m:2:127: limit: more than 100 open parentheses"),
+  )
+}
+
 test "the model is checked before the timetable is opened" with scenarios {
   head = "days Mon; periods 4;\n"
   expect_run("test m absent", head + "teacher ann\n", "", failure(4, "m:3:1: syntax: expected `;`"))
@@ -97,6 +126,12 @@ test "an error in the timetable is reported in place of the rules" with scenario
   model_text = "{one_teacher}\n"
   expected = failure(5, "t:2:9: range: expected 1 to 4")
   expect_run("test m t", model_text, "# draft\nk A Mon 5 zed c r art\n", expected)
+}
+
+test "a byte-order mark is not skipped" with scenarios {
+  model_text = "{two_teachers}\nrule q: never l where true;\n"
+  expected = failure(5, "t:1:1: syntax: an ID must have the shape of a name")
+  expect_run("test m t", model_text, "\u{feff}L1 A Mon 1 ann c r art\n", expected)
 }
 
 test "list fails on its files as test does" with scenarios {

@@ -1,6 +1,6 @@
 // Examples of the report of `test`, from the real main.
 import server/scenarios { CommandResult }
-import ./main { busy_rule, expect_run, one_teacher }
+import ./main { busy_rule, expect_run, one_teacher, two_teachers }
 
 const two_classes = """
   days Mon, Tue; periods 4; teacher ann, bob; subject art;
@@ -116,6 +116,34 @@ test "a model with no rules is not broken" with scenarios {
   expect_run("test m t", "days M; periods 1;", "", CommandResult {
     stdout: "0 of 0 rules broken\n",
   })
+}
+
+test "an ID may be any word, and a number may have leading zeros" with scenarios {
+  model_text = "{two_teachers}\nrule once: each p: period: at most 001 l where l.period == p;\n"
+  timetable_text = """
+    rule B Mon 002 ann c r art
+    ann\tA\tMon\t2\tbob\tc\tr\tart
+    A A Mon 01 bob c r art
+    """
+  stdout = "once: broken for p=2 by ann rule\n1 of 1 rules broken\n"
+  expect_run("test m t", model_text, timetable_text, CommandResult { exit_code: 1, stdout })
+}
+
+test "integers stay exact when they are doubled 70 times" with scenarios {
+  doublings = List.filled_by(70, n => "define f{n}(x: int) = f{n + 1}(x + x);")
+  model_text = """
+    {two_teachers}
+    {doublings.join("\n")}
+    define f70(x: int) = x > 1000000 and x + 1 > x and x + 1 - x == 1;
+    rule up: never l where f0(l.period - 1);
+    rule down: never l where f0(1 - l.period);
+    """
+  timetable_text = """
+    L1 A Mon 1 ann c r art
+    L2 A Mon 2 ann c r art
+    """
+  stdout = "up: broken by L2\ndown: ok\n1 of 2 rules broken\n"
+  expect_run("test m t", model_text, timetable_text, CommandResult { exit_code: 1, stdout })
 }
 
 test "the first binding is reported, whichever alternative it meets" with scenarios {
