@@ -1,8 +1,8 @@
 import ./conditions
-import ./ordinary
+import ./drafts
 
 fn estimate_of(rule: Str) -> Estimate {
-  ordinary.with_estimator(rule, (checked, edit estimator) => {
+  drafts.with_estimator(rule, (checked, edit estimator) => {
     estimator.estimate(conditions.conjuncts(checked.rules[0].formula, checked.defines))
   })
 }

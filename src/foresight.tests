@@ -1,9 +1,9 @@
-import ./ordinary
+import ./drafts { Draft }
 
 // What foresight says of the rule's whole plan, and how many answers it kept on the way.
 fn foresee(condition: Str, horizon: Int = 1204) -> (ProofSet?, Int) {
-  checked = ordinary.model_with("rule z: never a, b, c where {condition};")
-  lessons = ordinary.lessons_for(checked)
+  checked = Draft.ordinary.model_with("rule z: never a, b, c where {condition};")
+  lessons = Draft.ordinary.lessons_for(checked)
   race = Race(
     checked.rules[0],
     checked,

@@ -1,7 +1,7 @@
-import ./ordinary
+import ./drafts { Draft }
 
 fn rule_where(condition: Str) -> model.Model {
-  ordinary.model_with("""
+  Draft.ordinary.model_with("""
     define rises(x: lesson, y: lesson) = x.class == y.class and x < y;
     rule z: each t: teacher: never a, b where {condition};
     """)

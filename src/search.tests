@@ -1,50 +1,18 @@
 // That the search's answers are right is tested in report.tests. Each of these has so many lessons
 // or bindings that it only ends in time if the search skips what can't matter.
 import random
-import ./checker
-import ./ordinary
-import ./report
+import ./drafts { Draft }
 import ./spellings { Speller }
-import ./timetable
-
-// Returns a model whose one rule is `rule`, and 3,000 lessons that fill each day and period for
-// each of 30 teachers. L0 is first, and L(n + 30) is in the next period after Ln, with the same
-// teacher.
-fn full_school(rule: Str, defines: Str = "") -> (Model, List<Lesson>) {
-  teachers = List.filled_by(30, index => "t{index}").join(", ")
-  checked = checker.check("""
-    days d0, d1, d2, d3, d4; periods 20; teacher {teachers};
-    subject s; class c size 1; room r seats 1;
-    define next(x: lesson, y: lesson) =
-      x.teacher == y.teacher and x.day == y.day and y.period - x.period == 1;
-    {defines}
-    rule q: {rule};
-    """)
-  lines = List.filled_by(3000, n => "L{n} A d{n / 600} {n / 30 % 20 + 1} t{n % 30} c r s\n")
-  lessons = timetable.parse(lines.join(""), checked.school)
-  (checked, lessons)
-}
-
-fn verdict(rule: Str, defines: Str = "") -> Text {
-  (checked, lessons) = full_school(rule, defines)
-  report.test_rules(checked, lessons).lines[0]
-}
-
-// Returns the heading that `list` gives the rule, and its last line.
-fn listed(rule: Str, most: Size = 100) -> (Text, Text) {
-  (checked, lessons) = full_school(rule)
-  lines = report.list_breaches(checked, lessons, most).lines
-  (lines[0], lines[lines.size - 2])
-}
 
 test "lessons are looked up by the equations that tie them together" {
-  expect verdict("never a, b, e, f where next(e, f) and next(a, e) and next(f, b) and clash(a, b)")
-    == "q: ok"
-  expect verdict("""
+  expect Draft.uniform.run(
+    "never a, b, e, f where next(e, f) and next(a, e) and next(f, b) and clash(a, b)"
+  ) == ["q: ok"]
+  expect Draft.uniform.run("""
     each t: teacher, u: teacher, d: day, p: period:
     at least 1 l where l.teacher == t and d == l.day and l.period - p == 0
     """)
-    == "q: ok"
+    == ["q: ok"]
 }
 
 test "a define's equations are used when it is given a sum" {
@@ -52,7 +20,8 @@ test "a define's equations are used when it is given a sum" {
     define ends_in(p: int, x: lesson, y: lesson, z: lesson) =
       next(x, y) and next(y, z) and z.period == p;
     """
-  expect verdict("never a, b, e where ends_in(a.period + 1, a, b, e)", defines) == "q: ok"
+  expect Draft.uniform.run("never a, b, e where ends_in(a.period + 1, a, b, e)", defines)
+    == ["q: ok"]
 }
 
 test "a define's equations are used after a long list of times off" {
@@ -62,66 +31,70 @@ test "a define's equations are used after a long list of times off" {
     define run(x: lesson, y: lesson, z: lesson) = next(x, y) and next(y, z) and x.day != z.day;
     """
   rule = "never a, b, e where not off(a) and not off(b) and not off(e) and run(a, b, e)"
-  expect verdict(rule, defines) == "q: ok"
+  expect Draft.uniform.run(rule, defines) == ["q: ok"]
 }
 
 test "lessons that are also put in order are still looked up" {
   defines = "define before(x: lesson, y: lesson) = x < y;"
   order = each("f < a", "a >= f", "not a <= f", "before(f, a)", "(f < a or b > e)")
   rule = "never a, b, e, f where {order} and next(a, b) and next(b, e) and next(e, f)"
-  expect verdict(rule, defines) == "q: ok"
+  expect Draft.uniform.run(rule, defines) == ["q: ok"]
 }
 
 test "an order doesn't draw the search to the lessons that are tied more loosely" {
   // Looking b up finds nothing, but there are 600 lessons for each of e and f.
   ties = "b.period == a.period + 20 and e.day == a.day and f.day == e.day"
   order = each("a < e and e < f", "a <= e and f >= e", "(a < e or e < a) and (e < f) != (f < e)")
-  expect verdict("never a, b, e, f where {ties} and a.teacher != t0 and {order}") == "q: ok"
+  expect Draft.uniform.run("never a, b, e, f where {ties} and a.teacher != t0 and {order}")
+    == ["q: ok"]
 }
 
 test "an early breach is found without visiting the later lessons" {
-  expect verdict(
+  expect Draft.uniform.run(
     "never a, b, e, f where a.period + b.period + e.period + f.period > 5 and a.teacher != t0"
-  ) == "q: broken by L0 L1 L30 L31"
+  ) == ["q: broken by L0 L1 L30 L31"]
 }
 
 test "sets that can't beat the best so far are skipped" {
-  expect verdict("never a, b, e, f where f.day == d4 and (a.teacher != f.teacher or a.period > 1)")
-    == "q: broken by L0 L1 L2 L2400"
+  expect Draft.uniform.run(
+    "never a, b, e, f where f.day == d4 and (a.teacher != f.teacher or a.period > 1)"
+  ) == ["q: broken by L0 L1 L2 L2400"]
 }
 
 test "the bindings after an unbeatable one are skipped" {
   binds = List.filled_by(30, index => "p{index}: period").join(", ")
   sum = List.filled_by(30, index => "p{index}").join(" + ")
   body = each("never l", "at most 0 l")
-  expect verdict("each {binds}: {body} where {sum} > 31").ends_with("p28=1 p29=3 by L0")
-  expect verdict("each {binds}: at least 1 l where {sum} < 32").ends_with("p28=1 p29=3 by -")
+  expect Draft.uniform.run("each {binds}: {body} where {sum} > 31")[0]
+    .ends_with("p28=1 p29=3 by L0")
+  expect Draft.uniform.run("each {binds}: at least 1 l where {sum} < 32")[0]
+    .ends_with("p28=1 p29=3 by -")
 }
 
 test "of lessons that look alike, only the first few are tried" {
   // Comparing with `true` keeps each rule from being taken apart.
   circle = "a.day < b.day and b.day < e.day and e.day < f.day and f.day < a.day"
-  expect verdict("never a, b, e, f where ({circle}) == true") == "q: ok"
+  expect Draft.uniform.run("never a, b, e, f where ({circle}) == true") == ["q: ok"]
   last_day = "a.day == d4 and b.day == d4 and e.day == d4 and f.day == d4"
-  expect verdict("never a, b, e, f where ({last_day}) == true")
-    == "q: broken by L2400 L2401 L2402 L2403"
+  expect Draft.uniform.run("never a, b, e, f where ({last_day}) == true")
+    == ["q: broken by L2400 L2401 L2402 L2403"]
 }
 
 test "a variable that the rule doesn't mention takes only its first value" {
   binds = List.filled_by(70, index => "w{index}: week").join(", ")
-  line = verdict("each t: teacher, {binds}: never l where l.teacher == t and t == t29")
+  line = Draft.uniform.run("each t: teacher, {binds}: never l where l.teacher == t and t == t29")[0]
   expect line.starts_with("q: broken for t=t29 w0=A ") and line.ends_with(" w69=A by L29")
 }
 
 test "each alternative of a rule is looked up by its own equations" {
   run = "next(a, b) and next(b, e) and next(e, f)"
-  expect verdict("never a, b, e, f where {run} and clash(a, f) or {run} and e.day == d4")
-    == "q: broken by L2400 L2430 L2460 L2490"
+  expect Draft.uniform.run("never a, b, e, f where {run} and clash(a, f) or {run} and e.day == d4")
+    == ["q: broken by L2400 L2430 L2460 L2490"]
 }
 
 test "a rule with 65 alternatives is looked up too" {
   alternatives = List.filled_by(65, n => "next(a, b) and next(b, e) and a.period == e.period + {n}")
-  expect verdict("never a, b, e where {alternatives.join(" or ")}") == "q: ok"
+  expect Draft.uniform.run("never a, b, e where {alternatives.join(" or ")}") == ["q: ok"]
 }
 
 // A school may list an alternative for each of its teachers, classes or rooms.
@@ -134,41 +107,36 @@ test "a list of alternatives is looked up, at any length that a school would wri
       "{teachers.join(" and ")} and clash(a, b) and clash(b, e) and a.period < e.period"
     })
 
-    expect verdict("never a, b, e where {alternatives.join(" or ")}") == "q: ok"
+    expect Draft.uniform.run("never a, b, e where {alternatives.join(" or ")}") == ["q: ok"]
   }
 }
 
 test "a rule with too many alternatives to plan is still searched" {
   count = max_plans(0) + 1
   alternatives = List.filled_by(count, index => "a.period - b.period == {18 + count - index}")
-  expect verdict("never a, b where {alternatives.join(" or ")}") == "q: broken by L0 L570"
-}
-
-// Returns the rules' lines, on the ordinary school.
-fn ordinary_verdicts(declarations: Str) -> List<Text> {
-  checked = ordinary.model_with(declarations)
-  copy report.test_rules(checked, ordinary.lessons_for(checked)).lines[..checked.rules.size]
+  expect Draft.uniform.run("never a, b where {alternatives.join(" or ")}")
+    == ["q: broken by L0 L570"]
 }
 
 test "lessons that are tied only inside an `or` are looked up" {
-  expect ordinary_verdicts("""
-    rule long: each w: week: never a, b, c, d
+  expect Draft.ordinary.run("""
+    each w: week: never a, b, c, d
       where runs(a, w) and runs(b, w) and runs(c, w) and runs(d, w)
       and (class_run(a, b) and class_run(b, c) and class_run(c, d)
-        or room_run(a, b) and room_run(b, c) and room_run(c, d));
+        or room_run(a, b) and room_run(b, c) and room_run(c, d))
     """)
-    == ["long: broken for w=B by X1 X2 X3 X4"]
+    == ["q: broken for w=B by X1 X2 X3 X4"]
 }
 
 test "an `or` may be in a define, spelled with `not`, beside others or inside another" {
-  expect ordinary_verdicts("""
-    rule in_a: never a, b, c, d
-      where runs(a, A) and not apart(a, b) and not apart(b, c) and not apart(c, d);
-    rule nested: never a, b, c where runs(a, A)
-      and (class_run(a, b) and (class_run(b, c) or room_run(b, c))
-        or room_run(a, b) and room_run(b, c));
-    """)
-    == ["in_a: ok", "nested: ok"]
+  side_by_side =
+    "never a, b, c, d where runs(a, A) and not apart(a, b) and not apart(b, c) and not apart(c, d)"
+  nested = """
+    never a, b, c where runs(a, A)
+    and (class_run(a, b) and (class_run(b, c) or room_run(b, c))
+      or room_run(a, b) and room_run(b, c))
+    """
+  expect Draft.ordinary.run(each(side_by_side, nested)) == ["q: ok"]
 }
 
 test "a `never` ends as it would if multiplied out by hand, wherever its `or`s are" {
@@ -178,11 +146,11 @@ test "a `never` ends as it would if multiplied out by hand, wherever its `or`s a
     lessons: List<Text> = if seed % 4 == 0 { ["a", "b", "c"] } else { ["a", "b", "c", "d"] }
     var speller = Speller(seed, lessons.map(name => (name, "lesson")) + [("w", "week")])
     condition = speller.ties(lessons, depth: 2)
-    head = "rule z: each w: week: never {lessons.join(", ")} where"
-    lines = ordinary_verdicts("{speller.defines.join("\n")} {head} {condition.text};")
+    head = "each w: week: never {lessons.join(", ")} where"
+    lines = Draft.ordinary.run("{head} {condition.text}", speller.defines.join("\n"))
     expect (seed, lines)
-      == (seed, ordinary_verdicts("{head} {condition.alternatives.join(" or ")};"))
-    broken += Int(lines != ["z: ok"])
+      == (seed, Draft.ordinary.run("{head} {condition.alternatives.join(" or ")}"))
+    broken += Int(lines != ["q: ok"])
   }
 
   expect 5 <= broken <= 35
@@ -198,30 +166,27 @@ test "a rule that is quick as written ends, even if it wouldn't when multiplied 
   // The second alternative is never reached. Alone, its call would be made for every lesson, or for
   // the four of teacher t80, which the estimate's sample may well lack.
   endless = each("f0(a.period)", "not (a.teacher == t80 and a.period == 4 and f0(1))")
-  expect ordinary_verdicts("""
-    {endless_defines()}
-    rule z: never a, b where a.day == b.day and a.class.size > b.class.size
-      and (a.class == b.class or a.room == b.room and {endless});
-    """)
-    == ["z: ok"]
+  rule = """
+    never a, b where a.day == b.day and a.class.size > b.class.size
+    and (a.class == b.class or a.room == b.room and {endless})
+    """
+  expect Draft.ordinary.run(rule, endless_defines()) == ["q: ok"]
 }
 
 test "a rule that is quick as written ends, however many `or`s it has" {
   count = each(3, 10, 40, 1000)
   choices = List.filled_by(count, n => "(a.class == b.class or a.period + {n} == b.period)")
-  expect ordinary_verdicts("""
-    rule tied: never a, b where clash(a, b) and a.teacher == b.teacher and {choices.join(" and ")};
-    rule early: never a, b where {choices.join(" and ")};
-    """)
-    == ["tied: ok", "early: broken by L0 L40"]
+  tied = "never a, b where clash(a, b) and a.teacher == b.teacher and {choices.join(" and ")}"
+  expect Draft.ordinary.run(tied) == ["q: ok"]
+  expect Draft.ordinary.run("never a, b where {choices.join(" and ")}") == ["q: broken by L0 L40"]
 }
 
 test "the alternatives of a rule of one lesson are looked up under each binding" {
-  expect ordinary_verdicts("""
-    rule pair: each t: teacher, k: class, w: week, d: day, p: period:
-      at most 2 l where l.teacher == t and now(l, w, d, p) or l.class == k and now(l, w, d, p);
+  expect Draft.ordinary.run("""
+    each t: teacher, k: class, w: week, d: day, p: period:
+      at most 2 l where l.teacher == t and now(l, w, d, p) or l.class == k and now(l, w, d, p)
     """)
-    == ["pair: ok"]
+    == ["q: ok"]
 }
 
 test "a rule of one lesson ends, with the same line, wherever its `or`s are" {
@@ -234,12 +199,12 @@ test "a rule of one lesson ends, with the same line, wherever its `or`s are" {
     ("d", "day"),
     ("p", "period"),
   ]
-  head = "rule z: each t: teacher, k: class, d: day, p: period: {body} where"
+  head = "each t: teacher, k: class, d: day, p: period: {body} where"
   for seed in 0..4 {
     var speller = Speller(seed + 10 * body.size, variables)
     condition = speller.picks(depth: 1 + seed % 2)
-    expect (seed, ordinary_verdicts("{speller.defines.join("\n")} {head} {condition.text};"))
-      == (seed, ordinary_verdicts("{head} {condition.alternatives.join(" or ")};"))
+    expect (seed, Draft.ordinary.run("{head} {condition.text}", speller.defines.join("\n")))
+      == (seed, Draft.ordinary.run("{head} {condition.alternatives.join(" or ")}"))
   }
 }
 
@@ -256,8 +221,9 @@ test "a runaway `never` skips the bindings that can't add to its list" {
     ("never a, b where", "by L8 L14"),
     ("never a, b, e, f where a.teacher != b.teacher and", "by L3 L4 L6 L8"),
   )
-  (heading, last) = listed("each {binds}: {body} {sum} > 31")
-  expect heading == "q: more than 100 breaches" and last.ends_with("p28=1 p29=3 {ending}")
+  lines = Draft.uniform.run("each {binds}: {body} {sum} > 31", max_shown: 100)
+  expect lines[0] == "q: more than 100 breaches" and lines.size == 101
+  expect lines[100].ends_with("p28=1 p29=3 {ending}")
 }
 
 test "a runaway rule gives its first breaches without looking for the rest" {
@@ -266,32 +232,32 @@ test "a runaway rule gives its first breaches without looking for the rest" {
     ("never a, b, e, f where a.teacher != b.teacher or clash(e, f)", "L3 L4 L6 L8"),
     ("never a, b, e, f where f.day == d4 and a.teacher != f.teacher", "L0 L6 L9 L2400"),
   )
-  expect listed(rule) == ("q: more than 100 breaches", "q: broken by {last}")
+  lines = Draft.uniform.run(rule, max_shown: 100)
+  expect lines[0] == "q: more than 100 breaches" and lines[100..] == ["q: broken by {last}"]
 }
 
 test "a list is made of look-alike lessons without trying them" {
   // Comparing with `true` keeps each rule from being taken apart.
   circle = "a.day < b.day and b.day < e.day and e.day < f.day and f.day < a.day"
-  expect listed("never a, b, e, f where ({circle}) == true", 1_000_000).0 == "q: ok"
+  expect Draft.uniform.run("never a, b, e, f where ({circle}) == true", max_shown: 1_000_000)
+    == ["q: ok"]
   last_day = "a.day == d4 and b.day == d4 and e.day == d4 and f.day == d4"
-  expect listed("never a, b, e, f where ({last_day}) == true")
-    == ("q: more than 100 breaches", "q: broken by L2403 L2404 L2406 L2408")
+  lines = Draft.uniform.run("never a, b, e, f where ({last_day}) == true", max_shown: 100)
+  expect lines[0] == "q: more than 100 breaches"
+  expect lines[100..] == ["q: broken by L2403 L2404 L2406 L2408"]
 }
 
 test "a variable that the rule doesn't mention gives more breaches, and no more work" {
   binds = List.filled_by(70, index => "w{index}: week").join(", ")
   head = "each {binds}, t: teacher:"
-  expect listed("{head} at least 100 l where l.teacher == t").0 == "q: ok"
-  expect listed("{head} never l where l.teacher == t and t == t29").0 == "q: 100 breaches"
-  (heading, last) = listed("{head} at least 1 l where l.teacher == t and t != t3 and t != t7", 6)
-  expect heading == "q: more than 6 breaches"
-  expect last.ends_with(" w67=A w68=B w69=A t=t7 by - (1 short)")
-}
-
-// Returns all of the lines of `list`, on a careless draft for the ordinary school.
-fn careless_list(declarations: Str) -> List<Text> {
-  checked = ordinary.model_with(declarations)
-  report.list_breaches(checked, ordinary.careless_lessons_for(checked), 1_000_000).lines
+  expect Draft.uniform.run("{head} at least 100 l where l.teacher == t", max_shown: 100)
+    == ["q: ok"]
+  expect Draft.uniform.run("{head} never l where l.teacher == t and t == t29", max_shown: 100)[0]
+    == "q: 100 breaches"
+  rule = "{head} at least 1 l where l.teacher == t and t != t3 and t != t7"
+  lines = Draft.uniform.run(rule, max_shown: 6)
+  expect lines[0] == "q: more than 6 breaches" and lines.size == 7
+  expect lines[6].ends_with(" w67=A w68=B w69=A t=t7 by - (1 short)")
 }
 
 test "a tied `never` lists all of its breaches in time, wherever its `or`s are" {
@@ -301,9 +267,10 @@ test "a tied `never` lists all of its breaches in time, wherever its `or`s are" 
     lessons: List<Text> = if seed % 4 == 0 { ["a", "b", "c"] } else { ["a", "b", "c", "d"] }
     var speller = Speller(seed, lessons.map(name => (name, "lesson")) + [("w", "week")])
     condition = speller.ties(lessons, depth: 2)
-    head = "rule z: each w: week: never {lessons.join(", ")} where"
-    lines = careless_list("{speller.defines.join("\n")} {head} {condition.text};")
-    expect (seed, lines) == (seed, careless_list("{head} {condition.alternatives.join(" or ")};"))
+    head = "each w: week: never {lessons.join(", ")} where"
+    lines = Draft.careless.run("{head} {condition.text}", speller.defines.join("\n"), 1_000_000)
+    long = "{head} {condition.alternatives.join(" or ")}"
+    expect (seed, lines) == (seed, Draft.careless.run(long, max_shown: 1_000_000))
     total += lines.size
   }
 
@@ -311,19 +278,20 @@ test "a tied `never` lists all of its breaches in time, wherever its `or`s are" 
 }
 
 test "an `at most` names each match once, when its alternatives are looked up" {
-  head = "rule z: each t: teacher, k: class, d: day, p: period: at most 4 l where"
-  lines = careless_list("{head} now(l, A, d, p) and (l.teacher == t or l.class == k);")
+  rule = """
+    each t: teacher, k: class, d: day, p: period:
+    at most 4 l where now(l, A, d, p) and (l.teacher == t or l.class == k)
+    """
+  lines = Draft.careless.run(rule, max_shown: 1_000_000)
   expect lines.size > 100
 
   // This is searched whole, and looked up by its day and period alone.
-  expect lines
-    == careless_list("{head} now(l, A, d, p) and (l.teacher == t or l.class == k) == true;")
+  expect lines == Draft.careless.run("{rule} == true", max_shown: 1_000_000)
 }
 
 test "a set that can be reached from several earlier ones is listed once" {
   // L0 to L29 all look alike.
-  (checked, lessons) = full_school("never a, b where a.day == b.day")
   sets = ["L0 L1", "L0 L2", "L1 L2", "L0 L3", "L1 L3", "L2 L3"]
-  expect report.list_breaches(checked, lessons, 6).lines[1..7]
+  expect Draft.uniform.run("never a, b where a.day == b.day", max_shown: 6)[1..]
     == sets.map(set => "q: broken by {set}")
 }

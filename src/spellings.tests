@@ -1,4 +1,5 @@
-// Makes random conditions for the ordinary school, in which an `or` may stand anywhere.
+// Makes random conditions for the ordinary and the careless draft, in which an `or` may stand
+// anywhere.
 import random { Rng }
 import ./worlds { pick }
 
@@ -47,7 +48,7 @@ pub fn Speller.ties(edit self, lessons: [Text], depth: Int) -> Spelling {
     other_order = @rng.sample(lessons, lessons.size)
     choice = @either(@ties(lessons, depth - 1), @ties(other_order, depth - 1))
     x = pick(edit @rng, lessons)
-    return @both(choice, @one_of(["runs({x}, w)", "w == B", "{x}.day > Mon", "true"]))
+    return @both(choice, @one_of(["runs({x}, w)", "w == B", "{x}.day > d0", "true"]))
   }
 
   [x, y] = lessons else {
@@ -76,5 +77,5 @@ pub fn Speller.picks(edit self, depth: Int) -> Spelling {
   }
 
   choice = @either(@picks(depth - 1), @picks(@rng.below(depth)))
-  @both(choice, @one_of(["l.day == d", "l.period >= p", "l.day > Mon", "d != Tue"]))
+  @both(choice, @one_of(["l.day == d", "l.period >= p", "l.day > d0", "d != d1"]))
 }

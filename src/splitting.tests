@@ -1,8 +1,8 @@
-import ./ordinary
+import ./drafts { Draft }
 
 // What the rule is multiplied out to, or none if it's left as it is.
 fn split_of(rule: Str, most: Int = 1000) -> List<Alternative>? {
-  ordinary.with_estimator(rule, (checked, edit estimator) => {
+  drafts.with_estimator(rule, (checked, edit estimator) => {
     written = conditions.conjuncts(checked.rules[0].formula, checked.defines)
     multiply_out([written], most, checked.defines, edit estimator)?.alternatives
   })
@@ -48,7 +48,7 @@ test "there are never more alternatives than there is room for" {
 
 test "the alternatives keep their written order" {
   rule = "never a, b where a.day < b.day and (a.class == b.class or a.room == b.room)"
-  by_hand = ordinary.model_with("""
+  by_hand = Draft.ordinary.model_with("""
     rule first: never a, b where a.day < b.day and a.class == b.class;
     rule second: never a, b where a.day < b.day and a.room == b.room;
     """)
@@ -56,7 +56,7 @@ test "the alternatives keep their written order" {
 }
 
 fn long_size(condition: Str, most: Int = 1000) -> Int? {
-  checked = ordinary.model_with("rule z: never a, b, c where {condition};")
+  checked = Draft.ordinary.model_with("rule z: never a, b, c where {condition};")
   written = conditions.conjuncts(checked.rules[0].formula, checked.defines)
   var meter = Meter(work.unlimited)
   long_form([written], most, checked.defines, edit meter)?.size
@@ -66,11 +66,11 @@ test "the long form splits each `or` that has an equation, or a part with fewer 
   expect long_size("a < b and (a.day < b.day or a.day < c.day)") == 2
   expect long_size("not apart(a, b) and (a < c or b < c and (a < b or c.period > 1))") == 6
   expect long_size("not apart(a, b) and not apart(b, c)", most: 3) is none
-  expect long_size("(a.day < b.day or a < b) and (a.day == Mon or a.period == 1)") is none
+  expect long_size("(a.day < b.day or a < b) and (a.day == d0 or a.period == 1)") is none
 }
 
 test "a short form splits one `or`, and those with an equation come first" {
-  checked = ordinary.model_with("""
+  checked = Draft.ordinary.model_with("""
     rule z: never a, b, c where (a < b or a < c or b < c) and (a < b or b < a) and not apart(a, b);
     """)
   written = conditions.conjuncts(checked.rules[0].formula, checked.defines)

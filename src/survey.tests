@@ -1,9 +1,9 @@
 import ./conditions
-import ./ordinary
+import ./drafts { Draft }
 
 fn survey_of(rule: Str, wanted: Int = 1, limit: Int = 4_000_000) -> Survey? {
-  checked = ordinary.model_with("rule z: {rule};")
-  lessons = ordinary.lessons_for(checked)
+  checked = Draft.ordinary.model_with("rule z: {rule};")
+  lessons = Draft.ordinary.lessons_for(checked)
   only = checked.rules[0]
   routines = checked.defines.map(define => machine.compile(define.formula))
   evaluator = Machine(checked, lessons, routines, only.slot_count()).limited_to(limit)

@@ -1,7 +1,7 @@
 // Each of these rules takes minutes if it's only searched as it is written.
 import random { Rng }
 import ./checker
-import ./drafts
+import ./drafts { Draft }
 import ./plain { World }
 import ./timetable
 import ./worlds { pick }
@@ -22,11 +22,8 @@ test "an `or` is multiplied out when its alternatives can be ruled out sooner" {
 }
 
 test "it is multiplied out on a draft with a late breach too" {
-  expect drafts.lines("rule trio: {trio};", :with_late_fault, 2)[..3] == [
-    "trio: more than 2 breaches",
-    "trio: broken by L56_0 L69_0 X",
-    "trio: broken by L56_1 L69_0 X",
-  ]
+  expect Draft.with_late_fault.run(trio, max_shown: 2)
+    == ["q: more than 2 breaches", "q: broken by L56_0 L69_0 X", "q: broken by L56_1 L69_0 X"]
 }
 
 test "`x and (y or z)` ends as `x and y or x and z` does, whatever makes that quick" {
@@ -36,11 +33,11 @@ test "`x and (y or z)` ends as `x and y or x and z` does, whatever makes that qu
   others: List<Text> = if seed % 4 == 0 { ["b", "c"] } else { ["b", "c", "d"] }
   ties = others.map(other => drafts.loose_tie(edit rng, "a", other)).join(" and ")
   faults = rng.sample(others, 2).map(other => drafts.fault(edit rng, "a", other))
-  head = "rule q: never a, {others.join(", ")} where"
+  head = "never a, {others.join(", ")} where"
   long = faults.map(fault => "{ties} and {fault}").join(" or ")
-  (draft, most): (drafts.Draft, Size?) = each((:clean, none), (:with_late_fault, 5))
-  expect drafts.lines("{head} {ties} and ({faults.join(" or ")});", draft, most)
-    == drafts.lines("{head} {long};", draft, most)
+  (draft, max_shown): (Draft, Size?) = each((:clean, none), (:with_late_fault, 5))
+  expect draft.run("{head} {ties} and ({faults.join(" or ")})", max_shown: max_shown)
+    == draft.run("{head} {long}", max_shown: max_shown)
 }
 
 test "the one `or` that helps is multiplied out alone, among others that don't" {
@@ -72,7 +69,7 @@ fn comparisons(edit rng: Rng) -> Text {
       "({x} < {y} or {x} == {y})",
       "({x} < {y} or {y} < {z})",
       "({x} < {y}) != ({z} < {y})",
-      "not apart({x}, {y})",
+      "not in_turn({x}, {y})",
       "(before({x}, {y}) or before({z}, {x}))",
     ])
   })
@@ -99,7 +96,7 @@ test "an unbroken rule stays quick with any comparisons of its lessons, wherever
     """
       define alike(x: lesson, y: lesson) = x.subject == y.subject and x.{other} != y.{other};
       define before(x: lesson, y: lesson) = x < y;
-      define apart(x: lesson, y: lesson) = before(x, y) or x > y;
+      define in_turn(x: lesson, y: lesson) = before(x, y) or x > y;
       define all(a: lesson, b: lesson, c: lesson, d: lesson) = {tied} and {first};
       """,
   )
@@ -117,11 +114,8 @@ test "the lessons that rule most out are chosen first, though their names come l
 }
 
 test "they are chosen first on a draft with a late breach too" {
-  expect drafts.lines("rule apart: {two_subjects} and {apart};", :with_late_fault, 2)[..3] == [
-    "apart: more than 2 breaches",
-    "apart: broken by L0_0 L0_1 L2_0 X",
-    "apart: broken by L0_0 L0_2 L2_0 X",
-  ]
+  expect Draft.with_late_fault.run("{two_subjects} and {apart}", max_shown: 2)
+    == ["q: more than 2 breaches", "q: broken by L0_0 L0_1 L2_0 X", "q: broken by L0_0 L0_2 L2_0 X"]
 }
 
 test "a tied rule ends with the same lines in any order of its names" {
@@ -136,11 +130,11 @@ test "a tied rule ends with the same lines in any order of its names" {
   }
 
   rng.shuffle(edit ties)
-  (draft, most): (drafts.Draft, Size?) = each((:clean, none), (:with_late_fault, 5))
-  expected = drafts.lines("rule q: never a, b, c, d where {ties.join(" and ")};", draft, most)
+  (draft, max_shown): (Draft, Size?) = each((:clean, none), (:with_late_fault, 5))
+  expected = draft.run("never a, b, c, d where {ties.join(" and ")}", max_shown: max_shown)
   for order in [rng.sample(names, 4), ["d", "c", "b", "a"], ["c", "a", "d", "b"]] {
-    rule = "rule q: never {order.join(", ")} where {ties.join(" and ")};"
-    expect (rule, drafts.lines(rule, draft, most)) == (rule, expected)
+    rule = "never {order.join(", ")} where {ties.join(" and ")}"
+    expect (rule, draft.run(rule, max_shown: max_shown)) == (rule, expected)
   }
 }
 
@@ -199,13 +193,13 @@ test "every rival finds the breaches that the rule as written does, by any route
 test "a runaway rule gives its first breaches, though it tells two of its lessons apart" {
   set_time_limit(120s)
   rule = """
-    rule late: never a, b, c, d
-      where a.period + b.period + c.period + d.period > 24 and a.teacher != b.teacher;
+    never a, b, c, d
+    where a.period + b.period + c.period + d.period > 24 and a.teacher != b.teacher
     """
   sets = ["L10_0 L10_1 L10_2 L12_0", "L10_0 L10_1 L10_3 L12_0", "L10_0 L10_2 L10_3 L12_0"]
-  lines = sets.map(set => "late: broken by {set}")
-  expect drafts.lines(rule, :clean)[0] == lines[0]
-  expect drafts.lines(rule, :clean, 3)[..4] == ["late: more than 3 breaches"] + lines
+  lines = sets.map(set => "q: broken by {set}")
+  expect Draft.clean.run(rule)[0] == lines[0]
+  expect Draft.clean.run(rule, max_shown: 3) == ["q: more than 3 breaches"] + lines
 }
 
 test "a runaway rule on times stays quick if any two of its lessons must agree or differ" {
@@ -217,8 +211,8 @@ test "a runaway rule on times stays quick if any two of its lessons must agree o
   ])
   field = pick(edit rng, ["teacher", "class", "room", "subject"])
   pair = rng.sample(["a", "b", "c", "d"], 2).map(lesson => "{lesson}.{field}")
-  rule = "rule q: never a, b, c, d where {times} and {pair.join(pick(edit rng, [" == ", " != "]))};"
-  lines = drafts.lines(rule, :clean, 100)
+  rule = "never a, b, c, d where {times} and {pair.join(pick(edit rng, [" == ", " != "]))}"
+  lines = Draft.clean.run(rule, max_shown: 100)
   expect (rule, lines[0]) == (rule, "q: more than 100 breaches")
-  expect (rule, drafts.lines(rule, :clean)[0]) == (rule, lines[1])
+  expect (rule, Draft.clean.run(rule)[0]) == (rule, lines[1])
 }
