@@ -1,4 +1,6 @@
+import random
 import ./drafts { Draft }
+import ./worlds { pick }
 
 // What foresight says of the rule's whole plan, and how many answers it kept on the way.
 fn foresee(condition: Str, horizon: Int = 1204) -> (ProofSet?, Int) {
@@ -30,4 +32,31 @@ test "it lets a lesson be chosen twice, and counts it twice" {
 test "lessons with the same sum share an answer" {
   // There is one answer for the whole plan, 6 for a period and 11 for the sum of two.
   expect foresee("a.period + b.period + c.period > 18") == (none, 18)
+}
+
+test "a runaway rule gives its first breaches, though it tells two of its lessons apart" {
+  set_time_limit(120s)
+  rule = """
+    never a, b, c, d
+    where a.period + b.period + c.period + d.period > 24 and a.teacher != b.teacher
+    """
+  sets = ["L10_0 L10_1 L10_2 L12_0", "L10_0 L10_1 L10_3 L12_0", "L10_0 L10_2 L10_3 L12_0"]
+  lines = sets.map(set => "q: broken by {set}")
+  expect Draft.clean.run(rule)[0] == lines[0]
+  expect Draft.clean.run(rule, max_shown: 3) == ["q: more than 3 breaches"] + lines
+}
+
+test "a runaway rule on times stays quick if any two of its lessons must agree or differ" {
+  set_time_limit(120s)
+  var rng = random.new(each(0..12))
+  times = pick(edit rng, [
+    "a.period + b.period + c.period + d.period > {rng.between(22, 27)}",
+    "a.day < b.day and b.day < c.day and c.day < d.day",
+  ])
+  field = pick(edit rng, ["teacher", "class", "room", "subject"])
+  pair = rng.sample(["a", "b", "c", "d"], 2).map(lesson => "{lesson}.{field}")
+  rule = "never a, b, c, d where {times} and {pair.join(pick(edit rng, [" == ", " != "]))}"
+  lines = Draft.clean.run(rule, max_shown: 100)
+  expect (rule, lines[0]) == (rule, "q: more than 100 breaches")
+  expect (rule, Draft.clean.run(rule)[0]) == (rule, lines[1])
 }
