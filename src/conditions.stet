@@ -1,7 +1,7 @@
 // Takes a formula apart, so that a search can test each part as soon as its variables have values.
 import ./meaning { Facts }
 import ./model { Addend, Define, Formula, Operand, Slot, Term }
-import ./room { Room }
+import ./copy_budget { CopyBudget }
 
 // Conditions that all have to hold. It is one of the ways to meet a rule, and gets its own plan.
 pub type Alternative = List<Formula>
@@ -18,7 +18,7 @@ pub spec fn stand_for(alternatives: [Alternative], formula: Formula, facts: Fact
 }
 
 // Returns formulas that all hold exactly when `formula` does. `shares` is the number of formulas
-// that have to share one rule's room for copies of defines.
+// that have to share one rule's budget for copies of defines.
 pub fn conjuncts(formula: Formula, defines: [Define], shares: Size = 1) -> List<Formula> {
   claim every facts: Facts, variables: List<Int> {
     if facts.has_defines(defines) {
@@ -27,7 +27,7 @@ pub fn conjuncts(formula: Formula, defines: [Define], shares: Size = 1) -> List<
   }
 
   // Calls nest too deeply for recursion, so the parts wait on a stack.
-  var parts = List<Formula>(), waiting = List<Formula>(), room = Room(formula, shares)
+  var parts = List<Formula>(), waiting = List<Formula>(), budget = CopyBudget(formula, shares)
   split(formula, true, edit waiting)
   while waiting.pop() is some(part) {
     invariant every facts: Facts, variables: List<Int> {
@@ -37,7 +37,7 @@ pub fn conjuncts(formula: Formula, defines: [Define], shares: Size = 1) -> List<
       }
     }
 
-    if inlined(part, defines, edit room) is some(body) {
+    if inlined(part, defines, edit budget) is some(body) {
       split(body, true, edit waiting)
     } else {
       parts.push(part)
@@ -84,8 +84,9 @@ fn split(formula: Formula, wanted: Bool, edit parts: List<Formula>) {
   }
 }
 
-// If `part` is a call or its negation, and there's room, returns it with the define written out.
-pub fn inlined(part: Formula, defines: [Define], edit room: Room) -> Formula? {
+// If `part` is a call or its negation, and the budget allows, returns it with the define written
+// out.
+pub fn inlined(part: Formula, defines: [Define], edit budget: CopyBudget) -> Formula? {
   claim every is_lesson: List<Bool> {
     if model.defines_hide_ranks(defines)
         and part.hides_ranks(is_lesson, model.signatures_of(defines))
@@ -100,10 +101,10 @@ pub fn inlined(part: Formula, defines: [Define], edit room: Room) -> Formula? {
     }
   }
 
-  if part is :negation(inner) { return :negation(try inlined(inner, defines, edit room)) }
+  if part is :negation(inner) { return :negation(try inlined(inner, defines, edit budget)) }
   :call(define, arguments) = part else return none
   body = defines[define].formula
-  if not room.reserve(define, body, arguments) { return none }
+  if not budget.reserve(define, body, arguments) { return none }
   prove every facts: Facts, variables: List<Int> {
     if facts.has_defines(defines) {
       facts.is_true(part, variables) == facts.is_true(body, facts.terms(arguments, variables))

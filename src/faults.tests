@@ -17,41 +17,42 @@ const separators: List<Text> = [
 // Comments that go on after a CR.
 const cut_comments: List<Text> = ["#\r;", " # é\r \r\tx \r", "# a\r# b", "#\r\u{c}"]
 
-type Draft { rng: Rng, tokens: List<Text> }
+// `tokens` are those of the model that is being spoiled.
+type Spoiler { rng: Rng, tokens: List<Text> }
 
 // A model whose faults are mostly in its grammar and its limits.
 pub fn misspelled_model(seed: Int) -> List<u8> {
-  var draft = Draft(seed)
-  for _ in 0..draft.rng.between(1, 2) { draft.misspell() }
-  var source = draft.written()
-  if draft.rng.chance(0.1) { source.truncate(draft.rng.below(source.size)) }
+  var spoiler = Spoiler(seed)
+  for _ in 0..spoiler.rng.between(1, 2) { spoiler.misspell() }
+  var source = spoiler.written()
+  if spoiler.rng.chance(0.1) { source.truncate(spoiler.rng.below(source.size)) }
   source
 }
 
 // A model that mostly keeps to the grammar, so that its faults are in the later phases.
 pub fn misworded_model(seed: Int) -> List<u8> {
-  var draft = Draft(seed)
-  if draft.rng.chance(0.3) { draft.add_tangled_defines() }
-  for _ in 0..draft.rng.below(4) { draft.misword() }
-  draft.written()
+  var spoiler = Spoiler(seed)
+  if spoiler.rng.chance(0.3) { spoiler.add_tangled_defines() }
+  for _ in 0..spoiler.rng.below(4) { spoiler.misword() }
+  spoiler.written()
 }
 
-fn Draft.new(seed: Int) -> Draft {
+fn Spoiler.new(seed: Int) -> Spoiler {
   tokens = plain_reader.tokens_of(worlds.model_text(worlds.random_world(seed)))
-  Draft { rng: random.new(-1 - seed), tokens: tokens[..tokens.size - 1].map(token => token.text) }
+  Spoiler { rng: random.new(-1 - seed), tokens: tokens[..tokens.size - 1].map(token => token.text) }
 }
 
-fn Draft.written(edit self) -> List<u8> {
+fn Spoiler.written(edit self) -> List<u8> {
   @tokens.map(token => pick(edit @rng, separators) + token).join("").into_bytes()
 }
 
 // The place of a token of which `is_wanted` is true, or of any token if there is none.
-fn Draft.place(edit self, is_wanted: fn(Text) -> Bool) -> Int {
+fn Spoiler.place(edit self, is_wanted: fn(Text) -> Bool) -> Int {
   places = List.filled_by(@tokens.size, at => at).filter(at => is_wanted(@tokens[at]))
   @rng.choice(places) else @rng.below(@tokens.size)
 }
 
-fn Draft.misspell(edit self) {
+fn Spoiler.misspell(edit self) {
   at = @rng.below(@tokens.size - 1)
   word = pick(edit @rng, fixed_tokens + numbers + strays + ["zed", "_9", "AB", "Days"])
   match @rng.below(11) {
@@ -116,7 +117,7 @@ const rewordings: List<Text> = [
   "l0(@)",
 ]
 
-fn Draft.misword(edit self) {
+fn Spoiler.misword(edit self) {
   names = @tokens.filter(token => is_name(token)) + ["zed"]
   match @rng.below(8) {
     0 | 1 => {
@@ -136,7 +137,7 @@ fn Draft.misword(edit self) {
   }
 }
 
-fn Draft.is_operand(self, at: Int) -> Bool {
+fn Spoiler.is_operand(self, at: Int) -> Bool {
   0 < at < @tokens.size - 1
     and (@tokens[at - 1] is "where" | "not" | "(" or word_groups[0].has(@tokens[at - 1]))
     and @tokens[at] is not "not" | "("
@@ -144,7 +145,7 @@ fn Draft.is_operand(self, at: Int) -> Bool {
 }
 
 // Defines that call each other at random, so that some are on a cycle and some only lead to one.
-fn Draft.add_tangled_defines(edit self) {
+fn Spoiler.add_tangled_defines(edit self) {
   count = @rng.between(1, 6)
   for index in 0..count {
     calls = List.filled_by(@rng.below(3), _ => "g{@rng.below(count)}(x)") + ["true"]

@@ -4,13 +4,13 @@
 import ./conditions
 import ./meaning { Facts }
 import ./model { Define, Formula, Rule, Term, defines_hide_ranks, signatures_of }
-import ./room { Room }
+import ./copy_budget { CopyBudget }
 
 // Calls nest too deeply for recursion, so those below this many levels are left as they are.
 const max_depth = 500
 
 // `left_out` counts the comparisons that have been left out so far.
-type Loosener { rule: read Rule, defines: [Define], room: Room, left_out: Int = 0 }
+type Loosener { rule: read Rule, defines: [Define], budget: CopyBudget, left_out: Int = 0 }
 
 // Returns none if the rule compares no lessons.
 pub fn without_comparisons(rule: Rule, defines: [Define]) -> Rule? {
@@ -24,7 +24,7 @@ pub fn without_comparisons(rule: Rule, defines: [Define]) -> Rule? {
   }
 
   if rule.lesson_variables == 1 { return none }
-  var loosener = Loosener { rule, defines, room: Room(rule.formula, shares: 1) }
+  var loosener = Loosener { rule, defines, budget: CopyBudget(rule.formula, shares: 1) }
   formula = loosener.loosen(rule.formula, true, depth: 0)
   if loosener.left_out == 0 { none } else { Rule { ..rule, formula } }
 }
@@ -61,7 +61,7 @@ fn Loosener.loosen(edit self, formula: Formula, wanted: Bool, depth: Int) -> For
     }
     :call(_, _) => {
       if depth > max_depth { return formula }
-      body = conditions.inlined(formula, @defines, edit @room) else return formula
+      body = conditions.inlined(formula, @defines, edit @budget) else return formula
       looser = @loosen(body, wanted, depth + 1)
       if @left_out == before { formula } else { looser }
     }

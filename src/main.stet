@@ -93,9 +93,9 @@ fn run() -> Output {
       output_of(report.test_rules(model, load_timetable(timetable_file, model)))
     }
     [command, model_file, timetable_file, ..] if command == "list" => {
-      most = parse_max(arguments[3..]) else fail misuse()
+      max_shown = parse_max(arguments[3..]) else fail misuse()
       model = load_model(model_file)
-      output_of(report.list_breaches(model, load_timetable(timetable_file, model), most))
+      output_of(report.list_breaches(model, load_timetable(timetable_file, model), max_shown))
     }
     else => fail misuse()
   }

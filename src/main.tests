@@ -42,7 +42,7 @@ test "arguments are checked before any file is read" with scenarios {
 }
 
 test "a wrong MAX is found before any file is read" with scenarios {
-  most = each(
+  max_shown = each(
     "0",
     "000",
     "1000001",
@@ -55,7 +55,7 @@ test "a wrong MAX is found before any file is read" with scenarios {
     "1e3",
     "1 1",
   )
-  expect_run("list absent absent {most}", "", "", failure(2, usage_line))
+  expect_run("list absent absent {max_shown}", "", "", failure(2, usage_line))
 }
 
 test "a model that can't be read is named as it was given" with scenarios {

@@ -204,23 +204,25 @@ fn World.breaches(self, rule: Rule) -> List<Text> {
 pub fn World.all_breaches(self) -> List<List<Text>> { @rules.map(rule => @breaches(rule)) }
 
 // R18
-pub fn World.expected_list(self, breaches: [List<Text>], most: Int) -> List<Text> {
+pub fn World.expected_list(self, breaches: [List<Text>], max_shown: Int) -> List<Text> {
   var lines = List<Text>()
   for at, rule in @rules {
     count = breaches[at].size
     heading: Text = if count == 0 {
       "ok"
-    } else if count > most {
-      "more than {most} breaches"
+    } else if count > max_shown {
+      "more than {max_shown} breaches"
     } else {
       "{count} breaches"
     }
 
-    for line in [heading] + breaches[at].first_items(most) { lines.push("{rule.name}: {line}") }
+    for line in [heading] + breaches[at].first_items(max_shown) {
+      lines.push("{rule.name}: {line}")
+    }
   }
 
-  start = if breaches.any(each => each.size > most) { "more than " } else { "" }
-  total = breaches.sum(each => min(each.size, most))
+  start = if breaches.any(each => each.size > max_shown) { "more than " } else { "" }
+  total = breaches.sum(each => min(each.size, max_shown))
   broken = breaches.count(each => not each.is_empty())
   lines + ["{start}{total} breaches, {broken} of {@rules.size} rules broken"]
 }

@@ -41,9 +41,9 @@ pub fn test_rules(model: Model, lessons: [Lesson]) -> Report {
   Report { lines, broken_rules }
 }
 
-// The same for `list`, which has a heading for each rule, and a line for each of its first `most`
-// breaches (R18).
-pub fn list_breaches(model: Model, lessons: [Lesson], most: Size) -> Report {
+// The same for `list`, which has a heading for each rule, and a line for each of its first
+// `max_shown` breaches (R18).
+pub fn list_breaches(model: Model, lessons: [Lesson], max_shown: Size) -> Report {
   proved require has_no_cycle(model.defines), model.hides_ranks()
   spec facts = facts_of(model, lessons)
   claim result.broken_rules == model.rules.count(rule => facts.is_broken(rule))
@@ -51,13 +51,13 @@ pub fn list_breaches(model: Model, lessons: [Lesson], most: Size) -> Report {
   defines = model.defines.map(define => machine.compile(define.formula))
   var lines = List<Text>(), broken_rules = 0, total = 0, is_any_cut = false
   for rule in model.rules {
-    found = search.find_breaches(rule, model, lessons, defines, most)
+    found = search.find_breaches(rule, model, lessons, defines, max_shown)
     if found.is_empty() {
       lines.push("{rule.name}: ok")
       continue
     }
 
-    (shown, is_cut) = (found.first_items(most), found.size > most)
+    (shown, is_cut) = (found.first_items(max_shown), found.size > max_shown)
     lines.push("{rule.name}: {tally(shown.size, is_cut)}")
     for breach in shown {
       lines.push(

@@ -50,9 +50,9 @@ fn expect_agreement(
 fn expect_same_lists(seed: Int, world: World, checked: Model, lessons: [Lesson]) {
   all = world.all_breaches()
   count = all[seed % all.size].size
-  for most in Set.of([1 + seed % 5, max(count - seed % 2, 1), 1_000_000]) {
-    expect (seed, most, list_breaches(checked, lessons, most).lines)
-      == (seed, most, world.expected_list(all, most))
+  for max_shown in Set.of([1 + seed % 5, max(count - seed % 2, 1), 1_000_000]) {
+    expect (seed, max_shown, list_breaches(checked, lessons, max_shown).lines)
+      == (seed, max_shown, world.expected_list(all, max_shown))
   }
 }
 

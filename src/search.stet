@@ -46,24 +46,25 @@ pub fn find_witness(rule: Rule, model: Model, lessons: [Lesson], defines: [Routi
   find_breaches(rule, model, lessons, defines, 0).first()
 }
 
-// Returns the first `most` breaches, and one more if there is one. That one lacks its `surplus`.
+// Returns the first `max_shown` breaches, and one more if there is one. That one lacks its
+// `surplus`.
 pub fn find_breaches(
   rule: Rule,
   model: Model,
   lessons: [Lesson],
   defines: [Routine],
-  most: Size,
+  max_shown: Size,
 ) -> List<Breach> {
   spec facts = meaning.facts_of(model, lessons)
   proved require machine.can_run(defines, model.defines)
   proved require defines_hide_ranks(model.defines), rule.hides_ranks(signatures_of(model.defines))
-  claim is_list(result, most, rule, facts)
+  claim is_list(result, max_shown, rule, facts)
 
   // The harm: a rule that is broken never passes as ok, and the list begins with its witness.
   claim result.is_empty() == not facts.is_broken(rule)
   claim if result.first() is some(found) { facts.is_witness(rule, found.binding, found.lessons) }
 
-  var race = Race(rule, model, lessons, defines, most)
+  var race = Race(rule, model, lessons, defines, max_shown)
   if loosening.without_comparisons(rule, model.defines) is some(looser)
       and race.run_beside(looser, model, lessons, defines) is some(first) {
     return first
@@ -72,9 +73,9 @@ pub fn find_breaches(
   race.finish()
 }
 
-spec fn is_list(first: [Breach], most: Int, rule: Rule, facts: Facts) -> Bool {
-  facts.are_first_breaches(rule, first, most + 1) and every at, each in first {
-    if rule.quantifier is :at_most(_) and at < most {
+spec fn is_list(first: [Breach], max_shown: Int, rule: Rule, facts: Facts) -> Bool {
+  facts.are_first_breaches(rule, first, max_shown + 1) and every at, each in first {
+    if rule.quantifier is :at_most(_) and at < max_shown {
       facts.has_surplus(rule, each)
     } else {
       each.surplus.is_empty()
@@ -83,14 +84,14 @@ spec fn is_list(first: [Breach], most: Int, rule: Rule, facts: Facts) -> Bool {
 }
 
 // What every attempt at one rule starts from. `ranks` has the lessons that are worth trying, and
-// `inputs` has what told them apart. `most` is how many breaches will be shown.
+// `inputs` has what told them apart. `max_shown` is how many breaches will be shown.
 type Job {
   rule: read Rule,
   bindings: Bindings,
   inputs: List<Input>,
   ranks: List<Rank>,
   machine: Machine,
-  most: Size,
+  max_shown: Size,
 }
   claim @bindings.are_for(@machine.facts.school, @rule)
     and @bindings.skip_for(@machine.facts.school, @rule)
@@ -100,15 +101,21 @@ type Job {
 // Whether these are the breaches that `find_breaches` promises.
 spec fn Job.is_answer(self, first: [Breach]) -> Bool {
   facts = @machine.facts
-  is_list(first, @most, @rule, facts)
+  is_list(first, @max_shown, @rule, facts)
     and (first.size > 0) == facts.is_broken(@rule)
     and (first.size == 0 or facts.is_witness(@rule, first[0].binding, first[0].lessons))
 }
 
-fn Job.new(rule: Rule, model: Model, lessons: [Lesson], defines: [Routine], most: Size) -> Job {
+fn Job.new(
+  rule: Rule,
+  model: Model,
+  lessons: [Lesson],
+  defines: [Routine],
+  max_shown: Size,
+) -> Job {
   proved require machine.can_run(defines, model.defines)
   proved require defines_hide_ranks(model.defines), rule.hides_ranks(signatures_of(model.defines))
-  claim identical(result.rule, rule) and result.most == most
+  claim identical(result.rule, rule) and result.max_shown == max_shown
   claim identical(result.machine.facts, meaning.facts_of(model, lessons))
 
   evaluator = Machine(model, lessons, defines, rule.slot_count())
@@ -125,7 +132,7 @@ fn Job.new(rule: Rule, model: Model, lessons: [Lesson], defines: [Routine], most
     List.filled_by(lessons.size, rank => Rank(rank))
   }
 
-  Job { rule, bindings: Bindings(model.school, rule), inputs, ranks, machine: evaluator, most }
+  Job { rule, bindings: Bindings(model.school, rule), inputs, ranks, machine: evaluator, max_shown }
 }
 
 // The proof sets of `never … where x or y` are those of x and those of y, so each gets its own
@@ -176,7 +183,7 @@ fn Job.search(
   proved require evaluator.is_like(@machine), @has_plans(plans)
   claim if succeeds { @is_answer(result) }
 
-  nothing_yet = Shortlist(@most, is_by_set: @rule.quantifier is :never_all)
+  nothing_yet = Shortlist(@max_shown, is_by_set: @rule.quantifier is :never_all)
   var search = Search { machine: evaluator, found: nothing_yet, has_foresight }
   lesson_count = @machine.lessons.size
 
@@ -188,15 +195,15 @@ fn Job.search(
     search.try_bindings(@rule, @bindings, @ranks, plans, horizon)
     spec goal = Goal { rule: @rule, plans, horizon, facts }
     var first = @first_breaches(replace(edit search.found, nothing_yet), horizon, proof_only(goal))
-    if first.size > @most or horizon >= lesson_count {
-      proof nothing_is_beyond(goal.scope(@ranks), first, @most + 1)
+    if first.size > @max_shown or horizon >= lesson_count {
+      proof nothing_is_beyond(goal.scope(@ranks), first, @max_shown + 1)
       spec before = first
       if @rule.quantifier is :at_most(_) {
-        search.add_surplus(edit first, @most, @rule, @bindings, plans)
+        search.add_surplus(edit first, @max_shown, @rule, @bindings, plans)
       }
 
-      proof surplus_changes_no_order(before, first, @most + 1, @rule, facts)
-      proof begins_with_the_witness(first, @most + 1, @rule, facts, @bindings)
+      proof surplus_changes_no_order(before, first, @max_shown + 1, @rule, facts)
+      proof begins_with_the_witness(first, @max_shown + 1, @rule, facts, @bindings)
       return first
     }
 
@@ -214,8 +221,8 @@ fn Job.first_breaches(
   proved require identical(goal.rule, @rule),
     identical(goal.facts, @machine.facts),
     goal.horizon == horizon
-  proved require goal.was_searched(@bindings, @ranks, found), found.room == @most
-  claim goal.scope(@ranks).are_first(result, @most + 1)
+  proved require goal.was_searched(@bindings, @ranks, found), found.capacity == @max_shown
+  claim goal.scope(@ranks).are_first(result, @max_shown + 1)
 
   spec scope = goal.scope(@ranks)
   tried = found.into_list().map(each => Breach {
@@ -226,15 +233,15 @@ fn Job.first_breaches(
   proof found_the_first(goal, @bindings, @ranks, old found, tried)
 
   // What was skipped comes after what stands for it, so it can't be the very first.
-  if @most == 0 or tried.is_empty() {
+  if @max_shown == 0 or tried.is_empty() {
     proof needs_no_steps(goal, @bindings, @ranks, @inputs, old found, tried)
     return tried
   }
 
   skipped = @skipped(horizon, proof_only(scope))
   spec unordered = tried
-  first = breaches.first_of_all(tried, skipped, @most + 1, proof_only(scope))
-  proof breaches.closure_is_complete(first, unordered, skipped, @most + 1, scope)
+  first = breaches.first_of_all(tried, skipped, @max_shown + 1, proof_only(scope))
+  proof breaches.closure_is_complete(first, unordered, skipped, @max_shown + 1, scope)
   first
 }
 
@@ -250,12 +257,12 @@ fn Job.skipped(self, horizon: Int, scope: ProofOnly<Scope>) -> Skipped {
   :lessons(next)
 }
 
-// Gives the first `most` breaches of an `at most` the rest of their matches. Only those that are
-// shown are worth the time and the memory.
+// Gives the first `max_shown` breaches of an `at most` the rest of their matches. Only those that
+// are shown are worth the time and the memory.
 fn Search.add_surplus(
   edit self,
   edit first: [Breach],
-  most: Size,
+  max_shown: Size,
   rule: Rule,
   all: Bindings,
   plans: [Plan],
@@ -264,10 +271,10 @@ fn Search.add_surplus(
   proved require @is_ready(rule), rule.lesson_variables == 1, are_plans_for(plans, rule, facts)
   proved require all.skip_for(facts.school, rule)
   proved require every each in first { each.binding.size == rule.each_variables.size }
-  claim if succeeds { have_surplus(first, old first, most, rule, facts) }
+  claim if succeeds { have_surplus(first, old first, max_shown, rule, facts) }
 
   var known = Map<List<Int>, List<Rank>>()
-  for at in 0..min(first.size, most) {
+  for at in 0..min(first.size, max_shown) {
     invariant have_surplus(first, old first, at, rule, facts)
     invariant every values, matches in known { are_all_matches(matches, rule, facts, values) }
 

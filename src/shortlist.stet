@@ -1,20 +1,20 @@
 // Keeps the first few of the breaches that a search comes upon, in whatever order it does (R17).
 import ./witness { Candidate, ProofSet, Rank, is_earlier, is_no_later, weight }
 
-// `held` has the first `room` breaches, with the latest on top. `next` is the first of the rest, so
-// with no room it is the witness. If `is_by_set`, a set is one breach whatever its binding, and
-// `sets` has those that are held.
+// `held` has the first `capacity` breaches, with the latest on top. `next` is the first of the
+// rest, so with no capacity it is the witness. If `is_by_set`, a set is one breach whatever its
+// binding, and `sets` has those that are held.
 pub type Shortlist {
-  pub readonly room: Size,
+  pub readonly capacity: Size,
   pub readonly is_by_set: Bool,
   held: Heap<Candidate> = Heap(),
   sets: Set<ProofSet> = Set(),
   pub readonly next: Candidate? = none,
 }
-  claim @held.size <= @room and is_heap(@held.items(), is_later)
+  claim @held.size <= @capacity and is_heap(@held.items(), is_later)
   claim @held.items().all_distinct(each => identity(each, @is_by_set))
   claim if @next is some(next) {
-    @held.size == @room and every each in @held.items() { is_ahead(each, next, @is_by_set) }
+    @held.size == @capacity and every each in @held.items() { is_ahead(each, next, @is_by_set) }
   }
 
   claim every each in @held.items() { @sets.has(each.lessons) == @is_by_set }
@@ -57,7 +57,7 @@ pub spec fn Shortlist.is_same_breach(self, breach: Candidate, binding: Int, rank
 
 // Whether it has only had more breaches offered since it was `before`.
 pub spec fn Shortlist.follows(self, before: Shortlist) -> Bool {
-  @room == before.room
+  @capacity == before.capacity
     and @is_by_set == before.is_by_set
     and (every each in before.held.items() {
       @held.items().has(each) or is_no_later(@next, each.binding, each.lessons)
@@ -73,10 +73,10 @@ pub spec fn Shortlist.is_up_to(self, binding: Int) -> Bool {
   every each in @all() { each.binding <= binding }
 }
 
-pub fn Shortlist.new(room: Size, is_by_set: Bool) -> Shortlist {
-  claim result.room == room and result.is_by_set == is_by_set and result.all().size == 0
+pub fn Shortlist.new(capacity: Size, is_by_set: Bool) -> Shortlist {
+  claim result.capacity == capacity and result.is_by_set == is_by_set and result.all().size == 0
 
-  Shortlist { room, is_by_set }
+  Shortlist { capacity, is_by_set }
 }
 
 fn is_later(a: Candidate, b: Candidate) -> Bool {
@@ -100,7 +100,7 @@ pub fn Shortlist.offer(edit self, take found: Candidate) {
     witness.lists_compare_alike(each.lessons, found.lessons)
   }
 
-  if @held.size < @room {
+  if @held.size < @capacity {
     if @is_by_set { @sets.add(found.lessons) }
     return @held.push(found, is_later)
   }
@@ -165,9 +165,9 @@ pub fn Shortlist.into_list(take self) -> List<Candidate> {
 
 pub proof fn is_in_order(found: Shortlist) {
   claim found.all().all_distinct(each => identity(each, found.is_by_set))
-  claim found.all().size <= found.room + 1
+  claim found.all().size <= found.capacity + 1
   claim if found.next is some(next) {
-    found.all().size == found.room + 1
+    found.all().size == found.capacity + 1
       and every each in found.all() { is_no_later(each, next.binding, next.lessons) }
   }
 }

@@ -2,7 +2,7 @@ fn in_order(candidates: [Candidate]) -> List<Candidate> {
   candidates.sorted_by(each => (each.lessons[..], each.binding))
 }
 
-test "with no room, only the witness is kept" {
+test "with no capacity, only the witness is kept" {
   var found = Shortlist(0, is_by_set: true)
   for binding, lessons in [[3, 0], [2, 1], [2, 1], [4, 0]] {
     found.offer(Candidate { binding, lessons: witness.proof_set(lessons.map(rank => Size(rank))) })
@@ -13,8 +13,8 @@ test "with no room, only the witness is kept" {
 
 // Each mask is a set of four lessons, and is offered under a binding of its own.
 test "the first breaches are kept, and one more" (masks: List<u8>, is_by_set: Bool) {
-  room = each(0, 1, 2, 5, 16)
-  var found = Shortlist(room, is_by_set), all = List<Candidate>()
+  capacity = each(0, 1, 2, 5, 16)
+  var found = Shortlist(capacity, is_by_set), all = List<Candidate>()
   for binding, mask in masks {
     ranks = List.filled_by(4, rank => Size(rank)).filter(rank => (mask >> rank & 1) == 1)
     candidate = Candidate { binding, lessons: witness.proof_set(ranks) }
@@ -25,8 +25,8 @@ test "the first breaches are kept, and one more" (masks: List<u8>, is_by_set: Bo
   }
 
   expected = in_order(all)
-  expect found.next == expected.get(room)
-  expect in_order(found.into_list()) == expected.first_items(room + 1)
+  expect found.next == expected.get(capacity)
+  expect in_order(found.into_list()) == expected.first_items(capacity + 1)
 }
 
 test "it has every set only if none that comes before `next` is missing" {

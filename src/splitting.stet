@@ -36,10 +36,11 @@ fn is_choice(condition: Formula) -> Bool {
   condition is :any(_) | :negation(:all(_)) and condition.slots().size > 1
 }
 
-// Returns none if there's nothing to multiply out, or that would give over `most` alternatives.
+// Returns none if there's nothing to multiply out, or that would give over `max_alternatives`
+// alternatives.
 pub fn long_form(
   written: [Alternative],
-  most: Int,
+  max_alternatives: Int,
   defines: [Define],
   edit meter: Meter,
 ) -> List<Alternative>? {
@@ -59,7 +60,8 @@ pub fn long_form(
     }
 
     if whole.find_where(could_gain) is some(at) {
-      parts = try multiplied(whole, at, most - done.size - waiting.size, defines, edit meter)
+      parts =
+        try multiplied(whole, at, max_alternatives - done.size - waiting.size, defines, edit meter)
       waiting.append(parts.reversed())
     } else {
       done.push(whole)
@@ -70,11 +72,11 @@ pub fn long_form(
 }
 
 // Multiplies out just one `or` of each alternative, which is the `nth` that could gain. Returns
-// none if no alternative has that many, or there would be over `most` alternatives.
+// none if no alternative has that many, or there would be over `max_alternatives` alternatives.
 pub fn short_form(
   written: [Alternative],
   nth: Size,
-  most: Int,
+  max_alternatives: Int,
   defines: [Define],
   edit meter: Meter,
 ) -> List<Alternative>? {
@@ -93,8 +95,8 @@ pub fn short_form(
     }
 
     if choices(whole, 0).filter(at => could_gain(whole[at])).get(nth) is some(at) {
-      room = most - done.size - (written.size - index - 1)
-      done.append(try multiplied(whole, at, room, defines, edit meter))
+      max_parts = max_alternatives - done.size - (written.size - index - 1)
+      done.append(try multiplied(whole, at, max_parts, defines, edit meter))
     } else {
       done.push(whole)
     }
@@ -103,11 +105,12 @@ pub fn short_form(
   if done.size > written.size { done } else { none }
 }
 
-// Returns an alternative for each of those of `whole[at]`, or none if it has over `most`.
+// Returns an alternative for each of those of `whole[at]`, or none if it has over
+// `max_alternatives`.
 fn multiplied(
   whole: [Formula],
   at: Size,
-  most: Int,
+  max_alternatives: Int,
   defines: [Define],
   edit meter: Meter,
 ) -> List<Alternative>? {
@@ -118,7 +121,7 @@ fn multiplied(
   }
 
   options = conditions.alternatives(whole[at], defines)
-  if options.size > most { return none }
+  if options.size > max_alternatives { return none }
   shared = whole[..at] + whole[at + 1..]
   meter.spend(work_to_arrange(options) + work_to_arrange(shared) * options.size)
   options.map(option => shared + conditions.conjuncts(option, defines, shares: options.size))
@@ -139,10 +142,10 @@ fn fewest_variables(formula: Formula) -> Int {
   }
 }
 
-// Returns at most `most` alternatives, or none if `written` is about as quick as it is.
+// Returns at most `max_alternatives` alternatives, or none if `written` is about as quick as it is.
 pub fn multiply_out(
   written: [Alternative],
-  most: Int,
+  max_alternatives: Int,
   defines: [Define],
   edit estimator: Estimator,
 ) -> Split? {
@@ -162,7 +165,8 @@ pub fn multiply_out(
       }
     }
 
-    parts = best_split(branch, 0, most - done.size - waiting.size, defines, edit estimator)
+    parts =
+      best_split(branch, 0, max_alternatives - done.size - waiting.size, defines, edit estimator)
     if parts.size == 1 { done.append(parts) } else { waiting.append(parts) }
   }
 
@@ -181,7 +185,7 @@ pub fn multiply_out(
 fn best_split(
   branch: Branch,
   first: Size,
-  most: Int,
+  max_alternatives: Int,
   defines: [Define],
   edit estimator: Estimator,
 ) -> List<Branch> {
@@ -198,7 +202,8 @@ fn best_split(
     // Looking any further would cost more than it could save.
     if F64(estimator.spent() - began) > total(best) { break }
     limit = total(best) * share_after_one_split
-    best = split_at(branch.conditions, at, most, limit, defines, edit estimator) else continue
+    best = split_at(branch.conditions, at, max_alternatives, limit, defines, edit estimator)
+      else continue
   }
 
   best
@@ -225,11 +230,11 @@ fn may_have_equation(formula: Formula, wanted: Bool) -> Bool {
 }
 
 // Returns a branch for each alternative of the choice `whole[at]`, unless there would be more than
-// `most`, or their work would reach `limit`.
+// `max_alternatives`, or their work would reach `limit`.
 fn split_at(
   whole: [Formula],
   at: Size,
-  most: Int,
+  max_alternatives: Int,
   limit: F64,
   defines: [Define],
   edit estimator: Estimator,
@@ -242,7 +247,7 @@ fn split_at(
 
   options = conditions.alternatives(whole[at], defines)
   estimator.spend(work_to_arrange(options))
-  if options.size > most { return none }
+  if options.size > max_alternatives { return none }
   shared = whole[..at] + whole[at + 1..]
   var parts = List<Branch>()
   for index, option in options {
@@ -258,8 +263,8 @@ fn split_at(
     branch = Branch(shared + own, edit estimator)
 
     // The option's equations may be inside a further `or`, so it's judged once that is split too.
-    room = most - parts.size - (options.size - index - 1)
-    parts.append(best_split(branch, shared.size, room, defines, edit estimator))
+    max_parts = max_alternatives - parts.size - (options.size - index - 1)
+    parts.append(best_split(branch, shared.size, max_parts, defines, edit estimator))
     if total(parts) >= limit { return none }
   }
 

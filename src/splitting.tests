@@ -1,14 +1,16 @@
 import ./drafts { Draft }
 
 // What the rule is multiplied out to, or none if it's left as it is.
-fn split_of(rule: Str, most: Int = 1000) -> List<Alternative>? {
+fn split_of(rule: Str, max_alternatives: Int = 1000) -> List<Alternative>? {
   drafts.with_estimator(rule, (checked, edit estimator) => {
     written = conditions.conjuncts(checked.rules[0].formula, checked.defines)
-    multiply_out([written], most, checked.defines, edit estimator)?.alternatives
+    multiply_out([written], max_alternatives, checked.defines, edit estimator)?.alternatives
   })
 }
 
-fn split_size(rule: Str, most: Int = 1000) -> Int? { split_of(rule, most)?.size }
+fn split_size(rule: Str, max_alternatives: Int = 1000) -> Int? {
+  split_of(rule, max_alternatives)?.size
+}
 
 const side_by_side =
   "never a, b, c, d where not apart(a, b) and not apart(b, c) and not apart(c, d)"
@@ -41,9 +43,9 @@ test "the `or` that helps is found among many that don't" {
   expect split_size("never a, b where {others} and not apart(a, b)") == 2
 }
 
-test "there are never more alternatives than there is room for" {
-  most = each(1..=8)
-  expect (split_size(side_by_side, most) else 1) <= most
+test "there are never more alternatives than are allowed" {
+  max_alternatives = each(1..=8)
+  expect (split_size(side_by_side, max_alternatives) else 1) <= max_alternatives
 }
 
 test "the alternatives keep their written order" {
@@ -55,17 +57,17 @@ test "the alternatives keep their written order" {
   expect split_of(rule) == by_hand.rules.map(each => conditions.conjuncts(each.formula, []))
 }
 
-fn long_size(condition: Str, most: Int = 1000) -> Int? {
+fn long_size(condition: Str, max_alternatives: Int = 1000) -> Int? {
   checked = Draft.ordinary.model_with("rule z: never a, b, c where {condition};")
   written = conditions.conjuncts(checked.rules[0].formula, checked.defines)
   var meter = Meter(work.unlimited)
-  long_form([written], most, checked.defines, edit meter)?.size
+  long_form([written], max_alternatives, checked.defines, edit meter)?.size
 }
 
 test "the long form splits each `or` that has an equation, or a part with fewer variables" {
   expect long_size("a < b and (a.day < b.day or a.day < c.day)") == 2
   expect long_size("not apart(a, b) and (a < c or b < c and (a < b or c.period > 1))") == 6
-  expect long_size("not apart(a, b) and not apart(b, c)", most: 3) is none
+  expect long_size("not apart(a, b) and not apart(b, c)", max_alternatives: 3) is none
   expect long_size("(a.day < b.day or a < b) and (a.day == d0 or a.period == 1)") is none
 }
 

@@ -17,7 +17,7 @@ test "the pair that rules most out comes first, wherever its names are" {
   found = survey_of("""
     never a, b, c, d where a.day == b.day and b.day == c.day and c.class == d.class and clash(c, d)
     """)
-    else panic("there is room for a survey")
+    else panic("the limit allows a survey")
   expect found.routes[0][..2].sorted() == [2, 3] and found.routes[0][2..] == [1, 0]
   expect found.by_routes * 1000.0 < found.as_guessed
 }
@@ -25,7 +25,7 @@ test "the pair that rules most out comes first, wherever its names are" {
 test "the trials stand for all of the lessons and bindings" {
   found = survey_of(
     "each w: week: never a, b where runs(a, w) and a.class == b.class and a.room.seats < b.class.size"
-  ) else panic("there is room for a survey")
+  ) else panic("the limit allows a survey")
 
   // In each week, each lesson finds the 29 others of its class, and their check takes 3 units.
   truth = F64(2 * 1204 * (work.to_look_up + 29 * 3))
@@ -34,12 +34,12 @@ test "the trials stand for all of the lessons and bindings" {
 
 test "the lessons after the wanted breaches don't count" {
   rule = "never a, b, c where a.day == b.day and a.day == c.day"
-  few = survey_of(rule, wanted: 1) else panic("there is room for a survey")
-  all = survey_of(rule, wanted: 1_000_000_000) else panic("there is room for a survey")
+  few = survey_of(rule, wanted: 1) else panic("the limit allows a survey")
+  all = survey_of(rule, wanted: 1_000_000_000) else panic("the limit allows a survey")
   expect few.by_routes * 100.0 < all.by_routes
 }
 
-test "there is no survey without room for one" {
+test "there is no survey if the limit is too low for one" {
   expect survey_of("never a, b, c where true", limit: 1000) is none
 }
 

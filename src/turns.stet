@@ -54,13 +54,19 @@ type Race {
   claim @job.machine.facts.has_defines(@defines)
   claim stand_for(@written, @job.rule.formula, @job.machine.facts) and @job.has_plans(@plans)
 
-fn Race.new(rule: Rule, model: Model, lessons: [Lesson], defines: [Routine], most: Size) -> Race {
+fn Race.new(
+  rule: Rule,
+  model: Model,
+  lessons: [Lesson],
+  defines: [Routine],
+  max_shown: Size,
+) -> Race {
   proved require machine.can_run(defines, model.defines)
   proved require defines_hide_ranks(model.defines), rule.hides_ranks(signatures_of(model.defines))
-  claim identical(result.job.rule, rule) and result.job.most == most
+  claim identical(result.job.rule, rule) and result.job.max_shown == max_shown
   claim identical(result.job.machine.facts, meaning.facts_of(model, lessons))
 
-  job = Job(rule, model, lessons, defines, most)
+  job = Job(rule, model, lessons, defines, max_shown)
   written = alternatives_as_written(rule, model.defines, job.ranks.size)
   var evaluator = job.machine.limited_to(work.unlimited)
   plans = job.plan(written, [], edit evaluator) catch _ { panic("only a turn has a limit") }
@@ -186,7 +192,7 @@ fn Race.rivals(self, allowance: Int) -> (F64, List<Rival>) {
   forms = @forms_to_survey(long, allowance / 8)
   evaluator = @job.machine.limited_to(allowance / 2)
   surveys =
-    plan.survey(forms, @job.rule, @job.bindings, @job.ranks, @job.most + 1, evaluator) else []
+    plan.survey(forms, @job.rule, @job.bindings, @job.ranks, @job.max_shown + 1, evaluator) else []
   as_written = surveys.first() else unknown
   var rivals = @reroutings(@written, as_written)
 
@@ -205,7 +211,7 @@ fn Race.rivals(self, allowance: Int) -> (F64, List<Rival>) {
   (as_written.as_guessed, rivals)
 }
 
-// The rule as written, and as many of its long and short forms as a first round has room for.
+// The rule as written, and as many of its long and short forms as `limit` allows a survey of.
 fn Race.forms_to_survey(self, long: List<Alternative>?, limit: Int) -> List<List<Alternative>> {
   proved require if long is some(form) { @job.has_form(form) }
   claim every form in result { @job.has_form(form) }

@@ -111,7 +111,7 @@ proof fn found_the_first(
 
   require goal.was_searched(all, kept, found), stand_for_found(tried, found, all)
 
-  claim scope.were_found(tried, found.room + 1)
+  claim scope.were_found(tried, found.capacity + 1)
 
   shortlist.is_in_order(found)
   prove every at, breach in tried { scope.has(breach) } by {
@@ -131,7 +131,7 @@ proof fn found_the_first(
   prove tried.all_distinct(each => (weight(each.lessons), each.binding))
   prove every values: List<Int>, ranks: List<Int> {
     if scope.sees(values, ranks) and scope.tries(values, ranks) {
-      is_reached(tried, found.room + 1, values, ranks)
+      is_reached(tried, found.capacity + 1, values, ranks)
     }
   } by {
     is_sought(goal, all, kept, found, values, ranks)
@@ -160,7 +160,7 @@ proof fn covered_is_reached(
   require stand_for_found(tried, found, all), every each in tried { scope.has(each) }
   require found.is_by_set == (scope.rule.quantifier is :never_all)
   require scope.sees(values, ranks), all.has(values), found.covers(all.number(values), ranks)
-  claim is_reached(tried, found.room + 1, values, ranks)
+  claim is_reached(tried, found.capacity + 1, values, ranks)
 
   prove every at, each in tried {
     (found.all()[at].binding < all.number(values)) == (each.binding < values)
@@ -181,7 +181,7 @@ proof fn covered_is_reached(
   }
 }
 
-// With no breach found, or room for just the first, those that were skipped can't matter.
+// With no breach found, or just the first wanted, those that were skipped can't matter.
 proof fn needs_no_steps(
   goal: Goal,
   all: Bindings,
@@ -195,14 +195,14 @@ proof fn needs_no_steps(
   spec facts = goal.facts
 
   require goal.was_searched(all, kept, found), are_worth_trying(kept, inputs, rule, facts)
-  require stand_for_found(tried, found, all), scope.were_found(tried, found.room + 1)
-  require found.room == 0 or tried.size == 0
+  require stand_for_found(tried, found, all), scope.were_found(tried, found.capacity + 1)
+  require found.capacity == 0 or tried.size == 0
 
-  claim scope.are_first(tried, found.room + 1)
+  claim scope.are_first(tried, found.capacity + 1)
 
   shortlist.is_in_order(found)
   prove every values: List<Int>, ranks: List<Int> {
-    if scope.sees(values, ranks) { is_reached(tried, found.room + 1, values, ranks) }
+    if scope.sees(values, ranks) { is_reached(tried, found.capacity + 1, values, ranks) }
   } by {
     first: List<Int> = bindings.tried_for(values, rule)
     bindings.is_tried_first(all, facts.school, rule, values)

@@ -423,7 +423,7 @@ proof fn one_step_finds_matches(plan: Plan, rule: Rule, facts: Facts, start: [In
 }
 
 proof fn decides_at_most(goal: Goal, values: [Int], matches: [Rank], limit: Int) {
-  require goal.rule.quantifier is :at_most(most) and most == limit,
+  require goal.rule.quantifier is :at_most(written) and written == limit,
     values.size == goal.rule.each_variables.size
   require are_first_matches(matches, limit + 1, goal.rule, goal.facts, values)
   claim if matches.size > limit { goal.has(values, matches) }

@@ -1,45 +1,0 @@
-// Limits how much of its defines is copied into a rule, since copying them all could take
-// exponential room. A call that doesn't fit is evaluated as a call, so this never changes an
-// answer.
-import ./model { Formula, Term }
-
-// The copies may be this many times the size of the formula and of the defines that it reaches. So
-// each define brings its own room, and a long one doesn't crowd out the others.
-const max_growth = 32
-
-// However long the model is, this bounds the memory that one rule's copies take.
-const max_copied_size = 1_000_000
-
-// `sizes` has the size of each define that has been reached.
-pub type Room { limit: Int, written: Int, copied: Int = 0, sizes: Map<Size, Int> = Map() }
-
-pub fn Room.new(formula: Formula, shares: Size) -> Room {
-  Room { limit: max_copied_size / shares, written: formula.size() }
-}
-
-// Takes the room for one copy of a define, and returns whether there was enough.
-pub fn Room.reserve(edit self, define: Size, body: Formula, arguments: [Term]) -> Bool {
-  if not @sizes.has(define) {
-    @sizes[define] = body.size()
-    @written += @sizes[define]
-  }
-
-  // Any operand may be a parameter, and turn into the longest of the arguments.
-  size = @sizes[define] * (arguments.map(term => term.size).max() else 1)
-  if @copied + size > min(max_growth * @written, @limit) { return false }
-  @copied += size
-  true
-}
-
-test "a define brings room for some copies, however much others have taken" {
-  (short, long) = (Formula.constant(true), Formula.all(List.filled(999, Formula.constant(true))))
-  var room = Room(short, shares: 1)
-  for _ in 0..max_growth { expect room.reserve(0, long, []) }
-  expect not room.reserve(0, long, [])
-  expect room.reserve(1, long, [])
-}
-
-test "formulas that share a rule's room get a part each" {
-  var room = Room(:constant(true), shares: max_copied_size / 2)
-  expect List.filled_by(3, _ => room.reserve(0, :constant(true), [])) == [true, true, false]
-}
