@@ -4,13 +4,12 @@
 import random { Rng }
 import ./bindings { Bindings }
 import ./checker
+import ./context { Context }
 import ./estimate { Estimator }
 import ./lesson { Lesson }
-import ./machine { Machine }
 import ./model { Model }
 import ./report
 import ./timetable
-import ./witness { Rank }
 import ./worlds { pick }
 
 // The columns give the size of the draft's school, which has a room for each class. Names count
@@ -150,10 +149,10 @@ pub fn fault(edit rng: Rng, x: Str, y: Str) -> Text {
 pub fn with_estimator<T: Owned, E>(rule: Str, use: fn(Model, edit Estimator) -> T fails E) -> T {
   checked = Draft.ordinary.model_with("rule z: {rule};")
   lessons = Draft.ordinary.lessons_for(checked)
-  routines = checked.defines.map(define => machine.compile(define.formula))
+  context = Context(checked, lessons)
   only = checked.rules[0]
-  evaluator = Machine(checked, lessons, routines, only.slot_count())
-  ranks = List.filled_by(lessons.size, rank => Rank(rank))
+  evaluator = context.machine_for(only)
+  ranks = context.all_ranks()
   var estimator = Estimator(only, Bindings(checked.school, only), ranks, evaluator)
   use(checked, edit estimator)
 }

@@ -6,13 +6,8 @@ import ./worlds { pick }
 fn foresee(condition: Str, horizon: Int = 1204) -> (ProofSet?, Int) {
   checked = Draft.ordinary.model_with("rule z: never a, b, c where {condition};")
   lessons = Draft.ordinary.lessons_for(checked)
-  race = Race(
-    checked.rules[0],
-    checked,
-    lessons,
-    checked.defines.map(define => machine.compile(define.formula)),
-    0,
-  )
+  context = Context(checked, lessons)
+  race = Race(checked.rules[0], context, 0)
   steps = race.plans[0].steps
   var foresight = Foresight(steps, horizon, race.job.machine.facts)
   var evaluator = race.job.machine.limited_to(work.unlimited)

@@ -84,17 +84,18 @@ fn add_until(edit code: List<Instruction>, decisive: Bool, operands: [Formula]) 
 }
 
 // Evaluates the formulas of one rule. `variables` holds that rule's variables, and above them the
-// arguments of each call that is under way. Once it has failed with `OverLimit`, it is of no use.
+// arguments of each call that is under way. `routines` has one for each define. Once it has failed
+// with `OverLimit`, it is of no use.
 pub type Machine {
   school: read School,
   pub readonly lessons: [Lesson],
-  defines: [Routine],
+  routines: [Routine],
   pub readonly variables: List<Value>,
   pub readonly facts: ProofOnly<Facts>,
   pub readonly meter: Meter = Meter(work.unlimited),
 }
   claim identical(@facts.school, @school) and @facts.lessons == @lessons
-  claim can_run(@defines, @facts.defines)
+  claim can_run(@routines, @facts.defines)
 
 // Whether `routines` has the routine of each define, and no call leads into a cycle.
 pub spec fn can_run(routines: [Routine], defines: [Define]) -> Bool {
@@ -109,13 +110,13 @@ data Frame { code: [Instruction], base: Size }
 // A call that is under way, the frame that waits for its answer, and how many calls preceded it.
 data Call { define: Size, caller: Frame, calls_before: Int }
 
-pub fn Machine.new(model: Model, lessons: [Lesson], defines: [Routine], slots: Size) -> Machine {
-  proved require can_run(defines, model.defines)
+pub fn Machine.new(model: Model, lessons: [Lesson], routines: [Routine], slots: Size) -> Machine {
+  proved require can_run(routines, model.defines)
 
   Machine {
     school: model.school,
     lessons,
-    defines,
+    routines,
     variables: List.filled(slots, Value.small(0)),
     facts: proof_only(meaning.facts_of(model, lessons)),
   }
@@ -212,7 +213,7 @@ pub fn Machine.holds(edit self, routine: Routine) -> Bool {
       :call(define, arguments) => {
         base = @variables.size
         @push_arguments(arguments, frame.base)
-        proof if define < @defines.size {
+        proof if define < @routines.size {
           meaning.call_means_its_define(@facts, define, numbers(@variables[base..]))
         }
 
@@ -221,7 +222,7 @@ pub fn Machine.holds(edit self, routine: Routine) -> Bool {
           @variables.truncate(base)
         } else {
           calls.push(Call { define, caller: frame, calls_before: calls_made })
-          frame = Frame { code: @defines[define].code, base }
+          frame = Frame { code: @routines[define].code, base }
         }
 
         calls_made += 1

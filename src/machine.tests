@@ -1,4 +1,5 @@
 import ./checker
+import ./context { Context }
 import ./timetable
 
 const head = """
@@ -11,8 +12,8 @@ fn evaluate(expression: Str, defines: Str = "", limit: Int = work.unlimited) -> 
   checked = checker.check("{head} {defines} rule q: never x, y, z where {expression};")
   lines = "x A Mon 3 ann c r art\ny AB Mon 3 bob d s gym\nz B Mon 3 ann c r art"
   lessons = timetable.parse(lines, checked.school)
-  routines = checked.defines.map(define => compile(define.formula))
-  var machine = Machine(checked, lessons, routines, 3).limited_to(limit)
+  context = Context(checked, lessons)
+  var machine = context.machine_for(checked.rules[0]).limited_to(limit)
   for slot in 0..3 { machine.set(slot, slot) }
   machine.holds(compile(checked.rules[0].formula))
 }

@@ -1,8 +1,8 @@
 // Tests every rule, and words the verdicts.
 import ./bindings
 import ./breaches { Breach }
+import ./context { Context }
 import ./lesson { Lesson }
-import ./machine
 import ./meaning { facts_of }
 import ./model { Model, Rule, has_no_cycle }
 import ./school { School }
@@ -23,13 +23,13 @@ pub fn test_rules(model: Model, lessons: [Lesson]) -> Report {
   claim result.broken_rules == model.rules.count(rule => facts.is_broken(rule))
   claim result.lines[model.rules.size] == "{result.broken_rules} of {model.rules.size} rules broken"
 
-  defines = model.defines.map(define => machine.compile(define.formula))
+  context = Context(model, lessons)
   var lines = List<Text>(), broken_rules = 0
   for at, rule in model.rules {
     invariant lines.size == at
       and broken_rules == model.rules[..at].count(done => facts.is_broken(done))
 
-    if search.find_witness(rule, model, lessons, defines) is some(witness) {
+    if search.find_witness(rule, context) is some(witness) {
       lines.push("{rule.name}: {describe(witness, rule, model.school, lessons)}")
       broken_rules += 1
     } else {
@@ -48,10 +48,10 @@ pub fn list_breaches(model: Model, lessons: [Lesson], max_shown: Size) -> Report
   spec facts = facts_of(model, lessons)
   claim result.broken_rules == model.rules.count(rule => facts.is_broken(rule))
 
-  defines = model.defines.map(define => machine.compile(define.formula))
+  context = Context(model, lessons)
   var lines = List<Text>(), broken_rules = 0, total = 0, is_any_cut = false
   for rule in model.rules {
-    found = search.find_breaches(rule, model, lessons, defines, max_shown)
+    found = search.find_breaches(rule, context, max_shown)
     if found.is_empty() {
       lines.push("{rule.name}: ok")
       continue

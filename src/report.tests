@@ -99,10 +99,10 @@ test "P5: it agrees on rules that are multiplied out" {
 }
 
 fn is_worth_multiplying_out(trial: Trial) -> Bool {
-  routines = trial.model.defines.map(define => machine.compile(define.formula))
-  evaluator = machine.Machine(trial.model, trial.lessons, routines, trial.rule.slot_count())
+  context = Context(trial.model, trial.lessons)
+  evaluator = context.machine_for(trial.rule)
   all_bindings = bindings.Bindings(trial.model.school, trial.rule)
-  ranks = List.filled_by(trial.lessons.size, rank => Size(rank))
+  ranks = context.all_ranks()
   var estimator = Estimator(trial.rule, all_bindings, ranks, evaluator)
   written = conditions.conjuncts(trial.rule.formula, trial.model.defines)
   split = splitting.multiply_out([written], 1000, trial.model.defines, edit estimator) catch _ {

@@ -4,15 +4,15 @@ part turns, foresight, proofs/search, proofs/foresight, proofs/listing
 import ./bindings { Bindings }
 import ./breaches { Breach, Scope, Skipped }
 import ./conditions { Alternative, stand_for }
+import ./context { Context }
 import ./estimate { Estimate, Estimator }
 import ./exact { Value, numbers }
-import ./lesson { Lesson }
 import ./lookalikes
 import ./loosening
 import ./lookup { Key }
-import ./machine { Machine, Routine }
+import ./machine { Machine }
 import ./meaning { Facts, comes_before, fit_in_code, is_at, is_binding, is_reached }
-import ./model { Define, Input, Model, Rule, Slot, Term, defines_hide_ranks, signatures_of }
+import ./model { Define, Input, Rule, Slot, Term }
 import ./plan { Plan, Route, Step, Survey, all_allow, are_in_order, slots_of }
 import ./shortlist { Shortlist }
 import ./splitting { Split }
@@ -33,40 +33,32 @@ type Search {
   chosen: List<Rank> = [],
 }
 
-// Returns none if the rule isn't broken. `defines` has the routines of the model's defines.
-pub fn find_witness(rule: Rule, model: Model, lessons: [Lesson], defines: [Routine]) -> Breach? {
-  spec facts = meaning.facts_of(model, lessons)
-  proved require machine.can_run(defines, model.defines)
-  proved require defines_hide_ranks(model.defines), rule.hides_ranks(signatures_of(model.defines))
+// Returns none if the rule isn't broken.
+pub fn find_witness(rule: Rule, context: Context) -> Breach? {
+  spec facts = context.facts()
+  proved require context.can_test(rule)
   claim if result is some(found) { facts.is_witness(rule, found.binding, found.lessons) }
 
   // The harm: a rule that is broken never passes as ok.
   claim if result is none { not facts.is_broken(rule) }
 
-  find_breaches(rule, model, lessons, defines, 0).first()
+  find_breaches(rule, context, 0).first()
 }
 
 // Returns the first `max_shown` breaches, and one more if there is one. That one lacks its
 // `surplus`.
-pub fn find_breaches(
-  rule: Rule,
-  model: Model,
-  lessons: [Lesson],
-  defines: [Routine],
-  max_shown: Size,
-) -> List<Breach> {
-  spec facts = meaning.facts_of(model, lessons)
-  proved require machine.can_run(defines, model.defines)
-  proved require defines_hide_ranks(model.defines), rule.hides_ranks(signatures_of(model.defines))
+pub fn find_breaches(rule: Rule, context: Context, max_shown: Size) -> List<Breach> {
+  spec facts = context.facts()
+  proved require context.can_test(rule)
   claim is_list(result, max_shown, rule, facts)
 
   // The harm: a rule that is broken never passes as ok, and the list begins with its witness.
   claim result.is_empty() == not facts.is_broken(rule)
   claim if result.first() is some(found) { facts.is_witness(rule, found.binding, found.lessons) }
 
-  var race = Race(rule, model, lessons, defines, max_shown)
-  if loosening.without_comparisons(rule, model.defines) is some(looser)
-      and race.run_beside(looser, model, lessons, defines) is some(first) {
+  var race = Race(rule, context, max_shown)
+  if loosening.without_comparisons(rule, context.model.defines) is some(looser)
+      and race.run_beside(looser) is some(first) {
     return first
   }
 
@@ -87,12 +79,14 @@ spec fn is_list(first: [Breach], max_shown: Int, rule: Rule, facts: Facts) -> Bo
 // `inputs` has what told them apart. `max_shown` is how many breaches will be shown.
 type Job {
   rule: read Rule,
+  context: read Context,
   bindings: Bindings,
   inputs: List<Input>,
   ranks: List<Rank>,
   machine: Machine,
   max_shown: Size,
 }
+  claim identical(@machine.facts, @context.facts())
   claim @bindings.are_for(@machine.facts.school, @rule)
     and @bindings.skip_for(@machine.facts.school, @rule)
   claim are_worth_trying(@ranks, @inputs, @rule, @machine.facts)
@@ -106,22 +100,15 @@ spec fn Job.is_answer(self, first: [Breach]) -> Bool {
     and (first.size == 0 or facts.is_witness(@rule, first[0].binding, first[0].lessons))
 }
 
-fn Job.new(
-  rule: Rule,
-  model: Model,
-  lessons: [Lesson],
-  defines: [Routine],
-  max_shown: Size,
-) -> Job {
-  proved require machine.can_run(defines, model.defines)
-  proved require defines_hide_ranks(model.defines), rule.hides_ranks(signatures_of(model.defines))
+fn Job.new(rule: Rule, context: Context, max_shown: Size) -> Job {
+  proved require context.can_test(rule)
   claim identical(result.rule, rule) and result.max_shown == max_shown
-  claim identical(result.machine.facts, meaning.facts_of(model, lessons))
+  claim identical(result.context, context)
 
-  evaluator = Machine(model, lessons, defines, rule.slot_count())
+  evaluator = context.machine_for(rule)
   has_several = rule.lesson_variables > 1
   inputs: List<Input> = if has_several {
-    lookalikes.all_inputs(rule.formula, model.defines)
+    lookalikes.all_inputs(rule.formula, context.model.defines)
   } else {
     []
   }
@@ -129,10 +116,11 @@ fn Job.new(
   ranks = if has_several {
     lookalikes.first_of_each(rule, inputs, evaluator)
   } else {
-    List.filled_by(lessons.size, rank => Rank(rank))
+    context.all_ranks()
   }
 
-  Job { rule, bindings: Bindings(model.school, rule), inputs, ranks, machine: evaluator, max_shown }
+  bindings = Bindings(context.model.school, rule)
+  Job { rule, context, bindings, inputs, ranks, machine: evaluator, max_shown }
 }
 
 // The proof sets of `never … where x or y` are those of x and those of y, so each gets its own

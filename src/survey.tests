@@ -1,14 +1,15 @@
 import random
 import ./conditions
+import ./context { Context }
 import ./drafts { Draft }
 
 fn survey_of(rule: Str, wanted: Int = 1, limit: Int = 4_000_000) -> Survey? {
   checked = Draft.ordinary.model_with("rule z: {rule};")
   lessons = Draft.ordinary.lessons_for(checked)
   only = checked.rules[0]
-  routines = checked.defines.map(define => machine.compile(define.formula))
-  evaluator = Machine(checked, lessons, routines, only.slot_count()).limited_to(limit)
-  ranks = List.filled_by(lessons.size, rank => Rank(rank))
+  context = Context(checked, lessons)
+  evaluator = context.machine_for(only).limited_to(limit)
+  ranks = context.all_ranks()
   form: List<Alternative> = [conditions.conjuncts(only.formula, checked.defines)]
   (try survey([form], only, Bindings(checked.school, only), ranks, wanted, evaluator)).first()
 }

@@ -43,31 +43,16 @@ fn allowance_for_rival(rival: Estimate, as_written: Int) -> Int {
 
 // A rule's turns. `plans` are those of `written`. `planning` is the work that they took to make,
 // and `allowance` is the work that they get next.
-type Race {
-  job: Job,
-  defines: [Define],
-  written: List<Alternative>,
-  plans: List<Plan>,
-  planning: Int,
-  allowance: Int,
-}
-  claim @job.machine.facts.has_defines(@defines)
+type Race { job: Job, written: List<Alternative>, plans: List<Plan>, planning: Int, allowance: Int }
   claim stand_for(@written, @job.rule.formula, @job.machine.facts) and @job.has_plans(@plans)
 
-fn Race.new(
-  rule: Rule,
-  model: Model,
-  lessons: [Lesson],
-  defines: [Routine],
-  max_shown: Size,
-) -> Race {
-  proved require machine.can_run(defines, model.defines)
-  proved require defines_hide_ranks(model.defines), rule.hides_ranks(signatures_of(model.defines))
+fn Race.new(rule: Rule, context: Context, max_shown: Size) -> Race {
+  proved require context.can_test(rule)
   claim identical(result.job.rule, rule) and result.job.max_shown == max_shown
-  claim identical(result.job.machine.facts, meaning.facts_of(model, lessons))
+  claim identical(result.job.context, context)
 
-  job = Job(rule, model, lessons, defines, max_shown)
-  written = alternatives_as_written(rule, model.defines, job.ranks.size)
+  job = Job(rule, context, max_shown)
+  written = alternatives_as_written(rule, context.model.defines, job.ranks.size)
   var evaluator = job.machine.limited_to(work.unlimited)
   plans = job.plan(written, [], edit evaluator) catch _ { panic("only a turn has a limit") }
   planning = evaluator.meter.spent
@@ -75,7 +60,7 @@ fn Race.new(
   // Multiplying out may pay at once, but no other rival could make up for its planning so soon.
   allowance = max(planning, least_allowance)
     * if could_split(written) { 1 } else { growth_per_turn }
-  Race { job, defines: model.defines, written, plans, planning, allowance }
+  Race { job, written, plans, planning, allowance }
 }
 
 fn could_split(written: [Alternative]) -> Bool {
@@ -83,22 +68,16 @@ fn could_split(written: [Alternative]) -> Bool {
 }
 
 // Takes turns with a looser rule, until that turns out to be broken. If it isn't, nor is this one.
-fn Race.run_beside(
-  edit self,
-  looser: Rule,
-  model: Model,
-  lessons: [Lesson],
-  defines: [Routine],
-) -> List<Breach>? {
-  spec facts = meaning.facts_of(model, lessons)
-  proved require machine.can_run(defines, model.defines), identical(@job.machine.facts, facts)
-  proved require defines_hide_ranks(model.defines), looser.hides_ranks(signatures_of(model.defines))
+fn Race.run_beside(edit self, looser: Rule) -> List<Breach>? {
+  spec facts = old @job.context.facts()
+  proved require @job.context.can_test(looser)
   proved require facts.is_broken(looser) or not facts.is_broken(@job.rule)
   claim identical(@job, old @job)
   claim if result is some(first) { @job.is_answer(first) }
 
   if @take_turn() is some(first) { return first }
-  var other = Race(looser, model, lessons, defines, 0)
+  context = @job.context
+  var other = Race(looser, context, 0)
 
   // Unless many more lessons look alike to it, the looser rule is seldom the quicker.
   share = if other.job.ranks.size <= @job.ranks.size * 3 / 4 { 1 } else { 8 }
@@ -170,7 +149,7 @@ fn Race.split(self, allowance: Int) -> Rival? {
   split = splitting.multiply_out(
     @written,
     max_plans(ranks.size),
-    @defines,
+    @job.context.model.defines,
     edit estimator,
   ) catch _ {
     none
@@ -185,7 +164,12 @@ fn Race.rivals(self, allowance: Int) -> (F64, List<Rival>) {
   claim every rival in result.1 { @job.has_form(rival.alternatives) }
 
   var meter = Meter(allowance / 4)
-  long = splitting.long_form(@written, max_plans(@job.ranks.size), @defines, edit meter) catch _ {
+  long = splitting.long_form(
+    @written,
+    max_plans(@job.ranks.size),
+    @job.context.model.defines,
+    edit meter,
+  ) catch _ {
     none
   }
 
@@ -220,8 +204,13 @@ fn Race.forms_to_survey(self, long: List<Alternative>?, limit: Int) -> List<List
   var meter = Meter(limit), nth = 0
   if long is some(form) and plan.work_to_survey(form, @job.rule) <= limit { forms.push(form) }
   {
-    while splitting.short_form(@written, nth, max_plans(@job.ranks.size), @defines, edit meter)
-        is some(form) {
+    while splitting.short_form(
+      @written,
+      nth,
+      max_plans(@job.ranks.size),
+      @job.context.model.defines,
+      edit meter,
+    ) is some(form) {
       meter.spend(plan.work_to_survey(form, @job.rule))
       forms.push_unique(form)
       nth += 1

@@ -14,10 +14,10 @@ test "a split gets a longer turn only if it should end in it" {
 fn expect_rivals_agree(world: World, seed: Int) -> List<Rival> {
   checked = checker.check(worlds.model_text(world))
   lessons = timetable.parse(worlds.timetable_text(world), checked.school)
-  defines = checked.defines.map(define => machine.compile(define.formula))
+  context = Context(checked, lessons)
   var rng = random.new(seed), tried = List<Rival>()
   for rule in checked.rules {
-    race = Race(rule, checked, lessons, defines, pick(edit rng, [Size(0), 3, 1000]))
+    race = Race(rule, context, pick(edit rng, [Size(0), 3, 1000]))
     expected = race.job.search(race.plans, race.job.machine.limited_to(work.unlimited))
     (_, rivals) = race.rivals(200_000)
     for rival in rivals
@@ -33,7 +33,7 @@ fn expect_rivals_agree(world: World, seed: Int) -> List<Rival> {
     }
 
     if loosening.without_comparisons(rule, checked.defines) is some(looser) {
-      expect expected.is_empty() or find_witness(looser, checked, lessons, defines) is not none
+      expect expected.is_empty() or find_witness(looser, context) is not none
     }
 
     tried.append(rivals)
