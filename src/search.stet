@@ -1,5 +1,8 @@
 // Finds a rule's first breaches, of which the very first is its witness (R12, R13, R16, R17).
-part turns, foresight, proofs/search, proofs/foresight, proofs/listing
+//
+// This file has the search itself, which follows plans. job.stet makes those, and turns.stet
+// decides which are followed and for how long.
+part job, turns, foresight, proofs/search, proofs/foresight, proofs/listing
 
 import ./bindings { Bindings }
 import ./breaches { Breach, Scope, Skipped }
@@ -18,20 +21,6 @@ import ./shortlist { Shortlist }
 import ./splitting { Split }
 import ./witness { Candidate, ProofSet, Rank, are_different, is_among, weight }
 import ./work { Meter }
-
-// Each plan keeps its own lists of the lessons, so the more lessons, the fewer plans fit in memory.
-// A rule with more alternatives than this is searched whole, and none is multiplied out to more.
-pub fn max_plans(lesson_count: Size) -> Int { (2_000_000 / max(lesson_count, 1)).clamp(64, 1000) }
-
-// `binding` is the number of the binding that is being tried, and `chosen` has the lessons of the
-// steps that are under way.
-type Search {
-  machine: Machine,
-  found: Shortlist,
-  has_foresight: Bool,
-  binding: Int = 0,
-  chosen: List<Rank> = [],
-}
 
 // Returns none if the rule isn't broken.
 pub fn find_witness(rule: Rule, context: Context) -> Breach? {
@@ -75,174 +64,14 @@ spec fn is_list(first: [Breach], max_shown: Int, rule: Rule, facts: Facts) -> Bo
   }
 }
 
-// What every attempt at one rule starts from. `ranks` has the lessons that are worth trying, and
-// `inputs` has what told them apart. `max_shown` is how many breaches will be shown.
-type Job {
-  rule: read Rule,
-  context: read Context,
-  bindings: Bindings,
-  inputs: List<Input>,
-  ranks: List<Rank>,
+// `binding` is the number of the binding that is being tried, and `chosen` has the lessons of the
+// steps that are under way.
+type Search {
   machine: Machine,
-  max_shown: Size,
-}
-  claim identical(@machine.facts, @context.facts())
-  claim @bindings.are_for(@machine.facts.school, @rule)
-    and @bindings.skip_for(@machine.facts.school, @rule)
-  claim are_worth_trying(@ranks, @inputs, @rule, @machine.facts)
-  claim @machine.variables.size == @rule.slot_count() and @machine.has_small_variables()
-
-// Whether these are the breaches that `find_breaches` promises.
-spec fn Job.is_answer(self, first: [Breach]) -> Bool {
-  facts = @machine.facts
-  is_list(first, @max_shown, @rule, facts)
-    and (first.size > 0) == facts.is_broken(@rule)
-    and (first.size == 0 or facts.is_witness(@rule, first[0].binding, first[0].lessons))
-}
-
-fn Job.new(rule: Rule, context: Context, max_shown: Size) -> Job {
-  proved require context.can_test(rule)
-  claim identical(result.rule, rule) and result.max_shown == max_shown
-  claim identical(result.context, context)
-
-  evaluator = context.machine_for(rule)
-  has_several = rule.lesson_variables > 1
-  inputs: List<Input> = if has_several {
-    lookalikes.all_inputs(rule.formula, context.model.defines)
-  } else {
-    []
-  }
-
-  ranks = if has_several {
-    lookalikes.first_of_each(rule, inputs, evaluator)
-  } else {
-    context.all_ranks()
-  }
-
-  bindings = Bindings(context.model.school, rule)
-  Job { rule, context, bindings, inputs, ranks, machine: evaluator, max_shown }
-}
-
-// The proof sets of `never … where x or y` are those of x and those of y, so each gets its own
-// plan. A rule of one variable starts with one plan, since it often needs just its first matches.
-fn alternatives_as_written(rule: Rule, defines: [Define], lesson_count: Size) -> List<Alternative> {
-  claim every facts: Facts {
-    if facts.has_defines(defines) { stand_for(result, rule.formula, facts) }
-  }
-
-  if rule.lesson_variables > 1 {
-    outermost = conditions.alternatives(rule.formula, defines)
-    if outermost.size <= max_plans(lesson_count) {
-      return outermost.map(each => conditions.conjuncts(each, defines, shares: outermost.size))
-    }
-  }
-
-  [conditions.conjuncts(rule.formula, defines)]
-}
-
-// `routes` has one for each alternative, or is empty if they're to be guessed.
-fn Job.plan(
-  self,
-  alternatives: [Alternative],
-  routes: [Route],
-  edit evaluator: Machine,
-) -> List<Plan> {
-  spec facts = @machine.facts
-  proved require evaluator.is_like(@machine), stand_for(alternatives, @rule.formula, facts)
-  claim if succeeds { evaluator.is_like(@machine) and @has_plans(result) }
-
-  var plans = List<Plan>()
-  for at, alternative in alternatives {
-    invariant cover(plans, alternatives[..at], @ranks, @rule, facts)
-
-    plans.push(Plan(alternative, @rule, @ranks, edit evaluator, routes.get(at) else []))
-  }
-
-  plans
-}
-
-fn Job.search(
-  self,
-  plans: [Plan],
-  take evaluator: Machine,
-  has_foresight: Bool = false,
-) -> List<Breach> {
-  spec facts = @machine.facts
-  proved require evaluator.is_like(@machine), @has_plans(plans)
-  claim if succeeds { @is_answer(result) }
-
-  nothing_yet = Shortlist(@max_shown, is_by_set: @rule.quantifier is :never_all)
-  var search = Search { machine: evaluator, found: nothing_yet, has_foresight }
-  lesson_count = @machine.lessons.size
-
-  // A set that lies wholly before some rank is earlier than any that doesn't. So this looks only
-  // before a horizon, which it doubles, and an early breach is found without visiting later
-  // lessons.
-  var horizon = if @rule.lesson_variables == 1 { lesson_count } else { @rule.lesson_variables }
-  loop {
-    search.try_bindings(@rule, @bindings, @ranks, plans, horizon)
-    spec goal = Goal { rule: @rule, plans, horizon, facts }
-    var first = @first_breaches(replace(edit search.found, nothing_yet), horizon, proof_only(goal))
-    if first.size > @max_shown or horizon >= lesson_count {
-      proof nothing_is_beyond(goal.scope(@ranks), first, @max_shown + 1)
-      spec before = first
-      if @rule.quantifier is :at_most(_) {
-        search.add_surplus(edit first, @max_shown, @rule, @bindings, plans)
-      }
-
-      proof surplus_changes_no_order(before, first, @max_shown + 1, @rule, facts)
-      proof begins_with_the_witness(first, @max_shown + 1, @rule, facts, @bindings)
-      return first
-    }
-
-    horizon *= 2
-  }
-}
-
-// The first breaches before `horizon`, with those that the search skipped.
-fn Job.first_breaches(
-  self,
-  take found: Shortlist,
-  horizon: Int,
-  goal: ProofOnly<Goal>,
-) -> List<Breach> {
-  proved require identical(goal.rule, @rule),
-    identical(goal.facts, @machine.facts),
-    goal.horizon == horizon
-  proved require goal.was_searched(@bindings, @ranks, found), found.capacity == @max_shown
-  claim goal.scope(@ranks).are_first(result, @max_shown + 1)
-
-  spec scope = goal.scope(@ranks)
-  tried = found.into_list().map(each => Breach {
-    binding: @bindings.values(each.binding) else panic("this binding was tried"),
-    lessons: each.lessons,
-  })
-
-  proof found_the_first(goal, @bindings, @ranks, old found, tried)
-
-  // What was skipped comes after what stands for it, so it can't be the very first.
-  if @max_shown == 0 or tried.is_empty() {
-    proof needs_no_steps(goal, @bindings, @ranks, @inputs, old found, tried)
-    return tried
-  }
-
-  skipped = @skipped(horizon, proof_only(scope))
-  spec unordered = tried
-  first = breaches.first_of_all(tried, skipped, @max_shown + 1, proof_only(scope))
-  proof breaches.closure_is_complete(first, unordered, skipped, @max_shown + 1, scope)
-  first
-}
-
-fn Job.skipped(self, horizon: Int, scope: ProofOnly<Scope>) -> Skipped {
-  proved require horizon >= 0,
-    identical(scope, Scope { rule: @rule, facts: @machine.facts, kept: @ranks, horizon })
-  claim result.fits(scope)
-
-  if @rule.quantifier is not :never_all { return :bindings(@bindings) }
-  if @rule.lesson_variables == 1 { return :lessons(Map()) }
-  next = lookalikes.next_of_each(@inputs, @machine, horizon)
-  proof lookalikes.chain_has_links(next, @ranks, @inputs, @rule, @machine.facts, horizon)
-  :lessons(next)
+  found: Shortlist,
+  has_foresight: Bool,
+  binding: Int = 0,
+  chosen: List<Rank> = [],
 }
 
 // Gives the first `max_shown` breaches of an `at most` the rest of their matches. Only those that
