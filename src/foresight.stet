@@ -7,6 +7,9 @@ part of search
 // With more answers than this, too few of them are used again to be worth the time or the memory.
 const max_foreseen = 100_000
 
+// Foresight has that many answers and needs another, so the search that uses it is given up.
+data TableFull {}
+
 // `keys[n]` is all that the last n steps need of the variables before them. `known` has the answer
 // of `earliest` for some n and the values of its key.
 type Foresight {
@@ -36,6 +39,9 @@ fn Foresight.new(steps: [Step], horizon: Int, facts: ProofOnly<Facts>) -> Foresi
 
   Foresight { horizon, keys, outlook: proof_only(outlook) }
 }
+
+// What a search starts with, until it comes to its first plan.
+fn Foresight.blank(facts: ProofOnly<Facts>) -> Foresight { Foresight([], 0, facts) }
 
 // What the step and those after it need, if the later ones need `next`.
 fn key_of(step: Step, next: [Term]) -> List<Term> {
@@ -160,17 +166,17 @@ fn Foresight.earliest(edit self, steps: [Step], edit evaluator: Machine) -> Proo
   }
 
   prove outlook.is_bound(best, steps, key, numbers(entry.1))
-  if @known.size == max_foreseen { fail work.OverLimit {} }
+  if @known.size == max_foreseen { fail TableFull {} }
   @known[entry] = best
   best
 }
 
 // Whether the steps that are left might add a set to those found.
-fn Search.could_finish(edit self, steps: [Step], horizon: Int, edit foresight: Foresight?) -> Bool {
+fn Search.could_finish(edit self, steps: [Step], horizon: Int) -> Bool {
   spec ways = (old self).ways(steps, horizon)
-  proved require steps.size > 0, serves(foresight, steps, horizon, @machine.facts)
+  proved require steps.size > 0, @can_foresee(steps, horizon)
   proved require @machine.has_small_variables(), @found.is_up_to(@binding)
-  claim has_same_outlook(foresight, old foresight)
+  claim if succeeds { has_same_outlook(@foresight, old @foresight) }
   claim if succeeds {
     @has_tried(old self, steps) and identical(@found, old @found)
   }
@@ -181,7 +187,7 @@ fn Search.could_finish(edit self, steps: [Step], horizon: Int, edit foresight: F
     }
   }
 
-  edit ahead = foresight else return true
+  edit ahead = @foresight else return true
   least = ahead.earliest(steps, edit @machine)
   proof ways_were_foreseen(ways, ahead.outlook, ahead.keys[steps.size], least)
   rest = least else return false
@@ -190,34 +196,27 @@ fn Search.could_finish(edit self, steps: [Step], horizon: Int, edit foresight: F
   witness.is_earlier(witness.with_same_weight(@chosen + rest), next.lessons)
 }
 
-// Does what `follow` does, and begins with the plan's sets that end soonest. Those of its first
-// lessons may end late, and so rule little out.
-fn Search.follow_with_foresight(edit self, plan: Plan, rule: Rule, horizon: Int) {
-  spec facts = old @machine.facts
-  proved require @is_ready(rule), plan.can_be_followed(rule), @found.is_by_set
-  claim if succeeds { @has_followed(old self, plan, rule, horizon) }
-
-  var foresight: Foresight? = none
-  if @machine.holds(plan.precondition) {
-    @machine.spend(work.to_plan_node * plan.steps.sum(step => step.check.formula.size()))
-    var ahead = Foresight(plan.steps, horizon, proof_only(facts))
-    soonest = ahead.earliest(plan.steps, edit @machine)?.first() else horizon
-    proof keeps_the_binding(
-      plan,
-      rule,
-      numbers(@machine.variables),
-      numbers(old @machine.variables),
-    )
-    foresight = ahead
-    var gap = 1
-    while soonest + gap < horizon and @could_win_with(soonest + gap) {
-      invariant @has_searched(old self, rule) and serves(foresight, plan.steps, horizon, facts)
-      invariant @has_found_by(old self, plan, rule, horizon)
-
-      @follow(plan, rule, soonest + gap, edit foresight)
-      gap *= 2
-    }
+// If the search has foresight, turns it to a plan's steps, and offers their sets that end soonest.
+// Those of the first lessons may end late, and so rule little out.
+fn Search.look_ahead(edit self, steps: [Step], horizon: Int) {
+  spec ways = (old self).ways(steps, horizon)
+  proved require are_in_order(steps), @chosen.is_empty(), @machine.has_small_variables()
+  proved require @found.is_by_set, @found.is_up_to(@binding)
+  claim if succeeds { @can_foresee(steps, horizon) }
+  claim if succeeds {
+    @has_tried(old self, steps) and ways.have_found(@found, old @found, @binding)
   }
 
-  @follow(plan, rule, horizon, edit foresight)
+  edit ahead = @foresight else return
+  @machine.spend(work.to_plan_node * steps.sum(step => step.check.formula.size()))
+  ahead = Foresight(steps, horizon, @machine.facts)
+  soonest = ahead.earliest(steps, edit @machine)?.first() else horizon
+  var gap = 1
+  while soonest + gap < horizon and @could_win_with(soonest + gap) {
+    invariant @can_foresee(steps, horizon)
+    invariant @has_tried(old self, steps) and ways.have_found(@found, old @found, @binding)
+
+    @assign(steps, soonest + gap)
+    gap *= 2
+  }
 }

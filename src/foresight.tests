@@ -29,6 +29,12 @@ test "lessons with the same sum share an answer" {
   expect foresee("a.period + b.period + c.period > 18") == (none, 18)
 }
 
+test "it gives up when its table is full, though it has work to spare" {
+  // The last step finds no lesson, and needs an answer for each pair of those before it.
+  condition = "a.class != b.class and c.period == a.period + b.period + 6 and (a < c or b < c)"
+  expect foresee(condition) fails TableFull {}
+}
+
 test "a runaway rule gives its first breaches, though it tells two of its lessons apart" {
   set_time_limit(120s)
   rule = """

@@ -96,14 +96,14 @@ fn Job.search(
   self,
   plans: [Plan],
   take evaluator: Machine,
-  has_foresight: Bool = false,
+  take foresight: Foresight? = none,
 ) -> List<Breach> {
   spec facts = @machine.facts
   proved require evaluator.is_like(@machine), @has_plans(plans)
   claim if succeeds { @is_answer(result) }
 
   nothing_yet = Shortlist(@max_shown, is_by_set: @rule.quantifier is :never_all)
-  var search = Search { machine: evaluator, found: nothing_yet, has_foresight }
+  var search = Search { machine: evaluator, found: nothing_yet, foresight }
   lesson_count = @machine.lessons.size
 
   // A set that lies wholly before some rank is earlier than any that doesn't. So this looks only

@@ -65,11 +65,11 @@ spec fn is_list(first: [Breach], max_shown: Int, rule: Rule, facts: Facts) -> Bo
 }
 
 // `binding` is the number of the binding that is being tried, and `chosen` has the lessons of the
-// steps that are under way.
+// steps that are under way. `foresight` is none in a search that goes without.
 type Search {
   machine: Machine,
   found: Shortlist,
-  has_foresight: Bool,
+  foresight: Foresight?,
   binding: Int = 0,
   chosen: List<Rank> = [],
 }
@@ -200,12 +200,7 @@ fn Search.try_binding(edit self, rule: Rule, plans: [Plan], horizon: Int) {
         }
       }
 
-      if @has_foresight {
-        @follow_with_foresight(each, rule, horizon)
-      } else {
-        var foresight: Foresight? = none
-        @follow(each, rule, horizon, edit foresight)
-      }
+      @follow(each, rule, horizon)
     }
     :at_most(limit) => {
       matches = @first_matches(plans, rule, limit + 1)
@@ -221,16 +216,16 @@ fn Search.try_binding(edit self, rule: Rule, plans: [Plan], horizon: Int) {
 }
 
 // Offers the sets before `horizon` that one plan of a `never` allows.
-fn Search.follow(edit self, plan: Plan, rule: Rule, horizon: Int, edit foresight: Foresight?) {
-  spec facts = old @machine.facts
+fn Search.follow(edit self, plan: Plan, rule: Rule, horizon: Int) {
   spec values = (old self).values(rule)
   proved require @is_ready(rule), plan.can_be_followed(rule), @found.is_by_set
-  proved require serves(foresight, plan.steps, horizon, facts)
   claim if succeeds { @has_followed(old self, plan, rule, horizon) }
-  claim has_same_outlook(foresight, old foresight)
 
   proof following_finds_sets(@ways(plan.steps, horizon), plan, rule, values)
-  if @machine.holds(plan.precondition) { @assign(plan.steps, horizon, edit foresight) }
+  if @machine.holds(plan.precondition) {
+    @look_ahead(plan.steps, horizon)
+    @assign(plan.steps, horizon)
+  }
 
   // Taken apart, the claim needs no long search.
   prove @has_searched(old self, rule)
@@ -312,12 +307,12 @@ fn Search.first_allowed(edit self, plan: Plan, rule: Rule, wanted: Size) -> List
 
 // Tries the ways to give the remaining steps lessons before `horizon` that differ from each other
 // and from those chosen.
-fn Search.assign(edit self, steps: [Step], horizon: Int, edit foresight: Foresight?) {
+fn Search.assign(edit self, steps: [Step], horizon: Int) {
   spec ways = (old self).ways(steps, horizon)
   proved require are_in_order(steps), are_different(@chosen), @machine.has_small_variables()
   proved require @found.is_by_set, @found.is_up_to(@binding)
-  proved require serves(foresight, steps, horizon, @machine.facts)
-  claim has_same_outlook(foresight, old foresight)
+  proved require @can_foresee(steps, horizon)
+  claim if succeeds { has_same_outlook(@foresight, old @foresight) }
   claim if succeeds {
     @has_tried(old self, steps) and ways.have_found(@found, old @found, @binding)
   }
@@ -330,7 +325,7 @@ fn Search.assign(edit self, steps: [Step], horizon: Int, edit foresight: Foresig
   @machine.spend(work.to_look_up)
   candidates = step.lessons.get(@machine.values(step.probe))
   proof lookup_misses_no_way(ways)
-  if not @could_finish(steps, horizon, edit foresight) { return }
+  if not @could_finish(steps, horizon) { return }
   for at, rank in candidates {
     invariant @has_tried(old self, steps) and ways.have_found(@found, old @found, @binding)
     invariant every variables: List<Int> {
@@ -350,7 +345,7 @@ fn Search.assign(edit self, steps: [Step], horizon: Int, edit foresight: Foresig
     if not is_accepted { continue }
     @chosen.push(rank)
     spec (rest, before) = (@ways(steps[1..], horizon), @found)
-    @assign(steps[1..], horizon, edit foresight)
+    @assign(steps[1..], horizon)
     proof found_further_on(ways, rest, @found, before, old @found, @binding)
     _ = @chosen.pop()
   }

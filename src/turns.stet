@@ -256,7 +256,8 @@ fn Job.attempt(self, rival: Rival, as_written: Int) -> List<Breach>? {
   @search_as(rival, allowance_for_rival(rival.estimate, as_written))
 }
 
-// Returns none if planning and searching the rival takes more work than `limit`.
+// Returns none if planning and searching the rival takes more work than `limit`, or its foresight
+// fills up.
 fn Job.search_as(self, rival: Rival, limit: Int) -> List<Breach>? {
   proved require @has_form(rival.alternatives)
   claim if result is some(first) { @is_answer(first) }
@@ -264,5 +265,6 @@ fn Job.search_as(self, rival: Rival, limit: Int) -> List<Breach>? {
   if rival.estimate.planning > limit { return none }
   var evaluator = @machine.limited_to(limit)
   plans = @plan(rival.alternatives, rival.routes, edit evaluator) catch _ { return none }
-  @search(plans, evaluator, rival.has_foresight) catch _ { return none }
+  foresight: Foresight? = if rival.has_foresight { Foresight.blank(evaluator.facts) } else { none }
+  @search(plans, evaluator, foresight) catch _ { return none }
 }

@@ -12,9 +12,9 @@ spec fn Outlook.ends_with(self, steps: [Step]) -> Bool {
 }
 
 // Whether there is no foresight, or it can be used for these steps.
-spec fn serves(foresight: Foresight?, steps: [Step], horizon: Int, facts: Facts) -> Bool {
-  if foresight is some(ahead) {
-    identical(ahead.outlook.facts, facts)
+spec fn Search.can_foresee(self, steps: [Step], horizon: Int) -> Bool {
+  if @foresight is some(ahead) {
+    identical(ahead.outlook.facts, @machine.facts)
       and ahead.outlook.ends_with(steps)
       and horizon <= ahead.outlook.horizon
   } else {
@@ -136,9 +136,4 @@ proof fn ways_were_foreseen(ways: Ways, outlook: Outlook, key: [Term], least: Pr
       witness.weight_below(picks(ways.steps, variables), set[0])
     }
   }
-}
-
-proof fn keeps_the_binding(plan: Plan, rule: Rule, a: [Int], b: [Int]) {
-  require plan.can_be_followed(rule), agree_outside(plan.steps, a, b), a.size == rule.slot_count()
-  claim a[..rule.each_variables.size] == b[..rule.each_variables.size]
 }
