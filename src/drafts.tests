@@ -2,10 +2,7 @@
 // A test only fails on a draft where its shortcut is the one that matters, so take care in moving a
 // test to another.
 import random { Rng }
-import ./bindings { Bindings }
 import ./checker
-import ./context { Context }
-import ./estimate { Estimator }
 import ./lesson { Lesson }
 import ./model { Model }
 import ./report
@@ -143,16 +140,4 @@ pub fn fault(edit rng: Rng, x: Str, y: Str) -> Text {
     "{x}.room == {y}.room and {x}.teacher != {y}.teacher",
     "{x}.day == {y}.day and {x}.class.size > {y}.room.seats",
   ])
-}
-
-// Calls `use` with a model whose one rule is `rule`, and an estimator for it.
-pub fn with_estimator<T: Owned, E>(rule: Str, use: fn(Model, edit Estimator) -> T fails E) -> T {
-  checked = Draft.ordinary.model_with("rule z: {rule};")
-  lessons = Draft.ordinary.lessons_for(checked)
-  context = Context(checked, lessons)
-  only = checked.rules[0]
-  evaluator = context.machine_for(only)
-  ranks = context.all_ranks()
-  var estimator = Estimator(only, Bindings(checked.school, only), ranks, evaluator)
-  use(checked, edit estimator)
 }

@@ -1,8 +1,9 @@
 import ./conditions
-import ./drafts
+import ./sampler { with_sampler }
 
 fn estimate_of(rule: Str) -> Estimate {
-  drafts.with_estimator(rule, (checked, edit estimator) => {
+  with_sampler(rule, work.unlimited, (checked, take sampler) => {
+    var estimator = Estimator(sampler)
     estimator.estimate(conditions.conjuncts(checked.rules[0].formula, checked.defines))
   })
 }

@@ -54,6 +54,8 @@ fn Job.new(rule: Rule, context: Context, max_shown: Size) -> Job {
   Job { rule, context, bindings, inputs, ranks, machine: evaluator, max_shown }
 }
 
+fn Job.sampler(self, limit: Int) -> Sampler { Sampler(@rule, @context, @ranks, limit) }
+
 // The proof sets of `never … where x or y` are those of x and those of y, so each gets its own
 // plan. A rule of one variable starts with one plan, since it often needs just its first matches.
 fn alternatives_as_written(rule: Rule, defines: [Define], lesson_count: Size) -> List<Alternative> {

@@ -123,8 +123,8 @@ pub fn Machine.new(model: Model, lessons: [Lesson], routines: [Routine], slots: 
 }
 
 // A copy that has done no work yet, and may do this much.
-pub fn Machine.limited_to(self, limit: Int) -> Machine {
-  claim result.is_like(self)
+pub fn Machine.limited_to(take self, limit: Int) -> Machine {
+  claim result.is_like(old self)
 
   Machine { ..self, meter: Meter(limit) }
 }

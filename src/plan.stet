@@ -2,14 +2,14 @@
 // where each condition is tested. A plan decides how long a search takes, and never what it finds.
 part survey, proofs/plan
 
-import random { Rng }
-import ./bindings { Bindings }
+import random
 import ./exact { numbers }
 import ./lookup { Key, Lookup }
 import ./conditions { Alternative, negated }
 import ./machine { Machine, Routine }
 import ./meaning { Facts }
 import ./model { Formula, Rule, Slot, Term, term_of }
+import ./sampler { Sampler }
 import ./syntax { Field }
 import ./witness { Rank, is_among, is_ascending }
 import ./work

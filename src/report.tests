@@ -4,8 +4,10 @@ import ./conditions
 import ./estimate { Estimator }
 import ./lexer
 import ./plain { World }
+import ./sampler { Sampler }
 import ./splitting
 import ./timetable
+import ./work
 import ./worlds
 
 fn lines_for(world: World) -> List<Text> {
@@ -100,10 +102,8 @@ test "P5: it agrees on rules that are multiplied out" {
 
 fn is_worth_multiplying_out(trial: Trial) -> Bool {
   context = Context(trial.model, trial.lessons)
-  evaluator = context.machine_for(trial.rule)
-  all_bindings = bindings.Bindings(trial.model.school, trial.rule)
   ranks = context.all_ranks()
-  var estimator = Estimator(trial.rule, all_bindings, ranks, evaluator)
+  var estimator = Estimator(Sampler(trial.rule, context, ranks, work.unlimited))
   written = conditions.conjuncts(trial.rule.formula, trial.model.defines)
   split = splitting.multiply_out([written], 1000, trial.model.defines, edit estimator) catch _ {
     panic("the estimator has no limit")

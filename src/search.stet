@@ -17,6 +17,7 @@ import ./machine { Machine }
 import ./meaning { Facts, comes_before, fit_in_code, is_at, is_binding, is_reached }
 import ./model { Define, Input, Rule, Slot, Term }
 import ./plan { Plan, Route, Step, Survey, all_allow, are_in_order, slots_of }
+import ./sampler { Sampler }
 import ./shortlist { Shortlist }
 import ./splitting { Split }
 import ./witness { Candidate, ProofSet, Rank, are_different, is_among, weight }

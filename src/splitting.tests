@@ -1,8 +1,10 @@
 import ./drafts { Draft }
+import ./sampler { with_sampler }
 
 // What the rule is multiplied out to, or none if it's left as it is.
 fn split_of(rule: Str, max_alternatives: Int = 1000) -> List<Alternative>? {
-  drafts.with_estimator(rule, (checked, edit estimator) => {
+  with_sampler(rule, work.unlimited, (checked, take sampler) => {
+    var estimator = Estimator(sampler)
     written = conditions.conjuncts(checked.rules[0].formula, checked.defines)
     multiply_out([written], max_alternatives, checked.defines, edit estimator)?.alternatives
   })

@@ -1,17 +1,13 @@
 import random
 import ./conditions
-import ./context { Context }
 import ./drafts { Draft }
+import ./sampler { with_sampler }
 
 fn survey_of(rule: Str, wanted: Int = 1, limit: Int = 4_000_000) -> Survey? {
-  checked = Draft.ordinary.model_with("rule z: {rule};")
-  lessons = Draft.ordinary.lessons_for(checked)
-  only = checked.rules[0]
-  context = Context(checked, lessons)
-  evaluator = context.machine_for(only).limited_to(limit)
-  ranks = context.all_ranks()
-  form: List<Alternative> = [conditions.conjuncts(only.formula, checked.defines)]
-  (try survey([form], only, Bindings(checked.school, only), ranks, wanted, evaluator)).first()
+  with_sampler(rule, limit, (checked, take sampler) => {
+    form: List<Alternative> = [conditions.conjuncts(checked.rules[0].formula, checked.defines)]
+    (try survey([form], wanted, sampler)).first()
+  })
 }
 
 test "the pair that rules most out comes first, wherever its names are" {

@@ -144,11 +144,10 @@ fn Race.split(self, allowance: Int) -> Rival? {
   claim if result is some(rival) { @job.has_form(rival.alternatives) }
 
   if not could_split(@written) { return none }
-  Job { rule, bindings, ranks, machine: evaluator, .. } = @job
-  var estimator = Estimator(rule, bindings, ranks, evaluator.limited_to(allowance))
+  var estimator = Estimator(@job.sampler(allowance))
   split = splitting.multiply_out(
     @written,
-    max_plans(ranks.size),
+    max_plans(@job.ranks.size),
     @job.context.model.defines,
     edit estimator,
   ) catch _ {
@@ -174,9 +173,7 @@ fn Race.rivals(self, allowance: Int) -> (F64, List<Rival>) {
   }
 
   forms = @forms_to_survey(long, allowance / 8)
-  evaluator = @job.machine.limited_to(allowance / 2)
-  surveys =
-    plan.survey(forms, @job.rule, @job.bindings, @job.ranks, @job.max_shown + 1, evaluator) else []
+  surveys = plan.survey(forms, @job.max_shown + 1, @job.sampler(allowance / 2)) else []
   as_written = surveys.first() else unknown
   var rivals = @reroutings(@written, as_written)
 
