@@ -36,8 +36,41 @@ fn is_choice(condition: Formula) -> Bool {
   condition is :any(_) | :negation(:all(_)) and condition.slots().size > 1
 }
 
-// Returns none if there's nothing to multiply out, or that would give over `max_alternatives`
-// alternatives.
+// The `or` at `whole[at]`, taken apart. Each of its `options` makes an alternative with the rest of
+// `whole`. Those are made one at a time, since a split is often given up before its last.
+type Choice { whole: [Formula], at: Size, options: List<Formula>, defines: [Define] }
+  claim @at < @whole.size
+
+spec fn Choice.is_met_by(self, option: Formula, facts: Facts, variables: [Int]) -> Bool {
+  facts.are_true(@whole[..@at] + @whole[@at + 1..], variables) and facts.is_true(option, variables)
+}
+
+fn Choice.new(whole: [Formula], at: Size, defines: [Define]) -> Choice {
+  require at < whole.size
+  claim identical(result.defines, defines)
+  claim every facts: Facts, variables: List<Int> {
+    if facts.has_defines(defines) {
+      facts.are_true(whole, variables)
+        == any option in result.options { result.is_met_by(option, facts, variables) }
+    }
+  }
+
+  Choice { whole, at, options: conditions.alternatives(whole[at], defines), defines }
+}
+
+// The conditions that all of the options share come first, and then this one's own.
+fn Choice.alternative(self, option: Formula) -> Alternative {
+  claim every facts: Facts, variables: List<Int> {
+    if facts.has_defines(@defines) {
+      facts.are_true(result, variables) == @is_met_by(option, facts, variables)
+    }
+  }
+
+  own = conditions.conjuncts(option, @defines, shares: @options.size)
+  @whole[..@at] + @whole[@at + 1..] + own
+}
+
+// Returns none if there's nothing to multiply out, or that would give over `max_alternatives`.
 pub fn long_form(
   written: [Alternative],
   max_alternatives: Int,
@@ -60,8 +93,8 @@ pub fn long_form(
     }
 
     if whole.find_where(could_gain) is some(at) {
-      parts =
-        try multiplied(whole, at, max_alternatives - done.size - waiting.size, defines, edit meter)
+      max_parts = max_alternatives - done.size - waiting.size
+      parts = try multiplied(whole, at, max_parts, defines, edit meter)
       waiting.append(parts.reversed())
     } else {
       done.push(whole)
@@ -72,7 +105,7 @@ pub fn long_form(
 }
 
 // Multiplies out just one `or` of each alternative, which is the `nth` that could gain. Returns
-// none if no alternative has that many, or there would be over `max_alternatives` alternatives.
+// none if no alternative has that many, or there would be over `max_alternatives`.
 pub fn short_form(
   written: [Alternative],
   nth: Size,
@@ -105,12 +138,11 @@ pub fn short_form(
   if done.size > written.size { done } else { none }
 }
 
-// Returns an alternative for each of those of `whole[at]`, or none if it has over
-// `max_alternatives`.
+// Returns an alternative for each of those of `whole[at]`, or none if it has over `max_parts`.
 fn multiplied(
   whole: [Formula],
   at: Size,
-  max_alternatives: Int,
+  max_parts: Int,
   defines: [Define],
   edit meter: Meter,
 ) -> List<Alternative>? {
@@ -120,11 +152,11 @@ fn multiplied(
     }
   }
 
-  options = conditions.alternatives(whole[at], defines)
-  if options.size > max_alternatives { return none }
-  shared = whole[..at] + whole[at + 1..]
-  meter.spend(work_to_arrange(options) + work_to_arrange(shared) * options.size)
-  options.map(option => shared + conditions.conjuncts(option, defines, shares: options.size))
+  choice = Choice(whole, at, defines)
+  if choice.options.size > max_parts { return none }
+  shared = work_to_arrange(whole[..at]) + work_to_arrange(whole[at + 1..])
+  meter.spend(work_to_arrange(choice.options) + shared * choice.options.size)
+  choice.options.map(option => choice.alternative(option))
 }
 
 // Splitting a choice can only help if some part of it can be looked up, or needs fewer variables.
@@ -142,7 +174,7 @@ fn fewest_variables(formula: Formula) -> Int {
   }
 }
 
-// Returns at most `max_alternatives` alternatives, or none if `written` is about as quick as it is.
+// Returns at most `max_alternatives`, or none if `written` is about as quick as it is.
 pub fn multiply_out(
   written: [Alternative],
   max_alternatives: Int,
@@ -165,8 +197,8 @@ pub fn multiply_out(
       }
     }
 
-    parts =
-      best_split(branch, 0, max_alternatives - done.size - waiting.size, defines, edit estimator)
+    max_parts = max_alternatives - done.size - waiting.size
+    parts = best_split(branch, 0, max_parts, defines, edit estimator)
     if parts.size == 1 { done.append(parts) } else { waiting.append(parts) }
   }
 
@@ -185,7 +217,7 @@ pub fn multiply_out(
 fn best_split(
   branch: Branch,
   first: Size,
-  max_alternatives: Int,
+  max_parts: Int,
   defines: [Define],
   edit estimator: Estimator,
 ) -> List<Branch> {
@@ -202,8 +234,7 @@ fn best_split(
     // Looking any further would cost more than it could save.
     if F64(estimator.spent() - began) > total(best) { break }
     limit = total(best) * share_after_one_split
-    best = split_at(branch.conditions, at, max_alternatives, limit, defines, edit estimator)
-      else continue
+    best = split_at(branch.conditions, at, max_parts, limit, defines, edit estimator) else continue
   }
 
   best
@@ -230,11 +261,11 @@ fn may_have_equation(formula: Formula, wanted: Bool) -> Bool {
 }
 
 // Returns a branch for each alternative of the choice `whole[at]`, unless there would be more than
-// `max_alternatives`, or their work would reach `limit`.
+// `max_parts`, or their work would reach `limit`.
 fn split_at(
   whole: [Formula],
   at: Size,
-  max_alternatives: Int,
+  max_parts: Int,
   limit: F64,
   defines: [Define],
   edit estimator: Estimator,
@@ -245,26 +276,23 @@ fn split_at(
     }
   }
 
-  options = conditions.alternatives(whole[at], defines)
-  estimator.spend(work_to_arrange(options))
-  if options.size > max_alternatives { return none }
-  shared = whole[..at] + whole[at + 1..]
+  choice = Choice(whole, at, defines)
+  estimator.spend(work_to_arrange(choice.options))
+  if choice.options.size > max_parts { return none }
   var parts = List<Branch>()
-  for index, option in options {
+  for index, option in choice.options {
     invariant every facts: Facts, variables: List<Int> {
       if facts.has_defines(defines) {
         any_is_met(parts, facts, variables)
-          == (facts.are_true(shared, variables)
-            and any done in options[..index] { facts.is_true(done, variables) })
+          == any done in choice.options[..index] { choice.is_met_by(done, facts, variables) }
       }
     }
 
-    own = conditions.conjuncts(option, defines, shares: options.size)
-    branch = Branch(shared + own, edit estimator)
+    branch = Branch(choice.alternative(option), edit estimator)
 
     // The option's equations may be inside a further `or`, so it's judged once that is split too.
-    max_parts = max_alternatives - parts.size - (options.size - index - 1)
-    parts.append(best_split(branch, shared.size, max_parts, defines, edit estimator))
+    parts_left = max_parts - parts.size - (choice.options.size - index - 1)
+    parts.append(best_split(branch, whole.size - 1, parts_left, defines, edit estimator))
     if total(parts) >= limit { return none }
   }
 
