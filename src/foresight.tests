@@ -7,10 +7,10 @@ fn foresee(condition: Str, horizon: Int = 1204) -> (ProofSet?, Int) {
   checked = Draft.ordinary.model_with("rule z: never a, b, c where {condition};")
   lessons = Draft.ordinary.lessons_for(checked)
   context = Context(checked, lessons)
-  race = Race(checked.rules[0], context, 0)
-  steps = race.plans[0].steps
-  var foresight = Foresight(steps, horizon, race.job.machine.facts)
-  var evaluator = race.job.machine.limited_to(work.unlimited)
+  runner = Runner(Job(checked.rules[0], context, 0))
+  steps = runner.plans[0].steps
+  var foresight = Foresight(steps, horizon, runner.job.machine.facts)
+  var evaluator = runner.job.machine.limited_to(work.unlimited)
   (foresight.earliest(steps, edit evaluator), foresight.known.size)
 }
 

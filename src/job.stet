@@ -23,12 +23,12 @@ type Job {
   claim are_worth_trying(@ranks, @inputs, @rule, @machine.facts)
   claim @machine.variables.size == @rule.slot_count() and @machine.has_small_variables()
 
-// Whether these are the breaches that `find_breaches` promises.
 spec fn Job.is_answer(self, first: [Breach]) -> Bool {
-  facts = @machine.facts
-  is_list(first, @max_shown, @rule, facts)
-    and (first.size > 0) == facts.is_broken(@rule)
-    and (first.size == 0 or facts.is_witness(@rule, first[0].binding, first[0].lessons))
+  is_answer(first, @max_shown, @rule, @machine.facts)
+}
+
+spec fn Job.has_form(self, alternatives: [Alternative]) -> Bool {
+  stand_for(alternatives, @rule.formula, @machine.facts)
 }
 
 fn Job.new(rule: Rule, context: Context, max_shown: Size) -> Job {
@@ -54,23 +54,23 @@ fn Job.new(rule: Rule, context: Context, max_shown: Size) -> Job {
   Job { rule, context, bindings, inputs, ranks, machine: evaluator, max_shown }
 }
 
+fn Job.defines(self) -> [Define] { @context.model.defines }
+fn Job.max_plans(self) -> Int { max_plans(@ranks.size) }
 fn Job.sampler(self, limit: Int) -> Sampler { Sampler(@rule, @context, @ranks, limit) }
 
 // The proof sets of `never … where x or y` are those of x and those of y, so each gets its own
 // plan. A rule of one variable starts with one plan, since it often needs just its first matches.
-fn alternatives_as_written(rule: Rule, defines: [Define], lesson_count: Size) -> List<Alternative> {
-  claim every facts: Facts {
-    if facts.has_defines(defines) { stand_for(result, rule.formula, facts) }
-  }
+fn Job.alternatives_as_written(self) -> List<Alternative> {
+  claim @has_form(result)
 
-  if rule.lesson_variables > 1 {
-    outermost = conditions.alternatives(rule.formula, defines)
-    if outermost.size <= max_plans(lesson_count) {
-      return outermost.map(each => conditions.conjuncts(each, defines, shares: outermost.size))
+  if @rule.lesson_variables > 1 {
+    outermost = conditions.alternatives(@rule.formula, @defines())
+    if outermost.size <= @max_plans() {
+      return outermost.map(each => conditions.conjuncts(each, @defines(), shares: outermost.size))
     }
   }
 
-  [conditions.conjuncts(rule.formula, defines)]
+  [conditions.conjuncts(@rule.formula, @defines())]
 }
 
 // `routes` has one for each alternative, or is empty if they're to be guessed.

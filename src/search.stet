@@ -2,13 +2,13 @@
 //
 // This file has the search itself, which follows plans. job.stet makes those, and turns.stet
 // decides which are followed and for how long.
-part job, turns, foresight, proofs/search, proofs/foresight, proofs/listing
+part job, turns, rivals, foresight, proofs/search, proofs/foresight, proofs/listing
 
 import ./bindings { Bindings }
 import ./breaches { Breach, Scope, Skipped }
 import ./conditions { Alternative, stand_for }
 import ./context { Context }
-import ./estimate { Estimate, Estimator }
+import ./estimate { Estimator }
 import ./exact { Value, numbers }
 import ./lookalikes
 import ./loosening
@@ -46,13 +46,14 @@ pub fn find_breaches(rule: Rule, context: Context, max_shown: Size) -> List<Brea
   claim result.is_empty() == not facts.is_broken(rule)
   claim if result.first() is some(found) { facts.is_witness(rule, found.binding, found.lessons) }
 
-  var race = Race(rule, context, max_shown)
-  if loosening.without_comparisons(rule, context.model.defines) is some(looser)
-      and race.run_beside(looser) is some(first) {
-    return first
-  }
+  race(rule, context, max_shown)
+}
 
-  race.finish()
+// Whether these are the breaches that `find_breaches` promises.
+spec fn is_answer(first: [Breach], max_shown: Int, rule: Rule, facts: Facts) -> Bool {
+  is_list(first, max_shown, rule, facts)
+    and (first.size > 0) == facts.is_broken(rule)
+    and (first.size == 0 or facts.is_witness(rule, first[0].binding, first[0].lessons))
 }
 
 spec fn is_list(first: [Breach], max_shown: Int, rule: Rule, facts: Facts) -> Bool {

@@ -1,267 +1,210 @@
-// Searches a rule as it is written or in another form, whichever ends first.
+// Decides which form of a rule is searched next, and how much work it gets. The first to end gives
+// the answer. rivals.stet makes the other forms.
 //
 // No estimate can foresee an early breach, which makes any plan quick. So the rule as written goes
 // first, and what is spent on another form of it, in time and in memory, is never more than a few
-// times what it has had. Each turn starts afresh, with more work allowed than the last.
+// times what it has had. Each turn starts afresh, and each round has a larger allowance than the
+// last. The turns of a round are:
+//
+//   1. The rule as written, which gets the allowance.
+//   2. The split, if multiplying out some `or`s should save work.
+//   3. The favorite, if a survey finds that another rival should be clearly quicker.
+//   4. The rest, which are outsiders. With no favorite, they wait if the rule as written should end
+//      soon, and its next allowance is made large enough for that.
+//
+// The split and the favorite are the promising rivals. A rule that compares lessons also has a
+// looser rule, whose own rounds come between these.
 part of search
+
+// Who gets how much work, as a fraction of the round's allowance.
+table Share           | times: Int | over: Int {
+  // Rounds grow fast enough that the earlier ones add only a third to the last.
+  next_round          | 4          | 1
+
+  // The rule as written may skip ahead this far, if that should let it end.
+  longest_next_round  | 32         | 1
+
+  // An estimate that it needs less than this isn't believed, since its turn has disproved it.
+  least_believed      | 1          | 4
+
+  // Choosing the split plans all of its parts on a sample, and is lost if it's cut short.
+  choosing_split      | 1          | 1
+
+  // Finding the other rivals takes less than one turn in all. The survey has the largest part,
+  // since its findings improve with its trials. The forms that are chosen for it are limited by the
+  // work of their first pass, which has to fit well within that part.
+  making_long_form    | 1          | 4
+  choosing_forms      | 1          | 8
+  surveying           | 1          | 2
+
+  // Planning is what takes memory, so a promising rival waits until it needs no more than this.
+  promising_planning  | 4          | 1
+
+  // Besides that it gets the allowance, or up to this much if that should let it end. Given this
+  // much regardless, one that was slower than it promised would take most of every round.
+  promising_search    | 4          | 1
+
+  // More outsiders mustn't slow a rule that is quick as written, so they share one turn. Even one
+  // alone gets only half, since nothing says that it is any quicker.
+  all_outsiders       | 1          | 1
+  one_outsider        | 1          | 2
+
+  // A looser rule is seldom the quicker, so its rounds lag behind. They keep level if many more
+  // lessons look alike to it.
+  looser              | 1          | 8
+  much_smaller_looser | 1          | 1
+}
+
+fn Share.of(self, allowance: Int) -> Int { allowance * @times / @over }
 
 // A search of up to about this much work isn't worth improving on.
 const least_allowance = 10_000
 
-const growth_per_turn = 4
-
-// A rival is the favorite if it should be this many times as quick as the rule as written.
+// A form is clearly quicker than another if it should be this many times as quick.
 const clear_lead = 2.0
 
 // An estimate leaves out the earlier horizons, and may be poor, so a search gets this many times
 // it.
 const margin = 3.0
 
-// With no favorite, the rule as written gets enough to end, unless that is over this many times its
-// last turn. Then the other rivals go first.
-const longest_turn = 32
+// A looser rule is much smaller if it has to try no more than this percentage of the lessons.
+const much_smaller_percent = 75
 
-const unknown = Survey { as_guessed: F64.infinity(), by_routes: F64.infinity() }
-
-// Another way to search a rule. `routes` is empty if they're to be guessed.
-data Rival {
-  alternatives: List<Alternative>,
-  routes: List<Route> = [],
-  has_foresight: Bool = false,
-  estimate: Estimate,
+// A rule in the race. `plans` are those of `written`, and `planning` is the work that they took to
+// make. `allowance` is that of its next round.
+type Runner {
+  job: Job,
+  written: List<Alternative>,
+  plans: List<Plan>,
+  planning: Int,
+  allowance: Int,
 }
+  claim @job.has_form(@written) and @job.has_plans(@plans)
 
-fn Rival.repeats(self, other: Rival) -> Bool { Rival { ..self, estimate: other.estimate } == other }
+fn Runner.new(take job: Job) -> Runner {
+  claim identical(result.job, old job)
 
-// Besides its planning, a promising rival gets as much work as the written rule has had, or up to
-// four times as much if that should be enough for it to end.
-fn allowance_for_rival(rival: Estimate, as_written: Int) -> Int {
-  longer = 4 * as_written
-  enough = (rival.search * margin).to_int_clamped(as_written, longer)
-  rival.planning + if rival.search <= F64(longer) { enough } else { as_written }
-}
-
-// A rule's turns. `plans` are those of `written`. `planning` is the work that they took to make,
-// and `allowance` is the work that they get next.
-type Race { job: Job, written: List<Alternative>, plans: List<Plan>, planning: Int, allowance: Int }
-  claim stand_for(@written, @job.rule.formula, @job.machine.facts) and @job.has_plans(@plans)
-
-fn Race.new(rule: Rule, context: Context, max_shown: Size) -> Race {
-  proved require context.can_test(rule)
-  claim identical(result.job.rule, rule) and result.job.max_shown == max_shown
-  claim identical(result.job.context, context)
-
-  job = Job(rule, context, max_shown)
-  written = alternatives_as_written(rule, context.model.defines, job.ranks.size)
+  written = job.alternatives_as_written()
   var evaluator = job.machine.limited_to(work.unlimited)
   plans = job.plan(written, [], edit evaluator) catch _ { panic("only a turn has a limit") }
   planning = evaluator.meter.spent
-
-  // Multiplying out may pay at once, but no other rival could make up for its planning so soon.
-  allowance = max(planning, least_allowance)
-    * if could_split(written) { 1 } else { growth_per_turn }
-  Race { job, written, plans, planning, allowance }
+  Runner { job, written, plans, planning, allowance: first_allowance(written, planning) }
 }
 
-fn could_split(written: [Alternative]) -> Bool {
-  written.any(each => each.any(splitting.could_gain))
+// Multiplying out may pay at once, but no other rival could make up for its planning so soon. So a
+// rule with nothing to multiply out skips a round.
+fn first_allowance(written: [Alternative], planning: Int) -> Int {
+  least = max(planning, least_allowance)
+  if could_split(written) { least } else { Share.next_round.of(least) }
 }
 
-// Takes turns with a looser rule, until that turns out to be broken. If it isn't, nor is this one.
-fn Race.run_beside(edit self, looser: Rule) -> List<Breach>? {
-  spec facts = old @job.context.facts()
-  proved require @job.context.can_test(looser)
-  proved require facts.is_broken(looser) or not facts.is_broken(@job.rule)
-  claim identical(@job, old @job)
-  claim if result is some(first) { @job.is_answer(first) }
+// Gives rounds to the rule, and to its looser rule until that turns out to be broken. If it isn't,
+// nor is the rule itself.
+fn race(rule: Rule, context: Context, max_shown: Size) -> List<Breach> {
+  proved require context.can_test(rule)
+  claim is_answer(result, max_shown, rule, context.facts())
 
-  if @take_turn() is some(first) { return first }
-  context = @job.context
-  var other = Race(looser, context, 0)
+  var runner = Runner(Job(rule, context, max_shown))
+  looser_rule = loosening.without_comparisons(rule, context.model.defines)
 
-  // Unless many more lessons look alike to it, the looser rule is seldom the quicker.
-  share = if other.job.ranks.size <= @job.ranks.size * 3 / 4 { 1 } else { 8 }
+  // Most rules end in their first round, before a looser rule is worth planning.
+  if runner.take_round(is_alone: looser_rule is none) is some(first) { return first }
+  var looser: Runner? = if looser_rule is some(each) { Runner(Job(each, context, 0)) } else { none }
   loop {
-    if other.allowance > @allowance / share {
-      if @take_turn() is some(first) { return first }
-    } else if other.take_turn() is some(found) {
-      return if found.is_empty() { found } else { none }
+    if edit looser is some(other) and other.is_due_before(runner) {
+      found = other.take_round(is_alone: false) else continue
+      if found.is_empty() { return found }
+      looser = none
+    } else if runner.take_round(is_alone: looser is none) is some(first) {
+      return first
     }
   }
 }
 
-fn Race.finish(edit self) -> List<Breach> {
-  claim (old @job).is_answer(result)
-
-  // Two lessons with no `each` variable make as many pairs from either end.
-  has_routes = @job.rule.lesson_variables > 1 and @job.rule.slot_count() > 2
-  if not (has_routes or could_split(@written)) { @allowance = work.unlimited }
-
-  loop {
-    if @take_turn() is some(first) { return first }
-  }
+// Whether this looser rule has its next round before the rule itself does.
+fn Runner.is_due_before(self, stricter: Runner) -> Bool {
+  is_much_smaller = @job.ranks.size * 100 <= stricter.job.ranks.size * much_smaller_percent
+  share: Share = if is_much_smaller { :much_smaller_looser } else { :looser }
+  @allowance <= share.of(stricter.allowance)
 }
 
-// Gives the rule a turn as it is written, and then one to each of its rivals.
-fn Race.take_turn(edit self) -> List<Breach>? {
+// Returns none if no turn of the round ends. A rule that is alone in the race, and can have no
+// rivals, has nothing to stop for.
+fn Runner.take_round(edit self, is_alone: Bool) -> List<Breach>? {
   claim identical(@job, old @job)
   claim if result is some(first) { @job.is_answer(first) }
 
-  had = @allowance
-  { return @job.search(@plans, @job.machine.limited_to(had)) } catch _ {}
-  @allowance *= growth_per_turn
-  split = @split(had)
-  if split is some(rival) and @job.attempt(rival, had) is some(first) { return first }
+  limit = if is_alone and not @could_have_rivals() { work.unlimited } else { @allowance }
+  { return @job.search(@plans, @job.machine.limited_to(limit)) } catch _ {}
 
-  (as_written, all_rivals) = @rivals(had)
-  rivals = all_rivals.filter(rival => not (split is some(tried) and rival.repeats(tried)))
-  favorite = favorite_of(rivals, as_written)
-  if favorite is some(at) {
-    if @job.attempt(rivals[at], had) is some(first) { return first }
-  } else if (as_written * margin).to_int(had / 4, had * longest_turn) is some(enough) {
-    // An estimate under that range has been proved wrong.
-    @allowance = max(@allowance, enough)
-    return none
+  split = @split(@allowance)
+  if split is some(rival)
+      and allowance_for_rival(rival, @allowance) is some(given)
+      and @job.search_as(rival, given) is some(first) {
+    return first
   }
 
-  // Any other rival is an outsider, and they share one turn.
-  share = had / max(rivals.size, 2)
-  for at, rival in rivals {
-    if at == favorite { continue }
-    if @job.search_as(rival, share) is some(first) { return first }
+  lineup = @lineup(@allowance, besides: split)
+  schedule = Schedule(lineup, @allowance)
+  for turn in schedule.turns {
+    if @job.search_as(lineup.rivals[turn.rival], turn.limit) is some(first) { return first }
   }
 
+  @allowance = schedule.next_allowance
   none
 }
 
-fn favorite_of(rivals: [Rival], as_written: F64) -> Int? {
-  best = try rivals.find_min_by(rival => rival.estimate.total())
-  if rivals[best].estimate.total() * clear_lead < as_written { best } else { none }
-}
-
-// The rule with those of its `or`s multiplied out whose lookups should save work.
-fn Race.split(self, allowance: Int) -> Rival? {
-  claim if result is some(rival) { @job.has_form(rival.alternatives) }
-
-  if not could_split(@written) { return none }
-  var estimator = Estimator(@job.sampler(allowance))
-  split = splitting.multiply_out(
-    @written,
-    max_plans(@job.ranks.size),
-    @job.context.model.defines,
-    edit estimator,
-  ) catch _ {
-    none
-  }
-
-  Split { alternatives, estimate } = try split
-  Rival { alternatives, estimate }
-}
-
-// Returns about how much work the rule takes as written, and its other forms that are worth a turn.
-fn Race.rivals(self, allowance: Int) -> (F64, List<Rival>) {
-  claim every rival in result.1 { @job.has_form(rival.alternatives) }
-
-  var meter = Meter(allowance / 4)
-  long = splitting.long_form(
-    @written,
-    max_plans(@job.ranks.size),
-    @job.context.model.defines,
-    edit meter,
-  ) catch _ {
-    none
-  }
-
-  forms = @forms_to_survey(long, allowance / 8)
-  surveys = plan.survey(forms, @job.max_shown + 1, @job.sampler(allowance / 2)) else []
-  as_written = surveys.first() else unknown
-  var rivals = @reroutings(@written, as_written)
-
-  // The long form always gets a turn, since it may be quick for a reason that no survey sees.
-  if long is some(form) {
-    found = if forms.get(1) == form { surveys.get(1) else unknown } else { unknown }
-    rivals.push(@rival(form, [], found.as_guessed))
-    rivals.append(@reroutings(form, found))
-  }
-
-  // A short form only does if it should be the quickest of all.
-  if surveys.find_min_by(each => each.by_routes) is some(at) and at > 0 and forms[at] != long {
-    rivals.push(@rival(forms[at], surveys[at].routes, surveys[at].by_routes))
-  }
-
-  (as_written.as_guessed, rivals)
-}
-
-// The rule as written, and as many of its long and short forms as `limit` allows a survey of.
-fn Race.forms_to_survey(self, long: List<Alternative>?, limit: Int) -> List<List<Alternative>> {
-  proved require if long is some(form) { @job.has_form(form) }
-  claim every form in result { @job.has_form(form) }
-
-  var forms: List<List<Alternative>> = [@written]
-  var meter = Meter(limit), nth = 0
-  if long is some(form) and plan.work_to_survey(form, @job.rule) <= limit { forms.push(form) }
-  {
-    while splitting.short_form(
-      @written,
-      nth,
-      max_plans(@job.ranks.size),
-      @job.context.model.defines,
-      edit meter,
-    ) is some(form) {
-      meter.spend(plan.work_to_survey(form, @job.rule))
-      forms.push_unique(form)
-      nth += 1
+// The work for a promising rival's planning and search, or none if it has to wait.
+fn allowance_for_rival(rival: Rival, allowance: Int) -> Int? {
+  if rival.planning > Share.promising_planning.of(allowance) { return none }
+  longest = Share.promising_search.of(allowance)
+  rival.planning
+    + if rival.search is some(search) and search <= F64(longest) {
+      (search * margin).to_int_clamped(allowance, longest)
+    } else {
+      allowance
     }
-  } catch _ {}
-
-  forms
 }
 
-// The ways to search a form by the routes that its survey found.
-fn Race.reroutings(self, form: [Alternative], found: Survey) -> List<Rival> {
-  claim every rival in result { identical(rival.alternatives, form) }
+// `rival` is a place in a lineup.
+data Turn { rival: Size, limit: Int }
 
-  var rivals = List<Rival>()
-  if found.by_routes * clear_lead < found.as_guessed {
-    rivals.push(@rival(form, found.routes, found.by_routes))
+// The turns of the favorite and the outsiders, in order, and the allowance of the round after.
+data Schedule { turns: List<Turn>, next_allowance: Int }
+
+fn Schedule.new(lineup: Lineup, allowance: Int) -> Schedule {
+  var turns = List<Turn>()
+  next_allowance = Share.next_round.of(allowance)
+  favorite = favorite_of(lineup)
+  if favorite is none and enough_as_written(lineup, allowance) is some(enough) {
+    return Schedule { turns, next_allowance: max(next_allowance, enough) }
   }
 
-  // Foresight may save nearly all of the work, or none, and only trying it can tell.
-  if @job.rule.lesson_variables > 2 {
-    rivals.push(Rival { ..@rival(form, found.routes, F64.infinity()), has_foresight: true })
+  if favorite is some(at) and allowance_for_rival(lineup.rivals[at], allowance) is some(limit) {
+    turns.push(Turn { rival: at, limit })
   }
 
-  rivals
+  for at in 0..lineup.rivals.size {
+    if at == favorite { continue }
+    equal_part = Share.all_outsiders.of(allowance) / lineup.rivals.size
+    turns.push(Turn { rival: at, limit: min(equal_part, Share.one_outsider.of(allowance)) })
+  }
+
+  Schedule { turns, next_allowance }
 }
 
-fn Race.rival(self, alternatives: [Alternative], routes: [Route], search: F64) -> Rival {
-  planning = @planning / @written.size * alternatives.size
-  Rival { alternatives, routes, estimate: Estimate { planning, search } }
+// The place of the quickest rival, if that should be clearly quicker than the rule as written.
+fn favorite_of(lineup: Lineup) -> Size? {
+  var favorite: Size? = none, to_beat = (try lineup.written_search) / clear_lead
+  for at, rival in lineup.rivals {
+    if rival.total() is some(total) and total < to_beat { (favorite, to_beat) = (at, total) }
+  }
+
+  favorite
 }
 
-spec fn Job.has_form(self, alternatives: [Alternative]) -> Bool {
-  stand_for(alternatives, @rule.formula, @machine.facts)
-}
-
-// Gives a promising rival its turn, once the rule as written has had `as_written`.
-fn Job.attempt(self, rival: Rival, as_written: Int) -> List<Breach>? {
-  proved require @has_form(rival.alternatives)
-  claim if result is some(first) { @is_answer(first) }
-
-  // Planning is what takes memory, so the rule as written has to use a good part as much first.
-  if rival.estimate.planning > as_written * growth_per_turn { return none }
-  @search_as(rival, allowance_for_rival(rival.estimate, as_written))
-}
-
-// Returns none if planning and searching the rival takes more work than `limit`, or its foresight
-// fills up.
-fn Job.search_as(self, rival: Rival, limit: Int) -> List<Breach>? {
-  proved require @has_form(rival.alternatives)
-  claim if result is some(first) { @is_answer(first) }
-
-  if rival.estimate.planning > limit { return none }
-  var evaluator = @machine.limited_to(limit)
-  plans = @plan(rival.alternatives, rival.routes, edit evaluator) catch _ { return none }
-  foresight: Foresight? = if rival.has_foresight { Foresight.blank(evaluator.facts) } else { none }
-  @search(plans, evaluator, foresight) catch _ { return none }
+// The allowance in which the rule as written should end, if that is near enough to wait for.
+fn enough_as_written(lineup: Lineup, allowance: Int) -> Int? {
+  needed = (try lineup.written_search) * margin
+  needed.to_int(Share.least_believed.of(allowance), Share.longest_next_round.of(allowance))
 }

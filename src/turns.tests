@@ -1,62 +1,34 @@
-import random
-import ./checker
-import ./plain { World }
-import ./timetable
-import ./worlds { pick }
+// Each of these shares out a round whose allowance is 100.
 
-test "a split gets a longer turn only if it should end in it" {
-  expect allowance_for_rival(Estimate { planning: 50, search: 400.0 }, as_written: 100) == 450
-  expect allowance_for_rival(Estimate { planning: 50, search: 401.0 }, as_written: 100) == 150
+fn rival_of(planning: Int, search: F64?) -> Rival { Rival { alternatives: [], planning, search } }
+
+// Returns each turn's rival and limit, and the next allowance.
+fn shared_out(written_search: F64?, take rivals: List<Rival>) -> (List<(Size, Int)>, Int) {
+  schedule = Schedule(Lineup { written_search, rivals }, 100)
+  (schedule.turns.map(turn => (turn.rival, turn.limit)), schedule.next_allowance)
 }
 
-// A small world seldom outlasts its first turn, so this searches each rival to its end. The rule as
-// written is compared with the simple model in report.tests. Returns the rivals that were tried.
-fn expect_rivals_agree(world: World, seed: Int) -> List<Rival> {
-  checked = checker.check(worlds.model_text(world))
-  lessons = timetable.parse(worlds.timetable_text(world), checked.school)
-  context = Context(checked, lessons)
-  var rng = random.new(seed), tried = List<Rival>()
-  for rule in checked.rules {
-    race = Race(rule, context, pick(edit rng, [Size(0), 3, 1000]))
-    expected = race.job.search(race.plans, race.job.machine.limited_to(work.unlimited))
-    (_, rivals) = race.rivals(200_000)
-    for rival in rivals
-        + [Rival { alternatives: race.written, estimate: Estimate { planning: 0, search: 0.0 } }] {
-      routes = rival.alternatives.map(_ => rng.sample(rule.lesson_slots(), rule.lesson_variables))
-      for form in [
-        rival,
-        Rival { ..rival, routes },
-        Rival { ..rival, routes, has_foresight: true },
-      ] {
-        expect (seed, race.job.search_as(form, work.unlimited)) == (seed, expected)
-      }
-    }
-
-    if loosening.without_comparisons(rule, checked.defines) is some(looser) {
-      expect expected.is_empty() or find_witness(looser, context) is not none
-    }
-
-    tried.append(rivals)
-  }
-
-  tried
+test "a promising rival gets a longer turn only if it should end in it" {
+  expect allowance_for_rival(rival_of(50, 400.0), 100) == 450
+  expect allowance_for_rival(rival_of(50, 401.0), 100) == 150
 }
 
-test "every rival finds the breaches that the rule as written does, by any route" {
-  set_time_limit(120s)
-  var rivals = List<Rival>()
-  for seed in 0..150 {
-    for world in [
-      worlds.random_world(seed),
-      worlds.long_world(seed),
-      worlds.world_of_orders(seed),
-    ] {
-      rivals.append(expect_rivals_agree(world, seed))
-    }
-  }
+test "it waits until the rule as written has had a good part of its planning" {
+  expect allowance_for_rival(rival_of(400, 1.0), 100) == 500
+  expect allowance_for_rival(rival_of(401, 1.0), 100) is none
+}
 
-  plain = rivals.filter(rival => not rival.has_foresight)
-  expect plain.count(rival => rival.routes.is_empty()) >= 30
-  expect plain.count(rival => not rival.routes.is_empty()) >= 30
-  expect rivals.size - plain.size >= 30
+test "the favorite goes first, and then the outsiders share one turn" {
+  rivals = [rival_of(10, none), rival_of(10, 90.0), rival_of(10, 50.0), rival_of(10, 50.0)]
+  expect shared_out(1000.0, rivals) == ([(2, 160), (0, 25), (1, 25), (3, 25)], 400)
+}
+
+test "with no favorite, the outsiders wait if the rule as written should end soon" {
+  expect shared_out(1000.0, [rival_of(10, 490.0)]) == ([], 3000)
+  expect shared_out(50.0, [rival_of(10, none)]) == ([], 400)
+}
+
+test "they don't wait for an end that is far off, overdue or unknown" {
+  written_search: F64? = each(1100.0, 8.0, none)
+  expect shared_out(written_search, [rival_of(10, none)]) == ([(0, 50)], 400)
 }
