@@ -223,10 +223,16 @@ fn Search.follow(edit self, plan: Plan, rule: Rule, horizon: Int) {
   proved require @is_ready(rule), plan.can_be_followed(rule), @found.is_by_set
   claim if succeeds { @has_followed(old self, plan, rule, horizon) }
 
-  proof following_finds_sets(@ways(plan.steps, horizon), plan, rule, values)
+  spec ways = @ways(plan.steps, horizon)
+  proof following_finds_sets(ways, plan, rule, values)
   if @machine.holds(plan.precondition) {
     @look_ahead(plan.steps, horizon)
+    spec (again, before) = (@ways(plan.steps, horizon), @found)
+    proof starts_alike(ways, again)
     @assign(plan.steps, horizon)
+    proof found_further_on(ways, again, @found, before, old @found, @binding)
+    prove @has_tried(old self, plan.steps)
+    proof keeps_the_binding(plan, rule, numbers(@machine.variables), ways.start)
   }
 
   // Taken apart, the claim needs no long search.

@@ -147,6 +147,21 @@ proof fn one_step_on(ways: Ways, start: [Int]) {
   }
 }
 
+// What the steps' variables held at the start makes no difference.
+proof fn starts_alike(ways: Ways, again: Ways) {
+  require identical(again, Ways { ..ways, start: again.start })
+  require agree_outside(ways.steps, again.start, ways.start)
+  claim every variables: List<Int> {
+    again.has(variables) == ways.has(variables)
+      and again.lessons(variables) == ways.lessons(variables)
+  }
+}
+
+proof fn keeps_the_binding(plan: Plan, rule: Rule, a: [Int], b: [Int]) {
+  require plan.can_be_followed(rule), agree_outside(plan.steps, a, b), a.size == rule.slot_count()
+  claim a[..rule.each_variables.size] == b[..rule.each_variables.size]
+}
+
 // What is found among the ways that are left is found among all of the ways.
 proof fn found_further_on(
   ways: Ways,
