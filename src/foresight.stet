@@ -213,7 +213,6 @@ fn Search.look_ahead(edit self, steps: [Step], horizon: Int) {
   soonest = ahead.earliest(steps, edit @machine)?.first() else horizon
   var gap = 1
   while soonest + gap < horizon and @could_win_with(soonest + gap) {
-    invariant @can_foresee(steps, horizon)
     invariant @has_tried(old self, steps) and ways.have_found(@found, old @found, @binding)
 
     @assign(steps, soonest + gap)

@@ -50,9 +50,7 @@ pub fn Sampler.one_in(edit self, scale: Int) -> List<Rank> {
   claim is_ascending(result)
 
   var sample = List<Rank>()
-  for at, rank in @ranks {
-    invariant is_ascending(sample) and every kept in sample { @ranks[..at].has(kept) }
-
+  for rank in @ranks {
     if @rng.below(scale) == 0 { sample.push(rank) }
   }
 

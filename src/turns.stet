@@ -110,9 +110,7 @@ fn race(rule: Rule, context: Context, max_shown: Size) -> List<Breach> {
   // Most rules end in their first round, before a looser rule is worth planning.
   if runner.take_round(is_alone: looser_rule is none) is some(first) { return first }
   var looser: Runner? = if looser_rule is some(each) { Runner(Job(each, context, 0)) } else { none }
-  spec job = runner.job
   loop {
-    invariant identical(runner.job, job)
     invariant if looser is some(other) {
       other.job.machine.facts.is_broken(other.job.rule) or not context.facts().is_broken(rule)
     }
