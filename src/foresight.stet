@@ -176,7 +176,7 @@ fn Search.could_finish(edit self, steps: [Step], horizon: Int) -> Bool {
   spec ways = (old self).ways(steps, horizon)
   proved require steps.size > 0, @can_foresee(steps, horizon)
   proved require @machine.has_small_variables(), @found.is_up_to(@binding)
-  claim if succeeds { has_same_outlook(@foresight, old @foresight) }
+  claim has_same_outlook(@foresight, old @foresight)
   claim if succeeds {
     @has_tried(old self, steps) and identical(@found, old @found)
   }

@@ -203,6 +203,11 @@ fn Search.try_binding(edit self, rule: Rule, plans: [Plan], horizon: Int) {
       }
 
       @follow(each, rule, horizon)
+
+      // What one plan allows is a breach. Said apart, this needs no long search.
+      prove every ranks: List<Int> {
+        if allows_set(each, rule, goal.facts, values, ranks, horizon) { goal.has(values, ranks) }
+      }
     }
     :at_most(limit) => {
       matches = @first_matches(plans, rule, limit + 1)
@@ -320,7 +325,7 @@ fn Search.assign(edit self, steps: [Step], horizon: Int) {
   proved require are_in_order(steps), are_different(@chosen), @machine.has_small_variables()
   proved require @found.is_by_set, @found.is_up_to(@binding)
   proved require @can_foresee(steps, horizon)
-  claim if succeeds { has_same_outlook(@foresight, old @foresight) }
+  claim has_same_outlook(@foresight, old @foresight)
   claim if succeeds {
     @has_tried(old self, steps) and ways.have_found(@found, old @found, @binding)
   }
