@@ -24,20 +24,8 @@ There are none.
     proportion to that time, so a rule that is quick and small stays so.
 
 ## Other rules that a user would notice
-- `x and (y or z)` is about as quick as `x and y or x and z`, in every kind of rule and however the
-  `or` is spelled, on a clean draft or a broken one, unless there are too many combinations of
-  alternatives.
-- A `never` that is quick and unbroken stays quick when comparisons of its lessons are added with
-  `and`, directly or in a define. One that is broken without them may slow down with them.
-- A tied rule that is quick with the names after `never` in one order is about as quick in any
-  other, on a clean draft or a broken one. But the order can still matter for four loosely tied
-  lessons.
-- `list` takes about as long as `test` on a rule that isn't broken. A tied rule stays quick with
-  thousands of breaches, and breaches that aren't shown take no memory.
-- A runaway `never` gives its first 100 breaches quickly if they are among its very first lessons.
-  So does one that limits the sum of its lessons' periods, or asks for rising days, on a school of a
-  few thousand lessons. Two of those lessons may also have to agree or differ in their teacher,
-  class, room or subject. Other rules with an untied lesson may be slow, and so may a large MAX.
+- The order of the names after `never` can still matter for four loosely tied lessons, by a hundred
+  times or more. That is allowed. README.md's section on speed says which rules have to be quick.
 - There are no options, so an argument such as `--help` is an unknown command or a file's name.
 - The parentheses of calls count toward the 100 that may be open.
-- A byte-order mark is not skipped: like any other byte outside ASCII, it is only valid in a comment.
+- A byte-order mark is not skipped: like any other byte outside ASCII, only a comment may hold it.

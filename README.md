@@ -1,25 +1,29 @@
 # Timetable constraint language
 
-Write a school's constraints once, in a small typed language, and test draft timetables against
-them. For each broken rule, the program names the earliest set of lessons that shows the breach, or
-lists all of its breaches.
-SPEC.md has the language, the messages and the exit codes.
+This program is for a school's timetabler. You write the school's rules once, in a small typed
+language, and then test each draft of the timetable against them. For each broken rule, the program
+names the earliest lessons that show the breach, or it lists all of the breaches. SPEC.md has the
+whole language, the messages and the exit codes.
 
-## Running it
-`stet build` writes the program to tmp/main. Then:
+## Testing a draft
+You need two files. The *model* declares the school's days, periods, teachers, subjects, classes and
+rooms, and has its rules. The *timetable* is the draft. Run this from the project's folder, where
+`stet build` writes the program to tmp/main:
 
 ```sh
+stet build
 cat > tmp/school <<'END'
 days Mon, Tue; periods 4;
 teacher ann, bob; subject art; class c size 20; room r seats 25;
 rule busy: never a, b where a.teacher == b.teacher and clash(a, b);
+rule load: each d: day: at most 2 l where l.day == d and runs(l, A);
 rule used: each t: teacher: at least 1 l where l.teacher == t;
-rule fit: never l where l.class.size > l.room.seats;
 END
 cat > tmp/draft <<'END'
-L1 A  Mon 1 ann c r art
-L2 B  Mon 1 ann c r art
-L3 AB Mon 1 ann c r art
+# ID WEEKS DAY PERIOD TEACHER CLASS ROOM SUBJECT
+L1   A     Mon 1      ann     c     r    art
+L2   B     Mon 1      ann     c     r    art
+L3   AB    Mon 1      ann     c     r    art
 END
 tmp/main check tmp/school
 tmp/main test tmp/school tmp/draft
@@ -27,11 +31,52 @@ tmp/main test tmp/school tmp/draft
 ```text
 ok: 3 rules
 busy: broken by L1 L3
+load: ok
 used: broken for t=bob by -
-fit: ok
 2 of 3 rules broken
 ```
 
+`check` only looks for mistakes in the model. `test` prints a line for each rule, and exits with 0
+if none is broken, or with 1 if any is. Here Ann is double booked by L1 and L3, and Bob has no
+lessons, which is shown as `-`.
+
+### The timetable
+A timetable repeats every two weeks, week A and then week B. Each line is one lesson, and has eight
+fields with blanks between them:
+
+| Field | What it is |
+|-|-|
+| ID | It is the lesson's name in the report, and no other lesson may have it. |
+| WEEKS | It is `A`, `B`, or `AB` for a lesson that runs in both weeks. |
+| DAY | It is one of the model's days. |
+| PERIOD | It is a number from 1 to the model's `periods`. |
+| TEACHER, CLASS, ROOM and SUBJECT | Each is a name of that kind from the model. |
+
+In both files, `#` starts a comment, and lines end with LF or CR LF. A comment that goes on after a
+CR is refused, so a file whose lines end in CR alone can't be lost in its first comment. A timetable
+with no lessons is valid, and it breaks no `never`.
+
+### The rules
+Nothing is built in, so even a double booking is only reported if a rule forbids it. A rule names
+some lessons, and gives a condition on them after `where`. There are three kinds:
+- `never a, b where …` is broken if any different lessons a and b meet the condition. It may name
+  from one to four lessons.
+- `at most 2 l where …` is broken if more than 2 lessons meet the condition. `test` names the first
+  3 of them.
+- `at least 1 l where …` is broken if fewer than 1 do. `test` names those that there are.
+
+`each t: teacher:` in front of any of these makes it hold for every teacher t separately. An `each`
+can also run through classes, rooms, subjects, days, weeks or periods, or several at once, as in
+`each t: teacher, d: day:`. One choice of those values is called a *binding*, and the report gives
+it after `for`.
+
+A condition can read a lesson's `.teacher`, `.class`, `.room`, `.subject`, `.day` and `.period`, a
+class's `.size` and a room's `.seats`. It can add, subtract and compare, and use `and`, `or` and
+`not`. `runs(l, A)` says that l runs in week A, and `clash(a, b)` that two lessons share a day, a
+period and a week. A `define` names a condition for other conditions to call, as in
+`define fits(l: lesson) = l.class.size <= l.room.seats;`.
+
+### Listing the breaches
 `list MODEL TIMETABLE [MAX]` gives each rule's breaches, earliest first, and counts by which to
 compare drafts. A rule shows its first 100, or its first MAX, up to 1,000,000. If it has more, its
 heading and the last line say `more than`.
@@ -43,16 +88,13 @@ tmp/main list tmp/school tmp/draft
 busy: 2 breaches
 busy: broken by L1 L3
 busy: broken by L3 L2
+load: ok
 used: 1 breaches
 used: broken for t=bob by - (1 short)
-fit: ok
 3 breaches, 2 of 3 rules broken
 ```
 
-Lines end with LF or CR LF. A comment that goes on after a CR is refused, so a file whose lines end
-in CR alone can't be lost in its first comment.
-
-## One lesson before another
+### One lesson before another
 `<`, `<=`, `>` and `>=` compare two lessons by when they first take place: `A` and `AB` lessons
 before all `B` lessons, then by day, and then by period. Here the lab is on a Monday, but in week B:
 
@@ -79,57 +121,75 @@ If two lessons first take place at the same time, neither is `<` the other and e
 other, whichever is written first. So write `a <= b` to forbid a lab at the theory's own time too.
 
 ## Speed
-A rule is quick when `and` ties its lessons together by `==` or `clash`, directly or in a define,
-since they can then be looked up: a double booking among a million lessons takes about two seconds.
-The same goes for `==` between a lesson and an `each` variable. Putting the lessons in order too, as
-with `and a < b`, keeps those lookups: `theory_first` takes about a second on a million lessons.
+### Writing a quick rule
+**Tie every lesson of a rule to another with `==` or `clash`, and join the ties with `and`.** Tied
+lessons are looked up, so a double booking among a million lessons is found in about two seconds.
+A tie may be in a define, and `==` between a lesson and an `each` variable is a tie too. The fewer
+partners it leaves, the better. A teacher and a time are a close tie, and a day is a loose one.
 
-A rule that isn't over at once is also searched in other forms, in turns, until one of them ends:
-- **Multiplied out,** so `x and (y or z)` is about as quick as `x and y or x and z`.
-- **With its lessons chosen in another order,** which is found by trying each on a sample. So the
-  order of the names after `never` matters little.
-- **Without its comparisons of lessons,** such as `a < b`. If nothing breaks that, the rule is `ok`.
-- **With foresight,** which remembers how early the lessons that are left could be found, by the
-  little that they depend on. On 2,520 lessons, `a.period + b.period + c.period + d.period > 24 and
-  a.teacher != b.teacher` gives its first 100 breaches in about a second or less.
+How you then spell the rule matters little:
+- `x and (y or z)` is about as quick as `x and y or x and z`. That holds in every kind of rule and
+  however the `or` is spelled, on a clean draft or a broken one, unless there are too many
+  combinations of alternatives.
+- A `never` that is quick and unbroken stays quick when you add comparisons of its lessons with
+  `and`, directly or in a define. `theory_first` takes about a second on a million lessons. A rule
+  that is broken without the comparisons may slow down with them.
+- A tied rule is usually about as quick in any order of the names after `never`, on a clean draft or
+  a broken one. But the order can still matter for four loosely tied lessons, as is shown below.
 
-The turns cost time too. A rule takes up to a few times as long as it would just as written, and
-may take five or ten times as long as its quickest form would alone.
+`list` takes about as long as `test` on a rule that isn't broken. A tied rule stays quick with
+thousands of breaches, and those that aren't shown take no memory. On 84,000 lessons, the 84,000
+breaches of a three-way double booking take a second.
 
-But a rule that isn't broken tries every binding, and every combination of lessons that its lookups
-leave. So these can be slow, and so can the search up to a first breach:
-- An alternative with a lesson that has no such tie, either of its own or in the part that it
-  shares. An order is no tie, and neither is `a <= b and b <= a`. Foresight only helps while the
-  conditions read little: the sum above is slow on 100,000 lessons.
-- Ties that take over 1,000 alternatives to bring out, or fewer on a long timetable: 700 for 2,800
-  lessons, and at least 64. `or`s side by side multiply, so seven of three alternatives are too many.
-- Ties inside a comparison of two bools, as in `(x or y) == z`.
-- Many bindings that no `==` narrows, or many millions of any kind. A double booking among 2,520
-  lessons takes over a minute under 46,656 bindings that it only uses with `!=`.
-- Four lessons that are only loosely tied, as by `clash` alone, or by their class or their day,
-  unless two of them already rule most out. With `clash`, a limit on the sum of four class sizes
-  takes one to three minutes on 48 classes.
-- A `never` that is only unbroken because of its comparisons of lessons. It may be quick without
-  them, while it reads no times and most lessons look alike. But `a < b` reads them, as `.day` and
+A *runaway* `never` is one that a vast number of sets break. It gives its first 100 breaches quickly
+if they are among its very first lessons: `never a, b, c, d where true` gives them at once, and its
+first million in under three seconds. On a school of a few thousand lessons, so does one that limits
+the sum of its lessons' periods or asks for rising days, even if two of them must also agree or
+differ in their teacher, class, room or subject. On 2,520 lessons, `a.period + b.period + c.period +
+d.period > 24 and a.teacher != b.teacher` gives its first 100 in about a second or less.
+
+### Rules that can be slow
+A rule that isn't broken has to try every binding, and every combination of lessons that its ties
+leave. So these shapes can be slow, and so can their search up to a first breach:
+- An alternative has a lesson with no tie, either of its own or in the part that it shares. An order
+  is no tie, and neither is `a <= b and b <= a`. Even the sum of periods above is slow on 100,000
+  lessons.
+- It takes over 1,000 alternatives to bring the ties out, or fewer on a long timetable: 700 for
+  2,800 lessons, and at least 64. `or`s side by side multiply, so seven of three alternatives are
+  too many.
+- The ties are inside a comparison of two bools, as in `(x or y) == z`.
+- There are many bindings that no `==` narrows, or many millions of any kind. A double booking among
+  2,520 lessons takes over a minute under 46,656 bindings that it only uses with `!=`.
+- Four lessons are only loosely tied, as by `clash` alone, or by their class or their day, and no
+  two of them already rule most out. With `clash`, a limit on the sum of four class sizes takes one
+  to three minutes on 48 classes.
+- A `never` is only unbroken because of its comparisons of lessons. It may be quick without them,
+  while it reads no times and most lessons look alike. But `a < b` reads the times, as `.day` and
   `.period` do.
-- Defines that would make a rule some 32 times as long, or a million terms, if written out.
+- Its defines would make a rule some 32 times as long, or a million terms, if they were written out.
 
-`list` makes the same search, and stops one breach after MAX. So a rule that isn't broken takes as
-long as in `test`, and memory only grows with what is shown. On 84,000 lessons, the 84,000 breaches
-of a three-way double booking take a second. `never a, b, c, d where true` gives its first 100 at
-once, and its first million in under three seconds. These can be slow in `list`, though `test` is
-quick:
-- A rule of one of the shapes above, that has an early breach but no more than MAX in all, or whose
-  others come late. Ruling out more is as slow as on a clean draft.
-- A runaway `never` of four lessons that it tells apart, with a very large MAX. Each set is met in
-  up to 24 orders, so `where a.teacher != b.teacher` takes about 25 seconds for a million breaches.
-  One that needs foresight slows much sooner: the sum of periods above takes 4 seconds for 1,000
-  breaches, and 20 or more for 10,000.
-- A `never` with a great many bindings that yield the same sets over again, as with
+If four loosely tied lessons are slow, try their names in another order. On the 2,520 lessons of the
+clean draft in src/drafts.tests, this rule takes 0.2 seconds, but 28 with `never b, a, c, d`:
+
+```text
+never a, b, c, d where c.subject == b.subject and c.day == a.day and d.room == c.room
+  and runs(a, B) and a.class != c.class and a.period + b.period + c.period + d.period > 26
+```
+
+`list` goes on until it has one breach more than MAX. So these can be slow in `list`, though `test`
+is quick:
+- A rule of one of the shapes above has an early breach, but no more than MAX in all, or its others
+  come late. Ruling out more is as slow as on a clean draft.
+- A runaway `never` tells its four lessons apart, and MAX is very large. `where a.teacher !=
+  b.teacher` takes about 25 seconds for a million breaches. The sum of periods above slows much
+  sooner: it takes 4 seconds for 1,000 breaches, and 20 or more for 10,000.
+- A `never` has a great many bindings that yield the same sets over again, as with
   `each t: teacher, k: class` and `l.teacher != t and l.class != k and l.day > Mon`. Every binding
   goes through up to MAX sets, unless there is no earlier set left that isn't a breach.
 
 ## What's proved
+Stet's prover checks these for every input. Labels such as R9 and P1 refer to SPEC.md.
+
 **A rule is called `ok` exactly when nothing breaks it.** Otherwise `test` finds the earliest set of
 lessons that shows a breach, and the first values of the `each` variables that give that set (R9,
 R11 to R13). Its last line counts just the broken rules.
@@ -188,21 +248,22 @@ libraries, such as its sort, its heap, its sorted map and its big integers.
 - Reordering a timetable's lines doesn't change which rules are broken (P6).
 - A model that is accepted can be tested without an error (P7). This is tried on random models with
   one token changed, on integers of over 300 bits, and on the deepest defines that the limits allow.
-- Which error is reported, with its line and column (R1 to R8, R14 and the limits). Random faulty
+- A faulty file gets the right error, line and column (R1 to R8, R14 and the limits). Random faulty
   files are compared with a simple checker, which interprets the spec's grammar and lists every
   error of the later phases before it picks one. There are chosen examples too.
-- The arguments, MAX, the messages and each exit code, by examples, with a full disk and a closed
-  pipe.
-- Speed. Random rules give the search the same conditions as they do with their defines written
-  out, and chosen and random rules on 3,000 lessons have to end in time. So do random rules with an
-  `or` in any place, on 1,204 lessons, and rules that are quick as written with up to 1,000 `or`s.
+- The arguments, MAX, the messages and each exit code are tried by examples, which include a full
+  disk and a closed pipe.
+- A define doesn't slow a rule: random rules give the search the same conditions as they do with
+  their defines written out.
+- Chosen and random rules on 3,000 lessons have to end in time. So do random rules with an `or` in
+  any place, on 1,204 lessons, and rules that are quick as written with up to 1,000 `or`s.
   `list` has to end on runaway rules, and on random tied rules with thousands of breaches. Memory is
   only measured by hand.
-- Speed on 2,520 lessons, of random rules with an `or` beside their long form, with comparisons of
-  lessons added, with their names in other orders, and of runaway rules on periods or days. Each
-  only has to end in time, so how the forms' times compare is only measured by hand.
-- The built program on 100,000 lessons, on a million breaches, and on very long and deep expressions
-  (test/run.sh).
+- On 2,520 lessons, random rules have to end in time with an `or` and multiplied out, with
+  comparisons of lessons added, and with their names in other orders. So do runaway rules on periods
+  or days. How the times of those forms compare is only measured by hand.
+- The built program is run on 100,000 lessons, on a million breaches, and on very long and deep
+  expressions (test/run.sh).
 
 ## What's checked as it runs
 - The program can only read what its arguments name, and can't change any file (package.stet).
@@ -210,20 +271,47 @@ libraries, such as its sort, its heap, its sorted map and its big integers.
 - Every index is in range, a `never` has one to four variables, and any other rule has one.
 
 ## The code
-`stet doc FILE --code` prints a file without its proofs.
+`stet test --scripts` runs the tests, and `stet prove` proves the claims. `stet doc FILE --code`
+prints a file without its proofs.
 
+### How a rule is searched
+Each alternative of a rule gets a plan, which chooses its lessons one at a time and looks each up by
+its ties. The search tries the earliest lessons first, and skips those that look alike to the rule.
+`test` and `list` make the same search. It may meet a set of four lessons in up to 24 orders.
+
+A rule that isn't over at once is also searched in other forms, in turns, until one of them ends:
+- **It is multiplied out,** so that the ties inside its `or`s can be looked up.
+- **Its lessons are chosen in another order,** which is found by trying each order on a sample.
+- **Its comparisons of lessons are left out.** If nothing breaks that looser rule, the rule is `ok`.
+- **It is searched with foresight,** which remembers how early the lessons that are left could be
+  found, by the little that they depend on. That only helps while the conditions read little.
+
+The turns cost time too. A rule takes up to a few times as long as it would just as written, and may
+take five or ten times as long as its quickest form would alone. The top of src/turns.stet gives the
+order of the turns, and each one's share of the work.
+
+### Where things are
 | Job | In src/ |
 |-|-|
 | Arguments, files and exit codes | main |
 | A model's five phases | checker, which calls parser (with lexer and syntax), names and typing |
-| What was read | model (with inputs and lesson_uses), school, timetable, lesson and problem |
+| What was read | model (with inputs and lesson_uses), school, timetable, lesson, problem and context |
 | Evaluating an expression | machine, exact and answers |
-| Finding a rule's witness | search, bindings, conditions, room, plan, lookup, lookalikes and witness |
+| Planning a rule | job (a part of search), bindings, conditions, copy_budget, plan, lookup and lookalikes |
+| Following the plans | search and witness |
 | Keeping its first breaches, and adding those that were skipped | shortlist and breaches |
 | Giving a slow rule's other forms their turns | turns (a part of search) and work |
-| Those forms | splitting (with estimate), survey (a part of plan), loosening and foresight (a part of search) |
+| Those forms | rivals and foresight (parts of search), splitting and loosening |
+| Guessing their work | sampler, estimate and survey (a part of plan) |
 | The report's lines | report |
 | What the claims take a rule to mean, and their lemmas | meaning and proofs/ |
-| The simple model and its random inputs | plain.tests and worlds.tests |
-| Schools and random rules for the tests of speed | ordinary.tests, drafts.tests and spellings.tests |
-| The simple checker and its faulty files | plain_reader.tests, plain_checker.tests, plain_timetable.tests and faults.tests |
+
+A module's tests are beside it, with those of the speed that it brings. These are the rest:
+
+| Tests | In src/, ending in .tests |
+|-|-|
+| Examples of reports, from the real main | test_command, list_command and lesson_order |
+| The speed of rules with `or`s, and random ones | alternatives and spellings |
+| The drafts that the tests of speed run on | drafts |
+| The simple model and its random inputs | plain and worlds |
+| The simple checker and its faulty files | plain_reader, plain_checker, plain_timetable, faults and marks |
