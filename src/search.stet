@@ -242,7 +242,7 @@ fn Search.follow(edit self, plan: Plan, rule: Rule, horizon: Int) {
 
   // Taken apart, the claim needs no long search.
   prove @has_searched(old self, rule)
-  prove @has_found_by(old self, plan, rule, horizon)
+  proof ways_found_are_sets(self, old self, plan, rule, horizon)
 }
 
 // Keeps this proof set of the current binding, if it is among the first so far.

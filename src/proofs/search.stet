@@ -338,6 +338,22 @@ proof fn following_finds_sets(ways: Ways, plan: Plan, rule: Rule, values: [Int])
   }
 }
 
+// So whatever was found among those ways is a set that the plan allows.
+proof fn ways_found_are_sets(search: Search, before: Search, plan: Plan, rule: Rule, horizon: Int) {
+  spec ways = before.ways(plan.steps, horizon)
+
+  require before.is_ready(rule), plan.can_be_followed(rule)
+  require if ways.facts.is_true(plan.precondition.formula, ways.start) {
+    ways.have_found(search.found, before.found, search.binding)
+  } else {
+    identical(search.found, before.found)
+  }
+
+  claim search.has_found_by(before, plan, rule, horizon)
+
+  following_finds_sets(ways, plan, rule, before.values(rule))
+}
+
 // The steps choose the rule's lessons, in another order.
 proof fn ways_are_sets(ways: Ways, plan: Plan, rule: Rule, values: [Int], ranks: [Int]) {
   require plan.can_be_followed(rule), identical(ways.steps, plan.steps), ways.chosen.size == 0
